@@ -1,0 +1,2 @@
+# rangesort
+A list in which any range can be sorted up or down, again and again, at low amortized cost. SPEC.md describes it.
