@@ -1,0 +1,197 @@
+// Counted binary tries that can be merged, and split at any position.
+//
+// A trie only forks where its keys differ, so n items need n - 1 branches however wide the keys
+// are. Items that share a key hang from a weight-balanced tree, in the order that they have in the
+// list. That order is the same in both directions, which is what makes a sort stable.
+
+// Leaves and branches are numbered together, and each number has to fit in 32 bits.
+pub const max_size = 1 << 31
+
+pub type Direction = ascending | descending
+
+// Each item has a slot, which it keeps however it's sorted. A number below the count of slots is
+// that slot's leaf, and the numbers after those are branches.
+pub type Trie = distinct u32
+
+// What's known of a trie's keys without looking inside it.
+pub data Summary { total: i128, low: Int, high: Int }
+
+// If low < high, the keys on the left are those below pivot(low, high). Otherwise this is a tree of
+// ties, whose earlier items are on the left.
+type Branch { total: i128, low: Int, high: Int, size: u32, left: Trie, right: Trie }
+
+// Holds all of one list's tries. A call that returns a trie uses up the ones that it was given.
+pub type Forest { keys: List<Int>, branches: List<Branch>, vacant: List<Trie> }
+
+// Makes a leaf for each key.
+pub fn Forest.new(take keys: List<Int>) -> Forest {
+  require keys.size <= max_size
+
+  Forest { keys, branches: [], vacant: [] }
+}
+
+pub fn leaf(slot: Size) -> Trie { Trie(slot) }
+
+pub inline fn Forest.size(self, trie: Trie) -> Size {
+  if @is_leaf(trie) { 1 } else { @branch(trie).size }
+}
+
+pub inline fn Forest.summary(self, trie: Trie) -> Summary {
+  if @is_leaf(trie) {
+    key = @keys[Int(trie)]
+    return Summary { total: key, low: key, high: key }
+  }
+
+  branch = @branch(trie)
+  Summary { total: branch.total, low: branch.low, high: branch.high }
+}
+
+// Returns the slot of the item that's `offset` items into the trie.
+pub fn Forest.slot_at(self, trie: Trie, direction: Direction, offset: Size) -> Size {
+  var here = trie, rest = offset
+  while not @is_leaf(here) {
+    (first, second) = @branch(here).children(direction)
+    first_size = @size(first)
+    if rest < first_size { here = first } else { (here, rest) = (second, rest - first_size) }
+  }
+
+  Int(here)
+}
+
+// Makes one trie of two. Where keys tie, the items of `earlier` come before those of `later`.
+//
+// It only goes down where both tries have keys, and each step there undoes a step of an earlier
+// split, or of building the list. So the splits pay for the merges.
+pub fn Forest.merge(edit self, earlier: Trie, later: Trie) -> Trie {
+  a = @summary(earlier)
+  b = @summary(later)
+  low = min(a.low, b.low)
+  high = max(a.high, b.high)
+  if low == high { return @chain(earlier, later) }
+
+  size = u32(@size(earlier) + @size(later))
+  middle = pivot(low, high)
+  (left, right) = match (a.side_of(middle), b.side_of(middle)) {
+    (:below, :above) => (earlier, later)
+    (:above, :below) => (later, earlier)
+    (:across, :across) => {
+      (a_left, a_right) = @release(earlier)
+      (b_left, b_right) = @release(later)
+      (@merge(a_left, b_left), @merge(a_right, b_right))
+    }
+    (:across, side) => {
+      (a_left, a_right) = @release(earlier)
+      if side is :below {
+        (@merge(a_left, later), a_right)
+      } else {
+        (a_left, @merge(a_right, later))
+      }
+    }
+    (side, :across) => {
+      (b_left, b_right) = @release(later)
+      if side is :below {
+        (@merge(earlier, b_left), b_right)
+      } else {
+        (b_left, @merge(earlier, b_right))
+      }
+    }
+    (:below, :below) | (:above, :above) => panic("a pivot has keys on both sides")
+  }
+
+  @store(Branch { total: a.total + b.total, low, high, size, left, right })
+}
+
+// Splits a trie into its first `count` items and the rest.
+pub fn Forest.split(edit self, trie: Trie, direction: Direction, count: Size) -> (Trie, Trie) {
+  require 0 < count < @size(trie)
+
+  (first, second) = @branch(trie).children(direction)
+  @vacant.push(trie)
+  first_size = @size(first)
+  if count < first_size {
+    (head, rest) = @split(first, direction, count)
+    (head, @merge(rest, second))
+  } else if count > first_size {
+    (rest, tail) = @split(second, direction, count - first_size)
+    (@merge(first, rest), tail)
+  } else {
+    (first, second)
+  }
+}
+
+// Joins two trees of the same key, end to end, and keeps the result balanced.
+fn Forest.chain(edit self, earlier: Trie, later: Trie) -> Trie {
+  earlier_size = @size(earlier)
+  later_size = @size(later)
+  if outweighs(earlier_size, later_size) {
+    (outer, inner) = @release(earlier)
+    if not outweighs(@size(inner) + later_size, @size(outer)) {
+      return @chain(outer, @chain(inner, later))
+    }
+
+    (inner_left, inner_right) = @release(inner)
+    @chain(@chain(outer, inner_left), @chain(inner_right, later))
+  } else if outweighs(later_size, earlier_size) {
+    (inner, outer) = @release(later)
+    if not outweighs(earlier_size + @size(inner), @size(outer)) {
+      return @chain(@chain(earlier, inner), outer)
+    }
+
+    (inner_left, inner_right) = @release(inner)
+    @chain(@chain(earlier, inner_left), @chain(inner_right, outer))
+  } else {
+    key = @summary(earlier).low
+    size = u32(earlier_size + later_size)
+    @store(Branch {
+      total: i128(key) * size,
+      low: key,
+      high: key,
+      size,
+      left: earlier,
+      right: later,
+    })
+  }
+}
+
+fn outweighs(size: Size, other: Size) -> Bool { size > 3 * other }
+
+// Returns the key at which a trie with these ends forks. It has the leading bits that they share,
+// then the next bit of `high`, and then zeros.
+fn pivot(low: Int, high: Int) -> Int {
+  require low < high
+  claim low < result <= high
+
+  bit = u64.wrap(low ^ high).bit_width() - 1
+  (high >> bit) <<% bit
+}
+
+type Side = below | across | above
+
+fn Summary.side_of(self, middle: Int) -> Side {
+  if @high < middle { :below } else if @low >= middle { :above } else { :across }
+}
+
+// Returns the two children in the order that they're read.
+inline fn Branch.children(self, direction: Direction) -> (Trie, Trie) {
+  if direction is :descending and @low != @high { (@right, @left) } else { (@left, @right) }
+}
+
+inline fn Forest.is_leaf(self, trie: Trie) -> Bool { Int(trie) < @keys.size }
+
+fn Forest.branch(self, trie: Trie) -> edit Branch { @branches[Int(trie) - @keys.size] }
+
+inline fn Forest.store(edit self, branch: Branch) -> Trie {
+  if @vacant.pop() is some(trie) {
+    @branch(trie) = branch
+    return trie
+  }
+
+  @branches.push(branch)
+  Trie(@keys.size + @branches.size - 1)
+}
+
+// Frees a branch, and returns its left and right children.
+inline fn Forest.release(edit self, trie: Trie) -> (Trie, Trie) {
+  @vacant.push(trie)
+  (@branch(trie).left, @branch(trie).right)
+}
