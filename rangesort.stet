@@ -1,3 +1,56 @@
 // A list in which any range can be sorted up or down, again and again, at low amortized cost.
+//
+// Positions count from 0, and a range includes its start but not its end, as a slice does.
 
 pub module
+
+import ./parts/row { Row }
+import ./parts/tries
+
+pub const max_size = tries.max_size
+
+// Either :ascending or :descending.
+pub type Direction = tries.Direction
+
+// Counts of `splits` and `merges`.
+pub type Work = row.Work
+
+// Only the key decides the order. The value goes wherever its key does.
+pub data Item<T: Owned> { key: Int, value: T }
+
+// A range that ends before it starts, or that doesn't lie within a list of this size.
+pub data OutOfRange { start: Int, end: Int, size: Int }
+
+OutOfRange is Shown {
+  fn text(self) -> Text { "{@start}..{@end} isn't a range in a list of size {@size}" }
+}
+
+// The items stay in their slots, and the row says which slot is at each position.
+pub type SortableList<T: Owned> { slots: List<Item<T>>, row: Row }
+
+// Makes a list of the items, in the order given.
+pub fn SortableList.new(take items: List<Item<T>>) -> SortableList<T> {
+  require items.size <= max_size
+
+  SortableList { row: Row.new(items.map(item => item.key)), slots: items }
+}
+
+pub fn SortableList.size(self) -> Size { @slots.size }
+
+// Returns the item at a position, without copying it.
+pub fn SortableList.get(self, position: Int) -> read Item<T>? {
+  if 0 <= position < @size() { @slots[@row.slot_at(position)] } else { none }
+}
+
+// Sorts a range by key. In either direction, items with equal keys keep the order that they had.
+pub fn SortableList.sort(edit self, start: Int, end: Int, direction: Direction) fails OutOfRange {
+  @check_range(start, end)
+  @row.sort(start, end, direction)
+}
+
+// Returns how much splitting and merging of stretches this list has done since it was made.
+pub fn SortableList.work(self) -> Work { @row.work }
+
+fn SortableList.check_range(self, start: Int, end: Int) {
+  if not 0 <= start <= end <= @size() { fail OutOfRange { start, end, size: @size() } }
+}

@@ -1,0 +1,61 @@
+// Each item's value is the position that it started at.
+fn numbered(keys: [Int]) -> SortableList<Int> {
+  SortableList.new(List.filled_by(keys.size, at => Item<Int> { key: keys[at], value: at }))
+}
+
+fn values(list: SortableList<Int>) -> List<Int> {
+  List.filled_by(list.size(), at => list.get(at)?.value else panic("it's in the list"))
+}
+
+test "overlapping ranges are sorted, and the rest stays where it was" {
+  var list = numbered([50, 40, 30, 20, 10, 0])
+  list.sort(1, 4, :ascending)
+  expect values(list) == [0, 3, 2, 1, 4, 5]
+  list.sort(2, 5, :descending)
+  expect values(list) == [0, 3, 1, 2, 4, 5]
+}
+
+test "equal keys keep their order in both directions" {
+  var list = numbered([1, 2, 1, 2, 1])
+  list.sort(0, 5, :descending)
+  expect values(list) == [1, 3, 0, 2, 4]
+  list.sort(0, 5, :ascending)
+  expect values(list) == [0, 2, 4, 1, 3]
+}
+
+test "sorting inside a stretch that runs that way does no splitting or merging" {
+  direction = each(Direction.all)
+  var list = numbered([3, 1, 4, 1, 5, 9, 2, 6])
+  list.sort(1, 7, direction)
+  expect list.work() == Work { splits: 0, merges: 5 }
+  start = each(1..=7)
+  list.sort(start, each(start..=7), direction)
+  expect list.work() == Work { splits: 0, merges: 5 }
+}
+
+test "sorting inside a stretch that runs the other way splits it at both ends" {
+  var list = numbered([3, 1, 4, 1, 5, 9, 2, 6])
+  list.sort(0, 8, :ascending)
+  list.sort(2, 6, :descending)
+  expect list.work() == Work { splits: 2, merges: 7 }
+}
+
+test "a range that isn't in the list is refused" {
+  (start, end) = each((-1, 2), (0, 4), (2, 1), (4, 4), (Int.min_value(), Int.max_value()))
+  refusal = OutOfRange { start, end, size: 3 }
+  var list = numbered([3, 2, 1])
+  expect list.sort(start, end, :ascending) fails OutOfRange(e) and e == refusal
+  expect values(list) == [0, 1, 2]
+}
+
+test "a position that isn't in the list has no item" {
+  expect numbered([3, 2, 1]).get(each(-1, 3, Int.max_value())) is none
+}
+
+test "an empty list has one range" {
+  var list = numbered([])
+  list.sort(0, 0, each(Direction.all))
+  expect list.size() == 0 and list.get(0) is none
+}
+
+expect "{OutOfRange { start: 2, end: 9, size: 5 }}" == "2..9 isn't a range in a list of size 5"

@@ -1,0 +1,72 @@
+// Takes the same steps on a SortableList and on a plain list, and compares all that a user can see.
+import random
+import rangesort { Direction, Item, SortableList }
+
+// The numbers in a step are fitted to the size of the list.
+type Step = sort(u16, u16, Direction)
+
+type Pair { list: SortableList<Int>, plain: List<Item<Int>> }
+
+// No two items have the same value, so a swap of equal keys is noticed.
+fn Pair.new(keys: [Int]) -> Pair {
+  plain = List.filled_by(keys.size, at => Item<Int> { key: keys[at], value: at })
+  Pair { list: SortableList.new(plain), plain }
+}
+
+fn Pair.range(self, a: Int, b: Int) -> (Int, Int) {
+  ends = (a % (@plain.size + 1), b % (@plain.size + 1))
+  (min(ends.0, ends.1), max(ends.0, ends.1))
+}
+
+fn Pair.apply(edit self, step: Step) {
+  match step {
+    :sort(a, b, direction) => {
+      (start, end) = @range(a, b)
+      @list.sort(start, end, direction)
+      @plain[start..end].sort_with((x, y) => must_precede(x, y, direction))
+    }
+  }
+}
+
+fn must_precede(a: Item<Int>, b: Item<Int>, direction: Direction) -> Bool {
+  match direction {
+    :ascending => a.key < b.key
+    :descending => a.key > b.key
+  }
+}
+
+fn Pair.compare_items(self) {
+  expect @list.size() == @plain.size
+  for position, item in @plain { expect @list.get(position) == item }
+}
+
+test "it acts like a plain list, with any keys" (keys: List<Int>, steps: List<Step>) {
+  var pair = Pair.new(keys)
+  for step in steps {
+    pair.apply(step)
+    pair.compare_items()
+  }
+}
+
+test "it acts like a plain list, for any three sorts of a short one" {
+  var pair = Pair.new(each([2, 1, 2, 0], [1, 0, 1, 1]))
+  for _ in 0..3 {
+    start = each(0..3)
+    pair.apply(:sort(u16(start), u16(each(start + 2..=4)), each(Direction.all)))
+    pair.compare_items()
+  }
+}
+
+// Most ranges are short, so that there are many stretches for the long ones to merge.
+test "it acts like a plain list, over a long run" {
+  size = 300
+  spread = each(1, 2, 20, 1 << 62)
+  var rng = random.new(7)
+  var pair = Pair.new(List.filled_by(size, _ => rng.below(spread) - spread / 2))
+  for _ in 0..400 {
+    start = rng.below(size)
+    end = min(start + rng.below(if rng.below(8) == 0 { size } else { 30 }), size)
+    pair.apply(:sort(u16(start), u16(end), Direction.all[rng.below(2)]))
+    pair.compare_items()
+  }
+}
