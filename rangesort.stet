@@ -25,6 +25,12 @@ OutOfRange is Shown {
   fn text(self) -> Text { "{@start}..{@end} isn't a range in a list of size {@size}" }
 }
 
+pub data NoSuchPosition { position: Int, size: Int }
+
+NoSuchPosition is Shown {
+  fn text(self) -> Text { "{@position} isn't a position in a list of size {@size}" }
+}
+
 // The items stay in their slots, and the row says which slot is at each position.
 pub type SortableList<T: Owned> { slots: List<Item<T>>, row: Row }
 
@@ -40,6 +46,16 @@ pub fn SortableList.size(self) -> Size { @slots.size }
 // Returns the item at a position, without copying it.
 pub fn SortableList.get(self, position: Int) -> read Item<T>? {
   if 0 <= position < @size() { @slots[@row.slot_at(position)] } else { none }
+}
+
+// Puts an item at a position, and returns the one that was there. No other item moves.
+pub fn SortableList.replace(edit self, position: Int, take item: Item<T>) -> ignorable Item<T>
+    fails NoSuchPosition {
+  if not 0 <= position < @size() { fail NoSuchPosition { position, size: @size() } }
+
+  slot = @row.slot_at(position)
+  if item.key != @slots[slot].key { @row.set_key(position, item.key) }
+  replace(edit @slots[slot], item)
 }
 
 // Sorts a range by key. In either direction, items with equal keys keep the order that they had.

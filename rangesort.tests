@@ -40,6 +40,22 @@ test "sorting inside a stretch that runs the other way splits it at both ends" {
   expect list.work() == Work { splits: 2, merges: 7 }
 }
 
+test "a replacement stays where it's put, and ties are then settled by that position" {
+  var list = numbered([3, 1, 2, 3])
+  list.sort(0, 4, :ascending)
+  expect list.replace(0, Item { key: 3, value: 9 }) == Item { key: 1, value: 1 }
+  expect values(list) == [9, 2, 0, 3]
+  list.sort(0, 4, :ascending)
+  expect values(list) == [2, 9, 0, 3]
+}
+
+test "a replacement with the same key leaves its stretch whole" {
+  var list = numbered([3, 1, 2])
+  list.sort(0, 3, :ascending)
+  list.replace(1, Item { key: 2, value: 9 })
+  expect values(list) == [1, 9, 0] and list.work().splits == 0
+}
+
 test "a range that isn't in the list is refused" {
   (start, end) = each((-1, 2), (0, 4), (2, 1), (4, 4), (Int.min_value(), Int.max_value()))
   refusal = OutOfRange { start, end, size: 3 }
@@ -49,7 +65,12 @@ test "a range that isn't in the list is refused" {
 }
 
 test "a position that isn't in the list has no item" {
-  expect numbered([3, 2, 1]).get(each(-1, 3, Int.max_value())) is none
+  position = each(-1, 3, Int.max_value())
+  refusal = NoSuchPosition { position, size: 3 }
+  var list = numbered([3, 2, 1])
+  expect list.get(position) is none
+  expect list.replace(position, Item { key: 0, value: 9 }) fails NoSuchPosition(e) and e == refusal
+  expect values(list) == [0, 1, 2]
 }
 
 test "an empty list has one range" {
@@ -59,3 +80,4 @@ test "an empty list has one range" {
 }
 
 expect "{OutOfRange { start: 2, end: 9, size: 5 }}" == "2..9 isn't a range in a list of size 5"
+expect "{NoSuchPosition { position: 5, size: 5 }}" == "5 isn't a position in a list of size 5"

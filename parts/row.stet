@@ -59,6 +59,13 @@ pub fn Row.sort(edit self, start: Size, end: Size, direction: Direction) {
   @stretches[start] = Stretch { trie, direction }
 }
 
+// Changes the key at a position. The item leaves its stretch, since it may no longer fit there.
+pub fn Row.set_key(edit self, position: Size, key: Int) {
+  @cut(position)
+  @cut(position + 1)
+  @forest.set_key(@slot_at(position), key)
+}
+
 // Makes a stretch start at `position`, unless one does already or that's the end of the row.
 fn Row.cut(edit self, position: Size) {
   if position == @stretches.size { return }

@@ -58,6 +58,9 @@ pub fn Forest.slot_at(self, trie: Trie, direction: Direction, offset: Size) -> S
   Int(here)
 }
 
+// Changes the key in a slot, whose leaf has to be a trie by itself.
+pub fn Forest.set_key(edit self, slot: Size, key: Int) { @keys[slot] = key }
+
 // Makes one trie of two. Where keys tie, the items of `earlier` come before those of `later`.
 //
 // It only goes down where both tries have keys, and each step there undoes a step of an earlier

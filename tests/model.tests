@@ -3,14 +3,14 @@ import random
 import rangesort { Direction, Item, SortableList }
 
 // The numbers in a step are fitted to the size of the list.
-type Step = sort(u16, u16, Direction)
+type Step = sort(u16, u16, Direction) | replace(u16, Int)
 
-type Pair { list: SortableList<Int>, plain: List<Item<Int>> }
+type Pair { list: SortableList<Int>, plain: List<Item<Int>>, next_value: Int }
 
 // No two items have the same value, so a swap of equal keys is noticed.
 fn Pair.new(keys: [Int]) -> Pair {
   plain = List.filled_by(keys.size, at => Item<Int> { key: keys[at], value: at })
-  Pair { list: SortableList.new(plain), plain }
+  Pair { list: SortableList.new(plain), plain, next_value: keys.size }
 }
 
 fn Pair.range(self, a: Int, b: Int) -> (Int, Int) {
@@ -24,6 +24,13 @@ fn Pair.apply(edit self, step: Step) {
       (start, end) = @range(a, b)
       @list.sort(start, end, direction)
       @plain[start..end].sort_with((x, y) => must_precede(x, y, direction))
+    }
+    :replace(pick, key) => if @plain.size > 0 {
+      position = Int(pick) % @plain.size
+      item = Item { key, value: @next_value }
+      @next_value += 1
+      expect @list.replace(position, item) == @plain[position]
+      @plain[position] = item
     }
   }
 }
@@ -67,6 +74,10 @@ test "it acts like a plain list, over a long run" {
     start = rng.below(size)
     end = min(start + rng.below(if rng.below(8) == 0 { size } else { 30 }), size)
     pair.apply(:sort(u16(start), u16(end), Direction.all[rng.below(2)]))
+    if rng.below(3) == 0 {
+      pair.apply(:replace(u16(rng.below(size)), rng.below(spread) - spread / 2))
+    }
+
     pair.compare_items()
   }
 }
