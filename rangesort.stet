@@ -64,6 +64,12 @@ pub fn SortableList.sort(edit self, start: Int, end: Int, direction: Direction) 
   @row.sort(start, end, direction)
 }
 
+// Returns the exact total of the keys in a range, which may be too large for an Int.
+pub fn SortableList.total(self, start: Int, end: Int) -> i128 fails OutOfRange {
+  @check_range(start, end)
+  @row.total_before(end) - @row.total_before(start)
+}
+
 // Returns how much splitting and merging of stretches this list has done since it was made.
 pub fn SortableList.work(self) -> Work { @row.work }
 

@@ -56,11 +56,28 @@ test "a replacement with the same key leaves its stretch whole" {
   expect values(list) == [1, 9, 0] and list.work().splits == 0
 }
 
+test "a total is of the keys that are in the range now" {
+  var list = numbered([50, -40, 30, 20, 10])
+  expect list.total(0, 2) == 10
+  list.sort(0, 5, :descending)
+  expect list.total(0, 2) == 80 and list.total(1, 4) == 60 and list.total(3, 3) == 0
+  list.replace(2, Item { key: 1, value: 9 })
+  expect list.total(1, 4) == 41 and list.total(0, 5) == 51
+}
+
+test "a total can be beyond the range of an Int" {
+  key = each(Int.min_value(), Int.max_value())
+  var list = numbered([key, 0, key, key])
+  list.sort(0, 4, :ascending)
+  expect list.total(0, 4) == i128(key) * 3
+}
+
 test "a range that isn't in the list is refused" {
   (start, end) = each((-1, 2), (0, 4), (2, 1), (4, 4), (Int.min_value(), Int.max_value()))
   refusal = OutOfRange { start, end, size: 3 }
   var list = numbered([3, 2, 1])
   expect list.sort(start, end, :ascending) fails OutOfRange(e) and e == refusal
+  expect list.total(start, end) fails OutOfRange(e) and e == refusal
   expect values(list) == [0, 1, 2]
 }
 
@@ -76,7 +93,7 @@ test "a position that isn't in the list has no item" {
 test "an empty list has one range" {
   var list = numbered([])
   list.sort(0, 0, each(Direction.all))
-  expect list.size() == 0 and list.get(0) is none
+  expect list.size() == 0 and list.get(0) is none and list.total(0, 0) == 0
 }
 
 expect "{OutOfRange { start: 2, end: 9, size: 5 }}" == "2..9 isn't a range in a list of size 5"

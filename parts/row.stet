@@ -2,6 +2,7 @@
 //
 // This knows each item only by its key and its slot, which is where it was when the list was made.
 import ./positions { PositionSet }
+import ./totals { RunningTotals }
 import ./tries { Direction, Forest, Trie }
 
 // How many times a stretch has been split in two, and how many times two have become one.
@@ -13,6 +14,8 @@ pub type Row {
   forest: Forest,
   starts: PositionSet,
   stretches: List<Stretch>,  // By position. Only the entries at `starts` are in use.
+  // These are only right at the edges of stretches. A merge leaves that true with nothing to do.
+  totals: RunningTotals,
   pub readonly work: Work,
 }
 
@@ -30,6 +33,7 @@ pub fn Row.new(keys: [Int]) -> Row {
       trie: tries.leaf(slot),
       direction: :ascending,
     }),
+    totals: RunningTotals.new(keys),
     work: Work {},
   }
 }
@@ -38,6 +42,14 @@ pub fn Row.slot_at(self, position: Size) -> Size {
   start = @start_of(position)
   stretch = @stretches[start]
   @forest.slot_at(stretch.trie, stretch.direction, position - start)
+}
+
+// Returns the total of the keys to the left of a position.
+pub fn Row.total_before(self, position: Size) -> i128 {
+  if position == @stretches.size { return @totals.before(position) }
+  start = @start_of(position)
+  stretch = @stretches[start]
+  @totals.before(start) + @forest.total_before(stretch.trie, stretch.direction, position - start)
 }
 
 pub fn Row.sort(edit self, start: Size, end: Size, direction: Direction) {
@@ -63,6 +75,7 @@ pub fn Row.sort(edit self, start: Size, end: Size, direction: Direction) {
 pub fn Row.set_key(edit self, position: Size, key: Int) {
   @cut(position)
   @cut(position + 1)
+  @totals.add(position, key - @forest.summary(@stretches[position].trie).total)
   @forest.set_key(@slot_at(position), key)
 }
 
@@ -77,6 +90,7 @@ fn Row.cut(edit self, position: Size) {
   @stretches[start].trie = head
   @stretches[position] = Stretch { trie: tail, direction }
   @starts.add(position)
+  @totals.set_before(position, @totals.before(start) + @forest.summary(head).total)
   @work.splits += 1
 }
 

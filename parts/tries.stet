@@ -58,6 +58,23 @@ pub fn Forest.slot_at(self, trie: Trie, direction: Direction, offset: Size) -> S
   Int(here)
 }
 
+// Returns the total of the keys of the trie's first `count` items, which can't be all of them.
+pub fn Forest.total_before(self, trie: Trie, direction: Direction, count: Size) -> i128 {
+  var here = trie, rest = count, total = i128(0)
+  while rest > 0 {
+    (first, second) = @branch(here).children(direction)
+    first_size = @size(first)
+    if rest < first_size {
+      here = first
+    } else {
+      total += @summary(first).total
+      (here, rest) = (second, rest - first_size)
+    }
+  }
+
+  total
+}
+
 // Changes the key in a slot, whose leaf has to be a trie by itself.
 pub fn Forest.set_key(edit self, slot: Size, key: Int) { @keys[slot] = key }
 

@@ -47,12 +47,25 @@ fn Pair.compare_items(self) {
   for position, item in @plain { expect @list.get(position) == item }
 }
 
+fn Pair.compare_range(self, start: Int, end: Int) {
+  slice = @plain[start..end]
+  expect @list.total(start, end) == slice.sum(item => i128(item.key))
+}
+
+fn Pair.compare_every_range(self) {
+  for start in 0..=@plain.size {
+    for end in start..=@plain.size { @compare_range(start, end) }
+  }
+}
+
 test "it acts like a plain list, with any keys" (keys: List<Int>, steps: List<Step>) {
   var pair = Pair.new(keys)
   for step in steps {
     pair.apply(step)
     pair.compare_items()
   }
+
+  pair.compare_every_range()
 }
 
 test "it acts like a plain list, for any three sorts of a short one" {
@@ -62,6 +75,8 @@ test "it acts like a plain list, for any three sorts of a short one" {
     pair.apply(:sort(u16(start), u16(each(start + 2..=4)), each(Direction.all)))
     pair.compare_items()
   }
+
+  pair.compare_every_range()
 }
 
 // Most ranges are short, so that there are many stretches for the long ones to merge.
@@ -79,5 +94,10 @@ test "it acts like a plain list, over a long run" {
     }
 
     pair.compare_items()
+    pair.compare_range(start, end)
+    for _ in 0..10 {
+      near = rng.below(size)
+      pair.compare_range(near, min(near + rng.below(40), size))
+    }
   }
 }
