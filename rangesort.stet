@@ -70,6 +70,13 @@ pub fn SortableList.total(self, start: Int, end: Int) -> i128 fails OutOfRange {
   @row.total_before(end) - @row.total_before(start)
 }
 
+// Says whether sorting a range would leave it as it is. Equal keys are in order both ways.
+pub fn SortableList.is_sorted(self, start: Int, end: Int, direction: Direction) -> Bool
+    fails OutOfRange {
+  @check_range(start, end)
+  @row.is_sorted(start, end, direction)
+}
+
 // Returns how much splitting and merging of stretches this list has done since it was made.
 pub fn SortableList.work(self) -> Work { @row.work }
 

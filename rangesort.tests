@@ -72,12 +72,30 @@ test "a total can be beyond the range of an Int" {
   expect list.total(0, 4) == i128(key) * 3
 }
 
+test "a range can be in order without having been sorted as one" {
+  var list = numbered([2, 1, 3, 5, 4, 0])
+  list.sort(0, 2, :ascending)
+  list.sort(3, 5, :ascending)
+  expect list.is_sorted(0, 5, :ascending) and not list.is_sorted(0, 6, :ascending)
+  expect list.is_sorted(4, 6, :descending) and not list.is_sorted(3, 6, :descending)
+  list.replace(2, Item { key: 9, value: 9 })
+  expect list.is_sorted(0, 3, :ascending) and not list.is_sorted(0, 4, :ascending)
+}
+
+test "equal keys are in order both ways" {
+  var list = numbered([2, 1, 2, 3, 2])
+  list.sort(0, 5, :ascending)
+  expect list.is_sorted(1, 4, :descending)
+  expect not list.is_sorted(0, 4, :descending) and not list.is_sorted(1, 5, :descending)
+}
+
 test "a range that isn't in the list is refused" {
   (start, end) = each((-1, 2), (0, 4), (2, 1), (4, 4), (Int.min_value(), Int.max_value()))
   refusal = OutOfRange { start, end, size: 3 }
   var list = numbered([3, 2, 1])
   expect list.sort(start, end, :ascending) fails OutOfRange(e) and e == refusal
   expect list.total(start, end) fails OutOfRange(e) and e == refusal
+  expect list.is_sorted(start, end, :ascending) fails OutOfRange(e) and e == refusal
   expect values(list) == [0, 1, 2]
 }
 
@@ -94,6 +112,7 @@ test "an empty list has one range" {
   var list = numbered([])
   list.sort(0, 0, each(Direction.all))
   expect list.size() == 0 and list.get(0) is none and list.total(0, 0) == 0
+  expect list.is_sorted(0, 0, :ascending)
 }
 
 expect "{OutOfRange { start: 2, end: 9, size: 5 }}" == "2..9 isn't a range in a list of size 5"

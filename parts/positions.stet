@@ -34,6 +34,10 @@ pub fn PositionSet.remove(edit self, position: Size) {
   }
 }
 
+pub fn PositionSet.set(edit self, position: Size, is_member: Bool) {
+  if is_member { @add(position) } else { @remove(position) }
+}
+
 // Returns the largest member that isn't above `position`.
 pub fn PositionSet.last_up_to(self, position: Size) -> Size? {
   var at = position

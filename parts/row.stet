@@ -16,6 +16,10 @@ pub type Row {
   stretches: List<Stretch>,  // By position. Only the entries at `starts` are in use.
   // These are only right at the edges of stretches. A merge leaves that true with nothing to do.
   totals: RunningTotals,
+  // Where keys go up, and where they go down. A step from one stretch to the next is marked at the
+  // start of the second. The steps inside a stretch all share one mark, just after its start.
+  rises: PositionSet,
+  falls: PositionSet,
   pub readonly work: Work,
 }
 
@@ -24,7 +28,12 @@ pub fn Row.new(keys: [Int]) -> Row {
   require keys.size <= tries.max_size
 
   var starts = PositionSet.new(keys.size)
-  for position in 0..keys.size { starts.add(position) }
+  var rises = PositionSet.new(keys.size), falls = PositionSet.new(keys.size)
+  for position, key in keys {
+    starts.add(position)
+    if position > 0 and keys[position - 1] < key { rises.add(position) }
+    if position > 0 and keys[position - 1] > key { falls.add(position) }
+  }
 
   Row {
     forest: Forest.new(keys),
@@ -34,6 +43,8 @@ pub fn Row.new(keys: [Int]) -> Row {
       direction: :ascending,
     }),
     totals: RunningTotals.new(keys),
+    rises,
+    falls,
     work: Work {},
   }
 }
@@ -52,6 +63,33 @@ pub fn Row.total_before(self, position: Size) -> i128 {
   @totals.before(start) + @forest.total_before(stretch.trie, stretch.direction, position - start)
 }
 
+pub fn Row.is_sorted(self, start: Size, end: Size, direction: Direction) -> Bool {
+  if end - start < 2 { return true }
+  first = @start_of(start)
+  first_end = @end_of(first)
+  if end <= first_end { return @is_part_sorted(first, start, end, direction) }
+
+  // The marks cover all but the stretches at the two ends, which may be only partly in the range.
+  last = @start_of(end - 1)
+  wrong_step = match direction {
+    :ascending => @falls.last_up_to(last)
+    :descending => @rises.last_up_to(last)
+  }
+
+  if wrong_step is some(position) and position >= first_end { return false }
+  @is_part_sorted(first, start, first_end, direction)
+    and @is_part_sorted(last, last, end, direction)
+}
+
+// Tests a range inside the stretch that starts at `holder`. If that runs the other way, the range
+// is only in order if all of its keys are equal.
+fn Row.is_part_sorted(self, holder: Size, start: Size, end: Size, wanted: Direction) -> Bool {
+  Stretch { trie, direction } = @stretches[holder]
+  direction == wanted
+    or @forest.key_at(trie, direction, start - holder)
+      == @forest.key_at(trie, direction, end - 1 - holder)
+}
+
 pub fn Row.sort(edit self, start: Size, end: Size, direction: Direction) {
   if end - start < 2 { return }
   holder = @start_of(start)
@@ -62,13 +100,15 @@ pub fn Row.sort(edit self, start: Size, end: Size, direction: Direction) {
   var trie = @stretches[start].trie, next = @end_of(start)
   while next < end {
     later = @stretches[next].trie
-    @starts.remove(next)
-    next = @end_of(next)
+    next = @dissolve(next)
     trie = @forest.merge(trie, later)
     @work.merges += 1
   }
 
   @stretches[start] = Stretch { trie, direction }
+  @mark_edge(start)
+  @mark_inside(start)
+  @mark_edge(end)
 }
 
 // Changes the key at a position. The item leaves its stretch, since it may no longer fit there.
@@ -77,6 +117,8 @@ pub fn Row.set_key(edit self, position: Size, key: Int) {
   @cut(position + 1)
   @totals.add(position, key - @forest.summary(@stretches[position].trie).total)
   @forest.set_key(@slot_at(position), key)
+  @mark_edge(position)
+  @mark_edge(position + 1)
 }
 
 // Makes a stretch start at `position`, unless one does already or that's the end of the row.
@@ -91,7 +133,51 @@ fn Row.cut(edit self, position: Size) {
   @stretches[position] = Stretch { trie: tail, direction }
   @starts.add(position)
   @totals.set_before(position, @totals.before(start) + @forest.summary(head).total)
+  @mark_inside(start)
+  @mark_edge(position)
+  @mark_inside(position)
   @work.splits += 1
+}
+
+// Forgets the start and the marks of a stretch that's joining the one before, and returns its end.
+fn Row.dissolve(edit self, start: Size) -> Size {
+  end = @end_of(start)
+  @starts.remove(start)
+  for position in start..min(start + 2, end) {
+    @rises.remove(position)
+    @falls.remove(position)
+  }
+
+  end
+}
+
+// Marks the step between the stretches that meet at a position, if two do.
+fn Row.mark_edge(edit self, position: Size) {
+  if position == 0 or position == @stretches.size { return }
+  (_, before) = @end_keys(@start_of(position - 1))
+  (after, _) = @end_keys(position)
+  @mark_step(position, before, after)
+}
+
+// Marks the steps inside the stretch that starts at `start`, if it has any.
+fn Row.mark_inside(edit self, start: Size) {
+  if @end_of(start) == start + 1 { return }
+  (first, last) = @end_keys(start)
+  @mark_step(start + 1, first, last)
+}
+
+fn Row.mark_step(edit self, position: Size, before: Int, after: Int) {
+  @rises.set(position, before < after)
+  @falls.set(position, before > after)
+}
+
+// Returns the first and last keys of the stretch that starts at `start`.
+fn Row.end_keys(self, start: Size) -> (Int, Int) {
+  keys = @forest.summary(@stretches[start].trie)
+  match @stretches[start].direction {
+    :ascending => (keys.low, keys.high)
+    :descending => (keys.high, keys.low)
+  }
 }
 
 // Returns the start of the stretch that holds a position.

@@ -58,6 +58,10 @@ pub fn Forest.slot_at(self, trie: Trie, direction: Direction, offset: Size) -> S
   Int(here)
 }
 
+pub fn Forest.key_at(self, trie: Trie, direction: Direction, offset: Size) -> Int {
+  @keys[@slot_at(trie, direction, offset)]
+}
+
 // Returns the total of the keys of the trie's first `count` items, which can't be all of them.
 pub fn Forest.total_before(self, trie: Trie, direction: Direction, count: Size) -> i128 {
   var here = trie, rest = count, total = i128(0)

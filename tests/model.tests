@@ -42,6 +42,14 @@ fn must_precede(a: Item<Int>, b: Item<Int>, direction: Direction) -> Bool {
   }
 }
 
+fn is_in_order(items: [Item<Int>], direction: Direction) -> Bool {
+  for at in 1..items.size {
+    if must_precede(items[at], items[at - 1], direction) { return false }
+  }
+
+  true
+}
+
 fn Pair.compare_items(self) {
   expect @list.size() == @plain.size
   for position, item in @plain { expect @list.get(position) == item }
@@ -50,6 +58,9 @@ fn Pair.compare_items(self) {
 fn Pair.compare_range(self, start: Int, end: Int) {
   slice = @plain[start..end]
   expect @list.total(start, end) == slice.sum(item => i128(item.key))
+  for direction in Direction.all {
+    expect @list.is_sorted(start, end, direction) == is_in_order(slice, direction)
+  }
 }
 
 fn Pair.compare_every_range(self) {
