@@ -59,6 +59,7 @@ pub fn SortableList.replace(edit self, position: Int, take item: Item<T>) -> ign
 }
 
 // Sorts a range by key. In either direction, items with equal keys keep the order that they had.
+// A range that's already in order is left alone, with no splitting or merging.
 pub fn SortableList.sort(edit self, start: Int, end: Int, direction: Direction) fails OutOfRange {
   @check_range(start, end)
   @row.sort(start, end, direction)

@@ -33,6 +33,13 @@ test "sorting inside a stretch that runs that way does no splitting or merging" 
   expect list.work() == Work { splits: 0, merges: 5 }
 }
 
+test "sorting equal keys against their stretch does no splitting or merging" {
+  var list = numbered([2, 1, 2, 3, 2])
+  list.sort(0, 5, :ascending)
+  list.sort(1, 4, :descending)
+  expect list.work() == Work { splits: 0, merges: 4 }
+}
+
 test "sorting inside a stretch that runs the other way splits it at both ends" {
   var list = numbered([3, 1, 4, 1, 5, 9, 2, 6])
   list.sort(0, 8, :ascending)

@@ -91,9 +91,7 @@ fn Row.is_part_sorted(self, holder: Size, start: Size, end: Size, wanted: Direct
 }
 
 pub fn Row.sort(edit self, start: Size, end: Size, direction: Direction) {
-  if end - start < 2 { return }
-  holder = @start_of(start)
-  if end <= @end_of(holder) and @stretches[holder].direction == direction { return }
+  if @is_sorted(start, end, direction) { return }
 
   @cut(start)
   @cut(end)

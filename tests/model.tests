@@ -22,7 +22,10 @@ fn Pair.apply(edit self, step: Step) {
   match step {
     :sort(a, b, direction) => {
       (start, end) = @range(a, b)
+      work = @list.work()
       @list.sort(start, end, direction)
+      expect @list.work().splits <= work.splits + 2
+      if is_in_order(@plain[start..end], direction) { expect @list.work() == work }
       @plain[start..end].sort_with((x, y) => must_precede(x, y, direction))
     }
     :replace(pick, key) => if @plain.size > 0 {
