@@ -48,6 +48,13 @@ pub fn SortableList.get(self, position: Int) -> read Item<T>? {
   if 0 <= position < @size() { @slots[@row.slot_at(position)] } else { none }
 }
 
+// Returns copies of the items in a range. That's quicker than a `get` for each of them.
+pub fn SortableList.items<T: Owned + Copy>(self, start: Int, end: Int) -> List<Item<T>>
+    fails OutOfRange {
+  @check_range(start, end)
+  @row.slots_in(start, end).map(slot => @slots[slot])
+}
+
 // Puts an item at a position, and returns the one that was there. No other item moves.
 pub fn SortableList.replace(edit self, position: Int, take item: Item<T>) -> ignorable Item<T>
     fails NoSuchPosition {

@@ -96,11 +96,21 @@ test "equal keys are in order both ways" {
   expect not list.is_sorted(0, 4, :descending) and not list.is_sorted(1, 5, :descending)
 }
 
+test "a copy of a list is sorted apart from the original" {
+  var list = SortableList<Text>.new([Item { key: 2, value: "b" }, Item { key: 1, value: "a" }])
+  list.sort(0, 2, :ascending)
+  saved = list
+  list.sort(0, 2, :descending)
+  expect saved.items(0, 2).map(item => item.value) == ["a", "b"]
+  expect list.items(0, 2).map(item => item.value) == ["b", "a"]
+}
+
 test "a range that isn't in the list is refused" {
   (start, end) = each((-1, 2), (0, 4), (2, 1), (4, 4), (Int.min_value(), Int.max_value()))
   refusal = OutOfRange { start, end, size: 3 }
   var list = numbered([3, 2, 1])
   expect list.sort(start, end, :ascending) fails OutOfRange(e) and e == refusal
+  expect list.items(start, end) fails OutOfRange(e) and e == refusal
   expect list.total(start, end) fails OutOfRange(e) and e == refusal
   expect list.is_sorted(start, end, :ascending) fails OutOfRange(e) and e == refusal
   expect values(list) == [0, 1, 2]
@@ -119,7 +129,7 @@ test "an empty list has one range" {
   var list = numbered([])
   list.sort(0, 0, each(Direction.all))
   expect list.size() == 0 and list.get(0) is none and list.total(0, 0) == 0
-  expect list.is_sorted(0, 0, :ascending)
+  expect list.is_sorted(0, 0, :ascending) and list.items(0, 0).is_empty()
 }
 
 expect "{OutOfRange { start: 2, end: 9, size: 5 }}" == "2..9 isn't a range in a list of size 5"

@@ -55,6 +55,20 @@ pub fn Row.slot_at(self, position: Size) -> Size {
   @forest.slot_at(stretch.trie, stretch.direction, position - start)
 }
 
+pub fn Row.slots_in(self, start: Size, end: Size) -> List<Size> {
+  var slots = List<Size>()
+  if start == end { return slots }
+
+  var at = @start_of(start)
+  while at < end {
+    Stretch { trie, direction } = @stretches[at]
+    @forest.collect(trie, direction, start - at, end - at, edit slots)
+    at = @end_of(at)
+  }
+
+  slots
+}
+
 // Returns the total of the keys to the left of a position.
 pub fn Row.total_before(self, position: Size) -> i128 {
   if position == @stretches.size { return @totals.before(position) }

@@ -79,6 +79,24 @@ pub fn Forest.total_before(self, trie: Trie, direction: Direction, count: Size) 
   total
 }
 
+// Adds to `slots` those of the items from offset `start` up to `end`, which may lie past the ends.
+pub fn Forest.collect(
+  self,
+  trie: Trie,
+  direction: Direction,
+  start: Int,
+  end: Int,
+  edit slots: List<Size>,
+) {
+  if end <= 0 or start >= @size(trie) { return }
+  if @is_leaf(trie) { return slots.push(Int(trie)) }
+
+  (first, second) = @branch(trie).children(direction)
+  first_size = @size(first)
+  @collect(first, direction, start, end, edit slots)
+  @collect(second, direction, start - first_size, end - first_size, edit slots)
+}
+
 // Changes the key in a slot, whose leaf has to be a trie by itself.
 pub fn Forest.set_key(edit self, slot: Size, key: Int) { @keys[slot] = key }
 

@@ -60,6 +60,7 @@ fn Pair.compare_items(self) {
 
 fn Pair.compare_range(self, start: Int, end: Int) {
   slice = @plain[start..end]
+  expect @list.items(start, end) == slice
   expect @list.total(start, end) == slice.sum(item => i128(item.key))
   for direction in Direction.all {
     expect @list.is_sorted(start, end, direction) == is_in_order(slice, direction)
