@@ -3,6 +3,8 @@
 // A trie only forks where its keys differ, so n items need n - 1 branches however wide the keys
 // are. Items that share a key hang from a weight-balanced tree, in the order that they have in the
 // list. That order is the same in both directions, which is what makes a sort stable.
+//
+// So no trie is deeper than 64 levels of keys and 75 of ties, and recursing over one is safe.
 
 // Leaves and branches are numbered together, and each number has to fit in 32 bits.
 pub const max_size = 1 << 31
@@ -80,6 +82,7 @@ pub fn Forest.total_before(self, trie: Trie, direction: Direction, count: Size) 
 }
 
 // Adds to `slots` those of the items from offset `start` up to `end`, which may lie past the ends.
+// allow(may-not-terminate): each call goes one level down.
 pub fn Forest.collect(
   self,
   trie: Trie,
@@ -102,8 +105,9 @@ pub fn Forest.set_key(edit self, slot: Size, key: Int) { @keys[slot] = key }
 
 // Makes one trie of two. Where keys tie, the items of `earlier` come before those of `later`.
 //
-// It only goes down where both tries have keys, and each step there undoes a step of an earlier
-// split, or of building the list. So the splits pay for the merges.
+// It only goes down to a prefix that both tries have, and leaves one trie with it. A split gives
+// both halves at most one prefix for each bit of a key, so the splits pay for the later merges.
+// allow(may-not-terminate): each call goes one level down, in one trie or both.
 pub fn Forest.merge(edit self, earlier: Trie, later: Trie) -> Trie {
   a = @summary(earlier)
   b = @summary(later)
@@ -144,6 +148,7 @@ pub fn Forest.merge(edit self, earlier: Trie, later: Trie) -> Trie {
 }
 
 // Splits a trie into its first `count` items and the rest.
+// allow(may-not-terminate): each call goes one level down.
 pub fn Forest.split(edit self, trie: Trie, direction: Direction, count: Size) -> (Trie, Trie) {
   require 0 < count < @size(trie)
 
@@ -162,6 +167,7 @@ pub fn Forest.split(edit self, trie: Trie, direction: Direction, count: Size) ->
 }
 
 // Joins two trees of the same key, end to end, and keeps the result balanced.
+// allow(may-not-terminate): each call has fewer items, or two sides that are closer in size.
 fn Forest.chain(edit self, earlier: Trie, later: Trie) -> Trie {
   earlier_size = @size(earlier)
   later_size = @size(later)
