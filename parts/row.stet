@@ -109,13 +109,15 @@ pub fn Row.sort(edit self, start: Size, end: Size, direction: Direction) {
 
   @cut(start)
   @cut(end)
-  var trie = @stretches[start].trie, next = @end_of(start)
+  var (trie, next) = @take_stretches(start, end)
   while next < end {
-    later = @stretches[next].trie
-    next = @dissolve(next)
+    (later, after) = @take_stretches(next, end)
     trie = @forest.merge(trie, later)
     @work.merges += 1
+    next = after
   }
+
+  @starts.add(start)
 
   @stretches[start] = Stretch { trie, direction }
   @mark_edge(start)
@@ -151,7 +153,18 @@ fn Row.cut(edit self, position: Size) {
   @work.splits += 1
 }
 
-// Forgets the start and the marks of a stretch that's joining the one before, and returns its end.
+// Takes the stretch at `start` out of the row, or else all the single items from there to `limit`
+// that come before a longer stretch. Returns their trie, and where they ended.
+fn Row.take_stretches(edit self, start: Size, limit: Size) -> (Trie, Size) {
+  var end = @dissolve(start)
+  if end > start + 1 { return (@stretches[start].trie, end) }
+
+  while end < limit and @end_of(end) == end + 1 { end = @dissolve(end) }
+  @work.merges += end - start - 1
+  (@forest.gather(end - start, offset => @stretches[start + offset].trie), end)
+}
+
+// Forgets the start and the marks of a stretch, and returns its end.
 fn Row.dissolve(edit self, start: Size) -> Size {
   end = @end_of(start)
   @starts.remove(start)

@@ -22,6 +22,8 @@ pub data Summary { total: i128, low: Int, high: Int }
 // ties, whose earlier items are on the left.
 type Branch { total: i128, low: Int, high: Int, size: u32, left: Trie, right: Trie }
 
+type Entry { key: Int, leaf: Trie }
+
 // Holds all of one list's tries. A call that returns a trie uses up the ones that it was given.
 pub type Forest { keys: List<Int>, branches: List<Branch>, vacant: List<Trie> }
 
@@ -102,6 +104,39 @@ pub fn Forest.collect(
 
 // Changes the key in a slot, whose leaf has to be a trie by itself.
 pub fn Forest.set_key(edit self, slot: Size, key: Int) { @keys[slot] = key }
+
+// Makes one trie of many leaves, which are in the list's order. Sorting them and building from the
+// bottom up is several times as fast as merging them one by one.
+pub fn Forest.gather(edit self, count: Size, leaf_at: fn(Size) -> Trie) -> Trie {
+  require count > 0
+
+  var entries = List.filled_by(count, offset => {
+    trie = leaf_at(offset)
+    Entry { key: @keys[Int(trie)], leaf: trie }
+  })
+
+  entries.sort_by_int(entry => entry.key)
+  @build(entries)
+}
+
+// allow(may-not-terminate): each call has fewer entries.
+fn Forest.build(edit self, sorted: [Entry]) -> Trie {
+  if sorted is [only] { return only.leaf }
+
+  low = sorted[0].key
+  high = sorted[sorted.size - 1].key
+  left_size = if low == high {
+    sorted.size / 2
+  } else {
+    middle = pivot(low, high)
+    sorted.partition_point(entry => entry.key < middle)
+  }
+
+  left = @build(sorted[..left_size])
+  right = @build(sorted[left_size..])
+  total = @summary(left).total + @summary(right).total
+  @store(Branch { total, low, high, size: u32(sorted.size), left, right })
+}
 
 // Makes one trie of two. Where keys tie, the items of `earlier` come before those of `later`.
 //

@@ -40,12 +40,12 @@ fn stable_order(keys: [Int], direction: Direction) -> List<Int> {
   slots
 }
 
-// Merges two tries, splits the result, and merges that again.
+// Makes a trie in each of the two ways, merges them, splits the result, and merges that again.
 fn check_merge_and_split(keys: [Int], direction: Direction, seam: Size, cut: Size) {
   var forest = Forest.new(copy keys)
   expected = stable_order(keys, direction)
   earlier = forest.merge_leaves(0, seam)
-  later = forest.merge_leaves(seam, keys.size)
+  later = forest.gather(keys.size - seam, offset => leaf(seam + offset))
   whole = forest.merge(earlier, later)
   expect forest.slots(whole, direction) == expected
 
