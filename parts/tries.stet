@@ -20,7 +20,15 @@ pub data Summary { total: i128, low: Int, high: Int }
 
 // If low < high, the keys on the left are those below pivot(low, high). Otherwise this is a tree of
 // ties, whose earlier items are on the left.
-type Branch { total: i128, low: Int, high: Int, size: u32, left: Trie, right: Trie }
+type Branch {
+  total: i128,
+  low: Int,
+  high: Int,
+  size: u32,
+  left_size: u32,  // This saves a search from reading a child that it doesn't go into.
+  left: Trie,
+  right: Trie,
+}
 
 type Entry { key: Int, leaf: Trie }
 
@@ -54,8 +62,7 @@ pub inline fn Forest.summary(self, trie: Trie) -> Summary {
 pub fn Forest.slot_at(self, trie: Trie, direction: Direction, offset: Size) -> Size {
   var here = trie, rest = offset
   while not @is_leaf(here) {
-    (first, second) = @branch(here).children(direction)
-    first_size = @size(first)
+    (first, first_size, second) = @branch(here).children(direction)
     if rest < first_size { here = first } else { (here, rest) = (second, rest - first_size) }
   }
 
@@ -70,8 +77,7 @@ pub fn Forest.key_at(self, trie: Trie, direction: Direction, offset: Size) -> In
 pub fn Forest.total_before(self, trie: Trie, direction: Direction, count: Size) -> i128 {
   var here = trie, rest = count, total = i128(0)
   while rest > 0 {
-    (first, second) = @branch(here).children(direction)
-    first_size = @size(first)
+    (first, first_size, second) = @branch(here).children(direction)
     if rest < first_size {
       here = first
     } else {
@@ -96,8 +102,7 @@ pub fn Forest.collect(
   if end <= 0 or start >= @size(trie) { return }
   if @is_leaf(trie) { return slots.push(Int(trie)) }
 
-  (first, second) = @branch(trie).children(direction)
-  first_size = @size(first)
+  (first, first_size, second) = @branch(trie).children(direction)
   @collect(first, direction, start, end, edit slots)
   @collect(second, direction, start - first_size, end - first_size, edit slots)
 }
@@ -135,7 +140,15 @@ fn Forest.build(edit self, sorted: [Entry]) -> Trie {
   left = @build(sorted[..left_size])
   right = @build(sorted[left_size..])
   total = @summary(left).total + @summary(right).total
-  @store(Branch { total, low, high, size: u32(sorted.size), left, right })
+  @store(Branch {
+    total,
+    low,
+    high,
+    size: u32(sorted.size),
+    left_size: u32(left_size),
+    left,
+    right,
+  })
 }
 
 // Makes one trie of two. Where keys tie, the items of `earlier` come before those of `later`.
@@ -152,7 +165,9 @@ pub fn Forest.merge(edit self, earlier: Trie, later: Trie) -> Trie {
 
   size = u32(@size(earlier) + @size(later))
   middle = pivot(low, high)
-  (left, right) = match (a.side_of(middle), b.side_of(middle)) {
+  (a_side, b_side) = (a.side_of(middle), b.side_of(middle))
+  left_size = u32(@size_below(earlier, a_side) + @size_below(later, b_side))
+  (left, right) = match (a_side, b_side) {
     (:below, :above) => (earlier, later)
     (:above, :below) => (later, earlier)
     (:across, :across) => {
@@ -179,7 +194,7 @@ pub fn Forest.merge(edit self, earlier: Trie, later: Trie) -> Trie {
     (:below, :below) | (:above, :above) => panic("a pivot has keys on both sides")
   }
 
-  @store(Branch { total: a.total + b.total, low, high, size, left, right })
+  @store(Branch { total: a.total + b.total, low, high, size, left_size, left, right })
 }
 
 // Splits a trie into its first `count` items and the rest.
@@ -187,9 +202,8 @@ pub fn Forest.merge(edit self, earlier: Trie, later: Trie) -> Trie {
 pub fn Forest.split(edit self, trie: Trie, direction: Direction, count: Size) -> (Trie, Trie) {
   require 0 < count < @size(trie)
 
-  (first, second) = @branch(trie).children(direction)
+  (first, first_size, second) = @branch(trie).children(direction)
   @vacant.push(trie)
-  first_size = @size(first)
   if count < first_size {
     (head, rest) = @split(first, direction, count)
     (head, @merge(rest, second))
@@ -230,6 +244,7 @@ fn Forest.chain(edit self, earlier: Trie, later: Trie) -> Trie {
       low: key,
       high: key,
       size,
+      left_size: u32(earlier_size),
       left: earlier,
       right: later,
     })
@@ -254,9 +269,22 @@ fn Summary.side_of(self, middle: Int) -> Side {
   if @high < middle { :below } else if @low >= middle { :above } else { :across }
 }
 
-// Returns the two children in the order that they're read.
-inline fn Branch.children(self, direction: Direction) -> (Trie, Trie) {
-  if direction is :descending and @low != @high { (@right, @left) } else { (@left, @right) }
+// Returns how many of a trie's keys are below a pivot, given the side of it that the trie is on.
+inline fn Forest.size_below(self, trie: Trie, side: Side) -> Size {
+  match side {
+    :below => @size(trie)
+    :across => @branch(trie).left_size
+    :above => 0
+  }
+}
+
+// Returns the child that's read first, its size, and the other child.
+inline fn Branch.children(self, direction: Direction) -> (Trie, Size, Trie) {
+  if direction is :descending and @low != @high {
+    (@right, @size - @left_size, @left)
+  } else {
+    (@left, @left_size, @right)
+  }
 }
 
 inline fn Forest.is_leaf(self, trie: Trie) -> Bool { Int(trie) < @keys.size }

@@ -7,7 +7,8 @@ fn Forest.checked_slots(self, trie: Trie) -> List<Int> {
   right = @checked_slots(branch.right)
   keys = (left + right).map(slot => @keys[slot])
   expect not @vacant.has(trie)
-  expect branch.size == keys.size and branch.total == keys.sum(key => i128(key))
+  expect branch.size == keys.size and branch.left_size == left.size
+  expect branch.total == keys.sum(key => i128(key))
   expect keys.min() == branch.low and keys.max() == branch.high
   if branch.low == branch.high {
     expect left.size <= 3 * right.size and right.size <= 3 * left.size
