@@ -37,6 +37,7 @@ pub type SortableList<T: Owned> { slots: List<Item<T>>, row: Row }
 // Makes a list of the items, in the order given.
 pub fn SortableList.new(take items: List<Item<T>>) -> SortableList<T> {
   require items.size <= max_size
+  claim result.size() == old items.size
 
   SortableList { row: Row.new(items.map(item => item.key)), slots: items }
 }
@@ -45,12 +46,16 @@ pub fn SortableList.size(self) -> Size { @slots.size }
 
 // Returns the item at a position, without copying it.
 pub fn SortableList.get(self, position: Int) -> read Item<T>? {
+  claim (result is none) == (position < 0 or position >= @size())
+
   if 0 <= position < @size() { @slots[@row.slot_at(position)] } else { none }
 }
 
 // Returns copies of the items in a range. That's quicker than a `get` for each of them.
 pub fn SortableList.items<T: Owned + Copy>(self, start: Int, end: Int) -> List<Item<T>>
     fails OutOfRange {
+  claim succeeds == (0 <= start <= end <= @size())
+
   @check_range(start, end)
   @row.slots_in(start, end).map(slot => @slots[slot])
 }
@@ -58,6 +63,11 @@ pub fn SortableList.items<T: Owned + Copy>(self, start: Int, end: Int) -> List<I
 // Puts an item at a position, and returns the one that was there. No other item moves.
 pub fn SortableList.replace(edit self, position: Int, take item: Item<T>) -> ignorable Item<T>
     fails NoSuchPosition {
+  claim succeeds == (0 <= position < @size())
+  claim if fails { identical(self, old self) }
+  claim if succeeds { identical(some(result), (old self).get(position)) }
+  claim @size() == (old self).size()
+
   if not 0 <= position < @size() { fail NoSuchPosition { position, size: @size() } }
 
   slot = @row.slot_at(position)
@@ -68,12 +78,20 @@ pub fn SortableList.replace(edit self, position: Int, take item: Item<T>) -> ign
 // Sorts a range by key. In either direction, items with equal keys keep the order that they had.
 // A range that's already in order is left alone, with no splitting or merging.
 pub fn SortableList.sort(edit self, start: Int, end: Int, direction: Direction) fails OutOfRange {
+  claim succeeds == (0 <= start <= end <= @size())
+  claim if fails { identical(self, old self) }
+  claim identical(@slots, old @slots)
+  claim if succeeds and (old @row).is_sorted(start, end, direction) { identical(self, old self) }
+  claim @work().splits <= (old self).work().splits + 2
+
   @check_range(start, end)
   @row.sort(start, end, direction)
 }
 
 // Returns the exact total of the keys in a range, which may be too large for an Int.
 pub fn SortableList.total(self, start: Int, end: Int) -> i128 fails OutOfRange {
+  claim succeeds == (0 <= start <= end <= @size())
+
   @check_range(start, end)
   @row.total_before(end) - @row.total_before(start)
 }
@@ -81,6 +99,8 @@ pub fn SortableList.total(self, start: Int, end: Int) -> i128 fails OutOfRange {
 // Says whether sorting a range would leave it as it is. Equal keys are in order both ways.
 pub fn SortableList.is_sorted(self, start: Int, end: Int, direction: Direction) -> Bool
     fails OutOfRange {
+  claim succeeds == (0 <= start <= end <= @size())
+
   @check_range(start, end)
   @row.is_sorted(start, end, direction)
 }

@@ -78,6 +78,8 @@ pub fn Row.total_before(self, position: Size) -> i128 {
 }
 
 pub fn Row.is_sorted(self, start: Size, end: Size, direction: Direction) -> Bool {
+  claim if @is_inside_stretch(start, end, direction) { result }
+
   if end - start < 2 { return true }
   first = @start_of(start)
   first_end = @end_of(first)
@@ -105,6 +107,16 @@ fn Row.is_part_sorted(self, holder: Size, start: Size, end: Size, wanted: Direct
 }
 
 pub fn Row.sort(edit self, start: Size, end: Size, direction: Direction) {
+  claim if (old self).is_inside_stretch(start, end, direction) { identical(self, old self) }
+  claim if (old self).is_sorted(start, end, direction) {
+    identical(self, old self)
+      and Forest.split never called
+      and Forest.merge never called
+      and Forest.gather never called
+  }
+
+  claim @work.splits <= old @work.splits + 2
+
   if @is_sorted(start, end, direction) { return }
 
   @cut(start)
@@ -212,3 +224,11 @@ fn Row.start_of(self, position: Size) -> Size {
 
 // Returns the end of the stretch that starts at `start`.
 fn Row.end_of(self, start: Size) -> Size { start + @forest.size(@stretches[start].trie) }
+
+// Whether a range lies inside one stretch that runs in this direction.
+pub spec fn Row.is_inside_stretch(self, start: Size, end: Size, direction: Direction) -> Bool {
+  @starts.last_up_to(start) is some(holder)
+    and @stretches.get(holder) is some(stretch)
+    and stretch.direction == direction
+    and end <= holder + @forest.stored_size(stretch.trie)
+}

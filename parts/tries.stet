@@ -5,6 +5,7 @@
 // list. That order is the same in both directions, which is what makes a sort stable.
 //
 // So no trie is deeper than 64 levels of keys and 75 of ties, and recursing over one is safe.
+import ./pivots { pivot }
 
 // Leaves and branches are numbered together, and each number has to fit in 32 bits.
 pub const max_size = 1 << 31
@@ -45,7 +46,14 @@ pub fn Forest.new(take keys: List<Int>) -> Forest {
 pub fn leaf(slot: Size) -> Trie { Trie(slot) }
 
 pub inline fn Forest.size(self, trie: Trie) -> Size {
+  claim result == @stored_size(trie)
+
   if @is_leaf(trie) { 1 } else { @branch(trie).size }
+}
+
+// The same as `size`, for claims, which need an answer even for a number that isn't a trie.
+pub spec fn Forest.stored_size(self, trie: Trie) -> Int {
+  if Int(trie) < @keys.size { 1 } else { @branches.get(Int(trie) - @keys.size)?.size else 0 }
 }
 
 pub inline fn Forest.summary(self, trie: Trie) -> Summary {
@@ -252,16 +260,6 @@ fn Forest.chain(edit self, earlier: Trie, later: Trie) -> Trie {
 }
 
 fn outweighs(size: Size, other: Size) -> Bool { size > 3 * other }
-
-// Returns the key at which a trie with these ends forks. It has the leading bits that they share,
-// then the next bit of `high`, and then zeros.
-fn pivot(low: Int, high: Int) -> Int {
-  require low < high
-  claim low < result <= high
-
-  bit = u64.wrap(low ^ high).bit_width() - 1
-  (high >> bit) <<% bit
-}
 
 type Side = below | across | above
 

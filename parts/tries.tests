@@ -80,7 +80,3 @@ test "keys can differ at every bit" {
   for bit in 0..63 { keys.extend([1 << bit, -(1 << bit)]) }
   check_merge_and_split(keys, each(Direction.all), 50, each(1, 64, 65, 129))
 }
-
-expect pivot(0b1000, 0b1011) == 0b1010
-expect pivot(-1, 0) == 0 and pivot(Int.min_value(), Int.max_value()) == 0
-expect pivot(-8, -1) == -4

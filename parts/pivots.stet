@@ -1,0 +1,52 @@
+// Where a binary trie forks, given its lowest and highest keys.
+
+// Returns the lowest key that belongs on the right. It has the leading bits that the two share,
+// then the next bit of `high`, and then zeros.
+pub fn pivot(low: Int, high: Int) -> Int {
+  require low < high
+  claim low < result <= high
+
+  bit = fork_bit(low, high)
+  (high >> bit) << bit
+}
+
+// Returns the highest bit at which two keys differ.
+fn fork_bit(low: Int, high: Int) -> Int {
+  require low < high
+  claim 0 <= result < 64
+  claim low >> result < high >> result
+
+  u64.wrap(low ^ high).bit_width() - 1
+}
+
+// This is why a merge can pair off the children of two tries that both lie across its pivot.
+pub proof fn same_pivot_across(low: Int, high: Int, inner_low: Int, inner_high: Int) {
+  require low <= inner_low < inner_high <= high
+  require inner_low < pivot(low, high) <= inner_high
+  claim pivot(inner_low, inner_high) == pivot(low, high)
+
+  outer = fork_bit(low, high)
+  inner = fork_bit(inner_low, inner_high)
+  shift_keeps_order(low, inner_low, inner)
+  shift_keeps_order(inner_high, high, inner)
+  fork_is_highest(low, high, inner)
+  below_rounded(inner_low, high, outer)
+  below_rounded(inner_high, high, outer)
+  fork_is_highest(inner_low, inner_high, outer)
+  prove inner == outer
+}
+
+proof fn fork_is_highest(low: Int, high: Int, bit: Int) {
+  require low < high, 0 <= bit < 64
+  claim if low >> bit < high >> bit { bit <= fork_bit(low, high) }
+}
+
+proof fn shift_keeps_order(a: Int, b: Int, bit: Int) {
+  require a <= b, 0 <= bit < 64
+  claim a >> bit <= b >> bit
+}
+
+proof fn below_rounded(key: Int, high: Int, bit: Int) {
+  require 0 <= bit < 64
+  claim (key < ((high >> bit) << bit)) == (key >> bit < high >> bit)
+}
