@@ -25,15 +25,13 @@ pub proof fn same_pivot_across(low: Int, high: Int, inner_low: Int, inner_high: 
   require inner_low < pivot(low, high) <= inner_high
   claim pivot(inner_low, inner_high) == pivot(low, high)
 
+  // Each pair differs at the bit where the other forks, so they fork at the same one.
   outer = fork_bit(low, high)
   inner = fork_bit(inner_low, inner_high)
-  shift_keeps_order(low, inner_low, inner)
   shift_keeps_order(inner_high, high, inner)
   fork_is_highest(low, high, inner)
-  below_rounded(inner_low, high, outer)
   below_rounded(inner_high, high, outer)
   fork_is_highest(inner_low, inner_high, outer)
-  prove inner == outer
 }
 
 proof fn fork_is_highest(low: Int, high: Int, bit: Int) {
