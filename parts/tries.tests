@@ -1,3 +1,5 @@
+import random
+
 // Checks the shape of a trie and all that its branches store, and returns its slots, left to right.
 fn Forest.checked_slots(self, trie: Trie) -> List<Int> {
   if @is_leaf(trie) { return [Int(trie)] }
@@ -79,4 +81,19 @@ test "keys can differ at every bit" {
   var keys: List<Int> = [Int.max_value(), 0, Int.min_value(), -1]
   for bit in 0..63 { keys.extend([1 << bit, -(1 << bit)]) }
   check_merge_and_split(keys, each(Direction.all), 50, each(1, 64, 65, 129))
+}
+
+test "cutting and merging over and over keeps the balance, and takes no more branches" {
+  size = 200
+  spread = each(1, 3, 1 << 40)
+  var rng = random.new(3)
+  var forest = Forest.new(List.filled_by(size, _ => rng.below(spread)))
+  var trie = forest.gather(size, slot => leaf(slot))
+  for _ in 0..300 {
+    // A cut near an end is the likeliest to upset the balance.
+    count = 1 + rng.below(if rng.below(2) == 0 { 4 } else { size - 1 })
+    (head, tail) = forest.split(trie, Direction.all[rng.below(2)], count)
+    trie = forest.merge(tail, head)
+    expect forest.checked_slots(trie).size == size and forest.branches.size == size - 1
+  }
 }
