@@ -11,3 +11,9 @@
 4. Sorting a range inside one stretch that already runs in that direction does no splitting or merging.
 5. Sorting again and again stays cheap and needs no more memory, even when many keys are equal.
 6. A range or a position that isn't in the list is refused, and changes nothing.
+
+## Other rules
+- Each item starts as a stretch by itself, so sorting k new items that are out of order counts as k - 1 merges.
+- Replacing an item by one with another key makes it a stretch by itself, which takes up to two splits. With the same key it takes none.
+- A sort that finds its range in order leaves the stretches there unmerged.
+- A copy of a list is independent of the original, and starts with its counts of work.
