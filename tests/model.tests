@@ -1,16 +1,23 @@
 // Takes the same steps on a SortableList and on a plain list, and compares all that a user can see.
 import random
-import rangesort { Direction, Item, SortableList }
+import rangesort { Direction, Item, SortableList, Work }
 
 // The numbers in a step are fitted to the size of the list.
 type Step = sort(u16, u16, Direction) | replace(u16, Int)
 
-type Pair { list: SortableList<Int>, plain: List<Item<Int>>, next_value: Int }
+type Pair {
+  list: SortableList<Int>,
+  plain: List<Item<Int>>,
+  next_value: Int,
+  is_edge: List<Bool>,  // Whether a stretch starts or ends at each position.
+  work: Work = Work {},
+}
 
 // No two items have the same value, so a swap of equal keys is noticed.
 fn Pair.new(keys: [Int]) -> Pair {
   plain = List.filled_by(keys.size, at => Item<Int> { key: keys[at], value: at })
-  Pair { list: SortableList.new(plain), plain, next_value: keys.size }
+  is_edge = List.filled(keys.size + 1, true)
+  Pair { list: SortableList.new(plain), plain, next_value: keys.size, is_edge }
 }
 
 fn Pair.range(self, a: Int, b: Int) -> (Int, Int) {
@@ -25,7 +32,12 @@ fn Pair.apply(edit self, step: Step) {
       work = @list.work()
       @list.sort(start, end, direction)
       expect @list.work().splits <= work.splits + 2
-      if is_in_order(@plain[start..end], direction) { expect @list.work() == work }
+      if is_in_order(@plain[start..end], direction) {
+        expect @list.work() == work
+      } else {
+        @make_stretch(start, end)
+      }
+
       @plain[start..end].sort_with((x, y) => must_precede(x, y, direction))
     }
     :replace(pick, key) => if @plain.size > 0 {
@@ -33,9 +45,23 @@ fn Pair.apply(edit self, step: Step) {
       item = Item { key, value: @next_value }
       @next_value += 1
       expect @list.replace(position, item) == @plain[position]
+      if key != @plain[position].key { @make_stretch(position, position + 1) }
       @plain[position] = item
     }
   }
+
+  expect @list.work() == @work
+}
+
+// Counts the splits and merges that it takes to make a range one stretch.
+fn Pair.make_stretch(edit self, start: Int, end: Int) {
+  for edge in [start, end] {
+    if not @is_edge[edge] { @work.splits += 1 }
+    @is_edge[edge] = true
+  }
+
+  @work.merges += @is_edge[start + 1..end].count(is_edge => is_edge)
+  @is_edge[start + 1..end].fill(false)
 }
 
 fn must_precede(a: Item<Int>, b: Item<Int>, direction: Direction) -> Bool {
