@@ -1,0 +1,93 @@
+// The leaves of the tries. Each holds a few items side by side, so that reading them, or moving
+// them about, costs one trip to memory and not one for each.
+import ../rangesort { Item }
+
+// The items are in order of key, and then in the order that they have in the list.
+pub type Leaf<T: Owned> {
+  pub readonly items: List<Item<T>>,
+  room: Int,  // How many items it has memory for.
+}
+
+// A leaf grows by this many items at a time. Doubling would leave a third of the memory unused.
+const growth = 8
+
+pub fn Leaf.new(take items: List<Item<T>>) -> Leaf<T> { Leaf { room: items.size, items } }
+
+pub fn Leaf.into_items(take self) -> List<Item<T>> { take @items }
+
+// Removes and returns the items from an index on.
+pub fn Leaf.split_off(edit self, index: Int) -> Leaf<T> {
+  tail = @items.split_off(index)
+  @trim()
+  Leaf.new(tail)
+}
+
+// Moves the first items of a run of ties to its end, so that the last ones lie before `index`.
+// That's where they belong if the leaf is about to be cut there, and is being read downward.
+pub fn Leaf.put_last_ties_before(edit self, index: Int) {
+  if @items[index - 1].key != @items[index].key { return }
+
+  (start, end) = ties_around(@items, index)
+  @items[start..end].rotate_left(end - index)
+}
+
+// Makes one leaf of two. Where keys tie, the items of `earlier` come first.
+pub fn merge<T: Owned>(take earlier: Leaf<T>, take later: Leaf<T>) -> Leaf<T> {
+  if earlier.last_key() <= later.first_key() {
+    earlier.append(later)
+    return earlier
+  }
+
+  if later.last_key() < earlier.first_key() {
+    later.append(earlier)
+    return later
+  }
+
+  var merged = Leaf<T>.new([]), waiting = later.into_items()
+  merged.make_room(earlier.items.size + waiting.size)
+  waiting.reverse()
+  for item in take earlier.items {
+    while waiting.last() is some(next) and next.key < item.key {
+      merged.items.push(waiting.pop() else panic("it has a last item"))
+    }
+
+    merged.items.push(item)
+  }
+
+  waiting.reverse()
+  merged.items.append(waiting)
+  merged
+}
+
+pub fn Leaf.first_key(self) -> Int { @items[0].key }
+
+pub fn Leaf.last_key(self) -> Int { @items[@items.size - 1].key }
+
+fn Leaf.append(edit self, take more: Leaf<T>) {
+  @make_room(more.items.size)
+  @items.append(more.into_items())
+}
+
+fn Leaf.make_room(edit self, more: Int) {
+  if @items.size + more <= @room { return }
+
+  @room = (@items.size + more).round_up(growth)
+  @items.reserve_exact(@room - @items.size)
+}
+
+// Gives memory back once most of it is unused, or many short leaves could each hold on to a lot.
+fn Leaf.trim(edit self) {
+  if @room <= 4 * @items.size + growth { return }
+
+  @items.shrink_to_fit()
+  @room = @items.size
+}
+
+// Returns the range of the sorted items that have the same key as the one at an index.
+pub fn ties_around<T: Owned>(items: [Item<T>], index: Int) -> (Int, Int) {
+  key = items[index].key
+  var start = index, end = index + 1
+  while start > 0 and items[start - 1].key == key { start -= 1 }
+  while end < items.size and items[end].key == key { end += 1 }
+  (start, end)
+}

@@ -1,0 +1,15 @@
+// A count of items and the total of their keys, as one number, so that one addition does both.
+import ../rangesort { Item }
+
+// The count is in the low 32 bits. The total of 2^31 keys takes 95 of the bits above those.
+pub type Tally = distinct i128
+
+pub fn Tally.new(total: i128, size: Int) -> Tally { Tally((total << 32) + u32(size)) }
+
+pub fn Tally.size(self) -> Int { u32.wrap(self) }
+
+pub fn Tally.total(self) -> i128 { i128(self) >> 32 }
+
+pub fn tally_of<T: Owned>(items: [Item<T>]) -> Tally {
+  Tally.new(items.sum(item => i128(item.key)), items.size)
+}
