@@ -31,58 +31,65 @@ NoSuchPosition is Shown {
   fn text(self) -> Text { "{@position} isn't a position in a list of size {@size}" }
 }
 
-// The items stay in their slots, and the row says which slot is at each position.
-pub type SortableList<T: Owned> { slots: List<Item<T>>, row: Row }
+pub type SortableList<T: Owned> { row: Row<T> }
+
+// The most items in a trie's leaf. More make the tries shallower, but each edit moves more of them.
+const usual_leaf_limit = 192
 
 // Makes a list of the items, in the order given.
 pub fn SortableList.new(take items: List<Item<T>>) -> SortableList<T> {
   require items.size <= max_size
-  claim result.size() == old items.size
+  tested claim result.size() == old items.size
 
-  SortableList { row: Row.new(items.map(item => item.key)), slots: items }
+  SortableList.with_leaf_limit(items, usual_leaf_limit)
 }
 
-pub fn SortableList.size(self) -> Size { @slots.size }
+// With a small limit, a test's short list has as many levels as a real one.
+internal fn SortableList.with_leaf_limit(take items: List<Item<T>>, limit: Int) -> SortableList<T> {
+  SortableList { row: Row.new(items, limit) }
+}
+
+pub fn SortableList.size(self) -> Size { @row.size() }
 
 // Returns the item at a position, without copying it.
 pub fn SortableList.get(self, position: Int) -> read Item<T>? {
-  claim (result is none) == (position < 0 or position >= @size())
+  tested claim (result is none) == (position < 0 or position >= @size())
 
-  if 0 <= position < @size() { @slots[@row.slot_at(position)] } else { none }
+  if 0 <= position < @size() { @row.item_at(position) } else { none }
 }
 
 // Returns copies of the items in a range. That's quicker than a `get` for each of them.
 pub fn SortableList.items<T: Owned + Copy>(self, start: Int, end: Int) -> List<Item<T>>
     fails OutOfRange {
-  claim succeeds == (0 <= start <= end <= @size())
+  tested claim succeeds == (0 <= start <= end <= @size())
 
   @check_range(start, end)
-  @row.slots_in(start, end).map(slot => @slots[slot])
+  @row.items(start, end)
 }
 
 // Puts an item at a position, and returns the one that was there. No other item moves.
 pub fn SortableList.replace(edit self, position: Int, take item: Item<T>) -> ignorable Item<T>
     fails NoSuchPosition {
-  claim succeeds == (0 <= position < @size())
-  claim if fails { identical(self, old self) }
-  claim if succeeds { identical(some(result), (old self).get(position)) }
-  claim @size() == (old self).size()
+  tested claim succeeds == (0 <= position < @size())
+  tested claim if fails { identical(self, old self) }
+  tested claim if succeeds { identical(some(result), (old self).get(position)) }
+  tested claim @size() == (old self).size()
 
   if not 0 <= position < @size() { fail NoSuchPosition { position, size: @size() } }
 
-  slot = @row.slot_at(position)
-  if item.key != @slots[slot].key { @row.set_key(position, item.key) }
-  replace(edit @slots[slot], item)
+  @row.replace(position, item)
 }
 
 // Sorts a range by key. In either direction, items with equal keys keep the order that they had.
 // A range that's already in order is left alone, with no splitting or merging.
 pub fn SortableList.sort(edit self, start: Int, end: Int, direction: Direction) fails OutOfRange {
-  claim succeeds == (0 <= start <= end <= @size())
-  claim if fails { identical(self, old self) }
-  claim identical(@slots, old @slots)
-  claim if succeeds and (old @row).is_sorted(start, end, direction) { identical(self, old self) }
-  claim @work().splits <= (old self).work().splits + 2
+  tested claim succeeds == (0 <= start <= end <= @size())
+  tested claim if fails { identical(self, old self) }
+  tested claim if succeeds and (old @row).is_sorted(start, end, direction) {
+    identical(self, old self)
+  }
+
+  tested claim @work().splits <= (old self).work().splits + 2
 
   @check_range(start, end)
   @row.sort(start, end, direction)
@@ -90,7 +97,7 @@ pub fn SortableList.sort(edit self, start: Int, end: Int, direction: Direction) 
 
 // Returns the exact total of the keys in a range, which may be too large for an Int.
 pub fn SortableList.total(self, start: Int, end: Int) -> i128 fails OutOfRange {
-  claim succeeds == (0 <= start <= end <= @size())
+  tested claim succeeds == (0 <= start <= end <= @size())
 
   @check_range(start, end)
   @row.total_before(end) - @row.total_before(start)
@@ -99,7 +106,7 @@ pub fn SortableList.total(self, start: Int, end: Int) -> i128 fails OutOfRange {
 // Says whether sorting a range would leave it as it is. Equal keys are in order both ways.
 pub fn SortableList.is_sorted(self, start: Int, end: Int, direction: Direction) -> Bool
     fails OutOfRange {
-  claim succeeds == (0 <= start <= end <= @size())
+  tested claim succeeds == (0 <= start <= end <= @size())
 
   @check_range(start, end)
   @row.is_sorted(start, end, direction)

@@ -13,6 +13,9 @@ const growth = 8
 
 pub fn Leaf.new(take items: List<Item<T>>) -> Leaf<T> { Leaf { room: items.size, items } }
 
+// The caller mustn't change the item's key.
+pub fn Leaf.item(self, index: Int) -> edit Item<T> { @items[index] }
+
 pub fn Leaf.into_items(take self) -> List<Item<T>> { take @items }
 
 // Removes and returns the items from an index on.

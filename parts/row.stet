@@ -1,6 +1,5 @@
-// The order of a list's items, as a row of stretches that are each already sorted.
-//
-// This knows each item only by its key and its slot, which is where it was when the list was made.
+// A list's items, as a row of stretches that are each already sorted.
+import ../rangesort { Item }
 import ./positions { PositionSet }
 import ./totals { RunningTotals }
 import ./tries { Direction, Forest, Trie }
@@ -10,8 +9,8 @@ pub data Work { splits: Int = 0, merges: Int = 0 }
 
 type Stretch { trie: Trie, direction: Direction }
 
-pub type Row {
-  forest: Forest,
+pub type Row<T: Owned> {
+  forest: Forest<T>,
   starts: PositionSet,
   stretches: List<Stretch>,  // By position. Only the entries at `starts` are in use.
   // These are only right at the edges of stretches. A merge leaves that true with nothing to do.
@@ -24,8 +23,14 @@ pub type Row {
 }
 
 // At first, each item is a stretch by itself.
-pub fn Row.new(keys: [Int]) -> Row {
-  require keys.size <= tries.max_size
+pub fn Row.new(take items: List<Item<T>>, leaf_limit: Int) -> Row<T> {
+  require items.size <= tries.max_size
+
+  keys = items.map(item => item.key)
+  var forest = Forest<T>.new(leaf_limit), stretches = List<Stretch>()
+  for item in take items {
+    stretches.push(Stretch { trie: forest.single(item), direction: :ascending })
+  }
 
   var starts = PositionSet.new(keys.size)
   var rises = PositionSet.new(keys.size), falls = PositionSet.new(keys.size)
@@ -35,50 +40,46 @@ pub fn Row.new(keys: [Int]) -> Row {
     if position > 0 and keys[position - 1] > key { falls.add(position) }
   }
 
-  Row {
-    forest: Forest.new(keys),
-    starts,
-    stretches: List.filled_by(keys.size, slot => Stretch {
-      trie: tries.leaf(slot),
-      direction: :ascending,
-    }),
-    totals: RunningTotals.new(keys),
-    rises,
-    falls,
-    work: Work {},
-  }
+  Row { forest, starts, stretches, totals: RunningTotals.new(keys), rises, falls, work: Work {} }
 }
 
-pub fn Row.slot_at(self, position: Size) -> Size {
+pub fn Row.size(self) -> Size { @stretches.size }
+
+pub fn Row.item_at(self, position: Size) -> edit Item<T> {
   start = @start_of(position)
   stretch = @stretches[start]
-  @forest.slot_at(stretch.trie, stretch.direction, position - start)
+  @forest.item_at(stretch.trie, stretch.direction, position - start)
 }
 
-pub fn Row.slots_in(self, start: Size, end: Size) -> List<Size> {
-  var slots = List<Size>()
-  if start == end { return slots }
+pub fn Row.items<T: Owned + Copy>(self, start: Size, end: Size) -> List<Item<T>> {
+  var items = List<Item<T>>()
+  if start == end { return items }
+
+  items.reserve_exact(end - start)
 
   var at = @start_of(start)
   while at < end {
     Stretch { trie, direction } = @stretches[at]
-    @forest.collect(trie, direction, start - at, end - at, edit slots)
+    @forest.collect(trie, direction, start - at, end - at, edit items)
     at = @end_of(at)
   }
 
-  slots
+  items
 }
 
 // Returns the total of the keys to the left of a position.
 pub fn Row.total_before(self, position: Size) -> i128 {
   if position == @stretches.size { return @totals.before(position) }
   start = @start_of(position)
-  stretch = @stretches[start]
-  @totals.before(start) + @forest.total_before(stretch.trie, stretch.direction, position - start)
+  Stretch { trie, direction } = @stretches[start]
+  @totals.before(start) + match direction {
+    :ascending => @forest.total_below(trie, position - start)
+    :descending => trie.tally.total() - @forest.total_below(trie, trie.size() - (position - start))
+  }
 }
 
 pub fn Row.is_sorted(self, start: Size, end: Size, direction: Direction) -> Bool {
-  claim if @is_inside_stretch(start, end, direction) { result }
+  tested claim if @is_inside_stretch(start, end, direction) { result }
 
   if end - start < 2 { return true }
   first = @start_of(start)
@@ -102,20 +103,20 @@ pub fn Row.is_sorted(self, start: Size, end: Size, direction: Direction) -> Bool
 fn Row.is_part_sorted(self, holder: Size, start: Size, end: Size, wanted: Direction) -> Bool {
   Stretch { trie, direction } = @stretches[holder]
   direction == wanted
-    or @forest.key_at(trie, direction, start - holder)
-      == @forest.key_at(trie, direction, end - 1 - holder)
+    or @forest.item_at(trie, direction, start - holder).key
+      == @forest.item_at(trie, direction, end - 1 - holder).key
 }
 
 pub fn Row.sort(edit self, start: Size, end: Size, direction: Direction) {
-  claim if (old self).is_inside_stretch(start, end, direction) { identical(self, old self) }
-  claim if (old self).is_sorted(start, end, direction) {
+  tested claim if (old self).is_inside_stretch(start, end, direction) { identical(self, old self) }
+  tested claim if (old self).is_sorted(start, end, direction) {
     identical(self, old self)
       and Forest.split never called
       and Forest.merge never called
       and Forest.gather never called
   }
 
-  claim @work.splits <= old @work.splits + 2
+  tested claim @work.splits <= old @work.splits + 2
 
   if @is_sorted(start, end, direction) { return }
 
@@ -137,14 +138,20 @@ pub fn Row.sort(edit self, start: Size, end: Size, direction: Direction) {
   @mark_edge(end)
 }
 
-// Changes the key at a position. The item leaves its stretch, since it may no longer fit there.
-pub fn Row.set_key(edit self, position: Size, key: Int) {
+// Puts an item at a position, and returns the old one. An item with another key becomes a stretch
+// by itself, since it may not fit where it is.
+pub fn Row.replace(edit self, position: Size, take item: Item<T>) -> Item<T> {
+  change = i128(item.key) - @item_at(position).key
+  if change == 0 { return replace(edit @item_at(position), item) }
+
   @cut(position)
   @cut(position + 1)
-  @totals.add(position, key - @forest.summary(@stretches[position].trie).total)
-  @forest.set_key(@slot_at(position), key)
+  @totals.add(position, change)
+  var old_items = @forest.uproot(@stretches[position].trie)
+  @stretches[position].trie = @forest.single(item)
   @mark_edge(position)
   @mark_edge(position + 1)
+  old_items.remove(0)
 }
 
 // Makes a stretch start at `position`, unless one does already or that's the end of the row.
@@ -154,11 +161,18 @@ fn Row.cut(edit self, position: Size) {
   if start == position { return }
 
   Stretch { trie, direction } = @stretches[start]
-  (head, tail) = @forest.split(trie, direction, position - start)
+  (head, tail) = match direction {
+    :ascending => @forest.split(trie, direction, position - start)
+    :descending => {
+      (low, high) = @forest.split(trie, direction, @end_of(start) - position)
+      (high, low)
+    }
+  }
+
   @stretches[start].trie = head
   @stretches[position] = Stretch { trie: tail, direction }
   @starts.add(position)
-  @totals.set_before(position, @totals.before(start) + @forest.summary(head).total)
+  @totals.set_before(position, @totals.before(start) + head.tally.total())
   @mark_inside(start)
   @mark_edge(position)
   @mark_inside(position)
@@ -173,7 +187,9 @@ fn Row.take_stretches(edit self, start: Size, limit: Size) -> (Trie, Size) {
 
   while end < limit and @end_of(end) == end + 1 { end = @dissolve(end) }
   @work.merges += end - start - 1
-  (@forest.gather(end - start, offset => @stretches[start + offset].trie), end)
+  var items = List<Item<T>>()
+  for position in start..end { items.append(@forest.uproot(@stretches[position].trie)) }
+  (@forest.gather(items), end)
 }
 
 // Forgets the start and the marks of a stretch, and returns its end.
@@ -210,10 +226,11 @@ fn Row.mark_step(edit self, position: Size, before: Int, after: Int) {
 
 // Returns the first and last keys of the stretch that starts at `start`.
 fn Row.end_keys(self, start: Size) -> (Int, Int) {
-  keys = @forest.summary(@stretches[start].trie)
-  match @stretches[start].direction {
-    :ascending => (keys.low, keys.high)
-    :descending => (keys.high, keys.low)
+  Stretch { trie, direction } = @stretches[start]
+  (low, high) = (@forest.key_at(trie, 0), @forest.key_at(trie, trie.size() - 1))
+  match direction {
+    :ascending => (low, high)
+    :descending => (high, low)
   }
 }
 
@@ -223,12 +240,12 @@ fn Row.start_of(self, position: Size) -> Size {
 }
 
 // Returns the end of the stretch that starts at `start`.
-fn Row.end_of(self, start: Size) -> Size { start + @forest.size(@stretches[start].trie) }
+fn Row.end_of(self, start: Size) -> Size { start + @stretches[start].trie.size() }
 
 // Whether a range lies inside one stretch that runs in this direction.
 pub spec fn Row.is_inside_stretch(self, start: Size, end: Size, direction: Direction) -> Bool {
   @starts.last_up_to(start) is some(holder)
     and @stretches.get(holder) is some(stretch)
     and stretch.direction == direction
-    and end <= holder + @forest.stored_size(stretch.trie)
+    and end <= holder + stretch.trie.size()
 }

@@ -1,162 +1,179 @@
 // Counted binary tries that can be merged, and split at any position.
 //
-// A trie only forks where its keys differ, so n items need n - 1 branches however wide the keys
-// are. Items that share a key hang from a weight-balanced tree, in the order that they have in the
-// list. That order is the same in both directions, which is what makes a sort stable.
+// A trie only forks where its keys differ, and stops forking once its items fit in a leaf. Items
+// that share a key and don't fit hang from a weight-balanced tree, in the order that they have in
+// the list. That order is the same in both directions, which is what makes a sort stable.
 //
 // So no trie is deeper than 64 levels of keys and 75 of ties, and recursing over one is safe.
+//
+// An item's rank is how many items lie to its left in the trie, so ranks always go up with keys.
+import ../rangesort { Item }
+import ./leaves { Leaf, ties_around }
 import ./pivots { pivot }
+import ./tallies { Tally, tally_of }
 
-// Leaves and branches are numbered together, and each number has to fit in 32 bits.
+// A tally has to be able to count every item.
 pub const max_size = 1 << 31
 
 pub type Direction = ascending | descending
 
-// Each item has a slot, which it keeps however it's sorted. A number below the count of slots is
-// that slot's leaf, and the numbers after those are branches.
-pub type Trie = distinct u32
+// A node doesn't store its own tally. That's worked out on the way down from the root.
+pub type Trie { root: Node, pub readonly tally: Tally }
 
-// What's known of a trie's keys without looking inside it.
-pub data Summary { total: i128, low: Int, high: Int }
+pub fn Trie.size(self) -> Int { @tally.size() }
 
-// If low < high, the keys on the left are those below pivot(low, high). Otherwise this is a tree of
-// ties, whose earlier items are on the left.
-type Branch {
-  total: i128,
-  low: Int,
-  high: Int,
-  size: u32,
-  left_size: u32,  // This saves a search from reading a child that it doesn't go into.
-  left: Trie,
-  right: Trie,
-}
+// A leaf's index followed by the bit 1, or a branch's followed by 00 for a fork or 10 for ties.
+type Node = distinct u32
 
-type Entry { key: Int, leaf: Trie }
+fn Node.is_leaf(self) -> Bool { self & 1 == 1 }
+
+fn Node.is_fork(self) -> Bool { self & 3 == 0 }
+
+fn Node.is_ties(self) -> Bool { self & 3 == 2 }
+
+// In a fork, the keys on the left are those below the pivot. In a tree of ties, the pivot is the
+// one key that they all have, and the earlier items are on the left.
+type Branch { left_tally: Tally, pivot: Int, left: Node, right: Node }
 
 // Holds all of one list's tries. A call that returns a trie uses up the ones that it was given.
-pub type Forest { keys: List<Int>, branches: List<Branch>, vacant: List<Trie> }
-
-// Makes a leaf for each key.
-pub fn Forest.new(take keys: List<Int>) -> Forest {
-  require keys.size <= max_size
-
-  Forest { keys, branches: [], vacant: [] }
+pub type Forest<T: Owned> {
+  // No leaf has more items than this, and every branch has more than half as many.
+  leaf_limit: Int,
+  leaves: List<Leaf<T>> = [],
+  branches: List<Branch> = [],
+  vacant_leaves: List<u32> = [],
+  vacant_branches: List<u32> = [],
 }
 
-pub fn leaf(slot: Size) -> Trie { Trie(slot) }
+pub fn Forest.new(leaf_limit: Int) -> Forest<T> {
+  require leaf_limit >= 1
 
-pub inline fn Forest.size(self, trie: Trie) -> Size {
-  claim result == @stored_size(trie)
-
-  if @is_leaf(trie) { 1 } else { @branch(trie).size }
+  Forest { leaf_limit }
 }
 
-// The same as `size`, for claims, which need an answer even for a number that isn't a trie.
-pub spec fn Forest.stored_size(self, trie: Trie) -> Int {
-  if Int(trie) < @keys.size { 1 } else { @branches.get(Int(trie) - @keys.size)?.size else 0 }
+// Returns the item that's `offset` items into the trie.
+pub fn Forest.item_at(self, trie: Trie, direction: Direction, offset: Int) -> edit Item<T> {
+  (leaf, index) = @locate(trie, direction, offset)
+  @leaf(leaf).item(index)
 }
 
-pub inline fn Forest.summary(self, trie: Trie) -> Summary {
-  if @is_leaf(trie) {
-    key = @keys[Int(trie)]
-    return Summary { total: key, low: key, high: key }
+fn Forest.locate(self, trie: Trie, direction: Direction, offset: Int) -> (Node, Int) {
+  is_descending = direction is :descending
+  var node = trie.root, size = trie.size()
+  var rank = if is_descending { size - 1 - offset } else { offset }
+  while node.is_fork() { (node, size, rank) = @branch(node).step_toward(size, rank) }
+  if node.is_leaf() {
+    if not is_descending { return (node, rank) }
+    (start, end) = ties_around(@leaf(node).items, rank)
+    return (node, start + end - 1 - rank)
   }
 
-  branch = @branch(trie)
-  Summary { total: branch.total, low: branch.low, high: branch.high }
+  if is_descending { rank = size - 1 - rank }
+  while node.is_ties() { (node, size, rank) = @branch(node).step_toward(size, rank) }
+  (node, rank)
 }
 
-// Returns the slot of the item that's `offset` items into the trie.
-pub fn Forest.slot_at(self, trie: Trie, direction: Direction, offset: Size) -> Size {
-  var here = trie, rest = offset
-  while not @is_leaf(here) {
-    (first, first_size, second) = @branch(here).children(direction)
-    if rest < first_size { here = first } else { (here, rest) = (second, rest - first_size) }
+// Returns the child that holds a rank, its size, and the rank within it.
+inline fn Branch.step_toward(self, size: Int, rank: Int) -> (Node, Int, Int) {
+  left_size = @left_tally.size()
+  if rank < left_size {
+    (@left, left_size, rank)
+  } else {
+    (@right, size - left_size, rank - left_size)
   }
-
-  Int(here)
 }
 
-pub fn Forest.key_at(self, trie: Trie, direction: Direction, offset: Size) -> Int {
-  @keys[@slot_at(trie, direction, offset)]
+pub fn Forest.key_at(self, trie: Trie, rank: Int) -> Int {
+  var node = trie.root, size = trie.size(), rest = rank
+  while node.is_fork() { (node, size, rest) = @branch(node).step_toward(size, rest) }
+  if node.is_leaf() { @leaf(node).items[rest].key } else { @branch(node).pivot }
 }
 
-// Returns the total of the keys of the trie's first `count` items, which can't be all of them.
-pub fn Forest.total_before(self, trie: Trie, direction: Direction, count: Size) -> i128 {
-  var here = trie, rest = count, total = i128(0)
-  while rest > 0 {
-    (first, first_size, second) = @branch(here).children(direction)
-    if rest < first_size {
-      here = first
+// Returns the total of the keys whose ranks are below `rank`.
+pub fn Forest.total_below(self, trie: Trie, rank: Int) -> i128 {
+  var node = trie.root, below = Tally(0)
+  while node.is_fork() {
+    branch = @branch(node)
+    through_left = below + branch.left_tally
+    (node, below) = if rank < through_left.size() {
+      (branch.left, below)
     } else {
-      total += @summary(first).total
-      (here, rest) = (second, rest - first_size)
+      (branch.right, through_left)
     }
   }
 
-  total
+  rest = rank - below.size()
+  if node.is_ties() { return below.total() + i128(@branch(node).pivot) * rest }
+  below.total() + tally_of(@leaf(node).items[..rest]).total()
 }
 
-// Adds to `slots` those of the items from offset `start` up to `end`, which may lie past the ends.
+// Adds to `out` the items from offset `start` up to `end`, which may lie past the ends.
 // allow(may-not-terminate): each call goes one level down.
-pub fn Forest.collect(
+pub fn Forest.collect<T: Owned + Copy>(
   self,
   trie: Trie,
   direction: Direction,
   start: Int,
   end: Int,
-  edit slots: List<Size>,
+  edit out: List<Item<T>>,
 ) {
-  if end <= 0 or start >= @size(trie) { return }
-  if @is_leaf(trie) { return slots.push(Int(trie)) }
+  size = trie.size()
+  if end <= 0 or start >= size { return }
+  if trie.root.is_leaf() {
+    items = @leaf(trie.root).items
+    if direction is :ascending { return out.extend(items[max(start, 0)..min(end, size)]) }
 
-  (first, first_size, second) = @branch(trie).children(direction)
-  @collect(first, direction, start, end, edit slots)
-  @collect(second, direction, start - first_size, end - first_size, edit slots)
-}
+    var offset = max(start, 0)
+    while offset < min(end, size) {
+      (first, last) = ties_around(items, size - 1 - offset)
+      shift = first + last - size
+      out.extend(items[offset + shift..min(end + shift, last)])
+      offset = size - first
+    }
 
-// Changes the key in a slot, whose leaf has to be a trie by itself.
-pub fn Forest.set_key(edit self, slot: Size, key: Int) { @keys[slot] = key }
-
-// Makes one trie of many leaves, which are in the list's order. Sorting them and building from the
-// bottom up is several times as fast as merging them one by one.
-pub fn Forest.gather(edit self, count: Size, leaf_at: fn(Size) -> Trie) -> Trie {
-  require count > 0
-
-  var entries = List.filled_by(count, offset => {
-    trie = leaf_at(offset)
-    Entry { key: @keys[Int(trie)], leaf: trie }
-  })
-
-  entries.sort_by_int(entry => entry.key)
-  @build(entries)
-}
-
-// allow(may-not-terminate): each call has fewer entries.
-fn Forest.build(edit self, sorted: [Entry]) -> Trie {
-  if sorted is [only] { return only.leaf }
-
-  low = sorted[0].key
-  high = sorted[sorted.size - 1].key
-  left_size = if low == high {
-    sorted.size / 2
-  } else {
-    middle = pivot(low, high)
-    sorted.partition_point(entry => entry.key < middle)
+    return
   }
 
-  left = @build(sorted[..left_size])
-  right = @build(sorted[left_size..])
-  total = @summary(left).total + @summary(right).total
-  @store(Branch {
-    total,
-    low,
-    high,
-    size: u32(sorted.size),
-    left_size: u32(left_size),
-    left,
-    right,
-  })
+  (left, right) = @children(trie)
+  inner = if trie.root.is_ties() { Direction.ascending } else { direction }
+  (first, second) = if inner is :ascending { (left, right) } else { (right, left) }
+  @collect(first, inner, start, end, edit out)
+  @collect(second, inner, start - first.size(), end - first.size(), edit out)
+}
+
+// Makes a trie of items that are in the list's order.
+pub fn Forest.gather(edit self, take items: List<Item<T>>) -> Trie {
+  require items.size > 0
+
+  items.sort_by_int(item => item.key)
+  @build(edit items, 0)
+}
+
+// Makes a trie of the sorted items from `start` on, and removes them.
+// allow(may-not-terminate): each call has fewer items.
+fn Forest.build(edit self, edit sorted: List<Item<T>>, start: Int) -> Trie {
+  size = sorted.size - start
+  if size <= @leaf_limit { return @plant(Leaf.new(sorted.split_off(start))) }
+
+  (low, high) = (sorted[start].key, sorted[sorted.size - 1].key)
+  middle = if low == high { low } else { pivot(low, high) }
+  left_size = if low == high {
+    size / 2
+  } else {
+    sorted[start..].partition_point(item => item.key < middle)
+  }
+
+  right = @build(edit sorted, start + left_size)
+  left = @build(edit sorted, start)
+  if low == high { @store_ties(low, left, right) } else { @store_fork(middle, left, right) }
+}
+
+// Makes a trie of one item.
+pub fn Forest.single(edit self, take item: Item<T>) -> Trie { @plant(Leaf.new([item])) }
+
+// Takes the items out of a trie that's just a leaf.
+pub fn Forest.uproot(edit self, trie: Trie) -> List<Item<T>> {
+  @release_leaf(trie.root).into_items()
 }
 
 // Makes one trie of two. Where keys tie, the items of `earlier` come before those of `later`.
@@ -165,26 +182,24 @@ fn Forest.build(edit self, sorted: [Entry]) -> Trie {
 // both halves at most one prefix for each bit of a key, so the splits pay for the later merges.
 // allow(may-not-terminate): each call goes one level down, in one trie or both.
 pub fn Forest.merge(edit self, earlier: Trie, later: Trie) -> Trie {
-  a = @summary(earlier)
-  b = @summary(later)
+  if @fit_in_one_leaf(earlier, later) { return @fuse(earlier, later) }
+
+  (a, b) = (@span(earlier.root), @span(later.root))
   low = min(a.low, b.low)
   high = max(a.high, b.high)
-  if low == high { return @chain(earlier, later) }
+  if low == high { return @chain(low, earlier, later) }
 
-  size = u32(@size(earlier) + @size(later))
   middle = pivot(low, high)
-  (a_side, b_side) = (a.side_of(middle), b.side_of(middle))
-  left_size = u32(@size_below(earlier, a_side) + @size_below(later, b_side))
-  (left, right) = match (a_side, b_side) {
+  (left, right) = match (a.side_of(middle), b.side_of(middle)) {
     (:below, :above) => (earlier, later)
     (:above, :below) => (later, earlier)
     (:across, :across) => {
-      (a_left, a_right) = @release(earlier)
-      (b_left, b_right) = @release(later)
+      (a_left, a_right) = @release_at(earlier, middle)
+      (b_left, b_right) = @release_at(later, middle)
       (@merge(a_left, b_left), @merge(a_right, b_right))
     }
     (:across, side) => {
-      (a_left, a_right) = @release(earlier)
+      (a_left, a_right) = @release_at(earlier, middle)
       if side is :below {
         (@merge(a_left, later), a_right)
       } else {
@@ -192,7 +207,7 @@ pub fn Forest.merge(edit self, earlier: Trie, later: Trie) -> Trie {
       }
     }
     (side, :across) => {
-      (b_left, b_right) = @release(later)
+      (b_left, b_right) = @release_at(later, middle)
       if side is :below {
         (@merge(earlier, b_left), b_right)
       } else {
@@ -202,105 +217,164 @@ pub fn Forest.merge(edit self, earlier: Trie, later: Trie) -> Trie {
     (:below, :below) | (:above, :above) => panic("a pivot has keys on both sides")
   }
 
-  @store(Branch { total: a.total + b.total, low, high, size, left_size, left, right })
+  @store_fork(middle, left, right)
 }
 
-// Splits a trie into its first `count` items and the rest.
-// allow(may-not-terminate): each call goes one level down.
-pub fn Forest.split(edit self, trie: Trie, direction: Direction, count: Size) -> (Trie, Trie) {
-  require 0 < count < @size(trie)
+// Splits a trie into its `rank` lowest items and the rest. If that parts some ties, the earlier
+// ones go to the half that's read first.
+// allow(may-not-terminate): each call goes one level down, or turns to go up.
+pub fn Forest.split(edit self, trie: Trie, direction: Direction, rank: Int) -> (Trie, Trie) {
+  require 0 < rank < trie.size()
 
-  (first, first_size, second) = @branch(trie).children(direction)
-  @vacant.push(trie)
-  if count < first_size {
-    (head, rest) = @split(first, direction, count)
-    (head, @merge(rest, second))
-  } else if count > first_size {
-    (rest, tail) = @split(second, direction, count - first_size)
-    (@merge(first, rest), tail)
-  } else {
-    (first, second)
+  if trie.root.is_leaf() {
+    if direction is :descending { @leaf(trie.root).put_last_ties_before(rank) }
+    return @split_leaf(trie, rank)
   }
+
+  if trie.root.is_ties() and direction is :descending {
+    (earlier, later) = @split(trie, :ascending, trie.size() - rank)
+    return (later, earlier)
+  }
+
+  (left, right) = @children(trie)
+  if rank < left.size() {
+    (low, rest) = @split(left, direction, rank)
+    (low, @rejoin(trie.root, rest, right))
+  } else if rank > left.size() {
+    (rest, high) = @split(right, direction, rank - left.size())
+    (@rejoin(trie.root, left, rest), high)
+  } else {
+    @release(trie)
+  }
+}
+
+// Gives a branch new children, one of which has lost some items.
+inline fn Forest.rejoin(edit self, node: Node, left: Trie, right: Trie) -> Trie {
+  middle = @branch(node).pivot
+  @vacant_branches.push(u32(node) >> 2)
+  if node.is_ties() { return @chain(middle, left, right) }
+  if 2 * (left.size() + right.size()) <= @leaf_limit { return @fuse(left, right) }
+  @store_fork(middle, left, right)
 }
 
 // Joins two trees of the same key, end to end, and keeps the result balanced.
 // allow(may-not-terminate): each call has fewer items, or two sides that are closer in size.
-fn Forest.chain(edit self, earlier: Trie, later: Trie) -> Trie {
-  earlier_size = @size(earlier)
-  later_size = @size(later)
-  if outweighs(earlier_size, later_size) {
-    (outer, inner) = @release(earlier)
-    if not outweighs(@size(inner) + later_size, @size(outer)) {
-      return @chain(outer, @chain(inner, later))
+fn Forest.chain(edit self, key: Int, earlier: Trie, later: Trie) -> Trie {
+  if @fit_in_one_leaf(earlier, later) { return @fuse(earlier, later) }
+
+  if outweighs(earlier.size(), later.size()) {
+    (outer, inner) = @release_halves(earlier)
+    if not outweighs(inner.size() + later.size(), outer.size()) {
+      return @chain(key, outer, @chain(key, inner, later))
     }
 
-    (inner_left, inner_right) = @release(inner)
-    @chain(@chain(outer, inner_left), @chain(inner_right, later))
-  } else if outweighs(later_size, earlier_size) {
-    (inner, outer) = @release(later)
-    if not outweighs(earlier_size + @size(inner), @size(outer)) {
-      return @chain(@chain(earlier, inner), outer)
+    (inner_left, inner_right) = @release_halves(inner)
+    @chain(key, @chain(key, outer, inner_left), @chain(key, inner_right, later))
+  } else if outweighs(later.size(), earlier.size()) {
+    (inner, outer) = @release_halves(later)
+    if not outweighs(earlier.size() + inner.size(), outer.size()) {
+      return @chain(key, @chain(key, earlier, inner), outer)
     }
 
-    (inner_left, inner_right) = @release(inner)
-    @chain(@chain(earlier, inner_left), @chain(inner_right, outer))
+    (inner_left, inner_right) = @release_halves(inner)
+    @chain(key, @chain(key, earlier, inner_left), @chain(key, inner_right, outer))
   } else {
-    key = @summary(earlier).low
-    size = u32(earlier_size + later_size)
-    @store(Branch {
-      total: i128(key) * size,
-      low: key,
-      high: key,
-      size,
-      left_size: u32(earlier_size),
-      left: earlier,
-      right: later,
-    })
+    @store_ties(key, earlier, later)
   }
 }
 
-fn outweighs(size: Size, other: Size) -> Bool { size > 3 * other }
+fn outweighs(size: Int, other: Int) -> Bool { size > 3 * other }
 
+// Two keys that have the same pivot as a trie's lowest and highest, or are equal if those are.
+type Span { low: Int, high: Int }
 type Side = below | across | above
 
-fn Summary.side_of(self, middle: Int) -> Side {
+inline fn Forest.span(self, node: Node) -> Span {
+  if node.is_leaf() {
+    return Span { low: @leaf(node).first_key(), high: @leaf(node).last_key() }
+  }
+
+  middle = @branch(node).pivot
+  Span { low: middle - Int(node.is_fork()), high: middle }
+}
+
+fn Span.side_of(self, middle: Int) -> Side {
   if @high < middle { :below } else if @low >= middle { :above } else { :across }
 }
 
-// Returns how many of a trie's keys are below a pivot, given the side of it that the trie is on.
-inline fn Forest.size_below(self, trie: Trie, side: Side) -> Size {
-  match side {
-    :below => @size(trie)
-    :across => @branch(trie).left_size
-    :above => 0
-  }
+inline fn Forest.fit_in_one_leaf(self, a: Trie, b: Trie) -> Bool {
+  a.root.is_leaf() and b.root.is_leaf() and a.size() + b.size() <= @leaf_limit
 }
 
-// Returns the child that's read first, its size, and the other child.
-inline fn Branch.children(self, direction: Direction) -> (Trie, Size, Trie) {
-  if direction is :descending and @low != @high {
-    (@right, @size - @left_size, @left)
-  } else {
-    (@left, @left_size, @right)
-  }
+fn Forest.fuse(edit self, earlier: Trie, later: Trie) -> Trie {
+  merged = leaves.merge(@release_leaf(earlier.root), @release_leaf(later.root))
+  Trie { root: @store_leaf(merged), tally: earlier.tally + later.tally }
 }
 
-inline fn Forest.is_leaf(self, trie: Trie) -> Bool { Int(trie) < @keys.size }
+fn Forest.split_leaf(edit self, trie: Trie, index: Int) -> (Trie, Trie) {
+  high = @plant(@leaf(trie.root).split_off(index))
+  (Trie { root: trie.root, tally: trie.tally - high.tally }, high)
+}
 
-fn Forest.branch(self, trie: Trie) -> edit Branch { @branches[Int(trie) - @keys.size] }
+// Takes apart a trie that lies across a pivot, and returns the parts below and above it.
+inline fn Forest.release_at(edit self, trie: Trie, middle: Int) -> (Trie, Trie) {
+  if not trie.root.is_leaf() { return @release(trie) }
+  @split_leaf(trie, @leaf(trie.root).items.partition_point(item => item.key < middle))
+}
 
-inline fn Forest.store(edit self, branch: Branch) -> Trie {
-  if @vacant.pop() is some(trie) {
-    @branch(trie) = branch
-    return trie
-  }
-
-  @branches.push(branch)
-  Trie(@keys.size + @branches.size - 1)
+// Takes apart a tree of ties, and returns two parts that are in balance.
+inline fn Forest.release_halves(edit self, trie: Trie) -> (Trie, Trie) {
+  if trie.root.is_leaf() { @split_leaf(trie, trie.size() / 2) } else { @release(trie) }
 }
 
 // Frees a branch, and returns its left and right children.
 inline fn Forest.release(edit self, trie: Trie) -> (Trie, Trie) {
-  @vacant.push(trie)
-  (@branch(trie).left, @branch(trie).right)
+  @vacant_branches.push(u32(trie.root) >> 2)
+  @children(trie)
+}
+
+inline fn Forest.children(self, trie: Trie) -> (Trie, Trie) {
+  Branch { left_tally, left, right, .. } = @branch(trie.root)
+  (Trie { root: left, tally: left_tally }, Trie { root: right, tally: trie.tally - left_tally })
+}
+
+fn Forest.branch(self, node: Node) -> edit Branch { @branches[u32(node) >> 2] }
+
+fn Forest.leaf(self, node: Node) -> edit Leaf<T> { @leaves[u32(node) >> 1] }
+
+inline fn Forest.store_fork(edit self, middle: Int, left: Trie, right: Trie) -> Trie {
+  Trie { root: Node(@store_branch(middle, left, right) << 2), tally: left.tally + right.tally }
+}
+
+inline fn Forest.store_ties(edit self, key: Int, left: Trie, right: Trie) -> Trie {
+  Trie { root: Node((@store_branch(key, left, right) << 2) | 2), tally: left.tally + right.tally }
+}
+
+inline fn Forest.store_branch(edit self, middle: Int, left: Trie, right: Trie) -> u32 {
+  branch = Branch { left_tally: left.tally, pivot: middle, left: left.root, right: right.root }
+  store(edit @branches, edit @vacant_branches, branch)
+}
+
+fn Forest.plant(edit self, take leaf: Leaf<T>) -> Trie {
+  Trie { tally: tally_of(leaf.items), root: @store_leaf(leaf) }
+}
+
+inline fn Forest.store_leaf(edit self, take leaf: Leaf<T>) -> Node {
+  Node((store(edit @leaves, edit @vacant_leaves, leaf) << 1) | 1)
+}
+
+inline fn Forest.release_leaf(edit self, node: Node) -> Leaf<T> {
+  @vacant_leaves.push(u32(node) >> 1)
+  replace(edit @leaf(node), Leaf.new([]))
+}
+
+// Puts a value in a vacant slot, or else in a new one, and returns its index.
+inline fn store<V: Owned>(edit slots: List<V>, edit vacant: List<u32>, take value: V) -> u32 {
+  if vacant.pop() is some(index) {
+    slots[index] = value
+    return index
+  }
+
+  slots.push(value)
+  u32(slots.size - 1)
 }

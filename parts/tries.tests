@@ -1,64 +1,95 @@
 import random
 
-// Checks the shape of a trie and all that its branches store, and returns its slots, left to right.
-fn Forest.checked_slots(self, trie: Trie) -> List<Int> {
-  if @is_leaf(trie) { return [Int(trie)] }
+// Checks the shape of a trie and all that its branches store, and returns its items, left to right.
+fn checked_items(forest: Forest<Int>, trie: Trie) -> List<Item<Int>> {
+  if trie.root.is_leaf() {
+    items = forest.leaf(trie.root).items
+    expect not forest.vacant_leaves.has(u32(trie.root) >> 1)
+    expect 1 <= items.size <= forest.leaf_limit and trie.tally == tally_of(items)
+    expect items.is_sorted_by(item => item.key)
+    return items
+  }
 
-  branch = @branch(trie)
-  left = @checked_slots(branch.left)
-  right = @checked_slots(branch.right)
-  keys = (left + right).map(slot => @keys[slot])
-  expect not @vacant.has(trie)
-  expect branch.size == keys.size and branch.left_size == left.size
-  expect branch.total == keys.sum(key => i128(key))
-  expect keys.min() == branch.low and keys.max() == branch.high
-  if branch.low == branch.high {
+  children = forest.children(trie)
+  (left, right) = (checked_items(forest, children.0), checked_items(forest, children.1))
+  keys = (left + right).map(item => item.key)
+  middle = forest.branch(trie.root).pivot
+  expect not forest.vacant_branches.has(u32(trie.root) >> 2)
+  expect 2 * keys.size > forest.leaf_limit
+  if trie.root.is_ties() {
+    expect keys.all(key => key == middle)
     expect left.size <= 3 * right.size and right.size <= 3 * left.size
   } else {
-    expect keys.count(key => key < pivot(branch.low, branch.high)) == left.size
-    expect keys.is_sorted()
+    expect keys.is_sorted() and middle == pivot(keys[0], keys[keys.size - 1])
+    expect keys.count(key => key < middle) == left.size
   }
 
   left + right
 }
 
-fn Forest.slots(self, trie: Trie, direction: Direction) -> List<Int> {
-  List.filled_by(@checked_slots(trie).size, offset => Int(@slot_at(trie, direction, offset)))
+// Returns the values of a trie's items, in the order that they're read.
+fn values(forest: Forest<Int>, trie: Trie, direction: Direction) -> List<Int> {
+  size = checked_items(forest, trie).size
+  List.filled_by(size, offset => forest.item_at(trie, direction, offset).value)
 }
 
-fn Forest.merge_leaves(edit self, start: Size, end: Size) -> Trie {
-  var trie = leaf(start)
-  for slot in start + 1..end { trie = @merge(trie, leaf(slot)) }
+fn node_count(forest: Forest<Int>, trie: Trie) -> Int {
+  if trie.root.is_leaf() { return 1 }
+  (left, right) = forest.children(trie)
+  1 + node_count(forest, left) + node_count(forest, right)
+}
+
+// Checks that every node that isn't in this trie can be used again.
+fn check_none_lost(forest: Forest<Int>, trie: Trie) {
+  vacant = forest.vacant_leaves.size + forest.vacant_branches.size
+  expect node_count(forest, trie) + vacant == forest.leaves.size + forest.branches.size
+  expect forest.leaves.size <= trie.size() and forest.branches.size < trie.size()
+}
+
+fn numbered(keys: [Int]) -> List<Item<Int>> {
+  List.filled_by(keys.size, at => Item<Int> { key: keys[at], value: at })
+}
+
+fn merge_one_by_one(edit forest: Forest<Int>, items: [Item<Int>]) -> Trie {
+  var trie = forest.gather([items[0]])
+  for item in items[1..] { trie = forest.merge(trie, forest.gather([item])) }
   trie
 }
 
 fn stable_order(keys: [Int], direction: Direction) -> List<Int> {
-  var slots = List.filled_by(keys.size, slot => Int(slot))
-  slots.sort_with((a, b) => if direction is :ascending {
+  var order = List.filled_by(keys.size, at => Int(at))
+  order.sort_with((a, b) => if direction is :ascending {
     keys[a] < keys[b]
   } else {
     keys[a] > keys[b]
   })
 
-  slots
+  order
 }
 
 // Makes a trie in each of the two ways, merges them, splits the result, and merges that again.
 fn check_merge_and_split(keys: [Int], direction: Direction, seam: Size, cut: Size) {
-  var forest = Forest.new(copy keys)
+  var forest = Forest<Int>.new(each(1, 6))
+  items = numbered(keys)
   expected = stable_order(keys, direction)
-  earlier = forest.merge_leaves(0, seam)
-  later = forest.gather(keys.size - seam, offset => leaf(seam + offset))
+  earlier = merge_one_by_one(edit forest, items[..seam])
+  later = forest.gather(copy items[seam..])
   whole = forest.merge(earlier, later)
-  expect forest.slots(whole, direction) == expected
+  expect values(forest, whole, direction) == expected
 
-  (head, tail) = forest.split(whole, direction, cut)
-  expect forest.slots(head, direction) == expected[..cut]
-  expect forest.slots(tail, direction) == expected[cut..]
+  (head, tail) = if direction is :ascending {
+    forest.split(whole, direction, cut)
+  } else {
+    (low, high) = forest.split(whole, direction, keys.size - cut)
+    (high, low)
+  }
+
+  expect values(forest, head, direction) == expected[..cut]
+  expect values(forest, tail, direction) == expected[cut..]
 
   again = forest.merge(head, tail)
-  expect forest.slots(again, direction) == expected
-  expect forest.branches.size == keys.size - 1 and forest.vacant.is_empty()
+  expect values(forest, again, direction) == expected
+  check_none_lost(forest, again)
 }
 
 test "merging sorts stably, and splitting cuts that order in two" (
@@ -73,7 +104,7 @@ test "merging sorts stably, and splitting cuts that order in two" (
 }
 
 test "ties stay in order and in balance, wherever they're joined or cut" {
-  keys = List.filled_by(24, slot => if slot == 5 { -1 } else { 7 })
+  keys = List.filled_by(24, at => if at == 5 { -1 } else { 7 })
   check_merge_and_split(keys, each(Direction.all), each(1..24), each(1..24))
 }
 
@@ -87,13 +118,14 @@ test "cutting and merging over and over keeps the balance, and takes no more bra
   size = 200
   spread = each(1, 3, 1 << 40)
   var rng = random.new(3)
-  var forest = Forest.new(List.filled_by(size, _ => rng.below(spread)))
-  var trie = forest.gather(size, slot => leaf(slot))
+  var forest = Forest<Int>.new(each(1, 8))
+  var trie = forest.gather(numbered(List.filled_by(size, _ => rng.below(spread))))
   for _ in 0..300 {
     // A cut near an end is the likeliest to upset the balance.
     count = 1 + rng.below(if rng.below(2) == 0 { 4 } else { size - 1 })
-    (head, tail) = forest.split(trie, Direction.all[rng.below(2)], count)
-    trie = forest.merge(tail, head)
-    expect forest.checked_slots(trie).size == size and forest.branches.size == size - 1
+    (low, high) = forest.split(trie, Direction.all[rng.below(2)], count)
+    trie = forest.merge(high, low)
+    expect checked_items(forest, trie).size == size
+    check_none_lost(forest, trie)
   }
 }

@@ -1,6 +1,6 @@
 // Takes the same steps on a SortableList and on a plain list, and compares all that a user can see.
 import random
-import rangesort { Direction, Item, SortableList, Work }
+import ../rangesort { Direction, Item, SortableList, Work }
 
 // The numbers in a step are fitted to the size of the list.
 type Step = sort(u16, u16, Direction) | replace(u16, Int)
@@ -14,10 +14,11 @@ type Pair {
 }
 
 // No two items have the same value, so a swap of equal keys is noticed.
-fn Pair.new(keys: [Int]) -> Pair {
+fn Pair.new(keys: [Int], leaf_limit: Int) -> Pair {
   plain = List.filled_by(keys.size, at => Item<Int> { key: keys[at], value: at })
   is_edge = List.filled(keys.size + 1, true)
-  Pair { list: SortableList.new(plain), plain, next_value: keys.size, is_edge }
+  list = SortableList.with_leaf_limit(plain, leaf_limit)
+  Pair { list, plain, next_value: keys.size, is_edge }
 }
 
 fn Pair.range(self, a: Int, b: Int) -> (Int, Int) {
@@ -100,7 +101,7 @@ fn Pair.compare_every_range(self) {
 }
 
 test "it acts like a plain list, with any keys" (keys: List<Int>, steps: List<Step>) {
-  var pair = Pair.new(keys)
+  var pair = Pair.new(keys, each(1, 4, 192))
   for step in steps {
     pair.apply(step)
     pair.compare_items()
@@ -110,7 +111,7 @@ test "it acts like a plain list, with any keys" (keys: List<Int>, steps: List<St
 }
 
 test "it acts like a plain list, for any three sorts of a short one" {
-  var pair = Pair.new(each([2, 1, 2, 0], [1, 0, 1, 1]))
+  var pair = Pair.new(each([2, 1, 2, 0], [1, 0, 1, 1]), each(1, 4))
   for _ in 0..3 {
     start = each(0..3)
     pair.apply(:sort(u16(start), u16(each(start + 2..=4)), each(Direction.all)))
@@ -125,7 +126,7 @@ test "it acts like a plain list, over a long run" {
   size = 300
   spread = each(1, 2, 20, 1 << 62)
   var rng = random.new(7)
-  var pair = Pair.new(List.filled_by(size, _ => rng.below(spread) - spread / 2))
+  var pair = Pair.new(List.filled_by(size, _ => rng.below(spread) - spread / 2), each(2, 12, 192))
   for _ in 0..400 {
     start = rng.below(size)
     end = min(start + rng.below(if rng.below(8) == 0 { size } else { 30 }), size)
