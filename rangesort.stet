@@ -4,7 +4,7 @@
 
 pub module
 
-import ./parts/row { Row }
+import ./parts/row { Limits, Row }
 import ./parts/tries
 
 pub const max_size = tries.max_size
@@ -33,23 +33,19 @@ NoSuchPosition is Shown {
 
 pub type SortableList<T: Owned> { row: Row<T> }
 
-// The most items in a trie's leaf. More make the tries shallower, but each edit moves more of them.
-const usual_leaf_limit = 192
-
 // Makes a list of the items, in the order given.
 pub fn SortableList.new(take items: List<Item<T>>) -> SortableList<T> {
   require items.size <= max_size
   tested claim result.size() == old items.size
 
-  SortableList.with_leaf_limit(items, usual_leaf_limit)
+  SortableList.with_limits(items, Limits {})
 }
 
-// With a small limit, a test's short list has as many levels as a real one.
-internal fn SortableList.with_leaf_limit(take items: List<Item<T>>, limit: Int) -> SortableList<T> {
-  SortableList { row: Row.new(items, limit) }
+internal fn SortableList.with_limits(take items: List<Item<T>>, limits: Limits) -> SortableList<T> {
+  SortableList { row: Row.new(items, limits) }
 }
 
-pub fn SortableList.size(self) -> Size { @row.size() }
+pub fn SortableList.size(self) -> Size { @row.size }
 
 // Returns the item at a position, without copying it.
 pub fn SortableList.get(self, position: Int) -> read Item<T>? {
@@ -100,7 +96,7 @@ pub fn SortableList.total(self, start: Int, end: Int) -> i128 fails OutOfRange {
   tested claim succeeds == (0 <= start <= end <= @size())
 
   @check_range(start, end)
-  @row.total_before(end) - @row.total_before(start)
+  @row.total(start, end)
 }
 
 // Says whether sorting a range would leave it as it is. Equal keys are in order both ways.

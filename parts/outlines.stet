@@ -9,6 +9,10 @@ pub fn Outline.sorted(first: Int, last: Int) -> Outline {
   Outline { first, last, rises: first < last, falls: first > last }
 }
 
+pub fn Outline.first_key(self) -> Outline { Outline.sorted(@first, @first) }
+
+pub fn Outline.last_key(self) -> Outline { Outline.sorted(@last, @last) }
+
 // Returns the outline of these keys followed by the next.
 pub fn Outline.then(self, next: Outline) -> Outline {
   Outline {

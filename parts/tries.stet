@@ -10,6 +10,7 @@
 import ../rangesort { Item }
 import ./leaves { Leaf, ties_around }
 import ./pivots { pivot }
+import ./pools { Pool }
 import ./tallies { Tally, tally_of }
 
 // A tally has to be able to count every item.
@@ -39,38 +40,37 @@ type Branch { left_tally: Tally, pivot: Int, left: Node, right: Node }
 pub type Forest<T: Owned> {
   // No leaf has more items than this, and every branch has more than half as many.
   leaf_limit: Int,
-  leaves: List<Leaf<T>> = [],
-  branches: List<Branch> = [],
-  vacant_leaves: List<u32> = [],
-  vacant_branches: List<u32> = [],
+  leaves: Pool<Leaf<T>>,
+  branches: Pool<Branch>,
 }
 
 pub fn Forest.new(leaf_limit: Int) -> Forest<T> {
   require leaf_limit >= 1
 
-  Forest { leaf_limit }
+  Forest { leaf_limit, leaves: Pool.new(), branches: Pool.new() }
 }
 
-// Returns the item that's `offset` items into the trie.
-pub fn Forest.item_at(self, trie: Trie, direction: Direction, offset: Int) -> edit Item<T> {
-  (leaf, index) = @locate(trie, direction, offset)
-  @leaf(leaf).item(index)
-}
+// Where an item is kept, until the forest is next changed.
+pub type Spot { leaf: Node, index: Int }
 
-fn Forest.locate(self, trie: Trie, direction: Direction, offset: Int) -> (Node, Int) {
+// The caller mustn't change the item's key.
+pub fn Forest.item(self, spot: Spot) -> edit Item<T> { @leaf(spot.leaf).item(spot.index) }
+
+// Finds the item that's `offset` items into the trie.
+pub fn Forest.locate(self, trie: Trie, direction: Direction, offset: Int) -> Spot {
   is_descending = direction is :descending
   var node = trie.root, size = trie.size()
   var rank = if is_descending { size - 1 - offset } else { offset }
   while node.is_fork() { (node, size, rank) = @branch(node).step_toward(size, rank) }
   if node.is_leaf() {
-    if not is_descending { return (node, rank) }
+    if not is_descending { return Spot { leaf: node, index: rank } }
     (start, end) = ties_around(@leaf(node).items, rank)
-    return (node, start + end - 1 - rank)
+    return Spot { leaf: node, index: start + end - 1 - rank }
   }
 
   if is_descending { rank = size - 1 - rank }
   while node.is_ties() { (node, size, rank) = @branch(node).step_toward(size, rank) }
-  (node, rank)
+  Spot { leaf: node, index: rank }
 }
 
 // Returns the child that holds a rank, its size, and the rank within it.
@@ -91,6 +91,9 @@ pub fn Forest.key_at(self, trie: Trie, rank: Int) -> Int {
 
 // Returns the total of the keys whose ranks are below `rank`.
 pub fn Forest.total_below(self, trie: Trie, rank: Int) -> i128 {
+  if rank == 0 { return 0 }
+  if rank == trie.size() { return trie.tally.total() }
+
   var node = trie.root, below = Tally(0)
   while node.is_fork() {
     branch = @branch(node)
@@ -167,9 +170,6 @@ fn Forest.build(edit self, edit sorted: List<Item<T>>, start: Int) -> Trie {
   left = @build(edit sorted, start)
   if low == high { @store_ties(low, left, right) } else { @store_fork(middle, left, right) }
 }
-
-// Makes a trie of one item.
-pub fn Forest.single(edit self, take item: Item<T>) -> Trie { @plant(Leaf.new([item])) }
 
 // Takes the items out of a trie that's just a leaf.
 pub fn Forest.uproot(edit self, trie: Trie) -> List<Item<T>> {
@@ -251,7 +251,7 @@ pub fn Forest.split(edit self, trie: Trie, direction: Direction, rank: Int) -> (
 // Gives a branch new children, one of which has lost some items.
 inline fn Forest.rejoin(edit self, node: Node, left: Trie, right: Trie) -> Trie {
   middle = @branch(node).pivot
-  @vacant_branches.push(u32(node) >> 2)
+  @branches.vacate(u32(node) >> 2)
   if node.is_ties() { return @chain(middle, left, right) }
   if 2 * (left.size() + right.size()) <= @leaf_limit { return @fuse(left, right) }
   @store_fork(middle, left, right)
@@ -329,7 +329,7 @@ inline fn Forest.release_halves(edit self, trie: Trie) -> (Trie, Trie) {
 
 // Frees a branch, and returns its left and right children.
 inline fn Forest.release(edit self, trie: Trie) -> (Trie, Trie) {
-  @vacant_branches.push(u32(trie.root) >> 2)
+  @branches.vacate(u32(trie.root) >> 2)
   @children(trie)
 }
 
@@ -338,9 +338,9 @@ inline fn Forest.children(self, trie: Trie) -> (Trie, Trie) {
   (Trie { root: left, tally: left_tally }, Trie { root: right, tally: trie.tally - left_tally })
 }
 
-fn Forest.branch(self, node: Node) -> edit Branch { @branches[u32(node) >> 2] }
+fn Forest.branch(self, node: Node) -> edit Branch { @branches.slots[u32(node) >> 2] }
 
-fn Forest.leaf(self, node: Node) -> edit Leaf<T> { @leaves[u32(node) >> 1] }
+fn Forest.leaf(self, node: Node) -> edit Leaf<T> { @leaves.slots[u32(node) >> 1] }
 
 inline fn Forest.store_fork(edit self, middle: Int, left: Trie, right: Trie) -> Trie {
   Trie { root: Node(@store_branch(middle, left, right) << 2), tally: left.tally + right.tally }
@@ -352,7 +352,7 @@ inline fn Forest.store_ties(edit self, key: Int, left: Trie, right: Trie) -> Tri
 
 inline fn Forest.store_branch(edit self, middle: Int, left: Trie, right: Trie) -> u32 {
   branch = Branch { left_tally: left.tally, pivot: middle, left: left.root, right: right.root }
-  store(edit @branches, edit @vacant_branches, branch)
+  @branches.add(branch)
 }
 
 fn Forest.plant(edit self, take leaf: Leaf<T>) -> Trie {
@@ -360,21 +360,10 @@ fn Forest.plant(edit self, take leaf: Leaf<T>) -> Trie {
 }
 
 inline fn Forest.store_leaf(edit self, take leaf: Leaf<T>) -> Node {
-  Node((store(edit @leaves, edit @vacant_leaves, leaf) << 1) | 1)
+  Node((@leaves.add(leaf) << 1) | 1)
 }
 
 inline fn Forest.release_leaf(edit self, node: Node) -> Leaf<T> {
-  @vacant_leaves.push(u32(node) >> 1)
+  @leaves.vacate(u32(node) >> 1)
   replace(edit @leaf(node), Leaf.new([]))
-}
-
-// Puts a value in a vacant slot, or else in a new one, and returns its index.
-inline fn store<V: Owned>(edit slots: List<V>, edit vacant: List<u32>, take value: V) -> u32 {
-  if vacant.pop() is some(index) {
-    slots[index] = value
-    return index
-  }
-
-  slots.push(value)
-  u32(slots.size - 1)
 }

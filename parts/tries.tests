@@ -4,7 +4,7 @@ import random
 fn checked_items(forest: Forest<Int>, trie: Trie) -> List<Item<Int>> {
   if trie.root.is_leaf() {
     items = forest.leaf(trie.root).items
-    expect not forest.vacant_leaves.has(u32(trie.root) >> 1)
+    expect not forest.leaves.vacant.has(u32(trie.root) >> 1)
     expect 1 <= items.size <= forest.leaf_limit and trie.tally == tally_of(items)
     expect items.is_sorted_by(item => item.key)
     return items
@@ -14,7 +14,7 @@ fn checked_items(forest: Forest<Int>, trie: Trie) -> List<Item<Int>> {
   (left, right) = (checked_items(forest, children.0), checked_items(forest, children.1))
   keys = (left + right).map(item => item.key)
   middle = forest.branch(trie.root).pivot
-  expect not forest.vacant_branches.has(u32(trie.root) >> 2)
+  expect not forest.branches.vacant.has(u32(trie.root) >> 2)
   expect 2 * keys.size > forest.leaf_limit
   if trie.root.is_ties() {
     expect keys.all(key => key == middle)
@@ -30,7 +30,7 @@ fn checked_items(forest: Forest<Int>, trie: Trie) -> List<Item<Int>> {
 // Returns the values of a trie's items, in the order that they're read.
 fn values(forest: Forest<Int>, trie: Trie, direction: Direction) -> List<Int> {
   size = checked_items(forest, trie).size
-  List.filled_by(size, offset => forest.item_at(trie, direction, offset).value)
+  List.filled_by(size, offset => forest.item(forest.locate(trie, direction, offset)).value)
 }
 
 fn node_count(forest: Forest<Int>, trie: Trie) -> Int {
@@ -41,9 +41,9 @@ fn node_count(forest: Forest<Int>, trie: Trie) -> Int {
 
 // Checks that every node that isn't in this trie can be used again.
 fn check_none_lost(forest: Forest<Int>, trie: Trie) {
-  vacant = forest.vacant_leaves.size + forest.vacant_branches.size
-  expect node_count(forest, trie) + vacant == forest.leaves.size + forest.branches.size
-  expect forest.leaves.size <= trie.size() and forest.branches.size < trie.size()
+  vacant = forest.leaves.vacant.size + forest.branches.vacant.size
+  expect node_count(forest, trie) + vacant == forest.leaves.slots.size + forest.branches.slots.size
+  expect forest.leaves.slots.size <= trie.size() and forest.branches.slots.size < trie.size()
 }
 
 fn numbered(keys: [Int]) -> List<Item<Int>> {

@@ -1,6 +1,11 @@
 // Takes the same steps on a SortableList and on a plain list, and compares all that a user can see.
 import random
+import ../parts/row { Limits }
 import ../rangesort { Direction, Item, SortableList, Work }
+
+const tiny = Limits { leaf_items: 1, page_entries: 4 }
+const small = Limits { leaf_items: 8, page_entries: 6 }
+const usual = Limits {}
 
 // The numbers in a step are fitted to the size of the list.
 type Step = sort(u16, u16, Direction) | replace(u16, Int)
@@ -14,10 +19,10 @@ type Pair {
 }
 
 // No two items have the same value, so a swap of equal keys is noticed.
-fn Pair.new(keys: [Int], leaf_limit: Int) -> Pair {
+fn Pair.new(keys: [Int], limits: Limits) -> Pair {
   plain = List.filled_by(keys.size, at => Item<Int> { key: keys[at], value: at })
   is_edge = List.filled(keys.size + 1, true)
-  list = SortableList.with_leaf_limit(plain, leaf_limit)
+  list = SortableList.with_limits(plain, limits)
   Pair { list, plain, next_value: keys.size, is_edge }
 }
 
@@ -101,7 +106,7 @@ fn Pair.compare_every_range(self) {
 }
 
 test "it acts like a plain list, with any keys" (keys: List<Int>, steps: List<Step>) {
-  var pair = Pair.new(keys, each(1, 4, 192))
+  var pair = Pair.new(keys, each(tiny, small, usual))
   for step in steps {
     pair.apply(step)
     pair.compare_items()
@@ -111,7 +116,7 @@ test "it acts like a plain list, with any keys" (keys: List<Int>, steps: List<St
 }
 
 test "it acts like a plain list, for any three sorts of a short one" {
-  var pair = Pair.new(each([2, 1, 2, 0], [1, 0, 1, 1]), each(1, 4))
+  var pair = Pair.new(each([2, 1, 2, 0], [1, 0, 1, 1]), each(tiny, usual))
   for _ in 0..3 {
     start = each(0..3)
     pair.apply(:sort(u16(start), u16(each(start + 2..=4)), each(Direction.all)))
@@ -126,7 +131,8 @@ test "it acts like a plain list, over a long run" {
   size = 300
   spread = each(1, 2, 20, 1 << 62)
   var rng = random.new(7)
-  var pair = Pair.new(List.filled_by(size, _ => rng.below(spread) - spread / 2), each(2, 12, 192))
+  var pair =
+    Pair.new(List.filled_by(size, _ => rng.below(spread) - spread / 2), each(tiny, small, usual))
   for _ in 0..400 {
     start = rng.below(size)
     end = min(start + rng.below(if rng.below(8) == 0 { size } else { 30 }), size)
