@@ -6,6 +6,7 @@ import ../rangesort { Item }
 import ./outlines { Outline }
 import ./tallies { tally_of }
 import ./tries { Direction, Forest, Spot, Trie }
+import ./windows { Window }
 
 pub type Block<T: Owned> {
   pub readonly start: Int,
@@ -32,7 +33,7 @@ pub fn Block.is_mid_stretch(self, position: Int) -> Bool { @trie is not none and
 
 pub fn Block.locate(self, forest: Forest<T>, position: Int) -> Place {
   trie = @trie else return :single(position - @start)
-  :in_trie(forest.locate(trie, @direction, position - @start))
+  :in_trie(forest.locate(trie, Window.whole(trie.size(), @direction), position - @start))
 }
 
 // Adds to `out` the items of a range, which may go on past the block.
@@ -44,7 +45,8 @@ pub fn Block.collect<T: Owned + Copy>(
   edit out: List<Item<T>>,
 ) {
   trie = @trie else return out.extend(@singles[start - @start..min(end, @end) - @start])
-  forest.collect(trie, @direction, start - @start, end - @start, edit out)
+  window = Window.whole(trie.size(), @direction)
+  forest.collect(trie, window, start - @start, min(end, @end) - @start, edit out)
 }
 
 pub fn Block.whole_total(self) -> i128 {

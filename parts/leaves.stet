@@ -1,6 +1,7 @@
 // The leaves of the tries. Each holds a few items side by side, so that reading them, or moving
 // them about, costs one trip to memory and not one for each.
 import ../rangesort { Item }
+import ./windows { Window }
 
 // The items are in order of key, and then in the order that they have in the list.
 pub type Leaf<T: Owned> {
@@ -84,6 +85,47 @@ fn Leaf.trim(edit self) {
 
   @items.shrink_to_fit()
   @room = @items.size
+}
+
+// Adds to `out` a window's items from offset `start`, up to `end` or as far as the leaf's items go.
+// Returns how many that is.
+pub fn collect<T: Owned + Copy>(
+  items: [Item<T>],
+  window: Window,
+  start: Int,
+  end: Int,
+  edit out: List<Item<T>>,
+) -> Int {
+  (low, high) = window.ranks(start, end)
+  ranks = (max(low, 0), min(high, items.size))
+  count = ranks.1 - ranks.0
+  is_ascending = window.direction is :ascending
+  if is_ascending and window.dealt is :ascending {
+    out.extend(items[ranks.0..ranks.1])
+  } else if has_ties(items[max(low - 1, 0)..min(high + 1, items.size)]) {
+    var offset = start
+    while offset < start + count {
+      rank = window.rank(offset)
+      (ties_start, ties_end) = ties_around(items, rank)
+      (exact, ties_left) = window.among_ties(rank, ties_start, ties_end)
+      ties = items[exact..].first_items(min(ties_left, end - offset))
+      for item in ties { out.push(item) }
+      offset += ties.size
+    }
+  } else {
+    out.extend(items[ranks.0..ranks.1])
+    if not is_ascending { out.last_items(count).reverse() }
+  }
+
+  count
+}
+
+fn has_ties<T: Owned>(items: [Item<T>]) -> Bool {
+  for index in 1..items.size {
+    if items[index - 1].key == items[index].key { return true }
+  }
+
+  false
 }
 
 // Returns the range of the sorted items that have the same key as the one at an index.

@@ -12,6 +12,7 @@ import ./leaves { Leaf, ties_around }
 import ./pivots { pivot }
 import ./pools { Pool }
 import ./tallies { Tally, tally_of }
+import ./windows { Window }
 
 // A tally has to be able to count every item.
 pub const max_size = 1 << 31
@@ -56,37 +57,41 @@ pub type Spot { leaf: Node, index: Int }
 // The caller mustn't change the item's key.
 pub fn Forest.item(self, spot: Spot) -> edit Item<T> { @leaf(spot.leaf).item(spot.index) }
 
-// Finds the item that's `offset` items into the trie.
-pub fn Forest.locate(self, trie: Trie, direction: Direction, offset: Int) -> Spot {
-  is_descending = direction is :descending
-  var node = trie.root, size = trie.size()
-  var rank = if is_descending { size - 1 - offset } else { offset }
-  while node.is_fork() { (node, size, rank) = @branch(node).step_toward(size, rank) }
-  if node.is_leaf() {
-    if not is_descending { return Spot { leaf: node, index: rank } }
-    (start, end) = ties_around(@leaf(node).items, rank)
-    return Spot { leaf: node, index: start + end - 1 - rank }
+// Finds the item that's `offset` items into a window.
+pub fn Forest.locate(self, trie: Trie, window: Window, offset: Int) -> Spot {
+  rank = window.rank(offset)
+  found = @descend(trie.whole(), rank, Node.is_fork)
+  if found.node.is_ties() {
+    exact = window.among_ties(rank, found.start, found.end).0
+    leaf = @descend(found, exact, Node.is_ties)
+    return Spot { leaf: leaf.node, index: exact - leaf.start }
   }
 
-  if is_descending { rank = size - 1 - rank }
-  while node.is_ties() { (node, size, rank) = @branch(node).step_toward(size, rank) }
-  Spot { leaf: node, index: rank }
+  (start, end) = ties_around(@leaf(found.node).items, rank - found.start)
+  exact = window.among_ties(rank, found.start + start, found.start + end).0
+  Spot { leaf: found.node, index: exact - found.start }
 }
 
-// Returns the child that holds a rank, its size, and the rank within it.
-inline fn Branch.step_toward(self, size: Int, rank: Int) -> (Node, Int, Int) {
-  left_size = @left_tally.size()
-  if rank < left_size {
-    (@left, left_size, rank)
-  } else {
-    (@right, size - left_size, rank - left_size)
+// A node, and the ranks that lie under it.
+type Reach { node: Node, start: Int, end: Int }
+
+fn Trie.whole(self) -> Reach { Reach { node: @root, start: 0, end: @size() } }
+
+// Goes down toward a rank, through one kind of branch.
+inline fn Forest.descend(self, top: Reach, rank: Int, is_passed: fn(Node) -> Bool) -> Reach {
+  var (node, start, end) = (top.node, top.start, top.end)
+  while is_passed(node) {
+    Branch { left_tally, left, right, .. } = @branch(node)
+    middle = start + left_tally.size()
+    (node, start, end) = if rank < middle { (left, start, middle) } else { (right, middle, end) }
   }
+
+  Reach { node, start, end }
 }
 
 pub fn Forest.key_at(self, trie: Trie, rank: Int) -> Int {
-  var node = trie.root, size = trie.size(), rest = rank
-  while node.is_fork() { (node, size, rest) = @branch(node).step_toward(size, rest) }
-  if node.is_leaf() { @leaf(node).items[rest].key } else { @branch(node).pivot }
+  Reach { node, start, .. } = @descend(trie.whole(), rank, Node.is_fork)
+  if node.is_leaf() { @leaf(node).items[rank - start].key } else { @branch(node).pivot }
 }
 
 // Returns the total of the keys whose ranks are below `rank`.
@@ -110,38 +115,31 @@ pub fn Forest.total_below(self, trie: Trie, rank: Int) -> i128 {
   below.total() + tally_of(@leaf(node).items[..rest]).total()
 }
 
-// Adds to `out` the items from offset `start` up to `end`, which may lie past the ends.
-// allow(may-not-terminate): each call goes one level down.
+// Adds to `out` a window's items from offset `start` up to `end`.
 pub fn Forest.collect<T: Owned + Copy>(
   self,
   trie: Trie,
-  direction: Direction,
+  window: Window,
   start: Int,
   end: Int,
   edit out: List<Item<T>>,
 ) {
-  size = trie.size()
-  if end <= 0 or start >= size { return }
-  if trie.root.is_leaf() {
-    items = @leaf(trie.root).items
-    if direction is :ascending { return out.extend(items[max(start, 0)..min(end, size)]) }
-
-    var offset = max(start, 0)
-    while offset < min(end, size) {
-      (first, last) = ties_around(items, size - 1 - offset)
-      shift = first + last - size
-      out.extend(items[offset + shift..min(end + shift, last)])
-      offset = size - first
+  var offset = start
+  while offset < end {
+    rank = window.rank(offset)
+    found = @descend(trie.whole(), rank, Node.is_fork)
+    if found.node.is_leaf() {
+      items = @leaf(found.node).items
+      offset += leaves.collect(items, window.from(found.start), offset, end, edit out)
+      continue
     }
 
-    return
+    (exact, ties_left) = window.among_ties(rank, found.start, found.end)
+    leaf = @descend(found, exact, Node.is_ties)
+    ties = @leaf(leaf.node).items[exact - leaf.start..].first_items(min(ties_left, end - offset))
+    out.extend(ties)
+    offset += ties.size
   }
-
-  (left, right) = @children(trie)
-  inner = if trie.root.is_ties() { Direction.ascending } else { direction }
-  (first, second) = if inner is :ascending { (left, right) } else { (right, left) }
-  @collect(first, inner, start, end, edit out)
-  @collect(second, inner, start - first.size(), end - first.size(), edit out)
 }
 
 // Makes a trie of items that are in the list's order.

@@ -30,7 +30,8 @@ fn checked_items(forest: Forest<Int>, trie: Trie) -> List<Item<Int>> {
 // Returns the values of a trie's items, in the order that they're read.
 fn values(forest: Forest<Int>, trie: Trie, direction: Direction) -> List<Int> {
   size = checked_items(forest, trie).size
-  List.filled_by(size, offset => forest.item(forest.locate(trie, direction, offset)).value)
+  window = Window.whole(size, direction)
+  List.filled_by(size, offset => forest.item(forest.locate(trie, window, offset)).value)
 }
 
 fn node_count(forest: Forest<Int>, trie: Trie) -> Int {
@@ -127,5 +128,26 @@ test "cutting and merging over and over keeps the balance, and takes no more bra
     trie = forest.merge(high, low)
     expect checked_items(forest, trie).size == size
     check_none_lost(forest, trie)
+  }
+}
+
+test "a window reads as a slice of one order would, once it's sorted in another" {
+  keys = [4, 1, 4, 4, 2, 1, 4, 3, 4, 3]
+  (dealt, direction) = (each(Direction.all), each(Direction.all))
+  var forest = Forest<Int>.new(each(1, 4, 10))
+  trie = forest.gather(numbered(keys))
+  for start in 0..keys.size {
+    for end in start + 1..=keys.size {
+      held = stable_order(keys, dealt)[start..end].map(at => Item<Int> { key: keys[at], value: at })
+      expected = stable_order(held.map(item => item.key), direction).map(at => held[at])
+      (low, high) = Window.whole(keys.size, dealt).ranks(start, end)
+      window = Window { low, high, dealt, direction }
+      for offset, item in expected {
+        expect forest.item(forest.locate(trie, window, offset)) == item
+        var rest = List<Item<Int>>()
+        forest.collect(trie, window, offset, expected.size, edit rest)
+        expect rest == expected[offset..]
+      }
+    }
   }
 }
