@@ -1,5 +1,7 @@
-// A block is a run of the row's positions. It holds either one stretch, or some single items, each
-// of which counts as a stretch by itself.
+// A block is a run of the row's positions, with the stretches there.
+//
+// When a stretch is split, its halves go on sharing its trie, which is only split if a merge needs
+// them apart. Often a longer sort takes them all in first, and finds them merged already.
 //
 // Positions here are the row's, and have to be in the block.
 import ../rangesort { Item }
@@ -8,32 +10,65 @@ import ./tallies { tally_of }
 import ./tries { Direction, Forest, Spot, Trie }
 import ./windows { Window }
 
+// Either one stretch of the trie's items, or some singles, each of which is a stretch by itself.
+type Part {
+  start: u32,
+  end: u32,
+  dealt_before: u32,      // How many of the trie's items are in the parts before this one.
+  direction: Direction?,  // This is none for singles.
+  outline: Outline,
+}
+
+fn Part.size(self) -> Int { Int(@end) - @start }
+
 pub type Block<T: Owned> {
   pub readonly start: Int,
   pub readonly end: Int,
   pub readonly trie: Trie?,
-  direction: Direction = :ascending,
-  pub singles: List<Item<T>> = [],
+  dealt: Direction,  // Read this way, the trie has the first stretch's items first, and so on.
+  pub singles: List<Item<T>>,
+  parts: List<Part>,
 }
 
 pub type Place = single(Int) | in_trie(Spot)
 
+pub fn Block.empty() -> Block<T> {
+  Block { start: 0, end: 0, trie: none, dealt: :ascending, singles: [], parts: [] }
+}
+
 pub fn Block.of_singles(start: Int, take singles: List<Item<T>>) -> Block<T> {
-  Block { start, end: start + singles.size, trie: none, singles }
+  end = start + singles.size
+  outline = outline_of(singles)
+  part = Part { start: u32(start), end: u32(end), dealt_before: 0, direction: none, outline }
+  Block { start, end, trie: none, dealt: :ascending, singles, parts: [part] }
 }
 
-pub fn Block.of_trie(start: Int, trie: Trie, direction: Direction) -> Block<T> {
-  Block { start, end: start + trie.size(), trie, direction }
+pub fn Block.of_trie(forest: Forest<T>, start: Int, trie: Trie, direction: Direction) -> Block<T> {
+  end = start + trie.size()
+  (lowest, highest) = (forest.key_at(trie, 0), forest.key_at(trie, trie.size() - 1))
+  outline = Outline.running(direction, lowest, highest)
+  part = Part { start: u32(start), end: u32(end), dealt_before: 0, direction, outline }
+  Block { start, end, trie, dealt: direction, singles: [], parts: [part] }
 }
 
-pub fn Block.stretch_count(self) -> Int { @singles.size + Int(@trie is not none) }
+pub fn Block.stretch_count(self) -> Int {
+  @singles.size + @parts.count(part => part.direction is not none)
+}
 
-// Whether a position is in a stretch that started before it.
-pub fn Block.is_mid_stretch(self, position: Int) -> Bool { @trie is not none and position > @start }
+pub fn Block.outline(self) -> Outline {
+  var outline = @parts[0].outline
+  for part in @parts[1..] { outline = outline.then(part.outline) }
+  outline
+}
+
+pub fn Block.whole_total(self) -> i128 {
+  (@trie?.tally.total() else 0) + tally_of(@singles).total()
+}
 
 pub fn Block.locate(self, forest: Forest<T>, position: Int) -> Place {
-  trie = @trie else return :single(position - @start)
-  :in_trie(forest.locate(trie, Window.whole(trie.size(), @direction), position - @start))
+  part = @parts[@index_of(position)]
+  if part.direction is none { return :single(@single_index(part, position)) }
+  :in_trie(forest.locate(@shared_trie(), @window(part), position - part.start))
 }
 
 // Adds to `out` the items of a range, which may go on past the block.
@@ -44,62 +79,181 @@ pub fn Block.collect<T: Owned + Copy>(
   end: Int,
   edit out: List<Item<T>>,
 ) {
-  trie = @trie else return out.extend(@singles[start - @start..min(end, @end) - @start])
-  window = Window.whole(trie.size(), @direction)
-  forest.collect(trie, window, start - @start, min(end, @end) - @start, edit out)
-}
+  for part in @parts[@index_of(start)..] {
+    (from, to) = (max(start, part.start), min(end, part.end))
+    if part.direction is none {
+      out.extend(@singles_in(part, from, to))
+    } else {
+      forest.collect(@shared_trie(), @window(part), from - part.start, to - part.start, edit out)
+    }
 
-pub fn Block.whole_total(self) -> i128 {
-  (@trie?.tally.total() else 0) + tally_of(@singles).total()
+    if to == end { return }
+  }
 }
 
 pub fn Block.total(self, forest: Forest<T>, start: Int, end: Int) -> i128 {
-  trie = @trie else return tally_of(@singles[start - @start..end - @start]).total()
-  (low, high) = @ranks(start, end)
-  forest.total_below(trie, high) - forest.total_below(trie, low)
+  (first, last) = (@parts[@index_of(start)], @parts[@index_of(end - 1)])
+  if first.start == last.start { return @part_total(forest, first, start, end) }
+
+  singles = @singles[@single_index(first, first.end)..@single_index(last, last.start)]
+  var total = tally_of(singles).total()
+  if @trie is some(trie) {
+    dealt_through_first = first.dealt_before
+      + if first.direction is none { 0 } else { first.size() }
+    (low, high) = Window.whole(trie.size(), @dealt).ranks(dealt_through_first, last.dealt_before)
+    total += forest.total(trie, low, high)
+  }
+
+  total + @part_total(forest, first, start, first.end) + @part_total(forest, last, last.start, end)
 }
 
-// Returns the outline of a range that isn't empty.
-pub fn Block.outline(self, forest: Forest<T>, start: Int, end: Int) -> Outline {
-  trie = @trie else return outline_of(@singles[start - @start..end - @start])
-  (low, high) = @ranks(start, end)
-  (lowest, highest) = (forest.key_at(trie, low), forest.key_at(trie, high - 1))
-  match @direction {
-    :ascending => Outline.sorted(lowest, highest)
-    :descending => Outline.sorted(highest, lowest)
-  }
+fn Block.part_total(self, forest: Forest<T>, part: Part, start: Int, end: Int) -> i128 {
+  if part.direction is none { return tally_of(@singles_in(part, start, end)).total() }
+  (low, high) = @window(part).ranks(start - part.start, end - part.start)
+  forest.total(@shared_trie(), low, high)
 }
 
 pub fn Block.is_sorted(self, forest: Forest<T>, start: Int, end: Int, wanted: Direction) -> Bool {
-  @is_one_stretch_running(wanted) or @outline(forest, start, end).is_sorted(wanted)
+  index = @index_of(start)
+  first = @parts[index]
+  if end <= first.end { return @is_part_sorted(forest, first, start, end, wanted) }
+
+  // The outlines cover all but the parts at the two ends, which may be only partly in the range.
+  last_index = @index_of(end - 1)
+  last = @parts[last_index]
+  var between = first.outline.last_key()
+  for part in @parts[index + 1..last_index] { between = between.then(part.outline) }
+  between.then(last.outline.first_key()).is_sorted(wanted)
+    and @is_part_sorted(forest, first, start, first.end, wanted)
+    and @is_part_sorted(forest, last, last.start, end, wanted)
 }
 
-pub fn Block.is_one_stretch_running(self, direction: Direction) -> Bool {
-  @trie is not none and @direction == direction
+fn Block.is_part_sorted(
+  self,
+  forest: Forest<T>,
+  part: Part,
+  start: Int,
+  end: Int,
+  wanted: Direction,
+) -> Bool {
+  if part.direction == wanted { return true }
+  if part.direction is none {
+    return outline_of(@singles_in(part, start, end)).is_sorted(wanted)
+  }
+
+  // A stretch that runs the other way is only in order where all of its keys are equal.
+  (low, high) = @window(part).ranks(start - part.start, end - part.start)
+  forest.are_tied(@shared_trie(), low, high - 1)
 }
 
-// Ends the block at a position inside it, and returns the rest.
+// Whether a range is inside one stretch, which can be split there while the trie stays whole.
+pub fn Block.can_split_in_place(self, start: Int, end: Int, part_limit: Int) -> Bool {
+  part = @parts[@index_of(start)]
+  end <= part.end and @is_as_dealt(part) and @parts.size < part_limit
+}
+
+// Sorts a range for which `can_split_in_place` holds, and returns how many splits that took.
+pub fn Block.sort_in_place(
+  edit self,
+  forest: Forest<T>,
+  start: Int,
+  end: Int,
+  direction: Direction,
+) -> Int {
+  splits = @split_part(forest, start) + @split_part(forest, end)
+  edit part = @parts[@index_of(start)]
+  part.direction = direction
+  part.outline = Outline.sorted(part.outline.last, part.outline.first)
+  splits
+}
+
+// If a position is inside a stretch that has been sorted against the trie, returns that stretch's
+// range. Its halves wouldn't be slices of the trie, so it needs its own before it can be split.
+pub fn Block.turned_stretch_around(self, position: Int) -> (Int, Int)? {
+  part = @parts[@index_of(position)]
+  if part.direction is none or part.start == position or @is_as_dealt(part) { return none }
+  (part.start, part.end)
+}
+
+// Makes a part start at a position that no turned stretch is around, unless that's the block's end.
+// Returns 1 if it took a split of a stretch, or else 0.
+pub fn Block.split_part(edit self, forest: Forest<T>, position: Int) -> Int {
+  if position == @end { return 0 }
+  index = @index_of(position)
+  part = @parts[index]
+  if part.start == position { return 0 }
+
+  var head = Part { ..part, end: u32(position) }, tail = Part { ..part, start: u32(position) }
+  if part.direction is some(direction) {
+    @dealt = direction
+    (before, after) = forest.keys_at_gap(@shared_trie(), @window(part), head.size())
+    head.outline = Outline.sorted(part.outline.first, before)
+    tail.outline = Outline.sorted(after, part.outline.last)
+    tail.dealt_before += u32(head.size())
+  } else {
+    head.outline = outline_of(@singles_in(part, part.start, position))
+    tail.outline = outline_of(@singles_in(part, position, part.end))
+  }
+
+  @parts[index] = head
+  @parts.insert(index + 1, tail)
+  Int(part.direction is not none)
+}
+
+// Ends the block where one of its later parts starts, and returns the rest.
 pub fn Block.split_off(edit self, edit forest: Forest<T>, position: Int) -> Block<T> {
-  (head_size, tail_size) = (position - @start, @end - position)
-  @end = position
-  trie = @trie else {
-    tail = @singles.split_off(head_size)
-    @singles.shrink_to_fit()
-    return Block.of_singles(position, tail)
-  }
+  var parts = @parts.split_off(@index_of(position))
+  dealt_before = parts[0].dealt_before
+  singles = @singles.split_off(@single_index(parts[0], position))
+  for edit part in parts { part.dealt_before -= dealt_before }
+  if @trie is none { @singles.shrink_to_fit() }
 
-  is_ascending = @direction is :ascending
-  (low, high) = forest.split(trie, @direction, if is_ascending { head_size } else { tail_size })
-  @trie = if is_ascending { low } else { high }
-  Block.of_trie(position, if is_ascending { high } else { low }, @direction)
+  var trie: Trie? = none
+  if @trie is some(whole) { (@trie, trie) = forest.split_at(whole, @dealt, dealt_before) }
+  Block { start: position, end: replace(edit @end, position), trie, dealt: @dealt, singles, parts }
 }
 
-// Returns the ranks in the trie that have the same keys as a range of positions.
-fn Block.ranks(self, start: Int, end: Int) -> (Int, Int) {
-  match @direction {
-    :ascending => (start - @start, end - @start)
-    :descending => (@end - end, @end - start)
-  }
+// Puts an item in the place of a single, and returns that.
+pub fn Block.replace_single(edit self, position: Int, take item: Item<T>) -> Item<T> {
+  index = @index_of(position)
+  part = @parts[index]
+  old_item = replace(edit @singles[@single_index(part, position)], item)
+  @parts[index].outline = outline_of(@singles_in(part, part.start, part.end))
+  old_item
+}
+
+// Whether a range lies inside one stretch that runs in this direction.
+pub fn Block.has_stretch(self, start: Int, end: Int, direction: Direction) -> Bool {
+  part = @parts[@index_of(start)]
+  end <= part.end and part.direction == direction
+}
+
+// A stretch that has the whole trie may as well have been dealt in its own direction.
+fn Block.is_as_dealt(self, part: Part) -> Bool {
+  part.direction is some(direction)
+    and (direction == @dealt or part.size() == @shared_trie().size())
+}
+
+inline fn Block.index_of(self, position: Int) -> Int {
+  @parts.partition_point(part => part.end <= position)
+}
+
+fn Block.shared_trie(self) -> Trie { @trie else panic("a block with a stretch has a trie") }
+
+inline fn Block.window(self, stretch: Part) -> Window {
+  dealt_before = Int(stretch.dealt_before)
+  all = Window.whole(@shared_trie().size(), @dealt)
+  (low, high) = all.ranks(dealt_before, dealt_before + stretch.size())
+  Window { low, high, dealt: @dealt, direction: stretch.direction else panic("it's a stretch") }
+}
+
+// Returns how many singles lie before a position in a part, or at its end.
+fn Block.single_index(self, part: Part, position: Int) -> Int {
+  (if part.direction is none { position } else { part.start }) - @start - part.dealt_before
+}
+
+fn Block.singles_in(self, part: Part, start: Int, end: Int) -> [Item<T>] {
+  @singles[@single_index(part, start)..@single_index(part, end)]
 }
 
 fn outline_of<T: Owned>(items: [Item<T>]) -> Outline {

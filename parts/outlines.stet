@@ -9,6 +9,13 @@ pub fn Outline.sorted(first: Int, last: Int) -> Outline {
   Outline { first, last, rises: first < last, falls: first > last }
 }
 
+pub fn Outline.running(direction: Direction, lowest: Int, highest: Int) -> Outline {
+  match direction {
+    :ascending => Outline.sorted(lowest, highest)
+    :descending => Outline.sorted(highest, lowest)
+  }
+}
+
 pub fn Outline.first_key(self) -> Outline { Outline.sorted(@first, @first) }
 
 pub fn Outline.last_key(self) -> Outline { Outline.sorted(@last, @last) }

@@ -12,11 +12,13 @@ pub data Work { splits: Int = 0, merges: Int = 0 }
 // ones, a test's short list has as many levels as a real one.
 pub data Limits {
   leaf_items: Int = 192,  // More make the tries shallower, but then each edit moves more.
+  block_parts: Int = 32,
   page_entries: Int = 64,
 }
 
 pub type Row<T: Owned> {
   pub readonly size: Size,
+  part_limit: Int,
   forest: Forest<T>,
   blocks: Pool<Block<T>>,
   directory: Directory,
@@ -29,6 +31,7 @@ pub fn Row.new(take items: List<Item<T>>, limits: Limits) -> Row<T> {
 
   var row = Row<T> {
     size: items.size,
+    part_limit: limits.block_parts,
     forest: Forest.new(limits.leaf_items),
     blocks: Pool.new(),
     directory: Directory.new(limits.page_entries),
@@ -98,7 +101,7 @@ pub fn Row.sort(edit self, start: Int, end: Int, direction: Direction) {
   tested claim if (old self).is_inside_stretch(start, end, direction) { identical(self, old self) }
   tested claim if (old self).is_sorted(start, end, direction) {
     identical(self, old self)
-      and Forest.split never called
+      and Forest.split_at never called
       and Forest.merge never called
       and Forest.gather never called
   }
@@ -106,6 +109,12 @@ pub fn Row.sort(edit self, start: Int, end: Int, direction: Direction) {
   tested claim @work.splits <= old @work.splits + 2
 
   if @is_sorted(start, end, direction) { return }
+
+  id = @directory.find(start).id
+  if @blocks.slots[id].can_split_in_place(start, end, @part_limit) {
+    @work.splits += @blocks.slots[id].sort_in_place(@forest, start, end, direction)
+    return @enter(id)
+  }
 
   @cut(start)
   @cut(end)
@@ -117,7 +126,7 @@ pub fn Row.sort(edit self, start: Int, end: Int, direction: Direction) {
 
   // Each stretch has been counted as it was taken, and the first wasn't merged into another.
   @work.merges -= 1
-  @add(Block.of_trie(start, trie, direction))
+  @add(Block.of_trie(@forest, start, trie, direction))
 }
 
 // Puts an item at a position, and returns the old one. An item with another key becomes a stretch
@@ -135,7 +144,7 @@ pub fn Row.replace(edit self, position: Int, take item: Item<T>) -> Item<T> {
     @blocks.slots[id] = Block.of_singles(position, @forest.uproot(trie))
   }
 
-  old_item = replace(edit @item_at(position), item)
+  old_item = @blocks.slots[id].replace_single(position, item)
   @enter(id)
   old_item
 }
@@ -143,10 +152,21 @@ pub fn Row.replace(edit self, position: Int, take item: Item<T>) -> Item<T> {
 // Makes a block start at `position`, unless one does already or that's the end of the row.
 fn Row.cut(edit self, position: Int) {
   if position == @size { return }
+  if @block_at(position).turned_stretch_around(position) is some((start, end)) {
+    @split_block(start)
+    @split_block(end)
+  }
+
+  @split_block(position)
+}
+
+// The same as `cut`, for a position that no turned stretch is around.
+fn Row.split_block(edit self, position: Int) {
+  if position == @size { return }
   Entry { start, id, .. } = @directory.find(position)
   if start == position { return }
 
-  @work.splits += Int(@blocks.slots[id].is_mid_stretch(position))
+  @work.splits += @blocks.slots[id].split_part(@forest, position)
   tail = @blocks.slots[id].split_off(edit @forest, position)
   @enter(id)
   @add(tail)
@@ -172,7 +192,7 @@ fn Row.take_block(edit self, start: Int) -> Block<T> {
   if start > 0 { @directory.remove(start) }
   @work.merges += @blocks.slots[id].stretch_count()
   @blocks.vacate(id)
-  replace(edit @blocks.slots[id], Block.of_singles(0, []))
+  replace(edit @blocks.slots[id], Block.empty())
 }
 
 fn Row.add(edit self, take block: Block<T>) { @enter(@blocks.add(block)) }
@@ -180,8 +200,8 @@ fn Row.add(edit self, take block: Block<T>) { @enter(@blocks.add(block)) }
 // Tells the directory about a block that's new or has changed.
 fn Row.enter(edit self, id: u32) {
   block = @blocks.slots[id]
-  outline = block.outline(@forest, block.start, block.end)
-  @directory.put(Entry { start: u32(block.start), id, total: block.whole_total(), outline })
+  (total, outline) = (block.whole_total(), block.outline())
+  @directory.put(Entry { start: u32(block.start), id, total, outline })
 }
 
 fn Row.block_at(self, position: Int) -> edit Block<T> {
@@ -191,6 +211,5 @@ fn Row.block_at(self, position: Int) -> edit Block<T> {
 // Whether a range lies inside one stretch that runs in this direction. One of a single item runs
 // both ways.
 pub spec fn Row.is_inside_stretch(self, start: Int, end: Int, direction: Direction) -> Bool {
-  end - start < 2
-    or (@block_at(start).is_one_stretch_running(direction) and end <= @block_at(start).end)
+  end - start < 2 or @block_at(start).has_stretch(start, end, direction)
 }

@@ -90,12 +90,35 @@ inline fn Forest.descend(self, top: Reach, rank: Int, is_passed: fn(Node) -> Boo
 }
 
 pub fn Forest.key_at(self, trie: Trie, rank: Int) -> Int {
-  Reach { node, start, .. } = @descend(trie.whole(), rank, Node.is_fork)
+  @key_in(@descend(trie.whole(), rank, Node.is_fork), rank)
+}
+
+// Returns the keys that are read just before and just after an offset inside a window.
+pub fn Forest.keys_at_gap(self, trie: Trie, window: Window, offset: Int) -> (Int, Int) {
+  (before, after) = (window.rank(offset - 1), window.rank(offset))
+  found = @descend(trie.whole(), before, Node.is_fork)
+  is_near = found.start <= after < found.end
+  (@key_in(found, before), if is_near { @key_in(found, after) } else { @key_at(trie, after) })
+}
+
+// Whether the items of two ranks have the same key. It seldom has to read a leaf to say no.
+pub fn Forest.are_tied(self, trie: Trie, low: Int, high: Int) -> Bool {
+  found = @descend(trie.whole(), low, Node.is_fork)
+  high < found.end and @key_in(found, low) == @key_in(found, high)
+}
+
+// Returns the key of a rank in a leaf or a tree of ties.
+inline fn Forest.key_in(self, found: Reach, rank: Int) -> Int {
+  Reach { node, start, .. } = found
   if node.is_leaf() { @leaf(node).items[rank - start].key } else { @branch(node).pivot }
 }
 
-// Returns the total of the keys whose ranks are below `rank`.
-pub fn Forest.total_below(self, trie: Trie, rank: Int) -> i128 {
+// Returns the total of the keys of the ranks from `low` up to `high`.
+pub fn Forest.total(self, trie: Trie, low: Int, high: Int) -> i128 {
+  @total_below(trie, high) - @total_below(trie, low)
+}
+
+fn Forest.total_below(self, trie: Trie, rank: Int) -> i128 {
   if rank == 0 { return 0 }
   if rank == trie.size() { return trie.tally.total() }
 
@@ -218,10 +241,20 @@ pub fn Forest.merge(edit self, earlier: Trie, later: Trie) -> Trie {
   @store_fork(middle, left, right)
 }
 
+// Splits a trie into the first `count` items that are read, and the rest. Either may be none.
+pub fn Forest.split_at(edit self, trie: Trie, direction: Direction, count: Int) -> (Trie?, Trie?) {
+  if count == 0 { return (none, trie) }
+  if count == trie.size() { return (trie, none) }
+
+  is_ascending = direction is :ascending
+  (low, high) = @split(trie, direction, if is_ascending { count } else { trie.size() - count })
+  if is_ascending { (low, high) } else { (high, low) }
+}
+
 // Splits a trie into its `rank` lowest items and the rest. If that parts some ties, the earlier
 // ones go to the half that's read first.
 // allow(may-not-terminate): each call goes one level down, or turns to go up.
-pub fn Forest.split(edit self, trie: Trie, direction: Direction, rank: Int) -> (Trie, Trie) {
+fn Forest.split(edit self, trie: Trie, direction: Direction, rank: Int) -> (Trie, Trie) {
   require 0 < rank < trie.size()
 
   if trie.root.is_leaf() {

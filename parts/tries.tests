@@ -78,13 +78,7 @@ fn check_merge_and_split(keys: [Int], direction: Direction, seam: Size, cut: Siz
   whole = forest.merge(earlier, later)
   expect values(forest, whole, direction) == expected
 
-  (head, tail) = if direction is :ascending {
-    forest.split(whole, direction, cut)
-  } else {
-    (low, high) = forest.split(whole, direction, keys.size - cut)
-    (high, low)
-  }
-
+  (some(head), some(tail)) = forest.split_at(whole, direction, cut) else panic("it's inside")
   expect values(forest, head, direction) == expected[..cut]
   expect values(forest, tail, direction) == expected[cut..]
 
