@@ -1,7 +1,8 @@
 // A block is a run of the row's positions, with the stretches there.
 //
 // When a stretch is split, its halves go on sharing its trie, which is only split if a merge needs
-// them apart. Often a longer sort takes them all in first, and finds them merged already.
+// them apart. Often a longer sort takes them all in first, and finds them merged already. In the
+// same way, an item that replaces one of the trie's waits beside it until a sort takes both in.
 //
 // Positions here are the row's, and have to be in the block.
 import ../rangesort { Item }
@@ -167,11 +168,15 @@ pub fn Block.sort_in_place(
   splits
 }
 
-// If a position is inside a stretch that has been sorted against the trie, returns that stretch's
-// range. Its halves wouldn't be slices of the trie, so it needs its own before it can be split.
-pub fn Block.turned_stretch_around(self, position: Int) -> (Int, Int)? {
+// Whether a position is inside a stretch that has been sorted against the way it was dealt. Its
+// halves wouldn't be slices of the trie, so it needs a trie of its own before it can be split.
+pub fn Block.is_inside_turned_stretch(self, position: Int) -> Bool {
   part = @parts[@index_of(position)]
-  if part.direction is none or part.start == position or @is_as_dealt(part) { return none }
+  part.direction is not none and part.start < position and not @is_as_dealt(part)
+}
+
+pub fn Block.part_around(self, position: Int) -> (Int, Int) {
+  part = @parts[@index_of(position)]
   (part.start, part.end)
 }
 
@@ -220,6 +225,66 @@ pub fn Block.replace_single(edit self, position: Int, take item: Item<T>) -> Ite
   old_item = replace(edit @singles[@single_index(part, position)], item)
   @parts[index].outline = outline_of(@singles_in(part, part.start, part.end))
   old_item
+}
+
+// Puts a single in the place of the trie's item at a spot, for whose position `can_split_in_place`
+// holds. Returns that item, and how many splits it took.
+pub fn Block.replace_in_place(
+  edit self,
+  edit forest: Forest<T>,
+  position: Int,
+  spot: Spot,
+  take item: Item<T>,
+) -> (Item<T>, Int) {
+  splits = @split_part(forest, position) + @split_part(forest, position + 1)
+  index = @index_of(position)
+  @parts[index].direction = none
+  @parts[index].outline = Outline.sorted(item.key, item.key)
+  for edit later in @parts[index + 1..] { later.dealt_before -= 1 }
+  @singles.insert(@single_index(@parts[index], position), item)
+
+  var trie = @shared_trie()
+  if trie.size() == 1 {
+    @trie = none
+    return (forest.uproot(trie), splits)
+  }
+
+  old_item = forest.remove(edit trie, spot)
+  @trie = trie
+  (old_item, splits)
+}
+
+// Adds the singles of a block that has a trie to that, and returns it.
+pub fn Block.into_trie(take self, edit forest: Forest<T>) -> Trie {
+  var trie = @shared_trie(), index = 0
+  for item in take @singles {
+    // Beside a trie, each single is a part by itself.
+    while @parts[index].direction is not none { index += 1 }
+    size = trie.size()
+    forest.insert(edit trie, item, (low, high) => {
+      rank_among_ties(@parts[..index + 1], @dealt, size, low, high)
+    })
+
+    index += 1
+  }
+
+  trie
+}
+
+// Returns the rank for the single that's the last of these parts, given the ranks of its ties in a
+// trie that has taken in the singles before it.
+fn rank_among_ties(parts: [Part], dealt: Direction, trie_size: Int, low: Int, high: Int) -> Int {
+  single = parts[parts.size - 1]
+  var ahead: Int = single.dealt_before, tied_singles = 0
+  for part in parts[..parts.size - 1] {
+    if part.direction is not none { continue }
+    ahead += Int(Outline.sorted(part.outline.first, single.outline.first).is_sorted(dealt))
+    tied_singles += Int(part.outline.first == single.outline.first)
+  }
+
+  // It may lie before all the ties that were dealt, or after them all.
+  ahead_of_ties = if dealt is :ascending { low } else { trie_size - high }
+  low + (ahead - ahead_of_ties).clamp(tied_singles, high - low)
 }
 
 // Whether a range lies inside one stretch that runs in this direction.

@@ -17,7 +17,18 @@ pub fn Leaf.new(take items: List<Item<T>>) -> Leaf<T> { Leaf { room: items.size,
 // The caller mustn't change the item's key.
 pub fn Leaf.item(self, index: Int) -> edit Item<T> { @items[index] }
 
-pub fn Leaf.into_items(take self) -> List<Item<T>> { take @items }
+fn Leaf.into_items(take self) -> List<Item<T>> { take @items }
+
+pub fn Leaf.insert(edit self, index: Int, take item: Item<T>) {
+  @make_room(1)
+  @items.insert(index, item)
+}
+
+pub fn Leaf.remove(edit self, index: Int) -> Item<T> {
+  item = @items.remove(index)
+  @trim()
+  item
+}
 
 // Removes and returns the items from an index on.
 pub fn Leaf.split_off(edit self, index: Int) -> Leaf<T> {
@@ -61,6 +72,12 @@ pub fn merge<T: Owned>(take earlier: Leaf<T>, take later: Leaf<T>) -> Leaf<T> {
   waiting.reverse()
   merged.items.append(waiting)
   merged
+}
+
+// Returns the range of the items with a key. If there are none, it's where one would go.
+pub fn Leaf.indexes_of(self, key: Int) -> (Int, Int) {
+  start = @items.partition_point(item => item.key < key)
+  if @items.get(start)?.key == key { ties_around(@items, start) } else { (start, start) }
 }
 
 pub fn Leaf.first_key(self) -> Int { @items[0].key }

@@ -10,6 +10,11 @@ pub fn pivot(low: Int, high: Int) -> Int {
   (high >> bit) << bit
 }
 
+// Whether a key has all the leading bits that are shared by the keys of a fork with this pivot.
+pub fn is_under(key: Int, middle: Int) -> Bool {
+  u64.wrap(key ^ middle) <= u64.wrap(middle ^ (middle -% 1))
+}
+
 // Returns the highest bit at which two keys differ.
 fn fork_bit(low: Int, high: Int) -> Int {
   require low < high

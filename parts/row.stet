@@ -131,32 +131,41 @@ pub fn Row.sort(edit self, start: Int, end: Int, direction: Direction) {
 
 // Puts an item at a position, and returns the old one. An item with another key becomes a stretch
 // by itself, since it may not fit where it is.
+// allow(may-not-terminate): a stretch that's been isolated can always be split in place.
 pub fn Row.replace(edit self, position: Int, take item: Item<T>) -> Item<T> {
-  if item.key == @item_at(position).key { return replace(edit @item_at(position), item) }
-
-  if @block_at(position).trie is not none {
-    @cut(position)
-    @cut(position + 1)
-  }
-
   id = @directory.find(position).id
-  if @blocks.slots[id].trie is some(trie) {
-    @blocks.slots[id] = Block.of_singles(position, @forest.uproot(trie))
+  spot = match @blocks.slots[id].locate(@forest, position) {
+    :in_trie(found) => found
+    :single(_) => {
+      old_single = @blocks.slots[id].replace_single(position, item)
+      @enter(id)
+      return old_single
+    }
   }
 
-  old_item = @blocks.slots[id].replace_single(position, item)
+  if item.key == @forest.item(spot).key { return replace(edit @forest.item(spot), item) }
+  if not @blocks.slots[id].can_split_in_place(position, position + 1, @part_limit) {
+    @isolate(position)
+    return @replace(position, item)
+  }
+
+  (old_item, splits) = @blocks.slots[id].replace_in_place(edit @forest, position, spot, item)
+  @work.splits += splits
   @enter(id)
   old_item
+}
+
+// Gives the stretch at a position a block of its own, so that it can be split in place.
+fn Row.isolate(edit self, position: Int) {
+  (start, end) = @block_at(position).part_around(position)
+  @split_block(start)
+  @split_block(end)
 }
 
 // Makes a block start at `position`, unless one does already or that's the end of the row.
 fn Row.cut(edit self, position: Int) {
   if position == @size { return }
-  if @block_at(position).turned_stretch_around(position) is some((start, end)) {
-    @split_block(start)
-    @split_block(end)
-  }
-
+  if @block_at(position).is_inside_turned_stretch(position) { @isolate(position) }
   @split_block(position)
 }
 
@@ -176,7 +185,7 @@ fn Row.split_block(edit self, position: Int) {
 // `limit` that come before another kind. Returns a trie of their items.
 fn Row.take_blocks(edit self, start: Int, limit: Int) -> Trie {
   var block = @take_block(start)
-  if block.trie is some(trie) { return trie }
+  if block.trie is not none { return block.into_trie(edit @forest) }
 
   var singles = block.singles.take()
   while start + singles.size < limit and @block_at(start + singles.size).trie is none {

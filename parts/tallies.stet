@@ -6,6 +6,8 @@ pub type Tally = distinct i128
 
 pub fn Tally.new(total: i128, size: Int) -> Tally { Tally((total << 32) + u32(size)) }
 
+pub fn Tally.of_key(key: Int) -> Tally { Tally.new(key, 1) }
+
 pub fn Tally.size(self) -> Int { u32.wrap(self) }
 
 pub fn Tally.total(self) -> i128 { i128(self) >> 32 }

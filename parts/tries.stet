@@ -9,7 +9,7 @@
 // An item's rank is how many items lie to its left in the trie, so ranks always go up with keys.
 import ../rangesort { Item }
 import ./leaves { Leaf, ties_around }
-import ./pivots { pivot }
+import ./pivots { is_under, pivot }
 import ./pools { Pool }
 import ./tallies { Tally, tally_of }
 import ./windows { Window }
@@ -52,7 +52,7 @@ pub fn Forest.new(leaf_limit: Int) -> Forest<T> {
 }
 
 // Where an item is kept, until the forest is next changed.
-pub type Spot { leaf: Node, index: Int }
+pub type Spot { leaf: Node, index: Int, rank: Int }
 
 // The caller mustn't change the item's key.
 pub fn Forest.item(self, spot: Spot) -> edit Item<T> { @leaf(spot.leaf).item(spot.index) }
@@ -64,12 +64,12 @@ pub fn Forest.locate(self, trie: Trie, window: Window, offset: Int) -> Spot {
   if found.node.is_ties() {
     exact = window.among_ties(rank, found.start, found.end).0
     leaf = @descend(found, exact, Node.is_ties)
-    return Spot { leaf: leaf.node, index: exact - leaf.start }
+    return Spot { leaf: leaf.node, index: exact - leaf.start, rank: exact }
   }
 
   (start, end) = ties_around(@leaf(found.node).items, rank - found.start)
   exact = window.among_ties(rank, found.start + start, found.start + end).0
-  Spot { leaf: found.node, index: exact - found.start }
+  Spot { leaf: found.node, index: exact - found.start, rank: exact }
 }
 
 // A node, and the ranks that lie under it.
@@ -192,9 +192,102 @@ fn Forest.build(edit self, edit sorted: List<Item<T>>, start: Int) -> Trie {
   if low == high { @store_ties(low, left, right) } else { @store_fork(middle, left, right) }
 }
 
-// Takes the items out of a trie that's just a leaf.
-pub fn Forest.uproot(edit self, trie: Trie) -> List<Item<T>> {
-  @release_leaf(trie.root).into_items()
+// Adds an item. If some have its key, `choose` gets the range of their ranks, and returns its own.
+//
+// This and `remove` change the tallies on their way down, and then edit a leaf. Where that would
+// break the trie's shape, they stop, and do the rest by splitting and merging.
+pub fn Forest.insert(edit self, edit trie: Trie, take item: Item<T>, choose: fn(Int, Int) -> Int) {
+  key = item.key
+  added = Tally.of_key(key)
+  var here = trie, parent: Node? = none, start = 0
+  trie.tally += added
+  while here.root.is_fork() and is_under(key, @branch(here.root).pivot) {
+    goes_right = key >= @branch(here.root).pivot
+    start += if goes_right { @branch(here.root).left_tally.size() } else { 0 }
+    (parent, here) = (here.root, @step_down(here, goes_right, added))
+  }
+
+  (low, high) = @ranks_of_key(here, key)
+  var rank = if low == high { low } else { choose(start + low, start + high) - start }
+  while here.root.is_ties() and low < high {
+    left_size = @branch(here.root).left_tally.size()
+    goes_right = rank > left_size
+    near_size = if goes_right { here.size() - left_size } else { left_size }
+    if outweighs(near_size + 1, here.size() - near_size) { break }
+    rank -= if goes_right { left_size } else { 0 }
+    (parent, here) = (here.root, @step_down(here, goes_right, added))
+  }
+
+  if here.root.is_leaf() and here.size() < @leaf_limit {
+    return @leaf(here.root).insert(rank, item)
+  }
+
+  (before, after) = @split_at(here, :ascending, rank)
+  var grown = @plant(Leaf.new([item]))
+  if before is some(earlier) { grown = @merge(earlier, grown) }
+  if after is some(later) { grown = @merge(grown, later) }
+  @relink(edit trie, parent, here.root, grown.root)
+}
+
+// Takes an item out of a trie that has others too.
+pub fn Forest.remove(edit self, edit trie: Trie, spot: Spot) -> Item<T> {
+  require trie.size() > 1
+
+  change = -Tally.of_key(@item(spot).key)
+  var here = trie, parent: Node? = none, rank = spot.rank
+  trie.tally += change
+  while not here.root.is_leaf() {
+    left_size = @branch(here.root).left_tally.size()
+    goes_right = rank >= left_size
+    near_size = if goes_right { here.size() - left_size } else { left_size }
+    is_tipped = here.root.is_ties() & outweighs(here.size() - near_size, near_size - 1)
+    if is_tipped | (near_size == 1) | @is_too_few_to_branch(here.size() - 1) { break }
+    rank -= if goes_right { left_size } else { 0 }
+    (parent, here) = (here.root, @step_down(here, goes_right, change))
+  }
+
+  if here.root.is_leaf() { return @leaf(here.root).remove(rank) }
+
+  (before, rest) = @split_at(here, :ascending, rank)
+  (single, after) = @split_at(rest else panic("it has the item"), :ascending, 1)
+  item = @uproot(single else panic("it's the item"))
+  shrunk = if before is some(a) and after is some(b) { @merge(a, b) } else { before else after }
+  @relink(edit trie, parent, here.root, shrunk?.root else panic("a branch has several items"))
+  item
+}
+
+// Takes the item out of a trie that has just one.
+pub fn Forest.uproot(edit self, trie: Trie) -> Item<T> {
+  require trie.size() == 1
+
+  var leaf = @release_leaf(trie.root)
+  leaf.remove(0)
+}
+
+// Returns one child of a branch as it is now, and counts a change that's about to be made in it.
+inline fn Forest.step_down(edit self, trie: Trie, goes_right: Bool, change: Tally) -> Trie {
+  (left, right) = @children(trie)
+  @branch(trie.root).left_tally += if goes_right { Tally(0) } else { change }
+  if goes_right { right } else { left }
+}
+
+// Puts a node where another was, as a branch's child or else as the trie's root.
+fn Forest.relink(edit self, edit trie: Trie, parent: Node?, was: Node, node: Node) {
+  if parent is some(above) {
+    edit branch = @branch(above)
+    if branch.left == was { branch.left = node } else { branch.right = node }
+  } else {
+    trie.root = node
+  }
+}
+
+// Returns the ranks of the items with a key, in any trie but a fork that the key is under. If there
+// are none, both are the rank that one would get.
+inline fn Forest.ranks_of_key(self, trie: Trie, key: Int) -> (Int, Int) {
+  if trie.root.is_leaf() { return @leaf(trie.root).indexes_of(key) }
+
+  middle = @branch(trie.root).pivot
+  (if key > middle { trie.size() } else { 0 }, if key < middle { 0 } else { trie.size() })
 }
 
 // Makes one trie of two. Where keys tie, the items of `earlier` come before those of `later`.
@@ -284,7 +377,7 @@ inline fn Forest.rejoin(edit self, node: Node, left: Trie, right: Trie) -> Trie 
   middle = @branch(node).pivot
   @branches.vacate(u32(node) >> 2)
   if node.is_ties() { return @chain(middle, left, right) }
-  if 2 * (left.size() + right.size()) <= @leaf_limit { return @fuse(left, right) }
+  if @is_too_few_to_branch(left.size() + right.size()) { return @fuse(left, right) }
   @store_fork(middle, left, right)
 }
 
@@ -332,6 +425,8 @@ inline fn Forest.span(self, node: Node) -> Span {
 fn Span.side_of(self, middle: Int) -> Side {
   if @high < middle { :below } else if @low >= middle { :above } else { :across }
 }
+
+fn Forest.is_too_few_to_branch(self, size: Int) -> Bool { 2 * size <= @leaf_limit }
 
 inline fn Forest.fit_in_one_leaf(self, a: Trie, b: Trie) -> Bool {
   a.root.is_leaf() and b.root.is_leaf() and a.size() + b.size() <= @leaf_limit

@@ -40,10 +40,14 @@ fn node_count(forest: Forest<Int>, trie: Trie) -> Int {
   1 + node_count(forest, left) + node_count(forest, right)
 }
 
+fn nodes_in_use(forest: Forest<Int>) -> Int {
+  vacant = forest.leaves.vacant.size + forest.branches.vacant.size
+  forest.leaves.slots.size + forest.branches.slots.size - vacant
+}
+
 // Checks that every node that isn't in this trie can be used again.
 fn check_none_lost(forest: Forest<Int>, trie: Trie) {
-  vacant = forest.leaves.vacant.size + forest.branches.vacant.size
-  expect node_count(forest, trie) + vacant == forest.leaves.slots.size + forest.branches.slots.size
+  expect node_count(forest, trie) == nodes_in_use(forest)
   expect forest.leaves.slots.size <= trie.size() and forest.branches.slots.size < trie.size()
 }
 
@@ -122,6 +126,35 @@ test "cutting and merging over and over keeps the balance, and takes no more bra
     trie = forest.merge(high, low)
     expect checked_items(forest, trie).size == size
     check_none_lost(forest, trie)
+  }
+}
+
+test "adding and removing items keeps the shape, and the order that's asked for" {
+  spread = each(1, 4, 1000)
+  var rng = random.new(4), forest = Forest<Int>.new(each(1, 6)), plain = numbered([0])
+  var trie = forest.gather(plain)
+  for turn in 1..400 {
+    // It grows at one end and shrinks at the other, which is the likeliest to upset the balance.
+    is_at_end = rng.below(2) == 0
+    if plain.size == 1 or rng.below(400) >= turn {
+      item = Item { key: rng.below(spread) - spread / 2, value: turn }
+      first = plain.partition_point(other => other.key < item.key)
+      ties = plain.count(other => other.key == item.key)
+      rank = first + if is_at_end { ties } else { rng.below(ties + 1) }
+      forest.insert(edit trie, item, (low, high) => {
+        expect low == first and high == first + ties
+        rank
+      })
+
+      plain.insert(rank, item)
+    } else {
+      rank = if is_at_end { 0 } else { rng.below(plain.size) }
+      spot = forest.locate(trie, Window.whole(plain.size, :ascending), rank)
+      expect forest.remove(edit trie, spot) == plain.remove(rank)
+    }
+
+    expect checked_items(forest, trie) == plain
+    expect node_count(forest, trie) == nodes_in_use(forest)
   }
 }
 
