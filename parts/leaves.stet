@@ -76,6 +76,7 @@ pub fn merge<T: Owned>(take earlier: Leaf<T>, take later: Leaf<T>) -> Leaf<T> {
 
 // Returns the range of the items with a key. If there are none, it's where one would go.
 pub fn Leaf.indexes_of(self, key: Int) -> (Int, Int) {
+  prefetch(@items)
   start = @items.partition_point(item => item.key < key)
   if @items.get(start)?.key == key { ties_around(@items, start) } else { (start, start) }
 }
@@ -135,6 +136,12 @@ pub fn collect<T: Owned + Copy>(
   }
 
   count
+}
+
+// Starts to load all the items at once. Four of them usually fill a cache line.
+pub inline fn prefetch<T: Owned>(items: [Item<T>]) {
+  for index in 0..items.size by 4 { items.prefetch(index) }
+  items.prefetch(items.size - 1)
 }
 
 fn has_ties<T: Owned>(items: [Item<T>]) -> Bool {

@@ -57,6 +57,11 @@ pub type Spot { leaf: Node, index: Int, rank: Int }
 // The caller mustn't change the item's key.
 pub fn Forest.item(self, spot: Spot) -> edit Item<T> { @leaf(spot.leaf).item(spot.index) }
 
+// Starts to load the items that `remove` would move.
+pub fn Forest.prefetch_from(self, spot: Spot) {
+  leaves.prefetch(@leaf(spot.leaf).items[spot.index..])
+}
+
 // Finds the item that's `offset` items into a window.
 pub fn Forest.locate(self, trie: Trie, window: Window, offset: Int) -> Spot {
   rank = window.rank(offset)
@@ -115,27 +120,45 @@ inline fn Forest.key_in(self, found: Reach, rank: Int) -> Int {
 
 // Returns the total of the keys of the ranks from `low` up to `high`.
 pub fn Forest.total(self, trie: Trie, low: Int, high: Int) -> i128 {
-  @total_below(trie, high) - @total_below(trie, low)
+  (lower, upper) = (@measure(trie, low), @measure(trie, high))
+  @total_below(upper, high) - @total_below(lower, low)
 }
 
-fn Forest.total_below(self, trie: Trie, rank: Int) -> i128 {
-  if rank == 0 { return 0 }
-  if rank == trie.size() { return trie.tally.total() }
+// A node, with tallies of all the items below its ranks, and of those and its own.
+type Measure { node: Node, below: Tally, through: Tally }
 
-  var node = trie.root, below = Tally(0)
+// Goes down to the leaf or the tree of ties that has a rank, unless that's at an end of the trie.
+inline fn Forest.measure(self, trie: Trie, rank: Int) -> Measure {
+  var node = trie.root, below = Tally(0), through = trie.tally
+  if rank == 0 or rank == trie.size() { return Measure { node, below, through } }
+
   while node.is_fork() {
-    branch = @branch(node)
-    through_left = below + branch.left_tally
-    (node, below) = if rank < through_left.size() {
-      (branch.left, below)
+    Branch { left_tally, left, right, .. } = @branch(node)
+    middle = below + left_tally
+    (node, below, through) = if rank < middle.size() {
+      (left, below, middle)
     } else {
-      (branch.right, through_left)
+      (right, middle, through)
     }
   }
 
-  rest = rank - below.size()
-  if node.is_ties() { return below.total() + i128(@branch(node).pivot) * rest }
-  below.total() + tally_of(@leaf(node).items[..rest]).total()
+  Measure { node, below, through }
+}
+
+inline fn Forest.total_below(self, measure: Measure, rank: Int) -> i128 {
+  Measure { node, below, through } = measure
+  (under, over) = (rank - below.size(), through.size() - rank)
+  if under == 0 { return below.total() }
+  if over == 0 { return through.total() }
+  if node.is_ties() { return below.total() + i128(@branch(node).pivot) * under }
+
+  // It counts from the nearer end of the leaf.
+  items = @leaf(node).items
+  (if under <= over {
+    below + tally_of(items[..under])
+  } else {
+    through - tally_of(items[under..])
+  }).total()
 }
 
 // Adds to `out` a window's items from offset `start` up to `end`.
@@ -224,8 +247,8 @@ pub fn Forest.insert(edit self, edit trie: Trie, take item: Item<T>, choose: fn(
 
   (before, after) = @split_at(here, :ascending, rank)
   var grown = @plant(Leaf.new([item]))
-  if before is some(earlier) { grown = @merge(earlier, grown) }
-  if after is some(later) { grown = @merge(grown, later) }
+  if before is some(earlier) { grown = @zip(earlier, grown) }
+  if after is some(later) { grown = @zip(grown, later) }
   @relink(edit trie, parent, here.root, grown.root)
 }
 
@@ -291,11 +314,34 @@ inline fn Forest.ranks_of_key(self, trie: Trie, key: Int) -> (Int, Int) {
 }
 
 // Makes one trie of two. Where keys tie, the items of `earlier` come before those of `later`.
+// allow(may-not-terminate): `zip` goes one level down, and so does `insert` before it merges.
+pub fn Forest.merge(edit self, earlier: Trie, later: Trie) -> Trie {
+  if later.size() == 1 and @has_place_for(earlier, later) {
+    var trie = earlier
+    @insert(edit trie, @uproot(later), (_, high) => high)
+    trie
+  } else if earlier.size() == 1 and @has_place_for(later, earlier) {
+    var trie = later
+    @insert(edit trie, @uproot(earlier), (low, _) => low)
+    trie
+  } else {
+    @zip(earlier, later)
+  }
+}
+
+// Whether a single item belongs under a trie's root, in which case `insert` is quicker than `zip`.
+inline fn Forest.has_place_for(self, trie: Trie, single: Trie) -> Bool {
+  if trie.root.is_leaf() { return trie.size() < @leaf_limit }
+
+  (key, middle) = (@leaf(single.root).first_key(), @branch(trie.root).pivot)
+  if trie.root.is_fork() { is_under(key, middle) } else { key == middle }
+}
+
+// Merges two tries, child by child.
 //
 // It only goes down to a prefix that both tries have, and leaves one trie with it. A split gives
 // both halves at most one prefix for each bit of a key, so the splits pay for the later merges.
-// allow(may-not-terminate): each call goes one level down, in one trie or both.
-pub fn Forest.merge(edit self, earlier: Trie, later: Trie) -> Trie {
+fn Forest.zip(edit self, earlier: Trie, later: Trie) -> Trie {
   if @fit_in_one_leaf(earlier, later) { return @fuse(earlier, later) }
 
   (a, b) = (@span(earlier.root), @span(later.root))
