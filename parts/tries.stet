@@ -14,6 +14,8 @@ import ./pools { Pool }
 import ./tallies { Tally, tally_of }
 import ./windows { Window }
 
+part trie_editing, trie_reading
+
 // A tally has to be able to count every item.
 pub const max_size = 1 << 31
 
@@ -51,143 +53,6 @@ pub fn Forest.new(leaf_limit: Int) -> Forest<T> {
   Forest { leaf_limit, leaves: Pool.new(), branches: Pool.new() }
 }
 
-// Where an item is kept, until the forest is next changed.
-pub type Spot { leaf: Node, index: Int, rank: Int }
-
-// The caller mustn't change the item's key.
-pub fn Forest.item(self, spot: Spot) -> edit Item<T> { @leaf(spot.leaf).item(spot.index) }
-
-// Starts to load the items that `remove` would move.
-pub fn Forest.prefetch_from(self, spot: Spot) {
-  leaves.prefetch(@leaf(spot.leaf).items[spot.index..])
-}
-
-// Finds the item that's `offset` items into a window.
-pub fn Forest.locate(self, trie: Trie, window: Window, offset: Int) -> Spot {
-  rank = window.rank(offset)
-  found = @descend(trie.whole(), rank, Node.is_fork)
-  if found.node.is_ties() {
-    exact = window.among_ties(rank, found.start, found.end).0
-    leaf = @descend(found, exact, Node.is_ties)
-    return Spot { leaf: leaf.node, index: exact - leaf.start, rank: exact }
-  }
-
-  (start, end) = ties_around(@leaf(found.node).items, rank - found.start)
-  exact = window.among_ties(rank, found.start + start, found.start + end).0
-  Spot { leaf: found.node, index: exact - found.start, rank: exact }
-}
-
-// A node, and the ranks that lie under it.
-type Reach { node: Node, start: Int, end: Int }
-
-fn Trie.whole(self) -> Reach { Reach { node: @root, start: 0, end: @size() } }
-
-// Goes down toward a rank, through one kind of branch.
-inline fn Forest.descend(self, top: Reach, rank: Int, is_passed: fn(Node) -> Bool) -> Reach {
-  var (node, start, end) = (top.node, top.start, top.end)
-  while is_passed(node) {
-    Branch { left_tally, left, right, .. } = @branch(node)
-    middle = start + left_tally.size()
-    (node, start, end) = if rank < middle { (left, start, middle) } else { (right, middle, end) }
-  }
-
-  Reach { node, start, end }
-}
-
-pub fn Forest.key_at(self, trie: Trie, rank: Int) -> Int {
-  @key_in(@descend(trie.whole(), rank, Node.is_fork), rank)
-}
-
-// Returns the keys that are read just before and just after an offset inside a window.
-pub fn Forest.keys_at_gap(self, trie: Trie, window: Window, offset: Int) -> (Int, Int) {
-  (before, after) = (window.rank(offset - 1), window.rank(offset))
-  found = @descend(trie.whole(), before, Node.is_fork)
-  is_near = found.start <= after < found.end
-  (@key_in(found, before), if is_near { @key_in(found, after) } else { @key_at(trie, after) })
-}
-
-// Whether the items of two ranks have the same key. It seldom has to read a leaf to say no.
-pub fn Forest.are_tied(self, trie: Trie, low: Int, high: Int) -> Bool {
-  found = @descend(trie.whole(), low, Node.is_fork)
-  high < found.end and @key_in(found, low) == @key_in(found, high)
-}
-
-// Returns the key of a rank in a leaf or a tree of ties.
-inline fn Forest.key_in(self, found: Reach, rank: Int) -> Int {
-  Reach { node, start, .. } = found
-  if node.is_leaf() { @leaf(node).items[rank - start].key } else { @branch(node).pivot }
-}
-
-// Returns the total of the keys of the ranks from `low` up to `high`.
-pub fn Forest.total(self, trie: Trie, low: Int, high: Int) -> i128 {
-  (lower, upper) = (@measure(trie, low), @measure(trie, high))
-  @total_below(upper, high) - @total_below(lower, low)
-}
-
-// A node, with tallies of all the items below its ranks, and of those and its own.
-type Measure { node: Node, below: Tally, through: Tally }
-
-// Goes down to the leaf or the tree of ties that has a rank, unless that's at an end of the trie.
-inline fn Forest.measure(self, trie: Trie, rank: Int) -> Measure {
-  var node = trie.root, below = Tally(0), through = trie.tally
-  if rank == 0 or rank == trie.size() { return Measure { node, below, through } }
-
-  while node.is_fork() {
-    Branch { left_tally, left, right, .. } = @branch(node)
-    middle = below + left_tally
-    (node, below, through) = if rank < middle.size() {
-      (left, below, middle)
-    } else {
-      (right, middle, through)
-    }
-  }
-
-  Measure { node, below, through }
-}
-
-inline fn Forest.total_below(self, measure: Measure, rank: Int) -> i128 {
-  Measure { node, below, through } = measure
-  (under, over) = (rank - below.size(), through.size() - rank)
-  if under == 0 { return below.total() }
-  if over == 0 { return through.total() }
-  if node.is_ties() { return below.total() + i128(@branch(node).pivot) * under }
-
-  // It counts from the nearer end of the leaf.
-  items = @leaf(node).items
-  (if under <= over {
-    below + tally_of(items[..under])
-  } else {
-    through - tally_of(items[under..])
-  }).total()
-}
-
-// Adds to `out` a window's items from offset `start` up to `end`.
-pub fn Forest.collect<T: Owned + Copy>(
-  self,
-  trie: Trie,
-  window: Window,
-  start: Int,
-  end: Int,
-  edit out: List<Item<T>>,
-) {
-  var offset = start
-  while offset < end {
-    rank = window.rank(offset)
-    found = @descend(trie.whole(), rank, Node.is_fork)
-    if found.node.is_leaf() {
-      items = @leaf(found.node).items
-      offset += leaves.collect(items, window.from(found.start), offset, end, edit out)
-      continue
-    }
-
-    (exact, ties_left) = window.among_ties(rank, found.start, found.end)
-    leaf = @descend(found, exact, Node.is_ties)
-    ties = @leaf(leaf.node).items[exact - leaf.start..].first_items(min(ties_left, end - offset))
-    out.extend(ties)
-    offset += ties.size
-  }
-}
-
 // Makes a trie of items that are in the list's order.
 pub fn Forest.gather(edit self, take items: List<Item<T>>) -> Trie {
   require items.size > 0
@@ -213,104 +78,6 @@ fn Forest.build(edit self, edit sorted: List<Item<T>>, start: Int) -> Trie {
   right = @build(edit sorted, start + left_size)
   left = @build(edit sorted, start)
   if low == high { @store_ties(low, left, right) } else { @store_fork(middle, left, right) }
-}
-
-// Adds an item. If some have its key, `choose` gets the range of their ranks, and returns its own.
-//
-// This and `remove` change the tallies on their way down, and then edit a leaf. Where that would
-// break the trie's shape, they stop, and do the rest by splitting and merging.
-pub fn Forest.insert(edit self, edit trie: Trie, take item: Item<T>, choose: fn(Int, Int) -> Int) {
-  key = item.key
-  added = Tally.of_key(key)
-  var here = trie, parent: Node? = none, start = 0
-  trie.tally += added
-  while here.root.is_fork() and is_under(key, @branch(here.root).pivot) {
-    goes_right = key >= @branch(here.root).pivot
-    start += if goes_right { @branch(here.root).left_tally.size() } else { 0 }
-    (parent, here) = (here.root, @step_down(here, goes_right, added))
-  }
-
-  (low, high) = @ranks_of_key(here, key)
-  var rank = if low == high { low } else { choose(start + low, start + high) - start }
-  while here.root.is_ties() and low < high {
-    left_size = @branch(here.root).left_tally.size()
-    goes_right = rank > left_size
-    near_size = if goes_right { here.size() - left_size } else { left_size }
-    if outweighs(near_size + 1, here.size() - near_size) { break }
-    rank -= if goes_right { left_size } else { 0 }
-    (parent, here) = (here.root, @step_down(here, goes_right, added))
-  }
-
-  if here.root.is_leaf() and here.size() < @leaf_limit {
-    return @leaf(here.root).insert(rank, item)
-  }
-
-  (before, after) = @split_at(here, :ascending, rank)
-  var grown = @plant(Leaf.new([item]))
-  if before is some(earlier) { grown = @zip(earlier, grown) }
-  if after is some(later) { grown = @zip(grown, later) }
-  @relink(edit trie, parent, here.root, grown.root)
-}
-
-// Takes an item out of a trie that has others too.
-pub fn Forest.remove(edit self, edit trie: Trie, spot: Spot) -> Item<T> {
-  require trie.size() > 1
-
-  change = -Tally.of_key(@item(spot).key)
-  var here = trie, parent: Node? = none, rank = spot.rank
-  trie.tally += change
-  while not here.root.is_leaf() {
-    left_size = @branch(here.root).left_tally.size()
-    goes_right = rank >= left_size
-    near_size = if goes_right { here.size() - left_size } else { left_size }
-    is_tipped = here.root.is_ties() & outweighs(here.size() - near_size, near_size - 1)
-    if is_tipped | (near_size == 1) | @is_too_few_to_branch(here.size() - 1) { break }
-    rank -= if goes_right { left_size } else { 0 }
-    (parent, here) = (here.root, @step_down(here, goes_right, change))
-  }
-
-  if here.root.is_leaf() { return @leaf(here.root).remove(rank) }
-
-  (before, rest) = @split_at(here, :ascending, rank)
-  (single, after) = @split_at(rest else panic("it has the item"), :ascending, 1)
-  item = @uproot(single else panic("it's the item"))
-  shrunk = if before is some(a) and after is some(b) { @merge(a, b) } else { before else after }
-  @relink(edit trie, parent, here.root, shrunk?.root else panic("a branch has several items"))
-  item
-}
-
-// Takes the item out of a trie that has just one.
-pub fn Forest.uproot(edit self, trie: Trie) -> Item<T> {
-  require trie.size() == 1
-
-  var leaf = @release_leaf(trie.root)
-  leaf.remove(0)
-}
-
-// Returns one child of a branch as it is now, and counts a change that's about to be made in it.
-inline fn Forest.step_down(edit self, trie: Trie, goes_right: Bool, change: Tally) -> Trie {
-  (left, right) = @children(trie)
-  @branch(trie.root).left_tally += if goes_right { Tally(0) } else { change }
-  if goes_right { right } else { left }
-}
-
-// Puts a node where another was, as a branch's child or else as the trie's root.
-fn Forest.relink(edit self, edit trie: Trie, parent: Node?, was: Node, node: Node) {
-  if parent is some(above) {
-    edit branch = @branch(above)
-    if branch.left == was { branch.left = node } else { branch.right = node }
-  } else {
-    trie.root = node
-  }
-}
-
-// Returns the ranks of the items with a key, in any trie but a fork that the key is under. If there
-// are none, both are the rank that one would get.
-inline fn Forest.ranks_of_key(self, trie: Trie, key: Int) -> (Int, Int) {
-  if trie.root.is_leaf() { return @leaf(trie.root).indexes_of(key) }
-
-  middle = @branch(trie.root).pivot
-  (if key > middle { trie.size() } else { 0 }, if key < middle { 0 } else { trie.size() })
 }
 
 // Makes one trie of two. Where keys tie, the items of `earlier` come before those of `later`.
