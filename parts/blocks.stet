@@ -22,6 +22,18 @@ type Part {
 
 fn Part.size(self) -> Int { Int(@end) - @start }
 
+// Returns a stretch's positions before `end`, given the last key there.
+fn Part.head(self, end: Int, last: Int) -> Part {
+  Part { ..self, end: u32(end), outline: Outline.sorted(@outline.first, last) }
+}
+
+// Returns a stretch's positions from `start` on, given the first key there, and how many items the
+// head has.
+fn Part.tail(self, start: Int, first: Int, head_size: Int) -> Part {
+  (dealt_before, outline) = (@dealt_before + u32(head_size), Outline.sorted(first, @outline.last))
+  Part { ..self, start: u32(start), dealt_before, outline }
+}
+
 pub type Block<T: Owned> {
   pub readonly start: Int,
   pub readonly end: Int,
@@ -44,10 +56,8 @@ pub fn Block.of_singles(start: Int, take singles: List<Item<T>>) -> Block<T> {
   Block { start, end, trie: none, dealt: :ascending, singles, parts: [part] }
 }
 
-pub fn Block.of_trie(forest: Forest<T>, start: Int, trie: Trie, direction: Direction) -> Block<T> {
+pub fn Block.of_trie(start: Int, trie: Trie, direction: Direction, outline: Outline) -> Block<T> {
   end = start + trie.size()
-  (lowest, highest) = (forest.key_at(trie, 0), forest.key_at(trie, trie.size() - 1))
-  outline = Outline.running(direction, lowest, highest)
   part = Part { start: u32(start), end: u32(end), dealt_before: 0, direction, outline }
   Block { start, end, trie, dealt: direction, singles: [], parts: [part] }
 }
@@ -62,6 +72,17 @@ pub fn Block.outline(self) -> Outline {
   outline
 }
 
+// Returns the lowest key and the highest. It needs the block to have a trie.
+pub fn Block.key_range(self) -> (Int, Int) {
+  var lowest = Int.max_value(), highest = Int.min_value()
+  for part in @parts {
+    lowest = min(lowest, min(part.outline.first, part.outline.last))
+    highest = max(highest, max(part.outline.first, part.outline.last))
+  }
+
+  (lowest, highest)
+}
+
 pub fn Block.whole_total(self) -> i128 {
   (@trie?.tally.total() else 0) + tally_of(@singles).total()
 }
@@ -70,6 +91,13 @@ pub fn Block.locate(self, forest: Forest<T>, position: Int) -> Place {
   part = @parts[@index_of(position)]
   if part.direction is none { return :single(@single_index(part, position)) }
   :in_trie(forest.locate(@shared_trie(), @window(part), position - part.start))
+}
+
+// Starts to load the keys around a position.
+pub fn Block.prefetch(self, forest: Forest<T>, position: Int) {
+  part = @parts[@index_of(position)]
+  if part.direction is none { return }
+  forest.prefetch(@shared_trie(), @window(part).rank(position - part.start))
 }
 
 // Adds to `out` the items of a range, which may go on past the block.
@@ -188,16 +216,23 @@ pub fn Block.split_part(edit self, forest: Forest<T>, position: Int) -> Int {
   part = @parts[index]
   if part.start == position { return 0 }
 
-  var head = Part { ..part, end: u32(position) }, tail = Part { ..part, start: u32(position) }
-  if part.direction is some(direction) {
+  (head, tail) = if part.direction is some(direction) {
     @dealt = direction
-    (before, after) = forest.keys_at_gap(@shared_trie(), @window(part), head.size())
-    head.outline = Outline.sorted(part.outline.first, before)
-    tail.outline = Outline.sorted(after, part.outline.last)
-    tail.dealt_before += u32(head.size())
+    (before, after) = forest.keys_at_gap(@shared_trie(), @window(part), position - part.start)
+    (part.head(position, before), part.tail(position, after, position - part.start))
   } else {
-    head.outline = outline_of(@singles_in(part, part.start, position))
-    tail.outline = outline_of(@singles_in(part, position, part.end))
+    (
+      Part {
+        ..part,
+        end: u32(position),
+        outline: outline_of(@singles_in(part, part.start, position)),
+      },
+      Part {
+        ..part,
+        start: u32(position),
+        outline: outline_of(@singles_in(part, position, part.end)),
+      },
+    )
   }
 
   @parts[index] = head
@@ -236,14 +271,35 @@ pub fn Block.replace_in_place(
   spot: Spot,
   take item: Item<T>,
 ) -> (Item<T>, Int) {
-  splits = @split_part(forest, position) + @split_part(forest, position + 1)
-  index = @index_of(position)
-  @parts[index].direction = none
-  @parts[index].outline = Outline.sorted(item.key, item.key)
-  for edit later in @parts[index + 1..] { later.dealt_before -= 1 }
-  @singles.insert(@single_index(@parts[index], position), item)
-
   var trie = @shared_trie()
+  index = @index_of(position)
+  part = @parts[index]
+  window = @window(part)
+  offset = position - part.start
+  (has_head, has_tail) = (offset > 0, position + 1 < part.end)
+  single = Part {
+    start: u32(position),
+    end: u32(position + 1),
+    dealt_before: part.dealt_before + u32(offset),
+    direction: none,
+    outline: Outline.sorted(item.key, item.key),
+  }
+
+  @dealt = window.direction
+  for edit later in @parts[index + 1..] { later.dealt_before -= 1 }
+  @parts[index] = single
+  if has_tail {
+    after = forest.key_near(trie, spot, window, offset + 1)
+    @parts.insert(index + 1, part.tail(position + 1, after, offset))
+  }
+
+  if has_head {
+    before = forest.key_near(trie, spot, window, offset - 1)
+    @parts.insert(index, part.head(position, before))
+  }
+
+  @singles.insert(@single_index(single, position), item)
+  splits = Int(has_head) + Int(has_tail)
   if trie.size() == 1 {
     @trie = none
     return (forest.uproot(trie), splits)

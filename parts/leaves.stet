@@ -117,6 +117,7 @@ pub fn collect<T: Owned + Copy>(
   (low, high) = window.ranks(start, end)
   ranks = (max(low, 0), min(high, items.size))
   count = ranks.1 - ranks.0
+  prefetch(items[ranks.0..ranks.1])
   is_ascending = window.direction is :ascending
   if is_ascending and window.dealt is :ascending {
     out.extend(items[ranks.0..ranks.1])

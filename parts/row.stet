@@ -2,6 +2,7 @@
 import ../rangesort { Item }
 import ./blocks { Block }
 import ./directory { Directory, Entry }
+import ./outlines { Outline }
 import ./pools { Pool }
 import ./tries { Direction, Forest, Trie }
 
@@ -110,7 +111,10 @@ pub fn Row.sort(edit self, start: Int, end: Int, direction: Direction) {
 
   if @is_sorted(start, end, direction) { return }
 
+  // Both ends are read next. Asking for them together makes it one wait for memory, and not two.
   id = @directory.find(start).id
+  @blocks.slots[id].prefetch(@forest, start)
+  @block_at(end - 1).prefetch(@forest, end - 1)
   if @blocks.slots[id].can_split_in_place(start, end, @part_limit) {
     @work.splits += @blocks.slots[id].sort_in_place(@forest, start, end, direction)
     return @enter(id)
@@ -118,16 +122,23 @@ pub fn Row.sort(edit self, start: Int, end: Int, direction: Direction) {
 
   @cut(start)
   @cut(end)
-  var trie = @take_blocks(start, end)
-  while start + trie.size() < end {
-    later = @take_blocks(start + trie.size(), end)
-    trie = @forest.merge(trie, later)
+  var whole = @take_blocks(start, end)
+  while start + whole.trie.size() < end {
+    later = @take_blocks(start + whole.trie.size(), end)
+    whole = Sorted {
+      trie: @forest.merge(whole.trie, later.trie),
+      lowest: min(whole.lowest, later.lowest),
+      highest: max(whole.highest, later.highest),
+    }
   }
 
   // Each stretch has been counted as it was taken, and the first wasn't merged into another.
   @work.merges -= 1
-  @add(Block.of_trie(@forest, start, trie, direction))
+  outline = Outline.running(direction, whole.lowest, whole.highest)
+  @add(Block.of_trie(start, whole.trie, direction, outline))
 }
+
+type Sorted { trie: Trie, lowest: Int, highest: Int }
 
 // Puts an item at a position, and returns the old one. An item with another key becomes a stretch
 // by itself, since it may not fit where it is.
@@ -184,16 +195,20 @@ fn Row.split_block(edit self, position: Int) {
 
 // Takes the block at `start` out of the row, or else all the blocks of single items from there to
 // `limit` that come before another kind. Returns a trie of their items.
-fn Row.take_blocks(edit self, start: Int, limit: Int) -> Trie {
+fn Row.take_blocks(edit self, start: Int, limit: Int) -> Sorted {
   var block = @take_block(start)
-  if block.trie is not none { return block.into_trie(edit @forest) }
+  if block.trie is not none {
+    (lowest, highest) = block.key_range()
+    return Sorted { trie: block.into_trie(edit @forest), lowest, highest }
+  }
 
   var singles = block.singles.take()
   while start + singles.size < limit and @block_at(start + singles.size).trie is none {
     singles.append(@take_block(start + singles.size).singles)
   }
 
-  @forest.gather(singles)
+  trie = @forest.gather(singles)
+  Sorted { trie, lowest: @forest.key_at(trie, 0), highest: @forest.key_at(trie, trie.size() - 1) }
 }
 
 // The directory always has an entry at 0, so that one is left for the caller to replace.

@@ -2,7 +2,7 @@
 part of tries
 
 // Where an item is kept, until the forest is next changed.
-pub type Spot { leaf: Node, index: Int, rank: Int }
+pub type Spot { leaf: Node, index: Int, rank: Int, found: Reach }
 
 // The caller mustn't change the item's key.
 pub fn Forest.item(self, spot: Spot) -> edit Item<T> { @leaf(spot.leaf).item(spot.index) }
@@ -19,12 +19,12 @@ pub fn Forest.locate(self, trie: Trie, window: Window, offset: Int) -> Spot {
   if found.node.is_ties() {
     exact = window.among_ties(rank, found.start, found.end).0
     leaf = @descend(found, exact, Node.is_ties)
-    return Spot { leaf: leaf.node, index: exact - leaf.start, rank: exact }
+    return Spot { leaf: leaf.node, index: exact - leaf.start, rank: exact, found }
   }
 
   (start, end) = ties_around(@leaf(found.node).items, rank - found.start)
   exact = window.among_ties(rank, found.start + start, found.start + end).0
-  Spot { leaf: found.node, index: exact - found.start, rank: exact }
+  Spot { leaf: found.node, index: exact - found.start, rank: exact, found }
 }
 
 // A node, and the ranks that lie under it.
@@ -34,11 +34,18 @@ fn Trie.whole(self) -> Reach { Reach { node: @root, start: 0, end: @size() } }
 
 // Goes down toward a rank, through one kind of branch.
 inline fn Forest.descend(self, top: Reach, rank: Int, is_passed: fn(Node) -> Bool) -> Reach {
-  var (node, start, end) = (top.node, top.start, top.end)
-  while is_passed(node) {
-    Branch { left_tally, left, right, .. } = @branch(node)
-    middle = start + left_tally.size()
-    (node, start, end) = if rank < middle { (left, start, middle) } else { (right, middle, end) }
+  var reach = top
+  while is_passed(reach.node) { reach = @step_toward(reach, rank) }
+  reach
+}
+
+inline fn Forest.step_toward(self, reach: Reach, rank: Int) -> Reach {
+  Branch { left_tally, left, right, .. } = @branch(reach.node)
+  middle = reach.start + left_tally.size()
+  (node, start, end) = if rank < middle {
+    (left, reach.start, middle)
+  } else {
+    (right, middle, reach.end)
   }
 
   Reach { node, start, end }
@@ -52,14 +59,39 @@ pub fn Forest.key_at(self, trie: Trie, rank: Int) -> Int {
 pub fn Forest.keys_at_gap(self, trie: Trie, window: Window, offset: Int) -> (Int, Int) {
   (before, after) = (window.rank(offset - 1), window.rank(offset))
   found = @descend(trie.whole(), before, Node.is_fork)
-  is_near = found.start <= after < found.end
-  (@key_in(found, before), if is_near { @key_in(found, after) } else { @key_at(trie, after) })
+  (@key_in(found, before), @key_from(trie, found, after))
+}
+
+// Returns the key at an offset in a window, which is quick if that's near a spot in the same trie.
+pub inline fn Forest.key_near(self, trie: Trie, spot: Spot, window: Window, offset: Int) -> Int {
+  @key_from(trie, spot.found, window.rank(offset))
+}
+
+inline fn Forest.key_from(self, trie: Trie, found: Reach, rank: Int) -> Int {
+  if found.start <= rank < found.end { @key_in(found, rank) } else { @key_at(trie, rank) }
+}
+
+// Starts to load the leaf that has a rank's key, unless the key is known without it.
+pub fn Forest.prefetch(self, trie: Trie, rank: Int) {
+  found = @descend(trie.whole(), rank, Node.is_fork)
+  if not found.node.is_leaf() { return }
+
+  // A total is counted from the nearer end of the leaf, and a grid often asks for one next.
+  items = @leaf(found.node).items
+  index = rank - found.start
+  (start, end) = if 2 * index <= items.size { (0, index + 1) } else { (index, items.size) }
+  leaves.prefetch(items[start..end])
 }
 
 // Whether the items of two ranks have the same key. It seldom has to read a leaf to say no.
 pub fn Forest.are_tied(self, trie: Trie, low: Int, high: Int) -> Bool {
-  found = @descend(trie.whole(), low, Node.is_fork)
-  high < found.end and @key_in(found, low) == @key_in(found, high)
+  var found = trie.whole()
+  while found.node.is_fork() {
+    found = @step_toward(found, low)
+    if found.end <= high { return false }
+  }
+
+  @key_in(found, low) == @key_in(found, high)
 }
 
 // Returns the key of a rank in a leaf or a tree of ties.
