@@ -12,7 +12,7 @@ pub data Work { splits: Int = 0, merges: Int = 0 }
 // The sizes of the pieces that a row is made of. They only affect its speed and memory. With small
 // ones, a test's short list has as many levels as a real one.
 pub data Limits {
-  leaf_items: Int = 192,  // More make the tries shallower, but then each edit moves more.
+  leaf_items: Int = 320,  // More make the tries shallower, but then each edit moves more.
   block_parts: Int = 32,
   page_entries: Int = 64,
 }
