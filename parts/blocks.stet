@@ -40,6 +40,7 @@ pub type Block<T: Owned> {
   pub readonly trie: Trie?,
   dealt: Direction,  // Read this way, the trie has the first stretch's items first, and so on.
   pub singles: List<Item<T>>,
+  singles_total: i128 = 0,
   parts: List<Part>,
 }
 
@@ -53,7 +54,8 @@ pub fn Block.of_singles(start: Int, take singles: List<Item<T>>) -> Block<T> {
   end = start + singles.size
   outline = outline_of(singles)
   part = Part { start: u32(start), end: u32(end), dealt_before: 0, direction: none, outline }
-  Block { start, end, trie: none, dealt: :ascending, singles, parts: [part] }
+  singles_total = tally_of(singles).total()
+  Block { start, end, trie: none, dealt: :ascending, singles, singles_total, parts: [part] }
 }
 
 pub fn Block.of_trie(start: Int, trie: Trie, direction: Direction, outline: Outline) -> Block<T> {
@@ -66,11 +68,7 @@ pub fn Block.stretch_count(self) -> Int {
   @singles.size + @parts.count(part => part.direction is not none)
 }
 
-pub fn Block.outline(self) -> Outline {
-  var outline = @parts[0].outline
-  for part in @parts[1..] { outline = outline.then(part.outline) }
-  outline
-}
+pub fn Block.outline(self) -> Outline { Outline.of(@parts, part => part.outline) }
 
 // Returns the lowest key and the highest. It needs the block to have a trie.
 pub fn Block.key_range(self) -> (Int, Int) {
@@ -83,9 +81,7 @@ pub fn Block.key_range(self) -> (Int, Int) {
   (lowest, highest)
 }
 
-pub fn Block.whole_total(self) -> i128 {
-  (@trie?.tally.total() else 0) + tally_of(@singles).total()
-}
+pub fn Block.whole_total(self) -> i128 { (@trie?.tally.total() else 0) + @singles_total }
 
 pub fn Block.locate(self, forest: Forest<T>, position: Int) -> Place {
   part = @parts[@index_of(position)]
@@ -124,8 +120,7 @@ pub fn Block.total(self, forest: Forest<T>, start: Int, end: Int) -> i128 {
   (first, last) = (@parts[@index_of(start)], @parts[@index_of(end - 1)])
   if first.start == last.start { return @part_total(forest, first, start, end) }
 
-  singles = @singles[@single_index(first, first.end)..@single_index(last, last.start)]
-  var total = tally_of(singles).total()
+  var total = @singles_total_in(@single_index(first, first.end), @single_index(last, last.start))
   if @trie is some(trie) {
     dealt_through_first = first.dealt_before
       + if first.direction is none { 0 } else { first.size() }
@@ -137,9 +132,18 @@ pub fn Block.total(self, forest: Forest<T>, start: Int, end: Int) -> i128 {
 }
 
 fn Block.part_total(self, forest: Forest<T>, part: Part, start: Int, end: Int) -> i128 {
-  if part.direction is none { return tally_of(@singles_in(part, start, end)).total() }
+  if part.direction is none {
+    return @singles_total_in(@single_index(part, start), @single_index(part, end))
+  }
+
   (low, high) = @window(part).ranks(start - part.start, end - part.start)
   forest.total(@shared_trie(), low, high)
+}
+
+// Totals a range of indexes of the singles, by reading those inside it or else those outside.
+fn Block.singles_total_in(self, start: Int, end: Int) -> i128 {
+  if 2 * (end - start) <= @singles.size { return tally_of(@singles[start..end]).total() }
+  @singles_total - (tally_of(@singles[..start]) + tally_of(@singles[end..])).total()
 }
 
 pub fn Block.is_sorted(self, forest: Forest<T>, start: Int, end: Int, wanted: Direction) -> Bool {
@@ -167,7 +171,8 @@ fn Block.is_part_sorted(
 ) -> Bool {
   if part.direction == wanted { return true }
   if part.direction is none {
-    return outline_of(@singles_in(part, start, end)).is_sorted(wanted)
+    return part.outline.is_sorted(wanted)
+      or outline_of(@singles_in(part, start, end)).is_sorted(wanted)
   }
 
   // A stretch that runs the other way is only in order where all of its keys are equal.
@@ -246,18 +251,23 @@ pub fn Block.split_off(edit self, edit forest: Forest<T>, position: Int) -> Bloc
   dealt_before = parts[0].dealt_before
   singles = @singles.split_off(@single_index(parts[0], position))
   for edit part in parts { part.dealt_before -= dealt_before }
+  singles_total = tally_of(singles).total()
+  @singles_total -= singles_total
   if @trie is none { @singles.shrink_to_fit() }
 
   var trie: Trie? = none
   if @trie is some(whole) { (@trie, trie) = forest.split_at(whole, @dealt, dealt_before) }
-  Block { start: position, end: replace(edit @end, position), trie, dealt: @dealt, singles, parts }
+  end = replace(edit @end, position)
+  Block { start: position, end, trie, dealt: @dealt, singles, singles_total, parts }
 }
 
 // Puts an item in the place of a single, and returns that.
 pub fn Block.replace_single(edit self, position: Int, take item: Item<T>) -> Item<T> {
   index = @index_of(position)
   part = @parts[index]
+  @singles_total += item.key
   old_item = replace(edit @singles[@single_index(part, position)], item)
+  @singles_total -= old_item.key
   @parts[index].outline = outline_of(@singles_in(part, part.start, part.end))
   old_item
 }
@@ -298,6 +308,7 @@ pub fn Block.replace_in_place(
     @parts.insert(index, part.head(position, before))
   }
 
+  @singles_total += item.key
   @singles.insert(@single_index(single, position), item)
   splits = Int(has_head) + Int(has_tail)
   if trie.size() == 1 {
@@ -378,7 +389,5 @@ fn Block.singles_in(self, part: Part, start: Int, end: Int) -> [Item<T>] {
 }
 
 fn outline_of<T: Owned>(items: [Item<T>]) -> Outline {
-  var outline = Outline.sorted(items[0].key, items[0].key)
-  for item in items[1..] { outline = outline.then(Outline.sorted(item.key, item.key)) }
-  outline
+  Outline.of(items, item => Outline.sorted(item.key, item.key))
 }

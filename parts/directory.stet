@@ -30,7 +30,7 @@ pub fn Directory.put(edit self, entry: Entry) {
 
   only = replace(edit @root, Page {})
   @root = Page { entries: [only.summary()], children: [only] }
-  @root.refresh(0, @page_limit)
+  @root.rebalance(0, @page_limit)
 }
 
 // Removes the entry with this start, which can't be 0.
@@ -56,32 +56,43 @@ fn Page.sum(self, start: Int, end: Int) -> Entry? {
   join(join(head, sum_of(@entries[first..last - 1])), @children[last - 1].sum(start, end))
 }
 
+// This and `remove` return how much they add to the page's total.
 // allow(may-not-terminate): each call goes one level down.
-fn Page.put(edit self, entry: Entry, limit: Int) {
+fn Page.put(edit self, entry: Entry, limit: Int) -> ignorable i128 {
   count = @count_up_to(entry.start)
   if not @children.is_empty() {
-    @children[count - 1].put(entry, limit)
-    @refresh(count - 1, limit)
+    change = @children[count - 1].put(entry, limit)
+    @refresh(count - 1, change, limit)
+    change
   } else if count > 0 and @entries[count - 1].start == entry.start {
-    @entries[count - 1] = entry
+    entry.total - replace(edit @entries[count - 1], entry).total
   } else {
     @entries.insert(count, entry)
+    entry.total
   }
 }
 
 // allow(may-not-terminate): each call goes one level down.
-fn Page.remove(edit self, start: Int, limit: Int) {
+fn Page.remove(edit self, start: Int, limit: Int) -> ignorable i128 {
   index = @count_up_to(start) - 1
-  if @children.is_empty() {
-    @entries.remove(index)
-  } else {
-    @children[index].remove(start, limit)
-    @refresh(index, limit)
-  }
+  if @children.is_empty() { return -@entries.remove(index).total }
+
+  change = @children[index].remove(start, limit)
+  @refresh(index, change, limit)
+  change
 }
 
-// After a child has changed, brings its size back within the limits, and its entry up to date.
-fn Page.refresh(edit self, changed: Int, limit: Int) {
+// Brings a child's entry up to date, given how much its total has changed.
+fn Page.refresh(edit self, index: Int, change: i128, limit: Int) {
+  entries = @children[index].entries
+  if not limit / 4 < entries.size <= limit { return @rebalance(index, limit) }
+
+  outline = Outline.of(entries, entry => entry.outline)
+  @entries[index] = Entry { ..entries[0], total: @entries[index].total + change, outline }
+}
+
+// Brings a child's size back within the limits.
+fn Page.rebalance(edit self, changed: Int, limit: Int) {
   var index = changed
   if @children[index].entries.size <= limit / 4 {
     index = max(index - 1, 0)
@@ -115,9 +126,9 @@ inline fn Page.count_up_to(self, position: Int) -> Int {
 }
 
 fn sum_of(entries: [Entry]) -> Entry? {
-  var sum = try entries.first()
-  for entry in entries[1..] { sum = sum.then(entry) }
-  sum
+  first = try entries.first()
+  outline = Outline.of(entries, entry => entry.outline)
+  Entry { ..first, total: entries.sum(entry => entry.total), outline }
 }
 
 fn join(earlier: Entry?, later: Entry?) -> Entry? {

@@ -30,6 +30,18 @@ pub fn Outline.then(self, next: Outline) -> Outline {
   }
 }
 
+// Returns the outline of some pieces, one after another. It stops reading them once it has seen
+// both a rise and a fall, which for keys that aren't in order is almost at once.
+pub inline fn Outline.of<P>(pieces: [P], outline_of: fn(P) -> Outline) -> Outline {
+  var outline = outline_of(pieces[0])
+  for piece in pieces[1..] {
+    if outline.rises & outline.falls { break }
+    outline = outline.then(outline_of(piece))
+  }
+
+  Outline { ..outline, last: outline_of(pieces[pieces.size - 1]).last }
+}
+
 pub fn Outline.is_sorted(self, direction: Direction) -> Bool {
   if direction is :ascending { not @falls } else { not @rises }
 }

@@ -12,7 +12,8 @@ pub data Work { splits: Int = 0, merges: Int = 0 }
 // The sizes of the pieces that a row is made of. They only affect its speed and memory. With small
 // ones, a test's short list has as many levels as a real one.
 pub data Limits {
-  leaf_items: Int = 320,  // More make the tries shallower, but then each edit moves more.
+  leaf_items: Int = 320,     // More make the tries shallower, but then each edit moves more.
+  block_singles: Int = 128,  // How many a new list starts with in each block.
   block_parts: Int = 32,
   page_entries: Int = 64,
 }
@@ -41,7 +42,7 @@ pub fn Row.new(take items: List<Item<T>>, limits: Limits) -> Row<T> {
 
   var blocks = List<Block<T>>()
   while not items.is_empty() {
-    start = (items.size - 1).round_down(limits.leaf_items)
+    start = (items.size - 1).round_down(limits.block_singles)
     blocks.push(Block.of_singles(start, items.split_off(start)))
   }
 

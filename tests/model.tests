@@ -3,8 +3,8 @@ import random
 import ../parts/row { Limits }
 import ../rangesort { Direction, Item, SortableList, Work }
 
-const tiny = Limits { leaf_items: 1, block_parts: 4, page_entries: 4 }
-const small = Limits { leaf_items: 8, block_parts: 12, page_entries: 6 }
+const tiny = Limits { leaf_items: 1, block_singles: 1, block_parts: 4, page_entries: 4 }
+const small = Limits { leaf_items: 8, block_singles: 7, block_parts: 12, page_entries: 6 }
 const usual = Limits {}
 
 // The numbers in a step are fitted to the size of the list.
