@@ -105,6 +105,21 @@ test "a copy of a list is sorted apart from the original" {
   expect list.items(0, 2).map(item => item.value) == ["b", "a"]
 }
 
+unique type Ticket { holder: Text }
+
+test "values that can't be copied are moved along with their keys" {
+  var list = SortableList.new(List.filled_by(1000, at => Item<Ticket> {
+    key: at % 10,
+    value: Ticket { holder: "{at}" },
+  }))
+
+  list.sort(0, 1000, :descending)
+  left = list.replace(1, Item { key: 0, value: Ticket { holder: "new" } })
+  list.sort(0, 999, :ascending)
+  expect left.key == 9 and left.value.holder == "19"
+  expect list.get(0)?.value.holder == "new" and list.get(998)?.value.holder == "999"
+}
+
 test "a range that isn't in the list is refused" {
   (start, end) = each((-1, 2), (0, 4), (2, 1), (4, 4), (Int.min_value(), Int.max_value()))
   refusal = OutOfRange { start, end, size: 3 }

@@ -69,7 +69,36 @@ fn check(pattern: Pattern, spread: Int) {
   ensure(list.items(0, size) == plain, "sort")
 }
 
+// Checks every answer that a busy grid gets, on a list that's short enough to sort plainly.
+fn check_grid(spread: Int) {
+  rows = 30_000
+  var rng = random.new(6)
+  var plain = List.filled_by(rows, at => Item<Int> { key: rng.below(spread), value: at })
+  var list = SortableList.new(plain)
+  for turn in 0..20_000 {
+    start = rng.below(rows)
+    end = min(start + 1 + rng.below([30, 300, 3000, rows][rng.below(4)]), rows)
+    keys = plain[start..end].map(each => each.key)
+    ensure(list.total(start, end) == keys.sum(key => i128(key)), "a grid's total")
+    ensure(list.is_sorted(start, end, :ascending) == keys.is_sorted(), "a grid's order")
+
+    direction = Direction.all[rng.below(2)]
+    list.sort(start, end, direction)
+    sort_plain(edit plain[start..end], direction)
+    ensure(list.items(start, end) == plain[start..end], "a grid's sort")
+
+    position = rng.below(rows)
+    item = Item { key: rng.below(spread), value: rows + turn }
+    ensure(list.get(position) == plain[position], "a grid's get")
+    ensure(list.replace(position, item) == plain[position], "a grid's replace")
+    plain[position] = item
+  }
+
+  ensure(list.items(0, rows) == plain, "a grid's rows")
+}
+
 fn main() {
+  for spread in [3, 101, 5000, Int.max_value()] { check_grid(spread) }
   for pattern in Pattern.all {
     for spread in [2, 1000, Int.max_value()] { check(pattern, spread) }
   }

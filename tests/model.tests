@@ -149,3 +149,47 @@ test "it acts like a plain list, over a long run" {
     }
   }
 }
+
+// Several singles and turned stretches come to share one trie, among its ties, before a sort takes
+// them all in.
+test "it acts like a plain list, when many steps fall inside one stretch" (seed: u32) {
+  size = 60
+  var rng = random.new(seed)
+  spread = [2, 4, 12, 1000][rng.below(4)]
+  limits = [tiny, small, usual][rng.below(3)]
+  var pair = Pair.new(List.filled_by(size, _ => rng.below(spread)), limits)
+  for _ in 0..3 {
+    pair.apply(:sort(u16(rng.below(3)), u16(size - rng.below(3)), Direction.all[rng.below(2)]))
+    for _ in 0..8 {
+      start = rng.below(size)
+      end = min(start + rng.below(12), size)
+      pair.apply(
+        if rng.below(3) == 0 {
+          :sort(u16(start), u16(end), Direction.all[rng.below(2)])
+        } else {
+          :replace(u16(start), rng.below(spread))
+        }
+      )
+
+      (from, to) = pair.range(rng.below(size + 1), rng.below(size + 1))
+      pair.compare_range(from, to)
+      pair.compare_range(start, end)
+    }
+
+    pair.compare_items()
+  }
+}
+
+test "it acts like a plain list, when every item of a stretch is replaced" {
+  size = 40
+  var pair = Pair.new(List.filled_by(size, at => at % 7), each(tiny, small, usual))
+  pair.apply(:sort(0, u16(size), each(Direction.all)))
+  stride = each(1, 11, 39)
+  for turn in 0..size {
+    pair.apply(:replace(u16(turn * stride % size), 10 + turn % 3))
+    pair.compare_range(0, size)
+  }
+
+  pair.apply(:sort(1, u16(size), :ascending))
+  pair.compare_items()
+}
