@@ -36,7 +36,7 @@ pub type SortableList<T: Owned> { row: Row<T> }
 // Makes a list of the items, in the order given.
 pub fn SortableList.new(take items: List<Item<T>>) -> SortableList<T> {
   require items.size <= max_size
-  tested claim result.size() == old items.size
+  claim result.size() == old items.size
 
   SortableList.with_limits(items, Limits {})
 }
@@ -49,7 +49,7 @@ pub fn SortableList.size(self) -> Size { @row.size }
 
 // Returns the item at a position, without copying it.
 pub fn SortableList.get(self, position: Int) -> read Item<T>? {
-  tested claim (result is none) == (position < 0 or position >= @size())
+  claim (result is none) == (position < 0 or position >= @size())
 
   if 0 <= position < @size() { @row.item_at(position) } else { none }
 }
@@ -57,7 +57,7 @@ pub fn SortableList.get(self, position: Int) -> read Item<T>? {
 // Returns copies of the items in a range. That's quicker than a `get` for each of them.
 pub fn SortableList.items<T: Owned + Copy>(self, start: Int, end: Int) -> List<Item<T>>
     fails OutOfRange {
-  tested claim succeeds == (0 <= start <= end <= @size())
+  claim succeeds == (0 <= start <= end <= @size())
 
   @check_range(start, end)
   @row.items(start, end)
@@ -66,10 +66,10 @@ pub fn SortableList.items<T: Owned + Copy>(self, start: Int, end: Int) -> List<I
 // Puts an item at a position, and returns the one that was there. No other item moves.
 pub fn SortableList.replace(edit self, position: Int, take item: Item<T>) -> ignorable Item<T>
     fails NoSuchPosition {
-  tested claim succeeds == (0 <= position < @size())
-  tested claim if fails { identical(self, old self) }
+  claim succeeds == (0 <= position < @size())
+  claim if fails { identical(self, old self) }
   tested claim if succeeds { identical(some(result), (old self).get(position)) }
-  tested claim @size() == (old self).size()
+  claim @size() == (old self).size()
 
   if not 0 <= position < @size() { fail NoSuchPosition { position, size: @size() } }
 
@@ -79,11 +79,9 @@ pub fn SortableList.replace(edit self, position: Int, take item: Item<T>) -> ign
 // Sorts a range by key. In either direction, items with equal keys keep the order that they had.
 // A range that's already in order is left alone, with no splitting or merging.
 pub fn SortableList.sort(edit self, start: Int, end: Int, direction: Direction) fails OutOfRange {
-  tested claim succeeds == (0 <= start <= end <= @size())
-  tested claim if fails { identical(self, old self) }
-  tested claim if succeeds and (old @row).is_sorted(start, end, direction) {
-    identical(self, old self)
-  }
+  claim succeeds == (0 <= start <= end <= @size())
+  claim if fails { identical(self, old self) }
+  claim if succeeds and (old @row).is_sorted(start, end, direction) { identical(self, old self) }
 
   tested claim @work().splits <= (old self).work().splits + 2
 
@@ -93,7 +91,7 @@ pub fn SortableList.sort(edit self, start: Int, end: Int, direction: Direction) 
 
 // Returns the exact total of the keys in a range, which may be too large for an Int.
 pub fn SortableList.total(self, start: Int, end: Int) -> i128 fails OutOfRange {
-  tested claim succeeds == (0 <= start <= end <= @size())
+  claim succeeds == (0 <= start <= end <= @size())
 
   @check_range(start, end)
   @row.total(start, end)
@@ -102,7 +100,7 @@ pub fn SortableList.total(self, start: Int, end: Int) -> i128 fails OutOfRange {
 // Says whether sorting a range would leave it as it is. Equal keys are in order both ways.
 pub fn SortableList.is_sorted(self, start: Int, end: Int, direction: Direction) -> Bool
     fails OutOfRange {
-  tested claim succeeds == (0 <= start <= end <= @size())
+  claim succeeds == (0 <= start <= end <= @size())
 
   @check_range(start, end)
   @row.is_sorted(start, end, direction)

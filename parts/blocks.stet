@@ -70,7 +70,7 @@ pub fn Block.stretch_count(self) -> Int {
 
 pub fn Block.outline(self) -> Outline { Outline.of(@parts, part => part.outline) }
 
-// Returns the lowest key and the highest. It needs the block to have a trie.
+// Returns the lowest key and the highest, if the block has a trie. Each part is then in order.
 pub fn Block.key_range(self) -> (Int, Int) {
   var lowest = Int.max_value(), highest = Int.min_value()
   for part in @parts {
@@ -147,6 +147,8 @@ fn Block.singles_total_in(self, start: Int, end: Int) -> i128 {
 }
 
 pub fn Block.is_sorted(self, forest: Forest<T>, start: Int, end: Int, wanted: Direction) -> Bool {
+  claim if @has_stretch(start, end, wanted) { result }
+
   index = @index_of(start)
   first = @parts[index]
   if end <= first.end { return @is_part_sorted(forest, first, start, end, wanted) }
@@ -355,9 +357,10 @@ fn rank_among_ties(parts: [Part], dealt: Direction, trie_size: Int, low: Int, hi
 }
 
 // Whether a range lies inside one stretch that runs in this direction.
-pub fn Block.has_stretch(self, start: Int, end: Int, direction: Direction) -> Bool {
-  part = @parts[@index_of(start)]
-  end <= part.end and part.direction == direction
+pub spec fn Block.has_stretch(self, start: Int, end: Int, direction: Direction) -> Bool {
+  @parts.get(@index_of(start)) is some(part)
+    and end <= min(part.end, @end)
+    and part.direction == direction
 }
 
 // A stretch that has the whole trie may as well have been dealt in its own direction.

@@ -1,4 +1,4 @@
-// The leaves of the tries. Each holds a few items side by side, so that reading them, or moving
+// The leaves of the tries. Each holds many items side by side, so that reading them, or moving
 // them about, costs one trip to memory and not one for each.
 import ../rangesort { Item }
 import ./windows { Window }

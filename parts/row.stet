@@ -82,7 +82,7 @@ pub fn Row.total(self, start: Int, end: Int) -> i128 {
 }
 
 pub fn Row.is_sorted(self, start: Int, end: Int, direction: Direction) -> Bool {
-  tested claim if @is_inside_stretch(start, end, direction) { result }
+  claim if @is_inside_stretch(start, end, direction) { result }
 
   if end - start < 2 { return true }
   first_entry = @directory.find(start)
@@ -100,8 +100,8 @@ pub fn Row.is_sorted(self, start: Int, end: Int, direction: Direction) -> Bool {
 }
 
 pub fn Row.sort(edit self, start: Int, end: Int, direction: Direction) {
-  tested claim if (old self).is_inside_stretch(start, end, direction) { identical(self, old self) }
-  tested claim if (old self).is_sorted(start, end, direction) {
+  claim if (old self).is_inside_stretch(start, end, direction) { identical(self, old self) }
+  claim if (old self).is_sorted(start, end, direction) {
     identical(self, old self)
       and Forest.split_at never called
       and Forest.merge never called
@@ -139,6 +139,7 @@ pub fn Row.sort(edit self, start: Int, end: Int, direction: Direction) {
   @add(Block.of_trie(start, whole.trie, direction, outline))
 }
 
+// A trie that a sort is putting together, with its lowest key and its highest.
 type Sorted { trie: Trie, lowest: Int, highest: Int }
 
 // Puts an item at a position, and returns the old one. An item with another key becomes a stretch
