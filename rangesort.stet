@@ -82,8 +82,7 @@ pub fn SortableList.sort(edit self, start: Int, end: Int, direction: Direction) 
   claim succeeds == (0 <= start <= end <= @size())
   claim if fails { identical(self, old self) }
   claim if succeeds and (old @row).is_sorted(start, end, direction) { identical(self, old self) }
-
-  tested claim @work().splits <= (old self).work().splits + 2
+  claim @work().splits <= (old self).work().splits + 2
 
   @check_range(start, end)
   @row.sort(start, end, direction)

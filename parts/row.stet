@@ -108,7 +108,7 @@ pub fn Row.sort(edit self, start: Int, end: Int, direction: Direction) {
       and Forest.gather never called
   }
 
-  tested claim @work.splits <= old @work.splits + 2
+  claim @work.splits <= old @work.splits + 2
 
   if @is_sorted(start, end, direction) { return }
 
@@ -180,16 +180,16 @@ fn Row.isolate(edit self, position: Int) {
 fn Row.cut(edit self, position: Int) {
   if position == @size { return }
   if @block_at(position).is_inside_turned_stretch(position) { @isolate(position) }
+  @work.splits += @block_at(position).split_part(@forest, position)
   @split_block(position)
 }
 
-// The same as `cut`, for a position that no turned stretch is around.
+// The same as `cut`, for a position where a part starts. It splits no stretch.
 fn Row.split_block(edit self, position: Int) {
   if position == @size { return }
   Entry { start, id, .. } = @directory.find(position)
   if start == position { return }
 
-  @work.splits += @blocks.slots[id].split_part(@forest, position)
   tail = @blocks.slots[id].split_off(edit @forest, position)
   @enter(id)
   @add(tail)
