@@ -4,14 +4,20 @@
 // them apart. Often a longer sort takes them all in first, and finds them merged already. In the
 // same way, an item that replaces one of the trie's waits beside it until a sort takes both in.
 //
+// A single is an item that's kept outside the trie. Beside a trie, it's a stretch by itself. A
+// block that has no trie is short, so it sorts its singles where they lie, and notes which are
+// joined.
+//
 // Positions here are the row's, and have to be in the block.
 import ../rangesort { Item }
+import ./joins { Joins }
+import ./orders
 import ./outlines { Outline }
 import ./tallies { tally_of }
 import ./tries { Direction, Forest, Spot, Trie }
 import ./windows { Window }
 
-// Either one stretch of the trie's items, or some singles, each of which is a stretch by itself.
+// Either one stretch of the trie's items, or some singles.
 type Part {
   start: u32,
   end: u32,
@@ -41,6 +47,7 @@ pub type Block<T: Owned> {
   dealt: Direction,  // Read this way, the trie has the first stretch's items first, and so on.
   pub singles: List<Item<T>>,
   singles_total: i128 = 0,
+  joins: Joins = Joins.new(),
   parts: List<Part>,
 }
 
@@ -65,7 +72,7 @@ pub fn Block.of_trie(start: Int, trie: Trie, direction: Direction, outline: Outl
 }
 
 pub fn Block.stretch_count(self) -> Int {
-  @singles.size + @parts.count(part => part.direction is not none)
+  @singles.size - @joins.count() + @parts.count(part => part.direction is not none)
 }
 
 pub fn Block.outline(self) -> Outline { Outline.of(@parts, part => part.outline) }
@@ -203,6 +210,22 @@ pub fn Block.sort_in_place(
   splits
 }
 
+// Whether a range has only singles, all in one part.
+pub fn Block.has_singles(self, start: Int, end: Int) -> Bool {
+  part = @parts[@index_of(start)]
+  part.direction is none and end <= part.end
+}
+
+// Sorts a range for which `has_singles` holds. Returns how many splits that took, and merges.
+pub fn Block.sort_singles(edit self, start: Int, end: Int, direction: Direction) -> (Int, Int) {
+  index = @index_of(start)
+  part = @parts[index]
+  (from, to) = (@single_index(part, start), @single_index(part, end))
+  orders.sort(edit @singles[from..to], direction)
+  @parts[index].outline = outline_of(@singles_in(part, part.start, part.end))
+  (@joins.cut(from) + @joins.cut(to), @joins.join(from, to))
+}
+
 // Whether a position is inside a stretch that has been sorted against the way it was dealt. Its
 // halves wouldn't be slices of the trie, so it needs a trie of its own before it can be split.
 pub fn Block.is_inside_turned_stretch(self, position: Int) -> Bool {
@@ -244,7 +267,7 @@ pub fn Block.split_part(edit self, forest: Forest<T>, position: Int) -> Int {
 
   @parts[index] = head
   @parts.insert(index + 1, tail)
-  Int(part.direction is not none)
+  if part.direction is none { @joins.cut(@single_index(part, position)) } else { 1 }
 }
 
 // Ends the block where one of its later parts starts, and returns the rest.
@@ -252,6 +275,7 @@ pub fn Block.split_off(edit self, edit forest: Forest<T>, position: Int) -> Bloc
   var parts = @parts.split_off(@index_of(position))
   dealt_before = parts[0].dealt_before
   singles = @singles.split_off(@single_index(parts[0], position))
+  joins = @joins.split_off(@singles.size)
   for edit part in parts { part.dealt_before -= dealt_before }
   singles_total = tally_of(singles).total()
   @singles_total -= singles_total
@@ -260,18 +284,20 @@ pub fn Block.split_off(edit self, edit forest: Forest<T>, position: Int) -> Bloc
   var trie: Trie? = none
   if @trie is some(whole) { (@trie, trie) = forest.split_at(whole, @dealt, dealt_before) }
   end = replace(edit @end, position)
-  Block { start: position, end, trie, dealt: @dealt, singles, singles_total, parts }
+  Block { start: position, end, trie, dealt: @dealt, singles, singles_total, joins, parts }
 }
 
-// Puts an item in the place of a single, and returns that.
-pub fn Block.replace_single(edit self, position: Int, take item: Item<T>) -> Item<T> {
+// Puts an item in the place of a single. Returns that, and how many splits it took.
+pub fn Block.replace_single(edit self, position: Int, take item: Item<T>) -> (Item<T>, Int) {
   index = @index_of(position)
   part = @parts[index]
+  at = @single_index(part, position)
+  splits = if item.key == @singles[at].key { 0 } else { @joins.cut(at) + @joins.cut(at + 1) }
   @singles_total += item.key
-  old_item = replace(edit @singles[@single_index(part, position)], item)
+  old_item = replace(edit @singles[at], item)
   @singles_total -= old_item.key
   @parts[index].outline = outline_of(@singles_in(part, part.start, part.end))
-  old_item
+  (old_item, splits)
 }
 
 // Puts a single in the place of the trie's item at a spot, for whose position `can_split_in_place`

@@ -121,6 +121,13 @@ pub fn Row.sort(edit self, start: Int, end: Int, direction: Direction) {
     return @enter(id)
   }
 
+  if @blocks.slots[id].has_singles(start, end) {
+    (splits, merges) = @blocks.slots[id].sort_singles(start, end, direction)
+    @work.splits += splits
+    @work.merges += merges
+    return @enter(id)
+  }
+
   @cut(start)
   @cut(end)
   var whole = @take_blocks(start, end)
@@ -150,7 +157,8 @@ pub fn Row.replace(edit self, position: Int, take item: Item<T>) -> Item<T> {
   spot = match @blocks.slots[id].locate(@forest, position) {
     :in_trie(found) => found
     :single(_) => {
-      old_single = @blocks.slots[id].replace_single(position, item)
+      (old_single, splits) = @blocks.slots[id].replace_single(position, item)
+      @work.splits += splits
       @enter(id)
       return old_single
     }

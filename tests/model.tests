@@ -7,6 +7,11 @@ const tiny = Limits { leaf_items: 1, block_singles: 1, block_parts: 4, page_entr
 const small = Limits { leaf_items: 8, block_singles: 7, block_parts: 12, page_entries: 6 }
 const usual = Limits {}
 
+// With the usual limits a short list never needs a trie, so these give it one with the usual
+// leaves.
+const unpacked = Limits { block_singles: 1 }
+const all_limits = [tiny, small, usual, unpacked]
+
 // The numbers in a step are fitted to the size of the list.
 type Step = sort(u16, u16, Direction) | replace(u16, Int)
 
@@ -106,7 +111,7 @@ fn Pair.compare_every_range(self) {
 }
 
 test "it acts like a plain list, with any keys" (keys: List<Int>, steps: List<Step>) {
-  var pair = Pair.new(keys, each(tiny, small, usual))
+  var pair = Pair.new(keys, each(all_limits))
   for step in steps {
     pair.apply(step)
     pair.compare_items()
@@ -116,7 +121,7 @@ test "it acts like a plain list, with any keys" (keys: List<Int>, steps: List<St
 }
 
 test "it acts like a plain list, for any three sorts of a short one" {
-  var pair = Pair.new(each([2, 1, 2, 0], [1, 0, 1, 1]), each(tiny, usual))
+  var pair = Pair.new(each([2, 1, 2, 0], [1, 0, 1, 1]), each(tiny, usual, unpacked))
   for _ in 0..3 {
     start = each(0..3)
     pair.apply(:sort(u16(start), u16(each(start + 2..=4)), each(Direction.all)))
@@ -131,8 +136,7 @@ test "it acts like a plain list, over a long run" {
   size = 300
   spread = each(1, 2, 20, 1 << 62)
   var rng = random.new(7)
-  var pair =
-    Pair.new(List.filled_by(size, _ => rng.below(spread) - spread / 2), each(tiny, small, usual))
+  var pair = Pair.new(List.filled_by(size, _ => rng.below(spread) - spread / 2), each(all_limits))
   for _ in 0..400 {
     start = rng.below(size)
     end = min(start + rng.below(if rng.below(8) == 0 { size } else { 30 }), size)
@@ -156,7 +160,7 @@ test "it acts like a plain list, when many steps fall inside one stretch" (seed:
   size = 60
   var rng = random.new(seed)
   spread = [2, 4, 12, 1000][rng.below(4)]
-  limits = [tiny, small, usual][rng.below(3)]
+  limits = all_limits[rng.below(all_limits.size)]
   var pair = Pair.new(List.filled_by(size, _ => rng.below(spread)), limits)
   for _ in 0..3 {
     pair.apply(:sort(u16(rng.below(3)), u16(size - rng.below(3)), Direction.all[rng.below(2)]))
@@ -182,7 +186,7 @@ test "it acts like a plain list, when many steps fall inside one stretch" (seed:
 
 test "it acts like a plain list, when every item of a stretch is replaced" {
   size = 40
-  var pair = Pair.new(List.filled_by(size, at => at % 7), each(tiny, small, usual))
+  var pair = Pair.new(List.filled_by(size, at => at % 7), each(all_limits))
   pair.apply(:sort(0, u16(size), each(Direction.all)))
   stride = each(1, 11, 39)
   for turn in 0..size {

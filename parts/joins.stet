@@ -1,0 +1,35 @@
+// Says where the stretches are, in a run of items that lie side by side.
+
+// An item is joined if it's in the same stretch as the one before it. Those past the end of the
+// list aren't, so items that were never sorted take no memory here.
+pub type Joins { is_joined: List<Bool> }
+
+pub fn Joins.new() -> Joins { Joins { is_joined: [] } }
+
+pub fn Joins.has(self, index: Int) -> Bool { @is_joined.get(index) == true }
+
+pub fn Joins.count(self) -> Int { @is_joined.count(is_joined => is_joined) }
+
+// Makes a stretch start at an index. Returns 1 if that took a split, or else 0.
+pub fn Joins.cut(edit self, index: Int) -> Int {
+  if not @has(index) { return 0 }
+  @is_joined[index] = false
+  1
+}
+
+// Joins all the items of a range, and returns how many merges that took.
+pub fn Joins.join(edit self, start: Int, end: Int) -> ignorable Int {
+  @is_joined.grow_to(end, false)
+  merges = @is_joined[start + 1..end].count(is_joined => not is_joined)
+  @is_joined[start + 1..end].fill(true)
+  merges
+}
+
+// Removes and returns the joins from an index on.
+pub fn Joins.split_off(edit self, index: Int) -> Joins {
+  if index < @is_joined.size {
+    Joins { is_joined: @is_joined.split_off(index) }
+  } else {
+    Joins.new()
+  }
+}
