@@ -71,6 +71,8 @@ pub fn Block.of_trie(start: Int, trie: Trie, direction: Direction, outline: Outl
   Block { start, end, trie, dealt: direction, singles: [], parts: [part] }
 }
 
+pub fn Block.size(self) -> Int { @end - @start }
+
 pub fn Block.stretch_count(self) -> Int {
   @singles.size - @joins.count() + @parts.count(part => part.direction is not none)
 }
@@ -347,6 +349,47 @@ pub fn Block.replace_in_place(
   old_item = forest.remove(edit trie, spot)
   @trie = trie
   (old_item, splits)
+}
+
+// Makes one block with no trie out of two short neighbors. Their stretches stay as they are.
+pub fn pack<T: Owned>(
+  take earlier: Block<T>,
+  take later: Block<T>,
+  edit forest: Forest<T>,
+) -> Block<T> {
+  start = earlier.start
+  var (items, joins) = earlier.into_items(edit forest)
+  (later_items, later_joins) = later.into_items(edit forest)
+  joins.append(items.size, later_joins)
+  items.reserve_exact(later_items.size)
+  items.append(later_items)
+  var block = Block.of_singles(start, items)
+  block.joins = joins
+  block
+}
+
+// Returns the items in the list's order, and which of them are joined.
+fn Block.into_items(take self, edit forest: Forest<T>) -> (List<Item<T>>, Joins) {
+  trie = @trie else return (take @singles, take @joins)
+  var items = List<Item<T>>(), joins = Joins.new()
+  items.reserve_exact(@size())
+  forest.drain(trie, edit items)
+  if @dealt is :descending { orders.sort(edit items, :descending) }
+
+  // Beside a trie, each single is a part by itself.
+  var singles = take @singles
+  singles.reverse()
+  for part in @parts {
+    (from, to) = (part.start - @start, part.end - @start)
+    if part.direction is some(direction) {
+      if direction != @dealt { orders.sort(edit items[from..to], direction) }
+      joins.join(from, to)
+    } else {
+      items.insert(from, singles.pop() else panic("each has its item"))
+    }
+  }
+
+  (items, joins)
 }
 
 // Adds the singles of a block that has a trie to that, and returns it.

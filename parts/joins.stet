@@ -25,6 +25,13 @@ pub fn Joins.join(edit self, start: Int, end: Int) -> ignorable Int {
   merges
 }
 
+// Adds the joins of some items that follow the first `size`.
+pub fn Joins.append(edit self, size: Int, take more: Joins) {
+  if more.is_joined.is_empty() { return }
+  @is_joined.grow_to(size, false)
+  @is_joined.append(take more.is_joined)
+}
+
 // Removes and returns the joins from an index on.
 pub fn Joins.split_off(edit self, index: Int) -> Joins {
   if index < @is_joined.size {

@@ -17,7 +17,7 @@ pub fn Leaf.new(take items: List<Item<T>>) -> Leaf<T> { Leaf { room: items.size,
 // The caller mustn't change the item's key.
 pub fn Leaf.item(self, index: Int) -> edit Item<T> { @items[index] }
 
-fn Leaf.into_items(take self) -> List<Item<T>> { take @items }
+pub fn Leaf.into_items(take self) -> List<Item<T>> { take @items }
 
 pub fn Leaf.insert(edit self, index: Int, take item: Item<T>) {
   @make_room(1)

@@ -13,7 +13,7 @@ pub data Work { splits: Int = 0, merges: Int = 0 }
 // ones, a test's short list has as many levels as a real one.
 pub data Limits {
   leaf_items: Int = 320,     // More make the tries shallower, but then each edit moves more.
-  block_singles: Int = 128,  // How many a new list starts with in each block.
+  block_singles: Int = 128,  // Any two neighboring blocks have more items than this.
   block_parts: Int = 32,
   page_entries: Int = 64,
 }
@@ -21,6 +21,7 @@ pub data Limits {
 pub type Row<T: Owned> {
   pub readonly size: Size,
   part_limit: Int,
+  singles_limit: Int,
   forest: Forest<T>,
   blocks: Pool<Block<T>>,
   directory: Directory,
@@ -34,19 +35,20 @@ pub fn Row.new(take items: List<Item<T>>, limits: Limits) -> Row<T> {
   var row = Row<T> {
     size: items.size,
     part_limit: limits.block_parts,
+    singles_limit: limits.block_singles,
     forest: Forest.new(limits.leaf_items),
     blocks: Pool.new(),
     directory: Directory.new(limits.page_entries),
     work: Work {},
   }
 
-  var blocks = List<Block<T>>()
+  var made = List<Block<T>>()
   while not items.is_empty() {
     start = (items.size - 1).round_down(limits.block_singles)
-    blocks.push(Block.of_singles(start, items.split_off(start)))
+    made.push(Block.of_singles(start, items.split_off(start)))
   }
 
-  while blocks.pop() is some(block) { row.add(block) }
+  while made.pop() is some(block) { row.add(block) }
   row
 }
 
@@ -128,8 +130,15 @@ pub fn Row.sort(edit self, start: Int, end: Int, direction: Direction) {
     return @enter(id)
   }
 
+  (first, last) = (@blocks.slots[id].start, @block_at(end - 1).end)
   @cut(start)
   @cut(end)
+  @merge_blocks(start, end, direction)
+  @pack(first, last)
+}
+
+// Makes one stretch of all the blocks in a range.
+fn Row.merge_blocks(edit self, start: Int, end: Int, direction: Direction) {
   var whole = @take_blocks(start, end)
   while start + whole.trie.size() < end {
     later = @take_blocks(start + whole.trie.size(), end)
@@ -167,14 +176,43 @@ pub fn Row.replace(edit self, position: Int, take item: Item<T>) -> Item<T> {
   @forest.prefetch_from(spot)
   if item.key == @forest.item(spot).key { return replace(edit @forest.item(spot), item) }
   if not @blocks.slots[id].can_split_in_place(position, position + 1, @part_limit) {
+    (start, end) = (@blocks.slots[id].start, @blocks.slots[id].end)
     @isolate(position)
-    return @replace(position, item)
+    replaced = @replace(position, item)
+    @pack(start, end)
+    return replaced
   }
 
   (old_item, splits) = @blocks.slots[id].replace_in_place(edit @forest, position, spot, item)
   @work.splits += splits
   @enter(id)
   old_item
+}
+
+// Packs each short block in a range with its neighbors, while they fit in one block of singles.
+// A block costs some hundreds of bytes however short it is, so this is what limits the memory.
+fn Row.pack(edit self, start: Int, end: Int) {
+  var at = start
+  while at < end {
+    if @block_at(at).size() < @singles_limit {
+      _ = @try_pack_at(at)
+      while @try_pack_at(@block_at(at).end) {}
+    }
+
+    at = @block_at(at).end
+  }
+}
+
+// Packs the two blocks that meet at a position, if they fit in one.
+fn Row.try_pack_at(edit self, position: Int) -> Bool {
+  if position == 0 or position == @size { return false }
+  start = @block_at(position - 1).start
+  if @block_at(position).end - start > @singles_limit { return false }
+
+  earlier = @take_block(start)
+  later = @take_block(position)
+  @add(blocks.pack(earlier, later, edit @forest))
+  true
 }
 
 // Gives the stretch at a position a block of its own, so that it can be split in place.
@@ -207,6 +245,7 @@ fn Row.split_block(edit self, position: Int) {
 // `limit` that come before another kind. Returns a trie of their items.
 fn Row.take_blocks(edit self, start: Int, limit: Int) -> Sorted {
   var block = @take_block(start)
+  @work.merges += block.stretch_count()
   if block.trie is not none {
     (lowest, highest) = block.key_range()
     return Sorted { trie: block.into_trie(edit @forest), lowest, highest }
@@ -214,7 +253,9 @@ fn Row.take_blocks(edit self, start: Int, limit: Int) -> Sorted {
 
   var singles = block.singles.take()
   while start + singles.size < limit and @block_at(start + singles.size).trie is none {
-    singles.append(@take_block(start + singles.size).singles)
+    var later = @take_block(start + singles.size)
+    @work.merges += later.stretch_count()
+    singles.append(later.singles.take())
   }
 
   trie = @forest.gather(singles)
@@ -225,7 +266,6 @@ fn Row.take_blocks(edit self, start: Int, limit: Int) -> Sorted {
 fn Row.take_block(edit self, start: Int) -> Block<T> {
   id = @directory.find(start).id
   if start > 0 { @directory.remove(start) }
-  @work.merges += @blocks.slots[id].stretch_count()
   @blocks.vacate(id)
   replace(edit @blocks.slots[id], Block.empty())
 }

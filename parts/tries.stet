@@ -53,6 +53,9 @@ pub fn Forest.new(leaf_limit: Int) -> Forest<T> {
   Forest { leaf_limit, leaves: Pool.new(), branches: Pool.new() }
 }
 
+// Returns the most nodes that it has had at one time, which is what it keeps memory for.
+pub fn Forest.peak_nodes(self) -> Int { @leaves.slots.size + @branches.slots.size }
+
 // Makes a trie of items that are in the list's order.
 pub fn Forest.gather(edit self, take items: List<Item<T>>) -> Trie {
   require items.size > 0
@@ -78,6 +81,16 @@ fn Forest.build(edit self, edit sorted: List<Item<T>>, start: Int) -> Trie {
   right = @build(edit sorted, start + left_size)
   left = @build(edit sorted, start)
   if low == high { @store_ties(low, left, right) } else { @store_fork(middle, left, right) }
+}
+
+// Frees a trie, and adds its items to `out` in order of rank.
+// allow(may-not-terminate): each call goes one level down.
+pub fn Forest.drain(edit self, trie: Trie, edit out: List<Item<T>>) {
+  if trie.root.is_leaf() { return out.append(@release_leaf(trie.root).into_items()) }
+
+  (left, right) = @release(trie)
+  @drain(left, edit out)
+  @drain(right, edit out)
 }
 
 // Makes one trie of two. Where keys tie, the items of `earlier` come before those of `later`.

@@ -1,0 +1,60 @@
+// Checks what a row costs, by counting its pieces. That gives the same answer on every machine.
+import random
+
+// The first three have long ranges, and the rest leave the row in short stretches.
+type Pattern = scattered | flipping | halves | sliding | threes | mixed | replacing
+
+// These are an eighth of the usual limits, so that a few thousand items have many blocks and
+// levels.
+const scaled = Limits { leaf_items: 40, block_singles: 16, block_parts: 4, page_entries: 8 }
+
+fn sorted_row(size: Int, spread: Int, edit rng: random.Rng) -> Row<Int> {
+  items = List.filled_by(size, at => Item<Int> { key: rng.below(spread), value: at })
+  var row = Row.new(items, scaled)
+  row.sort(0, size, :ascending)
+  row
+}
+
+fn step(edit row: Row<Int>, pattern: Pattern, turn: Int, spread: Int, edit rng: random.Rng) {
+  in_turn = Direction.all[turn % 2]
+  at = rng.below(row.size)
+  match pattern {
+    :scattered => row.sort(at, at + rng.below(row.size - at + 1), in_turn)
+    :flipping => row.sort(turn % 3, row.size - turn % 5, in_turn)
+    :halves => row.sort(turn % (row.size / 2), turn % (row.size / 2) + row.size / 2, in_turn)
+    :sliding => row.sort(turn % (row.size - 100), turn % (row.size - 100) + 100, in_turn)
+    :threes => row.sort(at, min(at + 3, row.size), in_turn)
+    :mixed => {
+      row.sort(at, min(at + (1 << rng.below(14)), row.size), in_turn)
+      _ = row.replace(rng.below(row.size), Item { key: rng.below(spread), value: turn })
+    }
+    :replacing => _ = row.replace(at, Item { key: rng.below(spread), value: turn })
+  }
+}
+
+fn block_sizes(row: Row<Int>) -> List<Int> {
+  var sizes = List<Int>(), at = 0
+  while at < row.size {
+    sizes.push(row.block_at(at).size())
+    at = row.block_at(at).end
+  }
+
+  sizes
+}
+
+test "sorting again and again never leaves many blocks or nodes" {
+  size = 2000
+  (pattern, spread) = (each(Pattern.all), each(2, 50, 1 << 30))
+  var rng = random.new(8), row = sorted_row(size, spread, edit rng)
+  for turn in 0..size {
+    step(edit row, pattern, turn, spread, edit rng)
+    if turn % 50 != 0 { continue }
+
+    sizes = block_sizes(row)
+    expect every at in 1..sizes.size { sizes[at - 1] + sizes[at] > scaled.block_singles }
+    expect sizes.size == row.blocks.slots.size - row.blocks.vacant.size
+  }
+
+  expect row.blocks.slots.size <= 2 * size / scaled.block_singles
+  expect row.forest.peak_nodes() <= 8 * size / scaled.leaf_items
+}
