@@ -58,3 +58,15 @@ test "sorting again and again never leaves many blocks or nodes" {
   expect row.blocks.slots.size <= 2 * size / scaled.block_singles
   expect row.forest.peak_nodes() <= 8 * size / scaled.leaf_items
 }
+
+// The most is 28 nodes. A sort that took its range apart would make thousands of nodes, as the
+// first sort does.
+test "a step makes only a few nodes and blocks for each level of the tries" {
+  (size, steps) = (1 << 16, 1000)
+  (pattern, spread) = (each(Pattern.all), each(2, 50, 1 << 30))
+  var rng = random.new(9), row = sorted_row(size, spread, edit rng)
+  (nodes, blocks) = (row.forest.nodes_made(), row.blocks.added)
+  for turn in 0..steps { step(edit row, pattern, turn, spread, edit rng) }
+  expect row.forest.nodes_made() - nodes <= 40 * steps
+  expect row.blocks.added - blocks <= 6 * steps
+}

@@ -56,6 +56,11 @@ pub fn Forest.new(leaf_limit: Int) -> Forest<T> {
 // Returns the most nodes that it has had at one time, which is what it keeps memory for.
 pub fn Forest.peak_nodes(self) -> Int { @leaves.slots.size + @branches.slots.size }
 
+// Returns how many nodes it has ever made. A split or a merge makes one at almost every step, and
+// moves at most a few leaves' items for each, so this is a measure of all the work that they've
+// done.
+pub fn Forest.nodes_made(self) -> Int { @leaves.added + @branches.added }
+
 // Makes a trie of items that are in the list's order.
 pub fn Forest.gather(edit self, take items: List<Item<T>>) -> Trie {
   require items.size > 0

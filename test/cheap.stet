@@ -1,0 +1,89 @@
+// Checks that no kind of call costs much on a million items, whatever was done to them before. The
+// limit is a time from the same machine, so a slow one doesn't need a looser limit.
+import random
+import rangesort { Direction, Item, SortableList }
+
+const size = 1_000_000
+const calls = 4000
+
+// No call may take as long as a plain sort of this many items. The slowest takes about a tenth.
+const plain_size = 5000
+
+type Call = long_sort | short_sort | sliding_sort | replace | get | items | total | is_sorted
+
+// What's done to the list before the calls are timed.
+type History = unsorted | sorted | short_stretches | busy
+
+data TooSlow { what: Text }
+
+fn make_call(edit list: SortableList<Int>, call: Call, turn: Int, edit rng: random.Rng) -> i128 {
+  start = rng.below(size)
+  end = start + rng.below(size - start + 1)
+  direction = Direction.all[turn % 2]
+  match call {
+    :long_sort => list.sort(start, end, direction)
+    :short_sort => list.sort(start, min(start + 2 + rng.below(30), size), direction)
+    :sliding_sort => list.sort(turn % (size / 2), turn % (size / 2) + size / 2, direction)
+    :replace => return list.replace(start, list.get(rng.below(size)) else panic("it's there")).key
+    :get => return list.get(start)?.key else 0
+    :items => return list.items(start, min(start + 20, size)).size
+    :total => return list.total(start, end)
+    :is_sorted => return Int(list.is_sorted(start, end, direction))
+  }
+
+  0
+}
+
+fn prepared(spread: Int, history: History) -> SortableList<Int> {
+  var rng = random.new(1)
+  var list =
+    SortableList.new(List.filled_by(size, at => Item<Int> { key: rng.below(spread), value: at }))
+  if history is :unsorted { return list }
+
+  list.sort(0, size, :ascending)
+  for turn in 0..size / 16 {
+    if history is :short_stretches { list.sort(16 * turn, 16 * turn + 9, :descending) }
+    if history is :busy {
+      _ = make_call(edit list, Call.all[rng.below(4)], turn, edit rng)
+    }
+  }
+
+  list
+}
+
+// Returns the least mean time of several rounds. That leaves out the pauses of a busy machine, and
+// the first round's merging of all that earlier calls left apart.
+fn best_time<E>(count: Int, action: fn(Int) fails E) -> Duration fails E {
+  var best = 24h
+  for round in 0..5 {
+    started = Clock.monotonic()
+    for turn in round * count..(round + 1) * count { action(turn) }
+    best = min(best, (Clock.monotonic() - started) / count)
+  }
+
+  best
+}
+
+fn main() {
+  var rng = random.new(2), answers = i128(0)
+  limit = best_time(100, _ => {
+    var plain = List.filled_by(plain_size, at => Item<Int> { key: rng.below(1 << 40), value: at })
+    plain.sort_by_int(item => item.key)
+    answers += plain[0].value
+  })
+
+  for spread in [3, 1000, 1 << 40] {
+    for history in History.all {
+      before = prepared(spread, history)
+      for call in Call.all {
+        var list = copy before
+        time = best_time(calls, turn => answers += make_call(edit list, call, turn, edit rng))
+        what = "{call.name}, {history.name}, keys below {spread}: {time}, against {limit}"
+        if time > limit { fail TooSlow { what } }
+      }
+    }
+  }
+
+  // The answers are printed so that the calls can't be dropped.
+  Console.print("{answers}")
+}
