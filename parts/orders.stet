@@ -52,6 +52,28 @@ pub spec fn keys_within<T: Owned>(items: [Item<T>], low: Int, high: Int) -> Bool
 
 pub spec fn key_total<T: Owned>(items: [Item<T>]) -> Int { items.sum(item => item.key) }
 
+pub spec fn count_below<T: Owned>(items: [Item<T>], key: Int) -> Int {
+  items.count(item => item.key < key)
+}
+
+// Whether a range has all the neighboring items with one key.
+pub spec fn is_run<T: Owned>(items: [Item<T>], start: Int, end: Int) -> Bool {
+  0 <= start < end <= items.size
+    and (every i in start..end { items[i].key == items[start].key })
+    and (start == 0 or items[start - 1].key != items[start].key)
+    and (end == items.size or items[end].key != items[start].key)
+}
+
+// The run that an index is in.
+pub spec fn run_around<T: Owned>(items: [Item<T>], index: Int) -> (Int, Int) {
+  opaque
+
+  require 0 <= index < items.size
+  claim result.0 <= index < result.1 and is_run(items, result.0, result.1)
+
+  (run_start(items, index), run_end(items, index))
+}
+
 // Sorts items that lie side by side. Those with equal keys keep their order.
 pub fn sort<T: Owned>(edit items: [Item<T>], direction: Direction) {
   claim identical(items, sorted(old items, direction))

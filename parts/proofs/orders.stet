@@ -207,10 +207,26 @@ pub proof fn sorted_in_parts<T: Owned>(
 }
 
 pub proof fn sorted_within<T: Owned>(items: [Item<T>], direction: Direction, low: Int, high: Int) {
-  require keys_within(items, low, high)
-  claim keys_within(sorted(items, direction), low, high)
+  claim keys_within(sorted(items, direction), low, high) == keys_within(items, low, high)
 
-  sources_are_right(items, direction)
+  unfold sorted(items, direction)
+  if items.size == 0 { return }
+  (front, last) = (items[..items.size - 1], items[items.size - 1])
+  rest = sorted(front, direction)
+  at = place_for(last.key, rest, direction)
+  sorted_within(front, direction, low, high)
+  prove identical(items, front + [last]), identical(rest, rest[..at] + rest[at..])
+  within_joined(front, [last], low, high)
+  within_joined(rest[..at], rest[at..], low, high)
+  within_joined(rest[..at], [last], low, high)
+  within_joined(rest[..at] + [last], rest[at..], low, high)
+}
+
+pub proof fn within_joined<T: Owned>(a: [Item<T>], b: [Item<T>], low: Int, high: Int) {
+  claim keys_within(a + b, low, high) == (keys_within(a, low, high) and keys_within(b, low, high))
+
+  prove every i in 0..a.size { (a + b)[i].key == a[i].key }
+  prove every i in 0..b.size { (a + b)[a.size + i].key == b[i].key }
 }
 
 pub proof fn sorted_total<T: Owned>(items: [Item<T>], direction: Direction) {
@@ -218,4 +234,321 @@ pub proof fn sorted_total<T: Owned>(items: [Item<T>], direction: Direction) {
 
   unfold sorted(items, direction)
   if items.size > 0 { sorted_total(items[..items.size - 1], direction) }
+}
+
+pub proof fn sorted_count<T: Owned>(items: [Item<T>], direction: Direction, key: Int) {
+  claim count_below(sorted(items, direction), key) == count_below(items, key)
+
+  unfold sorted(items, direction)
+  if items.size > 0 { sorted_count(items[..items.size - 1], direction, key) }
+}
+
+// Two parts that don't overlap are sorted one by one.
+pub proof fn sorted_in_turn<T: Owned>(
+  a: [Item<T>],
+  b: [Item<T>],
+  direction: Direction,
+  middle: Int,
+) {
+  require every i in 0..a.size { not precedes(middle, a[i].key, direction) }
+  require every i in 0..b.size { not precedes(b[i].key, middle, direction) }
+  claim identical(sorted(a + b, direction), sorted(a, direction) + sorted(b, direction))
+
+  (x, y) = (sorted(a, direction), sorted(b, direction))
+  sorted_in_order(a, direction)
+  sorted_in_order(b, direction)
+  prove every i in 0..x.size { not precedes(middle, x[i].key, direction) } by {
+    sources_are_right(a, direction)
+  }
+
+  prove every i in 0..y.size { not precedes(y[i].key, middle, direction) } by {
+    sources_are_right(b, direction)
+  }
+
+  sorted_already(x + y, direction)
+  sorted_again(a, direction, direction)
+  sorted_again(b, direction, direction)
+  sorted_in_parts(a, b, x, y, direction)
+}
+
+pub proof fn sorted_either_way<T: Owned>(
+  low: [Item<T>],
+  high: [Item<T>],
+  direction: Direction,
+  middle: Int,
+) {
+  require every i in 0..low.size { low[i].key < middle }
+  require every i in 0..high.size { high[i].key >= middle }
+
+  spec (x, y) = (sorted(low, direction), sorted(high, direction))
+  claim identical(
+    sorted(low + high, direction),
+    if direction is :ascending { x + y } else { y + x },
+  )
+  claim identical(sorted(high + low, direction), sorted(low + high, direction))
+
+  prove every key: Int {
+    identical(with_key(high + low, key), with_key(low + high, key))
+  } by {
+    with_key_joined(low, high, key)
+    with_key_joined(high, low, key)
+    if key < middle { no_such_key(high, key) } else { no_such_key(low, key) }
+  }
+
+  sorted_alike(high + low, low + high, direction)
+  if direction is :ascending {
+    sorted_in_turn(low, high, direction, middle)
+  } else {
+    sorted_in_turn(high, low, direction, middle)
+  }
+}
+
+// Two lists that are cut at the same key are merged half by half.
+pub proof fn sorted_across<T: Owned>(
+  a_low: [Item<T>],
+  a_high: [Item<T>],
+  b_low: [Item<T>],
+  b_high: [Item<T>],
+  middle: Int,
+) {
+  require every i in 0..a_low.size { a_low[i].key < middle }
+  require every i in 0..b_low.size { b_low[i].key < middle }
+  require every i in 0..a_high.size { a_high[i].key >= middle }
+  require every i in 0..b_high.size { b_high[i].key >= middle }
+  claim identical(
+    sorted((a_low + a_high) + (b_low + b_high), :ascending),
+    sorted(a_low + b_low, :ascending) + sorted(a_high + b_high, :ascending),
+  )
+
+  sorted_either_way(b_low, a_high, :ascending, middle)
+  sorted_between(a_low, a_high + b_low, b_low + a_high, b_high, :ascending)
+  sorted_either_way(a_low + b_low, a_high + b_high, :ascending, middle)
+  prove identical((a_low + a_high) + (b_low + b_high), a_low + (a_high + b_low) + b_high)
+  prove identical((a_low + b_low) + (a_high + b_high), a_low + (b_low + a_high) + b_high)
+}
+
+pub proof fn sorted_between<T: Owned>(
+  front: [Item<T>],
+  a: [Item<T>],
+  b: [Item<T>],
+  back: [Item<T>],
+  direction: Direction,
+) {
+  require identical(sorted(a, direction), sorted(b, direction))
+  claim identical(sorted(front + a + back, direction), sorted(front + b + back, direction))
+
+  sorted_in_parts(front, a, front, b, direction)
+  sorted_in_parts(front + a, back, front + b, back, direction)
+}
+
+// Each step of a merge takes the lower of two first items, or the earlier one if they tie.
+pub proof fn merge_step<T: Owned>(a: [Item<T>], b: [Item<T>]) {
+  require in_order(a, :ascending), in_order(b, :ascending), a.size > 0
+  claim if b.size > 0 and b[0].key < a[0].key {
+    identical(sorted(a + b, :ascending), [b[0]] + sorted(a + b[1..], :ascending))
+  } else {
+    identical(sorted(a + b, :ascending), [a[0]] + sorted(a[1..] + b, :ascending))
+  }
+
+  if b.size > 0 and b[0].key < a[0].key {
+    sorted_either_way([b[0]], a, :ascending, a[0].key)
+    sorted_in_parts(a + [b[0]], b[1..], [b[0]] + a, b[1..], :ascending)
+    sorted_in_turn([b[0]], a + b[1..], :ascending, b[0].key)
+    sorted_already([b[0]], :ascending)
+    prove identical(a + b, a + [b[0]] + b[1..])
+    prove identical([b[0]] + a + b[1..], [b[0]] + (a + b[1..]))
+  } else {
+    sorted_in_turn([a[0]], a[1..] + b, :ascending, a[0].key)
+    sorted_already([a[0]], :ascending)
+    prove identical(a + b, [a[0]] + (a[1..] + b))
+  }
+}
+
+spec fn run_start<T: Owned>(items: [Item<T>], index: Int) -> Int {
+  require 0 <= index < items.size
+  decreases index
+  claim 0 <= result <= index
+  claim every i in result..index + 1 { items[i].key == items[index].key }
+  claim result == 0 or items[result - 1].key != items[index].key
+
+  if index > 0 and items[index - 1].key == items[index].key {
+    run_start(items, index - 1)
+  } else {
+    index
+  }
+}
+
+spec fn run_end<T: Owned>(items: [Item<T>], index: Int) -> Int {
+  require 0 <= index < items.size
+  decreases items.size - index
+  claim index < result <= items.size
+  claim every i in index..result { items[i].key == items[index].key }
+  claim result == items.size or items[result].key != items[index].key
+
+  if index + 1 < items.size and items[index + 1].key == items[index].key {
+    run_end(items, index + 1)
+  } else {
+    index + 1
+  }
+}
+
+pub proof fn only_one_run<T: Owned>(items: [Item<T>], index: Int, start: Int, end: Int) {
+  require is_run(items, start, end), start <= index < end
+  claim run_around(items, index) == (start, end)
+}
+
+// Sorting the other way turns the runs around, and leaves each of them as it is.
+pub proof fn turned_run<T: Owned>(
+  items: [Item<T>],
+  was: Direction,
+  direction: Direction,
+  start: Int,
+  end: Int,
+) {
+  require was != direction, in_order(items, was), is_run(items, start, end)
+  claim identical(
+    sorted(items, direction),
+    sorted(items[end..], direction) + items[start..end] + sorted(items[..start], direction),
+  )
+
+  (front, run, back) = (items[..start], items[start..end], items[end..])
+  key = items[start].key
+  prove every i in 0..start { precedes(items[i].key, key, was) }
+  prove every i in end..items.size { precedes(key, items[i].key, was) }
+  prove identical(items, front + run + back)
+  sorted_already(run, direction)
+  if was is :ascending {
+    sorted_either_way(front, run, direction, key)
+    sorted_either_way(front + run, back, direction, key + 1)
+  } else {
+    sorted_either_way(run, front, direction, key + 1)
+    sorted_either_way(back, front + run, direction, key)
+  }
+}
+
+pub proof fn turned_item<T: Owned>(
+  items: [Item<T>],
+  was: Direction,
+  direction: Direction,
+  start: Int,
+  end: Int,
+  index: Int,
+) {
+  require was != direction, in_order(items, was), is_run(items, start, end), start <= index < end
+  claim identical(sorted(items, direction)[items.size - end + index - start], items[index])
+
+  turned_run(items, was, direction, start, end)
+}
+
+pub proof fn turned_key<T: Owned>(
+  items: [Item<T>],
+  was: Direction,
+  direction: Direction,
+  index: Int,
+) {
+  require in_order(items, was), 0 <= index < items.size
+  claim sorted(items, direction)[index].key
+    == items[if was == direction { index } else { items.size - 1 - index }].key
+
+  if was == direction {
+    sorted_already(items, direction)
+  } else {
+    (start, end) = run_around(items, items.size - 1 - index)
+    turned_item(items, was, direction, start, end, index - items.size + end + start)
+  }
+}
+
+// In a list that's in order, the keys below one are a count of the first items.
+pub proof fn count_below_is<T: Owned>(items: [Item<T>], key: Int, count: Int) {
+  require 0 <= count <= items.size
+  require every i in 0..items.size { (items[i].key < key) == (i < count) }
+  claim count_below(items, key) == count
+
+  prove identical(items, items[..count] + items[count..])
+  prove count_below(items[..count], key) == count, count_below(items[count..], key) == 0
+}
+
+pub proof fn count_below_splits<T: Owned>(items: [Item<T>], direction: Direction, key: Int) {
+  require in_order(items, direction)
+
+  spec count = count_below(items, key)
+
+  decreases items.size
+
+  claim 0 <= count <= items.size
+  claim every i in 0..items.size {
+    (items[i].key < key)
+      == if direction is :ascending { i < count } else { i >= items.size - count }
+  }
+
+  if items.size == 0 { return }
+  front = items[..items.size - 1]
+  count_below_splits(front, direction, key)
+  prove count == count_below(front, key) + Int(items[items.size - 1].key < key)
+  prove every i in 0..front.size { front[i].key == items[i].key }
+}
+
+// One more item goes among its ties, after those that it follows.
+pub proof fn sorted_with_one_more<T: Owned>(front: [Item<T>], item: Item<T>, back: [Item<T>]) {
+  spec rank = count_below(front, item.key + 1) + count_below(back, item.key)
+  spec others = sorted(front + back, :ascending)
+  claim 0 <= rank <= others.size
+  claim identical(
+    sorted(front + [item] + back, :ascending),
+    others[..rank] + [item] + others[rank..],
+  )
+
+  (a, b) = (sorted(front, :ascending), sorted(back, :ascending))
+  (i, j) = (count_below(a, item.key + 1), count_below(b, item.key))
+  sorted_count(front, :ascending, item.key + 1)
+  sorted_count(back, :ascending, item.key)
+  sorted_in_order(front, :ascending)
+  sorted_in_order(back, :ascending)
+  count_below_splits(a, :ascending, item.key + 1)
+  count_below_splits(b, :ascending, item.key)
+  sorted_again(front, :ascending, :ascending)
+  sorted_again(back, :ascending, :ascending)
+  sorted_in_parts(front, back, a, b, :ascending)
+  sorted_in_parts(front, [item], a, [item], :ascending)
+  sorted_in_parts(front + [item], back, a + [item], b, :ascending)
+  sorted_around(a[..i], a[i..], [item], b[..j], b[j..], item.key)
+  sorted_around(a[..i], a[i..], [], b[..j], b[j..], item.key)
+  prove identical(a, a[..i] + a[i..]), identical(b, b[..j] + b[j..])
+  (low, high) = (sorted(a[..i] + b[..j], :ascending), sorted(a[i..] + b[j..], :ascending))
+  prove identical(others, low + high)
+  prove identical(others[..rank], low), identical(others[rank..], high)
+}
+
+proof fn sorted_around<T: Owned>(
+  a_low: [Item<T>],
+  a_high: [Item<T>],
+  tied: [Item<T>],
+  b_low: [Item<T>],
+  b_high: [Item<T>],
+  key: Int,
+) {
+  require every i in 0..a_low.size { a_low[i].key <= key }
+  require every i in 0..a_high.size { a_high[i].key > key }
+  require keys_within(tied, key, key)
+  require every i in 0..b_low.size { b_low[i].key < key }
+  require every i in 0..b_high.size { b_high[i].key >= key }
+  claim identical(
+    sorted((a_low + a_high) + tied + (b_low + b_high), :ascending),
+    sorted(a_low + b_low, :ascending) + tied + sorted(a_high + b_high, :ascending),
+  )
+
+  // The item's ties change places only with other keys.
+  (low, high) = (a_low + b_low, a_high + b_high)
+  sorted_either_way(tied + b_low, a_high, :ascending, key + 1)
+  sorted_either_way(b_low, tied, :ascending, key)
+  sorted_in_parts(tied + b_low, a_high, b_low + tied, a_high, :ascending)
+  sorted_between(a_low, a_high + (tied + b_low), b_low + tied + a_high, b_high, :ascending)
+  prove identical(
+    (a_low + a_high) + tied + (b_low + b_high),
+    a_low + (a_high + (tied + b_low)) + b_high,
+  )
+  prove identical(a_low + (b_low + tied + a_high) + b_high, low + tied + high)
+  sorted_in_turn(low + tied, high, :ascending, key)
+  sorted_in_turn(low, tied, :ascending, key)
+  sorted_already(tied, :ascending)
 }
