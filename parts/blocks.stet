@@ -12,7 +12,7 @@
 import ../rangesort { Item }
 import ./joins { Joins }
 import ./orders
-import ./outlines { Outline }
+import ./outlines { Outline, outline_of }
 import ./tallies { tally_of }
 import ./tries { Direction, Forest, Spot, Trie }
 import ./windows { Window }
@@ -458,8 +458,4 @@ fn Block.single_index(self, part: Part, position: Int) -> Int {
 
 fn Block.singles_in(self, part: Part, start: Int, end: Int) -> [Item<T>] {
   @singles[@single_index(part, start)..@single_index(part, end)]
-}
-
-fn outline_of<T: Owned>(items: [Item<T>]) -> Outline {
-  Outline.of(items, item => Outline.sorted(item.key, item.key))
 }

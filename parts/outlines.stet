@@ -1,8 +1,38 @@
 // What's known of a run of keys without reading them.
+import ../rangesort { Item }
+import ./orders { in_order, precedes }
 import ./tries { Direction }
 
 // It `rises` if some key is above the one before it, and `falls` if some key is below.
 pub data Outline { first: Int, last: Int, rises: Bool, falls: Bool }
+
+// What an outline of some items has to say.
+pub spec fn outline_for<T: Owned>(items: [Item<T>]) -> Outline {
+  opaque
+
+  claim if items.size > 0 {
+    result.first == items[0].key and result.last == items[items.size - 1].key
+  }
+
+  Outline {
+    first: items.first()?.key else 0,
+    last: items.last()?.key else 0,
+    rises: not in_order(items, :descending),
+    falls: not in_order(items, :ascending),
+  }
+}
+
+// The outline of some pieces, one after another.
+pub spec fn chained(pieces: [Outline]) -> Outline {
+  opaque
+
+  claim if pieces.size > 0 {
+    result.first == pieces[0].first and result.last == pieces[pieces.size - 1].last
+  }
+
+  last = pieces.last() else return Outline.sorted(0, 0)
+  if pieces.size == 1 { last } else { chained(pieces[..pieces.size - 1]).then(last) }
+}
 
 // Returns the outline of keys that are in order, in one direction or the other.
 pub fn Outline.sorted(first: Int, last: Int) -> Outline {
@@ -33,15 +63,115 @@ pub fn Outline.then(self, next: Outline) -> Outline {
 // Returns the outline of some pieces, one after another. It stops reading them once it has seen
 // both a rise and a fall, which for keys that aren't in order is almost at once.
 pub inline fn Outline.of<P>(pieces: [P], outline_of: fn(P) -> Outline) -> Outline {
+  spec outlines = pieces.map(piece => outline_of(piece))
+  claim result == chained(outlines)
+
   var outline = outline_of(pieces[0])
-  for piece in pieces[1..] {
-    if outline.rises & outline.falls { break }
-    outline = outline.then(outline_of(piece))
+  proof unfold chained(outlines[..1])
+  for index in 1..pieces.size {
+    invariant outline == chained(outlines[..index])
+
+    if outline.rises & outline.falls {
+      proof chained_joined(outlines[..index], outlines[index..])
+      prove outlines == outlines[..index] + outlines[index..]
+      break
+    }
+
+    outline = outline.then(outline_of(pieces[index]))
+    proof chained_step(outlines, index)
   }
 
   Outline { ..outline, last: outline_of(pieces[pieces.size - 1]).last }
 }
 
+pub fn outline_of<T: Owned>(items: [Item<T>]) -> Outline {
+  claim result == outline_for(items)
+
+  outline = Outline.of(items, item => Outline.sorted(item.key, item.key))
+  proof outline_by_items(items, items.map(item => Outline.sorted(item.key, item.key)))
+  outline
+}
+
 pub fn Outline.is_sorted(self, direction: Direction) -> Bool {
   if direction is :ascending { not @falls } else { not @rises }
+}
+
+pub proof fn outline_tells_order<T: Owned>(items: [Item<T>], direction: Direction) {
+  claim outline_for(items).is_sorted(direction) == in_order(items, direction)
+
+  unfold outline_for(items)
+}
+
+pub proof fn outline_in_order<T: Owned>(items: [Item<T>], direction: Direction) {
+  require items.size > 0, in_order(items, direction)
+  claim outline_for(items) == Outline.sorted(items[0].key, items[items.size - 1].key)
+
+  unfold outline_for(items)
+  prove every i in 0..items.size {
+    not precedes(items[i].key, items[0].key, direction)
+      and not precedes(items[items.size - 1].key, items[i].key, direction)
+  }
+}
+
+pub proof fn order_joined<T: Owned>(a: [Item<T>], b: [Item<T>], direction: Direction) {
+  require a.size > 0, b.size > 0
+  claim in_order(a + b, direction)
+    == (in_order(a, direction)
+      and in_order(b, direction)
+      and not precedes(b[0].key, a[a.size - 1].key, direction))
+
+  prove every i in 0..a.size { (a + b)[i].key == a[i].key }
+  prove every i in 0..b.size { (a + b)[a.size + i].key == b[i].key }
+
+  if in_order(a, direction) and in_order(b, direction) {
+    prove every i in 0..a.size { not precedes(a[a.size - 1].key, a[i].key, direction) }
+    prove every i in 0..b.size { not precedes(b[i].key, b[0].key, direction) }
+  }
+}
+
+pub proof fn outline_joined<T: Owned>(a: [Item<T>], b: [Item<T>]) {
+  require a.size > 0, b.size > 0
+  claim outline_for(a + b) == outline_for(a).then(outline_for(b))
+
+  order_joined(a, b, :ascending)
+  order_joined(a, b, :descending)
+  unfold outline_for(a)
+  unfold outline_for(b)
+  unfold outline_for(a + b)
+}
+
+pub proof fn chained_step(pieces: [Outline], index: Int) {
+  require 0 <= index < pieces.size
+  claim chained(pieces[..index + 1])
+    == if index == 0 { pieces[0] } else { chained(pieces[..index]).then(pieces[index]) }
+
+  unfold chained(pieces[..index + 1])
+  prove pieces[..index + 1][..index] == pieces[..index]
+}
+
+pub proof fn chained_joined(a: [Outline], b: [Outline]) {
+  require a.size > 0, b.size > 0
+  decreases b.size
+  claim chained(a + b) == chained(a).then(chained(b))
+
+  unfold chained(a + b)
+  unfold chained(b)
+  prove (a + b)[..a.size + b.size - 1] == a + b[..b.size - 1]
+  if b.size > 1 { chained_joined(a, b[..b.size - 1]) }
+}
+
+proof fn outline_by_items<T: Owned>(items: [Item<T>], pieces: [Outline]) {
+  require pieces.size == items.size > 0
+  require every i in 0..items.size { pieces[i] == Outline.sorted(items[i].key, items[i].key) }
+  decreases items.size
+  claim chained(pieces) == outline_for(items)
+
+  (front, last) = (items[..items.size - 1], items[items.size - 1..])
+  unfold chained(pieces)
+  outline_in_order(last, :ascending)
+  prove identical(items, front + last)
+  if items.size > 1 {
+    outline_by_items(front, pieces[..front.size])
+    outline_joined(front, last)
+  }
 }

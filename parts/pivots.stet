@@ -5,13 +5,29 @@
 pub fn pivot(low: Int, high: Int) -> Int {
   require low < high
   claim low < result <= high
+  claim lowest_under(result) <= low, high <= highest_under(result)
 
   bit = fork_bit(low, high)
   (high >> bit) << bit
 }
 
+// The range of the keys that a fork with this pivot can have.
+pub spec fn lowest_under(middle: Int) -> Int {
+  opaque
+  if middle == 0 { Int.min_value() } else { middle & (middle - 1) }
+}
+
+pub spec fn highest_under(middle: Int) -> Int {
+  opaque
+  if middle == 0 { Int.max_value() } else { middle | (middle - 1) }
+}
+
 // Whether a key has all the leading bits that are shared by the keys of a fork with this pivot.
 pub fn is_under(key: Int, middle: Int) -> Bool {
+  claim if middle > Int.min_value() {
+    result == (lowest_under(middle) <= key <= highest_under(middle))
+  }
+
   u64.wrap(key ^ middle) <= u64.wrap(middle ^ (middle -% 1))
 }
 
@@ -22,6 +38,20 @@ fn fork_bit(low: Int, high: Int) -> Int {
   claim low >> result < high >> result
 
   u64.wrap(low ^ high).bit_width() - 1
+}
+
+// A fork that's under another, and isn't the same, lies wholly on one side of it.
+pub proof fn forks_nest(outer: Int, inner: Int) {
+  require Int.min_value() < outer <= Int.max_value(), Int.min_value() < inner <= Int.max_value()
+  require lowest_under(outer) < inner <= highest_under(outer)
+  claim lowest_under(outer) <= lowest_under(inner), highest_under(inner) <= highest_under(outer)
+  claim if inner < outer { highest_under(inner) < outer }
+  claim if inner > outer { lowest_under(inner) >= outer }
+
+  unfold lowest_under(outer)
+  unfold lowest_under(inner)
+  unfold highest_under(outer)
+  unfold highest_under(inner)
 }
 
 // This is why a merge can pair off the children of two tries that both lie across its pivot.

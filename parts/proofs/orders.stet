@@ -552,3 +552,9 @@ proof fn sorted_around<T: Owned>(
   sorted_in_turn(low, tied, :ascending, key)
   sorted_already(tied, :ascending)
 }
+
+pub proof fn total_in_parts<T: Owned>(items: [Item<T>], start: Int, middle: Int, end: Int) {
+  require 0 <= start <= middle <= end <= items.size
+  claim key_total(items[start..end])
+    == key_total(items[start..middle]) + key_total(items[middle..end])
+}
