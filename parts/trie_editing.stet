@@ -69,7 +69,7 @@ pub fn Forest.remove(edit self, edit trie: Trie, spot: Spot) -> Item<T> {
 pub fn Forest.uproot(edit self, trie: Trie) -> Item<T> {
   require trie.size() == 1
 
-  var leaf = @release_leaf(trie.root)
+  var leaf = @release_leaf(trie)
   leaf.remove(0)
 }
 

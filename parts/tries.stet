@@ -9,12 +9,14 @@
 // An item's rank is how many items lie to its left in the trie, so ranks always go up with keys.
 import ../rangesort { Item }
 import ./leaves { Leaf, ties_around }
-import ./pivots { is_under, pivot }
+import ./orders { count_below, in_order, is_run, key_total, keys_within, sorted }
+import ./outlines
+import ./pivots { highest_under, is_under, lowest_under, pivot }
 import ./pools { Pool }
 import ./tallies { Tally, tally_of }
 import ./windows { Window }
 
-part trie_editing, trie_reading
+part trie_editing, trie_reading, trie_rules, proofs/nodes
 
 // A tally has to be able to count every item.
 pub const max_size = 1 << 31
@@ -45,12 +47,20 @@ pub type Forest<T: Owned> {
   leaf_limit: Int,
   leaves: Pool<Leaf<T>>,
   branches: Pool<Branch>,
+
+  // These are for the proofs, and trie_rules.stet says what they mean.
+  contents: ProofOnly<SpecMap<Node, List<Item<T>>>> = proof_only(SpecMap()),
+  parents: ProofOnly<SpecMap<Node, Node>> = proof_only(SpecMap()),
+  open: ProofOnly<SpecMap<Node, Opening<T>>> = proof_only(SpecMap()),
 }
 
 pub fn Forest.new(leaf_limit: Int) -> Forest<T> {
   require leaf_limit >= 1
+  claim result.is_valid()
 
-  Forest { leaf_limit, leaves: Pool.new(), branches: Pool.new() }
+  forest = Forest<T> { leaf_limit, leaves: Pool.new(), branches: Pool.new() }
+  prove every node: Node { forest.is_sound(node) } by { unfold forest.is_sound(node) }
+  forest
 }
 
 // Returns the most nodes that it has had at one time, which is what it keeps memory for.
@@ -85,13 +95,13 @@ fn Forest.build(edit self, edit sorted: List<Item<T>>, start: Int) -> Trie {
 
   right = @build(edit sorted, start + left_size)
   left = @build(edit sorted, start)
-  if low == high { @store_ties(low, left, right) } else { @store_fork(middle, left, right) }
+  @store_branch(middle, left, right, is_fork: low < high)
 }
 
 // Frees a trie, and adds its items to `out` in order of rank.
 // allow(may-not-terminate): each call goes one level down.
 pub fn Forest.drain(edit self, trie: Trie, edit out: List<Item<T>>) {
-  if trie.root.is_leaf() { return out.append(@release_leaf(trie.root).into_items()) }
+  if trie.root.is_leaf() { return out.append(@release_leaf(trie).into_items()) }
 
   (left, right) = @release(trie)
   @drain(left, edit out)
@@ -162,7 +172,7 @@ fn Forest.zip(edit self, earlier: Trie, later: Trie) -> Trie {
     (:below, :below) | (:above, :above) => panic("a pivot has keys on both sides")
   }
 
-  @store_fork(middle, left, right)
+  @store_branch(middle, left, right, is_fork: true)
 }
 
 // Splits a trie into the first `count` items that are read, and the rest. Either may be none.
@@ -209,7 +219,7 @@ inline fn Forest.rejoin(edit self, node: Node, left: Trie, right: Trie) -> Trie 
   @branches.vacate(u32(node) >> 2)
   if node.is_ties() { return @chain(middle, left, right) }
   if @is_too_few_to_branch(left.size() + right.size()) { return @fuse(left, right) }
-  @store_fork(middle, left, right)
+  @store_branch(middle, left, right, is_fork: true)
 }
 
 // Joins two trees of the same key, end to end, and keeps the result balanced.
@@ -234,7 +244,7 @@ fn Forest.chain(edit self, key: Int, earlier: Trie, later: Trie) -> Trie {
     (inner_left, inner_right) = @release_halves(inner)
     @chain(key, @chain(key, earlier, inner_left), @chain(key, inner_right, outer))
   } else {
-    @store_ties(key, earlier, later)
+    @store_branch(key, earlier, later, is_fork: false)
   }
 }
 
@@ -264,13 +274,46 @@ inline fn Forest.fit_in_one_leaf(self, a: Trie, b: Trie) -> Bool {
 }
 
 fn Forest.fuse(edit self, earlier: Trie, later: Trie) -> Trie {
-  merged = leaves.merge(@release_leaf(earlier.root), @release_leaf(later.root))
-  Trie { root: @store_leaf(merged), tally: earlier.tally + later.tally }
+  spec both = (old self).items_of(earlier) + (old self).items_of(later)
+  proved require @can_join(earlier, later), earlier.root.is_leaf(), later.root.is_leaf()
+  claim @trades(old self, (earlier, later), (result, none))
+  claim identical(@items_of(result), sorted(both, :ascending))
+
+  proof {
+    root_facts(self, earlier)
+    root_facts(self, later)
+  }
+
+  merged = leaves.merge(@release_leaf(earlier), @release_leaf(later))
+  proof {
+    orders.sorted_in_order(both, :ascending)
+    orders.sorted_total(both, :ascending)
+  }
+
+  @store_leaf(merged, earlier.tally + later.tally)
 }
 
 fn Forest.split_leaf(edit self, trie: Trie, index: Int) -> (Trie, Trie) {
-  high = @plant(@leaf(trie.root).split_off(index))
-  (Trie { root: trie.root, tally: trie.tally - high.tally }, high)
+  spec items = (old self).items_of(trie)
+  proved require @is_valid(), trie.root.is_leaf(), 0 < index < items.size
+  claim @trades(old self, (trie, none), (result.0, result.1))
+  claim identical(@items_of(result.0), items[..index]),
+    identical(@items_of(result.1), items[index..])
+
+  proof {
+    root_facts(self, trie)
+    node_is_sound(self, trie.root)
+  }
+
+  tail = @leaf(trie.root).split_off(index)
+  low = Trie { root: trie.root, tally: trie.tally - tally_of(tail.items) }
+  @contents = proof_only(@contents.with_entry(trie.root, items[..index]))
+  proof {
+    orders.total_in_parts(items, 0, index, items.size)
+    leaf_stored(old self, self, trie, low, items[..index])
+  }
+
+  (low, @store_leaf(tail, trie.tally - low.tally))
 }
 
 // Takes apart a trie that lies across a pivot, and returns the parts below and above it.
@@ -286,8 +329,28 @@ inline fn Forest.release_halves(edit self, trie: Trie) -> (Trie, Trie) {
 
 // Frees a branch, and returns its left and right children.
 inline fn Forest.release(edit self, trie: Trie) -> (Trie, Trie) {
+  proved require @is_valid(), @has(trie), not trie.root.is_leaf()
+  claim @trades(old self, (trie, none), (result.0, result.1))
+  claim identical((old self).items_of(trie), @items_of(result.0) + @items_of(result.1))
+  claim can_branch(
+    @items_of(result.0),
+    @items_of(result.1),
+    (old self).branch_at(trie.root).pivot,
+    trie.root.is_fork(),
+  )
+
+  proof {
+    root_facts(self, trie)
+    branch_facts(self, trie.root)
+    node_is_sound(self, trie.root)
+  }
+
+  (left, right) = @children(trie)
   @branches.vacate(u32(trie.root) >> 2)
-  @children(trie)
+  @contents = proof_only(@contents.without(trie.root))
+  @parents = proof_only(@parents.without(left.root).without(right.root))
+  proof branch_freed(old self, self, trie, left, right)
+  (left, right)
 }
 
 inline fn Forest.children(self, trie: Trie) -> (Trie, Trie) {
@@ -299,28 +362,73 @@ fn Forest.branch(self, node: Node) -> edit Branch { @branches.slots[u32(node) >>
 
 fn Forest.leaf(self, node: Node) -> edit Leaf<T> { @leaves.slots[u32(node) >> 1] }
 
-inline fn Forest.store_fork(edit self, middle: Int, left: Trie, right: Trie) -> Trie {
-  Trie { root: Node(@store_branch(middle, left, right) << 2), tally: left.tally + right.tally }
-}
+inline fn Forest.store_branch(
+  edit self,
+  middle: Int,
+  left: Trie,
+  right: Trie,
+  is_fork: Bool,
+) -> Trie {
+  spec both = (old self).items_of(left) + (old self).items_of(right)
+  proved require @can_join(left, right),
+    can_branch(@items_of(left), @items_of(right), middle, is_fork)
+  claim @trades(old self, (left, right), (result, none)), identical(@items_of(result), both)
 
-inline fn Forest.store_ties(edit self, key: Int, left: Trie, right: Trie) -> Trie {
-  Trie { root: Node((@store_branch(key, left, right) << 2) | 2), tally: left.tally + right.tally }
-}
+  proof node_is_sound(self, left.root)
+  slot = @branches.add(Branch {
+    left_tally: left.tally,
+    pivot: middle,
+    left: left.root,
+    right: right.root,
+  })
 
-inline fn Forest.store_branch(edit self, middle: Int, left: Trie, right: Trie) -> u32 {
-  branch = Branch { left_tally: left.tally, pivot: middle, left: left.root, right: right.root }
-  @branches.add(branch)
+  root = Node((slot << 2) | if is_fork { 0 } else { 2 })
+  trie = Trie { root, tally: left.tally + right.tally }
+  @contents = proof_only(@contents.with_entry(root, both))
+  @parents = proof_only(@parents.with_entry(left.root, root).with_entry(right.root, root))
+  prove u32(root) >> 2 == slot, not root.is_leaf(), root.is_fork() == is_fork
+  proof branch_stored(old self, self, left, right, middle, trie)
+  trie
 }
 
 fn Forest.plant(edit self, take leaf: Leaf<T>) -> Trie {
-  Trie { tally: tally_of(leaf.items), root: @store_leaf(leaf) }
+  proved require @is_valid(), 0 < leaf.items.size <= max_size, in_order(leaf.items, :ascending)
+  claim @trades(old self, (none, none), (result, none)), identical(@items_of(result), leaf.items)
+
+  tally = tally_of(leaf.items)
+  @store_leaf(leaf, tally)
 }
 
-inline fn Forest.store_leaf(edit self, take leaf: Leaf<T>) -> Node {
-  Node((@leaves.add(leaf) << 1) | 1)
+inline fn Forest.store_leaf(edit self, take leaf: Leaf<T>, tally: Tally) -> Trie {
+  spec items = old leaf.items
+  proved require @is_valid(),
+    0 < items.size <= max_size,
+    in_order(items, :ascending),
+    tally.counts(items)
+  claim @trades(old self, (none, none), (result, none)), identical(@items_of(result), items)
+
+  proof node_is_sound(self, Node(0))
+  slot = @leaves.add(leaf)
+  trie = Trie { root: Node((slot << 1) | 1), tally }
+  @contents = proof_only(@contents.with_entry(trie.root, items))
+  prove u32(trie.root) >> 1 == slot, trie.root.is_leaf()
+  proof leaf_stored(old self, self, none, trie, items)
+  trie
 }
 
-inline fn Forest.release_leaf(edit self, node: Node) -> Leaf<T> {
-  @leaves.vacate(u32(node) >> 1)
-  replace(edit @leaf(node), Leaf.new([]))
+inline fn Forest.release_leaf(edit self, trie: Trie) -> Leaf<T> {
+  proved require @is_valid(), @has(trie), trie.root.is_leaf()
+  claim @trades(old self, (trie, none), (none, none)),
+    identical(result.items, (old self).items_of(trie))
+
+  proof {
+    root_facts(self, trie)
+    node_is_sound(self, trie.root)
+  }
+
+  @leaves.vacate(u32(trie.root) >> 1)
+  leaf = replace(edit @leaf(trie.root), Leaf.new([]))
+  @contents = proof_only(@contents.without(trie.root))
+  proof leaf_freed(old self, self, trie)
+  leaf
 }

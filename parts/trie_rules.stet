@@ -1,0 +1,142 @@
+// What's true of a forest between calls. Only the proofs use this.
+//
+// The forest notes each node's items and its parent. A node then only has to agree with its
+// children, and a call that takes some tries apart can't disturb any other.
+part of tries
+
+// Returns a trie's items in order of rank, or none of them if it isn't a whole trie of this forest.
+pub spec fn Forest.items_of(self, trie: Trie?) -> [Item<T>] {
+  opaque
+
+  claim result.size <= max_size
+  claim if result.size > 0 { trie is some(found) and found.size() == result.size }
+
+  found = trie else return []
+  items = @items_at(found.root)
+  is_whole = not @parents.has(found.root) and not @open.has(found.root)
+  if is_whole and items.size <= max_size and found.tally.counts(items) { items } else { [] }
+}
+
+pub spec fn Forest.has(self, trie: Trie?) -> Bool { @items_of(trie).size > 0 }
+
+pub spec fn Forest.is_valid(self) -> Bool {
+  opaque
+  @leaves.is_valid() and @branches.is_valid() and every node: Node { @is_sound(node) }
+}
+
+// Whether a call has used up some tries, made others, and left all the rest as they were.
+pub spec fn Forest.trades(
+  self,
+  before: Forest<T>,
+  used: (Trie?, Trie?),
+  made: (Trie?, Trie?),
+) -> Bool {
+  identical(@open, before.open) and @keeps(before, used, made)
+}
+
+spec fn Forest.keeps(self, before: Forest<T>, used: (Trie?, Trie?), made: (Trie?, Trie?)) -> Bool {
+  @is_valid()
+    and (made.0 is none or (@has(made.0) and made.0 != made.1))
+    and (made.1 is none or @has(made.1))
+    and every other: Trie {
+      if before.has(other) and other != used.0 and other != used.1 {
+        identical(@items_of(other), before.items_of(other)) and other != made.0 and other != made.1
+      }
+    }
+}
+
+// Whether two tries can be made into one.
+pub spec fn Forest.can_join(self, a: Trie, b: Trie) -> Bool {
+  @is_valid()
+    and @has(a)
+    and @has(b)
+    and a != b
+    and @items_of(a).size + @items_of(b).size <= max_size
+}
+
+spec fn Forest.items_at(self, node: Node) -> [Item<T>] { @contents.get(node) else [] }
+
+// Whether a node is in use, and no edit is going on under it.
+spec fn Forest.is_settled(self, node: Node) -> Bool { @contents.has(node) and not @open.has(node) }
+
+spec fn Forest.branch_at(self, node: Node) -> Branch {
+  @branches.slots.get(u32(node) >> 2)
+    else Branch { left_tally: Tally(0), pivot: 0, left: node, right: node }
+}
+
+spec fn Forest.is_sound(self, node: Node) -> Bool {
+  opaque
+  if not @contents.has(node) { return not @parents.has(node) and not @open.has(node) }
+
+  items = @items_at(node)
+  if not (0 < items.size <= max_size and is_ranked(items)) { return false }
+  if node.is_leaf() {
+    slot = u32(node) >> 1
+    return @leaves.has(slot) and identical(@leaves.slots[slot].items, items) and not @open.has(node)
+  }
+
+  branch = @branch_at(node)
+  @branches.has(u32(node) >> 2)
+    and branch.left != branch.right
+    and divides(branch.left_tally, branch.pivot, node.is_fork(), items)
+    and @is_child(branch.left, node, left_of(branch.left_tally, items))
+    and @is_child(branch.right, node, right_of(branch.left_tally, items))
+    and if @open.get(node) is some(opening) {
+      identical(opening.items, items)
+        and opening.branch == branch
+        and opening.parent == @parents.get(node)
+    } else {
+      true
+    }
+}
+
+spec fn Forest.is_child(self, child: Node, parent: Node, items: [Item<T>]) -> Bool {
+  if @open.get(parent) is some(opening) and opening.hole == child { return true }
+  @parents.get(child) == parent
+    and @contents.has(child)
+    and identical(@items_at(child), items)
+    and (@open.has(parent) or not @open.has(child))
+}
+
+spec fn is_ranked<T: Owned>(items: [Item<T>]) -> Bool {
+  opaque
+  in_order(items, :ascending)
+}
+
+spec fn left_of<T: Owned>(left_tally: Tally, items: [Item<T>]) -> [Item<T>] {
+  opaque
+  items[..min(left_tally.size(), items.size)]
+}
+
+spec fn right_of<T: Owned>(left_tally: Tally, items: [Item<T>]) -> [Item<T>] {
+  opaque
+  items[min(left_tally.size(), items.size)..]
+}
+
+spec fn divides<T: Owned>(left_tally: Tally, middle: Int, is_fork: Bool, items: [Item<T>]) -> Bool {
+  opaque
+  (left, right) = (left_of(left_tally, items), right_of(left_tally, items))
+  left.size > 0
+    and right.size > 0
+    and left_tally.counts(left)
+    and can_branch(left, right, middle, is_fork)
+}
+
+// Whether the keys on each side are those that a branch with this pivot may have.
+spec fn can_branch<T: Owned>(
+  left: [Item<T>],
+  right: [Item<T>],
+  middle: Int,
+  is_fork: Bool,
+) -> Bool {
+  if is_fork {
+    keys_within(left, lowest_under(middle), middle - 1)
+      and keys_within(right, middle, highest_under(middle))
+  } else {
+    keys_within(left, middle, middle) and keys_within(right, middle, middle)
+  }
+}
+
+// A branch that an edit has passed on its way down. It already counts the change, and the child
+// that's being changed is its hole.
+spec data Opening<T: Owned> { items: List<Item<T>>, branch: Branch, parent: Node?, hole: Node? }
