@@ -6,6 +6,14 @@ part of tries
 // This and `remove` change the tallies on their way down, and then edit a leaf. Where that would
 // break the trie's shape, they stop, and do the rest by splitting and merging.
 pub fn Forest.insert(edit self, edit trie: Trie, take item: Item<T>, choose: fn(Int, Int) -> Int) {
+  spec items = (old self).items_of(old trie)
+  spec ties_start = count_below(items, old item.key)
+  spec ties_end = count_below(items, old item.key + 1)
+  spec goal = if ties_start == ties_end { ties_start } else { choose(ties_start, ties_end) }
+  proved require @is_valid(), 0 < items.size < max_size, ties_start <= goal <= ties_end
+  claim @trades(old self, (old trie, none), (trie, none))
+  claim identical(@items_of(trie), items[..goal] + [item] + items[goal..])
+
   key = item.key
   added = Tally.of_key(key)
   var here = trie, parent: Node? = none, start = 0
@@ -68,6 +76,14 @@ pub fn Forest.remove(edit self, edit trie: Trie, spot: Spot) -> Item<T> {
 // Takes the item out of a trie that has just one.
 pub fn Forest.uproot(edit self, trie: Trie) -> Item<T> {
   require trie.size() == 1
+  proved require @is_valid(), @has(trie)
+  claim @trades(old self, (trie, none), (none, none)),
+    identical(result, (old self).items_of(trie)[0])
+
+  proof {
+    root_facts(self, trie)
+    if not trie.root.is_leaf() { branch_facts(self, trie.root) }
+  }
 
   var leaf = @release_leaf(trie)
   leaf.remove(0)

@@ -137,6 +137,65 @@ spec fn can_branch<T: Owned>(
   }
 }
 
+spec fn Forest.is_tied(self, trie: Trie, key: Int) -> Bool {
+  keys_within(@items_of(trie), key, key)
+}
+
+spec fn Forest.spans(self, trie: Trie, span: Span) -> Bool {
+  items = @items_of(trie)
+  if trie.root.is_leaf() {
+    items.size > 0 and span.low == items[0].key and span.high == items[items.size - 1].key
+  } else {
+    span.high == @branch_at(trie.root).pivot and span.low == span.high - Int(trie.root.is_fork())
+  }
+}
+
+// Whether a fork with this pivot could have all these items, and on which side.
+spec fn lies<T: Owned>(items: [Item<T>], side: Side, middle: Int) -> Bool {
+  opaque
+  (lowest, highest) = (lowest_under(middle), highest_under(middle))
+  match side {
+    :below => keys_within(items, lowest, middle - 1)
+    :above => keys_within(items, middle, highest)
+    :across => keys_within(items, lowest, highest)
+      and items.size > 0
+      and items[0].key < middle <= items[items.size - 1].key
+  }
+}
+
+spec fn keys_below<T: Owned>(items: [Item<T>], middle: Int) -> [Item<T>] {
+  opaque
+  items[..count_below(items, middle)]
+}
+
+spec fn keys_from<T: Owned>(items: [Item<T>], middle: Int) -> [Item<T>] {
+  opaque
+  items[count_below(items, middle)..]
+}
+
+spec fn are_halves<T: Owned>(
+  low: [Item<T>],
+  high: [Item<T>],
+  items: [Item<T>],
+  middle: Int,
+) -> Bool {
+  identical(low + high, items) and can_branch(low, high, middle, true)
+}
+
+// Whether reading two tries one after the other, in a direction, is like reading this one.
+spec fn is_split<T: Owned>(
+  items: [Item<T>],
+  low: [Item<T>],
+  high: [Item<T>],
+  direction: Direction,
+) -> Bool {
+  if direction is :ascending {
+    identical(items, low + high)
+  } else {
+    identical(sorted(items, direction), sorted(high, direction) + sorted(low, direction))
+  }
+}
+
 // A branch that an edit has passed on its way down. It already counts the change, and the child
 // that's being changed is its hole.
 spec data Opening<T: Owned> { items: List<Item<T>>, branch: Branch, parent: Node?, hole: Node? }

@@ -16,7 +16,7 @@ import ./pools { Pool }
 import ./tallies { Tally, tally_of }
 import ./windows { Window }
 
-part trie_editing, trie_reading, trie_rules, proofs/nodes
+part trie_editing, trie_reading, trie_rules, proofs/nodes, proofs/tries
 
 // A tally has to be able to count every item.
 pub const max_size = 1 << 31
@@ -44,7 +44,7 @@ type Branch { left_tally: Tally, pivot: Int, left: Node, right: Node }
 // Holds all of one list's tries. A call that returns a trie uses up the ones that it was given.
 pub type Forest<T: Owned> {
   // No leaf has more items than this, and every branch has more than half as many.
-  leaf_limit: Int,
+  leaf_limit: Int where it >= 1,
   leaves: Pool<Leaf<T>>,
   branches: Pool<Branch>,
 
@@ -74,33 +74,50 @@ pub fn Forest.nodes_made(self) -> Int { @leaves.added + @branches.added }
 // Makes a trie of items that are in the list's order.
 pub fn Forest.gather(edit self, take items: List<Item<T>>) -> Trie {
   require items.size > 0
+  proved require @is_valid(), items.size <= max_size
+  claim @trades(old self, (none, none), (result, none)),
+    identical(@items_of(result), sorted(items, :ascending))
 
-  items.sort_by_int(item => item.key)
+  proof orders.sorted_in_order(items, :ascending)
+  orders.sort(edit items, :ascending)
   @build(edit items, 0)
 }
 
 // Makes a trie of the sorted items from `start` on, and removes them.
 // allow(may-not-terminate): each call has fewer items.
-fn Forest.build(edit self, edit sorted: List<Item<T>>, start: Int) -> Trie {
-  size = sorted.size - start
-  if size <= @leaf_limit { return @plant(Leaf.new(sorted.split_off(start))) }
+fn Forest.build(edit self, edit items: List<Item<T>>, start: Int) -> Trie {
+  proved require @is_valid(), 0 <= start < items.size <= max_size, in_order(items, :ascending)
+  claim @trades(old self, (none, none), (result, none))
+  claim identical(@items_of(result), (old items)[start..]), identical(items, (old items)[..start])
 
-  (low, high) = (sorted[start].key, sorted[sorted.size - 1].key)
+  size = items.size - start
+  if size <= @leaf_limit { return @plant(Leaf.new(items.split_off(start))) }
+
+  (low, high) = (items[start].key, items[items.size - 1].key)
   middle = if low == high { low } else { pivot(low, high) }
   left_size = if low == high {
     size / 2
   } else {
-    sorted[start..].partition_point(item => item.key < middle)
+    items[start..].partition_point(item => item.key < middle)
   }
 
-  right = @build(edit sorted, start + left_size)
-  left = @build(edit sorted, start)
+  spec all = items
+  prove every i in start..all.size { low <= all[i].key <= high }
+  prove 0 < left_size < size
+  prove can_branch(all[start..start + left_size], all[start + left_size..], middle, low < high)
+  right = @build(edit items, start + left_size)
+  left = @build(edit items, start)
+  prove identical(@items_of(left), all[start..start + left_size])
   @store_branch(middle, left, right, is_fork: low < high)
 }
 
 // Frees a trie, and adds its items to `out` in order of rank.
 // allow(may-not-terminate): each call goes one level down.
 pub fn Forest.drain(edit self, trie: Trie, edit out: List<Item<T>>) {
+  proved require @is_valid(), @has(trie)
+  claim @trades(old self, (trie, none), (none, none)),
+    identical(out, old out + (old self).items_of(trie))
+
   if trie.root.is_leaf() { return out.append(@release_leaf(trie).into_items()) }
 
   (left, right) = @release(trie)
@@ -111,13 +128,26 @@ pub fn Forest.drain(edit self, trie: Trie, edit out: List<Item<T>>) {
 // Makes one trie of two. Where keys tie, the items of `earlier` come before those of `later`.
 // allow(may-not-terminate): `zip` goes one level down, and so does `insert` before it merges.
 pub fn Forest.merge(edit self, earlier: Trie, later: Trie) -> Trie {
+  spec a = (old self).items_of(earlier)
+  spec b = (old self).items_of(later)
+  proved require @can_join(earlier, later)
+  claim @trades(old self, (earlier, later), (result, none))
+  claim identical(@items_of(result), sorted(a + b, :ascending))
+
+  proof {
+    trie_facts(self, earlier)
+    trie_facts(self, later)
+  }
+
   if later.size() == 1 and @has_place_for(earlier, later) {
     var trie = earlier
     @insert(edit trie, @uproot(later), (_, high) => high)
+    proof merged_with_one(a, b)
     trie
   } else if earlier.size() == 1 and @has_place_for(later, earlier) {
     var trie = later
     @insert(edit trie, @uproot(earlier), (low, _) => low)
+    proof merged_with_one(b, a)
     trie
   } else {
     @zip(earlier, later)
@@ -137,15 +167,49 @@ inline fn Forest.has_place_for(self, trie: Trie, single: Trie) -> Bool {
 // It only goes down to a prefix that both tries have, and leaves one trie with it. A split gives
 // both halves at most one prefix for each bit of a key, so the splits pay for the later merges.
 fn Forest.zip(edit self, earlier: Trie, later: Trie) -> Trie {
+  spec earlier_items = (old self).items_of(earlier)
+  spec later_items = (old self).items_of(later)
+  proved require @can_join(earlier, later)
+  claim @trades(old self, (earlier, later), (result, none))
+  claim identical(@items_of(result), sorted(earlier_items + later_items, :ascending))
+
   if @fit_in_one_leaf(earlier, later) { return @fuse(earlier, later) }
 
-  (a, b) = (@span(earlier.root), @span(later.root))
+  (a, b) = (@span(earlier), @span(later))
   low = min(a.low, b.low)
   high = max(a.high, b.high)
-  if low == high { return @chain(low, earlier, later) }
+  if low == high {
+    proof ties_are_sorted(earlier_items, later_items, low, :ascending)
+    return @chain(low, earlier, later)
+  }
 
   middle = pivot(low, high)
-  (left, right) = match (a.side_of(middle), b.side_of(middle)) {
+  proof {
+    span_lies(self, earlier, a, middle)
+    span_lies(self, later, b, middle)
+  }
+
+  (left, right) = @zip_sides(earlier, a.side_of(middle), later, b.side_of(middle), middle)
+  @store_branch(middle, left, right, is_fork: true)
+}
+
+// Merges all that two tries have below a pivot, and all that they have above it.
+inline fn Forest.zip_sides(
+  edit self,
+  earlier: Trie,
+  a_side: Side,
+  later: Trie,
+  b_side: Side,
+  middle: Int,
+) -> (Trie, Trie) {
+  spec a = (old self).items_of(earlier)
+  spec b = (old self).items_of(later)
+  proved require @can_join(earlier, later), lies(a, a_side, middle), lies(b, b_side, middle)
+  claim @trades(old self, (earlier, later), (result.0, result.1))
+  claim are_halves(@items_of(result.0), @items_of(result.1), sorted(a + b, :ascending), middle)
+
+  proof halves_merge(self, earlier, a_side, later, b_side, middle)
+  match (a_side, b_side) {
     (:below, :above) => (earlier, later)
     (:above, :below) => (later, earlier)
     (:across, :across) => {
@@ -171,17 +235,27 @@ fn Forest.zip(edit self, earlier: Trie, later: Trie) -> Trie {
     }
     (:below, :below) | (:above, :above) => panic("a pivot has keys on both sides")
   }
-
-  @store_branch(middle, left, right, is_fork: true)
 }
 
 // Splits a trie into the first `count` items that are read, and the rest. Either may be none.
 pub fn Forest.split_at(edit self, trie: Trie, direction: Direction, count: Int) -> (Trie?, Trie?) {
+  spec all = sorted((old self).items_of(trie), direction)
+  proved require @is_valid(), @has(trie), 0 <= count <= all.size
+  claim @trades(old self, (trie, none), (result.0, result.1))
+  claim identical(sorted(@items_of(result.0), direction), all[..count])
+  claim identical(sorted(@items_of(result.1), direction), all[count..])
+
   if count == 0 { return (none, trie) }
   if count == trie.size() { return (trie, none) }
 
   is_ascending = direction is :ascending
   (low, high) = @split(trie, direction, if is_ascending { count } else { trie.size() - count })
+  proof if is_ascending {
+    trie_is_sorted(old self, trie)
+    trie_is_sorted(self, low)
+    trie_is_sorted(self, high)
+  }
+
   if is_ascending { (low, high) } else { (high, low) }
 }
 
@@ -189,59 +263,111 @@ pub fn Forest.split_at(edit self, trie: Trie, direction: Direction, count: Int) 
 // ones go to the half that's read first.
 // allow(may-not-terminate): each call goes one level down, or turns to go up.
 fn Forest.split(edit self, trie: Trie, direction: Direction, rank: Int) -> (Trie, Trie) {
+  spec items = (old self).items_of(trie)
   require 0 < rank < trie.size()
+  proved require @is_valid(), @has(trie)
+  claim @trades(old self, (trie, none), (result.0, result.1))
+  claim @items_of(result.0).size == rank,
+    is_split(items, @items_of(result.0), @items_of(result.1), direction)
 
   if trie.root.is_leaf() {
-    if direction is :descending { @leaf(trie.root).put_last_ties_before(rank) }
+    if direction is :descending { @put_last_ties_before(trie, rank) }
     return @split_leaf(trie, rank)
   }
 
-  if trie.root.is_ties() and direction is :descending {
+  (middle, is_fork) = (@branch(trie.root).pivot, trie.root.is_fork())
+  if not is_fork and direction is :descending {
+    proof ties_facts(self, trie)
     (earlier, later) = @split(trie, :ascending, trie.size() - rank)
+    proof ties_are_sorted(@items_of(earlier), @items_of(later), middle, :descending)
     return (later, earlier)
   }
 
-  (left, right) = @children(trie)
+  (left, right) = @release(trie)
+  spec (a, b) = (@items_of(left), @items_of(right))
+  proof split_between(a, b, middle, is_fork, direction)
   if rank < left.size() {
     (low, rest) = @split(left, direction, rank)
-    (low, @rejoin(trie.root, rest, right))
+    proof split_left(a, b, @items_of(low), @items_of(rest), middle, is_fork, direction)
+    (low, @rejoin(middle, rest, right, is_fork))
   } else if rank > left.size() {
     (rest, high) = @split(right, direction, rank - left.size())
-    (@rejoin(trie.root, left, rest), high)
+    proof split_right(a, b, @items_of(rest), @items_of(high), middle, is_fork, direction)
+    (@rejoin(middle, left, rest, is_fork), high)
   } else {
-    @release(trie)
+    (left, right)
   }
 }
 
-// Gives a branch new children, one of which has lost some items.
-inline fn Forest.rejoin(edit self, node: Node, left: Trie, right: Trie) -> Trie {
-  middle = @branch(node).pivot
-  @branches.vacate(u32(node) >> 2)
-  if node.is_ties() { return @chain(middle, left, right) }
-  if @is_too_few_to_branch(left.size() + right.size()) { return @fuse(left, right) }
-  @store_branch(middle, left, right, is_fork: true)
+// Readies a leaf to be cut at an index, when it's being read downward.
+inline fn Forest.put_last_ties_before(edit self, trie: Trie, index: Int) {
+  spec items = (old self).items_of(trie)
+  proved require @is_valid(), trie.root.is_leaf(), 0 < index < items.size
+  claim @trades(old self, (trie, none), (trie, none)), @items_of(trie).size == items.size
+  claim is_split(items, @items_of(trie)[..index], @items_of(trie)[index..], :descending)
+
+  proof {
+    root_facts(self, trie)
+    node_is_sound(self, trie.root)
+  }
+
+  @leaf(trie.root).put_last_ties_before(index)
+  spec turned = @leaves.slots[u32(trie.root) >> 1].items
+  @contents = proof_only(@contents.with_entry(trie.root, turned))
+  proof {
+    orders.same_keys_total(items, turned)
+    leaf_stored(old self, self, trie, trie, turned)
+  }
+}
+
+// Puts a branch's children together again, after one of them has lost some items.
+inline fn Forest.rejoin(edit self, middle: Int, left: Trie, right: Trie, is_fork: Bool) -> Trie {
+  spec both = (old self).items_of(left) + (old self).items_of(right)
+  proved require @can_join(left, right),
+    can_branch(@items_of(left), @items_of(right), middle, is_fork)
+  claim @trades(old self, (left, right), (result, none)), identical(@items_of(result), both)
+
+  if not is_fork { return @chain(middle, left, right) }
+  proof {
+    trie_facts(self, left)
+    trie_facts(self, right)
+    outlines.order_joined(@items_of(left), @items_of(right), :ascending)
+    orders.sorted_already(both, :ascending)
+  }
+
+  if @is_too_few_to_branch(left.size() + right.size()) and @fit_in_one_leaf(left, right) {
+    return @fuse(left, right)
+  }
+
+  @store_branch(middle, left, right, is_fork)
 }
 
 // Joins two trees of the same key, end to end, and keeps the result balanced.
 // allow(may-not-terminate): each call has fewer items, or two sides that are closer in size.
 fn Forest.chain(edit self, key: Int, earlier: Trie, later: Trie) -> Trie {
+  spec both = (old self).items_of(earlier) + (old self).items_of(later)
+  proved require @can_join(earlier, later), @is_tied(earlier, key), @is_tied(later, key)
+  claim @trades(old self, (earlier, later), (result, none))
+  claim identical(@items_of(result), both), @is_tied(result, key)
+
+  proof ties_are_sorted(@items_of(earlier), @items_of(later), key, :ascending)
   if @fit_in_one_leaf(earlier, later) { return @fuse(earlier, later) }
 
   if outweighs(earlier.size(), later.size()) {
-    (outer, inner) = @release_halves(earlier)
+    (outer, inner) = @release_halves(earlier, proof_only(key))
     if not outweighs(inner.size() + later.size(), outer.size()) {
       return @chain(key, outer, @chain(key, inner, later))
     }
 
-    (inner_left, inner_right) = @release_halves(inner)
+    (inner_left, inner_right) = @release_halves(inner, proof_only(key))
     @chain(key, @chain(key, outer, inner_left), @chain(key, inner_right, later))
   } else if outweighs(later.size(), earlier.size()) {
-    (inner, outer) = @release_halves(later)
+    (inner, outer) = @release_halves(later, proof_only(key))
     if not outweighs(earlier.size() + inner.size(), outer.size()) {
       return @chain(key, @chain(key, earlier, inner), outer)
     }
 
-    (inner_left, inner_right) = @release_halves(inner)
+    (inner_left, inner_right) = @release_halves(inner, proof_only(key))
     @chain(key, @chain(key, earlier, inner_left), @chain(key, inner_right, outer))
   } else {
     @store_branch(key, earlier, later, is_fork: false)
@@ -254,11 +380,18 @@ fn outweighs(size: Int, other: Int) -> Bool { size > 3 * other }
 type Span { low: Int, high: Int }
 type Side = below | across | above
 
-inline fn Forest.span(self, node: Node) -> Span {
+inline fn Forest.span(self, trie: Trie) -> Span {
+  proved require @is_valid(), @has(trie)
+  claim @spans(trie, result), result.low <= result.high
+  claim if result.low == result.high { @is_tied(trie, result.low) }
+
+  node = trie.root
+  proof root_facts(self, trie)
   if node.is_leaf() {
     return Span { low: @leaf(node).first_key(), high: @leaf(node).last_key() }
   }
 
+  proof if node.is_ties() { ties_facts(self, trie) }
   middle = @branch(node).pivot
   Span { low: middle - Int(node.is_fork()), high: middle }
 }
@@ -318,13 +451,40 @@ fn Forest.split_leaf(edit self, trie: Trie, index: Int) -> (Trie, Trie) {
 
 // Takes apart a trie that lies across a pivot, and returns the parts below and above it.
 inline fn Forest.release_at(edit self, trie: Trie, middle: Int) -> (Trie, Trie) {
-  if not trie.root.is_leaf() { return @release(trie) }
-  @split_leaf(trie, @leaf(trie.root).items.partition_point(item => item.key < middle))
+  spec items = (old self).items_of(trie)
+  proved require @is_valid(), @has(trie), lies(items, :across, middle)
+  claim @trades(old self, (trie, none), (result.0, result.1))
+  claim identical(@items_of(result.0), keys_below(items, middle)),
+    identical(@items_of(result.1), keys_from(items, middle))
+
+  proof {
+    root_facts(self, trie)
+    unfold lies(items, :across, middle)
+  }
+
+  proof if not trie.root.is_leaf() { forks_at(self, trie, middle) }
+  halves = if trie.root.is_leaf() {
+    @split_leaf(trie, @leaf(trie.root).items.partition_point(item => item.key < middle))
+  } else {
+    @release(trie)
+  }
+
+  proof halves_are(@items_of(halves.0), @items_of(halves.1), items, middle)
+  halves
 }
 
 // Takes apart a tree of ties, and returns two parts that are in balance.
-inline fn Forest.release_halves(edit self, trie: Trie) -> (Trie, Trie) {
-  if trie.root.is_leaf() { @split_leaf(trie, trie.size() / 2) } else { @release(trie) }
+inline fn Forest.release_halves(edit self, trie: Trie, key: ProofOnly<Int>) -> (Trie, Trie) {
+  spec items = (old self).items_of(trie)
+  proved require @is_valid(), items.size > 1, @is_tied(trie, key)
+  claim @trades(old self, (trie, none), (result.0, result.1))
+  claim identical(items, @items_of(result.0) + @items_of(result.1)),
+    @is_tied(result.0, key),
+    @is_tied(result.1, key)
+
+  halves = if trie.root.is_leaf() { @split_leaf(trie, trie.size() / 2) } else { @release(trie) }
+  proof orders.within_joined(@items_of(halves.0), @items_of(halves.1), key, key)
+  halves
 }
 
 // Frees a branch, and returns its left and right children.

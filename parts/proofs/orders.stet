@@ -558,3 +558,11 @@ pub proof fn total_in_parts<T: Owned>(items: [Item<T>], start: Int, middle: Int,
   claim key_total(items[start..end])
     == key_total(items[start..middle]) + key_total(items[middle..end])
 }
+
+pub proof fn same_keys_total<T: Owned>(a: [Item<T>], b: [Item<T>]) {
+  require a.size == b.size, every i in 0..a.size { a[i].key == b[i].key }
+  decreases a.size
+  claim key_total(a) == key_total(b)
+
+  if a.size > 0 { same_keys_total(a[..a.size - 1], b[..a.size - 1]) }
+}
