@@ -54,6 +54,50 @@ pub spec fn Forest.can_join(self, a: Trie, b: Trie) -> Bool {
     and @items_of(a).size + @items_of(b).size <= max_size
 }
 
+pub spec fn Forest.can_read(self, trie: Trie, window: Window) -> Bool {
+  @is_valid() and window.fits(@items_of(trie).size)
+}
+
+// Whether a spot is where a trie keeps the item of its rank.
+pub spec fn Forest.has_spot(self, trie: Trie, spot: Spot) -> Bool {
+  items = @items_of(trie)
+  0 <= spot.rank < items.size
+    and @is_found(items, spot.found)
+    and @leaves.slots.get(u32(spot.leaf) >> 1) is some(leaf)
+    and 0 <= spot.index < leaf.items.size
+    and identical(leaf.items[spot.index], items[spot.rank])
+}
+
+spec fn Forest.reaches(self, items: [Item<T>], reach: Reach) -> Bool {
+  0 <= reach.start < reach.end <= items.size <= max_size
+    and @is_settled(reach.node)
+    and identical(@items_at(reach.node), items[reach.start..reach.end])
+}
+
+// Whether no key of a range has a tie outside it.
+spec fn is_closed<T: Owned>(items: [Item<T>], start: Int, end: Int) -> Bool {
+  0 <= start < end <= items.size
+    and (start == 0 or items[start - 1].key < items[start].key)
+    and (end == items.size or items[end - 1].key < items[end].key)
+}
+
+spec fn Forest.is_found(self, items: [Item<T>], reach: Reach) -> Bool {
+  @reaches(items, reach) and is_closed(items, reach.start, reach.end) and not reach.node.is_fork()
+}
+
+spec fn Forest.measures(self, items: [Item<T>], measure: Measure) -> Bool {
+  (start, end) = (measure.below.size(), measure.through.size())
+  @reaches(items, Reach { node: measure.node, start, end })
+    and measure.below.counts(items[..start])
+    and measure.through.counts(items[..end])
+}
+
+spec fn Forest.can_total(self, items: [Item<T>], measure: Measure, rank: Int) -> Bool {
+  (start, end) = (measure.below.size(), measure.through.size())
+  @measures(items, measure)
+    and (rank == start or rank == end or (start < rank < end and not measure.node.is_fork()))
+}
+
 spec fn Forest.items_at(self, node: Node) -> [Item<T>] { @contents.get(node) else [] }
 
 // Whether a node is in use, and no edit is going on under it.

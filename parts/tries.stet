@@ -16,7 +16,7 @@ import ./pools { Pool }
 import ./tallies { Tally, tally_of }
 import ./windows { Window }
 
-part trie_editing, trie_reading, trie_rules, proofs/nodes, proofs/tries
+part trie_editing, trie_reading, trie_rules, proofs/nodes, proofs/reading, proofs/tries
 
 // A tally has to be able to count every item.
 pub const max_size = 1 << 31

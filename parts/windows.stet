@@ -66,6 +66,17 @@ pub spec fn Window.tied_rank(self, rank: Int, ties_start: Int, ties_end: Int) ->
     + if @direction is :ascending { rank - start } else { end - 1 - rank }
 }
 
+// The rank of the very item that the stretch has at an offset.
+pub spec fn Window.item_rank<T: Owned>(self, items: [Item<T>], offset: Int) -> Int {
+  opaque
+
+  require @fits(items.size), 0 <= offset < @high - @low
+  claim 0 <= result < items.size
+
+  (start, end) = run_around(items, @key_rank(offset))
+  @tied_rank(@key_rank(offset), start, end)
+}
+
 pub proof fn shown_key<T: Owned>(window: Window, items: [Item<T>], offset: Int) {
   require window.fits(items.size),
     in_order(items, :ascending),
