@@ -302,6 +302,11 @@ pub fn Block.replace_single(edit self, position: Int, take item: Item<T>) -> (It
   (old_item, splits)
 }
 
+// Puts an item in the place of the trie's one at a spot, which has the same key, and returns that.
+pub fn Block.exchange(self, edit forest: Forest<T>, spot: Spot, take item: Item<T>) -> Item<T> {
+  forest.exchange(@shared_trie(), spot, item)
+}
+
 // Puts a single in the place of the trie's item at a spot, for whose position `can_split_in_place`
 // holds. Returns that item, and how many splits it took.
 pub fn Block.replace_in_place(
@@ -399,7 +404,7 @@ pub fn Block.into_trie(take self, edit forest: Forest<T>) -> Trie {
     // Beside a trie, each single is a part by itself.
     while @parts[index].direction is not none { index += 1 }
     size = trie.size()
-    forest.insert(edit trie, item, (low, high) => {
+    forest.insert(edit trie, item, proof_only(0), (low, high) => {
       rank_among_ties(@parts[..index + 1], @dealt, size, low, high)
     })
 

@@ -15,9 +15,6 @@ const growth = 8
 
 pub fn Leaf.new(take items: List<Item<T>>) -> Leaf<T> { Leaf { room: items.size, items } }
 
-// The caller mustn't change the item's key.
-pub fn Leaf.item(self, index: Int) -> edit Item<T> { @items[index] }
-
 pub fn Leaf.into_items(take self) -> List<Item<T>> {
   claim identical(result, @items)
 
@@ -40,6 +37,14 @@ pub fn Leaf.remove(edit self, index: Int) -> Item<T> {
   item = @items.remove(index)
   @trim()
   item
+}
+
+pub fn Leaf.exchange(edit self, index: Int, take item: Item<T>) -> Item<T> {
+  claim 0 <= index < old @items.size
+  claim identical(result, (old @items)[index])
+  claim identical(@items, (old @items)[..index] + [item] + (old @items)[index + 1..])
+
+  replace(edit @items[index], item)
 }
 
 // Removes and returns the items from an index on.

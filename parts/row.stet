@@ -52,7 +52,7 @@ pub fn Row.new(take items: List<Item<T>>, limits: Limits) -> Row<T> {
   row
 }
 
-pub fn Row.item_at(self, position: Int) -> edit Item<T> {
+pub fn Row.item_at(self, position: Int) -> read Item<T> {
   id = @directory.find(position).id
   match @blocks.slots[id].locate(@forest, position) {
     :single(index) => @blocks.slots[id].singles[index]
@@ -174,7 +174,10 @@ pub fn Row.replace(edit self, position: Int, take item: Item<T>) -> Item<T> {
   }
 
   @forest.prefetch_from(spot)
-  if item.key == @forest.item(spot).key { return replace(edit @forest.item(spot), item) }
+  if item.key == @forest.item(spot).key {
+    return @blocks.slots[id].exchange(edit @forest, spot, item)
+  }
+
   if not @blocks.slots[id].can_split_in_place(position, position + 1, @part_limit) {
     (start, end) = (@blocks.slots[id].start, @blocks.slots[id].end)
     @isolate(position)

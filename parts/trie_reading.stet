@@ -4,8 +4,7 @@ part of tries
 // Where an item is kept, until the forest is next changed.
 pub type Spot { leaf: Node, index: Int, pub readonly rank: Int, found: Reach }
 
-// The caller mustn't change the item's key.
-pub fn Forest.item(self, spot: Spot) -> edit Item<T> { @leaf(spot.leaf).item(spot.index) }
+pub fn Forest.item(self, spot: Spot) -> read Item<T> { @leaf(spot.leaf).items[spot.index] }
 
 // Starts to load the items that `remove` would move.
 pub fn Forest.prefetch_from(self, spot: Spot) {

@@ -121,6 +121,7 @@ spec fn Forest.is_sound(self, node: Node) -> Bool {
 
   branch = @branch_at(node)
   @branches.has(u32(node) >> 2)
+    and not @contents.has(Node(u32(node) ^ 2))
     and branch.left != branch.right
     and divides(branch.left_tally, branch.pivot, node.is_fork(), items)
     and @is_child(branch.left, node, left_of(branch.left_tally, items))

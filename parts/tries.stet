@@ -16,7 +16,13 @@ import ./pools { Pool }
 import ./tallies { Tally, tally_of }
 import ./windows { Window }
 
-part trie_editing, trie_reading, trie_rules, proofs/nodes, proofs/reading, proofs/tries
+part trie_editing
+part trie_reading
+part trie_rules
+part proofs/editing
+part proofs/nodes
+part proofs/reading
+part proofs/tries
 
 // A tally has to be able to count every item.
 pub const max_size = 1 << 31
@@ -141,12 +147,12 @@ pub fn Forest.merge(edit self, earlier: Trie, later: Trie) -> Trie {
 
   if later.size() == 1 and @has_place_for(earlier, later) {
     var trie = earlier
-    @insert(edit trie, @uproot(later), (_, high) => high)
+    @insert(edit trie, @uproot(later), proof_only(count_below(a, b[0].key + 1)), (_, high) => high)
     proof merged_with_one(a, b)
     trie
   } else if earlier.size() == 1 and @has_place_for(later, earlier) {
     var trie = later
-    @insert(edit trie, @uproot(earlier), (low, _) => low)
+    @insert(edit trie, @uproot(earlier), proof_only(count_below(b, a[0].key)), (low, _) => low)
     proof merged_with_one(b, a)
     trie
   } else {
@@ -244,6 +250,12 @@ pub fn Forest.split_at(edit self, trie: Trie, direction: Direction, count: Int) 
   claim @trades(old self, (trie, none), (result.0, result.1))
   claim identical(sorted(@items_of(result.0), direction), all[..count])
   claim identical(sorted(@items_of(result.1), direction), all[count..])
+  claim if direction is :ascending {
+    identical(@items_of(result.0), (old self).items_of(trie)[..count])
+      and identical(@items_of(result.1), (old self).items_of(trie)[count..])
+  }
+
+  claim (result.0 is none) == (count == 0), (result.1 is none) == (count == all.size)
 
   if count == 0 { return (none, trie) }
   if count == trie.size() { return (trie, none) }

@@ -198,6 +198,7 @@ proof fn others_stay<T: Owned>(before: Forest<T>, after: Forest<T>, was: Trie?, 
     unfold before.is_sound(node)
     unfold after.is_sound(node)
     prove not node.is_leaf() or u32(node) >> 1 != u32(leaf) >> 1
+    prove node.is_leaf() or Node(u32(node) ^ 2) != leaf
   }
 
   prove every other: Trie {
@@ -269,7 +270,17 @@ proof fn branch_stored<T: Owned>(
     unfold before.is_sound(node)
   }
 
+  twin = Node(u32(node) ^ 2)
+  prove not before.contents.has(twin) by {
+    node_is_sound(before, twin)
+    unfold before.is_sound(twin)
+    prove u32(twin) >> 2 == u32(node) >> 2, not twin.is_leaf()
+  }
+
   branch_of(left.tally, before.items_of(left), before.items_of(right), middle, node.is_fork())
+  prove twin != node, not after.contents.has(twin), identical(after.items_at(node), items)
+  prove after.is_child(left.root, node, before.items_of(left)),
+    after.is_child(right.root, node, before.items_of(right))
   prove after.is_sound(node) by { unfold after.is_sound(node) }
   prove every other: Node {
     if other != node { after.is_sound(other) }
@@ -278,6 +289,7 @@ proof fn branch_stored<T: Owned>(
     unfold before.is_sound(other)
     unfold after.is_sound(other)
     if before.contents.has(other) and not other.is_leaf() {
+      prove Node(u32(other) ^ 2) != node
       prove after.branch_at(other) == before.branch_at(other)
     }
   }
@@ -296,18 +308,18 @@ proof fn branch_stored<T: Owned>(
   }
 }
 
-// A child has only one parent, so two branches can't be in one slot.
 proof fn slots_differ<T: Owned>(forest: Forest<T>, a: Node, b: Node) {
   require forest.is_valid(),
     forest.contents.has(a),
     forest.contents.has(b),
     not a.is_leaf(),
-    not b.is_leaf()
-  require a != b, not forest.open.has(a)
+    not b.is_leaf(),
+    a != b
   claim u32(a) >> 2 != u32(b) >> 2
 
-  branch_facts(forest, a)
+  node_is_sound(forest, a)
   node_is_sound(forest, b)
+  unfold forest.is_sound(a)
   unfold forest.is_sound(b)
 }
 
