@@ -1,0 +1,687 @@
+// Why a directory acts as one list of entries, in order of their starts.
+part of directory
+
+// The entries at the bottom of a page.
+spec fn Page.all(self) -> [Entry] {
+  opaque
+  if @children.size == 0 { @entries } else { @children.flat_map(child => child.all()) }
+}
+
+spec fn all_of(pages: [Page]) -> [Entry] {
+  opaque
+  pages.flat_map(child => child.all())
+}
+
+spec fn Page.height(self) -> Int {
+  opaque
+
+  claim result >= 0
+
+  if @children.size == 0 { 0 } else { @children[0].height() + 1 }
+}
+
+spec fn Page.is_valid(self) -> Bool {
+  opaque
+  @children.size == 0
+    or (@children.size == @entries.size and every i in 0..@children.size {
+      @children[i].is_valid()
+        and @children[i].height() + 1 == @height()
+        and stands_for(@entries[i], @children[i])
+    })
+}
+
+// The same, for a page with children, but that one of its entries may be out of date.
+spec fn Page.is_valid_but(self, index: Int) -> Bool {
+  0 <= index < @children.size == @entries.size and every i in 0..@children.size {
+    @children[i].is_valid()
+      and @children[i].height() + 1 == @height()
+      and (i == index or stands_for(@entries[i], @children[i]))
+  }
+}
+
+spec fn stands_for(entry: Entry, child: Page) -> Bool { digest_of(entry) == digest(child.all()) }
+
+spec fn Page.is_like(self, other: Page) -> Bool {
+  @all() == other.all() and @height() == other.height()
+}
+
+spec fn Page.has_changed(self, before: Page, start: Int, entry: Entry?) -> Bool {
+  @is_valid() and @height() == before.height() and @all() == with_entry(before.all(), start, entry)
+}
+
+spec fn with_entry(entries: [Entry], start: Int, entry: Entry?) -> [Entry] {
+  entries[..rank(entries, start)]
+    + (if entry is some(added) { [added] } else { [] })
+    + entries[rank(entries, start + 1)..]
+}
+
+spec fn is_ascending(entries: [Entry]) -> Bool {
+  opaque
+  every j in 0..entries.size {
+    every i in 0..j { entries[i].start < entries[j].start }
+  }
+}
+
+// How many entries start before a position.
+spec fn rank(entries: [Entry], position: Int) -> Int {
+  opaque
+
+  claim 0 <= result <= entries.size
+
+  entries.count(entry => entry.start < position)
+}
+
+spec fn total(entries: [Entry]) -> Int { entries.sum(entry => entry.total) }
+
+spec fn digest(entries: [Entry]) -> Digest? {
+  opaque
+
+  claim (result is none) == (entries.size == 0)
+
+  first = try entries.first()
+  Digest {
+    start: first.start,
+    total: total(entries),
+    outline: chained(entries.map(entry => entry.outline)),
+  }
+}
+
+spec fn digest_between(entries: [Entry], start: Int, end: Int) -> Digest? {
+  digest(entries[min(rank(entries, start), rank(entries, end))..rank(entries, end)])
+}
+
+// How many entries are at the bottom of the first few children.
+spec fn Page.offset(self, count: Int) -> Int {
+  opaque
+  all_of(@children[..count.clamp(0, @children.size)]).size
+}
+
+// Whether a position falls in the last of the first `count` children, or just after it.
+spec fn Page.divides_at(self, count: Int, position: Int) -> Bool {
+  0 <= count <= @entries.size
+    and (@children.size == 0
+      or if count == 0 {
+        rank(@all(), position) == 0
+      } else {
+        @offset(count - 1) < rank(@all(), position) <= @offset(count)
+      })
+}
+
+proof fn digest_is(entries: [Entry]) {
+  claim if digest(entries) is some(found) {
+    found.start == entries[0].start
+      and found.total == total(entries)
+      and found.outline == chained(entries.map(entry => entry.outline))
+  }
+
+  unfold digest(entries)
+}
+
+proof fn digest_joined(a: [Entry], b: [Entry]) {
+  claim digest(a + b) == followed(digest(a), digest(b))
+
+  if a.size == 0 or b.size == 0 { return }
+  digest_is(a)
+  digest_is(b)
+  digest_is(a + b)
+  outlines.chained_joined(a.map(entry => entry.outline), b.map(entry => entry.outline))
+  prove (a + b).map(entry => entry.outline)
+    == a.map(entry => entry.outline) + b.map(entry => entry.outline)
+}
+
+proof fn digest_in_parts(entries: [Entry], start: Int, middle: Int, end: Int) {
+  require 0 <= start <= middle <= end <= entries.size
+  claim digest(entries[start..end])
+    == followed(digest(entries[start..middle]), digest(entries[middle..end]))
+
+  digest_joined(entries[start..middle], entries[middle..end])
+  prove entries[start..end] == entries[start..middle] + entries[middle..end]
+}
+
+proof fn digest_of_one(entries: [Entry], index: Int) {
+  require 0 <= index < entries.size
+  claim digest(entries[index..index + 1]) == digest_of(entries[index])
+
+  prove entries[index..index + 1] == [entries[index]]
+
+  digest_is([entries[index]])
+  unfold chained([entries[index]].map(entry => entry.outline))
+}
+
+proof fn rank_splits(entries: [Entry], position: Int) {
+  require is_ascending(entries)
+  decreases entries.size
+  claim every i in 0..entries.size {
+    (entries[i].start < position) == (i < rank(entries, position))
+  }
+
+  if entries.size == 0 { return }
+  front = entries[..entries.size - 1]
+  slice_ascends(entries, 0, front.size)
+  rank_splits(front, position)
+  prove rank(entries, position)
+      == rank(front, position) + Int(entries[front.size].start < position) by {
+    unfold rank(entries, position)
+    unfold rank(front, position)
+  }
+
+  prove every i in 0..front.size {
+    front[i].start == entries[i].start < entries[front.size].start
+  } by {
+    unfold is_ascending(entries)
+  }
+}
+
+proof fn slice_ascends(entries: [Entry], start: Int, end: Int) {
+  require is_ascending(entries), 0 <= start <= end <= entries.size
+  claim is_ascending(entries[start..end])
+
+  unfold is_ascending(entries)
+  unfold is_ascending(entries[start..end])
+}
+
+proof fn rank_is(entries: [Entry], position: Int, count: Int) {
+  require is_ascending(entries), 0 <= count <= entries.size
+  require count == 0 or entries[count - 1].start < position,
+    count == entries.size or entries[count].start >= position
+  claim rank(entries, position) == count
+
+  rank_splits(entries, position)
+}
+
+proof fn rank_in_slice(entries: [Entry], start: Int, end: Int, position: Int) {
+  require is_ascending(entries), 0 <= start <= end <= entries.size
+  claim rank(entries[start..end], position) == max(min(rank(entries, position), end) - start, 0)
+
+  slice_ascends(entries, start, end)
+  rank_splits(entries, position)
+  rank_is(entries[start..end], position, max(min(rank(entries, position), end) - start, 0))
+}
+
+proof fn ranks_at(entries: [Entry], start: Int) {
+  require is_ascending(entries)
+
+  spec index = rank(entries, start)
+  claim rank(entries, start + 1)
+    == index + Int(index < entries.size and entries[index].start == start)
+  claim index == 0 or entries[index - 1].start < start,
+    index == entries.size or entries[index].start >= start
+
+  rank_splits(entries, start)
+  unfold is_ascending(entries)
+  rank_is(entries, start + 1, index + Int(index < entries.size and entries[index].start == start))
+}
+
+proof fn ranks_rise(entries: [Entry], start: Int, end: Int) {
+  require start <= end
+  claim rank(entries, start) <= rank(entries, end)
+
+  unfold rank(entries, start)
+  unfold rank(entries, end)
+}
+
+proof fn page_is(page: Page) {
+  claim page.all() == if page.children.size == 0 { page.entries } else { all_of(page.children) }
+  claim page.height() == if page.children.size == 0 { 0 } else { page.children[0].height() + 1 }
+  claim page.children.size > 0 or page.is_valid()
+
+  unfold page.all()
+  unfold all_of(page.children)
+  unfold page.height()
+  unfold page.is_valid()
+}
+
+proof fn all_joined(a: [Page], b: [Page]) {
+  claim all_of(a + b) == all_of(a) + all_of(b)
+
+  unfold all_of(a + b)
+  unfold all_of(a)
+  unfold all_of(b)
+}
+
+proof fn all_in_parts(pages: [Page], start: Int, end: Int) {
+  require 0 <= start <= end <= pages.size
+  claim all_of(pages[..end]) == all_of(pages[..start]) + all_of(pages[start..end])
+  claim all_of(pages) == all_of(pages[..start]) + all_of(pages[start..end]) + all_of(pages[end..])
+  claim if end == start { all_of(pages[start..end]).size == 0 }
+  claim if end == start + 1 { all_of(pages[start..end]) == pages[start].all() }
+
+  prove pages[..end] == pages[..start] + pages[start..end], pages == pages[..end] + pages[end..]
+
+  all_joined(pages[..start], pages[start..end])
+  all_joined(pages[..end], pages[end..])
+  if end == start + 1 { prove pages[start..end] == [pages[start]] }
+  unfold all_of(pages[start..end])
+}
+
+// Some children hold a slice of all the entries, and their own entries add up to the same.
+proof fn children_hold(page: Page, start: Int, end: Int) {
+  require page.is_valid(), page.children.size > 0, 0 <= start <= end <= page.children.size
+  decreases end - start
+  claim page.entries.size == page.children.size
+  claim 0 <= page.offset(start) <= page.offset(end) <= page.all().size
+  claim start > 0 or page.offset(start) == 0,
+    end < page.children.size or page.offset(end) == page.all().size
+  claim digest(page.entries[start..end]) == digest(page.all()[page.offset(start)..page.offset(end)])
+
+  page_is(page)
+  prove page.entries.size == page.children.size by { unfold page.is_valid() }
+  offsets_are(page, start, end)
+  if start == end { return }
+  children_hold(page, start, end - 1)
+  child_is(page, end - 1)
+  digest_in_parts(page.entries, start, end - 1, end)
+  digest_of_one(page.entries, end - 1)
+  digest_in_parts(page.all(), page.offset(start), page.offset(end - 1), page.offset(end))
+}
+
+proof fn offsets_are(page: Page, start: Int, end: Int) {
+  require page.children.size > 0, 0 <= start <= end <= page.children.size
+  claim 0 <= page.offset(start) <= page.offset(end) <= page.all().size
+  claim start > 0 or page.offset(start) == 0,
+    end < page.children.size or page.offset(end) == page.all().size
+  claim page.all()[..page.offset(start)] == all_of(page.children[..start])
+  claim page.all()[page.offset(start)..page.offset(end)] == all_of(page.children[start..end])
+  claim page.all()[page.offset(end)..] == all_of(page.children[end..])
+
+  page_is(page)
+  all_in_parts(page.children, start, end)
+  all_in_parts(page.children, 0, 0)
+  all_in_parts(page.children, end, end)
+  unfold page.offset(start)
+  unfold page.offset(end)
+  prove end < page.children.size or page.children[..end] == page.children
+}
+
+proof fn child_is(page: Page, index: Int) {
+  require page.is_valid(), 0 <= index < page.children.size
+
+  spec child = page.children[index]
+  claim page.entries.size == page.children.size,
+    child.is_valid(),
+    stands_for(page.entries[index], child)
+  claim 0 <= page.offset(index) < page.offset(index + 1) <= page.all().size
+  claim child.all() == page.all()[page.offset(index)..page.offset(index + 1)]
+  claim page.entries[index].start == page.all()[page.offset(index)].start
+
+  unfold page.is_valid()
+  offsets_are(page, index, index + 1)
+  all_in_parts(page.children, index, index + 1)
+  digest_is(child.all())
+}
+
+proof fn child_facts(page: Page, index: Int, position: Int) {
+  require page.is_valid(),
+    is_ascending(page.all()),
+    page.children.size > 0,
+    0 <= index < page.entries.size
+
+  spec all = page.all()
+  claim index < page.children.size,
+    page.children[index].is_valid(),
+    is_ascending(page.children[index].all())
+  claim 0 <= page.offset(index) < page.offset(index + 1) <= all.size
+  claim page.children[index].all() == all[page.offset(index)..page.offset(index + 1)]
+  claim rank(page.children[index].all(), position)
+    == max(min(rank(all, position), page.offset(index + 1)) - page.offset(index), 0)
+
+  children_hold(page, 0, 0)
+  child_is(page, index)
+  slice_ascends(all, page.offset(index), page.offset(index + 1))
+  rank_in_slice(all, page.offset(index), page.offset(index + 1), position)
+}
+
+proof fn page_digest(page: Page) {
+  require page.is_valid()
+  claim digest(page.entries) == digest(page.all())
+
+  page_is(page)
+  if page.children.size > 0 { children_hold(page, 0, page.children.size) }
+}
+
+proof fn count_facts(page: Page, count: Int, position: Int) {
+  require page.is_valid(), is_ascending(page.all()), 0 <= count <= page.entries.size
+  require count == 0 or page.entries[count - 1].start < position
+  require count == page.entries.size or page.entries[count].start >= position
+  claim page.divides_at(count, position)
+  claim if page.children.size == 0 {
+    page.all() == page.entries and count == rank(page.entries, position)
+  }
+
+  page_is(page)
+  if page.children.size == 0 {
+    rank_is(page.entries, position, count)
+    return
+  }
+
+  children_hold(page, 0, page.children.size)
+  rank_splits(page.all(), position)
+  if count > 0 { child_is(page, count - 1) }
+  if count < page.entries.size { child_is(page, count) }
+}
+
+proof fn sum_by_children(page: Page, start: Int, end: Int, first: Int, last: Int) {
+  require page.is_valid(), is_ascending(page.all()), page.children.size > 0, start <= end
+  require page.divides_at(first, start), page.divides_at(last, end)
+
+  spec head = if first > 0 {
+    digest_between(page.children[first - 1].all(), start, end)
+  } else {
+    none
+  }
+
+  claim page.entries.size == page.children.size
+  claim if first > 0 {
+    page.children[first - 1].is_valid() and is_ascending(page.children[first - 1].all())
+  }
+
+  claim if last > 0 {
+    page.children[last - 1].is_valid() and is_ascending(page.children[last - 1].all())
+  }
+
+  claim if first == last { digest_between(page.all(), start, end) == head }
+  claim if first < last {
+    digest_between(page.all(), start, end) == followed(
+      followed(head, digest(page.entries[first..last - 1])),
+      digest_between(page.children[last - 1].all(), start, end),
+    )
+  }
+
+  all = page.all()
+  (low, high) = (rank(all, start), rank(all, end))
+  children_hold(page, 0, 0)
+  ranks_rise(all, start, end)
+  if first > 0 { child_between(page, first - 1, start, end) }
+  if last > 0 { child_between(page, last - 1, start, end) }
+  if first >= last { return }
+  children_hold(page, first, last - 1)
+  prove head == digest(all[low..page.offset(first)])
+  digest_in_parts(all, low, page.offset(first), page.offset(last - 1))
+  digest_in_parts(all, low, page.offset(last - 1), high)
+}
+
+proof fn child_between(page: Page, index: Int, start: Int, end: Int) {
+  require page.is_valid(),
+    is_ascending(page.all()),
+    page.children.size > 0,
+    0 <= index < page.entries.size,
+    start <= end
+
+  spec low = max(rank(page.all(), start), page.offset(index))
+  spec high = min(rank(page.all(), end), page.offset(index + 1))
+  claim index < page.children.size,
+    page.children[index].is_valid(),
+    is_ascending(page.children[index].all())
+  claim if low <= high {
+    digest_between(page.children[index].all(), start, end) == digest(page.all()[low..high])
+  }
+
+  child_facts(page, index, start)
+  child_facts(page, index, end)
+  if low <= high {
+    prove page.children[index].all()[low - page.offset(index)..high - page.offset(index)]
+      == page.all()[low..high]
+  }
+}
+
+proof fn bottom_changed(before: Page, after: Page, start: Int, entry: Entry?) {
+  require before.children.size == 0, after.children.size == 0
+  require after.entries == with_entry(before.entries, start, entry)
+  claim after.has_changed(before, start, entry), after.all() == after.entries
+
+  page_is(before)
+  page_is(after)
+}
+
+proof fn child_changed(before: Page, after: Page, index: Int, start: Int, entry: Entry?) {
+  require before.is_valid(), is_ascending(before.all()), before.divides_at(index + 1, start + 1)
+  require 0 <= index < before.children.size == after.children.size, after.entries == before.entries
+  require after.children == before.children.with_item_at(index, after.children[index])
+  require after.children[index].has_changed(before.children[index], start, entry)
+
+  spec change = total(after.children[index].all()) - total(before.children[index].all())
+  claim after.is_valid_but(index),
+    after.height() == before.height(),
+    after.all() == with_entry(before.all(), start, entry)
+  claim after.entries[index].total == total(before.children[index].all()),
+    total(after.all()) == total(before.all()) + change
+
+  page_is(before)
+  page_is(after)
+  prove after.is_valid_but(index) by { unfold before.is_valid() }
+  child_is(before, index)
+  digest_is(before.children[index].all())
+  all_in_parts(before.children, index, index + 1)
+  all_in_parts(after.children, index, index + 1)
+  prove after.children[..index] == before.children[..index],
+    after.children[index + 1..] == before.children[index + 1..]
+  offsets_are(before, index, index + 1)
+  changed_in_slice(before.all(), before.offset(index), before.offset(index + 1), start, entry)
+}
+
+proof fn changed_in_slice(entries: [Entry], from: Int, to: Int, start: Int, entry: Entry?) {
+  require is_ascending(entries), 0 <= from < rank(entries, start + 1) <= to <= entries.size
+  claim with_entry(entries, start, entry)
+    == entries[..from] + with_entry(entries[from..to], start, entry) + entries[to..]
+
+  ranks_at(entries, start)
+  rank_in_slice(entries, from, to, start)
+  rank_in_slice(entries, from, to, start + 1)
+  (low, high) = (rank(entries, start), rank(entries, start + 1))
+  prove entries[..low] == entries[..from] + entries[from..to][..low - from]
+  prove entries[high..] == entries[from..to][high - from..] + entries[to..]
+}
+
+proof fn entry_mended(before: Page, after: Page, index: Int) {
+  require before.is_valid_but(index),
+    after.children == before.children,
+    after.entries.size == before.entries.size
+  require every i in 0..after.entries.size { i == index or after.entries[i] == before.entries[i] }
+  require stands_for(after.entries[index], after.children[index])
+  claim after.is_valid(), after.is_like(before)
+
+  page_is(before)
+  page_is(after)
+  unfold after.is_valid()
+}
+
+proof fn only_child(page: Page) {
+  require page.children.size == 1
+  claim page.all() == page.children[0].all(), page.height() == page.children[0].height() + 1
+
+  page_is(page)
+  all_in_parts(page.children, 0, 1)
+  prove page.children[0..1] == page.children
+}
+
+spec fn are_halves(a: Page, b: Page, both: Page) -> Bool {
+  a.is_valid()
+    and b.is_valid()
+    and both.is_valid()
+    and a.height() == b.height() == both.height()
+    and both.all() == a.all() + b.all()
+}
+
+proof fn pages_joined(a: Page, b: Page, both: Page) {
+  require a.is_valid(), b.is_valid(), a.height() == b.height()
+  require both.entries == a.entries + b.entries, both.children == a.children + b.children
+  claim are_halves(a, b, both)
+
+  page_is(a)
+  page_is(b)
+  page_is(both)
+  all_joined(a.children, b.children)
+  unfold a.is_valid()
+  unfold b.is_valid()
+  unfold both.is_valid()
+}
+
+proof fn page_split(both: Page, a: Page, b: Page) {
+  require both.is_valid(), both.entries.size >= 2
+  require a.entries == both.entries[..both.entries.size / 2],
+    b.entries == both.entries[both.entries.size / 2..]
+  require a.children == both.children[..both.children.size / 2],
+    b.children == both.children[both.children.size / 2..]
+  claim are_halves(a, b, both)
+
+  page_is(a)
+  page_is(b)
+  page_is(both)
+  unfold both.is_valid()
+  prove a.height() == both.height(), b.height() == both.height()
+  prove a.is_valid() by { unfold a.is_valid() }
+  prove b.is_valid() by { unfold b.is_valid() }
+  pages_joined(a, b, both)
+}
+
+// One page has two children where the other has them as one.
+proof fn regrouped(apart: Page, joined: Page, index: Int) {
+  require 0 <= index < joined.children.size, apart.children.size == joined.children.size + 1
+  require apart.children[..index] == joined.children[..index],
+    apart.children[index + 2..] == joined.children[index + 1..]
+  require are_halves(apart.children[index], apart.children[index + 1], joined.children[index])
+  claim apart.is_like(joined)
+
+  page_is(apart)
+  page_is(joined)
+  all_in_parts(apart.children, index, index + 1)
+  all_in_parts(apart.children, index + 1, index + 2)
+  all_in_parts(joined.children, index, index + 1)
+  if index > 0 {
+    prove apart.children[..index][0] == joined.children[..index][0]
+  }
+}
+
+proof fn starts_empty(directory: Directory) {
+  require directory.root.entries.size == 0, directory.root.children.size == 0
+  claim directory.is_valid(), every start: Int { directory.at(start) is none }
+
+  page_is(directory.root)
+  unfold directory.is_valid()
+  unfold is_ascending(directory.root.all())
+  prove every start: Int { directory.at(start) is none } by { unfold directory.at(start) }
+}
+
+proof fn at_is(directory: Directory, start: Int) {
+  require directory.is_valid()
+
+  spec all = directory.root.all()
+  claim rank(all, start + 1) == rank(all, start) + Int(directory.at(start) is not none)
+  claim if directory.at(start) is some(entry) { entry == all[rank(all, start)] }
+  claim every i in 0..all.size {
+    if all[i].start == start { directory.at(start) == all[i] }
+  }
+
+  unfold directory.is_valid()
+  unfold directory.at(start)
+  ranks_at(all, start)
+  rank_splits(all, start)
+  rank_splits(all, start + 1)
+}
+
+proof fn found_last(directory: Directory, position: Int) {
+  spec all = directory.root.all()
+  spec index = rank(all, position + 1) - 1
+
+  require directory.is_valid(), index >= 0
+
+  claim all[index].start <= position, directory.at(all[index].start) == all[index]
+  claim every start: Int {
+    if all[index].start < start <= position { directory.at(start) is none }
+  }
+
+  unfold directory.is_valid()
+  rank_splits(all, position + 1)
+  at_is(directory, all[index].start)
+  prove every start: Int {
+    if all[index].start < start <= position { directory.at(start) is none }
+  } by {
+    at_is(directory, start)
+    rank_is(all, start, index + 1)
+    rank_is(all, start + 1, index + 1)
+  }
+}
+
+proof fn entry_changed(before: Directory, after: Directory, start: Int, entry: Entry?) {
+  require before.is_valid(),
+    after.root.is_valid(),
+    after.root.all() == with_entry(before.root.all(), start, entry)
+  require if entry is some(added) { added.start == start }
+  claim after.is_valid(), after.at(start) == entry
+  claim every other: Int { other == start or after.at(other) == before.at(other) }
+
+  (was, now) = (before.root.all(), after.root.all())
+  (low, high) = (rank(was, start), rank(was, start + 1))
+  shift = now.size - was.size
+  unfold before.is_valid()
+  ranks_at(was, start)
+  rank_splits(was, start)
+  rank_splits(was, start + 1)
+  prove every i in 0..now.size {
+    if i < low {
+      now[i] == was[i]
+    } else if i >= high + shift {
+      now[i] == was[i - shift]
+    } else {
+      now[i] == entry
+    }
+  }
+
+  prove is_ascending(now) by {
+    unfold is_ascending(was)
+    unfold is_ascending(now)
+  }
+
+  prove after.is_valid() by { unfold after.is_valid() }
+  prove after.at(start) == entry by {
+    at_is(after, start)
+    if entry is not none { prove now[low] == entry }
+  }
+
+  prove every other: Int {
+    if other != start { after.at(other) == before.at(other) }
+  } by {
+    at_is(before, other)
+    at_is(after, other)
+    index = rank(was, other)
+    if before.at(other) is not none {
+      prove now[if other < start { index } else { index + shift }] == was[index]
+    }
+  }
+}
+
+// A range that starts with an entry adds up to that entry and the rest.
+pub proof fn digest_step(directory: Directory, start: Int, next: Int, end: Int) {
+  require directory.is_valid(), start < next <= end
+  require every other: Int {
+    if start < other < next { directory.at(other) is none }
+  }
+
+  claim directory.digest(start, end)
+    == followed(digest_of(directory.at(start)), directory.digest(next, end))
+
+  all = directory.root.all()
+  (low, middle, high) = (rank(all, start), rank(all, next), rank(all, end))
+  unfold directory.is_valid()
+  unfold directory.digest(start, end)
+  unfold directory.digest(next, end)
+  at_is(directory, start)
+  ranks_rise(all, start + 1, next)
+  ranks_rise(all, next, end)
+  after = rank(all, start + 1)
+  if after < middle {
+    rank_splits(all, start + 1)
+    rank_splits(all, next)
+    at_is(directory, all[after].start)
+  }
+
+  prove middle == after
+  digest_in_parts(all, low, middle, high)
+  if low < middle { digest_of_one(all, low) }
+}
+
+pub proof fn digest_of_nothing(directory: Directory, position: Int) {
+  claim directory.digest(position, position) is none
+
+  unfold directory.digest(position, position)
+}
