@@ -4,7 +4,11 @@
 // list aren't, so items that were never sorted take no memory here.
 pub type Joins { is_joined: List<Bool> }
 
-pub fn Joins.new() -> Joins { Joins { is_joined: [] } }
+pub fn Joins.new() -> Joins {
+  claim every index: Int { not result.has(index) }
+
+  Joins { is_joined: [] }
+}
 
 pub fn Joins.has(self, index: Int) -> Bool { @is_joined.get(index) == true }
 
@@ -12,6 +16,9 @@ pub fn Joins.count(self) -> Int { @is_joined.count(is_joined => is_joined) }
 
 // Makes a stretch start at an index. Returns 1 if that took a split, or else 0.
 pub fn Joins.cut(edit self, index: Int) -> Int {
+  claim result == Int((old self).has(index))
+  claim every other: Int { @has(other) == (other != index and (old self).has(other)) }
+
   if not @has(index) { return 0 }
   @is_joined[index] = false
   1
@@ -19,6 +26,11 @@ pub fn Joins.cut(edit self, index: Int) -> Int {
 
 // Joins all the items of a range, and returns how many merges that took.
 pub fn Joins.join(edit self, start: Int, end: Int) -> ignorable Int {
+  require 0 <= start < end
+  claim every index: Int {
+    @has(index) == (start < index < end or (old self).has(index))
+  }
+
   @is_joined.grow_to(end, false)
   merges = @is_joined[start + 1..end].count(is_joined => not is_joined)
   @is_joined[start + 1..end].fill(true)
@@ -27,13 +39,27 @@ pub fn Joins.join(edit self, start: Int, end: Int) -> ignorable Int {
 
 // Adds the joins of some items that follow the first `size`.
 pub fn Joins.append(edit self, size: Int, take more: Joins) {
+  proved require size >= 0, every index: Int { index < size or not @has(index) }
+  claim every index: Int {
+    @has(index) == if index < size { (old self).has(index) } else { more.has(index - size) }
+  }
+
   if more.is_joined.is_empty() { return }
+  @is_joined.truncate(size)
   @is_joined.grow_to(size, false)
   @is_joined.append(take more.is_joined)
 }
 
-// Removes and returns the joins from an index on.
+// Removes and returns the joins after an index, where a stretch then starts.
 pub fn Joins.split_off(edit self, index: Int) -> Joins {
+  require index >= 0
+  claim every other: Int { @has(other) == (other < index and (old self).has(other)) }
+  claim every other: Int {
+    result.has(other)
+      == (other > 0 and other <= Int.max_value() - index and (old self).has(index + other))
+  }
+
+  _ = @cut(index)
   if index < @is_joined.size {
     Joins { is_joined: @is_joined.split_off(index) }
   } else {

@@ -56,6 +56,27 @@ pub spec fn count_below<T: Owned>(items: [Item<T>], key: Int) -> Int {
   items.count(item => item.key < key)
 }
 
+pub spec fn lowest_key<T: Owned>(items: [Item<T>]) -> Int {
+  sorted(items, :ascending).first()?.key else 0
+}
+
+pub spec fn highest_key<T: Owned>(items: [Item<T>]) -> Int {
+  sorted(items, :ascending).last()?.key else 0
+}
+
+// Where a sort moves an item of a list that was in order already, one way or the other.
+pub spec fn moved_to<T: Owned>(
+  items: [Item<T>],
+  was: Direction,
+  direction: Direction,
+  index: Int,
+) -> Int {
+  require 0 <= index < items.size
+
+  (start, end) = run_around(items, index)
+  if was == direction { index } else { items.size - end + index - start }
+}
+
 // Whether a range has all the neighboring items with one key.
 pub spec fn is_run<T: Owned>(items: [Item<T>], start: Int, end: Int) -> Bool {
   0 <= start < end <= items.size

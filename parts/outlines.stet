@@ -1,6 +1,6 @@
 // What's known of a run of keys without reading them.
 import ../rangesort { Item }
-import ./orders { in_order, precedes }
+import ./orders { highest_key, in_order, lowest_key, precedes, sorted }
 import ./tries { Direction }
 
 // It `rises` if some key is above the one before it, and `falls` if some key is below.
@@ -174,4 +174,61 @@ proof fn outline_by_items<T: Owned>(items: [Item<T>], pieces: [Outline]) {
     outline_by_items(front, pieces[..front.size])
     outline_joined(front, last)
   }
+}
+
+pub proof fn outline_in_parts<T: Owned>(items: [Item<T>], start: Int, middle: Int, end: Int) {
+  require 0 <= start < middle < end <= items.size
+  claim outline_for(items[start..end])
+    == outline_for(items[start..middle]).then(outline_for(items[middle..end]))
+
+  outline_joined(items[start..middle], items[middle..end])
+  prove identical(items[start..end], items[start..middle] + items[middle..end])
+}
+
+pub proof fn outline_of_one<T: Owned>(items: [Item<T>], index: Int) {
+  require 0 <= index < items.size
+  claim outline_for(items[index..index + 1]) == Outline.sorted(items[index].key, items[index].key)
+
+  outline_in_order(items[index..index + 1], :ascending)
+}
+
+// A range is in order if its head and its tail are, and so is all from the one to the other.
+pub proof fn order_in_three<T: Owned>(
+  items: [Item<T>],
+  start: Int,
+  head_end: Int,
+  tail_start: Int,
+  end: Int,
+  direction: Direction,
+) {
+  require 0 <= start < head_end <= tail_start < end <= items.size
+  claim in_order(items[start..end], direction)
+    == (outline_for(items[head_end - 1..tail_start + 1]).is_sorted(direction)
+      and in_order(items[start..head_end], direction)
+      and in_order(items[tail_start..end], direction))
+
+  outline_of_one(items, head_end - 1)
+  outline_of_one(items, tail_start)
+  outline_in_parts(items, start, tail_start, end)
+  outline_in_parts(items, head_end - 1, tail_start, tail_start + 1)
+  if head_end < tail_start {
+    outline_in_parts(items, start, head_end, tail_start)
+    outline_in_parts(items, head_end - 1, head_end, tail_start)
+  }
+
+  outline_tells_order(items[start..end], direction)
+  outline_tells_order(items[start..head_end], direction)
+  outline_tells_order(items[tail_start..end], direction)
+}
+
+pub proof fn outline_of_sort<T: Owned>(items: [Item<T>], direction: Direction) {
+  require items.size > 0
+  claim outline_for(sorted(items, direction))
+    == Outline.running(direction, lowest_key(items), highest_key(items))
+
+  all = sorted(items, direction)
+  orders.sorted_in_order(items, direction)
+  outline_in_order(all, direction)
+  orders.extremes_in_order(all, direction)
+  orders.sorted_again(items, direction, :ascending)
 }

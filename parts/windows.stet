@@ -1,6 +1,6 @@
 // Says which of a trie's items a stretch holds, when several stretches share the trie.
 import ../rangesort { Item }
-import ./orders { in_order, is_run, key_total, run_around, sorted }
+import ./orders { in_order, is_run, key_total, moved_to, run_around, sorted }
 import ./tries { Direction }
 
 // The trie's items were dealt out to its stretches in one direction. This one got the keys of the
@@ -77,6 +77,34 @@ pub spec fn Window.item_rank<T: Owned>(self, items: [Item<T>], offset: Int) -> I
   @tied_rank(@key_rank(offset), start, end)
 }
 
+// How many of the trie's items were dealt out before this stretch's.
+pub spec fn Window.dealt_before(self, size: Int) -> Int {
+  if @dealt is :ascending { @low } else { size - @high }
+}
+
+// Whether dealing the items, and then sorting the stretch, takes the one of a rank to an offset.
+pub spec fn Window.moves<T: Owned>(self, items: [Item<T>], rank: Int, offset: Int) -> Bool {
+  require @fits(items.size), 0 <= rank < items.size
+
+  first = @dealt_before(items.size)
+  held = sorted(items, @dealt)[first..first + @high - @low]
+  index = moved_to(items, :ascending, @dealt, rank) - first
+  0 <= index < held.size and moved_to(held, @dealt, @direction, index) == offset
+}
+
+pub proof fn shown_at<T: Owned>(window: Window, items: [Item<T>], offset: Int) {
+  require window.fits(items.size),
+    in_order(items, :ascending),
+    0 <= offset < window.high - window.low
+
+  spec rank = window.item_rank(items, offset)
+  claim identical(window.shows(items)[offset], items[rank]), window.moves(items, rank, offset)
+
+  (start, end) = run_around(items, window.key_rank(offset))
+  unfold window.item_rank(items, offset)
+  shown_item(window, items, offset, start, end)
+}
+
 pub proof fn shown_key<T: Owned>(window: Window, items: [Item<T>], offset: Int) {
   require window.fits(items.size),
     in_order(items, :ascending),
@@ -113,6 +141,7 @@ pub proof fn shown_item<T: Owned>(
   spec rank = window.tied_rank(window.key_rank(offset), start, end)
   claim start <= rank < end
   claim identical(window.shows(items)[offset], items[rank])
+  claim window.moves(items, rank, offset)
 
   (size, dealt) = (window.high - window.low, sorted(items, window.dealt))
   is_up = window.dealt is :ascending
@@ -129,6 +158,8 @@ pub proof fn shown_item<T: Owned>(
   prove from <= index < to
   run_in_slice(dealt, dealt_start, dealt_start + end - start, first, first + size)
   prove identical(held[index], items[rank])
+  orders.only_one_run(items, rank, start, end)
+  orders.only_one_run(held, index, from, to)
   if window.dealt == window.direction {
     orders.sorted_already(held, window.dealt)
   } else {

@@ -411,11 +411,32 @@ pub proof fn turned_run<T: Owned>(
     sorted(items[end..], direction) + items[start..end] + sorted(items[..start], direction),
   )
 
-  (front, run, back) = (items[..start], items[start..end], items[end..])
+  prove identical(items, items[..start] + items[start..end] + items[end..])
+
+  turned_with(items, was, direction, start, end, items[start..end])
+}
+
+proof fn turned_with<T: Owned>(
+  items: [Item<T>],
+  was: Direction,
+  direction: Direction,
+  start: Int,
+  end: Int,
+  run: [Item<T>],
+) {
+  require was != direction,
+    in_order(items, was),
+    is_run(items, start, end),
+    keys_within(run, items[start].key, items[start].key)
+  claim identical(
+    sorted(items[..start] + run + items[end..], direction),
+    sorted(items[end..], direction) + run + sorted(items[..start], direction),
+  )
+
+  (front, back) = (items[..start], items[end..])
   key = items[start].key
   prove every i in 0..start { precedes(items[i].key, key, was) }
   prove every i in end..items.size { precedes(key, items[i].key, was) }
-  prove identical(items, front + run + back)
   sorted_already(run, direction)
   if was is :ascending {
     sorted_either_way(front, run, direction, key)
@@ -424,6 +445,41 @@ pub proof fn turned_run<T: Owned>(
     sorted_either_way(run, front, direction, key + 1)
     sorted_either_way(back, front + run, direction, key)
   }
+}
+
+// Taking an item out, or exchanging it for a tie, comes to the same before a sort as after it.
+pub proof fn sorted_spliced<T: Owned>(
+  items: [Item<T>],
+  was: Direction,
+  direction: Direction,
+  index: Int,
+  added: [Item<T>],
+) {
+  require in_order(items, was),
+    0 <= index < items.size,
+    keys_within(added, items[index].key, items[index].key)
+
+  spec at = moved_to(items, was, direction, index)
+  spec all = sorted(items, direction)
+  claim 0 <= at < items.size
+  claim identical(
+    sorted(items[..index] + added + items[index + 1..], direction),
+    all[..at] + added + all[at + 1..],
+  )
+
+  if was == direction {
+    sorted_already(items, direction)
+    sorted_already(items[..index] + added + items[index + 1..], direction)
+    return
+  }
+
+  (start, end) = run_around(items, index)
+  run = items[start..index] + added + items[index + 1..end]
+  turned_run(items, was, direction, start, end)
+  turned_with(items, was, direction, start, end, run)
+  prove identical(items[..index] + added + items[index + 1..], items[..start] + run + items[end..])
+  prove identical(all[..at], sorted(items[end..], direction) + items[start..index])
+  prove identical(all[at + 1..], items[index + 1..end] + sorted(items[..start], direction))
 }
 
 pub proof fn turned_item<T: Owned>(
@@ -565,4 +621,55 @@ pub proof fn same_keys_total<T: Owned>(a: [Item<T>], b: [Item<T>]) {
   claim key_total(a) == key_total(b)
 
   if a.size > 0 { same_keys_total(a[..a.size - 1], b[..a.size - 1]) }
+}
+
+pub proof fn count_in_parts<T: Owned>(
+  items: [Item<T>],
+  start: Int,
+  middle: Int,
+  end: Int,
+  key: Int,
+) {
+  require 0 <= start <= middle <= end <= items.size
+  claim count_below(items[start..end], key)
+    == count_below(items[start..middle], key) + count_below(items[middle..end], key)
+}
+
+proof fn within_extremes<T: Owned>(items: [Item<T>], low: Int, high: Int) {
+  require items.size > 0
+  claim keys_within(items, low, high) == (low <= lowest_key(items) and highest_key(items) <= high)
+
+  all = sorted(items, :ascending)
+  sorted_within(items, :ascending, low, high)
+  sorted_in_order(items, :ascending)
+  prove every i in 0..all.size { all[0].key <= all[i].key <= all[all.size - 1].key }
+}
+
+pub proof fn extremes_joined<T: Owned>(a: [Item<T>], b: [Item<T>]) {
+  require a.size > 0, b.size > 0
+  claim lowest_key(a + b) == min(lowest_key(a), lowest_key(b))
+  claim highest_key(a + b) == max(highest_key(a), highest_key(b))
+
+  extremes_bound(a, b, lowest_key(a + b), highest_key(a + b))
+  extremes_bound(a, b, min(lowest_key(a), lowest_key(b)), max(highest_key(a), highest_key(b)))
+}
+
+proof fn extremes_bound<T: Owned>(a: [Item<T>], b: [Item<T>], low: Int, high: Int) {
+  require a.size > 0, b.size > 0
+  claim (low <= lowest_key(a + b) and highest_key(a + b) <= high)
+    == (low <= min(lowest_key(a), lowest_key(b)) and max(highest_key(a), highest_key(b)) <= high)
+
+  within_joined(a, b, low, high)
+  within_extremes(a, low, high)
+  within_extremes(b, low, high)
+  within_extremes(a + b, low, high)
+}
+
+pub proof fn extremes_in_order<T: Owned>(items: [Item<T>], direction: Direction) {
+  require items.size > 0, in_order(items, direction)
+  claim lowest_key(items) == min(items[0].key, items[items.size - 1].key)
+  claim highest_key(items) == max(items[0].key, items[items.size - 1].key)
+
+  turned_key(items, direction, :ascending, 0)
+  turned_key(items, direction, :ascending, items.size - 1)
 }
