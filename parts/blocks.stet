@@ -11,11 +11,13 @@
 // Positions here are the row's, and have to be in the block.
 import ../rangesort { Item }
 import ./joins { Joins }
-import ./orders
-import ./outlines { Outline, outline_of }
+import ./orders { count_below, highest_key, in_order, key_total, lowest_key, sorted }
+import ./outlines { Outline, chained, outline_for, outline_of }
 import ./tallies { tally_of }
 import ./tries { Direction, Forest, Spot, Trie }
 import ./windows { Window }
+
+part block_rules, proofs/blocks
 
 // Either one stretch of the trie's items, or some singles.
 type Part {
@@ -45,10 +47,14 @@ pub type Block<T: Owned> {
   pub readonly end: Int,
   pub readonly trie: Trie?,
   dealt: Direction,  // Read this way, the trie has the first stretch's items first, and so on.
-  pub singles: List<Item<T>>,
+  pub readonly singles: List<Item<T>>,
   singles_total: i128 = 0,
   joins: Joins = Joins.new(),
   parts: List<Part>,
+
+  // These are for the proofs: all its items in the list's order, and the trie's in order of rank.
+  pub readonly items: ProofOnly<List<Item<T>>> = proof_only([]),
+  pub readonly held: ProofOnly<List<Item<T>>> = proof_only([]),
 }
 
 pub type Place = single(Int) | in_trie(Spot)
@@ -57,18 +63,81 @@ pub fn Block.empty() -> Block<T> {
   Block { start: 0, end: 0, trie: none, dealt: :ascending, singles: [], parts: [] }
 }
 
-pub fn Block.of_singles(start: Int, take singles: List<Item<T>>) -> Block<T> {
+pub fn Block.of_singles(
+  start: Int,
+  take singles: List<Item<T>>,
+  take joins: Joins = Joins.new(),
+) -> Block<T> {
+  proved require 0 <= start < start + singles.size <= tries.max_size
+  proved require every index: Int {
+    if joins.has(index) { 0 < index < singles.size }
+  }
+
+  claim result.is_valid(),
+    result.start == start,
+    result.trie is none,
+    identical(result.items, singles)
+  claim every position in start + 1..result.end {
+    result.is_joined(position) == joins.has(position - start)
+  }
+
   end = start + singles.size
   outline = outline_of(singles)
   part = Part { start: u32(start), end: u32(end), dealt_before: 0, direction: none, outline }
   singles_total = tally_of(singles).total()
-  Block { start, end, trie: none, dealt: :ascending, singles, singles_total, parts: [part] }
+  block = Block<T> {
+    items: proof_only(singles),
+    start,
+    end,
+    trie: none,
+    dealt: :ascending,
+    singles,
+    singles_total,
+    joins,
+    parts: [part],
+  }
+
+  proof one_part(block)
+  block
 }
 
-pub fn Block.of_trie(start: Int, trie: Trie, direction: Direction, outline: Outline) -> Block<T> {
+pub fn Block.of_trie(
+  forest: Forest<T>,
+  start: Int,
+  trie: Trie,
+  direction: Direction,
+  outline: Outline,
+) -> Block<T> {
+  spec items = sorted(forest.items_of(trie), direction)
+  proved require forest.is_valid(),
+    0 <= start < start + items.size <= tries.max_size,
+    outline == outline_for(items)
+  claim result.is_in(forest),
+    result.start == start,
+    result.trie == trie,
+    identical(result.items, items)
+  claim every position in start + 1..result.end { result.is_joined(position) }
+
   end = start + trie.size()
   part = Part { start: u32(start), end: u32(end), dealt_before: 0, direction, outline }
-  Block { start, end, trie, dealt: direction, singles: [], parts: [part] }
+  block = Block<T> {
+    start,
+    end,
+    trie,
+    dealt: direction,
+    singles: [],
+    parts: [part],
+    items: proof_only(items),
+    held: proof_only(forest.items_of(trie)),
+  }
+
+  proof {
+    tries.trie_facts(forest, trie)
+    tries.trie_is_sorted(forest, trie)
+    one_part(block)
+  }
+
+  block
 }
 
 pub fn Block.size(self) -> Int { @end - @start }
@@ -77,12 +146,32 @@ pub fn Block.stretch_count(self) -> Int {
   @singles.size - @joins.count() + @parts.count(part => part.direction is not none)
 }
 
-pub fn Block.outline(self) -> Outline { Outline.of(@parts, part => part.outline) }
+pub fn Block.outline(self) -> Outline {
+  proved require @is_valid()
+  claim result == outline_for(@items)
+
+  proof {
+    block_facts(self)
+    parts_outline(self, @parts.size)
+  }
+
+  Outline.of(@parts, part => part.outline)
+}
 
 // Returns the lowest key and the highest, if the block has a trie. Each part is then in order.
 pub fn Block.key_range(self) -> (Int, Int) {
+  proved require @is_valid(), @trie is not none
+  claim result.0 == lowest_key(@items), result.1 == highest_key(@items)
+
   var lowest = Int.max_value(), highest = Int.min_value()
-  for part in @parts {
+  proof block_facts(self)
+  for index, part in @parts {
+    invariant lowest
+      == if index == 0 { Int.max_value() } else { lowest_key(@slice(@start, @edge(index))) }
+    invariant highest
+      == if index == 0 { Int.min_value() } else { highest_key(@slice(@start, @edge(index))) }
+
+    proof part_extremes(self, index)
     lowest = min(lowest, min(part.outline.first, part.outline.last))
     highest = max(highest, max(part.outline.first, part.outline.last))
   }
@@ -90,19 +179,46 @@ pub fn Block.key_range(self) -> (Int, Int) {
   (lowest, highest)
 }
 
-pub fn Block.whole_total(self) -> i128 { (@trie?.tally.total() else 0) + @singles_total }
+pub fn Block.whole_total(self) -> i128 {
+  proved require @is_valid()
+  claim result == key_total(@items)
+
+  proof {
+    block_facts(self)
+    whole_total_is(self)
+  }
+
+  (@trie?.tally.total() else 0) + @singles_total
+}
 
 pub fn Block.locate(self, forest: Forest<T>, position: Int) -> Place {
+  proved require @is_in(forest), @start <= position < @end
+  claim @keeps_at(forest, position, result)
+
   part = @parts[@index_of(position)]
-  if part.direction is none { return :single(@single_index(part, position)) }
-  :in_trie(forest.locate(@shared_trie(), @window(part), position - part.start))
+  proof part_facts(self, @index_at(position))
+  if part.direction is none {
+    prove identical(@items[position - @start], @slice(part.start, part.end)[position - part.start])
+    return :single(@single_index(part, position))
+  }
+
+  window = @window(part, proof_only(position))
+  proof {
+    held_in_order(self)
+    windows.shown_at(window, @held, position - part.start)
+    unfold @rank_at(position)
+  }
+
+  :in_trie(forest.locate(@shared_trie(), window, position - part.start))
 }
 
 // Starts to load the keys around a position.
 pub fn Block.prefetch(self, forest: Forest<T>, position: Int) {
+  proved require @is_in(forest), @start <= position < @end
+
   part = @parts[@index_of(position)]
   if part.direction is none { return }
-  forest.prefetch(@shared_trie(), @window(part).rank(position - part.start))
+  forest.prefetch(@shared_trie(), @window(part, proof_only(position)).rank(position - part.start))
 }
 
 // Adds to `out` the items of a range, which may go on past the block.
@@ -113,22 +229,47 @@ pub fn Block.collect<T: Owned + Copy>(
   end: Int,
   edit out: List<Item<T>>,
 ) {
-  for part in @parts[@index_of(start)..] {
+  proved require @is_in(forest), @start <= start < @end, start < end
+  claim identical(out, old out + @slice(start, min(end, @end)))
+
+  first = @index_of(start)
+  for index in first..@parts.size {
+    invariant index == first or start < @edge(index) < end
+    invariant identical(out, old out + @slice(start, max(start, @edge(index))))
+
+    part = @parts[index]
     (from, to) = (max(start, part.start), min(end, part.end))
+    proof {
+      part_facts(self, index)
+      index_is(self, index, from)
+    }
+
+    spec done = out
     if part.direction is none {
       out.extend(@singles_in(part, from, to))
     } else {
-      forest.collect(@shared_trie(), @window(part), from - part.start, to - part.start, edit out)
+      window = @window(part, proof_only(from))
+      forest.collect(@shared_trie(), window, from - part.start, to - part.start, edit out)
     }
 
+    prove identical(
+      @slice(from, to),
+      @slice(part.start, part.end)[from - part.start..to - part.start],
+    )
+    prove identical(out, done + @slice(from, to))
     if to == end { return }
   }
 }
 
 pub fn Block.total(self, forest: Forest<T>, start: Int, end: Int) -> i128 {
+  proved require @is_in(forest), @start <= start < end <= @end
+  claim result == key_total(@slice(start, end))
+
   (first, last) = (@parts[@index_of(start)], @parts[@index_of(end - 1)])
+  proof ends_facts(self, start, end)
   if first.start == last.start { return @part_total(forest, first, start, end) }
 
+  proof total_between(self, @index_at(start) + 1, @index_at(end - 1))
   var total = @singles_total_in(@single_index(first, first.end), @single_index(last, last.start))
   if @trie is some(trie) {
     dealt_through_first = first.dealt_before
@@ -137,26 +278,52 @@ pub fn Block.total(self, forest: Forest<T>, start: Int, end: Int) -> i128 {
     total += forest.total(trie, low, high)
   }
 
+  prove total == key_total(@slice(first.end, last.start))
+  proof {
+    orders.total_in_parts(@items, start - @start, first.end - @start, last.start - @start)
+    orders.total_in_parts(@items, start - @start, last.start - @start, end - @start)
+  }
+
   total + @part_total(forest, first, start, first.end) + @part_total(forest, last, last.start, end)
 }
 
 fn Block.part_total(self, forest: Forest<T>, part: Part, start: Int, end: Int) -> i128 {
+  proved require @is_in(forest), @is_in_part(part, start, end)
+  claim result == key_total(@slice(start, end))
+
+  proof range_facts(self, part, start, end)
   if part.direction is none {
     return @singles_total_in(@single_index(part, start), @single_index(part, end))
   }
 
-  (low, high) = @window(part).ranks(start - part.start, end - part.start)
+  window = @window(part, proof_only(start))
+  proof {
+    held_in_order(self)
+    windows.shown_total(window, @held, start - part.start, end - part.start)
+  }
+
+  (low, high) = window.ranks(start - part.start, end - part.start)
   forest.total(@shared_trie(), low, high)
 }
 
 // Totals a range of indexes of the singles, by reading those inside it or else those outside.
 fn Block.singles_total_in(self, start: Int, end: Int) -> i128 {
+  proved require @is_valid(), 0 <= start <= end <= @singles.size
+  claim result == key_total(@singles[start..end])
+
+  proof {
+    block_facts(self)
+    orders.total_in_parts(@singles, 0, start, end)
+    orders.total_in_parts(@singles, 0, end, @singles.size)
+  }
+
   if 2 * (end - start) <= @singles.size { return tally_of(@singles[start..end]).total() }
   @singles_total - (tally_of(@singles[..start]) + tally_of(@singles[end..])).total()
 }
 
 pub fn Block.is_sorted(self, forest: Forest<T>, start: Int, end: Int, wanted: Direction) -> Bool {
-  claim if @has_stretch(start, end, wanted) { result }
+  proved require @is_in(forest), @start <= start < end <= @end
+  claim result == in_order(@slice(start, end), wanted)
 
   index = @index_of(start)
   first = @parts[index]
@@ -165,8 +332,38 @@ pub fn Block.is_sorted(self, forest: Forest<T>, start: Int, end: Int, wanted: Di
   // The outlines cover all but the parts at the two ends, which may be only partly in the range.
   last_index = @index_of(end - 1)
   last = @parts[last_index]
+  spec from = first.end - 1 - @start
+  proof {
+    ends_facts(self, start, end)
+    outlines.outline_of_one(@items, from)
+  }
+
   var between = first.outline.last_key()
-  for part in @parts[index + 1..last_index] { between = between.then(part.outline) }
+  for at in index + 1..last_index {
+    invariant first.end <= @edge(at) <= @end,
+      between == outline_for(@items[from..@edge(at) - @start])
+
+    proof {
+      part_facts(self, at)
+      outlines.outline_in_parts(@items, from, @edge(at) - @start, @edge(at + 1) - @start)
+    }
+
+    between = between.then(@parts[at].outline)
+  }
+
+  proof {
+    outlines.outline_of_one(@items, last.start - @start)
+    outlines.outline_in_parts(@items, from, last.start - @start, last.start - @start + 1)
+    outlines.order_in_three(
+      @items,
+      start - @start,
+      from + 1,
+      last.start - @start,
+      end - @start,
+      wanted,
+    )
+  }
+
   between.then(last.outline.first_key()).is_sorted(wanted)
     and @is_part_sorted(forest, first, start, first.end, wanted)
     and @is_part_sorted(forest, last, last.start, end, wanted)
@@ -180,6 +377,14 @@ fn Block.is_part_sorted(
   end: Int,
   wanted: Direction,
 ) -> Bool {
+  proved require @is_in(forest), @is_in_part(part, start, end)
+  claim result == in_order(@slice(start, end), wanted)
+
+  proof {
+    range_facts(self, part, start, end)
+    order_in_part(self, part, start, end, wanted)
+  }
+
   if part.direction == wanted { return true }
   if part.direction is none {
     return part.outline.is_sorted(wanted)
@@ -187,7 +392,7 @@ fn Block.is_part_sorted(
   }
 
   // A stretch that runs the other way is only in order where all of its keys are equal.
-  (low, high) = @window(part).ranks(start - part.start, end - part.start)
+  (low, high) = @window(part, proof_only(start)).ranks(start - part.start, end - part.start)
   forest.are_tied(@shared_trie(), low, high - 1)
 }
 
@@ -250,7 +455,8 @@ pub fn Block.split_part(edit self, forest: Forest<T>, position: Int) -> Int {
 
   (head, tail) = if part.direction is some(direction) {
     @dealt = direction
-    (before, after) = forest.keys_at_gap(@shared_trie(), @window(part), position - part.start)
+    (before, after) =
+      forest.keys_at_gap(@shared_trie(), @window(part, proof_only(position)), position - part.start)
     (part.head(position, before), part.tail(position, after, position - part.start))
   } else {
     (
@@ -319,7 +525,7 @@ pub fn Block.replace_in_place(
   var trie = @shared_trie()
   index = @index_of(position)
   part = @parts[index]
-  window = @window(part)
+  window = @window(part, proof_only(position))
   offset = position - part.start
   (has_head, has_tail) = (offset > 0, position + 1 < part.end)
   single = Part {
@@ -368,9 +574,7 @@ pub fn pack<T: Owned>(
   joins.append(items.size, later_joins)
   items.reserve_exact(later_items.size)
   items.append(later_items)
-  var block = Block.of_singles(start, items)
-  block.joins = joins
-  block
+  Block.of_singles(start, items, joins)
 }
 
 // Returns the items in the list's order, and which of them are joined.
@@ -396,6 +600,8 @@ fn Block.into_items(take self, edit forest: Forest<T>) -> (List<Item<T>>, Joins)
 
   (items, joins)
 }
+
+pub fn Block.into_singles(take self) -> List<Item<T>> { take @singles }
 
 // Adds the singles of a block that has a trie to that, and returns it.
 pub fn Block.into_trie(take self, edit forest: Forest<T>) -> Trie {
@@ -430,13 +636,6 @@ fn rank_among_ties(parts: [Part], dealt: Direction, trie_size: Int, low: Int, hi
   low + (ahead - ahead_of_ties).clamp(tied_singles, high - low)
 }
 
-// Whether a range lies inside one stretch that runs in this direction.
-pub spec fn Block.has_stretch(self, start: Int, end: Int, direction: Direction) -> Bool {
-  @parts.get(@index_of(start)) is some(part)
-    and end <= min(part.end, @end)
-    and part.direction == direction
-}
-
 // A stretch that has the whole trie may as well have been dealt in its own direction.
 fn Block.is_as_dealt(self, part: Part) -> Bool {
   part.direction is some(direction)
@@ -444,16 +643,42 @@ fn Block.is_as_dealt(self, part: Part) -> Bool {
 }
 
 inline fn Block.index_of(self, position: Int) -> Int {
-  @parts.partition_point(part => part.end <= position)
+  proved require @is_valid(), @start <= position < @end
+  claim result == @index_at(position), 0 <= result < @parts.size
+  claim @start <= @parts[result].start <= position < @parts[result].end <= @end
+
+  index = @parts.partition_point(part => part.end <= position)
+  proof {
+    block_facts(self)
+    if index > 0 { part_facts(self, index - 1) }
+    part_facts(self, index)
+    index_is(self, index, position)
+  }
+
+  index
 }
 
 fn Block.shared_trie(self) -> Trie { @trie else panic("a block with a stretch has a trie") }
 
-inline fn Block.window(self, stretch: Part) -> Window {
+// The proof is told one of the stretch's positions.
+inline fn Block.window(self, stretch: Part, position: ProofOnly<Int>) -> Window {
+  proved require @is_valid(), @is_in_part(stretch, position, position + 1)
+  claim result == @window_of(stretch),
+    result.fits(@held.size),
+    stretch.direction == result.direction
+  claim identical(result.shows(@held), @slice(stretch.start, stretch.end))
+
+  direction = stretch.direction else panic("it's a stretch")
+  proof {
+    block_facts(self)
+    position_facts(self, position)
+    stretch_facts(self, @index_at(position), direction)
+  }
+
   dealt_before = Int(stretch.dealt_before)
   all = Window.whole(@shared_trie().size(), @dealt)
   (low, high) = all.ranks(dealt_before, dealt_before + stretch.size())
-  Window { low, high, dealt: @dealt, direction: stretch.direction else panic("it's a stretch") }
+  Window { low, high, dealt: @dealt, direction }
 }
 
 // Returns how many singles lie before a position in a part, or at its end.

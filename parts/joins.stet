@@ -10,7 +10,7 @@ pub fn Joins.new() -> Joins {
   Joins { is_joined: [] }
 }
 
-pub fn Joins.has(self, index: Int) -> Bool { @is_joined.get(index) == true }
+pub spec fn Joins.has(self, index: Int) -> Bool { @is_joined.get(index) == true }
 
 pub fn Joins.count(self) -> Int { @is_joined.count(is_joined => is_joined) }
 
@@ -19,7 +19,7 @@ pub fn Joins.cut(edit self, index: Int) -> Int {
   claim result == Int((old self).has(index))
   claim every other: Int { @has(other) == (other != index and (old self).has(other)) }
 
-  if not @has(index) { return 0 }
+  if @is_joined.get(index) != true { return 0 }
   @is_joined[index] = false
   1
 }
@@ -55,8 +55,7 @@ pub fn Joins.split_off(edit self, index: Int) -> Joins {
   require index >= 0
   claim every other: Int { @has(other) == (other < index and (old self).has(other)) }
   claim every other: Int {
-    result.has(other)
-      == (other > 0 and other <= Int.max_value() - index and (old self).has(index + other))
+    result.has(other) == (other > 0 and (old self).has(index + other))
   }
 
   _ = @cut(index)

@@ -84,8 +84,6 @@ pub fn Row.total(self, start: Int, end: Int) -> i128 {
 }
 
 pub fn Row.is_sorted(self, start: Int, end: Int, direction: Direction) -> Bool {
-  claim if @is_inside_stretch(start, end, direction) { result }
-
   if end - start < 2 { return true }
   first_entry = @directory.find(start)
   first = @blocks.slots[first_entry.id]
@@ -102,7 +100,6 @@ pub fn Row.is_sorted(self, start: Int, end: Int, direction: Direction) -> Bool {
 }
 
 pub fn Row.sort(edit self, start: Int, end: Int, direction: Direction) {
-  claim if (old self).is_inside_stretch(start, end, direction) { identical(self, old self) }
   claim if (old self).is_sorted(start, end, direction) {
     identical(self, old self)
       and Forest.split_at never called
@@ -152,7 +149,7 @@ fn Row.merge_blocks(edit self, start: Int, end: Int, direction: Direction) {
   // Each stretch has been counted as it was taken, and the first wasn't merged into another.
   @work.merges -= 1
   outline = Outline.running(direction, whole.lowest, whole.highest)
-  @add(Block.of_trie(start, whole.trie, direction, outline))
+  @add(Block.of_trie(@forest, start, whole.trie, direction, outline))
 }
 
 // A trie that a sort is putting together, with its lowest key and its highest.
@@ -247,18 +244,18 @@ fn Row.split_block(edit self, position: Int) {
 // Takes the block at `start` out of the row, or else all the blocks of single items from there to
 // `limit` that come before another kind. Returns a trie of their items.
 fn Row.take_blocks(edit self, start: Int, limit: Int) -> Sorted {
-  var block = @take_block(start)
+  block = @take_block(start)
   @work.merges += block.stretch_count()
   if block.trie is not none {
     (lowest, highest) = block.key_range()
     return Sorted { trie: block.into_trie(edit @forest), lowest, highest }
   }
 
-  var singles = block.singles.take()
+  var singles = block.into_singles()
   while start + singles.size < limit and @block_at(start + singles.size).trie is none {
-    var later = @take_block(start + singles.size)
+    later = @take_block(start + singles.size)
     @work.merges += later.stretch_count()
-    singles.append(later.singles.take())
+    singles.append(later.into_singles())
   }
 
   trie = @forest.gather(singles)
@@ -284,10 +281,4 @@ fn Row.enter(edit self, id: u32) {
 
 fn Row.block_at(self, position: Int) -> edit Block<T> {
   @blocks.slots[@directory.find(position).id]
-}
-
-// Whether a range lies inside one stretch that runs in this direction. One of a single item runs
-// both ways.
-pub spec fn Row.is_inside_stretch(self, start: Int, end: Int, direction: Direction) -> Bool {
-  end - start < 2 or @block_at(start).has_stretch(start, end, direction)
 }
