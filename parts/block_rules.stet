@@ -48,10 +48,27 @@ pub spec fn Block.is_joined(self, position: Int) -> Bool {
 pub spec fn Block.shows_at(self, before: Block<T>, position: Int, items: [Item<T>]) -> Bool {
   @start == before.start
     and @end == before.end
-    and identical(
-      @items,
-      before.slice(@start, position) + items + before.slice(position + items.size, @end),
-    )
+    and identical(@items, before.spliced(position, items))
+}
+
+spec fn Block.spliced(self, position: Int, items: [Item<T>]) -> [Item<T>] {
+  @slice(@start, position) + items + @slice(position + items.size, @end)
+}
+
+pub spec fn Block.is_one_stretch(self, start: Int, end: Int) -> Bool {
+  not @is_joined(start)
+    and not @is_joined(end)
+    and every position in start + 1..end { @is_joined(position) }
+}
+
+// Whether the parts are as they were, but that none now lies across a position.
+pub spec fn Block.is_split_from(self, before: Block<T>, position: Int) -> Bool {
+  every at in @start..@end {
+    (part, was) = (@part_at(at), before.part_at(at))
+    part.direction == was.direction
+      and part.start == (if was.start < position <= at { position } else { Int(was.start) })
+      and part.end == if at < position < was.end { position } else { Int(was.end) }
+  }
 }
 
 // Whether a call has at most regrouped the items.

@@ -14,10 +14,10 @@ import ./joins { Joins }
 import ./orders { count_below, highest_key, in_order, key_total, lowest_key, sorted }
 import ./outlines { Outline, chained, outline_for, outline_of }
 import ./tallies { tally_of }
-import ./tries { Direction, Forest, Spot, Trie }
+import ./tries { Direction, Forest, Seat, Spot, Trie }
 import ./windows { Window }
 
-part block_rules, proofs/blocks
+part block_editing, block_rules, proofs/block_editing, proofs/blocks
 
 // Either one stretch of the trie's items, or some singles.
 type Part {
@@ -394,246 +394,6 @@ fn Block.is_part_sorted(
   // A stretch that runs the other way is only in order where all of its keys are equal.
   (low, high) = @window(part, proof_only(start)).ranks(start - part.start, end - part.start)
   forest.are_tied(@shared_trie(), low, high - 1)
-}
-
-// Whether a range is inside one stretch, which can be split there while the trie stays whole.
-pub fn Block.can_split_in_place(self, start: Int, end: Int, part_limit: Int) -> Bool {
-  part = @parts[@index_of(start)]
-  end <= part.end and @is_as_dealt(part) and @parts.size < part_limit
-}
-
-// Sorts a range for which `can_split_in_place` holds, and returns how many splits that took.
-pub fn Block.sort_in_place(
-  edit self,
-  forest: Forest<T>,
-  start: Int,
-  end: Int,
-  direction: Direction,
-) -> Int {
-  splits = @split_part(forest, start) + @split_part(forest, end)
-  edit part = @parts[@index_of(start)]
-  part.direction = direction
-  part.outline = Outline.sorted(part.outline.last, part.outline.first)
-  splits
-}
-
-// Whether a range has only singles, all in one part.
-pub fn Block.has_singles(self, start: Int, end: Int) -> Bool {
-  part = @parts[@index_of(start)]
-  part.direction is none and end <= part.end
-}
-
-// Sorts a range for which `has_singles` holds. Returns how many splits that took, and merges.
-pub fn Block.sort_singles(edit self, start: Int, end: Int, direction: Direction) -> (Int, Int) {
-  index = @index_of(start)
-  part = @parts[index]
-  (from, to) = (@single_index(part, start), @single_index(part, end))
-  orders.sort(edit @singles[from..to], direction)
-  @parts[index].outline = outline_of(@singles_in(part, part.start, part.end))
-  (@joins.cut(from) + @joins.cut(to), @joins.join(from, to))
-}
-
-// Whether a position is inside a stretch that has been sorted against the way it was dealt. Its
-// halves wouldn't be slices of the trie, so it needs a trie of its own before it can be split.
-pub fn Block.is_inside_turned_stretch(self, position: Int) -> Bool {
-  part = @parts[@index_of(position)]
-  part.direction is not none and part.start < position and not @is_as_dealt(part)
-}
-
-pub fn Block.part_around(self, position: Int) -> (Int, Int) {
-  part = @parts[@index_of(position)]
-  (part.start, part.end)
-}
-
-// Makes a part start at a position that no turned stretch is around, unless that's the block's end.
-// Returns 1 if it took a split of a stretch, or else 0.
-pub fn Block.split_part(edit self, forest: Forest<T>, position: Int) -> Int {
-  if position == @end { return 0 }
-  index = @index_of(position)
-  part = @parts[index]
-  if part.start == position { return 0 }
-
-  (head, tail) = if part.direction is some(direction) {
-    @dealt = direction
-    (before, after) =
-      forest.keys_at_gap(@shared_trie(), @window(part, proof_only(position)), position - part.start)
-    (part.head(position, before), part.tail(position, after, position - part.start))
-  } else {
-    (
-      Part {
-        ..part,
-        end: u32(position),
-        outline: outline_of(@singles_in(part, part.start, position)),
-      },
-      Part {
-        ..part,
-        start: u32(position),
-        outline: outline_of(@singles_in(part, position, part.end)),
-      },
-    )
-  }
-
-  @parts[index] = head
-  @parts.insert(index + 1, tail)
-  if part.direction is none { @joins.cut(@single_index(part, position)) } else { 1 }
-}
-
-// Ends the block where one of its later parts starts, and returns the rest.
-pub fn Block.split_off(edit self, edit forest: Forest<T>, position: Int) -> Block<T> {
-  var parts = @parts.split_off(@index_of(position))
-  dealt_before = parts[0].dealt_before
-  singles = @singles.split_off(@single_index(parts[0], position))
-  joins = @joins.split_off(@singles.size)
-  for edit part in parts { part.dealt_before -= dealt_before }
-  singles_total = tally_of(singles).total()
-  @singles_total -= singles_total
-  if @trie is none { @singles.shrink_to_fit() }
-
-  var trie: Trie? = none
-  if @trie is some(whole) { (@trie, trie) = forest.split_at(whole, @dealt, dealt_before) }
-  end = replace(edit @end, position)
-  Block { start: position, end, trie, dealt: @dealt, singles, singles_total, joins, parts }
-}
-
-// Puts an item in the place of a single. Returns that, and how many splits it took.
-pub fn Block.replace_single(edit self, position: Int, take item: Item<T>) -> (Item<T>, Int) {
-  index = @index_of(position)
-  part = @parts[index]
-  at = @single_index(part, position)
-  splits = if item.key == @singles[at].key { 0 } else { @joins.cut(at) + @joins.cut(at + 1) }
-  @singles_total += item.key
-  old_item = replace(edit @singles[at], item)
-  @singles_total -= old_item.key
-  @parts[index].outline = outline_of(@singles_in(part, part.start, part.end))
-  (old_item, splits)
-}
-
-// Puts an item in the place of the trie's one at a spot, which has the same key, and returns that.
-pub fn Block.exchange(self, edit forest: Forest<T>, spot: Spot, take item: Item<T>) -> Item<T> {
-  forest.exchange(@shared_trie(), spot, item)
-}
-
-// Puts a single in the place of the trie's item at a spot, for whose position `can_split_in_place`
-// holds. Returns that item, and how many splits it took.
-pub fn Block.replace_in_place(
-  edit self,
-  edit forest: Forest<T>,
-  position: Int,
-  spot: Spot,
-  take item: Item<T>,
-) -> (Item<T>, Int) {
-  var trie = @shared_trie()
-  index = @index_of(position)
-  part = @parts[index]
-  window = @window(part, proof_only(position))
-  offset = position - part.start
-  (has_head, has_tail) = (offset > 0, position + 1 < part.end)
-  single = Part {
-    start: u32(position),
-    end: u32(position + 1),
-    dealt_before: part.dealt_before + u32(offset),
-    direction: none,
-    outline: Outline.sorted(item.key, item.key),
-  }
-
-  @dealt = window.direction
-  for edit later in @parts[index + 1..] { later.dealt_before -= 1 }
-  @parts[index] = single
-  if has_tail {
-    after = forest.key_near(trie, spot, window, offset + 1)
-    @parts.insert(index + 1, part.tail(position + 1, after, offset))
-  }
-
-  if has_head {
-    before = forest.key_near(trie, spot, window, offset - 1)
-    @parts.insert(index, part.head(position, before))
-  }
-
-  @singles_total += item.key
-  @singles.insert(@single_index(single, position), item)
-  splits = Int(has_head) + Int(has_tail)
-  if trie.size() == 1 {
-    @trie = none
-    return (forest.uproot(trie), splits)
-  }
-
-  old_item = forest.remove(edit trie, spot)
-  @trie = trie
-  (old_item, splits)
-}
-
-// Makes one block with no trie out of two short neighbors. Their stretches stay as they are.
-pub fn pack<T: Owned>(
-  take earlier: Block<T>,
-  take later: Block<T>,
-  edit forest: Forest<T>,
-) -> Block<T> {
-  start = earlier.start
-  var (items, joins) = earlier.into_items(edit forest)
-  (later_items, later_joins) = later.into_items(edit forest)
-  joins.append(items.size, later_joins)
-  items.reserve_exact(later_items.size)
-  items.append(later_items)
-  Block.of_singles(start, items, joins)
-}
-
-// Returns the items in the list's order, and which of them are joined.
-fn Block.into_items(take self, edit forest: Forest<T>) -> (List<Item<T>>, Joins) {
-  trie = @trie else return (take @singles, take @joins)
-  var items = List<Item<T>>(), joins = Joins.new()
-  items.reserve_exact(@size())
-  forest.drain(trie, edit items)
-  if @dealt is :descending { orders.sort(edit items, :descending) }
-
-  // Beside a trie, each single is a part by itself.
-  var singles = take @singles
-  singles.reverse()
-  for part in @parts {
-    (from, to) = (part.start - @start, part.end - @start)
-    if part.direction is some(direction) {
-      if direction != @dealt { orders.sort(edit items[from..to], direction) }
-      joins.join(from, to)
-    } else {
-      items.insert(from, singles.pop() else panic("each has its item"))
-    }
-  }
-
-  (items, joins)
-}
-
-pub fn Block.into_singles(take self) -> List<Item<T>> { take @singles }
-
-// Adds the singles of a block that has a trie to that, and returns it.
-pub fn Block.into_trie(take self, edit forest: Forest<T>) -> Trie {
-  var trie = @shared_trie(), index = 0
-  for item in take @singles {
-    // Beside a trie, each single is a part by itself.
-    while @parts[index].direction is not none { index += 1 }
-    size = trie.size()
-    forest.insert(edit trie, item, proof_only(0), (low, high) => {
-      rank_among_ties(@parts[..index + 1], @dealt, size, low, high)
-    })
-
-    index += 1
-  }
-
-  trie
-}
-
-// Returns the rank for the single that's the last of these parts, given the ranks of its ties in a
-// trie that has taken in the singles before it.
-fn rank_among_ties(parts: [Part], dealt: Direction, trie_size: Int, low: Int, high: Int) -> Int {
-  single = parts[parts.size - 1]
-  var ahead: Int = single.dealt_before, tied_singles = 0
-  for part in parts[..parts.size - 1] {
-    if part.direction is not none { continue }
-    ahead += Int(Outline.sorted(part.outline.first, single.outline.first).is_sorted(dealt))
-    tied_singles += Int(part.outline.first == single.outline.first)
-  }
-
-  // It may lie before all the ties that were dealt, or after them all.
-  ahead_of_ties = if dealt is :ascending { low } else { trie_size - high }
-  low + (ahead - ahead_of_ties).clamp(tied_singles, high - low)
 }
 
 // A stretch that has the whole trie may as well have been dealt in its own direction.

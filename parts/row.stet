@@ -172,7 +172,7 @@ pub fn Row.replace(edit self, position: Int, take item: Item<T>) -> Item<T> {
 
   @forest.prefetch_from(spot)
   if item.key == @forest.item(spot).key {
-    return @blocks.slots[id].exchange(edit @forest, spot, item)
+    return @blocks.slots[id].exchange(edit @forest, position, spot, item)
   }
 
   if not @blocks.slots[id].can_split_in_place(position, position + 1, @part_limit) {

@@ -1,26 +1,37 @@
 // Adds one item to a trie, removes one, or exchanges one.
 part of tries
 
-// Adds an item. If some have its key, `choose` gets the range of their ranks, and returns its own.
-// The proof is told that rank in advance, as `goal`.
+// Where a new item goes among its ties. Read in one direction, the trie would have `ahead` items
+// before it, if it weren't that the keys have to stay in order, and that `tied` ties come first.
+pub data Seat { direction: Direction = :ascending, ahead: Int, tied: Int = 0 }
+
+// Returns the rank of a seat, given the ranks of its ties.
+fn Seat.rank(self, trie_size: Int, low: Int, high: Int) -> Int {
+  ahead_of_ties = if @direction is :ascending { low } else { trie_size - high }
+  low + max(@ahead - ahead_of_ties, @tied).clamp(0, high - low)
+}
+
+// The same, going by all the trie's items.
+pub spec fn Seat.rank_in<T: Owned>(self, items: [Item<T>], key: Int) -> Int {
+  (low, high) = (count_below(items, key), count_below(items, key + 1))
+  ahead_of_ties = if @direction is :ascending { low } else { items.size - high }
+  max(low, min(low + max(@ahead - ahead_of_ties, @tied), high))
+}
+
+// Adds an item.
 //
 // This and `remove` change the tallies on their way down, and then edit a leaf. Where that would
 // break the trie's shape, they stop, and do the rest by splitting and merging.
-pub fn Forest.insert(
-  edit self,
-  edit trie: Trie,
-  take item: Item<T>,
-  goal: ProofOnly<Int>,
-  choose: fn(Int, Int) -> Int,
-) {
+pub fn Forest.insert(edit self, edit trie: Trie, take item: Item<T>, seat: Seat) {
   spec items = (old self).items_of(old trie)
   spec ties_start = count_below(items, old item.key)
   spec ties_end = count_below(items, old item.key + 1)
-  proved require @is_valid(), 0 < items.size < max_size, ties_start <= goal <= ties_end
-  proved require ties_start == ties_end or choose(ties_start, ties_end) == goal
+  spec goal = seat.rank_in(items, old item.key)
+  proved require @is_valid(), 0 < items.size < max_size
   claim @trades(old self, (old trie, none), (trie, none))
   claim identical(@items_of(trie), items[..goal] + [item] + items[goal..])
 
+  prove ties_start <= ties_end
   spec way = Way<T> { before: self, top: trie, top_rank: goal, gone: [], added: [item] }
   proof {
     trie_facts(self, trie)
@@ -28,7 +39,7 @@ pub fn Forest.insert(
     way_starts(way)
   }
 
-  key = item.key
+  (key, size) = (item.key, trie.size())
   added = Tally.of_key(key)
   var here = trie, parent: Node? = none, start = 0
   trie.tally += added
@@ -46,7 +57,7 @@ pub fn Forest.insert(
   }
 
   (low, high) = @ranks_of_key(here, key)
-  var rank = if low == high { low } else { choose(start + low, start + high) - start }
+  var rank = seat.rank(size, start + low, start + high) - start
   while here.root.is_ties() and low < high {
     invariant @is_on(way, parent, here, rank)
     invariant if low < high and not here.root.is_leaf() { @is_tied(here, key) }

@@ -147,12 +147,12 @@ pub fn Forest.merge(edit self, earlier: Trie, later: Trie) -> Trie {
 
   if later.size() == 1 and @has_place_for(earlier, later) {
     var trie = earlier
-    @insert(edit trie, @uproot(later), proof_only(count_below(a, b[0].key + 1)), (_, high) => high)
+    @insert(edit trie, @uproot(later), Seat { ahead: earlier.size() })
     proof merged_with_one(a, b)
     trie
   } else if earlier.size() == 1 and @has_place_for(later, earlier) {
     var trie = later
-    @insert(edit trie, @uproot(earlier), proof_only(count_below(b, a[0].key)), (low, _) => low)
+    @insert(edit trie, @uproot(earlier), Seat { ahead: 0 })
     proof merged_with_one(b, a)
     trie
   } else {

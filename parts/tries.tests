@@ -141,11 +141,7 @@ test "adding and removing items keeps the shape, and the order that's asked for"
       first = plain.partition_point(other => other.key < item.key)
       ties = plain.count(other => other.key == item.key)
       rank = first + if is_at_end { ties } else { rng.below(ties + 1) }
-      forest.insert(edit trie, item, proof_only(rank), (low, high) => {
-        expect low == first and high == first + ties
-        rank
-      })
-
+      forest.insert(edit trie, item, Seat { ahead: rank })
       plain.insert(rank, item)
     } else {
       rank = if is_at_end { 0 } else { rng.below(plain.size) }

@@ -33,6 +33,7 @@ proof fn merged_with_one<T: Owned>(items: [Item<T>], one: [Item<T>]) {
 
   spec low = count_below(items, one[0].key)
   spec high = count_below(items, one[0].key + 1)
+  claim low <= high
   claim identical(sorted(items + one, :ascending), items[..high] + [one[0]] + items[high..])
   claim identical(sorted(one + items, :ascending), items[..low] + [one[0]] + items[low..])
 
