@@ -4,6 +4,7 @@
 
 pub module
 
+import ./parts/orders { in_order, same_ties, sorted }
 import ./parts/row { Limits, Row }
 import ./parts/tries
 
@@ -32,24 +33,40 @@ NoSuchPosition is Shown {
 }
 
 pub type SortableList<T: Owned> { row: Row<T> }
+  claim @row.is_valid()
+
+// The plain list that this one acts as. The claims below say what each call does to it.
+pub spec fn SortableList.plain(self) -> [Item<T>] { @row.plain }
+
+// Whether a range is just one stretch, which neither starts earlier nor ends later.
+pub spec fn SortableList.is_one_stretch(self, start: Int, end: Int) -> Bool {
+  @row.is_one_stretch(start, end)
+}
 
 // Makes a list of the items, in the order given.
 pub fn SortableList.new(take items: List<Item<T>>) -> SortableList<T> {
   require items.size <= max_size
-  claim result.size() == old items.size
+  claim result.size() == old items.size, identical(result.plain(), items)
 
   SortableList.with_limits(items, Limits {})
 }
 
 internal fn SortableList.with_limits(take items: List<Item<T>>, limits: Limits) -> SortableList<T> {
+  claim identical(result.plain(), items)
+
   SortableList { row: Row.new(items, limits) }
 }
 
-pub fn SortableList.size(self) -> Size { @row.size }
+pub fn SortableList.size(self) -> Size {
+  claim result == @plain().size
+
+  @row.size
+}
 
 // Returns the item at a position, without copying it.
 pub fn SortableList.get(self, position: Int) -> read Item<T>? {
   claim (result is none) == (position < 0 or position >= @size())
+  claim identical(result, @plain().get(position))
 
   if 0 <= position < @size() { @row.item_at(position) } else { none }
 }
@@ -58,6 +75,7 @@ pub fn SortableList.get(self, position: Int) -> read Item<T>? {
 pub fn SortableList.items<T: Owned + Copy>(self, start: Int, end: Int) -> List<Item<T>>
     fails OutOfRange {
   claim succeeds == (0 <= start <= end <= @size())
+  claim if succeeds { identical(result, @plain()[start..end]) }
 
   @check_range(start, end)
   @row.items(start, end)
@@ -68,7 +86,11 @@ pub fn SortableList.replace(edit self, position: Int, take item: Item<T>) -> ign
     fails NoSuchPosition {
   claim succeeds == (0 <= position < @size())
   claim if fails { identical(self, old self) }
-  tested claim if succeeds { identical(some(result), (old self).get(position)) }
+  claim if succeeds { identical(some(result), (old self).get(position)) }
+  claim if succeeds {
+    identical(@plain(), (old self).plain().with_item_at(position, item))
+  }
+
   claim @size() == (old self).size()
 
   if not 0 <= position < @size() { fail NoSuchPosition { position, size: @size() } }
@@ -79,18 +101,41 @@ pub fn SortableList.replace(edit self, position: Int, take item: Item<T>) -> ign
 // Sorts a range by key. In either direction, items with equal keys keep the order that they had.
 // A range that's already in order is left alone, with no splitting or merging.
 pub fn SortableList.sort(edit self, start: Int, end: Int, direction: Direction) fails OutOfRange {
-  claim succeeds == (0 <= start <= end <= @size())
+  spec was = (old self).plain()
+  claim succeeds == (0 <= start <= end <= @size()), @size() == (old self).size()
   claim if fails { identical(self, old self) }
-  claim if succeeds and (old @row).is_sorted(start, end, direction) { identical(self, old self) }
+  claim if succeeds {
+    identical(@plain(), was[..start] + sorted(was[start..end], direction) + was[end..])
+  }
+
+  // These don't rely on `sorted`. No item is altered, lost or repeated, none outside the range
+  // moves, and the range ends up in order, with the items of each key in the order that they had.
+  claim is_permutation(@plain(), was)
+  claim every at in 0..was.size { start <= at < end or identical(@plain()[at], was[at]) }
+  claim if succeeds {
+    in_order(@plain()[start..end], direction) and same_ties(@plain()[start..end], was[start..end])
+  }
+
+  // A sort does nothing if it needn't, and otherwise leaves one stretch.
+  claim if succeeds {
+    if in_order(was[start..end], direction) {
+      identical(self, old self)
+    } else {
+      @is_one_stretch(start, end)
+    }
+  }
+
   claim @work().splits <= (old self).work().splits + 2
 
   @check_range(start, end)
   @row.sort(start, end, direction)
+  proof orders.range_sorted(was, start, end, direction)
 }
 
 // Returns the exact total of the keys in a range, which may be too large for an Int.
 pub fn SortableList.total(self, start: Int, end: Int) -> i128 fails OutOfRange {
   claim succeeds == (0 <= start <= end <= @size())
+  claim if succeeds { result == @plain()[start..end].sum(item => item.key) }
 
   @check_range(start, end)
   @row.total(start, end)
@@ -100,6 +145,7 @@ pub fn SortableList.total(self, start: Int, end: Int) -> i128 fails OutOfRange {
 pub fn SortableList.is_sorted(self, start: Int, end: Int, direction: Direction) -> Bool
     fails OutOfRange {
   claim succeeds == (0 <= start <= end <= @size())
+  claim if succeeds { result == in_order(@plain()[start..end], direction) }
 
   @check_range(start, end)
   @row.is_sorted(start, end, direction)

@@ -2,9 +2,12 @@
 import ../rangesort { Item }
 import ./blocks { Block }
 import ./directory { Directory, Entry }
-import ./outlines { Outline }
+import ./orders { highest_key, in_order, key_total, lowest_key, sorted }
+import ./outlines { Outline, outline_for }
 import ./pools { Pool }
 import ./tries { Direction, Forest, Trie }
+
+part row_rules, proofs/row
 
 // How many times a stretch has been split in two, and how many times two have become one.
 pub data Work { splits: Int = 0, merges: Int = 0 }
@@ -26,11 +29,16 @@ pub type Row<T: Owned> {
   blocks: Pool<Block<T>>,
   directory: Directory,
   pub readonly work: Work,
+
+  // These are for the proofs: the plain list that the row acts as, and the id of each item's block.
+  pub readonly plain: ProofOnly<List<Item<T>>>,
+  owners: ProofOnly<List<u32?>>,
 }
 
 // At first, each item is a stretch by itself.
 pub fn Row.new(take items: List<Item<T>>, limits: Limits) -> Row<T> {
   require items.size <= tries.max_size
+  claim result.is_valid(), identical(result.plain, items)
 
   var row = Row<T> {
     size: items.size,
@@ -40,32 +48,57 @@ pub fn Row.new(take items: List<Item<T>>, limits: Limits) -> Row<T> {
     blocks: Pool.new(),
     directory: Directory.new(limits.page_entries),
     work: Work {},
+    plain: proof_only(items),
+    owners: proof_only(range_list(0, items.size).map(_ => no_owner)),
   }
 
-  var made = List<Block<T>>()
+  spec all = items
+  proof starts_empty(row.layout())
+  var stack = List<Block<T>>()
   while not items.is_empty() {
+    invariant items.size <= all.size,
+      identical(items, all[..items.size]),
+      are_stacked(stack, all, items.size)
+
     start = (items.size - 1).round_down(limits.block_singles)
-    made.push(Block.of_singles(start, items.split_off(start)))
+    stack.push(Block.of_singles(start, items.split_off(start)))
   }
 
-  while made.pop() is some(block) { row.add(block) }
+  while stack.pop() is some(block) {
+    spec done = stack.last()?.start else all.size
+
+    invariant are_stacked(stack, all, done), row.has_gap(done, all.size), identical(row.plain, all)
+
+    row.add(block)
+    prove identical(row.plain, all)
+  }
+
   row
 }
 
 pub fn Row.item_at(self, position: Int) -> read Item<T> {
-  id = @directory.find(position).id
-  match @blocks.slots[id].locate(@forest, position) {
-    :single(index) => @blocks.slots[id].singles[index]
+  proved require @is_valid(), 0 <= position < @size
+  claim identical(result, @plain[position])
+
+  block = @block_at(position)
+  match block.locate(@forest, position) {
+    :single(index) => block.singles[index]
     :in_trie(spot) => @forest.item(spot)
   }
 }
 
 pub fn Row.items<T: Owned + Copy>(self, start: Int, end: Int) -> List<Item<T>> {
+  proved require @is_valid(), 0 <= start <= end <= @size
+  claim identical(result, @plain[start..end])
+
   var items = List<Item<T>>()
   items.reserve_exact(end - start)
   var at = start
   while at < end {
+    invariant start <= at, identical(items, @plain[start..min(at, end)])
+
     block = @block_at(at)
+    proof slice_of_plain(@layout(), block, at, min(end, block.end))
     block.collect(@forest, at, end, edit items)
     at = block.end
   }
@@ -74,73 +107,161 @@ pub fn Row.items<T: Owned + Copy>(self, start: Int, end: Int) -> List<Item<T>> {
 }
 
 pub fn Row.total(self, start: Int, end: Int) -> i128 {
+  proved require @is_valid(), 0 <= start <= end <= @size
+  claim result == key_total(@plain[start..end])
+
   if start == end { return 0 }
   first = @block_at(start)
+  proof slice_of_plain(@layout(), first, start, min(end, first.end))
   if end <= first.end { return first.total(@forest, start, end) }
 
   last = @block_at(end - 1)
+  proof {
+    ends_apart(@layout(), first, last, start, end)
+    orders.total_in_parts(@plain, start, first.end, last.start)
+    orders.total_in_parts(@plain, start, last.start, end)
+  }
+
   between = @directory.sum(first.end, last.start)?.total else 0
   first.total(@forest, start, first.end) + between + last.total(@forest, last.start, end)
 }
 
 pub fn Row.is_sorted(self, start: Int, end: Int, direction: Direction) -> Bool {
+  proved require @is_valid(), 0 <= start <= end <= @size
+  claim result == in_order(@plain[start..end], direction)
+
   if end - start < 2 { return true }
-  first_entry = @directory.find(start)
+  first_entry = @entry_at(start)
   first = @blocks.slots[first_entry.id]
+  proof slice_of_plain(@layout(), first, start, min(end, first.end))
   if end <= first.end { return first.is_sorted(@forest, start, end, direction) }
 
   // The directory covers all but the blocks at the two ends, which may be only partly in the range.
-  last_entry = @directory.find(end - 1)
+  last_entry = @entry_at(end - 1)
   last = @blocks.slots[last_entry.id]
+  proof {
+    ends_apart(@layout(), first, last, start, end)
+    outline_across(@plain, first.end, last.start)
+  }
+
   var between = first_entry.outline.last_key()
   if @directory.sum(first.end, last.start) is some(sum) { between = between.then(sum.outline) }
-  between.then(last_entry.outline.first_key()).is_sorted(direction)
+  between = between.then(last_entry.outline.first_key())
+  prove between == outline_for(@plain[first.end - 1..last.start + 1])
+  proof outlines.order_in_three(@plain, start, first.end, last.start, end, direction)
+  between.is_sorted(direction)
     and first.is_sorted(@forest, start, first.end, direction)
     and last.is_sorted(@forest, last.start, end, direction)
 }
 
 pub fn Row.sort(edit self, start: Int, end: Int, direction: Direction) {
-  claim if (old self).is_sorted(start, end, direction) {
+  proved require @is_valid(), 0 <= start <= end <= @size
+  claim @has_sorted(old self, start, end, direction), @work.splits <= old @work.splits + 2
+  claim if in_order((old @plain)[start..end], direction) {
     identical(self, old self)
-      and Forest.split_at never called
-      and Forest.merge never called
-      and Forest.gather never called
+  } else {
+    @is_one_stretch(start, end)
   }
 
+  // Nor does it split or merge, and then put things back.
+  claim before Row.reorder { Row.is_sorted(_, start, end, direction) returned false }
+  claim never uses Forest.split_at except [Row.reorder]
+  claim never uses Forest.merge except [Row.reorder]
+  claim never uses Forest.gather except [Row.reorder]
+
+  if @is_sorted(start, end, direction) {
+    proof orders.sorted_already(@plain[start..end], direction)
+  } else {
+    @reorder(start, end, direction)
+  }
+}
+
+fn Row.reorder(edit self, start: Int, end: Int, direction: Direction) {
+  proved require @is_valid(), 0 <= start < end <= @size, not in_order(@plain[start..end], direction)
+  claim @has_sorted(old self, start, end, direction), @is_one_stretch(start, end)
   claim @work.splits <= old @work.splits + 2
 
-  if @is_sorted(start, end, direction) { return }
-
   // Both ends are read next. Asking for them together makes it one wait for memory, and not two.
-  id = @directory.find(start).id
+  id = @entry_at(start).id
   @blocks.slots[id].prefetch(@forest, start)
-  @block_at(end - 1).prefetch(@forest, end - 1)
-  if @blocks.slots[id].can_split_in_place(start, end, @part_limit) {
-    @work.splits += @blocks.slots[id].sort_in_place(@forest, start, end, direction)
-    return @enter(id)
-  }
+  last = @block_at(end - 1)
+  last.prefetch(@forest, end - 1)
+  (changed_start, changed_end) = (@blocks.slots[id].start, last.end)
+  if @try_sort_in_block(id, start, end, direction) { return }
 
-  if @blocks.slots[id].has_singles(start, end) {
-    (splits, merges) = @blocks.slots[id].sort_singles(start, end, direction)
-    @work.splits += splits
-    @work.merges += merges
-    return @enter(id)
-  }
-
-  (first, last) = (@blocks.slots[id].start, @block_at(end - 1).end)
   @cut(start)
   @cut(end)
   @merge_blocks(start, end, direction)
-  @pack(first, last)
+  @pack(changed_start, changed_end)
+}
+
+// Sorts a range that's out of order, if the block at its start can do that by itself.
+inline fn Row.try_sort_in_block(
+  edit self,
+  id: u32,
+  start: Int,
+  end: Int,
+  direction: Direction,
+) -> Bool {
+  proved require @is_valid(),
+    0 <= start < end <= @size,
+    @is_block_at(id, start),
+    not in_order(@plain[start..end], direction)
+  claim if result {
+    @has_sorted(old self, start, end, direction)
+      and @is_one_stretch(start, end)
+      and @work.splits <= old @work.splits + 2
+  } else {
+    identical(self, old self)
+  }
+
+  spec was = @blocks.slots[id]
+  proof {
+    view_facts(@layout(), start)
+    slice_of_plain(@layout(), was, start, min(end, was.end))
+    edge_after(@layout(), start)
+  }
+
+  if @blocks.slots[id].can_split_in_place(start, end, @part_limit) {
+    @work.splits += @blocks.slots[id].sort_in_place(@forest, start, end, direction)
+  } else if @blocks.slots[id].has_singles(start, end) {
+    (splits, merges) = @blocks.slots[id].sort_singles(start, end, direction)
+    @work.splits += splits
+    @work.merges += merges
+  } else {
+    return false
+  }
+
+  proof spliced_in_block(
+    @plain,
+    was,
+    @blocks.slots[id],
+    start,
+    sorted(@plain[start..end], direction),
+  )
+  @enter(id, proof_only((old self).layout()), proof_only(none))
+  true
 }
 
 // Makes one stretch of all the blocks in a range.
 fn Row.merge_blocks(edit self, start: Int, end: Int, direction: Direction) {
+  proved require @is_valid(), 0 <= start < end <= @size, @has_edge(start), @has_edge(end)
+  claim @has_sorted(old self, start, end, direction),
+    @is_one_stretch(start, end),
+    @work.splits == old @work.splits
+
   var whole = @take_blocks(start, end)
   while start + whole.trie.size() < end {
+    invariant @has_taken(old self, start, end, whole)
+
+    spec middle = start + whole.trie.size()
     later = @take_blocks(start + whole.trie.size(), end)
+    spec apart = @layout()
+    proof sorts_merged(@plain, start, middle, middle + later.trie.size())
+    trie = @forest.merge(whole.trie, later.trie)
+    proof spares_traded(apart, @layout(), whole.trie, later.trie, trie)
     whole = Sorted {
-      trie: @forest.merge(whole.trie, later.trie),
+      trie,
       lowest: min(whole.lowest, later.lowest),
       highest: max(whole.highest, later.highest),
     }
@@ -149,6 +270,11 @@ fn Row.merge_blocks(edit self, start: Int, end: Int, direction: Direction) {
   // Each stretch has been counted as it was taken, and the first wasn't merged into another.
   @work.merges -= 1
   outline = Outline.running(direction, whole.lowest, whole.highest)
+  proof {
+    orders.sorted_again(@plain[start..end], :ascending, direction)
+    outlines.outline_of_sort(@plain[start..end], direction)
+  }
+
   @add(Block.of_trie(@forest, start, whole.trie, direction, outline))
 }
 
@@ -159,44 +285,55 @@ type Sorted { trie: Trie, lowest: Int, highest: Int }
 // by itself, since it may not fit where it is.
 // allow(may-not-terminate): a stretch that's been isolated can always be split in place.
 pub fn Row.replace(edit self, position: Int, take item: Item<T>) -> Item<T> {
-  id = @directory.find(position).id
-  spot = match @blocks.slots[id].locate(@forest, position) {
-    :in_trie(found) => found
-    :single(_) => {
-      (old_single, splits) = @blocks.slots[id].replace_single(position, item)
-      @work.splits += splits
-      @enter(id)
-      return old_single
+  proved require @is_valid(), 0 <= position < @size
+  claim @is_valid(), identical(result, (old @plain)[position])
+  claim identical(@plain, (old @plain)[..position] + [item] + (old @plain)[position + 1..])
+
+  Entry { start, id, .. } = @entry_at(position)
+  spec was = @blocks.slots[id]
+  (old_item, splits) = match @blocks.slots[id].locate(@forest, position) {
+    :single(_) => @blocks.slots[id].replace_single(position, item)
+    :in_trie(spot) => {
+      @forest.prefetch_from(spot)
+      if item.key == @forest.item(spot).key {
+        (@blocks.slots[id].exchange(edit @forest, position, spot, item), 0)
+      } else if @blocks.slots[id].can_split_in_place(position, position + 1, @part_limit) {
+        @blocks.slots[id].replace_in_place(edit @forest, position, spot, item)
+      } else {
+        end = @blocks.slots[id].end
+        @isolate(position)
+        replaced = @replace(position, item)
+        @pack(start, end)
+        return replaced
+      }
     }
   }
 
-  @forest.prefetch_from(spot)
-  if item.key == @forest.item(spot).key {
-    return @blocks.slots[id].exchange(edit @forest, position, spot, item)
-  }
-
-  if not @blocks.slots[id].can_split_in_place(position, position + 1, @part_limit) {
-    (start, end) = (@blocks.slots[id].start, @blocks.slots[id].end)
-    @isolate(position)
-    replaced = @replace(position, item)
-    @pack(start, end)
-    return replaced
-  }
-
-  (old_item, splits) = @blocks.slots[id].replace_in_place(edit @forest, position, spot, item)
   @work.splits += splits
-  @enter(id)
+  proof spliced_in_block(@plain, was, @blocks.slots[id], position, [old item])
+  @enter(id, proof_only((old self).layout()), proof_only(none))
   old_item
 }
 
 // Packs each short block in a range with its neighbors, while they fit in one block of singles.
 // A block costs some hundreds of bytes however short it is, so this is what limits the memory.
 fn Row.pack(edit self, start: Int, end: Int) {
+  proved require @is_valid(), 0 <= start, end <= @size
+  claim @is_like(old self)
+
   var at = start
   while at < end {
-    if @block_at(at).size() < @singles_limit {
-      _ = @try_pack_at(at)
-      while @try_pack_at(@block_at(at).end) {}
+    invariant @is_like(old self), start <= at
+
+    block = @block_at(at)
+    if block.size() >= @singles_limit {
+      at = block.end
+      continue
+    }
+
+    _ = @try_pack_at(block.start)
+    while @try_pack_at(@block_at(at).end) {
+      invariant @is_like(old self)
     }
 
     at = @block_at(at).end
@@ -205,18 +342,30 @@ fn Row.pack(edit self, start: Int, end: Int) {
 
 // Packs the two blocks that meet at a position, if they fit in one.
 fn Row.try_pack_at(edit self, position: Int) -> Bool {
+  proved require @is_valid(), 0 <= position <= @size, @has_edge(position)
+  claim @is_like(old self)
+
   if position == 0 or position == @size { return false }
   start = @block_at(position - 1).start
   if @block_at(position).end - start > @singles_limit { return false }
 
   earlier = @take_block(start)
+  prove earlier.end == position
   later = @take_block(position)
-  @add(blocks.pack(earlier, later, edit @forest))
+  spec (apart, used, also_used, end) = (@layout(), earlier.trie, later.trie, later.end)
+  packed = blocks.pack(earlier, later, edit @forest)
+  proof spares_traded(apart, @layout(), used, also_used, none)
+  prove identical(packed.items, @plain[start..end])
+  @add(packed)
+  prove identical(@plain, old @plain)
   true
 }
 
 // Gives the stretch at a position a block of its own, so that it can be split in place.
 fn Row.isolate(edit self, position: Int) {
+  proved require @is_valid(), 0 <= position < @size
+  claim @is_cut_from(old self), @work == old @work
+
   (start, end) = @block_at(position).part_around(position)
   @split_block(start)
   @split_block(end)
@@ -224,61 +373,162 @@ fn Row.isolate(edit self, position: Int) {
 
 // Makes a block start at `position`, unless one does already or that's the end of the row.
 fn Row.cut(edit self, position: Int) {
+  proved require @is_valid(), 0 <= position <= @size
+  claim @is_cut_from(old self), @has_edge(position), @work.splits <= old @work.splits + 1
+
   if position == @size { return }
   if @block_at(position).is_inside_turned_stretch(position) { @isolate(position) }
-  @work.splits += @block_at(position).split_part(@forest, position)
+  @split_part(position)
   @split_block(position)
+}
+
+inline fn Row.split_part(edit self, position: Int) {
+  proved require @is_valid(), 0 <= position < @size
+  claim @is_cut_from(old self), @work.splits <= old @work.splits + 1
+
+  id = @entry_at(position).id
+  proof entries_of_block(@layout(), @blocks.slots[id].start, id)
+  @work.splits += @blocks.slots[id].split_part(@forest, position)
+
+  // The block has the same items, so the directory needn't be told.
+  @note(id, proof_only((old self).layout()), proof_only(none))
+  prove identical(@plain, old @plain)
 }
 
 // The same as `cut`, for a position where a part starts. It splits no stretch.
 fn Row.split_block(edit self, position: Int) {
+  proved require @is_valid(), 0 <= position <= @size
+  claim @is_cut_from(old self), @has_edge(position), @work == old @work
+
   if position == @size { return }
-  Entry { start, id, .. } = @directory.find(position)
+  Entry { start, id, .. } = @entry_at(position)
   if start == position { return }
 
+  spec was = @blocks.slots[id]
+  proof {
+    slice_of_plain(@layout(), was, start, position)
+    slice_of_plain(@layout(), was, position, was.end)
+  }
+
   tail = @blocks.slots[id].split_off(edit @forest, position)
-  @enter(id)
+  @enter(id, proof_only((old self).layout()), proof_only(tail.trie))
+  prove identical(@plain, old @plain)
   @add(tail)
+  prove identical(@plain, old @plain)
 }
 
 // Takes the block at `start` out of the row, or else all the blocks of single items from there to
 // `limit` that come before another kind. Returns a trie of their items.
 fn Row.take_blocks(edit self, start: Int, limit: Int) -> Sorted {
+  proved require @can_take(start, limit), start < limit
+  claim @has_taken(old self, start, limit, result), @keeps_spares(old self, result.trie)
+
   block = @take_block(start)
   @work.merges += block.stretch_count()
+  prove block.end <= limit, @can_take(block.end, limit)
   if block.trie is not none {
     (lowest, highest) = block.key_range()
-    return Sorted { trie: block.into_trie(edit @forest), lowest, highest }
+    spec (apart, used) = (@layout(), block.trie)
+    whole = block.into_trie(edit @forest)
+    proof spares_traded(apart, @layout(), used, none, whole)
+    return Sorted { trie: whole, lowest, highest }
   }
 
   var singles = block.into_singles()
   while start + singles.size < limit and @block_at(start + singles.size).trie is none {
+    spec end = start + singles.size
+
+    invariant start < end <= limit, @has_lost(old self, start, end), @can_take(end, limit)
+    invariant identical(singles, @plain[start..end]), identical(@forest, old @forest)
+
     later = @take_block(start + singles.size)
+    prove later.end <= limit, @can_take(later.end, limit)
     @work.merges += later.stretch_count()
     singles.append(later.into_singles())
   }
 
+  spec gathered = @layout()
   trie = @forest.gather(singles)
+  proof spares_traded(gathered, @layout(), none, none, trie)
   Sorted { trie, lowest: @forest.key_at(trie, 0), highest: @forest.key_at(trie, trie.size() - 1) }
 }
 
 // The directory always has an entry at 0, so that one is left for the caller to replace.
 fn Row.take_block(edit self, start: Int) -> Block<T> {
-  id = @directory.find(start).id
+  proved require @layout().is_sound(), @view(start)?.start == start
+  claim (old self).layout().is_block_at(start, result), @has_lost(old self, start, result.end)
+  claim @is_spare(result.trie), identical(@forest, old @forest), @work == old @work
+
+  id = @entry_at(start).id
+  proof entries_of_block(@layout(), start, id)
   if start > 0 { @directory.remove(start) }
   @blocks.vacate(id)
-  replace(edit @blocks.slots[id], Block.empty())
+  block = replace(edit @blocks.slots[id], Block.empty())
+  @owners = proof_only(with_owner(@owners, id, 0, 0))
+  proof block_taken((old self).layout(), @layout(), id, start)
+  block
 }
 
-fn Row.add(edit self, take block: Block<T>) { @enter(@blocks.add(block)) }
+fn Row.add(edit self, take block: Block<T>) {
+  proved require @layout().is_sound(),
+    block.is_in(@forest),
+    block.end <= @plain.size,
+    @is_spare(block.trie)
+  proved require every position in block.start..block.end { @view(position) is none }
+  claim @layout().is_sound(), @size == old @size, @work == old @work
+  claim identical(@plain, (old @plain)[..block.start] + block.items + (old @plain)[block.end..])
+  claim every position: Int {
+    identical(
+      @view(position),
+      if block.start <= position < block.end { some(block) } else { (old self).view(position) },
+    )
+  }
 
-// Tells the directory about a block that's new or has changed.
-fn Row.enter(edit self, id: u32) {
+  proof owner_facts(@layout(), 0)
+  @enter(@blocks.add(block), proof_only((old self).layout()), proof_only(none))
+}
+
+// Tells the directory about a block that's new or has changed. The proof is told how things were
+// before that, and of any trie that the block has given up.
+fn Row.enter(edit self, id: u32, before: ProofOnly<Layout<T>>, spare: ProofOnly<Trie?>) {
+  proved require @layout().differs_in(before, id, spare), @directory == before.directory
+  claim @layout().has_entered(before, id, spare), @has_same_blocks(old self)
+
   block = @blocks.slots[id]
   (total, outline) = (block.whole_total(), block.outline())
   @directory.put(Entry { start: u32(block.start), id, total, outline })
+  @note(id, before, spare)
 }
 
-fn Row.block_at(self, position: Int) -> edit Block<T> {
-  @blocks.slots[@directory.find(position).id]
+// Brings the proof's fields up to date with such a block. It does nothing at run time.
+inline fn Row.note(edit self, id: u32, before: ProofOnly<Layout<T>>, spare: ProofOnly<Trie?>) {
+  proved require @layout().differs_in(before, id, spare), @layout().is_in_directory(before, id)
+  claim @layout().has_entered(before, id, spare), @has_same_blocks(old self)
+
+  spec block = @blocks.slots[id]
+  @owners = proof_only(with_owner(before.owners, id, block.start, block.end))
+  @plain = proof_only(before.plain[..block.start] + block.items + before.plain[block.end..])
+  proof block_entered(before, @layout(), id, spare)
+}
+
+inline fn Row.entry_at(self, position: Int) -> Entry {
+  proved require @layout().is_sound(), @view(position) is not none
+  claim @layout().has_entry(position, result),
+    @layout().is_block_at(position, @blocks.slots[result.id])
+
+  entry = @directory.find(position)
+  proof {
+    entry_found(@layout(), position, entry)
+    view_facts(@layout(), position)
+    edge_after(@layout(), position)
+  }
+
+  entry
+}
+
+fn Row.block_at(self, position: Int) -> read Block<T> {
+  proved require @layout().is_sound(), @view(position) is not none
+  claim @layout().is_block_at(position, result)
+
+  @blocks.slots[@entry_at(position).id]
 }

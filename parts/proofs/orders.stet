@@ -673,3 +673,25 @@ pub proof fn extremes_in_order<T: Owned>(items: [Item<T>], direction: Direction)
   turned_key(items, direction, :ascending, 0)
   turned_key(items, direction, :ascending, items.size - 1)
 }
+
+// What sorting a range does to the whole list.
+pub proof fn range_sorted<T: Owned>(items: [Item<T>], start: Int, end: Int, direction: Direction) {
+  require 0 <= start <= end <= items.size
+
+  spec range = items[start..end]
+  spec after = items[..start] + sorted(range, direction) + items[end..]
+  claim is_permutation(after, items)
+  claim in_order(after[start..end], direction), same_ties(after[start..end], range)
+
+  sorted_is_stable(range, direction)
+  sources_are_right(range, direction)
+  keeps_ties_by_indexes(
+    sorted(range, direction),
+    range,
+    sources(range, direction),
+    (a, b) => a.key < b.key,
+  )
+  prove is_permutation(sorted(range, direction), range)
+  prove identical(items, items[..start] + range + items[end..]),
+    identical(after[start..end], sorted(range, direction))
+}

@@ -1,0 +1,639 @@
+// Why a row's blocks, its directory and its plain list stay in step.
+part of row
+
+proof fn owner_facts<T: Owned>(layout: Layout<T>, position: Int) {
+  require layout.is_sound()
+  claim layout.is_placed(position),
+    layout.blocks.is_valid(),
+    layout.owners.size == layout.plain.size
+  claim if layout.owner(position) is some(id) {
+    layout.blocks.has(id)
+      and identical(layout.view(position), some(layout.blocks.slots[id]))
+      and layout.blocks.slots[id].start <= position < layout.blocks.slots[id].end
+  } else {
+    layout.view(position) is none and (position == 0 or layout.directory.at(position) is none)
+  }
+
+  unfold layout.is_sound()
+  unfold layout.is_placed(position)
+  unfold view_in(layout.owners, layout.blocks.slots, position)
+}
+
+proof fn view_facts<T: Owned>(layout: Layout<T>, position: Int) {
+  require layout.is_sound()
+  claim if layout.view(position) is some(block) {
+    block.start <= position < block.end
+      and layout.shows(block)
+      and every other in block.start..block.end { identical(layout.view(other), some(block)) }
+  }
+
+  owner_facts(layout, position)
+  if layout.view(position) is some(block) {
+    unfold layout.is_placed(position)
+    prove every other in block.start..block.end { identical(layout.view(other), some(block)) } by {
+      owner_facts(layout, other)
+    }
+  }
+}
+
+proof fn entries_of_block<T: Owned>(layout: Layout<T>, position: Int, id: u32) {
+  require layout.is_sound(), layout.owner(position) == id, id < layout.blocks.slots.size
+
+  spec block = layout.blocks.slots[id]
+  claim layout.owner(block.start) == id, is_entry_for(layout.directory.at(block.start), id, block)
+  claim every other: Int {
+    if block.start < other < block.end { layout.directory.at(other) is none }
+  }
+
+  owner_facts(layout, position)
+  prove every other in block.start..block.end { layout.owner(other) == id } by {
+    unfold layout.is_placed(position)
+  }
+
+  owner_facts(layout, block.start)
+  unfold layout.is_placed(block.start)
+  prove every other: Int {
+    if block.start < other < block.end { layout.directory.at(other) is none }
+  } by {
+    owner_facts(layout, other)
+    unfold layout.is_placed(other)
+  }
+}
+
+// The last entry that doesn't start after a position is that of its block.
+proof fn entry_found<T: Owned>(layout: Layout<T>, position: Int, entry: Entry) {
+  require layout.is_sound(), layout.view(position) is not none
+  require entry.start <= position, layout.directory.at(entry.start) == entry
+  require every start: Int {
+    if entry.start < start <= position { layout.directory.at(start) is none }
+  }
+
+  claim layout.has_entry(position, entry)
+
+  owner_facts(layout, position)
+  if layout.owner(position) is some(id) {
+    entries_of_block(layout, position, id)
+    prove layout.blocks.slots[id].start == entry.start
+  }
+}
+
+spec fn Layout.has_entry(self, position: Int, entry: Entry) -> Bool {
+  @blocks.is_valid()
+    and @blocks.has(entry.id)
+    and @owner(entry.start) == entry.id
+    and identical(@view(position), some(@blocks.slots[entry.id]))
+    and entry.start == @blocks.slots[entry.id].start
+    and entry.outline == outline_for(@blocks.slots[entry.id].items)
+}
+
+// A block ends where the next one starts.
+proof fn edge_after<T: Owned>(layout: Layout<T>, position: Int) {
+  require layout.is_sound()
+  claim if layout.view(position) is some(block) {
+    layout.view(block.end) is none or layout.has_edge(block.end)
+  }
+
+  view_facts(layout, position)
+  if layout.view(position) is some(block) {
+    view_facts(layout, block.end)
+    prove identical(layout.view(block.end - 1), some(block))
+  }
+}
+
+// The directory's sum of some whole blocks says what their items are.
+proof fn blocks_add_up<T: Owned>(layout: Layout<T>, start: Int, end: Int) {
+  require layout.is_sound(),
+    0 <= start <= end <= layout.plain.size,
+    layout.has_edge(start),
+    layout.has_edge(end)
+  require every position in 0..layout.plain.size { layout.view(position) is not none }
+  decreases end - start
+  claim if layout.directory.digest(start, end) is some(sum) {
+    start < end
+      and sum.total == key_total(layout.plain[start..end])
+      and sum.outline == outline_for(layout.plain[start..end])
+  } else {
+    start == end
+  }
+
+  if start == end {
+    directory.digest_of_nothing(layout.directory, start)
+    return
+  }
+
+  owner_facts(layout, start)
+  view_facts(layout, start)
+  edge_after(layout, start)
+  if layout.owner(start) is some(id) {
+    next = layout.blocks.slots[id].end
+    entries_of_block(layout, start, id)
+    prove next <= end
+    directory.digest_step(layout.directory, start, next, end)
+    blocks_add_up(layout, next, end)
+    orders.total_in_parts(layout.plain, start, next, end)
+    if next < end { outlines.outline_in_parts(layout.plain, start, next, end) }
+  }
+}
+
+// A range that starts in one block and ends in another.
+proof fn ends_apart<T: Owned>(
+  layout: Layout<T>,
+  first: Block<T>,
+  last: Block<T>,
+  start: Int,
+  end: Int,
+) {
+  require layout.is_sound(),
+    layout.is_block_at(start, first),
+    layout.is_block_at(end - 1, last),
+    first.end < end
+  require every position in 0..layout.plain.size { layout.view(position) is not none }
+  claim first.end <= last.start,
+    identical(last.slice(last.start, end), layout.plain[last.start..end])
+  claim if layout.directory.digest(first.end, last.start) is some(sum) {
+    first.end < last.start
+      and sum.total == key_total(layout.plain[first.end..last.start])
+      and sum.outline == outline_for(layout.plain[first.end..last.start])
+  } else {
+    first.end == last.start
+  }
+
+  if last.start < first.end {
+    prove identical(layout.view(first.end - 1), some(first)),
+      identical(layout.view(first.end - 1), some(last))
+  }
+
+  blocks_add_up(layout, first.end, last.start)
+}
+
+// The outline of a range, along with one more item at each end.
+proof fn outline_across<T: Owned>(items: [Item<T>], start: Int, end: Int) {
+  require 0 < start <= end < items.size
+
+  spec before = Outline.sorted(items[start - 1].key, items[start - 1].key)
+  claim outline_for(items[start - 1..end + 1])
+    == (if start < end { before.then(outline_for(items[start..end])) } else { before }).then(
+      Outline.sorted(items[end].key, items[end].key)
+    )
+
+  outlines.outline_of_one(items, start - 1)
+  outlines.outline_of_one(items, end)
+  outlines.outline_in_parts(items, start - 1, end, end + 1)
+  if start < end { outlines.outline_in_parts(items, start - 1, start, end) }
+}
+
+// Two blocks are apart, and so are their tries.
+proof fn blocks_differ<T: Owned>(layout: Layout<T>, position: Int, other: Int) {
+  require layout.is_sound()
+  claim if layout.view(position) is some(a)
+      and layout.view(other) is some(b)
+      and layout.owner(position) != layout.owner(other) {
+    (a.end <= b.start or b.end <= a.start) and (a.trie is none or a.trie != b.trie)
+  }
+
+  claim if layout.view(position) is some(a) {
+    (layout.owner(position) == layout.owner(other)) == (a.start <= other < a.end)
+  }
+
+  owner_facts(layout, position)
+  owner_facts(layout, other)
+  unfold layout.is_placed(position)
+  unfold layout.is_placed(other)
+  if layout.view(position) is some(a)
+      and layout.view(other) is some(b)
+      and b.start < a.end
+      and a.start < b.end {
+    prove layout.owner(max(a.start, b.start)) == layout.owner(position),
+      layout.owner(max(a.start, b.start)) == layout.owner(other)
+  }
+}
+
+proof fn owners_are(owners: [u32?], id: u32, start: Int, end: Int) {
+  require 0 <= start, end <= owners.size
+  claim every at: Int {
+    owner_in(with_owner(owners, id, start, end), at)
+      == if start <= at < end {
+        some(id)
+      } else if owner_in(owners, at) == id {
+        none
+      } else {
+        owner_in(owners, at)
+      }
+  }
+
+  unfold with_owner(owners, id, start, end)
+  prove every at: Int {
+    owner_in(with_owner(owners, id, start, end), at)
+      == if start <= at < end {
+        some(id)
+      } else if owner_in(owners, at) == id {
+        none
+      } else {
+        owner_in(owners, at)
+      }
+  } by {
+    unfold owner_in(with_owner(owners, id, start, end), at)
+    unfold owner_in(owners, at)
+  }
+}
+
+// A block that a change has left alone is still in its place.
+proof fn still_placed<T: Owned>(before: Layout<T>, after: Layout<T>, position: Int, id: u32) {
+  require before.is_sound(),
+    before.owner(position) == id,
+    before.blocks.has(id),
+    after.blocks.has(id)
+
+  spec block = before.blocks.slots[id]
+
+  require identical(after.blocks.slots[id], block), after.shows(block)
+  require after.directory.at(position) == before.directory.at(position)
+  require every other in block.start..block.end { after.owner(other) == before.owner(other) }
+  require block.trie is none or every other: Int {
+    if after.owner(other) is some(other_id)
+        and other_id != id
+        and other_id < after.blocks.slots.size {
+      after.blocks.slots[other_id].trie != block.trie
+    }
+  }
+
+  claim after.is_placed(position)
+
+  owner_facts(before, position)
+  unfold before.is_placed(position)
+  unfold after.is_placed(position)
+}
+
+spec fn is_entering<T: Owned>(before: Layout<T>, after: Layout<T>, id: u32, spare: Trie?) -> Bool {
+  if not after.differs_in(before, id, spare) { return false }
+
+  block = after.blocks.slots[id]
+  after.is_in_directory(before, id)
+    and after.owners == with_owner(before.owners, id, block.start, block.end)
+    and identical(
+      after.plain,
+      before.plain[..block.start] + block.items + before.plain[block.end..],
+    )
+}
+
+// What becomes of one position when a block is entered.
+proof fn position_entered<T: Owned>(
+  before: Layout<T>,
+  after: Layout<T>,
+  id: u32,
+  spare: Trie?,
+  position: Int,
+) {
+  require is_entering(before, after, id, spare)
+
+  spec block = after.blocks.slots[id]
+  spec end = if before.blocks.has(id) { before.blocks.slots[id].end } else { block.end }
+  claim if block.start <= position < block.end {
+    after.owner(position) == id and identical(after.view(position), some(block))
+  } else if block.end <= position < end {
+    after.owner(position) is none and after.view(position) is none
+  } else {
+    after.owner(position) == before.owner(position)
+      and after.owner(position) != id
+      and identical(after.view(position), before.view(position))
+  }
+
+  claim if block.start < position < end { after.directory.at(position) is none }
+  claim if after.owner(position) is some(other_id) and other_id != id {
+    before.blocks.has(other_id)
+      and after.blocks.has(other_id)
+      and before.view(position) is some(other)
+      and identical(before.blocks.slots[other_id], other)
+      and identical(after.blocks.slots[other_id], other)
+      and (other.end <= block.start or end <= other.start)
+      and other.is_in(after.forest)
+      and (other.trie is none or (other.trie != block.trie and other.trie != spare))
+  }
+
+  owner_facts(before, position)
+  view_facts(before, position)
+  owner_facts(before, block.start)
+  owners_are(before.owners, id, block.start, block.end)
+  unfold view_in(after.owners, after.blocks.slots, position)
+  if before.blocks.has(id) {
+    blocks_differ(before, block.start, position)
+    entries_of_block(before, block.start, id)
+  } else if before.view(position) is some(other)
+      and other.start < block.end
+      and block.start < other.end {
+    prove before.view(max(other.start, block.start)) is none
+  }
+}
+
+proof fn entered_is_placed<T: Owned>(
+  before: Layout<T>,
+  after: Layout<T>,
+  id: u32,
+  spare: Trie?,
+  position: Int,
+) {
+  require is_entering(before, after, id, spare)
+  claim after.is_placed(position)
+
+  block = after.blocks.slots[id]
+  position_entered(before, after, id, spare, position)
+  owner_facts(before, position)
+  if after.owner(position) is none {
+    unfold after.is_placed(position)
+  } else if after.owner(position) == id {
+    prove every other in block.start..block.end { after.owner(other) == id } by {
+      position_entered(before, after, id, spare, other)
+    }
+
+    prove every other: Int {
+      if block.trie is not none
+          and after.owner(other) is some(other_id)
+          and other_id != id
+          and other_id < after.blocks.slots.size {
+        after.blocks.slots[other_id].trie != block.trie
+      }
+    } by {
+      position_entered(before, after, id, spare, other)
+    }
+
+    prove after.shows(block)
+    unfold after.is_placed(position)
+  } else if after.owner(position) is some(kept_id) {
+    kept = before.blocks.slots[kept_id]
+    view_facts(before, position)
+    prove identical(after.plain[kept.start..kept.end], before.plain[kept.start..kept.end])
+    prove every other in kept.start..kept.end { after.owner(other) == before.owner(other) } by {
+      position_entered(before, after, id, spare, other)
+    }
+
+    prove every other: Int {
+      if kept.trie is not none
+          and after.owner(other) is some(other_id)
+          and other_id != kept_id
+          and other_id < after.blocks.slots.size {
+        after.blocks.slots[other_id].trie != kept.trie
+      }
+    } by {
+      position_entered(before, after, id, spare, other)
+      owner_facts(before, other)
+      blocks_differ(before, position, other)
+    }
+
+    still_placed(before, after, position, kept_id)
+  }
+}
+
+proof fn block_entered<T: Owned>(before: Layout<T>, after: Layout<T>, id: u32, spare: Trie?) {
+  require is_entering(before, after, id, spare)
+  claim after.has_entered(before, id, spare)
+
+  block = after.blocks.slots[id]
+  end = if before.blocks.has(id) { before.blocks.slots[id].end } else { block.end }
+  owner_facts(before, 0)
+  prove every position: Int { after.is_placed(position) } by {
+    entered_is_placed(before, after, id, spare, position)
+  }
+
+  prove after.is_sound() by { unfold after.is_sound() }
+  prove every position: Int {
+    identical(
+      after.view(position),
+      if block.start <= position < block.end {
+        some(block)
+      } else if block.end <= position < end {
+        none
+      } else {
+        before.view(position)
+      },
+    )
+  } by {
+    position_entered(before, after, id, spare, position)
+  }
+
+  prove every position: Int {
+    if spare is not none and after.view(position) is some(found) { found.trie != spare }
+  } by {
+    position_entered(before, after, id, spare, position)
+    owner_facts(after, position)
+  }
+}
+
+spec fn is_taking<T: Owned>(before: Layout<T>, after: Layout<T>, id: u32, start: Int) -> Bool {
+  before.is_sound()
+    and before.owner(start) == id
+    and before.blocks.has(id)
+    and before.blocks.slots[id].start == start
+    and after.blocks.is_valid()
+    and after.blocks.same_but(before.blocks, id)
+    and after.directory.is_valid()
+    and (start == 0 or after.directory.at(start) is none)
+    and (every other: Int {
+      other == start or after.directory.at(other) == before.directory.at(other)
+    })
+    and after.owners == with_owner(before.owners, id, 0, 0)
+    and identical(after.forest, before.forest)
+    and identical(after.plain, before.plain)
+}
+
+proof fn position_taken<T: Owned>(
+  before: Layout<T>,
+  after: Layout<T>,
+  id: u32,
+  start: Int,
+  position: Int,
+) {
+  require is_taking(before, after, id, start)
+
+  spec block = before.blocks.slots[id]
+  claim if start <= position < block.end {
+    after.owner(position) is none
+      and after.view(position) is none
+      and (position == 0 or after.directory.at(position) is none)
+  } else {
+    after.owner(position) == before.owner(position)
+      and identical(after.view(position), before.view(position))
+  }
+
+  claim if after.owner(position) is some(other_id) {
+    before.blocks.has(other_id)
+      and after.blocks.has(other_id)
+      and before.view(position) is some(other)
+      and identical(before.blocks.slots[other_id], other)
+      and identical(after.blocks.slots[other_id], other)
+      and (other.end <= start or block.end <= other.start)
+      and (block.trie is none or other.trie != block.trie)
+  }
+
+  owner_facts(before, position)
+  owner_facts(before, start)
+  owners_are(before.owners, id, 0, 0)
+  blocks_differ(before, start, position)
+  entries_of_block(before, start, id)
+  unfold view_in(after.owners, after.blocks.slots, position)
+}
+
+proof fn block_taken<T: Owned>(before: Layout<T>, after: Layout<T>, id: u32, start: Int) {
+  require is_taking(before, after, id, start)
+
+  spec block = before.blocks.slots[id]
+  claim after.is_sound(), after.is_spare(block.trie)
+  claim every position: Int {
+    identical(
+      after.view(position),
+      if start <= position < block.end { none } else { before.view(position) },
+    )
+  }
+
+  owner_facts(before, start)
+  view_facts(before, start)
+  prove every position: Int { after.is_placed(position) } by {
+    position_taken(before, after, id, start, position)
+    owner_facts(before, position)
+    if after.owner(position) is some(kept_id) {
+      kept = before.blocks.slots[kept_id]
+      view_facts(before, position)
+      prove every other in kept.start..kept.end { after.owner(other) == before.owner(other) } by {
+        position_taken(before, after, id, start, other)
+      }
+
+      prove every other: Int {
+        if kept.trie is not none
+            and after.owner(other) is some(other_id)
+            and other_id != kept_id
+            and other_id < after.blocks.slots.size {
+          after.blocks.slots[other_id].trie != kept.trie
+        }
+      } by {
+        position_taken(before, after, id, start, other)
+        owner_facts(before, other)
+        blocks_differ(before, position, other)
+      }
+
+      still_placed(before, after, position, kept_id)
+    } else {
+      unfold after.is_placed(position)
+    }
+  }
+
+  prove after.is_sound() by { unfold after.is_sound() }
+  prove every position: Int {
+    identical(
+      after.view(position),
+      if start <= position < block.end { none } else { before.view(position) },
+    )
+  } by {
+    position_taken(before, after, id, start, position)
+  }
+
+  prove every position: Int {
+    if block.trie is not none and after.view(position) is some(found) { found.trie != block.trie }
+  } by {
+    position_taken(before, after, id, start, position)
+    owner_facts(after, position)
+  }
+}
+
+// Trading spare tries disturbs no block.
+proof fn spares_traded<T: Owned>(
+  before: Layout<T>,
+  after: Layout<T>,
+  used: Trie?,
+  also_used: Trie?,
+  made: Trie?,
+) {
+  require before.is_sound(), before.is_spare(used), before.is_spare(also_used)
+  require identical(after, Layout { ..before, forest: after.forest }),
+    after.forest.trades(before.forest, (used, also_used), (made, none))
+  claim after.is_sound(), after.is_spare(made)
+
+  prove every position: Int {
+    if after.view(position) is some(block) {
+      block.is_in(after.forest) and (made is none or block.trie != made)
+    }
+  } by {
+    view_facts(before, position)
+  }
+
+  prove every position: Int { after.is_placed(position) } by {
+    owner_facts(before, position)
+    unfold before.is_placed(position)
+    unfold after.is_placed(position)
+  }
+
+  owner_facts(before, 0)
+  unfold after.is_sound()
+}
+
+proof fn starts_empty<T: Owned>(layout: Layout<T>) {
+  require layout.forest.is_valid(), layout.directory.is_valid(), layout.blocks.is_valid()
+  require layout.owners.size == layout.plain.size <= tries.max_size,
+    every owner in layout.owners { owner is none }
+  require every start: Int { layout.directory.at(start) is none }
+  claim layout.is_sound(), every position: Int { layout.view(position) is none }
+
+  prove every position: Int { layout.is_placed(position) and layout.view(position) is none } by {
+    unfold owner_in(layout.owners, position)
+    unfold layout.is_placed(position)
+    unfold view_in(layout.owners, layout.blocks.slots, position)
+  }
+
+  unfold layout.is_sound()
+}
+
+// Whether some new blocks have all the items from a position on, the last of them first.
+spec fn are_stacked<T: Owned>(stack: [Block<T>], items: [Item<T>], start: Int) -> Bool {
+  start == (stack.last()?.start else items.size) and every i in 0..stack.size {
+    stack[i].is_valid()
+      and stack[i].trie is none
+      and stack[i].end <= items.size
+      and stack[i].end == (if i == 0 { items.size } else { stack[i - 1].start })
+      and identical(stack[i].items, items[stack[i].start..stack[i].end])
+  }
+}
+
+// A change to some of a block's items is the same change to the plain list.
+proof fn spliced_in_block<T: Owned>(
+  plain: [Item<T>],
+  was: Block<T>,
+  block: Block<T>,
+  position: Int,
+  added: [Item<T>],
+) {
+  require 0 <= was.start <= position, position + added.size <= was.end <= plain.size
+  require identical(was.items, plain[was.start..was.end]), block.shows_at(was, position, added)
+  claim identical(
+    plain[..block.start] + block.items + plain[block.end..],
+    plain[..position] + added + plain[position + added.size..],
+  )
+
+  prove identical(plain[..position], plain[..was.start] + was.slice(was.start, position))
+  prove identical(
+    plain[position + added.size..],
+    was.slice(position + added.size, was.end) + plain[was.end..],
+  )
+}
+
+proof fn slice_of_plain<T: Owned>(layout: Layout<T>, block: Block<T>, start: Int, end: Int) {
+  require layout.shows(block), block.start <= start <= end <= block.end
+  claim identical(block.slice(start, end), layout.plain[start..end])
+}
+
+// Merging the sorts of two neighboring ranges gives the sort of both.
+proof fn sorts_merged<T: Owned>(items: [Item<T>], start: Int, middle: Int, end: Int) {
+  require 0 <= start < middle < end <= items.size
+
+  spec a = items[start..middle]
+  spec b = items[middle..end]
+  claim identical(
+    sorted(sorted(a, :ascending) + sorted(b, :ascending), :ascending),
+    sorted(items[start..end], :ascending),
+  )
+  claim lowest_key(items[start..end]) == min(lowest_key(a), lowest_key(b))
+  claim highest_key(items[start..end]) == max(highest_key(a), highest_key(b))
+
+  orders.sorted_again(a, :ascending, :ascending)
+  orders.sorted_again(b, :ascending, :ascending)
+  orders.sorted_in_parts(sorted(a, :ascending), sorted(b, :ascending), a, b, :ascending)
+  orders.extremes_joined(a, b)
+  prove identical(items[start..end], a + b)
+}
