@@ -1,5 +1,6 @@
 // Leaves a million rows in short stretches, so that the peak memory can be measured from outside,
-// as by `/usr/bin/time -v`. Its arguments are a pattern and the number of rows in each sort.
+// as by `/usr/bin/time -v`. Its arguments are a pattern, the number of rows in each sort, and the
+// step between the places where a sort can start.
 import random
 import rangesort { Direction, Item, SortableList }
 
@@ -7,7 +8,7 @@ const size = 1_000_000
 
 type Pattern = once | sliding | scattered
 
-fn run(pattern: Pattern, length: Int) {
+fn run(pattern: Pattern, length: Int, step: Int) {
   var rng = random.new(1)
   var list = SortableList.new(List.filled_by(size, at => Item<Int> {
     key: rng.below(1_000_000_000),
@@ -17,11 +18,11 @@ fn run(pattern: Pattern, length: Int) {
   list.sort(0, size, :ascending)
   match pattern {
     :once => {}
-    :sliding => for start in 0..size - length {
-      list.sort(start, start + length, Direction.all[start % 2])
+    :sliding => for turn in 0..(size - length) / step {
+      list.sort(turn * step, turn * step + length, Direction.all[turn % 2])
     }
-    :scattered => for _ in 0..2 * size {
-      start = rng.below(size - length)
+    :scattered => for _ in 0..2 * size / step {
+      start = rng.below(size - length).round_down(step)
       list.sort(start, start + length, Direction.all[rng.below(2)])
     }
   }
@@ -30,14 +31,17 @@ fn run(pattern: Pattern, length: Int) {
 }
 
 fn main() -> u8 {
-  if Env.args() is [name, number]
+  given = Env.args()
+  numbers = given.filter_map(arg => arg.to_int())
+  if given.first() is some(name)
       and Pattern.from_name(name.utf8_lossy()) is some(pattern)
-      and number.to_int() is some(length)
-      and 0 <= length < size {
-    run(pattern, length)
+      and numbers is [length, step]
+      and 0 <= length < size
+      and step > 0 {
+    run(pattern, length, step)
     return 0
   }
 
-  Log.line("the arguments have to be once, sliding or scattered, and then a number of rows")
+  Log.line("the arguments have to be once, sliding or scattered, and then two numbers: ROWS STEP")
   2
 }

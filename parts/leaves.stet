@@ -172,11 +172,12 @@ fn Leaf.make_room(edit self, more: Int) {
   @items.reserve_exact(@room - @items.size)
 }
 
-// Gives memory back once most of it is unused, or many short leaves could each hold on to a lot.
+// Gives memory back once over half of it is unused, or many short leaves could each hold on to a
+// lot.
 fn Leaf.trim(edit self) {
   claim identical(@items, old @items)
 
-  if @room <= 4 * @items.size + growth { return }
+  if @room <= 2 * @items.size + growth { return }
 
   @items.shrink_to_fit()
   @room = @items.size

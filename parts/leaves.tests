@@ -24,8 +24,11 @@ test "a leaf that's read downward keeps its last ties below a cut" {
 
 test "a leaf that's cut down gives its memory back" {
   var leaf = leaf_of(List.filled(200, 7), 0)
-  for size in reverse 1..200 { _ = leaf.split_off(size) }
-  expect leaf.room <= 12
+  is_cut = each(true, false)
+  for size in reverse 1..200 {
+    if is_cut { _ = leaf.split_off(size) } else { _ = leaf.remove(0) }
+    expect leaf.room <= 2 * size + 8
+  }
 }
 
 test "a run of ties is found from any of its items" {

@@ -17,7 +17,7 @@ pub data Work { splits: Int = 0, merges: Int = 0 }
 pub data Limits {
   leaf_items: Int = 320,     // More make the tries shallower, but then each edit moves more.
   block_singles: Int = 128,  // Any two neighboring blocks have more items than this.
-  block_parts: Int = 32,
+  block_parts: Int = 30,     // Two more can be added, and a list of 33 would take room for 64.
   page_entries: Int = 64,
 }
 
