@@ -34,6 +34,8 @@ NoSuchPosition is Shown {
 
 pub type SortableList<T: Owned> { row: Row<T> }
   claim @row.is_valid()
+  // This is what keeps the number of blocks, and so the memory, from growing with each sort.
+  claim @row.is_packed()
 
 // The plain list that this one acts as. The claims below say what each call does to it.
 pub spec fn SortableList.plain(self) -> [Item<T>] { @row.plain }

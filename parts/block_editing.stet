@@ -85,6 +85,7 @@ pub fn Block.sort_singles(edit self, start: Int, end: Int, direction: Direction)
 // halves wouldn't be slices of the trie, so it needs a trie of its own before it can be split.
 pub fn Block.is_inside_turned_stretch(self, position: Int) -> Bool {
   proved require @is_valid(), @start <= position < @end
+  claim if result { @start < position }
 
   part = @parts[@index_of(position)]
   part.direction is not none and part.start < position and not @is_as_dealt(part)

@@ -24,7 +24,7 @@ pub data Limits {
 pub type Row<T: Owned> {
   pub readonly size: Size,
   part_limit: Int,
-  singles_limit: Int,
+  pub readonly singles_limit: Int,
   forest: Forest<T>,
   blocks: Pool<Block<T>>,
   directory: Directory,
@@ -39,6 +39,7 @@ pub type Row<T: Owned> {
 pub fn Row.new(take items: List<Item<T>>, limits: Limits) -> Row<T> {
   require items.size <= tries.max_size
   claim result.is_valid(), identical(result.plain, items)
+  claim result.is_packed(), result.singles_limit == limits.block_singles
 
   var row = Row<T> {
     size: items.size,
@@ -60,6 +61,10 @@ pub fn Row.new(take items: List<Item<T>>, limits: Limits) -> Row<T> {
       identical(items, all[..items.size]),
       are_stacked(stack, all, items.size)
 
+    invariant stack.size == 0
+      or (limits.block_singles > 0 and items.size % limits.block_singles == 0)
+    invariant every i in 1..stack.size { stack[i].end - stack[i].start == limits.block_singles }
+
     start = (items.size - 1).round_down(limits.block_singles)
     stack.push(Block.of_singles(start, items.split_off(start)))
   }
@@ -68,11 +73,17 @@ pub fn Row.new(take items: List<Item<T>>, limits: Limits) -> Row<T> {
     spec done = stack.last()?.start else all.size
 
     invariant are_stacked(stack, all, done), row.has_gap(done, all.size), identical(row.plain, all)
+    invariant row.singles_limit == limits.block_singles,
+      every i in 1..stack.size { stack[i].end - stack[i].start == limits.block_singles }
+    invariant every at in 0..done {
+      row.span(at).1 == all.size or row.span(at).1 - row.span(at).0 == limits.block_singles
+    }
 
     row.add(block)
     prove identical(row.plain, all)
   }
 
+  proof starts_packed(row)
   row
 }
 
@@ -163,6 +174,8 @@ pub fn Row.sort(edit self, start: Int, end: Int, direction: Direction) {
     @is_one_stretch(start, end)
   }
 
+  claim @is_as_packed_as(old self)
+
   // Nor does it split or merge, and then put things back.
   claim before Row.reorder { Row.is_sorted(_, start, end, direction) returned false }
   claim never uses Forest.split_at except [Row.reorder]
@@ -180,6 +193,7 @@ fn Row.reorder(edit self, start: Int, end: Int, direction: Direction) {
   proved require @is_valid(), 0 <= start < end <= @size, not in_order(@plain[start..end], direction)
   claim @has_sorted(old self, start, end, direction), @is_one_stretch(start, end)
   claim @work.splits <= old @work.splits + 2
+  claim @is_as_packed_as(old self)
 
   // Both ends are read next. Asking for them together makes it one wait for memory, and not two.
   id = @entry_at(start).id
@@ -187,11 +201,15 @@ fn Row.reorder(edit self, start: Int, end: Int, direction: Direction) {
   last = @block_at(end - 1)
   last.prefetch(@forest, end - 1)
   (changed_start, changed_end) = (@blocks.slots[id].start, last.end)
-  if @try_sort_in_block(id, start, end, direction) { return }
+  if @try_sort_in_block(id, start, end, direction) {
+    proof packed_outside(old self, self, 0, 0)
+    return
+  }
 
   @cut(start)
   @cut(end)
   @merge_blocks(start, end, direction)
+  proof packed_outside(old self, self, changed_start, changed_end)
   @pack(changed_start, changed_end)
 }
 
@@ -214,6 +232,8 @@ inline fn Row.try_sort_in_block(
   } else {
     identical(self, old self)
   }
+
+  claim @has_same_spans(old self, 0, 0)
 
   spec was = @blocks.slots[id]
   proof {
@@ -249,6 +269,7 @@ fn Row.merge_blocks(edit self, start: Int, end: Int, direction: Direction) {
   claim @has_sorted(old self, start, end, direction),
     @is_one_stretch(start, end),
     @work.splits == old @work.splits
+  claim @has_same_spans(old self, start, end)
 
   var whole = @take_blocks(start, end)
   while start + whole.trie.size() < end {
@@ -288,6 +309,7 @@ pub fn Row.replace(edit self, position: Int, take item: Item<T>) -> Item<T> {
   proved require @is_valid(), 0 <= position < @size
   claim @is_valid(), identical(result, (old @plain)[position])
   claim identical(@plain, (old @plain)[..position] + [item] + (old @plain)[position + 1..])
+  claim @is_as_packed_as(old self)
 
   Entry { start, id, .. } = @entry_at(position)
   spec was = @blocks.slots[id]
@@ -302,6 +324,7 @@ pub fn Row.replace(edit self, position: Int, take item: Item<T>) -> Item<T> {
       } else {
         end = @blocks.slots[id].end
         @isolate(position)
+        proof packed_outside(old self, self, start, end)
         replaced = @replace(position, item)
         @pack(start, end)
         return replaced
@@ -312,6 +335,7 @@ pub fn Row.replace(edit self, position: Int, take item: Item<T>) -> Item<T> {
   @work.splits += splits
   proof spliced_in_block(@plain, was, @blocks.slots[id], position, [old item])
   @enter(id, proof_only((old self).layout()), proof_only(none))
+  proof packed_outside(old self, self, 0, 0)
   old_item
 }
 
@@ -320,22 +344,29 @@ pub fn Row.replace(edit self, position: Int, take item: Item<T>) -> Item<T> {
 fn Row.pack(edit self, start: Int, end: Int) {
   proved require @is_valid(), 0 <= start, end <= @size
   claim @is_like(old self)
+  claim @is_as_packed_as(old self),
+    every position in start..end + 1 { start == end or @is_packed_at(position) }
 
   var at = start
   while at < end {
-    invariant @is_like(old self), start <= at
+    invariant @is_like(old self), @is_as_packed_as(old self), start <= at
+    invariant every position in start..at + 1 { at == start or @is_packed_at(position) }
 
     block = @block_at(at)
     if block.size() >= @singles_limit {
+      proof packed_in_block(self, at)
       at = block.end
       continue
     }
 
+    spec before = self
+    proof packed_in_block(self, at)
     _ = @try_pack_at(block.start)
     while @try_pack_at(@block_at(at).end) {
-      invariant @is_like(old self)
+      invariant @is_like(old self), @is_as_packed_as(before), @is_packed_at(at)
     }
 
+    proof packed_in_block(self, at)
     at = @block_at(at).end
   }
 }
@@ -344,6 +375,8 @@ fn Row.pack(edit self, start: Int, end: Int) {
 fn Row.try_pack_at(edit self, position: Int) -> Bool {
   proved require @is_valid(), 0 <= position <= @size, @has_edge(position)
   claim @is_like(old self)
+  claim @is_as_packed_as(old self), @is_packed_at(position)
+  claim result or identical(self, old self)
 
   if position == 0 or position == @size { return false }
   start = @block_at(position - 1).start
@@ -358,6 +391,7 @@ fn Row.try_pack_at(edit self, position: Int) -> Bool {
   prove identical(packed.items, @plain[start..end])
   @add(packed)
   prove identical(@plain, old @plain)
+  proof packed_by_joining(old self, self, start, end)
   true
 }
 
@@ -365,6 +399,7 @@ fn Row.try_pack_at(edit self, position: Int) -> Bool {
 fn Row.isolate(edit self, position: Int) {
   proved require @is_valid(), 0 <= position < @size
   claim @is_cut_from(old self), @work == old @work
+  claim @has_same_spans(old self, (old self).span(position).0, (old self).span(position).1)
 
   (start, end) = @block_at(position).part_around(position)
   @split_block(start)
@@ -375,6 +410,7 @@ fn Row.isolate(edit self, position: Int) {
 fn Row.cut(edit self, position: Int) {
   proved require @is_valid(), 0 <= position <= @size
   claim @is_cut_from(old self), @has_edge(position), @work.splits <= old @work.splits + 1
+  claim @has_only_cut(old self, position)
 
   if position == @size { return }
   if @block_at(position).is_inside_turned_stretch(position) { @isolate(position) }
@@ -385,6 +421,7 @@ fn Row.cut(edit self, position: Int) {
 inline fn Row.split_part(edit self, position: Int) {
   proved require @is_valid(), 0 <= position < @size
   claim @is_cut_from(old self), @work.splits <= old @work.splits + 1
+  claim @has_same_spans(old self, 0, 0)
 
   id = @entry_at(position).id
   proof entries_of_block(@layout(), @blocks.slots[id].start, id)
@@ -399,6 +436,7 @@ inline fn Row.split_part(edit self, position: Int) {
 fn Row.split_block(edit self, position: Int) {
   proved require @is_valid(), 0 <= position <= @size
   claim @is_cut_from(old self), @has_edge(position), @work == old @work
+  claim @has_only_cut(old self, position)
 
   if position == @size { return }
   Entry { start, id, .. } = @entry_at(position)
@@ -483,6 +521,8 @@ fn Row.add(edit self, take block: Block<T>) {
       if block.start <= position < block.end { some(block) } else { (old self).view(position) },
     )
   }
+
+  claim @singles_limit == old @singles_limit
 
   proof owner_facts(@layout(), 0)
   @enter(@blocks.add(block), proof_only((old self).layout()), proof_only(none))

@@ -28,6 +28,46 @@ pub spec fn Row.has_sorted(
     and identical(@plain, plain[..start] + sorted(plain[start..end], direction) + plain[end..])
 }
 
+// Whether no two neighboring blocks would fit in one block of singles.
+pub spec fn Row.is_packed(self) -> Bool {
+  every position: Int { @is_packed_at(position) }
+}
+
+pub spec fn Row.is_as_packed_as(self, before: Row<T>) -> Bool {
+  @singles_limit == before.singles_limit and every position: Int {
+    if before.is_packed_at(position) { @is_packed_at(position) }
+  }
+}
+
+spec fn Row.is_packed_at(self, position: Int) -> Bool {
+  @layout().is_packed_at(position, @singles_limit)
+}
+
+spec fn Layout.is_packed_at(self, position: Int, limit: Int) -> Bool {
+  opaque
+  earlier = @view(position - 1) else return true
+  later = @view(position) else return true
+  later.start != position or later.end - earlier.start > limit
+}
+
+// Where the block that has a position starts and ends.
+spec fn Row.span(self, position: Int) -> (Int, Int) {
+  if @view(position) is some(block) { (block.start, block.end) } else { (0, 0) }
+}
+
+// Whether the blocks outside a range start and end where they did.
+spec fn Row.has_same_spans(self, before: Row<T>, start: Int, end: Int) -> Bool {
+  @singles_limit == before.singles_limit and every position: Int {
+    start <= position < end or @span(position) == before.span(position)
+  }
+}
+
+// The same, outside the block that lay across a position, if one did.
+spec fn Row.has_only_cut(self, before: Row<T>, position: Int) -> Bool {
+  (start, end) = before.span(position)
+  @has_same_spans(before, start, if start < position { end } else { start })
+}
+
 // Whether it's valid, but that the blocks of a range have been taken out.
 spec fn Row.has_gap(self, start: Int, end: Int) -> Bool {
   @layout().is_sound()
@@ -62,6 +102,7 @@ spec fn Row.is_like(self, before: Row<T>) -> Bool {
 // Whether the blocks of a range have been taken out since, and all else is as it was.
 spec fn Row.has_lost(self, before: Row<T>, start: Int, end: Int) -> Bool {
   @layout().is_sound()
+    and @singles_limit == before.singles_limit
     and @size == before.size
     and identical(@plain, before.plain)
     and @work.splits == before.work.splits
@@ -101,7 +142,8 @@ spec fn Row.keeps_spares(self, before: Row<T>, made: Trie) -> Bool {
 }
 
 spec fn Row.has_same_blocks(self, before: Row<T>) -> Bool {
-  @size == before.size
+  @singles_limit == before.singles_limit
+    and @size == before.size
     and @work == before.work
     and identical(@blocks, before.blocks)
     and identical(@forest, before.forest)

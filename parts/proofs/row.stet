@@ -637,3 +637,84 @@ proof fn sorts_merged<T: Owned>(items: [Item<T>], start: Int, middle: Int, end: 
   orders.extremes_joined(a, b)
   prove identical(items[start..end], a + b)
 }
+
+proof fn starts_packed<T: Owned>(row: Row<T>) {
+  require row.is_valid()
+  require every at in 0..row.size {
+    row.span(at).1 == row.size or row.span(at).1 - row.span(at).0 == row.singles_limit
+  }
+
+  claim row.is_packed()
+
+  prove every position: Int { row.is_packed_at(position) } by {
+    unfold row.layout().is_packed_at(position, row.singles_limit)
+    view_facts(row.layout(), position - 1)
+    view_facts(row.layout(), position)
+  }
+}
+
+// No blocks meet inside a block, and a long one fits with neither of its neighbors.
+proof fn packed_in_block<T: Owned>(row: Row<T>, at: Int) {
+  require row.is_valid(), 0 <= at < row.size
+
+  spec start = row.span(at).0
+  spec end = row.span(at).1
+  claim every position in start + 1..end { row.is_packed_at(position) }
+  claim if end - start >= row.singles_limit { row.is_packed_at(start) and row.is_packed_at(end) }
+
+  view_facts(row.layout(), at)
+  prove every position in start..end + 1 {
+    if start < position < end or end - start >= row.singles_limit { row.is_packed_at(position) }
+  } by {
+    unfold row.layout().is_packed_at(position, row.singles_limit)
+    view_facts(row.layout(), position - 1)
+    view_facts(row.layout(), position)
+  }
+}
+
+proof fn packed_outside<T: Owned>(before: Row<T>, after: Row<T>, start: Int, end: Int) {
+  require before.is_valid(), after.is_valid(), after.has_same_spans(before, start, end)
+  claim every position: Int {
+    if before.is_packed_at(position) and not (start < end and start <= position <= end) {
+      after.is_packed_at(position)
+    }
+  }
+
+  prove every position: Int {
+    if before.is_packed_at(position) and not (start < end and start <= position <= end) {
+      after.is_packed_at(position)
+    }
+  } by {
+    unfold before.layout().is_packed_at(position, before.singles_limit)
+    unfold after.layout().is_packed_at(position, after.singles_limit)
+    view_facts(after.layout(), position - 1)
+    view_facts(after.layout(), position)
+    prove after.span(position - 1) == before.span(position - 1),
+      after.span(position) == before.span(position)
+  }
+}
+
+// Making one block of a range only makes the blocks at its ends longer.
+proof fn packed_by_joining<T: Owned>(before: Row<T>, after: Row<T>, start: Int, end: Int) {
+  require before.is_valid(),
+    after.is_valid(),
+    after.has_same_spans(before, start, end),
+    0 <= start < end <= before.size
+  require before.span(start).0 == start,
+    before.span(start).1 <= end,
+    before.span(end - 1).0 >= start
+  require every position in start..end { after.span(position) == (start, end) }
+  claim after.is_as_packed_as(before),
+    every position in start + 1..end { after.is_packed_at(position) }
+
+  prove every position: Int {
+    if before.is_packed_at(position) or start < position < end { after.is_packed_at(position) }
+  } by {
+    unfold before.layout().is_packed_at(position, before.singles_limit)
+    unfold after.layout().is_packed_at(position, after.singles_limit)
+    view_facts(after.layout(), position - 1)
+    view_facts(after.layout(), position)
+    prove start <= position - 1 < end or after.span(position - 1) == before.span(position - 1)
+    prove start <= position < end or after.span(position) == before.span(position)
+  }
+}
