@@ -6,7 +6,6 @@ pub fn Block.can_split_in_place(self, start: Int, end: Int, part_limit: Int) -> 
   proved require @is_valid(), @start <= start < @end, start < end
   claim if result { @is_in_stretch_as_dealt(start, end) and end <= @end }
 
-  proof block_facts(self)
   part = @parts[@index_of(start)]
   end <= part.end and @is_as_dealt(part) and @parts.size < part_limit
 }
@@ -29,7 +28,6 @@ pub fn Block.sort_in_place(
   splits = @split_part(forest, start) + @split_part(forest, end)
   index = @index_of(start)
   spec split = self
-  prove @parts[index].start == start, @parts[index].end == end, @parts[index].direction is not none
   edit part = @parts[index]
   part.direction = direction
   part.outline = Outline.sorted(part.outline.last, part.outline.first)
@@ -63,12 +61,10 @@ pub fn Block.sort_singles(edit self, start: Int, end: Int, direction: Direction)
   (from, to) = (@single_index(part, start), @single_index(part, end))
   proof {
     range_facts(self, part, start, end)
-    joins_facts(self)
     orders.sorted_total(@slice(start, end), direction)
   }
 
   orders.sort(edit @singles[from..to], direction)
-  prove identical(@singles, (old @singles)[..from] + in_order_now + (old @singles)[to..])
   @parts[index].outline = outline_of(@singles_in(part, part.start, part.end))
   splits = @joins.cut(from) + @joins.cut(to)
   merges = @joins.join(from, to)
@@ -111,10 +107,7 @@ pub fn Block.split_part(edit self, forest: Forest<T>, position: Int) -> Int {
   part = @parts[index]
   if part.start == position { return 0 }
 
-  proof {
-    part_facts(self, index)
-    index_is(self, index, part.start)
-  }
+  proof index_is(self, index, part.start)
 
   if part.direction is none { return @split_singles(index, position) }
   if not @is_as_dealt(part) { panic("a turned stretch is isolated before it's split") }
@@ -131,10 +124,7 @@ inline fn Block.split_singles(edit self, index: Int, position: Int) -> Int {
   claim @is_like(old self), @is_split_from(old self, position), result <= 1
 
   part = @parts[index]
-  proof {
-    singles_split(self, index, position)
-    joins_facts(self)
-  }
+  proof singles_split(self, index, position)
 
   (head, tail) = (
     outline_of(@singles_in(part, part.start, position)),
@@ -169,10 +159,7 @@ inline fn Block.split_stretch(edit self, index: Int, position: Int, before: Int,
   claim @has_halves(old self, index, position)
 
   part = @parts[index]
-  proof {
-    stretch_split(self, index, position)
-    joins_facts(self)
-  }
+  proof stretch_split(self, index, position)
 
   @parts[index] = part.head(position, before)
   @parts.insert(index + 1, part.tail(position, after, position - part.start))
@@ -224,8 +211,6 @@ pub fn Block.split_off(edit self, edit forest: Forest<T>, position: Int) -> Bloc
   }
 
   proof {
-    orders.total_in_parts(old @singles, 0, @singles.size, old @singles.size)
-    trie_totals(forest, @trie)
     trie_totals(forest, trie)
     head_is_valid(old self, self, index)
     tail_is_valid(old self, rest, index)
@@ -252,13 +237,8 @@ pub fn Block.replace_single(edit self, position: Int, take item: Item<T>) -> (It
   index = @index_of(position)
   part = @parts[index]
   at = @single_index(part, position)
-  proof {
-    range_facts(self, part, position, position + 1)
-    joins_facts(self)
-  }
+  proof range_facts(self, part, position, position + 1)
 
-  prove identical(@slice(position, position + 1), [@singles[at]]),
-    identical(@slice(position, position + 1)[0], @items[position - @start])
   splits = if item.key == @singles[at].key { 0 } else { @joins.cut(at) + @joins.cut(at + 1) }
   @singles_total += item.key
   old_item = replace(edit @singles[at], item)
@@ -352,11 +332,6 @@ inline fn Block.make_single(
   claim @is_in(forest), forest.trades(old forest, (old @trie, none), (@trie, none))
   claim @shows_at(old self, position, [item]), identical(result, (old @held)[spot.rank])
 
-  proof {
-    part_facts(self, index)
-    joins_facts(self)
-  }
-
   var trie = @shared_trie()
   single = Part { ..@parts[index], direction: none, outline: Outline.sorted(item.key, item.key) }
   @parts[index] = single
@@ -409,8 +384,6 @@ fn Block.into_items(take self, edit forest: Forest<T>) -> (List<Item<T>>, Joins)
 
   spec block = self
   proof {
-    block_facts(self)
-    joins_facts(self)
     if @trie is none { singles_are_all(self) }
   }
 
@@ -448,7 +421,6 @@ fn Block.into_items(take self, edit forest: Forest<T>) -> (List<Item<T>>, Joins)
     }
   }
 
-  proof mixed_ends(block)
   (items, joins)
 }
 

@@ -97,7 +97,6 @@ pub fn Block.of_singles(
     parts: [part],
   }
 
-  proof one_part(block)
   block
 }
 
@@ -133,7 +132,6 @@ pub fn Block.of_trie(
 
   proof {
     tries.trie_facts(forest, trie)
-    tries.trie_is_sorted(forest, trie)
     one_part(block)
   }
 
@@ -150,10 +148,7 @@ pub fn Block.outline(self) -> Outline {
   proved require @is_valid()
   claim result == outline_for(@items)
 
-  proof {
-    block_facts(self)
-    parts_outline(self, @parts.size)
-  }
+  proof parts_outline(self, @parts.size)
 
   Outline.of(@parts, part => part.outline)
 }
@@ -164,7 +159,6 @@ pub fn Block.key_range(self) -> (Int, Int) {
   claim result.0 == lowest_key(@items), result.1 == highest_key(@items)
 
   var lowest = Int.max_value(), highest = Int.min_value()
-  proof block_facts(self)
   for index, part in @parts {
     invariant lowest
       == if index == 0 { Int.max_value() } else { lowest_key(@slice(@start, @edge(index))) }
@@ -183,10 +177,7 @@ pub fn Block.whole_total(self) -> i128 {
   proved require @is_valid()
   claim result == key_total(@items)
 
-  proof {
-    block_facts(self)
-    whole_total_is(self)
-  }
+  proof whole_total_is(self)
 
   (@trie?.tally.total() else 0) + @singles_total
 }
@@ -197,16 +188,12 @@ pub fn Block.locate(self, forest: Forest<T>, position: Int) -> Place {
 
   part = @parts[@index_of(position)]
   proof part_facts(self, @index_at(position))
-  if part.direction is none {
-    prove identical(@items[position - @start], @slice(part.start, part.end)[position - part.start])
-    return :single(@single_index(part, position))
-  }
+  if part.direction is none { return :single(@single_index(part, position)) }
 
   window = @window(part, proof_only(position))
   proof {
     held_in_order(self)
     windows.shown_at(window, @held, position - part.start)
-    unfold @rank_at(position)
   }
 
   :in_trie(forest.locate(@shared_trie(), window, position - part.start))
@@ -244,7 +231,6 @@ pub fn Block.collect<T: Owned + Copy>(
       index_is(self, index, from)
     }
 
-    spec done = out
     if part.direction is none {
       out.extend(@singles_in(part, from, to))
     } else {
@@ -252,11 +238,6 @@ pub fn Block.collect<T: Owned + Copy>(
       forest.collect(@shared_trie(), window, from - part.start, to - part.start, edit out)
     }
 
-    prove identical(
-      @slice(from, to),
-      @slice(part.start, part.end)[from - part.start..to - part.start],
-    )
-    prove identical(out, done + @slice(from, to))
     if to == end { return }
   }
 }
@@ -311,12 +292,6 @@ fn Block.singles_total_in(self, start: Int, end: Int) -> i128 {
   proved require @is_valid(), 0 <= start <= end <= @singles.size
   claim result == key_total(@singles[start..end])
 
-  proof {
-    block_facts(self)
-    orders.total_in_parts(@singles, 0, start, end)
-    orders.total_in_parts(@singles, 0, end, @singles.size)
-  }
-
   if 2 * (end - start) <= @singles.size { return tally_of(@singles[start..end]).total() }
   @singles_total - (tally_of(@singles[..start]) + tally_of(@singles[end..])).total()
 }
@@ -333,10 +308,7 @@ pub fn Block.is_sorted(self, forest: Forest<T>, start: Int, end: Int, wanted: Di
   last_index = @index_of(end - 1)
   last = @parts[last_index]
   spec from = first.end - 1 - @start
-  proof {
-    ends_facts(self, start, end)
-    outlines.outline_of_one(@items, from)
-  }
+  proof ends_facts(self, start, end)
 
   var between = first.outline.last_key()
   for at in index + 1..last_index {
@@ -352,7 +324,6 @@ pub fn Block.is_sorted(self, forest: Forest<T>, start: Int, end: Int, wanted: Di
   }
 
   proof {
-    outlines.outline_of_one(@items, last.start - @start)
     outlines.outline_in_parts(@items, from, last.start - @start, last.start - @start + 1)
     outlines.order_in_three(
       @items,
@@ -409,8 +380,6 @@ inline fn Block.index_of(self, position: Int) -> Int {
 
   index = @parts.partition_point(part => part.end <= position)
   proof {
-    block_facts(self)
-    if index > 0 { part_facts(self, index - 1) }
     part_facts(self, index)
     index_is(self, index, position)
   }
@@ -429,11 +398,7 @@ inline fn Block.window(self, stretch: Part, position: ProofOnly<Int>) -> Window 
   claim identical(result.shows(@held), @slice(stretch.start, stretch.end))
 
   direction = stretch.direction else panic("it's a stretch")
-  proof {
-    block_facts(self)
-    position_facts(self, position)
-    stretch_facts(self, @index_at(position), direction)
-  }
+  proof stretch_facts(self, @index_at(position), direction)
 
   dealt_before = Int(stretch.dealt_before)
   all = Window.whole(@shared_trie().size(), @dealt)

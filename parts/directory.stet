@@ -17,9 +17,7 @@ pub fn Directory.new(page_limit: Int) -> Directory {
   require page_limit >= 4
   claim result.is_valid(), every start: Int { result.at(start) is none }
 
-  directory = Directory { root: Page {}, page_limit }
-  proof starts_empty(directory)
-  directory
+  Directory { root: Page {}, page_limit }
 }
 
 // The entry that has this start, if there is one.
@@ -64,7 +62,6 @@ pub fn Directory.find(self, position: Int) -> Entry {
     if result.start < start <= position { @at(start) is none }
   }
 
-  proof unfold @is_valid()
   found = @root.find(position)
   proof found_last(self, position)
   found
@@ -75,11 +72,6 @@ pub fn Directory.sum(self, start: Int, end: Int) -> Entry? {
   proved require @is_valid(), start <= end
   claim digest_of(result) == @digest(start, end)
 
-  proof {
-    unfold @is_valid()
-    unfold @digest(start, end)
-  }
-
   @root.sum(start, end)
 }
 
@@ -89,12 +81,10 @@ pub fn Directory.put(edit self, entry: Entry) {
   claim @is_valid(), @at(entry.start) == entry
   claim every start: Int { start == entry.start or @at(start) == (old self).at(start) }
 
-  proof unfold @is_valid()
   @root.put(entry, @page_limit)
   if @root.entries.size > @page_limit {
     only = replace(edit @root, Page {})
     @root = Page { entries: [only.summary()], children: [only] }
-    proof only_child(@root)
     @root.rebalance(0, @page_limit)
   }
 
@@ -107,20 +97,8 @@ pub fn Directory.remove(edit self, start: Int) {
   claim @is_valid(), @at(start) is none
   claim every other: Int { other == start or @at(other) == (old self).at(other) }
 
-  proof {
-    unfold @is_valid()
-    at_is(self, start)
-  }
-
   @root.remove(start, @page_limit)
-  if @root.children.size == 1 {
-    proof {
-      only_child(@root)
-      unfold @root.is_valid()
-    }
-
-    @root = @root.children.remove(0)
-  }
+  if @root.children.size == 1 { @root = @root.children.remove(0) }
 
   proof entry_changed(old self, self, start, none)
 }
@@ -166,7 +144,6 @@ fn Page.put(edit self, entry: Entry, limit: Int) -> ignorable i128 {
     return change
   }
 
-  proof ranks_at(@entries, entry.start)
   change = if count > 0 and @entries[count - 1].start == entry.start {
     entry.total - replace(edit @entries[count - 1], entry).total
   } else {
@@ -174,7 +151,6 @@ fn Page.put(edit self, entry: Entry, limit: Int) -> ignorable i128 {
     entry.total
   }
 
-  proof bottom_changed(old self, self, entry.start, entry)
   change
 }
 
@@ -187,7 +163,6 @@ fn Page.remove(edit self, start: Int, limit: Int) -> ignorable i128 {
   index = @count_up_to(start) - 1
   if @children.is_empty() {
     removed = @entries.remove(index)
-    proof bottom_changed(old self, self, start, none)
     return -removed.total
   }
 
@@ -214,12 +189,7 @@ fn Page.refresh(edit self, index: Int, change: i128, limit: Int) {
 
   outline = Outline.of(entries, entry => entry.outline)
   @entries[index] = Entry { ..entries[0], total: @entries[index].total + change, outline }
-  proof {
-    page_digest(@children[index])
-    digest_is(entries)
-    digest_is(@children[index].all())
-    entry_mended(old self, self, index)
-  }
+  proof page_digest(@children[index])
 }
 
 // Brings a child's size back within the limits.
@@ -235,9 +205,7 @@ fn Page.rebalance(edit self, changed: Int, limit: Int) {
 
   if @children[index].entries.size > limit { @split_child(index) }
 
-  spec before = self
   @entries[index] = @children[index].summary()
-  proof entry_mended(before, self, index)
 }
 
 // Moves into a child all that the next one has. The entry of one of them may be out of date.
@@ -249,10 +217,7 @@ fn Page.join_children(edit self, index: Int, changed: ProofOnly<Int>) {
   Page { entries, children } = @children.remove(index + 1)
   @children[index].entries.append(entries)
   @children[index].children.append(children)
-  proof {
-    pages_joined((old @children)[index], (old @children)[index + 1], @children[index])
-    regrouped(old self, self, index)
-  }
+  proof regrouped(old self, self, index)
 }
 
 fn Page.split_child(edit self, index: Int) {
@@ -297,7 +262,6 @@ inline fn Page.count_up_to(self, position: Int) -> Int {
 fn sum_of(entries: [Entry]) -> Entry? {
   claim digest_of(result) == digest(entries)
 
-  proof digest_is(entries)
   first = try entries.first()
   outline = Outline.of(entries, entry => entry.outline)
   Entry { ..first, total: entries.sum(entry => entry.total), outline }

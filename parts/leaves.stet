@@ -70,7 +70,6 @@ pub fn Leaf.put_last_ties_before(edit self, index: Int) {
 
   if @items[index - 1].key != @items[index].key {
     proof orders.sorted_either_way(@items[..index], @items[index..], :descending, @items[index].key)
-    prove identical(@items, @items[..index] + @items[index..])
     return
   }
 
@@ -78,8 +77,6 @@ pub fn Leaf.put_last_ties_before(edit self, index: Int) {
   spec was = @items
   spec seam = start + end - index
   @items[start..end].rotate_left(end - index)
-  prove identical(@items[..index], was[..start] + was[seam..end])
-  prove identical(@items[index..], was[start..seam] + was[end..])
   proof cut_among_ties(was, start, seam, end)
 }
 
@@ -91,14 +88,12 @@ pub fn merge<T: Owned>(take earlier: Leaf<T>, take later: Leaf<T>) -> Leaf<T> {
   claim identical(result.items, sorted(a + b, :ascending))
 
   if earlier.last_key() <= later.first_key() {
-    proof orders.sorted_already(a + b, :ascending)
     earlier.append(later)
     return earlier
   }
 
   if later.last_key() < earlier.first_key() {
     proof orders.sorted_either_way(b, a, :ascending, a[0].key)
-    proof orders.sorted_already(b + a, :ascending)
     later.append(earlier)
     return later
   }
@@ -117,8 +112,6 @@ pub fn merge<T: Owned>(take earlier: Leaf<T>, take later: Leaf<T>) -> Leaf<T> {
     )
 
     while waiting.last() is some(next) and next.key < item.key {
-      invariant waiting.size <= b.size
-        and every i in 0..waiting.size { identical(waiting[i], b[b.size - 1 - i]) }
       invariant identical(
         merged.items + sorted(a[index..] + b[b.size - waiting.size..], :ascending),
         sorted(a + b, :ascending),
@@ -148,7 +141,6 @@ pub fn Leaf.indexes_of(self, key: Int) -> (Int, Int) {
   start = @items.partition_point(item => item.key < key)
   indexes = if @items.get(start)?.key == key { ties_around(@items, start) } else { (start, start) }
   proof orders.count_below_is(@items, key, indexes.0)
-  proof orders.count_below_is(@items, key + 1, indexes.1)
   indexes
 }
 
@@ -205,11 +197,6 @@ pub fn collect<T: Owned + Copy>(
   is_ascending = window.direction is :ascending
   if is_ascending and window.dealt is :ascending {
     out.extend(items[ranks.0..ranks.1])
-    prove every at in first..out.size {
-      is_read_at(items, window, start + at - first, out[at])
-    } by {
-      unfold is_read_at(items, window, start + at - first, out[at])
-    }
   } else if has_ties(items[max(low - 1, 0)..min(high + 1, items.size)]) {
     var offset = start
     while offset < start + count {
@@ -225,11 +212,7 @@ pub fn collect<T: Owned + Copy>(
       (exact, ties_left) = window.among_ties(rank, ties_start, ties_end)
       ties = items[exact..].first_items(min(ties_left, end - offset))
       spec done = out
-      for index, item in ties {
-        invariant identical(out, done + ties[..index])
-
-        out.push(item)
-      }
+      for item in ties { out.push(item) }
 
       prove every at in done.size..out.size {
         is_read_at(items, window, start + at - first, out[at])
@@ -242,16 +225,6 @@ pub fn collect<T: Owned + Copy>(
   } else {
     out.extend(items[ranks.0..ranks.1])
     if not is_ascending { out.last_items(count).reverse() }
-    prove every at in first..out.size {
-      is_read_at(items, window, start + at - first, out[at])
-    } by {
-      rank = window.key_rank(start + at - first)
-      near = items[max(low - 1, 0)..min(high + 1, items.size)]
-      index = rank - max(low - 1, 0)
-      prove rank == 0 or near[index - 1].key != near[index].key
-      prove rank + 1 == items.size or near[index].key != near[index + 1].key
-      read_in_run(items, window, start + at - first, rank, rank + 1, out[at])
-    }
   }
 
   count
@@ -293,17 +266,9 @@ pub fn ties_around<T: Owned>(items: [Item<T>], index: Int) -> (Int, Int) {
 
   key = items[index].key
   var start = index, end = index + 1
-  while start > 0 and items[start - 1].key == key {
-    invariant 0 <= start <= index and every i in start..index + 1 { items[i].key == key }
+  while start > 0 and items[start - 1].key == key { start -= 1 }
 
-    start -= 1
-  }
-
-  while end < items.size and items[end].key == key {
-    invariant index < end <= items.size and every i in index..end { items[i].key == key }
-
-    end += 1
-  }
+  while end < items.size and items[end].key == key { end += 1 }
 
   (start, end)
 }
@@ -320,9 +285,6 @@ proof fn read_in_run<T: Owned>(
   require 0 <= offset < window.high - window.low
   require identical(item, items[window.tied_rank(window.key_rank(offset), start, end)])
   claim is_read_at(items, window, offset, item)
-
-  unfold is_read_at(items, window, offset, item)
-  orders.only_one_run(items, window.key_rank(offset), start, end)
 }
 
 proof fn merge_step_at<T: Owned>(a: [Item<T>], b: [Item<T>], i: Int, j: Int) {
@@ -337,8 +299,6 @@ proof fn merge_step_at<T: Owned>(a: [Item<T>], b: [Item<T>], i: Int, j: Int) {
   )
 
   orders.merge_step(a[i..], b[j..])
-  prove identical(a[i..][1..], a[i + 1..])
-  if j < b.size { prove identical(b[j..][1..], b[j + 1..]) }
 }
 
 proof fn cut_among_ties<T: Owned>(items: [Item<T>], start: Int, seam: Int, end: Int) {
@@ -355,5 +315,4 @@ proof fn cut_among_ties<T: Owned>(items: [Item<T>], start: Int, seam: Int, end: 
   orders.sorted_either_way(items[..start], items[seam..end], :descending, key)
   orders.sorted_already(items[start..seam], :descending)
   orders.sorted_already(items[seam..end], :descending)
-  prove identical(items[start..end], items[start..seam] + items[seam..end])
 }

@@ -67,18 +67,12 @@ pub inline fn Outline.of<P>(pieces: [P], outline_of: fn(P) -> Outline) -> Outlin
   claim result == chained(outlines)
 
   var outline = outline_of(pieces[0])
-  proof unfold chained(outlines[..1])
   for index in 1..pieces.size {
     invariant outline == chained(outlines[..index])
 
-    if outline.rises & outline.falls {
-      proof chained_joined(outlines[..index], outlines[index..])
-      prove outlines == outlines[..index] + outlines[index..]
-      break
-    }
+    if outline.rises & outline.falls { break }
 
     outline = outline.then(outline_of(pieces[index]))
-    proof chained_step(outlines, index)
   }
 
   Outline { ..outline, last: outline_of(pieces[pieces.size - 1]).last }
@@ -98,19 +92,11 @@ pub fn Outline.is_sorted(self, direction: Direction) -> Bool {
 
 pub proof fn outline_tells_order<T: Owned>(items: [Item<T>], direction: Direction) {
   claim outline_for(items).is_sorted(direction) == in_order(items, direction)
-
-  unfold outline_for(items)
 }
 
 pub proof fn outline_in_order<T: Owned>(items: [Item<T>], direction: Direction) {
   require items.size > 0, in_order(items, direction)
   claim outline_for(items) == Outline.sorted(items[0].key, items[items.size - 1].key)
-
-  unfold outline_for(items)
-  prove every i in 0..items.size {
-    not precedes(items[i].key, items[0].key, direction)
-      and not precedes(items[items.size - 1].key, items[i].key, direction)
-  }
 }
 
 pub proof fn order_joined<T: Owned>(a: [Item<T>], b: [Item<T>], direction: Direction) {
@@ -119,34 +105,17 @@ pub proof fn order_joined<T: Owned>(a: [Item<T>], b: [Item<T>], direction: Direc
     == (in_order(a, direction)
       and in_order(b, direction)
       and not precedes(b[0].key, a[a.size - 1].key, direction))
-
-  prove every i in 0..a.size { (a + b)[i].key == a[i].key }
-  prove every i in 0..b.size { (a + b)[a.size + i].key == b[i].key }
-
-  if in_order(a, direction) and in_order(b, direction) {
-    prove every i in 0..a.size { not precedes(a[a.size - 1].key, a[i].key, direction) }
-    prove every i in 0..b.size { not precedes(b[i].key, b[0].key, direction) }
-  }
 }
 
 pub proof fn outline_joined<T: Owned>(a: [Item<T>], b: [Item<T>]) {
   require a.size > 0, b.size > 0
   claim outline_for(a + b) == outline_for(a).then(outline_for(b))
-
-  order_joined(a, b, :ascending)
-  order_joined(a, b, :descending)
-  unfold outline_for(a)
-  unfold outline_for(b)
-  unfold outline_for(a + b)
 }
 
 pub proof fn chained_step(pieces: [Outline], index: Int) {
   require 0 <= index < pieces.size
   claim chained(pieces[..index + 1])
     == if index == 0 { pieces[0] } else { chained(pieces[..index]).then(pieces[index]) }
-
-  unfold chained(pieces[..index + 1])
-  prove pieces[..index + 1][..index] == pieces[..index]
 }
 
 pub proof fn chained_joined(a: [Outline], b: [Outline]) {
@@ -154,9 +123,6 @@ pub proof fn chained_joined(a: [Outline], b: [Outline]) {
   decreases b.size
   claim chained(a + b) == chained(a).then(chained(b))
 
-  unfold chained(a + b)
-  unfold chained(b)
-  prove (a + b)[..a.size + b.size - 1] == a + b[..b.size - 1]
   if b.size > 1 { chained_joined(a, b[..b.size - 1]) }
 }
 
@@ -167,29 +133,18 @@ proof fn outline_by_items<T: Owned>(items: [Item<T>], pieces: [Outline]) {
   claim chained(pieces) == outline_for(items)
 
   (front, last) = (items[..items.size - 1], items[items.size - 1..])
-  unfold chained(pieces)
-  outline_in_order(last, :ascending)
-  prove identical(items, front + last)
-  if items.size > 1 {
-    outline_by_items(front, pieces[..front.size])
-    outline_joined(front, last)
-  }
+  if items.size > 1 { outline_by_items(front, pieces[..front.size]) }
 }
 
 pub proof fn outline_in_parts<T: Owned>(items: [Item<T>], start: Int, middle: Int, end: Int) {
   require 0 <= start < middle < end <= items.size
   claim outline_for(items[start..end])
     == outline_for(items[start..middle]).then(outline_for(items[middle..end]))
-
-  outline_joined(items[start..middle], items[middle..end])
-  prove identical(items[start..end], items[start..middle] + items[middle..end])
 }
 
 pub proof fn outline_of_one<T: Owned>(items: [Item<T>], index: Int) {
   require 0 <= index < items.size
   claim outline_for(items[index..index + 1]) == Outline.sorted(items[index].key, items[index].key)
-
-  outline_in_order(items[index..index + 1], :ascending)
 }
 
 // A range is in order if its head and its tail are, and so is all from the one to the other.
@@ -206,19 +161,6 @@ pub proof fn order_in_three<T: Owned>(
     == (outline_for(items[head_end - 1..tail_start + 1]).is_sorted(direction)
       and in_order(items[start..head_end], direction)
       and in_order(items[tail_start..end], direction))
-
-  outline_of_one(items, head_end - 1)
-  outline_of_one(items, tail_start)
-  outline_in_parts(items, start, tail_start, end)
-  outline_in_parts(items, head_end - 1, tail_start, tail_start + 1)
-  if head_end < tail_start {
-    outline_in_parts(items, start, head_end, tail_start)
-    outline_in_parts(items, head_end - 1, head_end, tail_start)
-  }
-
-  outline_tells_order(items[start..end], direction)
-  outline_tells_order(items[start..head_end], direction)
-  outline_tells_order(items[tail_start..end], direction)
 }
 
 pub proof fn outline_of_sort<T: Owned>(items: [Item<T>], direction: Direction) {
@@ -229,6 +171,5 @@ pub proof fn outline_of_sort<T: Owned>(items: [Item<T>], direction: Direction) {
   all = sorted(items, direction)
   orders.sorted_in_order(items, direction)
   outline_in_order(all, direction)
-  orders.extremes_in_order(all, direction)
   orders.sorted_again(items, direction, :ascending)
 }

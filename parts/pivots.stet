@@ -47,11 +47,6 @@ pub proof fn forks_nest(outer: Int, inner: Int) {
   claim lowest_under(outer) <= lowest_under(inner), highest_under(inner) <= highest_under(outer)
   claim if inner < outer { highest_under(inner) < outer }
   claim if inner > outer { lowest_under(inner) >= outer }
-
-  unfold lowest_under(outer)
-  unfold lowest_under(inner)
-  unfold highest_under(outer)
-  unfold highest_under(inner)
 }
 
 // This is why a merge can pair off the children of two tries that both lie across its pivot.

@@ -60,7 +60,6 @@ pub fn Row.new(take items: List<Item<T>>, limits: Limits) -> Row<T> {
     invariant items.size <= all.size,
       identical(items, all[..items.size]),
       are_stacked(stack, all, items.size)
-
     invariant stack.size == 0
       or (limits.block_singles > 0 and items.size % limits.block_singles == 0)
     invariant every i in 1..stack.size { stack[i].end - stack[i].start == limits.block_singles }
@@ -73,14 +72,11 @@ pub fn Row.new(take items: List<Item<T>>, limits: Limits) -> Row<T> {
     spec done = stack.last()?.start else all.size
 
     invariant are_stacked(stack, all, done), row.has_gap(done, all.size), identical(row.plain, all)
-    invariant row.singles_limit == limits.block_singles,
-      every i in 1..stack.size { stack[i].end - stack[i].start == limits.block_singles }
     invariant every at in 0..done {
       row.span(at).1 == all.size or row.span(at).1 - row.span(at).0 == limits.block_singles
     }
 
     row.add(block)
-    prove identical(row.plain, all)
   }
 
   proof starts_packed(row)
@@ -109,7 +105,6 @@ pub fn Row.items<T: Owned + Copy>(self, start: Int, end: Int) -> List<Item<T>> {
     invariant start <= at, identical(items, @plain[start..min(at, end)])
 
     block = @block_at(at)
-    proof slice_of_plain(@layout(), block, at, min(end, block.end))
     block.collect(@forest, at, end, edit items)
     at = block.end
   }
@@ -130,7 +125,6 @@ pub fn Row.total(self, start: Int, end: Int) -> i128 {
   proof {
     ends_apart(@layout(), first, last, start, end)
     orders.total_in_parts(@plain, start, first.end, last.start)
-    orders.total_in_parts(@plain, start, last.start, end)
   }
 
   between = @directory.sum(first.end, last.start)?.total else 0
@@ -144,7 +138,6 @@ pub fn Row.is_sorted(self, start: Int, end: Int, direction: Direction) -> Bool {
   if end - start < 2 { return true }
   first_entry = @entry_at(start)
   first = @blocks.slots[first_entry.id]
-  proof slice_of_plain(@layout(), first, start, min(end, first.end))
   if end <= first.end { return first.is_sorted(@forest, start, end, direction) }
 
   // The directory covers all but the blocks at the two ends, which may be only partly in the range.
@@ -158,7 +151,6 @@ pub fn Row.is_sorted(self, start: Int, end: Int, direction: Direction) -> Bool {
   var between = first_entry.outline.last_key()
   if @directory.sum(first.end, last.start) is some(sum) { between = between.then(sum.outline) }
   between = between.then(last_entry.outline.first_key())
-  prove between == outline_for(@plain[first.end - 1..last.start + 1])
   proof outlines.order_in_three(@plain, start, first.end, last.start, end, direction)
   between.is_sorted(direction)
     and first.is_sorted(@forest, start, first.end, direction)
@@ -429,7 +421,6 @@ inline fn Row.split_part(edit self, position: Int) {
 
   // The block has the same items, so the directory needn't be told.
   @note(id, proof_only((old self).layout()), proof_only(none))
-  prove identical(@plain, old @plain)
 }
 
 // The same as `cut`, for a position where a part starts. It splits no stretch.
@@ -463,7 +454,6 @@ fn Row.take_blocks(edit self, start: Int, limit: Int) -> Sorted {
 
   block = @take_block(start)
   @work.merges += block.stretch_count()
-  prove block.end <= limit, @can_take(block.end, limit)
   if block.trie is not none {
     (lowest, highest) = block.key_range()
     spec (apart, used) = (@layout(), block.trie)
@@ -480,7 +470,6 @@ fn Row.take_blocks(edit self, start: Int, limit: Int) -> Sorted {
     invariant identical(singles, @plain[start..end]), identical(@forest, old @forest)
 
     later = @take_block(start + singles.size)
-    prove later.end <= limit, @can_take(later.end, limit)
     @work.merges += later.stretch_count()
     singles.append(later.into_singles())
   }
@@ -498,7 +487,6 @@ fn Row.take_block(edit self, start: Int) -> Block<T> {
   claim @is_spare(result.trie), identical(@forest, old @forest), @work == old @work
 
   id = @entry_at(start).id
-  proof entries_of_block(@layout(), start, id)
   if start > 0 { @directory.remove(start) }
   @blocks.vacate(id)
   block = replace(edit @blocks.slots[id], Block.empty())
@@ -524,7 +512,6 @@ fn Row.add(edit self, take block: Block<T>) {
 
   claim @singles_limit == old @singles_limit
 
-  proof owner_facts(@layout(), 0)
   @enter(@blocks.add(block), proof_only((old self).layout()), proof_only(none))
 }
 
@@ -559,7 +546,6 @@ inline fn Row.entry_at(self, position: Int) -> Entry {
   entry = @directory.find(position)
   proof {
     entry_found(@layout(), position, entry)
-    view_facts(@layout(), position)
     edge_after(@layout(), position)
   }
 

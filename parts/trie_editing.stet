@@ -31,19 +31,15 @@ pub fn Forest.insert(edit self, edit trie: Trie, take item: Item<T>, seat: Seat)
   claim @trades(old self, (old trie, none), (trie, none))
   claim identical(@items_of(trie), items[..goal] + [item] + items[goal..])
 
-  prove ties_start <= ties_end
   spec way = Way<T> { before: self, top: trie, top_rank: goal, gone: [], added: [item] }
-  proof {
-    trie_facts(self, trie)
-    insertion_fits(way)
-    way_starts(way)
-  }
+  proof insertion_fits(way)
 
   (key, size) = (item.key, trie.size())
   added = Tally.of_key(key)
   var here = trie, parent: Node? = none, start = 0
   trie.tally += added
   while here.root.is_fork() and is_under(key, @branch(here.root).pivot) {
+    // The branches that it has passed already count the item, and `here` is a trie by itself.
     invariant @is_on(way, parent, here, goal - start)
     invariant count_below(@items_of(here), key) == ties_start - start
     invariant count_below(@items_of(here), key + 1) == ties_end - start
@@ -83,15 +79,10 @@ inline fn Forest.insert_at(edit self, trie: Trie, rank: Int, take item: Item<T>)
   proved require @is_valid(), 0 < items.size < max_size, 0 <= rank <= items.size, is_ranked(goal)
   claim @trades(old self, (trie, none), (result, none)), identical(@items_of(result), goal)
 
-  proof {
-    root_facts(self, trie)
-    node_is_sound(self, trie.root)
-    unfold is_ranked(goal)
-  }
+  proof root_facts(self, trie)
 
   if trie.root.is_leaf() and trie.size() < @leaf_limit {
     with_item = Trie { root: trie.root, tally: trie.tally + Tally.of_key(item.key) }
-    proof spliced_total(items, rank, [], [item])
     @leaf(trie.root).insert(rank, item)
     @contents = proof_only(@contents.with_entry(trie.root, goal))
     proof leaf_stored(old self, self, trie, with_item, goal)
@@ -127,11 +118,7 @@ pub fn Forest.remove(edit self, edit trie: Trie, spot: Spot) -> Item<T> {
     added: [],
   }
 
-  proof {
-    trie_facts(self, trie)
-    removal_fits(way)
-    way_starts(way)
-  }
+  proof removal_fits(way)
 
   change = -Tally.of_key(@item(spot).key)
   var here = trie, parent: Node? = none, rank = spot.rank
@@ -163,7 +150,6 @@ inline fn Forest.remove_at(edit self, trie: Trie, rank: Int) -> (Trie, Item<T>) 
 
   proof {
     root_facts(self, trie)
-    node_is_sound(self, trie.root)
     orders.sorted_already(goal, :ascending)
   }
 
@@ -171,10 +157,7 @@ inline fn Forest.remove_at(edit self, trie: Trie, rank: Int) -> (Trie, Item<T>) 
     removed = @leaf(trie.root).remove(rank)
     without = Trie { root: trie.root, tally: trie.tally - Tally.of_key(removed.key) }
     @contents = proof_only(@contents.with_entry(trie.root, goal))
-    proof {
-      spliced_total(items, rank, [removed], [])
-      leaf_stored(old self, self, trie, without, goal)
-    }
+    proof leaf_stored(old self, self, trie, without, goal)
 
     return (without, removed)
   }
@@ -205,7 +188,6 @@ pub fn Forest.exchange(edit self, trie: Trie, spot: Spot, take item: Item<T>) ->
   proof {
     trie_facts(self, trie)
     removal_fits(way)
-    way_starts(way)
   }
 
   var top = trie, here = trie, parent: Node? = none, rank = spot.rank
@@ -221,11 +203,7 @@ pub fn Forest.exchange(edit self, trie: Trie, spot: Spot, take item: Item<T>) ->
 
   spec at_leaf = self
   spec goal = way.applied(@items_of(here), rank)
-  proof {
-    root_facts(self, here)
-    node_is_sound(self, here.root)
-    unfold is_ranked(goal)
-  }
+  proof root_facts(self, here)
 
   old_item = @leaf(here.root).exchange(rank, item)
   @contents = proof_only(@contents.with_entry(here.root, goal))
@@ -246,7 +224,6 @@ pub fn Forest.uproot(edit self, trie: Trie) -> Item<T> {
     identical(result, (old self).items_of(trie)[0])
 
   proof {
-    root_facts(self, trie)
     if not trie.root.is_leaf() { branch_facts(self, trie.root) }
   }
 
@@ -271,11 +248,7 @@ inline fn Forest.step_down(
   claim left_size < items.size,
     identical(@items_of(result), if goes_right { items[left_size..] } else { items[..left_size] })
 
-  proof {
-    root_facts(self, trie)
-    branch_facts(self, trie.root)
-    node_is_sound(self, trie.root)
-  }
+  proof branch_facts(self, trie.root)
 
   (left, right) = @children(trie)
   @branch(trie.root).left_tally += if goes_right { Tally(0) } else { change }
@@ -338,13 +311,9 @@ inline fn Forest.ranks_of_key(self, trie: Trie, key: Int) -> (Int, Int) {
     result.1 == count_below(@items_of(trie), key + 1)
   claim if result.0 < result.1 and not trie.root.is_leaf() { @is_tied(trie, key) }
 
-  proof root_facts(self, trie)
   if trie.root.is_leaf() { return @leaf(trie.root).indexes_of(key) }
 
-  proof {
-    counts_in_branch(self, trie, key)
-    tied_in_branch(self, trie, key)
-  }
+  proof counts_in_branch(self, trie, key)
 
   pivot_key = @branch(trie.root).pivot
   (if key > pivot_key { trie.size() } else { 0 }, if key < pivot_key { 0 } else { trie.size() })

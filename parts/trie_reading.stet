@@ -19,28 +19,18 @@ pub fn Forest.locate(self, trie: Trie, window: Window, offset: Int) -> Spot {
 
   rank = window.rank(offset)
   found = @descend(trie, rank)
-  proof {
-    found_facts(self, items, found)
-    unfold window.item_rank(items, offset)
-  }
+  proof found_facts(self, items, found)
 
   if found.node.is_ties() {
     exact = window.among_ties(rank, found.start, found.end).0
     leaf = @descend_ties(found, exact, proof_only(items))
-    proof {
-      orders.only_one_run(items, rank, found.start, found.end)
-      leaf_facts(self, items, leaf)
-    }
+    proof leaf_facts(self, items, leaf)
 
     return Spot { leaf: leaf.node, index: exact - leaf.start, rank: exact, found }
   }
 
   (start, end) = ties_around(@leaf(found.node).items, rank - found.start)
   exact = window.among_ties(rank, found.start + start, found.start + end).0
-  proof {
-    run_in_leaf(items, found.start, found.end, start, end)
-    orders.only_one_run(items, rank, found.start + start, found.start + end)
-  }
 
   Spot { leaf: found.node, index: exact - found.start, rank: exact, found }
 }
@@ -57,7 +47,6 @@ inline fn Forest.descend(self, trie: Trie, rank: Int) -> Reach {
   claim @is_found(items, result), result.start <= rank < result.end
 
   var reach = trie.whole()
-  proof root_facts(self, trie)
   while reach.node.is_fork() {
     invariant @reaches(items, reach),
       is_closed(items, reach.start, reach.end),
@@ -84,8 +73,6 @@ inline fn Forest.descend_ties(
 
   var reach = top
   while not reach.node.is_leaf() {
-    invariant @reaches(items, reach), top.start <= reach.start <= rank < reach.end <= top.end
-
     proof step_facts(self, items, reach)
     reach = @step_toward(reach, rank)
   }
@@ -123,7 +110,6 @@ pub fn Forest.keys_at_gap(self, trie: Trie, window: Window, offset: Int) -> (Int
   (before, after) = (window.rank(offset - 1), window.rank(offset))
   found = @descend(trie, before)
   proof {
-    trie_facts(self, trie)
     found_facts(self, items, found)
     windows.shown_key(window, items, offset - 1)
     windows.shown_key(window, items, offset)
@@ -139,10 +125,7 @@ pub inline fn Forest.key_near(self, trie: Trie, spot: Spot, window: Window, offs
     0 <= offset < window.high - window.low
   claim result == window.shows(@items_of(trie))[offset].key
 
-  proof {
-    trie_facts(self, trie)
-    windows.shown_key(window, @items_of(trie), offset)
-  }
+  proof windows.shown_key(window, @items_of(trie), offset)
 
   @key_from(trie, spot.found, window.rank(offset))
 }
@@ -205,7 +188,6 @@ pub fn Forest.total(self, trie: Trie, low: Int, high: Int) -> i128 {
   claim result == key_total(items[low..high])
 
   (lower, upper) = (@measure(trie, low), @measure(trie, high))
-  proof orders.total_in_parts(items, 0, low, high)
   @total_below(upper, high, proof_only(items)) - @total_below(lower, low, proof_only(items))
 }
 
@@ -219,13 +201,9 @@ inline fn Forest.measure(self, trie: Trie, rank: Int) -> Measure {
   claim @can_total(items, result, rank)
 
   var node = trie.root, below = Tally(0), through = trie.tally
-  proof root_facts(self, trie)
   if rank == 0 or rank == trie.size() { return Measure { node, below, through } }
 
   while node.is_fork() {
-    invariant @measures(items, Measure { node, below, through }),
-      below.size() <= rank < through.size()
-
     proof measure_step(self, items, Measure { node, below, through })
     Branch { left_tally, left, right, .. } = @branch(node)
     middle = below + left_tally
@@ -278,7 +256,6 @@ pub fn Forest.collect<T: Owned + Copy>(
   claim identical(out, old out + window.shows(all)[start..end])
 
   var offset = start
-  proof trie_facts(self, trie)
   while offset < end {
     invariant start <= offset <= end, identical(out, old out + window.shows(all)[start..offset])
 
@@ -296,7 +273,6 @@ pub fn Forest.collect<T: Owned + Copy>(
         read_in_leaf(all, found.start, found.end, window, in_leaf, from + at - done.size, out[at])
       }
 
-      prove identical(out, done + window.shows(all)[from..offset])
       continue
     }
 
@@ -309,7 +285,5 @@ pub fn Forest.collect<T: Owned + Copy>(
     prove every at in from..offset { identical(window.shows(all)[at], all[exact + at - from]) } by {
       windows.shown_item(window, all, at, found.start, found.end)
     }
-
-    prove identical(ties, window.shows(all)[from..offset])
   }
 }

@@ -64,9 +64,7 @@ pub fn Forest.new(leaf_limit: Int) -> Forest<T> {
   require leaf_limit >= 1
   claim result.is_valid()
 
-  forest = Forest<T> { leaf_limit, leaves: Pool.new(), branches: Pool.new() }
-  prove every node: Node { forest.is_sound(node) } by { unfold forest.is_sound(node) }
-  forest
+  Forest<T> { leaf_limit, leaves: Pool.new(), branches: Pool.new() }
 }
 
 // Returns the most nodes that it has had at one time, which is what it keeps memory for.
@@ -84,7 +82,6 @@ pub fn Forest.gather(edit self, take items: List<Item<T>>) -> Trie {
   claim @trades(old self, (none, none), (result, none)),
     identical(@items_of(result), sorted(items, :ascending))
 
-  proof orders.sorted_in_order(items, :ascending)
   orders.sort(edit items, :ascending)
   @build(edit items, 0)
 }
@@ -107,13 +104,8 @@ fn Forest.build(edit self, edit items: List<Item<T>>, start: Int) -> Trie {
     items[start..].partition_point(item => item.key < middle)
   }
 
-  spec all = items
-  prove every i in start..all.size { low <= all[i].key <= high }
-  prove 0 < left_size < size
-  prove can_branch(all[start..start + left_size], all[start + left_size..], middle, low < high)
   right = @build(edit items, start + left_size)
   left = @build(edit items, start)
-  prove identical(@items_of(left), all[start..start + left_size])
   @store_branch(middle, left, right, is_fork: low < high)
 }
 
@@ -262,11 +254,7 @@ pub fn Forest.split_at(edit self, trie: Trie, direction: Direction, count: Int) 
 
   is_ascending = direction is :ascending
   (low, high) = @split(trie, direction, if is_ascending { count } else { trie.size() - count })
-  proof if is_ascending {
-    trie_is_sorted(old self, trie)
-    trie_is_sorted(self, low)
-    trie_is_sorted(self, high)
-  }
+  proof if is_ascending { trie_is_sorted(old self, trie) }
 
   if is_ascending { (low, high) } else { (high, low) }
 }
@@ -291,7 +279,6 @@ fn Forest.split(edit self, trie: Trie, direction: Direction, rank: Int) -> (Trie
   if not is_fork and direction is :descending {
     proof ties_facts(self, trie)
     (earlier, later) = @split(trie, :ascending, trie.size() - rank)
-    proof ties_are_sorted(@items_of(earlier), @items_of(later), middle, :descending)
     return (later, earlier)
   }
 
@@ -318,18 +305,12 @@ inline fn Forest.put_last_ties_before(edit self, trie: Trie, index: Int) {
   claim @trades(old self, (trie, none), (trie, none)), @items_of(trie).size == items.size
   claim is_split(items, @items_of(trie)[..index], @items_of(trie)[index..], :descending)
 
-  proof {
-    root_facts(self, trie)
-    node_is_sound(self, trie.root)
-  }
+  proof root_facts(self, trie)
 
   @leaf(trie.root).put_last_ties_before(index)
   spec turned = @leaves.slots[u32(trie.root) >> 1].items
   @contents = proof_only(@contents.with_entry(trie.root, turned))
-  proof {
-    orders.same_keys_total(items, turned)
-    leaf_stored(old self, self, trie, trie, turned)
-  }
+  proof leaf_stored(old self, self, trie, trie, turned)
 }
 
 // Puts a branch's children together again, after one of them has lost some items.
@@ -340,12 +321,7 @@ inline fn Forest.rejoin(edit self, middle: Int, left: Trie, right: Trie, is_fork
   claim @trades(old self, (left, right), (result, none)), identical(@items_of(result), both)
 
   if not is_fork { return @chain(middle, left, right) }
-  proof {
-    trie_facts(self, left)
-    trie_facts(self, right)
-    outlines.order_joined(@items_of(left), @items_of(right), :ascending)
-    orders.sorted_already(both, :ascending)
-  }
+  proof orders.sorted_already(both, :ascending)
 
   if @is_too_few_to_branch(left.size() + right.size()) and @fit_in_one_leaf(left, right) {
     return @fuse(left, right)
@@ -398,7 +374,6 @@ inline fn Forest.span(self, trie: Trie) -> Span {
   claim if result.low == result.high { @is_tied(trie, result.low) }
 
   node = trie.root
-  proof root_facts(self, trie)
   if node.is_leaf() {
     return Span { low: @leaf(node).first_key(), high: @leaf(node).last_key() }
   }
@@ -445,18 +420,12 @@ fn Forest.split_leaf(edit self, trie: Trie, index: Int) -> (Trie, Trie) {
   claim identical(@items_of(result.0), items[..index]),
     identical(@items_of(result.1), items[index..])
 
-  proof {
-    root_facts(self, trie)
-    node_is_sound(self, trie.root)
-  }
+  proof root_facts(self, trie)
 
   tail = @leaf(trie.root).split_off(index)
   low = Trie { root: trie.root, tally: trie.tally - tally_of(tail.items) }
   @contents = proof_only(@contents.with_entry(trie.root, items[..index]))
-  proof {
-    orders.total_in_parts(items, 0, index, items.size)
-    leaf_stored(old self, self, trie, low, items[..index])
-  }
+  proof leaf_stored(old self, self, trie, low, items[..index])
 
   (low, @store_leaf(tail, trie.tally - low.tally))
 }
@@ -469,10 +438,7 @@ inline fn Forest.release_at(edit self, trie: Trie, middle: Int) -> (Trie, Trie) 
   claim identical(@items_of(result.0), keys_below(items, middle)),
     identical(@items_of(result.1), keys_from(items, middle))
 
-  proof {
-    root_facts(self, trie)
-    unfold lies(items, :across, middle)
-  }
+  proof root_facts(self, trie)
 
   proof if not trie.root.is_leaf() { forks_at(self, trie, middle) }
   halves = if trie.root.is_leaf() {
@@ -494,9 +460,7 @@ inline fn Forest.release_halves(edit self, trie: Trie, key: ProofOnly<Int>) -> (
     @is_tied(result.0, key),
     @is_tied(result.1, key)
 
-  halves = if trie.root.is_leaf() { @split_leaf(trie, trie.size() / 2) } else { @release(trie) }
-  proof orders.within_joined(@items_of(halves.0), @items_of(halves.1), key, key)
-  halves
+  if trie.root.is_leaf() { @split_leaf(trie, trie.size() / 2) } else { @release(trie) }
 }
 
 // Frees a branch, and returns its left and right children.
@@ -510,12 +474,6 @@ inline fn Forest.release(edit self, trie: Trie) -> (Trie, Trie) {
     (old self).branch_at(trie.root).pivot,
     trie.root.is_fork(),
   )
-
-  proof {
-    root_facts(self, trie)
-    branch_facts(self, trie.root)
-    node_is_sound(self, trie.root)
-  }
 
   (left, right) = @children(trie)
   @branches.vacate(u32(trie.root) >> 2)
@@ -546,7 +504,6 @@ inline fn Forest.store_branch(
     can_branch(@items_of(left), @items_of(right), middle, is_fork)
   claim @trades(old self, (left, right), (result, none)), identical(@items_of(result), both)
 
-  proof node_is_sound(self, left.root)
   slot = @branches.add(Branch {
     left_tally: left.tally,
     pivot: middle,
@@ -558,7 +515,6 @@ inline fn Forest.store_branch(
   trie = Trie { root, tally: left.tally + right.tally }
   @contents = proof_only(@contents.with_entry(root, both))
   @parents = proof_only(@parents.with_entry(left.root, root).with_entry(right.root, root))
-  prove u32(root) >> 2 == slot, not root.is_leaf(), root.is_fork() == is_fork
   proof branch_stored(old self, self, left, right, middle, trie)
   trie
 }
@@ -579,11 +535,9 @@ inline fn Forest.store_leaf(edit self, take leaf: Leaf<T>, tally: Tally) -> Trie
     tally.counts(items)
   claim @trades(old self, (none, none), (result, none)), identical(@items_of(result), items)
 
-  proof node_is_sound(self, Node(0))
   slot = @leaves.add(leaf)
   trie = Trie { root: Node((slot << 1) | 1), tally }
   @contents = proof_only(@contents.with_entry(trie.root, items))
-  prove u32(trie.root) >> 1 == slot, trie.root.is_leaf()
   proof leaf_stored(old self, self, none, trie, items)
   trie
 }
@@ -593,14 +547,10 @@ inline fn Forest.release_leaf(edit self, trie: Trie) -> Leaf<T> {
   claim @trades(old self, (trie, none), (none, none)),
     identical(result.items, (old self).items_of(trie))
 
-  proof {
-    root_facts(self, trie)
-    node_is_sound(self, trie.root)
-  }
+  proof root_facts(self, trie)
 
   @leaves.vacate(u32(trie.root) >> 1)
   leaf = replace(edit @leaf(trie.root), Leaf.new([]))
   @contents = proof_only(@contents.without(trie.root))
-  proof leaf_freed(old self, self, trie)
   leaf
 }

@@ -101,7 +101,6 @@ pub proof fn shown_at<T: Owned>(window: Window, items: [Item<T>], offset: Int) {
   claim identical(window.shows(items)[offset], items[rank]), window.moves(items, rank, offset)
 
   (start, end) = run_around(items, window.key_rank(offset))
-  unfold window.item_rank(items, offset)
   shown_item(window, items, offset, start, end)
 }
 
@@ -114,7 +113,6 @@ pub proof fn shown_key<T: Owned>(window: Window, items: [Item<T>], offset: Int) 
   (size, dealt) = (window.high - window.low, sorted(items, window.dealt))
   first = if window.dealt is :ascending { window.low } else { items.size - window.high }
   held = dealt[first..first + size]
-  unfold window.shows(items)
   orders.sorted_in_order(items, window.dealt)
   orders.turned_key(held, window.dealt, window.direction, offset)
   orders.turned_key(
@@ -147,7 +145,6 @@ pub proof fn shown_item<T: Owned>(
   is_up = window.dealt is :ascending
   first = if is_up { window.low } else { items.size - window.high }
   held = dealt[first..first + size]
-  unfold window.shows(items)
   orders.sorted_in_order(items, window.dealt)
 
   // The run as it was dealt, and then the part of that which the stretch got.
@@ -155,11 +152,7 @@ pub proof fn shown_item<T: Owned>(
   (from, to) = (max(dealt_start - first, 0), min(dealt_start + end - start - first, size))
   index = dealt_start + rank - start - first
   dealt_run(items, window.dealt, start, end, rank)
-  prove from <= index < to
-  run_in_slice(dealt, dealt_start, dealt_start + end - start, first, first + size)
-  prove identical(held[index], items[rank])
   orders.only_one_run(items, rank, start, end)
-  orders.only_one_run(held, index, from, to)
   if window.dealt == window.direction {
     orders.sorted_already(held, window.dealt)
   } else {
@@ -186,11 +179,6 @@ proof fn dealt_run<T: Owned>(items: [Item<T>], dealt: Direction, start: Int, end
   }
 }
 
-proof fn run_in_slice<T: Owned>(items: [Item<T>], start: Int, end: Int, from: Int, to: Int) {
-  require is_run(items, start, end), 0 <= from < to <= items.size, start < to, from < end
-  claim is_run(items[from..to], max(start - from, 0), min(end, to) - from)
-}
-
 pub proof fn shown_total<T: Owned>(window: Window, items: [Item<T>], start: Int, end: Int) {
   require window.fits(items.size),
     in_order(items, :ascending),
@@ -205,11 +193,4 @@ pub proof fn shown_total<T: Owned>(window: Window, items: [Item<T>], start: Int,
   if start == end { return }
   shown_total(window, items, start, end - 1)
   shown_key(window, items, end - 1)
-  orders.total_in_parts(window.shows(items), start, end - 1, end)
-  orders.total_in_parts(
-    items,
-    low,
-    if window.direction is :ascending { low + end - start - 1 } else { low + 1 },
-    low + end - start,
-  )
 }

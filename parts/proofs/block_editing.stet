@@ -23,15 +23,6 @@ proof fn joins_facts<T: Owned>(block: Block<T>) {
       block.is_joined(position) == block.joins.has(position - block.start)
     }
   }
-
-  unfold block.is_valid()
-  if block.trie is none {
-    prove every position: Int {
-      block.is_joined(position) == block.joins.has(position - block.start)
-    } by {
-      unfold block.is_joined(position)
-    }
-  }
 }
 
 proof fn joined_in_part<T: Owned>(block: Block<T>, index: Int) {
@@ -48,11 +39,9 @@ proof fn joined_in_part<T: Owned>(block: Block<T>, index: Int) {
   prove every position in part.start..part.end {
     block.is_joined(position) == (position > part.start)
   } by {
-    unfold block.is_joined(position)
     index_is(block, index, position)
   }
 
-  unfold block.is_joined(part.end)
   if index + 1 < block.parts.size {
     part_facts(block, index + 1)
     index_is(block, index + 1, part.end)
@@ -71,7 +60,6 @@ proof fn trie_totals<T: Owned>(forest: Forest<T>, trie: Trie?) {
   }
 
   tries.trie_is_sorted(forest, trie)
-  if trie is some(found) { tries.trie_facts(forest, found) }
 }
 
 // Only the part that has a position can lie across it.
@@ -85,32 +73,10 @@ proof fn parts_around<T: Owned>(block: Block<T>, position: Int) {
   prove every at in block.start..block.end {
     not block.part_at(at).start < position < block.part_at(at).end
   } by {
-    position_facts(block, at)
-    part_facts(block, block.index_at(at))
     if block.part_at(at).start < position < block.part_at(at).end {
       index_is(block, block.index_at(at), position)
     }
   }
-
-  prove every at in block.start..block.end {
-    block.part_at(at).start <= at < block.part_at(at).end
-  } by {
-    position_facts(block, at)
-  }
-}
-
-// A part still holds if it shows and draws the same items.
-proof fn still_holds<T: Owned>(was: Cover<T>, now: Cover<T>, part: Part, moved: Part, fewer: Int) {
-  require was.holds(part),
-    was.has_room_for(part),
-    now.has_room_for(moved),
-    moved.is_moved(part, fewer)
-  require identical(was.shown_by(part), now.shown_by(moved)),
-    identical(was.drawn_by(part), now.drawn_by(moved))
-  claim now.holds(moved)
-
-  unfold was.holds(part)
-  unfold now.holds(moved)
 }
 
 // Whether a cover starts with all that another has before a part, and has no trie if that has none.
@@ -148,9 +114,6 @@ spec fn ends_with<T: Owned>(items: [Item<T>], was: [Item<T>], from: Int) -> Bool
 proof fn same_head<T: Owned>(a: [Item<T>], b: [Item<T>], size: Int, start: Int, end: Int) {
   require 0 <= start <= end <= size <= min(a.size, b.size), identical(a[..size], b[..size])
   claim identical(a[start..end], b[start..end])
-
-  prove identical(a[start..end], a[..size][start..end]),
-    identical(b[start..end], b[..size][start..end])
 }
 
 proof fn same_tail<T: Owned>(items: [Item<T>], was: [Item<T>], from: Int, start: Int, end: Int) {
@@ -158,12 +121,6 @@ proof fn same_tail<T: Owned>(items: [Item<T>], was: [Item<T>], from: Int, start:
 
   spec shift = items.size - was.size
   claim identical(items[start + shift..end + shift], was[start..end])
-
-  prove identical(was[start..end], was[from..][start - from..end - from])
-  prove identical(
-    items[start + shift..end + shift],
-    items[from + shift..][start - from..end - from],
-  )
 }
 
 proof fn earlier_part_holds<T: Owned>(block: Block<T>, now: Cover<T>, earlier: Int, index: Int) {
@@ -182,15 +139,6 @@ proof fn earlier_part_holds<T: Owned>(block: Block<T>, now: Cover<T>, earlier: I
     part.start - was.start,
     part.end - was.start,
   )
-  same_head(now.deal, was.deal, next.dealt_before, part.dealt_before, part.dealt_through())
-  same_head(
-    now.singles,
-    was.singles,
-    was.singles_before(next),
-    was.singles_before(part),
-    was.singles_through(part),
-  )
-  still_holds(was, now, part, part, 0)
 }
 
 proof fn later_part_holds<T: Owned>(
@@ -208,22 +156,7 @@ proof fn later_part_holds<T: Owned>(
   (was, part) = (block.cover(), block.parts[later])
   part_facts(block, later)
   edges_rise(block, index, later)
-  same_tail(
-    now.items,
-    was.items,
-    block.edge(index) - block.start,
-    part.start - was.start,
-    part.end - was.start,
-  )
   same_tail(now.deal, was.deal, block.dealt_at(index), part.dealt_before, part.dealt_through())
-  same_tail(
-    now.singles,
-    was.singles,
-    block.singles_at(index),
-    was.singles_before(part),
-    was.singles_through(part),
-  )
-  still_holds(was, now, part, moved, block.held.size - now.deal.size)
 }
 
 // One part has changed, along with what it shows and draws.
@@ -249,7 +182,6 @@ proof fn part_changed<T: Owned>(before: Block<T>, after: Block<T>, index: Int) {
 
   claim after.is_valid()
 
-  part_facts(before, index)
   prove every i in 0..after.parts.size { after.cover().holds(after.parts[i]) } by {
     if i < index { earlier_part_holds(before, after.cover(), i, index) }
     if i > index {
@@ -257,7 +189,6 @@ proof fn part_changed<T: Owned>(before: Block<T>, after: Block<T>, index: Int) {
     }
   }
 
-  block_facts(before)
   part_facts(before, before.parts.size - 1)
   prove every i in 1..after.parts.size {
     after.parts[i].start == after.parts[i - 1].end
@@ -265,9 +196,6 @@ proof fn part_changed<T: Owned>(before: Block<T>, after: Block<T>, index: Int) {
   } by {
     part_facts(before, i - 1)
   }
-
-  unfold are_end_to_end(after.parts, after.start, after.end, 0, after.held.size)
-  unfold after.is_valid()
 }
 
 // Whether a part has become two.
@@ -296,25 +224,16 @@ proof fn part_split<T: Owned>(before: Block<T>, after: Block<T>, index: Int, pos
   require before.cover().holds(after.parts[index]), before.cover().holds(after.parts[index + 1])
   claim after.is_like(before), after.is_split_from(before, position)
 
-  block_facts(before)
-  part_facts(before, before.parts.size - 1)
-  prove every i in 0..after.parts.size { after.cover().holds(after.parts[i]) } by {
-    if i < index { part_facts(before, i) }
-    if i > index + 1 { part_facts(before, i - 1) }
-  }
+  prove every i in 0..after.parts.size { after.cover().holds(after.parts[i]) }
 
   prove every i in 1..after.parts.size {
     after.parts[i].start == after.parts[i - 1].end
       and after.parts[i].dealt_before == after.parts[i - 1].dealt_through()
   } by {
-    if i <= index { part_facts(before, i - 1) }
     if i > index + 1 { part_facts(before, i - 2) }
   }
 
-  prove after.is_valid() by {
-    unfold are_end_to_end(after.parts, after.start, after.end, 0, after.held.size)
-    unfold after.is_valid()
-  }
+  prove after.is_valid()
 
   prove every at in after.start..after.end {
     (part, was) = (after.part_at(at), before.part_at(at))
@@ -324,15 +243,9 @@ proof fn part_split<T: Owned>(before: Block<T>, after: Block<T>, index: Int, pos
   } by {
     i = before.index_at(at)
     position_facts(before, at)
-    if i < index {
-      part_facts(before, i)
-      edges_rise(before, i + 1, index)
-    }
+    if i < index { edges_rise(before, i + 1, index) }
 
-    if i > index {
-      part_facts(before, index)
-      edges_rise(before, index + 1, i)
-    }
+    if i > index { edges_rise(before, index + 1, i) }
 
     index_is(after, i + Int(at >= position), at)
   }
@@ -360,20 +273,7 @@ proof fn singles_split<T: Owned>(block: Block<T>, index: Int, position: Int) {
 
   part_facts(block, index)
   index_is(block, index, part.start)
-  index_is(block, index, position)
   range_facts(block, part, part.start, position)
-  range_facts(block, part, position, part.end)
-  unfold block.cover().holds(Part {
-    ..part,
-    end: u32(position),
-    outline: outline_for(block.singles[part.start - skipped..position - skipped]),
-  })
-
-  unfold block.cover().holds(Part {
-    ..part,
-    start: u32(position),
-    outline: outline_for(block.singles[position - skipped..part.end - skipped]),
-  })
 }
 
 // A stretch that runs the way it was dealt shows a slice of the deal.
@@ -407,7 +307,6 @@ proof fn shows_the_deal<T: Owned>(block: Block<T>, index: Int, start: Int, end: 
     part.dealt_before + end - part.start,
     block.dealt,
   )
-  prove identical(shown, block.slice(part.start, part.end)[start - part.start..end - part.start])
   outlines.outline_in_order(shown, block.dealt)
 }
 
@@ -438,8 +337,6 @@ proof fn stretch_split<T: Owned>(block: Block<T>, index: Int, position: Int) {
   part_facts(block, index)
   shows_the_deal(block, index, part.start, position)
   shows_the_deal(block, index, position, part.end)
-  unfold block.cover().holds(head)
-  unfold block.cover().holds(tail)
 }
 
 proof fn dealt_again<T: Owned>(before: Block<T>, after: Block<T>, index: Int) {
@@ -454,13 +351,11 @@ proof fn dealt_again<T: Owned>(before: Block<T>, after: Block<T>, index: Int) {
 
   part_facts(before, index)
   index_is(before, index, part.start)
-  joins_facts(before)
   if after.dealt != before.dealt {
     prove identical(before.cover().drawn_by(part), before.cover().deal),
       identical(after.cover().drawn_by(part), after.cover().deal)
     orders.sorted_again(before.held, before.dealt, after.dealt)
     orders.sorted_again(before.held, after.dealt, after.dealt)
-    unfold after.cover().holds(part)
   }
 
   part_changed(before, after, index)
@@ -507,7 +402,7 @@ proof fn stretch_turned<T: Owned>(
     shown.size,
     sorted(shown, direction),
   )
-  prove after.cover().holds(part) by { unfold after.cover().holds(part) }
+  prove after.cover().holds(part)
   part_changed(before, after, index)
   joined_in_part(after, index)
 }
@@ -525,9 +420,6 @@ proof fn splice_facts<T: Owned>(
     identical(now[at..at + added.size], added),
     ends_with(now, was, at + gone)
   claim key_total(now) == key_total(was) + key_total(added) - key_total(was[at..at + gone])
-
-  orders.total_in_parts(was, 0, at, was.size)
-  orders.total_in_parts(was, at, at + gone, was.size)
 }
 
 // The same, of a splice that lies inside a range.
@@ -548,8 +440,6 @@ proof fn splice_inside<T: Owned>(
     was[start..end][..at - start] + added + was[start..end][at - start + added.size..],
   )
   claim key_total(now) == key_total(was) + key_total(added) - key_total(was[at..at + added.size])
-
-  splice_facts(was, now, at, added.size, added)
 }
 
 proof fn singles_changed<T: Owned>(
@@ -697,19 +587,13 @@ proof fn dealt_without<T: Owned>(block: Block<T>, position: Int) {
 
   (window, offset, rank) = (block.window_of(part), position - part.start, block.rank_at(position))
   position_facts(block, position)
-  part_facts(block, block.index_at(position))
   stretch_facts(block, block.index_at(position), direction)
   held_in_order(block)
   as_dealt = Window { ..window, dealt: direction }
-  prove rank == as_dealt.item_rank(block.held, offset) by {
-    unfold block.rank_at(position)
-    unfold window.item_rank(block.held, offset)
-    unfold as_dealt.item_rank(block.held, offset)
-  }
+  prove rank == as_dealt.item_rank(block.held, offset)
 
   windows.shown_at(as_dealt, block.held, offset)
   orders.sorted_spliced(block.held, :ascending, direction, rank, [])
-  unfold is_dealt_at(block.held, direction, rank, part.dealt_before + offset)
 }
 
 proof fn single_made<T: Owned>(
@@ -751,14 +635,10 @@ proof fn single_made<T: Owned>(
   claim after.is_valid()
 
   part_facts(before, index)
-  unfold is_dealt_at(before.held, before.dealt, rank, was.dealt_before)
   splice_facts(before.items, after.items, was.start - before.start, 1, [item])
   splice_facts(before.singles, after.singles, at, 0, [item])
   splice_facts(before.cover().deal, after.cover().deal, was.dealt_before, 1, [])
-  outlines.outline_in_order([item], :ascending)
-  prove after.cover().holds(after.parts[index]) by {
-    unfold after.cover().holds(after.parts[index])
-  }
+  prove after.cover().holds(after.parts[index])
 
   part_changed(before, after, index)
 }
@@ -786,21 +666,9 @@ proof fn head_is_valid<T: Owned>(whole: Block<T>, head: Block<T>, index: Int) {
   require identical(head.cover().deal, whole.cover().deal[..whole.dealt_at(index)])
   claim head.is_valid()
 
-  block_facts(whole)
-  part_facts(whole, index - 1)
   prove every i in 0..index { head.cover().holds(head.parts[i]) } by {
     earlier_part_holds(whole, head.cover(), i, index)
   }
-
-  prove every i in 1..index {
-    head.parts[i].start == head.parts[i - 1].end
-      and head.parts[i].dealt_before == head.parts[i - 1].dealt_through()
-  } by {
-    part_facts(whole, i - 1)
-  }
-
-  unfold are_end_to_end(head.parts, head.start, head.end, 0, head.held.size)
-  unfold head.is_valid()
 }
 
 proof fn tail_is_valid<T: Owned>(whole: Block<T>, tail: Block<T>, index: Int) {
@@ -817,7 +685,6 @@ proof fn tail_is_valid<T: Owned>(whole: Block<T>, tail: Block<T>, index: Int) {
   require identical(tail.cover().deal, whole.cover().deal[whole.dealt_at(index)..])
   claim tail.is_valid()
 
-  part_facts(whole, whole.parts.size - 1)
   prove every i in 0..tail.parts.size { tail.cover().holds(tail.parts[i]) } by {
     later_part_holds(whole, tail.cover(), index, index + i, tail.parts[i])
   }
@@ -828,9 +695,6 @@ proof fn tail_is_valid<T: Owned>(whole: Block<T>, tail: Block<T>, index: Int) {
   } by {
     part_facts(whole, index + i - 1)
   }
-
-  unfold are_end_to_end(tail.parts, tail.start, tail.end, 0, tail.held.size)
-  unfold tail.is_valid()
 }
 
 spec fn Block.has_reached(self, index: Int) -> Bool {
@@ -850,10 +714,6 @@ proof fn mixed_ends<T: Owned>(block: Block<T>) {
   require block.is_valid()
   claim identical(block.mixed(0), sorted(block.held, block.dealt)),
     identical(block.mixed(block.parts.size), block.items)
-
-  block_facts(block)
-  unfold block.mixed(0)
-  unfold block.mixed(block.parts.size)
 }
 
 proof fn mixed_step<T: Owned>(block: Block<T>, index: Int) {
@@ -886,22 +746,9 @@ proof fn mixed_step<T: Owned>(block: Block<T>, index: Int) {
 
   cover = block.cover()
   part_facts(block, index)
-  unfold block.mixed(index)
   unfold block.mixed(index + 1)
-  prove identical(
-    block.slice(block.start, part.end),
-    block.slice(block.start, part.start) + block.slice(part.start, part.end),
-  )
-  prove identical(mixed[..from], block.slice(block.start, part.start))
-  if part.direction is none {
-    prove identical(cover.drawn_by(part), [block.singles[block.singles_at(index)]]),
-      identical(mixed[from..], cover.deal[part.dealt_before..])
-    return
-  }
+  if part.direction is none { return }
 
-  prove identical(mixed[from..to], cover.drawn_by(part)),
-    identical(mixed[to..], cover.deal[part.dealt_through()..])
-  prove identical(mixed, mixed[..from] + mixed[from..to] + mixed[to..])
   orders.sorted_in_order(block.held, block.dealt)
   slice_in_order(cover.deal, part.dealt_before, part.dealt_through(), block.dealt)
 }
@@ -910,12 +757,9 @@ proof fn singles_are_all<T: Owned>(block: Block<T>) {
   require block.is_valid(), block.trie is none
   claim identical(block.singles, block.items)
 
-  block_facts(block)
   prove every i in 0..block.items.size { identical(block.singles[i], block.items[i]) } by {
     position = block.start + i
-    position_facts(block, position)
     range_facts(block, block.part_at(position), position, position + 1)
-    prove identical(block.slice(position, position + 1)[0], block.items[i])
   }
 }
 
@@ -942,7 +786,6 @@ proof fn stretch_passed<T: Owned>(block: Block<T>, index: Int) {
     mixed[to..],
     :ascending,
   )
-  prove identical(mixed, mixed[..from] + mixed[from..to] + mixed[to..])
 }
 
 proof fn stretches_passed<T: Owned>(block: Block<T>, index: Int) {
@@ -953,9 +796,7 @@ proof fn stretches_passed<T: Owned>(block: Block<T>, index: Int) {
   decreases block.parts.size - index
   claim identical(sorted(block.items, :ascending), sorted(block.mixed(index), :ascending))
 
-  mixed_ends(block)
   if index == block.parts.size { return }
-  part_facts(block, index)
   stretch_passed(block, index)
   stretches_passed(block, index + 1)
 }
@@ -990,18 +831,11 @@ proof fn singles_counted<T: Owned>(block: Block<T>, count: Int, limit: Int, key:
   claim singles_below(block.parts[..limit], count, key)
     == count_below(block.singles[0..block.singles_at(count)], key)
 
-  block_facts(block)
   if count == 0 { return }
   (part, at) = (block.parts[count - 1], block.singles_at(count - 1))
   singles_counted(block, count - 1, limit, key)
   part_facts(block, count - 1)
-  prove singles_below(block.parts[..limit], count, key)
-    == singles_below(block.parts[..limit], count - 1, key)
-      + Int(part.direction is none and part.outline.first < key)
   if part.direction is not none { return }
-  prove part.outline.first == block.singles[at].key
-  prove count_below(block.singles[0..at + 1], key)
-    == count_below(block.singles[0..at], key) + Int(block.singles[at].key < key)
 }
 
 // In a list that's in order, the keys below one are all at one end.
@@ -1013,17 +847,6 @@ proof fn count_in_head<T: Owned>(items: [Item<T>], direction: Direction, size: I
     == if direction is :ascending { min(all, size) } else { max(all - (items.size - size), 0) }
   claim count_below(items[size..], key) == all - count_below(items[0..size], key),
     0 <= all <= items.size
-
-  orders.count_below_splits(items, direction, key)
-  orders.count_in_parts(items, 0, size, items.size, key)
-  if direction is :ascending {
-    orders.count_below_is(items[0..size], key, min(all, size))
-  } else {
-    above = min(items.size - all, size)
-    orders.count_in_parts(items, 0, above, size, key)
-    orders.count_below_is(items[0..above], key, 0)
-    orders.count_below_is(items[above..size], key, size - above)
-  }
 }
 
 // A single's seat is after the ties that are shown before it, and no others.
@@ -1051,18 +874,15 @@ proof fn single_passed<T: Owned>(block: Block<T>, index: Int, item: Item<T>, sea
     (block.slice(block.start, part.start), sorted(block.held, block.dealt)[part.dealt_before..])
   part_facts(block, index)
   mixed_step(block, index)
-  prove identical(block.mixed(index), front + back) by { unfold block.mixed(index) }
-  prove identical(block.mixed(index + 1), front + [item] + back)
+  prove identical(block.mixed(index), front + back)
   orders.sorted_with_one_more(front, item, back)
-  prove part.outline.first == key
   counts_at(block, index, key)
   counts_at(block, index, key + 1)
   singles_counted(block, index, index + 1, 1 << 63)
-  orders.count_below_is(block.singles[0..block.singles_at(index)], 1 << 63, block.singles_at(index))
   prove count_below(block.cover().deal, key) <= count_below(block.cover().deal, key + 1)
   prove singles_below(block.parts[..index + 1], index, key)
     <= singles_below(block.parts[..index + 1], index, key + 1)
-  prove rank == count_below(front, key + 1) + count_below(back, key) by { cases block.dealt }
+  prove rank == count_below(front, key + 1) + count_below(back, key)
 }
 
 proof fn counts_at<T: Owned>(block: Block<T>, index: Int, key: Int) {
@@ -1082,11 +902,9 @@ proof fn counts_at<T: Owned>(block: Block<T>, index: Int, key: Int) {
   claim count_below(block.slice(block.start, block.edge(index)), key) == dealt + singles
   claim count_below(sorted(block.mixed(index), :ascending), key) == all + singles
 
-  part_facts(block, index)
   drawn_before(block, index, key)
   singles_counted(block, index, index + 1, key)
   orders.sorted_in_order(block.held, block.dealt)
   count_in_head(deal, block.dealt, size, key)
   orders.sorted_count(block.mixed(index), :ascending, key)
-  unfold block.mixed(index)
 }

@@ -7,9 +7,6 @@ proof fn block_facts<T: Owned>(block: Block<T>) {
     block.parts.size > 0,
     block.edge(0) == block.start,
     block.dealt_at(0) == 0
-
-  unfold block.is_valid()
-  unfold are_end_to_end(block.parts, block.start, block.end, 0, block.held.size)
 }
 
 proof fn part_facts<T: Owned>(block: Block<T>, index: Int) {
@@ -28,10 +25,6 @@ proof fn part_facts<T: Owned>(block: Block<T>, index: Int) {
       cover.drawn_by(part)
     },
   )
-
-  unfold block.is_valid()
-  unfold are_end_to_end(block.parts, block.start, block.end, 0, block.held.size)
-  unfold cover.holds(part)
 }
 
 proof fn edges_rise<T: Owned>(block: Block<T>, first: Int, last: Int) {
@@ -52,12 +45,8 @@ proof fn index_is<T: Owned>(block: Block<T>, index: Int, position: Int) {
     block.parts[index].start <= position < block.parts[index].end
   claim block.index_at(position) == index
 
-  unfold index_in(block.parts, position)
   found = block.index_at(position)
-  if found < index {
-    part_facts(block, found)
-    edges_rise(block, found + 1, index)
-  }
+  if found < index { edges_rise(block, found + 1, index) }
 }
 
 proof fn position_facts<T: Owned>(block: Block<T>, position: Int) {
@@ -65,18 +54,12 @@ proof fn position_facts<T: Owned>(block: Block<T>, position: Int) {
 
   spec index = block.index_at(position)
   claim 0 <= index < block.parts.size, block.parts[index].start <= position < block.parts[index].end
-
-  block_facts(block)
-  part_facts(block, block.parts.size - 1)
-  unfold index_in(block.parts, position)
-  if index > 0 { part_facts(block, index - 1) }
 }
 
 proof fn held_in_order<T: Owned>(block: Block<T>) {
   require block.is_valid()
   claim in_order(block.held, :ascending)
 
-  block_facts(block)
   orders.sorted_in_order(block.held, :ascending)
 }
 
@@ -90,7 +73,6 @@ proof fn stretch_facts<T: Owned>(block: Block<T>, index: Int, direction: Directi
   claim in_order(block.slice(part.start, part.end), direction)
 
   part_facts(block, index)
-  unfold window.shows(block.held)
   orders.sorted_in_order(block.cover().drawn_by(part), direction)
 }
 
@@ -114,12 +96,9 @@ proof fn ends_facts<T: Owned>(block: Block<T>, start: Int, end: Int) {
 
   (i, j) = (block.index_at(start), block.index_at(end - 1))
   position_facts(block, start)
-  position_facts(block, end - 1)
   part_facts(block, i)
   part_facts(block, j)
   index_is(block, j, last.start)
-  if i < j { edges_rise(block, i + 1, j) }
-  if j < i { edges_rise(block, j + 1, i) }
 }
 
 proof fn range_facts<T: Owned>(block: Block<T>, part: Part, start: Int, end: Int) {
@@ -134,13 +113,6 @@ proof fn range_facts<T: Owned>(block: Block<T>, part: Part, start: Int, end: Int
   claim if part.direction is none {
     identical(block.slice(start, end), block.singles[start - skipped..end - skipped])
   }
-
-  position_facts(block, start)
-  part_facts(block, block.index_at(start))
-  prove identical(
-    block.slice(start, end),
-    block.slice(part.start, part.end)[start - part.start..end - part.start],
-  )
 }
 
 proof fn order_in_part<T: Owned>(
@@ -163,14 +135,8 @@ proof fn order_in_part<T: Owned>(
   }
 
   (whole, range) = (block.slice(part.start, part.end), block.slice(start, end))
-  position_facts(block, start)
   part_facts(block, block.index_at(start))
   range_facts(block, part, start, end)
-  outlines.outline_tells_order(whole, wanted)
-  outlines.outline_tells_order(range, wanted)
-  if in_order(whole, wanted) {
-    slice_in_order(whole, start - part.start, end - part.start, wanted)
-  }
 
   if part.direction is some(direction) {
     stretch_facts(block, block.index_at(start), direction)
@@ -178,7 +144,6 @@ proof fn order_in_part<T: Owned>(
     outlines.outline_in_order(range, direction)
     held_in_order(block)
     windows.shown_key(window, block.held, start - part.start)
-    windows.shown_key(window, block.held, end - 1 - part.start)
   }
 }
 
@@ -186,8 +151,6 @@ proof fn slice_in_order<T: Owned>(items: [Item<T>], start: Int, end: Int, direct
   require in_order(items, direction), 0 <= start <= end <= items.size
   claim in_order(items[start..end], direction),
     identical(sorted(items[start..end], direction), items[start..end])
-
-  orders.sorted_already(items[start..end], direction)
 }
 
 proof fn parts_outline<T: Owned>(block: Block<T>, count: Int) {
@@ -198,10 +161,8 @@ proof fn parts_outline<T: Owned>(block: Block<T>, count: Int) {
 
   block_facts(block)
   part_facts(block, count - 1)
-  outlines.chained_step(block.parts.map(part => part.outline), count - 1)
   if count == 1 { return }
   parts_outline(block, count - 1)
-  edges_rise(block, 0, count - 1)
   outlines.outline_in_parts(
     block.items,
     0,
@@ -244,16 +205,12 @@ proof fn keys_in_parts<T: Owned>(items: [Item<T>], middle: Int, end: Int, key: I
   claim key_total(items[0..end]) == key_total(items[0..middle]) + key_total(items[middle..end])
   claim count_below(items[0..end], key)
     == count_below(items[0..middle], key) + count_below(items[middle..end], key)
-
-  orders.total_in_parts(items, 0, middle, end)
-  orders.count_in_parts(items, 0, middle, end, key)
 }
 
 pub proof fn whole_total_is<T: Owned>(block: Block<T>) {
   require block.is_valid()
   claim key_total(block.items) == key_total(block.held) + key_total(block.singles)
 
-  block_facts(block)
   drawn_before(block, block.parts.size, 0)
   orders.sorted_total(block.held, block.dealt)
 }
@@ -277,20 +234,14 @@ proof fn total_between<T: Owned>(block: Block<T>, first: Int, last: Int) {
       + key_total(block.singles[block.singles_at(first)..block.singles_at(last)])
 
   deal = sorted(block.held, block.dealt)
-  block_facts(block)
   edges_rise(block, first, last)
   drawn_before(block, first, 0)
   drawn_before(block, last, 0)
-  keys_in_parts(block.items, block.edge(first) - block.start, block.edge(last) - block.start, 0)
   keys_in_parts(deal, block.dealt_at(first), block.dealt_at(last), 0)
-  keys_in_parts(block.singles, block.singles_at(first), block.singles_at(last), 0)
   if block.held.size == 0 { return }
   whole = Window.whole(block.held.size, block.dealt)
   held_in_order(block)
   windows.shown_total(whole, block.held, block.dealt_at(first), block.dealt_at(last))
-  unfold whole.shows(block.held)
-  orders.sorted_again(block.held, block.dealt, block.dealt)
-  prove identical(deal[0..deal.size], deal)
 }
 
 proof fn part_extremes<T: Owned>(block: Block<T>, index: Int) {
@@ -344,19 +295,4 @@ proof fn one_part<T: Owned>(block: Block<T>) {
   }
 
   orders.sorted_again(block.held, block.dealt, block.dealt)
-  prove block.cover().holds(part) by {
-    unfold block.cover().holds(part)
-    prove identical(block.cover().shown_by(part), block.items),
-      identical(block.cover().drawn_by(part), block.items)
-  }
-
-  unfold are_end_to_end(block.parts, block.start, block.end, 0, block.held.size)
-  prove block.is_valid() by { unfold block.is_valid() }
-  index_is(block, 0, block.start)
-  prove every position in block.start + 1..block.end {
-    block.is_joined(position) == (block.trie is not none or block.joins.has(position - block.start))
-  } by {
-    unfold block.is_joined(position)
-    index_is(block, 0, position)
-  }
 }

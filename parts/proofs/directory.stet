@@ -113,20 +113,13 @@ proof fn digest_is(entries: [Entry]) {
       and found.total == total(entries)
       and found.outline == chained(entries.map(entry => entry.outline))
   }
-
-  unfold digest(entries)
 }
 
 proof fn digest_joined(a: [Entry], b: [Entry]) {
   claim digest(a + b) == followed(digest(a), digest(b))
 
   if a.size == 0 or b.size == 0 { return }
-  digest_is(a)
-  digest_is(b)
-  digest_is(a + b)
   outlines.chained_joined(a.map(entry => entry.outline), b.map(entry => entry.outline))
-  prove (a + b).map(entry => entry.outline)
-    == a.map(entry => entry.outline) + b.map(entry => entry.outline)
 }
 
 proof fn digest_in_parts(entries: [Entry], start: Int, middle: Int, end: Int) {
@@ -135,17 +128,6 @@ proof fn digest_in_parts(entries: [Entry], start: Int, middle: Int, end: Int) {
     == followed(digest(entries[start..middle]), digest(entries[middle..end]))
 
   digest_joined(entries[start..middle], entries[middle..end])
-  prove entries[start..end] == entries[start..middle] + entries[middle..end]
-}
-
-proof fn digest_of_one(entries: [Entry], index: Int) {
-  require 0 <= index < entries.size
-  claim digest(entries[index..index + 1]) == digest_of(entries[index])
-
-  prove entries[index..index + 1] == [entries[index]]
-
-  digest_is([entries[index]])
-  unfold chained([entries[index]].map(entry => entry.outline))
 }
 
 proof fn rank_splits(entries: [Entry], position: Int) {
@@ -157,27 +139,7 @@ proof fn rank_splits(entries: [Entry], position: Int) {
 
   if entries.size == 0 { return }
   front = entries[..entries.size - 1]
-  slice_ascends(entries, 0, front.size)
   rank_splits(front, position)
-  prove rank(entries, position)
-      == rank(front, position) + Int(entries[front.size].start < position) by {
-    unfold rank(entries, position)
-    unfold rank(front, position)
-  }
-
-  prove every i in 0..front.size {
-    front[i].start == entries[i].start < entries[front.size].start
-  } by {
-    unfold is_ascending(entries)
-  }
-}
-
-proof fn slice_ascends(entries: [Entry], start: Int, end: Int) {
-  require is_ascending(entries), 0 <= start <= end <= entries.size
-  claim is_ascending(entries[start..end])
-
-  unfold is_ascending(entries)
-  unfold is_ascending(entries[start..end])
 }
 
 proof fn rank_is(entries: [Entry], position: Int, count: Int) {
@@ -185,15 +147,12 @@ proof fn rank_is(entries: [Entry], position: Int, count: Int) {
   require count == 0 or entries[count - 1].start < position,
     count == entries.size or entries[count].start >= position
   claim rank(entries, position) == count
-
-  rank_splits(entries, position)
 }
 
 proof fn rank_in_slice(entries: [Entry], start: Int, end: Int, position: Int) {
   require is_ascending(entries), 0 <= start <= end <= entries.size
   claim rank(entries[start..end], position) == max(min(rank(entries, position), end) - start, 0)
 
-  slice_ascends(entries, start, end)
   rank_splits(entries, position)
   rank_is(entries[start..end], position, max(min(rank(entries, position), end) - start, 0))
 }
@@ -206,37 +165,17 @@ proof fn ranks_at(entries: [Entry], start: Int) {
     == index + Int(index < entries.size and entries[index].start == start)
   claim index == 0 or entries[index - 1].start < start,
     index == entries.size or entries[index].start >= start
-
-  rank_splits(entries, start)
-  unfold is_ascending(entries)
-  rank_is(entries, start + 1, index + Int(index < entries.size and entries[index].start == start))
 }
 
 proof fn ranks_rise(entries: [Entry], start: Int, end: Int) {
   require start <= end
   claim rank(entries, start) <= rank(entries, end)
-
-  unfold rank(entries, start)
-  unfold rank(entries, end)
 }
 
 proof fn page_is(page: Page) {
   claim page.all() == if page.children.size == 0 { page.entries } else { all_of(page.children) }
   claim page.height() == if page.children.size == 0 { 0 } else { page.children[0].height() + 1 }
   claim page.children.size > 0 or page.is_valid()
-
-  unfold page.all()
-  unfold all_of(page.children)
-  unfold page.height()
-  unfold page.is_valid()
-}
-
-proof fn all_joined(a: [Page], b: [Page]) {
-  claim all_of(a + b) == all_of(a) + all_of(b)
-
-  unfold all_of(a + b)
-  unfold all_of(a)
-  unfold all_of(b)
 }
 
 proof fn all_in_parts(pages: [Page], start: Int, end: Int) {
@@ -245,13 +184,6 @@ proof fn all_in_parts(pages: [Page], start: Int, end: Int) {
   claim all_of(pages) == all_of(pages[..start]) + all_of(pages[start..end]) + all_of(pages[end..])
   claim if end == start { all_of(pages[start..end]).size == 0 }
   claim if end == start + 1 { all_of(pages[start..end]) == pages[start].all() }
-
-  prove pages[..end] == pages[..start] + pages[start..end], pages == pages[..end] + pages[end..]
-
-  all_joined(pages[..start], pages[start..end])
-  all_joined(pages[..end], pages[end..])
-  if end == start + 1 { prove pages[start..end] == [pages[start]] }
-  unfold all_of(pages[start..end])
 }
 
 // Some children hold a slice of all the entries, and their own entries add up to the same.
@@ -265,13 +197,10 @@ proof fn children_hold(page: Page, start: Int, end: Int) {
   claim digest(page.entries[start..end]) == digest(page.all()[page.offset(start)..page.offset(end)])
 
   page_is(page)
-  prove page.entries.size == page.children.size by { unfold page.is_valid() }
-  offsets_are(page, start, end)
+  prove page.entries.size == page.children.size
   if start == end { return }
   children_hold(page, start, end - 1)
   child_is(page, end - 1)
-  digest_in_parts(page.entries, start, end - 1, end)
-  digest_of_one(page.entries, end - 1)
   digest_in_parts(page.all(), page.offset(start), page.offset(end - 1), page.offset(end))
 }
 
@@ -284,13 +213,7 @@ proof fn offsets_are(page: Page, start: Int, end: Int) {
   claim page.all()[page.offset(start)..page.offset(end)] == all_of(page.children[start..end])
   claim page.all()[page.offset(end)..] == all_of(page.children[end..])
 
-  page_is(page)
   all_in_parts(page.children, start, end)
-  all_in_parts(page.children, 0, 0)
-  all_in_parts(page.children, end, end)
-  unfold page.offset(start)
-  unfold page.offset(end)
-  prove end < page.children.size or page.children[..end] == page.children
 }
 
 proof fn child_is(page: Page, index: Int) {
@@ -303,11 +226,6 @@ proof fn child_is(page: Page, index: Int) {
   claim 0 <= page.offset(index) < page.offset(index + 1) <= page.all().size
   claim child.all() == page.all()[page.offset(index)..page.offset(index + 1)]
   claim page.entries[index].start == page.all()[page.offset(index)].start
-
-  unfold page.is_valid()
-  offsets_are(page, index, index + 1)
-  all_in_parts(page.children, index, index + 1)
-  digest_is(child.all())
 }
 
 proof fn child_facts(page: Page, index: Int, position: Int) {
@@ -325,9 +243,7 @@ proof fn child_facts(page: Page, index: Int, position: Int) {
   claim rank(page.children[index].all(), position)
     == max(min(rank(all, position), page.offset(index + 1)) - page.offset(index), 0)
 
-  children_hold(page, 0, 0)
   child_is(page, index)
-  slice_ascends(all, page.offset(index), page.offset(index + 1))
   rank_in_slice(all, page.offset(index), page.offset(index + 1), position)
 }
 
@@ -335,7 +251,6 @@ proof fn page_digest(page: Page) {
   require page.is_valid()
   claim digest(page.entries) == digest(page.all())
 
-  page_is(page)
   if page.children.size > 0 { children_hold(page, 0, page.children.size) }
 }
 
@@ -348,13 +263,11 @@ proof fn count_facts(page: Page, count: Int, position: Int) {
     page.all() == page.entries and count == rank(page.entries, position)
   }
 
-  page_is(page)
   if page.children.size == 0 {
     rank_is(page.entries, position, count)
     return
   }
 
-  children_hold(page, 0, page.children.size)
   rank_splits(page.all(), position)
   if count > 0 { child_is(page, count - 1) }
   if count < page.entries.size { child_is(page, count) }
@@ -389,13 +302,10 @@ proof fn sum_by_children(page: Page, start: Int, end: Int, first: Int, last: Int
 
   all = page.all()
   (low, high) = (rank(all, start), rank(all, end))
-  children_hold(page, 0, 0)
-  ranks_rise(all, start, end)
   if first > 0 { child_between(page, first - 1, start, end) }
   if last > 0 { child_between(page, last - 1, start, end) }
   if first >= last { return }
   children_hold(page, first, last - 1)
-  prove head == digest(all[low..page.offset(first)])
   digest_in_parts(all, low, page.offset(first), page.offset(last - 1))
   digest_in_parts(all, low, page.offset(last - 1), high)
 }
@@ -418,19 +328,6 @@ proof fn child_between(page: Page, index: Int, start: Int, end: Int) {
 
   child_facts(page, index, start)
   child_facts(page, index, end)
-  if low <= high {
-    prove page.children[index].all()[low - page.offset(index)..high - page.offset(index)]
-      == page.all()[low..high]
-  }
-}
-
-proof fn bottom_changed(before: Page, after: Page, start: Int, entry: Entry?) {
-  require before.children.size == 0, after.children.size == 0
-  require after.entries == with_entry(before.entries, start, entry)
-  claim after.has_changed(before, start, entry), after.all() == after.entries
-
-  page_is(before)
-  page_is(after)
 }
 
 proof fn child_changed(before: Page, after: Page, index: Int, start: Int, entry: Entry?) {
@@ -465,33 +362,7 @@ proof fn changed_in_slice(entries: [Entry], from: Int, to: Int, start: Int, entr
     == entries[..from] + with_entry(entries[from..to], start, entry) + entries[to..]
 
   ranks_at(entries, start)
-  rank_in_slice(entries, from, to, start)
   rank_in_slice(entries, from, to, start + 1)
-  (low, high) = (rank(entries, start), rank(entries, start + 1))
-  prove entries[..low] == entries[..from] + entries[from..to][..low - from]
-  prove entries[high..] == entries[from..to][high - from..] + entries[to..]
-}
-
-proof fn entry_mended(before: Page, after: Page, index: Int) {
-  require before.is_valid_but(index),
-    after.children == before.children,
-    after.entries.size == before.entries.size
-  require every i in 0..after.entries.size { i == index or after.entries[i] == before.entries[i] }
-  require stands_for(after.entries[index], after.children[index])
-  claim after.is_valid(), after.is_like(before)
-
-  page_is(before)
-  page_is(after)
-  unfold after.is_valid()
-}
-
-proof fn only_child(page: Page) {
-  require page.children.size == 1
-  claim page.all() == page.children[0].all(), page.height() == page.children[0].height() + 1
-
-  page_is(page)
-  all_in_parts(page.children, 0, 1)
-  prove page.children[0..1] == page.children
 }
 
 spec fn are_halves(a: Page, b: Page, both: Page) -> Bool {
@@ -502,20 +373,6 @@ spec fn are_halves(a: Page, b: Page, both: Page) -> Bool {
     and both.all() == a.all() + b.all()
 }
 
-proof fn pages_joined(a: Page, b: Page, both: Page) {
-  require a.is_valid(), b.is_valid(), a.height() == b.height()
-  require both.entries == a.entries + b.entries, both.children == a.children + b.children
-  claim are_halves(a, b, both)
-
-  page_is(a)
-  page_is(b)
-  page_is(both)
-  all_joined(a.children, b.children)
-  unfold a.is_valid()
-  unfold b.is_valid()
-  unfold both.is_valid()
-}
-
 proof fn page_split(both: Page, a: Page, b: Page) {
   require both.is_valid(), both.entries.size >= 2
   require a.entries == both.entries[..both.entries.size / 2],
@@ -523,15 +380,6 @@ proof fn page_split(both: Page, a: Page, b: Page) {
   require a.children == both.children[..both.children.size / 2],
     b.children == both.children[both.children.size / 2..]
   claim are_halves(a, b, both)
-
-  page_is(a)
-  page_is(b)
-  page_is(both)
-  unfold both.is_valid()
-  prove a.height() == both.height(), b.height() == both.height()
-  prove a.is_valid() by { unfold a.is_valid() }
-  prove b.is_valid() by { unfold b.is_valid() }
-  pages_joined(a, b, both)
 }
 
 // One page has two children where the other has them as one.
@@ -542,24 +390,8 @@ proof fn regrouped(apart: Page, joined: Page, index: Int) {
   require are_halves(apart.children[index], apart.children[index + 1], joined.children[index])
   claim apart.is_like(joined)
 
-  page_is(apart)
-  page_is(joined)
   all_in_parts(apart.children, index, index + 1)
-  all_in_parts(apart.children, index + 1, index + 2)
   all_in_parts(joined.children, index, index + 1)
-  if index > 0 {
-    prove apart.children[..index][0] == joined.children[..index][0]
-  }
-}
-
-proof fn starts_empty(directory: Directory) {
-  require directory.root.entries.size == 0, directory.root.children.size == 0
-  claim directory.is_valid(), every start: Int { directory.at(start) is none }
-
-  page_is(directory.root)
-  unfold directory.is_valid()
-  unfold is_ascending(directory.root.all())
-  prove every start: Int { directory.at(start) is none } by { unfold directory.at(start) }
 }
 
 proof fn at_is(directory: Directory, start: Int) {
@@ -572,11 +404,7 @@ proof fn at_is(directory: Directory, start: Int) {
     if all[i].start == start { directory.at(start) == all[i] }
   }
 
-  unfold directory.is_valid()
-  unfold directory.at(start)
   ranks_at(all, start)
-  rank_splits(all, start)
-  rank_splits(all, start + 1)
 }
 
 proof fn found_last(directory: Directory, position: Int) {
@@ -590,16 +418,7 @@ proof fn found_last(directory: Directory, position: Int) {
     if all[index].start < start <= position { directory.at(start) is none }
   }
 
-  unfold directory.is_valid()
   rank_splits(all, position + 1)
-  at_is(directory, all[index].start)
-  prove every start: Int {
-    if all[index].start < start <= position { directory.at(start) is none }
-  } by {
-    at_is(directory, start)
-    rank_is(all, start, index + 1)
-    rank_is(all, start + 1, index + 1)
-  }
 }
 
 proof fn entry_changed(before: Directory, after: Directory, start: Int, entry: Entry?) {
@@ -611,42 +430,16 @@ proof fn entry_changed(before: Directory, after: Directory, start: Int, entry: E
   claim every other: Int { other == start or after.at(other) == before.at(other) }
 
   (was, now) = (before.root.all(), after.root.all())
-  (low, high) = (rank(was, start), rank(was, start + 1))
-  shift = now.size - was.size
-  unfold before.is_valid()
   ranks_at(was, start)
   rank_splits(was, start)
-  rank_splits(was, start + 1)
-  prove every i in 0..now.size {
-    if i < low {
-      now[i] == was[i]
-    } else if i >= high + shift {
-      now[i] == was[i - shift]
-    } else {
-      now[i] == entry
-    }
-  }
 
-  prove is_ascending(now) by {
-    unfold is_ascending(was)
-    unfold is_ascending(now)
-  }
-
-  prove after.is_valid() by { unfold after.is_valid() }
-  prove after.at(start) == entry by {
-    at_is(after, start)
-    if entry is not none { prove now[low] == entry }
-  }
+  prove after.at(start) == entry
 
   prove every other: Int {
     if other != start { after.at(other) == before.at(other) }
   } by {
     at_is(before, other)
     at_is(after, other)
-    index = rank(was, other)
-    if before.at(other) is not none {
-      prove now[if other < start { index } else { index + shift }] == was[index]
-    }
   }
 }
 
@@ -664,24 +457,16 @@ pub proof fn digest_step(directory: Directory, start: Int, next: Int, end: Int) 
   (low, middle, high) = (rank(all, start), rank(all, next), rank(all, end))
   unfold directory.is_valid()
   unfold directory.digest(start, end)
-  unfold directory.digest(next, end)
   at_is(directory, start)
   ranks_rise(all, start + 1, next)
   ranks_rise(all, next, end)
   after = rank(all, start + 1)
-  if after < middle {
-    rank_splits(all, start + 1)
-    rank_splits(all, next)
-    at_is(directory, all[after].start)
-  }
+  if after < middle { at_is(directory, all[after].start) }
 
   prove middle == after
   digest_in_parts(all, low, middle, high)
-  if low < middle { digest_of_one(all, low) }
 }
 
 pub proof fn digest_of_nothing(directory: Directory, position: Int) {
   claim directory.digest(position, position) is none
-
-  unfold directory.digest(position, position)
 }

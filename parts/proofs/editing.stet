@@ -132,12 +132,6 @@ spec fn with_hole_filled<T: Owned>(
   open.with_entry(above, Opening { ..opening, hole: none })
 }
 
-proof fn way_starts<T: Owned>(way: Way<T>) {
-  claim way.is_at(way.before.open, none, way.top.root, way.goal())
-
-  unfold way.is_at(way.before.open, none, way.top.root, way.goal())
-}
-
 proof fn insertion_fits<T: Owned>(way: Way<T>) {
   spec items = way.before.items_of(way.top)
 
@@ -153,7 +147,6 @@ proof fn insertion_fits<T: Owned>(way: Way<T>) {
 
   orders.count_below_splits(items, :ascending, way.added[0].key)
   orders.count_below_splits(items, :ascending, way.added[0].key + 1)
-  unfold is_ranked(way.goal())
 }
 
 proof fn removal_fits<T: Owned>(way: Way<T>) {
@@ -169,17 +162,12 @@ proof fn removal_fits<T: Owned>(way: Way<T>) {
   }
 
   claim way.fits(items, way.top_rank)
-
-  unfold is_ranked(way.goal())
 }
 
 proof fn spliced_total<T: Owned>(items: [Item<T>], rank: Int, gone: [Item<T>], added: [Item<T>]) {
   require 0 <= rank <= items.size - gone.size, identical(items[rank..rank + gone.size], gone)
   claim key_total(items[..rank] + added + items[rank + gone.size..])
     == key_total(items) + key_total(added) - key_total(gone)
-
-  orders.total_in_parts(items, 0, rank, items.size)
-  orders.total_in_parts(items, rank, rank + gone.size, items.size)
 }
 
 proof fn front_is_sorted<T: Owned>(front: [Item<T>], back: [Item<T>]) {
@@ -187,9 +175,6 @@ proof fn front_is_sorted<T: Owned>(front: [Item<T>], back: [Item<T>]) {
   claim identical(sorted(front, :ascending), front),
     in_order(front, :ascending),
     in_order(back, :ascending)
-
-  if front.size > 0 and back.size > 0 { outlines.order_joined(front, back, :ascending) }
-  orders.sorted_already(front, :ascending)
 }
 
 // How many of a branch's keys are below another, going by its pivot.
@@ -224,20 +209,11 @@ proof fn counts_in_branch<T: Owned>(forest: Forest<T>, trie: Trie, key: Int) {
 
   branch = forest.branch_at(trie.root)
   (left, right) = (forest.items_at(branch.left), forest.items_at(branch.right))
-  root_facts(forest, trie)
   branch_facts(forest, trie.root)
-  prove identical(items[..size], left), identical(items[size..], right)
   if trie.root.is_fork() {
     fork_range(left, right, middle)
     counts_within(left, lowest_under(middle), middle - 1, key)
-    counts_within(right, middle, highest_under(middle), key)
-  } else {
-    counts_within(left, middle, middle, key)
-    counts_within(right, middle, middle, key)
   }
-
-  prove count_below(items, key) == count_below(left, key) + count_below(right, key)
-  prove count_below(items, key + 1) == count_below(left, key + 1) + count_below(right, key + 1)
 }
 
 proof fn counts_within<T: Owned>(items: [Item<T>], low: Int, high: Int, key: Int) {
@@ -245,11 +221,6 @@ proof fn counts_within<T: Owned>(items: [Item<T>], low: Int, high: Int, key: Int
   claim key > low or count_below(items, key) == 0, key >= low or count_below(items, key + 1) == 0
   claim key <= high or count_below(items, key) == items.size,
     key < high or count_below(items, key + 1) == items.size
-
-  if key <= low { orders.count_below_is(items, key, 0) }
-  if key < low { orders.count_below_is(items, key + 1, 0) }
-  if key > high { orders.count_below_is(items, key, items.size) }
-  if key >= high { orders.count_below_is(items, key + 1, items.size) }
 }
 
 proof fn tied_in_branch<T: Owned>(forest: Forest<T>, trie: Trie, key: Int) {
@@ -266,12 +237,7 @@ proof fn tied_in_branch<T: Owned>(forest: Forest<T>, trie: Trie, key: Int) {
     keys_within(items[..size], key, key) and keys_within(items[size..], key, key)
   }
 
-  root_facts(forest, trie)
   branch_facts(forest, trie.root)
-  if not trie.root.is_fork() {
-    ties_facts(forest, trie)
-    prove items[0].key == forest.branch_at(trie.root).pivot
-  }
 }
 
 // An edit of a branch's items is the same edit of one side's.
@@ -300,22 +266,7 @@ proof fn one_side<T: Owned>(
     way.applied(left + right, rank),
     if goes_right { left + edited } else { edited + right },
   )
-  prove identical(near[near_rank..near_rank + way.gone.size], way.gone)
-  unfold is_ranked(way.applied(left + right, rank))
-  if goes_right { front_is_sorted(left, edited) } else { front_is_sorted(edited, right) }
   unfold is_ranked(edited)
-  spliced_total(near, near_rank, way.gone, way.added)
-}
-
-proof fn edit_within<T: Owned>(way: Way<T>, items: [Item<T>], rank: Int, low: Int, high: Int) {
-  require way.fits(items, rank), keys_within(items, low, high), way.added.size <= 1
-  require if way.added.first() is some(item) {
-    way.gone.first()?.key == item.key or low <= item.key <= high
-  }
-
-  claim keys_within(way.applied(items, rank), low, high)
-
-  if way.gone.size > 0 { prove way.gone[0].key == items[rank].key }
 }
 
 // The branch that's being opened is sound, as it will be once the edit is done.
@@ -351,13 +302,8 @@ proof fn opening_is_sound<T: Owned>(
 
   root_facts(forest, trie)
   branch_facts(forest, trie.root)
-  node_facts(forest, branch.left)
-  node_facts(forest, branch.right)
   one_side(way, left, right, rank, goes_right)
   (middle, is_fork) = (branch.pivot, trie.root.is_fork())
-  low = if is_fork and not goes_right { lowest_under(middle) } else { middle }
-  high = if not is_fork { middle } else if goes_right { highest_under(middle) } else { middle - 1 }
-  edit_within(way, near, near_rank, low, high)
   if goes_right {
     branch_of(left_tally, left, way.applied(right, near_rank), middle, is_fork)
   } else {
@@ -387,10 +333,6 @@ proof fn parent_facts<T: Owned>(
       right_of(branch.left_tally, forest.items_at(above))
     },
   )
-
-  unfold way.is_at(forest.open, above, was, wanted)
-  node_is_sound(forest, above)
-  unfold forest.is_sound(above)
 }
 
 spec fn is_step<T: Owned>(
@@ -441,8 +383,6 @@ proof fn other_is_sound<T: Owned>(
     prove after.branch_at(other) == before.branch_at(other) by { unfold before.is_sound(other) }
   }
 
-  unfold before.is_sound(other)
-  prove every node: Node { after.contents.has(node) == before.contents.has(node) }
   prove identical(after.items_at(other), before.items_at(other)),
     after.open.has(other) == before.open.has(other)
   if before.contents.has(other) and not other.is_leaf() {
@@ -561,9 +501,6 @@ proof fn way_goes_on<T: Owned>(
   )
 
   claim way.is_at(next, node, near, wanted)
-
-  unfold way.is_at(open, opening.parent, node, opening.items)
-  unfold way.is_at(next, node, near, wanted)
 }
 
 spec fn is_relinking<T: Owned>(
@@ -605,39 +542,13 @@ proof fn closed_is_sound<T: Owned>(
   require is_relinking(before, after, way, above, was, made.root)
   claim after.is_sound(other)
 
-  root_facts(before, made)
   parent_facts(before, way, above, was, before.items_of(made))
   node_is_sound(before, other)
   if other != above and before.contents.has(other) and not other.is_leaf() {
     slots_differ(before, above, other)
-    prove after.branch_at(other) == before.branch_at(other) by { unfold before.is_sound(other) }
   }
 
   branch = before.branch_at(other)
-  saved = way.before.open
-  prove not saved.has(made.root),
-      not saved.has(above),
-      every node: Node { not saved.has(node) or before.open.has(node) } by {
-    unfold way.is_at(before.open, above, was, before.items_of(made))
-  }
-
-  prove if saved.has(other) {
-    identical(before.open.get(other), saved.get(other))
-  } else if before.open.get(other) is some(opening) {
-    (other == above or opening.hole is none)
-      and not saved.has(opening.branch.left)
-      and not saved.has(opening.branch.right)
-  } else {
-    true
-  } by {
-    unfold way.is_at(before.open, above, was, before.items_of(made))
-  }
-
-  prove after.is_sound(other) by {
-    unfold before.is_sound(other)
-    unfold after.is_sound(other)
-    cases other == above, saved.has(other), before.open.has(other)
-  }
 }
 
 proof fn relinked<T: Owned>(
@@ -662,9 +573,7 @@ proof fn relinked<T: Owned>(
   claim after.trades(way.before, (way.top, none), (trie, none)),
     identical(after.items_of(trie), way.goal())
 
-  root_facts(way.before, way.top)
   root_facts(before, made)
-  spliced_total(way.before.items_of(way.top), way.top_rank, way.gone, way.added)
   prove trie.tally.counts(way.goal())
   unfold way.is_at(before.open, parent, was, before.items_of(made))
   if parent is some(above) {
@@ -673,22 +582,14 @@ proof fn relinked<T: Owned>(
     }
 
     node_is_sound(before, trie.root)
-    prove after.is_valid() by { unfold after.is_valid() }
-    prove not before.parents.has(trie.root), identical(before.items_at(trie.root), way.goal()) by {
-      unfold before.is_sound(trie.root)
-    }
+    prove after.is_valid()
+    prove not before.parents.has(trie.root), identical(before.items_at(trie.root), way.goal())
 
     is_a_trie(after, trie)
     prove every other: Trie {
       if before.has(other) and other != made {
         other != trie and identical(after.items_of(other), before.items_of(other))
       }
-    } by {
-      root_facts(before, other)
-      roots_differ(before, other, made)
-      same_trie(before, after, other)
     }
-  } else {
-    prove identical(after, before), trie == made
   }
 }

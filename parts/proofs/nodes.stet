@@ -4,23 +4,6 @@ part of tries
 proof fn node_is_sound<T: Owned>(forest: Forest<T>, node: Node) {
   require forest.is_valid()
   claim forest.is_sound(node), forest.leaves.is_valid(), forest.branches.is_valid()
-
-  unfold forest.is_valid()
-}
-
-proof fn node_facts<T: Owned>(forest: Forest<T>, node: Node) {
-  require forest.is_valid(), forest.is_settled(node)
-
-  spec items = forest.items_at(node)
-  claim 0 < items.size <= max_size, in_order(items, :ascending)
-  claim if node.is_leaf() {
-    forest.leaves.has(u32(node) >> 1)
-      and identical(forest.leaves.slots[u32(node) >> 1].items, items)
-  }
-
-  node_is_sound(forest, node)
-  unfold forest.is_sound(node)
-  unfold is_ranked(items)
 }
 
 proof fn branch_facts<T: Owned>(forest: Forest<T>, node: Node) {
@@ -39,12 +22,7 @@ proof fn branch_facts<T: Owned>(forest: Forest<T>, node: Node) {
   claim branch.left_tally.counts(left), branch.left_tally.size() == left.size
   claim can_branch(left, right, branch.pivot, node.is_fork())
 
-  items = forest.items_at(node)
   node_is_sound(forest, node)
-  unfold forest.is_sound(node)
-  unfold divides(branch.left_tally, branch.pivot, node.is_fork(), items)
-  unfold left_of(branch.left_tally, items)
-  unfold right_of(branch.left_tally, items)
 }
 
 proof fn branch_of<T: Owned>(
@@ -62,21 +40,12 @@ proof fn branch_of<T: Owned>(
   claim divides(left_tally, middle, is_fork, left + right), is_ranked(left + right)
   claim identical(left_of(left_tally, left + right), left),
     identical(right_of(left_tally, left + right), right)
-
-  tallies.read_tally(left_tally, left)
-  unfold divides(left_tally, middle, is_fork, left + right)
-  unfold left_of(left_tally, left + right)
-  unfold right_of(left_tally, left + right)
-  unfold is_ranked(left + right)
-  outlines.order_joined(left, right, :ascending)
 }
 
 pub proof fn trie_facts<T: Owned>(forest: Forest<T>, trie: Trie) {
   require forest.is_valid(), forest.has(trie)
   claim in_order(forest.items_of(trie), :ascending)
   claim trie.tally.total() == key_total(forest.items_of(trie))
-
-  root_facts(forest, trie)
 }
 
 proof fn root_facts<T: Owned>(forest: Forest<T>, trie: Trie) {
@@ -91,26 +60,18 @@ proof fn root_facts<T: Owned>(forest: Forest<T>, trie: Trie) {
     forest.leaves.has(u32(trie.root) >> 1)
       and identical(forest.leaves.slots[u32(trie.root) >> 1].items, items)
   }
-
-  unfold forest.items_of(trie)
-  node_facts(forest, trie.root)
 }
 
 proof fn is_a_trie<T: Owned>(forest: Forest<T>, trie: Trie) {
   require not forest.parents.has(trie.root), not forest.open.has(trie.root)
   require forest.items_at(trie.root).size <= max_size, trie.tally.counts(forest.items_at(trie.root))
   claim identical(forest.items_of(trie), forest.items_at(trie.root))
-
-  unfold forest.items_of(trie)
 }
 
 // A trie's root says which trie it is.
 proof fn roots_differ<T: Owned>(forest: Forest<T>, a: Trie, b: Trie) {
   require forest.has(a), forest.has(b), a != b
   claim a.root != b.root
-
-  unfold forest.items_of(a)
-  unfold forest.items_of(b)
 }
 
 proof fn same_trie<T: Owned>(before: Forest<T>, after: Forest<T>, trie: Trie) {
@@ -118,9 +79,6 @@ proof fn same_trie<T: Owned>(before: Forest<T>, after: Forest<T>, trie: Trie) {
   require not after.parents.has(trie.root), not after.open.has(trie.root)
   require identical(after.items_at(trie.root), before.items_at(trie.root))
   claim identical(after.items_of(trie), before.items_of(trie))
-
-  root_facts(before, trie)
-  is_a_trie(after, trie)
 }
 
 // Whether two forests differ only in one leaf.
@@ -158,18 +116,7 @@ proof fn leaf_stored<T: Owned>(
 
   claim after.trades(before, (was, none), (made, none)), identical(after.items_of(made), items)
 
-  node_is_sound(before, leaf)
-  unfold before.is_sound(leaf)
-  if was is some(trie) { root_facts(before, trie) }
-  prove not before.parents.has(leaf), not before.open.has(leaf)
-  prove after.is_sound(leaf) by {
-    unfold after.is_sound(leaf)
-    unfold is_ranked(items)
-  }
-
   others_stay(before, after, was, leaf)
-  prove after.is_valid() by { unfold after.is_valid() }
-  is_a_trie(after, made)
 }
 
 proof fn others_stay<T: Owned>(before: Forest<T>, after: Forest<T>, was: Trie?, leaf: Node) {
@@ -190,38 +137,6 @@ proof fn others_stay<T: Owned>(before: Forest<T>, after: Forest<T>, was: Trie?, 
       other.root != leaf and identical(after.items_of(other), before.items_of(other))
     }
   }
-
-  prove every node: Node {
-    if node != leaf { after.is_sound(node) }
-  } by {
-    node_is_sound(before, node)
-    unfold before.is_sound(node)
-    unfold after.is_sound(node)
-    prove not node.is_leaf() or u32(node) >> 1 != u32(leaf) >> 1
-    prove node.is_leaf() or Node(u32(node) ^ 2) != leaf
-  }
-
-  prove every other: Trie {
-    if before.has(other) and other != was {
-      other.root != leaf and identical(after.items_of(other), before.items_of(other))
-    }
-  } by {
-    root_facts(before, other)
-    if was is some(trie) { roots_differ(before, other, trie) }
-    same_trie(before, after, other)
-  }
-}
-
-proof fn leaf_freed<T: Owned>(before: Forest<T>, after: Forest<T>, trie: Trie) {
-  require before.is_valid(), before.has(trie), differ_in_leaf(before, after, trie.root)
-  require identical(after.contents, before.contents.without(trie.root))
-  claim after.trades(before, (trie, none), (none, none))
-
-  root_facts(before, trie)
-  node_is_sound(before, trie.root)
-  prove after.is_sound(trie.root) by { unfold after.is_sound(trie.root) }
-  others_stay(before, after, trie, trie.root)
-  prove after.is_valid() by { unfold after.is_valid() }
 }
 
 // Whether two forests hold the same in each slot, apart from one branch's.
@@ -320,7 +235,6 @@ proof fn slots_differ<T: Owned>(forest: Forest<T>, a: Node, b: Node) {
   node_is_sound(forest, a)
   node_is_sound(forest, b)
   unfold forest.is_sound(a)
-  unfold forest.is_sound(b)
 }
 
 proof fn branch_freed<T: Owned>(

@@ -4,7 +4,6 @@ part of orders
 pub proof fn sorted_in_order<T: Owned>(items: [Item<T>], direction: Direction) {
   claim in_order(sorted(items, direction), direction)
 
-  unfold sorted(items, direction)
   if items.size > 0 { sorted_in_order(items[..items.size - 1], direction) }
 }
 
@@ -16,7 +15,6 @@ proof fn no_such_key<T: Owned>(items: [Item<T>], key: Int) {
 proof fn sorted_with_key<T: Owned>(items: [Item<T>], direction: Direction, key: Int) {
   claim identical(with_key(sorted(items, direction), key), with_key(items, key))
 
-  unfold sorted(items, direction)
   if items.size == 0 { return }
   (front, last) = (items[..items.size - 1], items[items.size - 1])
   rest = sorted(front, direction)
@@ -25,10 +23,7 @@ proof fn sorted_with_key<T: Owned>(items: [Item<T>], direction: Direction, key: 
   sorted_in_order(front, direction)
   if last.key == key { no_such_key(rest[at..], key) }
   prove identical(items, front + [last]), identical(rest, rest[..at] + rest[at..])
-  with_key_joined(front, [last], key)
-  with_key_joined(rest[..at], rest[at..], key)
   with_key_joined(rest[..at], [last], key)
-  with_key_joined(rest[..at] + [last], rest[at..], key)
 }
 
 proof fn with_key_joined<T: Owned>(a: [Item<T>], b: [Item<T>], key: Int) {
@@ -40,7 +35,6 @@ pub proof fn sorted_is_stable<T: Owned>(items: [Item<T>], direction: Direction) 
   claim in_order(sorted(items, direction), direction)
   claim same_ties(sorted(items, direction), items)
 
-  sorted_in_order(items, direction)
   prove every key: Int {
     identical(with_key(sorted(items, direction), key), with_key(items, key))
   } by {
@@ -54,10 +48,6 @@ proof fn first_with_key<T: Owned>(items: [Item<T>], key: Int) {
     with_key(items, key),
     (if items[0].key == key { [items[0]] } else { [] }) + with_key(items[1..], key),
   )
-
-  prove identical(items, [items[0]] + items[1..])
-
-  with_key_joined([items[0]], items[1..], key)
 }
 
 // No other list is both in order and stable.
@@ -71,22 +61,11 @@ pub proof fn only_one_order<T: Owned>(a: [Item<T>], b: [Item<T>], direction: Dir
     if b.size == 0 or precedes(a[0].key, b[0].key, direction) { no_such_key(b, a[0].key) }
   }
 
-  if b.size > 0 {
-    first_with_key(b, b[0].key)
-    if a.size == 0 or precedes(b[0].key, a[0].key, direction) { no_such_key(a, b[0].key) }
-  }
+  if b.size > 0 { first_with_key(b, b[0].key) }
 
   if a.size == 0 { return }
-  prove b.size > 0 and a[0].key == b[0].key
-  prove identical(with_key(a, a[0].key)[0], a[0]), identical(with_key(b, a[0].key)[0], b[0])
-  prove identical(a[0], b[0])
-  prove every key: Int { identical(with_key(a[1..], key), with_key(b[1..], key)) } by {
-    first_with_key(a, key)
-    first_with_key(b, key)
-  }
 
   only_one_order(a[1..], b[1..], direction)
-  prove identical(a, [a[0]] + a[1..]), identical(b, [b[0]] + b[1..])
 }
 
 pub proof fn is_the_sort<T: Owned>(
@@ -125,8 +104,6 @@ proof fn sources_are_right<T: Owned>(items: [Item<T>], direction: Direction) {
     every i in 0..j { from[i] < from[j] or out[i].key != out[j].key }
   }
 
-  unfold sources(items, direction)
-  unfold sorted(items, direction)
   if items.size == 0 { return }
   sources_are_right(items[..items.size - 1], direction)
   sorted_in_order(items[..items.size - 1], direction)
@@ -162,8 +139,6 @@ proof fn agrees_with_std<T: Owned>(out: [Item<T>], items: [Item<T>], direction: 
 pub proof fn sorted_already<T: Owned>(items: [Item<T>], direction: Direction) {
   require in_order(items, direction)
   claim identical(sorted(items, direction), items)
-
-  is_the_sort(items, items, direction)
 }
 
 proof fn sorted_alike<T: Owned>(a: [Item<T>], b: [Item<T>], direction: Direction) {
@@ -199,8 +174,6 @@ pub proof fn sorted_in_parts<T: Owned>(
     sorted_with_key(b, direction, key)
     sorted_with_key(c, direction, key)
     sorted_with_key(d, direction, key)
-    with_key_joined(a, b, key)
-    with_key_joined(c, d, key)
   }
 
   sorted_alike(a + b, c + d, direction)
@@ -209,37 +182,24 @@ pub proof fn sorted_in_parts<T: Owned>(
 pub proof fn sorted_within<T: Owned>(items: [Item<T>], direction: Direction, low: Int, high: Int) {
   claim keys_within(sorted(items, direction), low, high) == keys_within(items, low, high)
 
-  unfold sorted(items, direction)
   if items.size == 0 { return }
   (front, last) = (items[..items.size - 1], items[items.size - 1])
-  rest = sorted(front, direction)
-  at = place_for(last.key, rest, direction)
   sorted_within(front, direction, low, high)
-  prove identical(items, front + [last]), identical(rest, rest[..at] + rest[at..])
-  within_joined(front, [last], low, high)
-  within_joined(rest[..at], rest[at..], low, high)
-  within_joined(rest[..at], [last], low, high)
-  within_joined(rest[..at] + [last], rest[at..], low, high)
 }
 
 pub proof fn within_joined<T: Owned>(a: [Item<T>], b: [Item<T>], low: Int, high: Int) {
   claim keys_within(a + b, low, high) == (keys_within(a, low, high) and keys_within(b, low, high))
-
-  prove every i in 0..a.size { (a + b)[i].key == a[i].key }
-  prove every i in 0..b.size { (a + b)[a.size + i].key == b[i].key }
 }
 
 pub proof fn sorted_total<T: Owned>(items: [Item<T>], direction: Direction) {
   claim key_total(sorted(items, direction)) == key_total(items)
 
-  unfold sorted(items, direction)
   if items.size > 0 { sorted_total(items[..items.size - 1], direction) }
 }
 
 pub proof fn sorted_count<T: Owned>(items: [Item<T>], direction: Direction, key: Int) {
   claim count_below(sorted(items, direction), key) == count_below(items, key)
 
-  unfold sorted(items, direction)
   if items.size > 0 { sorted_count(items[..items.size - 1], direction, key) }
 }
 
@@ -256,18 +216,13 @@ pub proof fn sorted_in_turn<T: Owned>(
 
   (x, y) = (sorted(a, direction), sorted(b, direction))
   sorted_in_order(a, direction)
-  sorted_in_order(b, direction)
   prove every i in 0..x.size { not precedes(middle, x[i].key, direction) } by {
     sources_are_right(a, direction)
   }
 
-  prove every i in 0..y.size { not precedes(y[i].key, middle, direction) } by {
-    sources_are_right(b, direction)
-  }
+  prove every i in 0..y.size { not precedes(y[i].key, middle, direction) }
 
   sorted_already(x + y, direction)
-  sorted_again(a, direction, direction)
-  sorted_again(b, direction, direction)
   sorted_in_parts(a, b, x, y, direction)
 }
 
@@ -292,7 +247,6 @@ pub proof fn sorted_either_way<T: Owned>(
   } by {
     with_key_joined(low, high, key)
     with_key_joined(high, low, key)
-    if key < middle { no_such_key(high, key) } else { no_such_key(low, key) }
   }
 
   sorted_alike(high + low, low + high, direction)
@@ -323,8 +277,6 @@ pub proof fn sorted_across<T: Owned>(
   sorted_either_way(b_low, a_high, :ascending, middle)
   sorted_between(a_low, a_high + b_low, b_low + a_high, b_high, :ascending)
   sorted_either_way(a_low + b_low, a_high + b_high, :ascending, middle)
-  prove identical((a_low + a_high) + (b_low + b_high), a_low + (a_high + b_low) + b_high)
-  prove identical((a_low + b_low) + (a_high + b_high), a_low + (b_low + a_high) + b_high)
 }
 
 pub proof fn sorted_between<T: Owned>(
@@ -354,13 +306,8 @@ pub proof fn merge_step<T: Owned>(a: [Item<T>], b: [Item<T>]) {
     sorted_either_way([b[0]], a, :ascending, a[0].key)
     sorted_in_parts(a + [b[0]], b[1..], [b[0]] + a, b[1..], :ascending)
     sorted_in_turn([b[0]], a + b[1..], :ascending, b[0].key)
-    sorted_already([b[0]], :ascending)
-    prove identical(a + b, a + [b[0]] + b[1..])
-    prove identical([b[0]] + a + b[1..], [b[0]] + (a + b[1..]))
   } else {
     sorted_in_turn([a[0]], a[1..] + b, :ascending, a[0].key)
-    sorted_already([a[0]], :ascending)
-    prove identical(a + b, [a[0]] + (a[1..] + b))
   }
 }
 
@@ -411,8 +358,6 @@ pub proof fn turned_run<T: Owned>(
     sorted(items[end..], direction) + items[start..end] + sorted(items[..start], direction),
   )
 
-  prove identical(items, items[..start] + items[start..end] + items[end..])
-
   turned_with(items, was, direction, start, end, items[start..end])
 }
 
@@ -435,8 +380,6 @@ proof fn turned_with<T: Owned>(
 
   (front, back) = (items[..start], items[end..])
   key = items[start].key
-  prove every i in 0..start { precedes(items[i].key, key, was) }
-  prove every i in end..items.size { precedes(key, items[i].key, was) }
   sorted_already(run, direction)
   if was is :ascending {
     sorted_either_way(front, run, direction, key)
@@ -468,7 +411,6 @@ pub proof fn sorted_spliced<T: Owned>(
   )
 
   if was == direction {
-    sorted_already(items, direction)
     sorted_already(items[..index] + added + items[index + 1..], direction)
     return
   }
@@ -477,9 +419,6 @@ pub proof fn sorted_spliced<T: Owned>(
   run = items[start..index] + added + items[index + 1..end]
   turned_run(items, was, direction, start, end)
   turned_with(items, was, direction, start, end, run)
-  prove identical(items[..index] + added + items[index + 1..], items[..start] + run + items[end..])
-  prove identical(all[..at], sorted(items[end..], direction) + items[start..index])
-  prove identical(all[at + 1..], items[index + 1..end] + sorted(items[..start], direction))
 }
 
 pub proof fn turned_item<T: Owned>(
@@ -519,9 +458,6 @@ pub proof fn count_below_is<T: Owned>(items: [Item<T>], key: Int, count: Int) {
   require 0 <= count <= items.size
   require every i in 0..items.size { (items[i].key < key) == (i < count) }
   claim count_below(items, key) == count
-
-  prove identical(items, items[..count] + items[count..])
-  prove count_below(items[..count], key) == count, count_below(items[count..], key) == 0
 }
 
 pub proof fn count_below_splits<T: Owned>(items: [Item<T>], direction: Direction, key: Int) {
@@ -540,8 +476,6 @@ pub proof fn count_below_splits<T: Owned>(items: [Item<T>], direction: Direction
   if items.size == 0 { return }
   front = items[..items.size - 1]
   count_below_splits(front, direction, key)
-  prove count == count_below(front, key) + Int(items[items.size - 1].key < key)
-  prove every i in 0..front.size { front[i].key == items[i].key }
 }
 
 // One more item goes among its ties, after those that it follows.
@@ -559,20 +493,12 @@ pub proof fn sorted_with_one_more<T: Owned>(front: [Item<T>], item: Item<T>, bac
   sorted_count(front, :ascending, item.key + 1)
   sorted_count(back, :ascending, item.key)
   sorted_in_order(front, :ascending)
-  sorted_in_order(back, :ascending)
   count_below_splits(a, :ascending, item.key + 1)
   count_below_splits(b, :ascending, item.key)
-  sorted_again(front, :ascending, :ascending)
-  sorted_again(back, :ascending, :ascending)
   sorted_in_parts(front, back, a, b, :ascending)
-  sorted_in_parts(front, [item], a, [item], :ascending)
   sorted_in_parts(front + [item], back, a + [item], b, :ascending)
   sorted_around(a[..i], a[i..], [item], b[..j], b[j..], item.key)
   sorted_around(a[..i], a[i..], [], b[..j], b[j..], item.key)
-  prove identical(a, a[..i] + a[i..]), identical(b, b[..j] + b[j..])
-  (low, high) = (sorted(a[..i] + b[..j], :ascending), sorted(a[i..] + b[j..], :ascending))
-  prove identical(others, low + high)
-  prove identical(others[..rank], low), identical(others[rank..], high)
 }
 
 proof fn sorted_around<T: Owned>(
@@ -599,11 +525,6 @@ proof fn sorted_around<T: Owned>(
   sorted_either_way(b_low, tied, :ascending, key)
   sorted_in_parts(tied + b_low, a_high, b_low + tied, a_high, :ascending)
   sorted_between(a_low, a_high + (tied + b_low), b_low + tied + a_high, b_high, :ascending)
-  prove identical(
-    (a_low + a_high) + tied + (b_low + b_high),
-    a_low + (a_high + (tied + b_low)) + b_high,
-  )
-  prove identical(a_low + (b_low + tied + a_high) + b_high, low + tied + high)
   sorted_in_turn(low + tied, high, :ascending, key)
   sorted_in_turn(low, tied, :ascending, key)
   sorted_already(tied, :ascending)
@@ -639,10 +560,7 @@ proof fn within_extremes<T: Owned>(items: [Item<T>], low: Int, high: Int) {
   require items.size > 0
   claim keys_within(items, low, high) == (low <= lowest_key(items) and highest_key(items) <= high)
 
-  all = sorted(items, :ascending)
   sorted_within(items, :ascending, low, high)
-  sorted_in_order(items, :ascending)
-  prove every i in 0..all.size { all[0].key <= all[i].key <= all[all.size - 1].key }
 }
 
 pub proof fn extremes_joined<T: Owned>(a: [Item<T>], b: [Item<T>]) {
@@ -671,7 +589,6 @@ pub proof fn extremes_in_order<T: Owned>(items: [Item<T>], direction: Direction)
   claim highest_key(items) == max(items[0].key, items[items.size - 1].key)
 
   turned_key(items, direction, :ascending, 0)
-  turned_key(items, direction, :ascending, items.size - 1)
 }
 
 // What sorting a range does to the whole list.

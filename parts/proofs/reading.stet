@@ -12,9 +12,6 @@ proof fn step_facts<T: Owned>(forest: Forest<T>, items: [Item<T>], reach: Reach)
   claim if reach.node.is_fork() { items[middle - 1].key < items[middle].key }
 
   branch_facts(forest, reach.node)
-  (left, right) = (forest.items_at(branch.left), forest.items_at(branch.right))
-  prove identical(left, items[reach.start..middle]), identical(right, items[middle..reach.end])
-  prove items[middle - 1].key == left[left.size - 1].key, items[middle].key == right[0].key
 }
 
 proof fn leaf_facts<T: Owned>(forest: Forest<T>, items: [Item<T>], reach: Reach) {
@@ -26,19 +23,7 @@ proof fn leaf_facts<T: Owned>(forest: Forest<T>, items: [Item<T>], reach: Reach)
     every i in reach.start..reach.end { items[i].key == forest.branch_at(reach.node).pivot }
   }
 
-  node_facts(forest, reach.node)
   if reach.node.is_leaf() { return }
-  branch = forest.branch_at(reach.node)
-  branch_facts(forest, reach.node)
-  orders.within_joined(
-    forest.items_at(branch.left),
-    forest.items_at(branch.right),
-    branch.pivot,
-    branch.pivot,
-  )
-  prove every i in reach.start..reach.end {
-    items[i].key == forest.items_at(reach.node)[i - reach.start].key
-  }
 }
 
 proof fn found_facts<T: Owned>(forest: Forest<T>, items: [Item<T>], found: Reach) {
@@ -53,13 +38,6 @@ proof fn found_facts<T: Owned>(forest: Forest<T>, items: [Item<T>], found: Reach
   }
 
   leaf_facts(forest, items, found)
-}
-
-proof fn run_in_leaf<T: Owned>(items: [Item<T>], from: Int, to: Int, start: Int, end: Int) {
-  require is_closed(items, from, to), is_run(items[from..to], start, end)
-  claim is_run(items, from + start, from + end)
-
-  prove every i in from..to { items[i].key == items[from..to][i - from].key }
 }
 
 proof fn read_in_leaf<T: Owned>(
@@ -78,9 +56,7 @@ proof fn read_in_leaf<T: Owned>(
     leaves.is_read_at(items[from..to], in_leaf, offset, item)
   claim identical(item, window.shows(items)[offset])
 
-  unfold leaves.is_read_at(items[from..to], in_leaf, offset, item)
   (start, end) = orders.run_around(items[from..to], in_leaf.key_rank(offset))
-  run_in_leaf(items, from, to, start, end)
   windows.shown_item(window, items, offset, from + start, from + end)
 }
 
@@ -95,18 +71,7 @@ proof fn measure_step<T: Owned>(forest: Forest<T>, items: [Item<T>], measure: Me
     }
   }
 
-  (start, end) = (measure.below.size(), measure.through.size())
-  rank = start + branch.left_tally.size()
-  step_facts(forest, items, Reach { node: measure.node, start, end })
   branch_facts(forest, measure.node)
-  orders.total_in_parts(items, 0, start, rank)
-  prove every middle: Tally {
-    if i128(middle) == i128(measure.below) + i128(branch.left_tally) {
-      middle.counts(items[..rank]) and middle.size() == rank
-    }
-  } by {
-    tallies.read_tally(middle, items[..rank])
-  }
 }
 
 proof fn measure_facts<T: Owned>(forest: Forest<T>, items: [Item<T>], measure: Measure, rank: Int) {
@@ -130,14 +95,8 @@ proof fn measure_facts<T: Owned>(forest: Forest<T>, items: [Item<T>], measure: M
     }
   }
 
-  tallies.read_tally(measure.below, items[..start])
-  tallies.read_tally(measure.through, items[..end])
   if not start < rank < end { return }
   leaf_facts(forest, items, Reach { node: measure.node, start, end })
-  orders.total_in_parts(items, 0, start, rank)
-  orders.total_in_parts(items, 0, rank, end)
-  prove identical(items[start..end][..rank - start], items[start..rank]),
-    identical(items[start..end][rank - start..], items[rank..end])
   if measure.node.is_ties() {
     total_of_ties(items[start..rank], forest.branch_at(measure.node).pivot)
   }

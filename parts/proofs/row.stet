@@ -13,10 +13,6 @@ proof fn owner_facts<T: Owned>(layout: Layout<T>, position: Int) {
   } else {
     layout.view(position) is none and (position == 0 or layout.directory.at(position) is none)
   }
-
-  unfold layout.is_sound()
-  unfold layout.is_placed(position)
-  unfold view_in(layout.owners, layout.blocks.slots, position)
 }
 
 proof fn view_facts<T: Owned>(layout: Layout<T>, position: Int) {
@@ -25,14 +21,6 @@ proof fn view_facts<T: Owned>(layout: Layout<T>, position: Int) {
     block.start <= position < block.end
       and layout.shows(block)
       and every other in block.start..block.end { identical(layout.view(other), some(block)) }
-  }
-
-  owner_facts(layout, position)
-  if layout.view(position) is some(block) {
-    unfold layout.is_placed(position)
-    prove every other in block.start..block.end { identical(layout.view(other), some(block)) } by {
-      owner_facts(layout, other)
-    }
   }
 }
 
@@ -43,20 +31,6 @@ proof fn entries_of_block<T: Owned>(layout: Layout<T>, position: Int, id: u32) {
   claim layout.owner(block.start) == id, is_entry_for(layout.directory.at(block.start), id, block)
   claim every other: Int {
     if block.start < other < block.end { layout.directory.at(other) is none }
-  }
-
-  owner_facts(layout, position)
-  prove every other in block.start..block.end { layout.owner(other) == id } by {
-    unfold layout.is_placed(position)
-  }
-
-  owner_facts(layout, block.start)
-  unfold layout.is_placed(block.start)
-  prove every other: Int {
-    if block.start < other < block.end { layout.directory.at(other) is none }
-  } by {
-    owner_facts(layout, other)
-    unfold layout.is_placed(other)
   }
 }
 
@@ -70,11 +44,7 @@ proof fn entry_found<T: Owned>(layout: Layout<T>, position: Int, entry: Entry) {
 
   claim layout.has_entry(position, entry)
 
-  owner_facts(layout, position)
-  if layout.owner(position) is some(id) {
-    entries_of_block(layout, position, id)
-    prove layout.blocks.slots[id].start == entry.start
-  }
+  if layout.owner(position) is some(id) { entries_of_block(layout, position, id) }
 }
 
 spec fn Layout.has_entry(self, position: Int, entry: Entry) -> Bool {
@@ -93,9 +63,7 @@ proof fn edge_after<T: Owned>(layout: Layout<T>, position: Int) {
     layout.view(block.end) is none or layout.has_edge(block.end)
   }
 
-  view_facts(layout, position)
   if layout.view(position) is some(block) {
-    view_facts(layout, block.end)
     prove identical(layout.view(block.end - 1), some(block))
   }
 }
@@ -116,10 +84,7 @@ proof fn blocks_add_up<T: Owned>(layout: Layout<T>, start: Int, end: Int) {
     start == end
   }
 
-  if start == end {
-    directory.digest_of_nothing(layout.directory, start)
-    return
-  }
+  if start == end { return }
 
   owner_facts(layout, start)
   view_facts(layout, start)
@@ -127,11 +92,9 @@ proof fn blocks_add_up<T: Owned>(layout: Layout<T>, start: Int, end: Int) {
   if layout.owner(start) is some(id) {
     next = layout.blocks.slots[id].end
     entries_of_block(layout, start, id)
-    prove next <= end
     directory.digest_step(layout.directory, start, next, end)
     blocks_add_up(layout, next, end)
     orders.total_in_parts(layout.plain, start, next, end)
-    if next < end { outlines.outline_in_parts(layout.plain, start, next, end) }
   }
 }
 
@@ -158,11 +121,6 @@ proof fn ends_apart<T: Owned>(
     first.end == last.start
   }
 
-  if last.start < first.end {
-    prove identical(layout.view(first.end - 1), some(first)),
-      identical(layout.view(first.end - 1), some(last))
-  }
-
   blocks_add_up(layout, first.end, last.start)
 }
 
@@ -175,11 +133,6 @@ proof fn outline_across<T: Owned>(items: [Item<T>], start: Int, end: Int) {
     == (if start < end { before.then(outline_for(items[start..end])) } else { before }).then(
       Outline.sorted(items[end].key, items[end].key)
     )
-
-  outlines.outline_of_one(items, start - 1)
-  outlines.outline_of_one(items, end)
-  outlines.outline_in_parts(items, start - 1, end, end + 1)
-  if start < end { outlines.outline_in_parts(items, start - 1, start, end) }
 }
 
 // Two blocks are apart, and so are their tries.
@@ -197,15 +150,6 @@ proof fn blocks_differ<T: Owned>(layout: Layout<T>, position: Int, other: Int) {
 
   owner_facts(layout, position)
   owner_facts(layout, other)
-  unfold layout.is_placed(position)
-  unfold layout.is_placed(other)
-  if layout.view(position) is some(a)
-      and layout.view(other) is some(b)
-      and b.start < a.end
-      and a.start < b.end {
-    prove layout.owner(max(a.start, b.start)) == layout.owner(position),
-      layout.owner(max(a.start, b.start)) == layout.owner(other)
-  }
 }
 
 proof fn owners_are(owners: [u32?], id: u32, start: Int, end: Int) {
@@ -219,21 +163,6 @@ proof fn owners_are(owners: [u32?], id: u32, start: Int, end: Int) {
       } else {
         owner_in(owners, at)
       }
-  }
-
-  unfold with_owner(owners, id, start, end)
-  prove every at: Int {
-    owner_in(with_owner(owners, id, start, end), at)
-      == if start <= at < end {
-        some(id)
-      } else if owner_in(owners, at) == id {
-        none
-      } else {
-        owner_in(owners, at)
-      }
-  } by {
-    unfold owner_in(with_owner(owners, id, start, end), at)
-    unfold owner_in(owners, at)
   }
 }
 
@@ -258,10 +187,6 @@ proof fn still_placed<T: Owned>(before: Layout<T>, after: Layout<T>, position: I
   }
 
   claim after.is_placed(position)
-
-  owner_facts(before, position)
-  unfold before.is_placed(position)
-  unfold after.is_placed(position)
 }
 
 spec fn is_entering<T: Owned>(before: Layout<T>, after: Layout<T>, id: u32, spare: Trie?) -> Bool {
@@ -311,13 +236,9 @@ proof fn position_entered<T: Owned>(
   }
 
   owner_facts(before, position)
-  view_facts(before, position)
-  owner_facts(before, block.start)
   owners_are(before.owners, id, block.start, block.end)
-  unfold view_in(after.owners, after.blocks.slots, position)
   if before.blocks.has(id) {
     blocks_differ(before, block.start, position)
-    entries_of_block(before, block.start, id)
   } else if before.view(position) is some(other)
       and other.start < block.end
       and block.start < other.end {
@@ -338,13 +259,7 @@ proof fn entered_is_placed<T: Owned>(
   block = after.blocks.slots[id]
   position_entered(before, after, id, spare, position)
   owner_facts(before, position)
-  if after.owner(position) is none {
-    unfold after.is_placed(position)
-  } else if after.owner(position) == id {
-    prove every other in block.start..block.end { after.owner(other) == id } by {
-      position_entered(before, after, id, spare, other)
-    }
-
+  if after.owner(position) is none {} else if after.owner(position) == id {
     prove every other: Int {
       if block.trie is not none
           and after.owner(other) is some(other_id)
@@ -355,16 +270,9 @@ proof fn entered_is_placed<T: Owned>(
     } by {
       position_entered(before, after, id, spare, other)
     }
-
-    prove after.shows(block)
-    unfold after.is_placed(position)
   } else if after.owner(position) is some(kept_id) {
     kept = before.blocks.slots[kept_id]
-    view_facts(before, position)
-    prove identical(after.plain[kept.start..kept.end], before.plain[kept.start..kept.end])
-    prove every other in kept.start..kept.end { after.owner(other) == before.owner(other) } by {
-      position_entered(before, after, id, spare, other)
-    }
+    prove every other in kept.start..kept.end { after.owner(other) == before.owner(other) }
 
     prove every other: Int {
       if kept.trie is not none
@@ -373,13 +281,7 @@ proof fn entered_is_placed<T: Owned>(
           and other_id < after.blocks.slots.size {
         after.blocks.slots[other_id].trie != kept.trie
       }
-    } by {
-      position_entered(before, after, id, spare, other)
-      owner_facts(before, other)
-      blocks_differ(before, position, other)
     }
-
-    still_placed(before, after, position, kept_id)
   }
 }
 
@@ -389,12 +291,10 @@ proof fn block_entered<T: Owned>(before: Layout<T>, after: Layout<T>, id: u32, s
 
   block = after.blocks.slots[id]
   end = if before.blocks.has(id) { before.blocks.slots[id].end } else { block.end }
-  owner_facts(before, 0)
   prove every position: Int { after.is_placed(position) } by {
     entered_is_placed(before, after, id, spare, position)
   }
 
-  prove after.is_sound() by { unfold after.is_sound() }
   prove every position: Int {
     identical(
       after.view(position),
@@ -412,9 +312,6 @@ proof fn block_entered<T: Owned>(before: Layout<T>, after: Layout<T>, id: u32, s
 
   prove every position: Int {
     if spare is not none and after.view(position) is some(found) { found.trie != spare }
-  } by {
-    position_entered(before, after, id, spare, position)
-    owner_facts(after, position)
   }
 }
 
@@ -464,12 +361,7 @@ proof fn position_taken<T: Owned>(
       and (block.trie is none or other.trie != block.trie)
   }
 
-  owner_facts(before, position)
-  owner_facts(before, start)
-  owners_are(before.owners, id, 0, 0)
   blocks_differ(before, start, position)
-  entries_of_block(before, start, id)
-  unfold view_in(after.owners, after.blocks.slots, position)
 }
 
 proof fn block_taken<T: Owned>(before: Layout<T>, after: Layout<T>, id: u32, start: Int) {
@@ -491,45 +383,12 @@ proof fn block_taken<T: Owned>(before: Layout<T>, after: Layout<T>, id: u32, sta
     owner_facts(before, position)
     if after.owner(position) is some(kept_id) {
       kept = before.blocks.slots[kept_id]
-      view_facts(before, position)
       prove every other in kept.start..kept.end { after.owner(other) == before.owner(other) } by {
         position_taken(before, after, id, start, other)
       }
 
-      prove every other: Int {
-        if kept.trie is not none
-            and after.owner(other) is some(other_id)
-            and other_id != kept_id
-            and other_id < after.blocks.slots.size {
-          after.blocks.slots[other_id].trie != kept.trie
-        }
-      } by {
-        position_taken(before, after, id, start, other)
-        owner_facts(before, other)
-        blocks_differ(before, position, other)
-      }
-
       still_placed(before, after, position, kept_id)
-    } else {
-      unfold after.is_placed(position)
     }
-  }
-
-  prove after.is_sound() by { unfold after.is_sound() }
-  prove every position: Int {
-    identical(
-      after.view(position),
-      if start <= position < block.end { none } else { before.view(position) },
-    )
-  } by {
-    position_taken(before, after, id, start, position)
-  }
-
-  prove every position: Int {
-    if block.trie is not none and after.view(position) is some(found) { found.trie != block.trie }
-  } by {
-    position_taken(before, after, id, start, position)
-    owner_facts(after, position)
   }
 }
 
@@ -550,18 +409,7 @@ proof fn spares_traded<T: Owned>(
     if after.view(position) is some(block) {
       block.is_in(after.forest) and (made is none or block.trie != made)
     }
-  } by {
-    view_facts(before, position)
   }
-
-  prove every position: Int { after.is_placed(position) } by {
-    owner_facts(before, position)
-    unfold before.is_placed(position)
-    unfold after.is_placed(position)
-  }
-
-  owner_facts(before, 0)
-  unfold after.is_sound()
 }
 
 proof fn starts_empty<T: Owned>(layout: Layout<T>) {
@@ -570,14 +418,6 @@ proof fn starts_empty<T: Owned>(layout: Layout<T>) {
     every owner in layout.owners { owner is none }
   require every start: Int { layout.directory.at(start) is none }
   claim layout.is_sound(), every position: Int { layout.view(position) is none }
-
-  prove every position: Int { layout.is_placed(position) and layout.view(position) is none } by {
-    unfold owner_in(layout.owners, position)
-    unfold layout.is_placed(position)
-    unfold view_in(layout.owners, layout.blocks.slots, position)
-  }
-
-  unfold layout.is_sound()
 }
 
 // Whether some new blocks have all the items from a position on, the last of them first.
@@ -605,12 +445,6 @@ proof fn spliced_in_block<T: Owned>(
     plain[..block.start] + block.items + plain[block.end..],
     plain[..position] + added + plain[position + added.size..],
   )
-
-  prove identical(plain[..position], plain[..was.start] + was.slice(was.start, position))
-  prove identical(
-    plain[position + added.size..],
-    was.slice(position + added.size, was.end) + plain[was.end..],
-  )
 }
 
 proof fn slice_of_plain<T: Owned>(layout: Layout<T>, block: Block<T>, start: Int, end: Int) {
@@ -632,10 +466,8 @@ proof fn sorts_merged<T: Owned>(items: [Item<T>], start: Int, middle: Int, end: 
   claim highest_key(items[start..end]) == max(highest_key(a), highest_key(b))
 
   orders.sorted_again(a, :ascending, :ascending)
-  orders.sorted_again(b, :ascending, :ascending)
   orders.sorted_in_parts(sorted(a, :ascending), sorted(b, :ascending), a, b, :ascending)
   orders.extremes_joined(a, b)
-  prove identical(items[start..end], a + b)
 }
 
 proof fn starts_packed<T: Owned>(row: Row<T>) {
@@ -645,12 +477,6 @@ proof fn starts_packed<T: Owned>(row: Row<T>) {
   }
 
   claim row.is_packed()
-
-  prove every position: Int { row.is_packed_at(position) } by {
-    unfold row.layout().is_packed_at(position, row.singles_limit)
-    view_facts(row.layout(), position - 1)
-    view_facts(row.layout(), position)
-  }
 }
 
 // No blocks meet inside a block, and a long one fits with neither of its neighbors.
@@ -661,15 +487,6 @@ proof fn packed_in_block<T: Owned>(row: Row<T>, at: Int) {
   spec end = row.span(at).1
   claim every position in start + 1..end { row.is_packed_at(position) }
   claim if end - start >= row.singles_limit { row.is_packed_at(start) and row.is_packed_at(end) }
-
-  view_facts(row.layout(), at)
-  prove every position in start..end + 1 {
-    if start < position < end or end - start >= row.singles_limit { row.is_packed_at(position) }
-  } by {
-    unfold row.layout().is_packed_at(position, row.singles_limit)
-    view_facts(row.layout(), position - 1)
-    view_facts(row.layout(), position)
-  }
 }
 
 proof fn packed_outside<T: Owned>(before: Row<T>, after: Row<T>, start: Int, end: Int) {
@@ -678,19 +495,6 @@ proof fn packed_outside<T: Owned>(before: Row<T>, after: Row<T>, start: Int, end
     if before.is_packed_at(position) and not (start < end and start <= position <= end) {
       after.is_packed_at(position)
     }
-  }
-
-  prove every position: Int {
-    if before.is_packed_at(position) and not (start < end and start <= position <= end) {
-      after.is_packed_at(position)
-    }
-  } by {
-    unfold before.layout().is_packed_at(position, before.singles_limit)
-    unfold after.layout().is_packed_at(position, after.singles_limit)
-    view_facts(after.layout(), position - 1)
-    view_facts(after.layout(), position)
-    prove after.span(position - 1) == before.span(position - 1),
-      after.span(position) == before.span(position)
   }
 }
 
@@ -706,15 +510,4 @@ proof fn packed_by_joining<T: Owned>(before: Row<T>, after: Row<T>, start: Int, 
   require every position in start..end { after.span(position) == (start, end) }
   claim after.is_as_packed_as(before),
     every position in start + 1..end { after.is_packed_at(position) }
-
-  prove every position: Int {
-    if before.is_packed_at(position) or start < position < end { after.is_packed_at(position) }
-  } by {
-    unfold before.layout().is_packed_at(position, before.singles_limit)
-    unfold after.layout().is_packed_at(position, after.singles_limit)
-    view_facts(after.layout(), position - 1)
-    view_facts(after.layout(), position)
-    prove start <= position - 1 < end or after.span(position - 1) == before.span(position - 1)
-    prove start <= position < end or after.span(position) == before.span(position)
-  }
 }

@@ -6,15 +6,11 @@ pub proof fn trie_is_sorted<T: Owned>(forest: Forest<T>, trie: Trie?) {
   claim identical(sorted(forest.items_of(trie), :ascending), forest.items_of(trie))
 
   if trie is some(found) and forest.has(found) { trie_facts(forest, found) }
-  orders.sorted_already(forest.items_of(trie), :ascending)
 }
 
 proof fn ties_facts<T: Owned>(forest: Forest<T>, trie: Trie) {
   require forest.is_valid(), forest.has(trie), not trie.root.is_leaf(), not trie.root.is_fork()
   claim forest.is_tied(trie, forest.branch_at(trie.root).pivot)
-
-  root_facts(forest, trie)
-  branch_facts(forest, trie.root)
 }
 
 proof fn ties_are_sorted<T: Owned>(a: [Item<T>], b: [Item<T>], key: Int, direction: Direction) {
@@ -22,10 +18,7 @@ proof fn ties_are_sorted<T: Owned>(a: [Item<T>], b: [Item<T>], key: Int, directi
   claim identical(sorted(a + b, direction), a + b), keys_within(a + b, key, key)
   claim identical(sorted(a, direction), a), identical(sorted(b, direction), b)
 
-  orders.within_joined(a, b, key, key)
-  orders.sorted_already(a, direction)
   orders.sorted_already(b, direction)
-  orders.sorted_already(a + b, direction)
 }
 
 proof fn merged_with_one<T: Owned>(items: [Item<T>], one: [Item<T>]) {
@@ -40,7 +33,6 @@ proof fn merged_with_one<T: Owned>(items: [Item<T>], one: [Item<T>]) {
   orders.sorted_already(items, :ascending)
   orders.sorted_with_one_more(items, one[0], [])
   orders.sorted_with_one_more([], one[0], items)
-  prove identical(one, [one[0]])
 }
 
 proof fn span_lies<T: Owned>(forest: Forest<T>, trie: Trie, span: Span, middle: Int) {
@@ -49,25 +41,10 @@ proof fn span_lies<T: Owned>(forest: Forest<T>, trie: Trie, span: Span, middle: 
   require lowest_under(middle) <= span.low, span.high <= highest_under(middle)
   claim lies(forest.items_of(trie), span.side_of(middle), middle)
 
-  items = forest.items_of(trie)
-  root_facts(forest, trie)
-  unfold lies(forest.items_of(trie), span.side_of(middle), middle)
-  if trie.root.is_leaf() {
-    prove keys_within(items, span.low, span.high)
-    return
-  }
+  if trie.root.is_leaf() { return }
 
   branch_facts(forest, trie.root)
-  if trie.root.is_fork() {
-    pivots.forks_nest(middle, span.high)
-    fork_range(
-      forest.items_at(forest.branch_at(trie.root).left),
-      forest.items_at(forest.branch_at(trie.root).right),
-      span.high,
-    )
-  } else {
-    ties_facts(forest, trie)
-  }
+  if trie.root.is_fork() { pivots.forks_nest(middle, span.high) }
 }
 
 // A branch whose keys lie across a pivot has that pivot.
@@ -79,12 +56,8 @@ proof fn forks_at<T: Owned>(forest: Forest<T>, trie: Trie, middle: Int) {
   claim trie.root.is_fork(), forest.branch_at(trie.root).pivot == middle
 
   branch = forest.branch_at(trie.root)
-  (left, right) = (forest.items_at(branch.left), forest.items_at(branch.right))
   unfold lies(forest.items_of(trie), :across, middle)
-  root_facts(forest, trie)
   branch_facts(forest, trie.root)
-  prove left[0].key < middle <= right[right.size - 1].key
-  prove lowest_under(middle) <= left[0].key, right[right.size - 1].key <= highest_under(middle)
   pivots.forks_nest(middle, branch.pivot)
 }
 
@@ -92,8 +65,6 @@ proof fn fork_range<T: Owned>(left: [Item<T>], right: [Item<T>], middle: Int) {
   require left.size > 0, right.size > 0, can_branch(left, right, middle, true)
   claim keys_within(left + right, lowest_under(middle), highest_under(middle))
   claim lowest_under(middle) < middle <= highest_under(middle), Int.min_value() < middle
-
-  prove lowest_under(middle) <= left[0].key < middle <= right[0].key <= highest_under(middle)
 }
 
 proof fn halves_are<T: Owned>(low: [Item<T>], high: [Item<T>], items: [Item<T>], middle: Int) {
@@ -103,8 +74,6 @@ proof fn halves_are<T: Owned>(low: [Item<T>], high: [Item<T>], items: [Item<T>],
   claim identical(keys_below(items, middle), low), identical(keys_from(items, middle), high)
 
   orders.count_below_is(items, middle, low.size)
-  unfold keys_below(items, middle)
-  unfold keys_from(items, middle)
 }
 
 proof fn halves_of<T: Owned>(forest: Forest<T>, trie: Trie, side: Side, middle: Int) {
@@ -118,18 +87,11 @@ proof fn halves_of<T: Owned>(forest: Forest<T>, trie: Trie, side: Side, middle: 
   claim if side is :below { high.size == 0 and identical(low, items) }
   claim if side is :above { low.size == 0 and identical(high, items) }
 
-  trie_facts(forest, trie)
   unfold lies(forest.items_of(trie), side, middle)
   count = count_below(items, middle)
   orders.count_below_splits(items, :ascending, middle)
-  prove if side is :below { count == items.size } by { prove items[items.size - 1].key < middle }
-  prove if side is :above { count == 0 } by { prove items[0].key >= middle }
-  prove identical(low, items[..count]), identical(high, items[count..]) by {
-    unfold keys_below(items, middle)
-    unfold keys_from(items, middle)
-  }
+  prove identical(low, items[..count]), identical(high, items[count..])
 
-  orders.sorted_already(low, :ascending)
   orders.sorted_already(high, :ascending)
 }
 
@@ -175,13 +137,10 @@ proof fn halves_merge<T: Owned>(
   halves_of(forest, later, b_side, middle)
   (a_low, a_high) = (keys_below(a, middle), keys_from(a, middle))
   (b_low, b_high) = (keys_below(b, middle), keys_from(b, middle))
-  prove identical(low, sorted(a_low + b_low, :ascending))
-  prove identical(high, sorted(a_high + b_high, :ascending))
   orders.sorted_across(a_low, a_high, b_low, b_high, middle)
   orders.within_joined(a_low, b_low, lowest_under(middle), middle - 1)
   orders.within_joined(a_high, b_high, middle, highest_under(middle))
   orders.sorted_within(a_low + b_low, :ascending, lowest_under(middle), middle - 1)
-  orders.sorted_within(a_high + b_high, :ascending, middle, highest_under(middle))
 }
 
 proof fn split_between<T: Owned>(
@@ -210,11 +169,9 @@ proof fn split_within<T: Owned>(
     keys_within(high, lowest, highest),
     low.size + high.size == items.size
 
-  orders.within_joined(low, high, lowest, highest)
   orders.sorted_within(items, direction, lowest, highest)
   orders.sorted_within(low, direction, lowest, highest)
   orders.sorted_within(high, direction, lowest, highest)
-  orders.within_joined(sorted(high, direction), sorted(low, direction), lowest, highest)
 }
 
 proof fn split_left<T: Owned>(
@@ -234,8 +191,6 @@ proof fn split_left<T: Owned>(
 
   if is_fork {
     split_within(left, low, rest, direction, lowest_under(middle), middle - 1)
-  } else {
-    split_within(left, low, rest, direction, middle, middle)
   }
 
   split_between(left, right, middle, is_fork, direction)
@@ -259,8 +214,6 @@ proof fn split_right<T: Owned>(
 
   if is_fork {
     split_within(right, rest, high, direction, middle, highest_under(middle))
-  } else {
-    split_within(right, rest, high, direction, middle, middle)
   }
 
   split_between(left, right, middle, is_fork, direction)
