@@ -32,11 +32,19 @@ fn step(edit row: Row<Int>, pattern: Pattern, turn: Int, spread: Int, edit rng: 
   }
 }
 
-fn block_sizes(row: Row<Int>) -> List<Int> {
+// Checks that no block has too much to look through, and returns their sizes.
+fn checked_sizes(row: Row<Int>) -> List<Int> {
   var sizes = List<Int>(), at = 0
   while at < row.size {
-    sizes.push(row.block_at(at).size())
-    at = row.block_at(at).end
+    block = row.block_at(at)
+    if block.trie is none {
+      expect block.size() <= scaled.block_singles
+    } else {
+      expect block.stretch_count() <= scaled.block_parts + 1
+    }
+
+    sizes.push(block.size())
+    at = block.end
   }
 
   sizes
@@ -50,7 +58,7 @@ test "sorting again and again never leaves many blocks or nodes" {
     step(edit row, pattern, turn, spread, edit rng)
     if turn % 50 != 0 { continue }
 
-    sizes = block_sizes(row)
+    sizes = checked_sizes(row)
     expect every at in 1..sizes.size { sizes[at - 1] + sizes[at] > scaled.block_singles }
     expect sizes.size == row.blocks.slots.size - row.blocks.vacant.size
   }
