@@ -129,6 +129,15 @@ test "cutting and merging over and over keeps the balance, and takes no more bra
   }
 }
 
+test "draining a trie gives its items in order, and frees all its nodes" (keys: List<u8>) {
+  if keys.is_empty() { return }
+
+  items = numbered(keys.map(key => Int(key)))
+  var forest = Forest<Int>.new(each(1, 6)), drained = List<Item<Int>>()
+  forest.drain(forest.gather(items), edit drained)
+  expect drained == items.sorted_by(item => item.key) and nodes_in_use(forest) == 0
+}
+
 test "adding and removing items keeps the shape, and the order that's asked for" {
   spread = each(1, 4, 1000)
   var rng = random.new(4), forest = Forest<Int>.new(each(1, 6)), plain = numbered([0])
