@@ -147,6 +147,15 @@ spec fn differ_in_branch<T: Owned>(before: Forest<T>, after: Forest<T>, node: No
     and after.branches.same_but(before.branches, u32(node) >> 2)
 }
 
+// A fork and a tree of ties can have the same slot. This keeps their bits out of the longer proofs.
+proof fn twin_facts(node: Node) {
+  require not node.is_leaf()
+
+  spec twin = Node(u32(node) ^ 2)
+  claim twin != node, not twin.is_leaf(), u32(twin) >> 2 == u32(node) >> 2
+  claim Node(u32(twin) ^ 2) == node
+}
+
 proof fn branch_stored<T: Owned>(
   before: Forest<T>,
   after: Forest<T>,
@@ -186,14 +195,14 @@ proof fn branch_stored<T: Owned>(
   }
 
   twin = Node(u32(node) ^ 2)
+  twin_facts(node)
   prove not before.contents.has(twin) by {
     node_is_sound(before, twin)
     unfold before.is_sound(twin)
-    prove u32(twin) >> 2 == u32(node) >> 2, not twin.is_leaf()
   }
 
   branch_of(left.tally, before.items_of(left), before.items_of(right), middle, node.is_fork())
-  prove twin != node, not after.contents.has(twin), identical(after.items_at(node), items)
+  prove not after.contents.has(twin), identical(after.items_at(node), items)
   prove after.is_child(left.root, node, before.items_of(left)),
     after.is_child(right.root, node, before.items_of(right))
   prove after.is_sound(node) by { unfold after.is_sound(node) }
@@ -204,7 +213,7 @@ proof fn branch_stored<T: Owned>(
     unfold before.is_sound(other)
     unfold after.is_sound(other)
     if before.contents.has(other) and not other.is_leaf() {
-      prove Node(u32(other) ^ 2) != node
+      twin_facts(other)
       prove after.branch_at(other) == before.branch_at(other)
     }
   }
