@@ -16,5 +16,6 @@
 - Each item starts as a stretch by itself, so sorting k new items that are out of order counts as k - 1 merges.
 - Replacing an item by one with another key makes it a stretch by itself, which takes up to two splits. With the same key it takes none.
 - `work` counts the splits and merges of stretches, whether or not their trie had to be taken apart.
-- A sort that finds its range in order leaves the stretches there unmerged.
+- A sort that finds its range in order leaves the stretches there unmerged. Any other makes its range one stretch, which takes up to two splits.
+- Packing short stretches together to save memory leaves them apart as stretches, and counts as no work.
 - A copy of a list is independent of the original, and starts with its counts of work.
