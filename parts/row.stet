@@ -331,48 +331,36 @@ pub fn Row.replace(edit self, position: Int, take item: Item<T>) -> Item<T> {
   old_item
 }
 
-// Packs each short block in a range with its neighbors, while they fit in one block of singles.
+// Packs any two blocks that meet in a range, or at its ends, if they fit in one block of singles.
 // A block costs some hundreds of bytes however short it is, so this is what limits the memory.
 fn Row.pack(edit self, start: Int, end: Int) {
-  proved require @is_valid(), 0 <= start, end <= @size
-  claim @is_like(old self)
-  claim @is_as_packed_as(old self),
-    every position in start..end + 1 { start == end or @is_packed_at(position) }
+  proved require @is_valid(), 0 <= start < end <= @size
+  claim @is_like(old self), @is_as_packed_as(old self)
+  claim every position in start..end + 1 { @is_packed_at(position) }
 
-  var at = start
-  while at < end {
-    invariant @is_like(old self), @is_as_packed_as(old self), start <= at
-    invariant every position in start..at + 1 { at == start or @is_packed_at(position) }
+  first = @block_at(max(start - 1, 0))
+  var earlier = first.start, at = first.end
+  proof packed_in_block(self, earlier)
+  while at <= end and at < @size {
+    invariant @is_like(old self), @is_as_packed_as(old self)
+    invariant 0 <= earlier < at <= @size, @span(earlier) == (earlier, at)
+    invariant every position in start..at { @is_packed_at(position) }
 
-    block = @block_at(at)
-    if block.size() >= @singles_limit {
-      proof packed_in_block(self, at)
-      at = block.end
-      continue
-    }
-
-    spec before = self
-    proof packed_in_block(self, at)
-    _ = @try_pack_at(block.start)
-    while @try_pack_at(@block_at(at).end) {
-      invariant @is_like(old self), @is_as_packed_as(before), @is_packed_at(at)
-    }
-
-    proof packed_in_block(self, at)
-    at = @block_at(at).end
+    next = @block_at(at).end
+    proof packed_between(self, earlier, at)
+    if next - earlier <= @singles_limit { @pack_pair(earlier, at) } else { earlier = at }
+    proof packed_in_block(self, earlier)
+    at = next
   }
+
+  proof packed_in_block(self, earlier)
 }
 
-// Packs the two blocks that meet at a position, if they fit in one.
-fn Row.try_pack_at(edit self, position: Int) -> Bool {
-  proved require @is_valid(), 0 <= position <= @size, @has_edge(position)
-  claim @is_like(old self)
-  claim @is_as_packed_as(old self), @is_packed_at(position)
-  claim result or identical(self, old self)
-
-  if position == 0 or position == @size { return false }
-  start = @block_at(position - 1).start
-  if @block_at(position).end - start > @singles_limit { return false }
+// Packs the block at `start` with the next one, which is at `position`.
+fn Row.pack_pair(edit self, start: Int, position: Int) {
+  proved require @is_valid(), 0 <= start < position < @size, @span(start) == (start, position)
+  claim @is_like(old self), @is_as_packed_as(old self)
+  claim @span(start) == (start, (old self).span(position).1)
 
   earlier = @take_block(start)
   prove earlier.end == position
@@ -384,7 +372,6 @@ fn Row.try_pack_at(edit self, position: Int) -> Bool {
   @add(packed)
   prove identical(@plain, old @plain)
   proof packed_by_joining(old self, self, start, end)
-  true
 }
 
 // Gives the stretch at a position a block of its own, so that it can be split in place.

@@ -479,14 +479,26 @@ proof fn starts_packed<T: Owned>(row: Row<T>) {
   claim row.is_packed()
 }
 
-// No blocks meet inside a block, and a long one fits with neither of its neighbors.
+// No blocks meet inside a block, or at the ends of the row.
 proof fn packed_in_block<T: Owned>(row: Row<T>, at: Int) {
   require row.is_valid(), 0 <= at < row.size
+  claim every position in row.span(at).0 + 1..row.span(at).1 { row.is_packed_at(position) }
+  claim row.is_packed_at(0), row.is_packed_at(row.size)
 
-  spec start = row.span(at).0
-  spec end = row.span(at).1
-  claim every position in start + 1..end { row.is_packed_at(position) }
-  claim if end - start >= row.singles_limit { row.is_packed_at(start) and row.is_packed_at(end) }
+  view_facts(row.layout(), at)
+  view_facts(row.layout(), -1)
+  view_facts(row.layout(), row.size)
+}
+
+proof fn packed_between<T: Owned>(row: Row<T>, start: Int, at: Int) {
+  require row.is_valid(), 0 <= start < at < row.size, row.span(start) == (start, at)
+  claim row.span(at).0 == at
+  claim row.is_packed_at(at) == (row.span(at).1 - start > row.singles_limit)
+
+  view_facts(row.layout(), start)
+  edge_after(row.layout(), start)
+  prove row.span(at - 1) == (start, at)
+  unfold row.layout().is_packed_at(at, row.singles_limit)
 }
 
 proof fn packed_outside<T: Owned>(before: Row<T>, after: Row<T>, start: Int, end: Int) {
