@@ -69,10 +69,7 @@ pub fn Block.sort_singles(edit self, start: Int, end: Int, direction: Direction)
   splits = @joins.cut(from) + @joins.cut(to)
   merges = @joins.join(from, to)
   @items = proof_only((old self).spliced(start, in_order_now))
-  proof {
-    singles_changed(old self, self, start, in_order_now)
-    joins_facts(self)
-  }
+  proof singles_changed(old self, self, start, in_order_now)
 
   (splits, merges)
 }

@@ -211,14 +211,7 @@ pub fn collect<T: Owned + Copy>(
       (ties_start, ties_end) = ties_around(items, rank)
       (exact, ties_left) = window.among_ties(rank, ties_start, ties_end)
       ties = items[exact..].first_items(min(ties_left, end - offset))
-      spec done = out
       for item in ties { out.push(item) }
-
-      prove every at in done.size..out.size {
-        is_read_at(items, window, start + at - first, out[at])
-      } by {
-        read_in_run(items, window, start + at - first, ties_start, ties_end, out[at])
-      }
 
       offset += ties.size
     }
@@ -271,20 +264,6 @@ pub fn ties_around<T: Owned>(items: [Item<T>], index: Int) -> (Int, Int) {
   while end < items.size and items[end].key == key { end += 1 }
 
   (start, end)
-}
-
-proof fn read_in_run<T: Owned>(
-  items: [Item<T>],
-  window: Window,
-  offset: Int,
-  start: Int,
-  end: Int,
-  item: Item<T>,
-) {
-  require is_run(items, start, end), start <= window.key_rank(offset) < end
-  require 0 <= offset < window.high - window.low
-  require identical(item, items[window.tied_rank(window.key_rank(offset), start, end)])
-  claim is_read_at(items, window, offset, item)
 }
 
 proof fn merge_step_at<T: Owned>(a: [Item<T>], b: [Item<T>], i: Int, j: Int) {

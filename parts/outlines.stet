@@ -168,8 +168,5 @@ pub proof fn outline_of_sort<T: Owned>(items: [Item<T>], direction: Direction) {
   claim outline_for(sorted(items, direction))
     == Outline.running(direction, lowest_key(items), highest_key(items))
 
-  all = sorted(items, direction)
   orders.sorted_in_order(items, direction)
-  outline_in_order(all, direction)
-  orders.sorted_again(items, direction, :ascending)
 }

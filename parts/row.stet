@@ -344,7 +344,6 @@ fn Row.pack(edit self, start: Int, end: Int) {
   while at <= end and at < @size {
     invariant @is_like(old self), @is_as_packed_as(old self)
     invariant 0 <= earlier < at <= @size, @span(earlier) == (earlier, at)
-    invariant every position in start..at { @is_packed_at(position) }
 
     next = @block_at(at).end
     proof packed_between(self, earlier, at)
@@ -352,8 +351,6 @@ fn Row.pack(edit self, start: Int, end: Int) {
     proof packed_in_block(self, earlier)
     at = next
   }
-
-  proof packed_in_block(self, earlier)
 }
 
 // Packs the block at `start` with the next one, which is at `position`.

@@ -24,7 +24,6 @@ pub fn Forest.locate(self, trie: Trie, window: Window, offset: Int) -> Spot {
   if found.node.is_ties() {
     exact = window.among_ties(rank, found.start, found.end).0
     leaf = @descend_ties(found, exact, proof_only(items))
-    proof leaf_facts(self, items, leaf)
 
     return Spot { leaf: leaf.node, index: exact - leaf.start, rank: exact, found }
   }

@@ -399,10 +399,7 @@ fn Forest.fuse(edit self, earlier: Trie, later: Trie) -> Trie {
   claim @trades(old self, (earlier, later), (result, none))
   claim identical(@items_of(result), sorted(both, :ascending))
 
-  proof {
-    root_facts(self, earlier)
-    root_facts(self, later)
-  }
+  proof root_facts(self, later)
 
   merged = leaves.merge(@release_leaf(earlier), @release_leaf(later))
   proof {
@@ -538,7 +535,6 @@ inline fn Forest.store_leaf(edit self, take leaf: Leaf<T>, tally: Tally) -> Trie
   slot = @leaves.add(leaf)
   trie = Trie { root: Node((slot << 1) | 1), tally }
   @contents = proof_only(@contents.with_entry(trie.root, items))
-  proof leaf_stored(old self, self, none, trie, items)
   trie
 }
 
@@ -546,8 +542,6 @@ inline fn Forest.release_leaf(edit self, trie: Trie) -> Leaf<T> {
   proved require @is_valid(), @has(trie), trie.root.is_leaf()
   claim @trades(old self, (trie, none), (none, none)),
     identical(result.items, (old self).items_of(trie))
-
-  proof root_facts(self, trie)
 
   @leaves.vacate(u32(trie.root) >> 1)
   leaf = replace(edit @leaf(trie.root), Leaf.new([]))

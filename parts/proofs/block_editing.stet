@@ -35,17 +35,13 @@ proof fn joined_in_part<T: Owned>(block: Block<T>, index: Int) {
 
   claim not block.is_joined(part.end)
 
-  part_facts(block, index)
   prove every position in part.start..part.end {
     block.is_joined(position) == (position > part.start)
   } by {
     index_is(block, index, position)
   }
 
-  if index + 1 < block.parts.size {
-    part_facts(block, index + 1)
-    index_is(block, index + 1, part.end)
-  }
+  if index + 1 < block.parts.size { index_is(block, index + 1, part.end) }
 }
 
 proof fn trie_totals<T: Owned>(forest: Forest<T>, trie: Trie?) {
@@ -116,13 +112,6 @@ proof fn same_head<T: Owned>(a: [Item<T>], b: [Item<T>], size: Int, start: Int, 
   claim identical(a[start..end], b[start..end])
 }
 
-proof fn same_tail<T: Owned>(items: [Item<T>], was: [Item<T>], from: Int, start: Int, end: Int) {
-  require ends_with(items, was, from), from <= start <= end <= was.size
-
-  spec shift = items.size - was.size
-  claim identical(items[start + shift..end + shift], was[start..end])
-}
-
 proof fn earlier_part_holds<T: Owned>(block: Block<T>, now: Cover<T>, earlier: Int, index: Int) {
   require block.is_valid(),
     0 <= earlier < index < block.parts.size,
@@ -153,10 +142,8 @@ proof fn later_part_holds<T: Owned>(
   require moved.is_moved(block.parts[later], block.held.size - now.deal.size)
   claim now.holds(moved)
 
-  (was, part) = (block.cover(), block.parts[later])
   part_facts(block, later)
   edges_rise(block, index, later)
-  same_tail(now.deal, was.deal, block.dealt_at(index), part.dealt_before, part.dealt_through())
 }
 
 // One part has changed, along with what it shows and draws.
@@ -189,7 +176,6 @@ proof fn part_changed<T: Owned>(before: Block<T>, after: Block<T>, index: Int) {
     }
   }
 
-  part_facts(before, before.parts.size - 1)
   prove every i in 1..after.parts.size {
     after.parts[i].start == after.parts[i - 1].end
       and after.parts[i].dealt_before == after.parts[i - 1].dealt_through()
@@ -243,11 +229,8 @@ proof fn part_split<T: Owned>(before: Block<T>, after: Block<T>, index: Int, pos
   } by {
     i = before.index_at(at)
     position_facts(before, at)
-    if i < index { edges_rise(before, i + 1, index) }
 
     if i > index { edges_rise(before, index + 1, i) }
-
-    index_is(after, i + Int(at >= position), at)
   }
 }
 
@@ -272,8 +255,6 @@ proof fn singles_split<T: Owned>(block: Block<T>, index: Int, position: Int) {
   })
 
   part_facts(block, index)
-  index_is(block, index, part.start)
-  range_facts(block, part, part.start, position)
 }
 
 // A stretch that runs the way it was dealt shows a slice of the deal.
@@ -586,9 +567,6 @@ proof fn dealt_without<T: Owned>(block: Block<T>, position: Int) {
   )
 
   (window, offset, rank) = (block.window_of(part), position - part.start, block.rank_at(position))
-  position_facts(block, position)
-  stretch_facts(block, block.index_at(position), direction)
-  held_in_order(block)
   as_dealt = Window { ..window, dealt: direction }
   prove rank == as_dealt.item_rank(block.held, offset)
 
@@ -688,13 +666,6 @@ proof fn tail_is_valid<T: Owned>(whole: Block<T>, tail: Block<T>, index: Int) {
   prove every i in 0..tail.parts.size { tail.cover().holds(tail.parts[i]) } by {
     later_part_holds(whole, tail.cover(), index, index + i, tail.parts[i])
   }
-
-  prove every i in 1..tail.parts.size {
-    tail.parts[i].start == tail.parts[i - 1].end
-      and tail.parts[i].dealt_before == tail.parts[i - 1].dealt_through()
-  } by {
-    part_facts(whole, index + i - 1)
-  }
 }
 
 spec fn Block.has_reached(self, index: Int) -> Bool {
@@ -746,7 +717,6 @@ proof fn mixed_step<T: Owned>(block: Block<T>, index: Int) {
 
   cover = block.cover()
   part_facts(block, index)
-  unfold block.mixed(index + 1)
   if part.direction is none { return }
 
   orders.sorted_in_order(block.held, block.dealt)

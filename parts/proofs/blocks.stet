@@ -159,8 +159,6 @@ proof fn parts_outline<T: Owned>(block: Block<T>, count: Int) {
   claim chained(block.parts.map(part => part.outline)[..count])
     == outline_for(block.slice(block.start, block.edge(count)))
 
-  block_facts(block)
-  part_facts(block, count - 1)
   if count == 1 { return }
   parts_outline(block, count - 1)
   outlines.outline_in_parts(

@@ -196,8 +196,8 @@ proof fn children_hold(page: Page, start: Int, end: Int) {
     end < page.children.size or page.offset(end) == page.all().size
   claim digest(page.entries[start..end]) == digest(page.all()[page.offset(start)..page.offset(end)])
 
-  page_is(page)
   prove page.entries.size == page.children.size
+
   if start == end { return }
   children_hold(page, start, end - 1)
   child_is(page, end - 1)
@@ -212,8 +212,6 @@ proof fn offsets_are(page: Page, start: Int, end: Int) {
   claim page.all()[..page.offset(start)] == all_of(page.children[..start])
   claim page.all()[page.offset(start)..page.offset(end)] == all_of(page.children[start..end])
   claim page.all()[page.offset(end)..] == all_of(page.children[end..])
-
-  all_in_parts(page.children, start, end)
 }
 
 proof fn child_is(page: Page, index: Int) {
@@ -431,7 +429,6 @@ proof fn entry_changed(before: Directory, after: Directory, start: Int, entry: E
 
   (was, now) = (before.root.all(), after.root.all())
   ranks_at(was, start)
-  rank_splits(was, start)
 
   prove after.at(start) == entry
 
@@ -455,11 +452,8 @@ pub proof fn digest_step(directory: Directory, start: Int, next: Int, end: Int) 
 
   all = directory.root.all()
   (low, middle, high) = (rank(all, start), rank(all, next), rank(all, end))
-  unfold directory.is_valid()
-  unfold directory.digest(start, end)
   at_is(directory, start)
   ranks_rise(all, start + 1, next)
-  ranks_rise(all, next, end)
   after = rank(all, start + 1)
   if after < middle { at_is(directory, all[after].start) }
 

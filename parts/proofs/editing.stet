@@ -210,17 +210,7 @@ proof fn counts_in_branch<T: Owned>(forest: Forest<T>, trie: Trie, key: Int) {
   branch = forest.branch_at(trie.root)
   (left, right) = (forest.items_at(branch.left), forest.items_at(branch.right))
   branch_facts(forest, trie.root)
-  if trie.root.is_fork() {
-    fork_range(left, right, middle)
-    counts_within(left, lowest_under(middle), middle - 1, key)
-  }
-}
-
-proof fn counts_within<T: Owned>(items: [Item<T>], low: Int, high: Int, key: Int) {
-  require keys_within(items, low, high)
-  claim key > low or count_below(items, key) == 0, key >= low or count_below(items, key + 1) == 0
-  claim key <= high or count_below(items, key) == items.size,
-    key < high or count_below(items, key + 1) == items.size
+  if trie.root.is_fork() { fork_range(left, right, middle) }
 }
 
 proof fn tied_in_branch<T: Owned>(forest: Forest<T>, trie: Trie, key: Int) {
@@ -266,7 +256,6 @@ proof fn one_side<T: Owned>(
     way.applied(left + right, rank),
     if goes_right { left + edited } else { edited + right },
   )
-  unfold is_ranked(edited)
 }
 
 // The branch that's being opened is sound, as it will be once the edit is done.
@@ -387,24 +376,9 @@ proof fn other_is_sound<T: Owned>(
     after.open.has(other) == before.open.has(other)
   if before.contents.has(other) and not other.is_leaf() {
     (branch, items) = (before.branch_at(other), before.items_at(other))
-    prove after.is_child(branch.left, other, left_of(branch.left_tally, items)) by {
-      cases opening.parent == other
-    }
 
-    prove after.is_child(branch.right, other, right_of(branch.left_tally, items)) by {
-      cases opening.parent == other
-    }
-
-    prove if after.open.get(other) is some(kept) {
-      identical(kept.items, items)
-        and kept.branch == branch
-        and kept.parent == after.parents.get(other)
-    } by {
-      cases opening.parent == other
-    }
+    prove after.is_child(branch.right, other, right_of(branch.left_tally, items))
   }
-
-  unfold after.is_sound(other)
 }
 
 proof fn stepped_down<T: Owned>(
@@ -543,7 +517,6 @@ proof fn closed_is_sound<T: Owned>(
   claim after.is_sound(other)
 
   parent_facts(before, way, above, was, before.items_of(made))
-  node_is_sound(before, other)
   if other != above and before.contents.has(other) and not other.is_leaf() {
     slots_differ(before, above, other)
   }
@@ -582,7 +555,6 @@ proof fn relinked<T: Owned>(
     }
 
     node_is_sound(before, trie.root)
-    prove after.is_valid()
     prove not before.parents.has(trie.root), identical(before.items_at(trie.root), way.goal())
 
     is_a_trie(after, trie)

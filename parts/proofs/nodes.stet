@@ -242,7 +242,6 @@ proof fn slots_differ<T: Owned>(forest: Forest<T>, a: Node, b: Node) {
   claim u32(a) >> 2 != u32(b) >> 2
 
   node_is_sound(forest, a)
-  node_is_sound(forest, b)
   unfold forest.is_sound(a)
 }
 

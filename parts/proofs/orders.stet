@@ -23,7 +23,6 @@ proof fn sorted_with_key<T: Owned>(items: [Item<T>], direction: Direction, key: 
   sorted_in_order(front, direction)
   if last.key == key { no_such_key(rest[at..], key) }
   prove identical(items, front + [last]), identical(rest, rest[..at] + rest[at..])
-  with_key_joined(rest[..at], [last], key)
 }
 
 proof fn with_key_joined<T: Owned>(a: [Item<T>], b: [Item<T>], key: Int) {
@@ -246,7 +245,6 @@ pub proof fn sorted_either_way<T: Owned>(
     identical(with_key(high + low, key), with_key(low + high, key))
   } by {
     with_key_joined(low, high, key)
-    with_key_joined(high, low, key)
   }
 
   sorted_alike(high + low, low + high, direction)
@@ -579,8 +577,6 @@ proof fn extremes_bound<T: Owned>(a: [Item<T>], b: [Item<T>], low: Int, high: In
 
   within_joined(a, b, low, high)
   within_extremes(a, low, high)
-  within_extremes(b, low, high)
-  within_extremes(a + b, low, high)
 }
 
 pub proof fn extremes_in_order<T: Owned>(items: [Item<T>], direction: Direction) {

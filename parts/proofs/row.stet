@@ -43,8 +43,6 @@ proof fn entry_found<T: Owned>(layout: Layout<T>, position: Int, entry: Entry) {
   }
 
   claim layout.has_entry(position, entry)
-
-  if layout.owner(position) is some(id) { entries_of_block(layout, position, id) }
 }
 
 spec fn Layout.has_entry(self, position: Int, entry: Entry) -> Bool {
@@ -61,10 +59,6 @@ proof fn edge_after<T: Owned>(layout: Layout<T>, position: Int) {
   require layout.is_sound()
   claim if layout.view(position) is some(block) {
     layout.view(block.end) is none or layout.has_edge(block.end)
-  }
-
-  if layout.view(position) is some(block) {
-    prove identical(layout.view(block.end - 1), some(block))
   }
 }
 
@@ -94,7 +88,6 @@ proof fn blocks_add_up<T: Owned>(layout: Layout<T>, start: Int, end: Int) {
     entries_of_block(layout, start, id)
     directory.digest_step(layout.directory, start, next, end)
     blocks_add_up(layout, next, end)
-    orders.total_in_parts(layout.plain, start, next, end)
   }
 }
 
@@ -149,44 +142,6 @@ proof fn blocks_differ<T: Owned>(layout: Layout<T>, position: Int, other: Int) {
   }
 
   owner_facts(layout, position)
-  owner_facts(layout, other)
-}
-
-proof fn owners_are(owners: [u32?], id: u32, start: Int, end: Int) {
-  require 0 <= start, end <= owners.size
-  claim every at: Int {
-    owner_in(with_owner(owners, id, start, end), at)
-      == if start <= at < end {
-        some(id)
-      } else if owner_in(owners, at) == id {
-        none
-      } else {
-        owner_in(owners, at)
-      }
-  }
-}
-
-// A block that a change has left alone is still in its place.
-proof fn still_placed<T: Owned>(before: Layout<T>, after: Layout<T>, position: Int, id: u32) {
-  require before.is_sound(),
-    before.owner(position) == id,
-    before.blocks.has(id),
-    after.blocks.has(id)
-
-  spec block = before.blocks.slots[id]
-
-  require identical(after.blocks.slots[id], block), after.shows(block)
-  require after.directory.at(position) == before.directory.at(position)
-  require every other in block.start..block.end { after.owner(other) == before.owner(other) }
-  require block.trie is none or every other: Int {
-    if after.owner(other) is some(other_id)
-        and other_id != id
-        and other_id < after.blocks.slots.size {
-      after.blocks.slots[other_id].trie != block.trie
-    }
-  }
-
-  claim after.is_placed(position)
 }
 
 spec fn is_entering<T: Owned>(before: Layout<T>, after: Layout<T>, id: u32, spare: Trie?) -> Bool {
@@ -236,7 +191,6 @@ proof fn position_entered<T: Owned>(
   }
 
   owner_facts(before, position)
-  owners_are(before.owners, id, block.start, block.end)
   if before.blocks.has(id) {
     blocks_differ(before, block.start, position)
   } else if before.view(position) is some(other)
@@ -376,18 +330,12 @@ proof fn block_taken<T: Owned>(before: Layout<T>, after: Layout<T>, id: u32, sta
     )
   }
 
-  owner_facts(before, start)
   view_facts(before, start)
   prove every position: Int { after.is_placed(position) } by {
     position_taken(before, after, id, start, position)
-    owner_facts(before, position)
     if after.owner(position) is some(kept_id) {
       kept = before.blocks.slots[kept_id]
-      prove every other in kept.start..kept.end { after.owner(other) == before.owner(other) } by {
-        position_taken(before, after, id, start, other)
-      }
-
-      still_placed(before, after, position, kept_id)
+      prove every other in kept.start..kept.end { after.owner(other) == before.owner(other) }
     }
   }
 }
@@ -484,21 +432,12 @@ proof fn packed_in_block<T: Owned>(row: Row<T>, at: Int) {
   require row.is_valid(), 0 <= at < row.size
   claim every position in row.span(at).0 + 1..row.span(at).1 { row.is_packed_at(position) }
   claim row.is_packed_at(0), row.is_packed_at(row.size)
-
-  view_facts(row.layout(), at)
-  view_facts(row.layout(), -1)
-  view_facts(row.layout(), row.size)
 }
 
 proof fn packed_between<T: Owned>(row: Row<T>, start: Int, at: Int) {
   require row.is_valid(), 0 <= start < at < row.size, row.span(start) == (start, at)
   claim row.span(at).0 == at
   claim row.is_packed_at(at) == (row.span(at).1 - start > row.singles_limit)
-
-  view_facts(row.layout(), start)
-  edge_after(row.layout(), start)
-  prove row.span(at - 1) == (start, at)
-  unfold row.layout().is_packed_at(at, row.singles_limit)
 }
 
 proof fn packed_outside<T: Owned>(before: Row<T>, after: Row<T>, start: Int, end: Int) {

@@ -87,10 +87,7 @@ proof fn halves_of<T: Owned>(forest: Forest<T>, trie: Trie, side: Side, middle: 
   claim if side is :below { high.size == 0 and identical(low, items) }
   claim if side is :above { low.size == 0 and identical(high, items) }
 
-  unfold lies(forest.items_of(trie), side, middle)
-  count = count_below(items, middle)
   orders.count_below_splits(items, :ascending, middle)
-  prove identical(low, items[..count]), identical(high, items[count..])
 
   orders.sorted_already(high, :ascending)
 }
@@ -169,7 +166,6 @@ proof fn split_within<T: Owned>(
     keys_within(high, lowest, highest),
     low.size + high.size == items.size
 
-  orders.sorted_within(items, direction, lowest, highest)
   orders.sorted_within(low, direction, lowest, highest)
   orders.sorted_within(high, direction, lowest, highest)
 }
