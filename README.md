@@ -61,7 +61,7 @@ The proofs are about every call that returns or fails. They don't show that a ca
 - A range or a position is refused exactly when it isn't in the list, and a refusal changes nothing.
 - Sorting a range that's in order does no splitting or merging, and changes nothing. That covers any range inside one stretch that runs in that direction.
 - Any other sort leaves its range as exactly one stretch, in that order. No sort adds more than two to the count of splits.
-- No two neighboring blocks are ever left short enough to be packed into one, which limits how many there are. What a block costs in bytes isn't proved.
+- Any two neighboring blocks have more than 128 items between them, which limits how many are in use. That the others' places are used again is only tested, and what a block costs in bytes is only measured.
 
 Those claims are in rangesort.stet, and the words that they use are defined in parts/orders.stet and parts/row_rules.stet. Each layer below has claims of its own, down to which item a window reads among ties. The files parts/*_rules.stet say what the row, a block and the tries keep true, and parts/proofs/ has most of the lemmas. Proving it all from nothing takes about two minutes on four cores.
 

@@ -34,8 +34,10 @@ NoSuchPosition is Shown {
 
 pub type SortableList<T: Owned> { row: Row<T> }
   claim @row.is_valid()
-  // This is what keeps the number of blocks, and so the memory, from growing with each sort.
   claim @row.is_packed()
+  claim every pub method {
+    if (old self).has_few_blocks() { @has_few_blocks() }
+  }
 
 // The plain list that this one acts as. The claims below say what each call does to it.
 pub spec fn SortableList.plain(self) -> [Item<T>] { @row.plain }
@@ -45,16 +47,23 @@ pub spec fn SortableList.is_one_stretch(self, start: Int, end: Int) -> Bool {
   @row.is_one_stretch(start, end)
 }
 
+// Whether any two neighboring blocks have more than 128 items between them. The number is written
+// out, since a row is always packed to its own limit, however small that is.
+pub spec fn SortableList.has_few_blocks(self) -> Bool {
+  @row.is_packed() and @row.singles_limit >= 128
+}
+
 // Makes a list of the items, in the order given.
 pub fn SortableList.new(take items: List<Item<T>>) -> SortableList<T> {
   require items.size <= max_size
   claim result.size() == old items.size, identical(result.plain(), items)
+  claim result.has_few_blocks()
 
   SortableList.with_limits(items, Limits {})
 }
 
 internal fn SortableList.with_limits(take items: List<Item<T>>, limits: Limits) -> SortableList<T> {
-  claim identical(result.plain(), items)
+  claim identical(result.plain(), items), result.row.singles_limit == limits.block_singles
 
   SortableList { row: Row.new(items, limits) }
 }
