@@ -15,11 +15,20 @@ pub data Work { splits: Int = 0, merges: Int = 0 }
 // The sizes of the pieces that a row is made of. They only affect its speed and memory. With small
 // ones, a test's short list has as many levels as a real one.
 pub data Limits {
-  leaf_items: Int = 320,     // More make the tries shallower, but then each edit moves more.
-  block_singles: Int = 128,  // Any two neighboring blocks have more items than this.
-  block_parts: Int = 30,     // Two more can be added, and a list of 33 would take room for 64.
-  page_entries: Int = 64,
+  // More make the tries shallower, but then each edit moves more.
+  leaf_items: PieceSize = 320,
+
+  // Any two neighboring blocks have more items than this.
+  block_singles: PieceSize = 128,
+
+  // Two more can be added, and a list of 33 would take room for 64. With a limit of 1, `replace`
+  // could never split a stretch in place.
+  block_parts: PieceSize where it >= 2 = 30,
+  page_entries: PieceSize where it >= 4 = 64,
 }
+
+// A call may read or move all of a piece, so it's only cheap while they're small.
+pub type PieceSize = Int where 1 <= it <= 1000
 
 pub type Row<T: Owned> {
   pub readonly size: Size,

@@ -8,9 +8,9 @@ type Pattern = scattered | flipping | halves | sliding | threes | mixed | replac
 // levels.
 const scaled = Limits { leaf_items: 40, block_singles: 16, block_parts: 4, page_entries: 8 }
 
-fn sorted_row(size: Int, spread: Int, edit rng: random.Rng) -> Row<Int> {
+fn sorted_row(size: Int, spread: Int, edit rng: random.Rng, limits: Limits = scaled) -> Row<Int> {
   items = List.filled_by(size, at => Item<Int> { key: rng.below(spread), value: at })
-  var row = Row.new(items, scaled)
+  var row = Row.new(items, limits)
   row.sort(0, size, :ascending)
   row
 }
@@ -65,6 +65,16 @@ test "sorting again and again never leaves many blocks or nodes" {
 
   expect row.blocks.slots.size <= 2 * size / scaled.block_singles
   expect row.forest.peak_nodes() <= 8 * size / scaled.leaf_items
+}
+
+// The bounds are written out, so that they don't move if the limits do.
+test "with the usual limits, a row has many items for each block and node" {
+  size = 10_000
+  (pattern, spread) = (each(Pattern.all), each(50, 1 << 30))
+  var rng = random.new(10), row = sorted_row(size, spread, edit rng, Limits {})
+  for turn in 0..size / 2 { step(edit row, pattern, turn, spread, edit rng) }
+  expect row.blocks.slots.size <= size / 64
+  expect row.forest.peak_nodes() <= size / 40
 }
 
 // The most is 28 nodes. A sort that took its range apart would make thousands of nodes, as the
