@@ -154,6 +154,47 @@ test "it acts like a plain list, over a long run" {
   }
 }
 
+// Keys that are spread unevenly make deep tries, with tiny leaves beside long runs of ties.
+type Keys = few | extremes | powers_of_two | mostly_zero | near_lowest | near_highest
+
+fn Keys.draw(self, edit rng: random.Rng) -> Int {
+  power = 1 << rng.below(63)
+  match self {
+    :few => rng.below(5) - 2
+    :extremes => [Int.min_value(), Int.min_value() + 1, -1, 0, 1, Int.max_value()][rng.below(6)]
+    :powers_of_two => if rng.below(2) == 0 { power } else { -power }
+    :mostly_zero => if rng.below(6) == 0 { power } else { 0 }
+    :near_lowest => Int.min_value() + rng.below(power)
+    :near_highest => Int.max_value() - rng.below(power)
+  }
+}
+
+// The proofs don't show that a call returns, so this looks for a panic or a hang as well. The list
+// is long enough to fill several of the usual leaves, and most steps fall near the one before.
+test "it acts like a plain list, with uneven keys and any limits" (
+  seed: u64,
+  first_keys: Keys,
+  later_keys: Keys,
+  drawn: Limits?,
+) {
+  var rng = random.new(seed), start = 0
+  size = 1 + rng.below(1500)
+  var pair = Pair.new(List.filled_by(size, _ => first_keys.draw(edit rng)), drawn else usual)
+  for _ in 0..8 {
+    longest = [3, 20, 200, size][rng.below(4)]
+    for _ in 0..15 {
+      start = if rng.below(4) == 0 { rng.below(size) } else { (start + rng.below(5)) % size }
+      end = min(start + rng.below(longest + 1), size)
+      pair.apply(:sort(u16(start), u16(end), Direction.all[rng.below(2)]))
+      if rng.below(2) == 0 { pair.apply(:replace(u16(end), later_keys.draw(edit rng))) }
+    }
+
+    pair.compare_range(start, start + rng.below(size - start + 1))
+  }
+
+  pair.compare_items()
+}
+
 // Several singles and turned stretches come to share one trie, among its ties, before a sort takes
 // them all in.
 test "it acts like a plain list, when many steps fall inside one stretch" (seed: u32) {
