@@ -1,12 +1,12 @@
 // Leaves a million rows in short stretches, so that the peak memory can be measured from outside,
 // as by `/usr/bin/time -v`. Its arguments are a pattern, the number of rows in each sort, and the
-// step between the places where a sort can start.
+// step between the places where a sort can start. A tile is a step long, plus up to that many rows.
 import random
 import rangesort { Direction, Item, SortableList }
 
 const size = 1_000_000
 
-type Pattern = once | sliding | scattered
+type Pattern = once | sliding | scattered | tiling
 
 fn run(pattern: Pattern, length: Int, step: Int) {
   var rng = random.new(1)
@@ -25,6 +25,15 @@ fn run(pattern: Pattern, length: Int, step: Int) {
       start = rng.below(size - length).round_down(step)
       list.sort(start, start + length, Direction.all[rng.below(2)])
     }
+    // Each round covers the list with sorts of a new length, so the blocks keep changing in size.
+    :tiling => for round in 0..1000 {
+      tile = step + rng.below(length + 1)
+      for turn in 0..(size - 1) / tile {
+        list.sort(turn * tile, (turn + 1) * tile + 1, Direction.all[turn % 2])
+      }
+
+      if round % 2 == 0 { list.sort(0, size, :ascending) }
+    }
   }
 
   Console.print("{list.work().splits} splits, {list.work().merges} merges")
@@ -37,11 +46,11 @@ fn main() -> u8 {
       and Pattern.from_name(name.utf8_lossy()) is some(pattern)
       and numbers is [length, step]
       and 0 <= length < size
-      and step > 0 {
+      and 0 < step <= size {
     run(pattern, length, step)
     return 0
   }
 
-  Log.line("the arguments have to be once, sliding or scattered, and then two numbers: ROWS STEP")
+  Log.line("the arguments have to be once, sliding, scattered or tiling, and then ROWS and STEP")
   2
 }

@@ -77,6 +77,32 @@ test "with the usual limits, a row has many items for each block and node" {
   expect row.forest.peak_nodes() <= size / 40
 }
 
+// Takes a row apart as a sort of all of it would, and returns the most singles that it gathers at
+// once. That takes new memory for them all, and as much again to sort them.
+fn longest_gather(take row: Row<Int>) -> Int {
+  var longest = 0, at = 0
+  while at < row.size {
+    is_singles = row.block_at(at).trie is none
+    size = row.take_blocks(at, row.size).trie.size()
+    if is_singles { longest = max(longest, size) }
+    at += size
+  }
+
+  longest
+}
+
+test "a long sort after many short ones doesn't need room for a second copy of the row" {
+  size = 100_000
+  var rng = random.new(11), row = sorted_row(size, 1 << 30, edit rng, Limits {})
+  for tile in [20, 23] {
+    for turn in 0..(size - 1) / tile {
+      row.sort(turn * tile, (turn + 1) * tile + 1, Direction.all[turn % 2])
+    }
+  }
+
+  expect longest_gather(row) <= size / 10
+}
+
 // The most is 28 nodes. A sort that took its range apart would make thousands of nodes, as the
 // first sort does.
 test "a step makes only a few nodes and blocks for each level of the tries" {
