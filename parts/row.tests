@@ -103,6 +103,16 @@ test "a long sort after many short ones doesn't need room for a second copy of t
   expect longest_gather(row) <= size / 10
 }
 
+test "whatever has split a row up, a later sort gathers only a small share of it at once" {
+  size = 8000
+  (pattern, spread) = (each(Pattern.all), each(2, 50, 1 << 30))
+  var rng = random.new(12), row = sorted_row(size, spread, edit rng)
+  for turn in 1..=4 * size {
+    step(edit row, pattern, turn, spread, edit rng)
+    if turn % size == 0 { expect longest_gather(row) <= size / 10 }
+  }
+}
+
 // The most is 28 nodes. A sort that took its range apart would make thousands of nodes, as the
 // first sort does.
 test "a step makes only a few nodes and blocks for each level of the tries" {
