@@ -439,8 +439,8 @@ fn Row.split_block(edit self, position: Int) {
   prove identical(@plain, old @plain)
 }
 
-// Takes the block at `start` out of the row, or else all the blocks of single items from there to
-// `limit` that come before another kind. Returns a trie of their items.
+// Takes the block at `start` out of the row, or else a batch of the blocks of single items from
+// there to `limit` that come before another kind. Returns a trie of their items.
 fn Row.take_blocks(edit self, start: Int, limit: Int) -> Sorted {
   proved require @can_take(start, limit), start < limit
   claim @has_taken(old self, start, limit, result), @keeps_spares(old self, result.trie)
@@ -455,8 +455,9 @@ fn Row.take_blocks(edit self, start: Int, limit: Int) -> Sorted {
     return Sorted { trie: whole, lowest, highest }
   }
 
+  batch_end = min(limit, start + @batch_size())
   var singles = block.into_singles()
-  while start + singles.size < limit and @block_at(start + singles.size).trie is none {
+  while start + singles.size < batch_end and @block_at(start + singles.size).trie is none {
     spec end = start + singles.size
 
     invariant start < end <= limit, @has_lost(old self, start, end), @can_take(end, limit)
@@ -471,6 +472,13 @@ fn Row.take_blocks(edit self, start: Int, limit: Int) -> Sorted {
   trie = @forest.gather(singles)
   proof spares_traded(gathered, @layout(), none, none, trie)
   Sorted { trie, lowest: @forest.key_at(trie, 0), highest: @forest.key_at(trie, trie.size() - 1) }
+}
+
+// Returns about how many singles to gather at once, which takes room for twice as many. A new row's
+// blocks free that much as they go, and one batch is quickest. Once stretches have been split, the
+// memory that's freed is too scattered to be used for it.
+fn Row.batch_size(self) -> Int {
+  if @work.splits == 0 { @size } else { max(@size / 16, 32 * @singles_limit) }
 }
 
 // The directory always has an entry at 0, so that one is left for the caller to replace.
