@@ -43,17 +43,17 @@ A range that's backward or isn't within the list fails with `OutOfRange`, and `r
 ## Cost
 The list is a row of sorted stretches, kept in binary tries with counts, whose leaves hold up to 320 items side by side. A sort splits the stretches at the ends of its range, and merges everything between. If the range is in order already, it does neither. The halves of a split stretch go on sharing its trie until a merge needs them apart. The row is kept in blocks of one or more stretches, and short neighboring blocks are packed into one, whose items lie side by side with no trie.
 
-With n items and keys of w bits, `get`, `replace`, `total` and `is_sorted` take O(w + log n) steps. So does `sort`, on average over a run, once each item has been through its first sort. One sort can take longer, and the first sort of a million items takes 25 ms.
+With n items and keys of w bits, `get`, `replace`, `total` and `is_sorted` take O(w + log n) steps. So does `sort`, on average over a run, once each item has been through its first sort. One sort can take longer, and the first sort of a million items takes 25 ms, or about twice that if a stretch has been split already.
 
-A list takes about 10 bytes an item besides its values. Short stretches and spare room in the leaves can add to that, but not by more with each sort. A million rows with Int values peak at 37 MB as they're made and first sorted, and stayed under 40 MB in every pattern of later sorts that was measured. Items move within their leaves, so keep a value of more than about 100 bytes in a Box.
+A list takes about 10 bytes an item besides its values. Short stretches, spare room in the leaves and very unevenly spread keys can add to that, but not by more with each sort. A million rows with random keys and Int values peak at 37 MB as they're made and first sorted. Later sorts at random places stay under 40 MB, and replacing rows takes it to 45 MB. The most that was measured is 54 MB, when the whole list is covered again and again with short sorts of changing lengths. Items move within their leaves, so keep a value of more than about 100 bytes in a Box.
 
-The times above are for random ranges, where a plain list takes 1 to 3 ms a sort. To measure your own machine, run `stet build bench/main.stet -o tmp/bench && tmp/bench`. There are three more benchmarks:
-- bench/grid.stet is a busy data grid of a million rows. Its 500,000 rounds, each with a sort, four reads and a replacement, take 1.2 to 1.8 s, and the program peaks at 40 MB.
+The times above are for random keys and ranges, where a plain list takes 1 to 3 ms a sort. Very uneven keys make deeper tries, where a sort can take several times as long. To measure your own machine, run `stet build bench/main.stet -o tmp/bench && tmp/bench`. There are three more benchmarks:
+- bench/grid.stet is a busy data grid of a million rows. Its 500,000 rounds, each with a sort, four reads and a replacement, take 1.2 to 1.8 s, and the program peaks at 38 MB.
 - bench/unusual.stet has tiny lists, tiny sorts, large values and lists that are never sorted.
-- bench/memory.stet leaves a million rows in short stretches. Run it under `/usr/bin/time -v`, with arguments such as `sliding 1000 1` or `scattered 3 1`.
+- bench/memory.stet leaves a million rows in short stretches. Run it under `/usr/bin/time -v`, with arguments such as `sliding 1000 1`, `scattered 3 1` or `tiling 60 4`.
 
 ## What's proved
-The proofs are about every call that returns or fails. They don't show that a call never panics or that it ends, which is only tested. They're checked here for values of Int, Text and `[Int; 32]`. A program whose own claims rely on them proves them again for its values, and can use `list.plain()` there for the plain list that a list acts as.
+The proofs are about every call that returns or fails. They don't show that a call never panics or that it ends, which is only tested. They're checked here for values of Int and Text, and in part for `[Int; 32]`. A program whose own claims rely on them proves them again for its values, and can use `list.plain()` there for the plain list that a list acts as.
 
 - A sort gives just the stable sort of that slice of a plain list, in either direction. Items outside the range stay where they are, and no item is altered, lost, repeated or parted from its key.
 - A new list has its items in the order given. `size`, `get`, `items`, `total` and `is_sorted` answer as the plain list would, whatever was done before.
@@ -66,10 +66,10 @@ The proofs are about every call that returns or fails. They don't show that a ca
 Those claims are in rangesort.stet, and the words that they use are defined in parts/orders.stet and parts/row_rules.stet. Each layer below has claims of its own, down to which item a window reads among ties. The files parts/*_rules.stet say what the row, a block and the tries keep true, and parts/proofs/ has most of the lemmas. Proving it all from nothing takes about two minutes on four cores.
 
 ## What's only tested
-- That calls return, and the exact counts in `work`. tests/model.tests compares every answer with a plain list's, on generated steps, on every three sorts of two short lists, and on long runs with few and many ties. It also uses tiny leaves and pages, so that short lists have many levels. test/large.stet compares on a million items, and on a busy grid of 30,000 rows.
-- That tries and the directory stay shallow and balanced, that no node is lost, and that a leaf gives back its spare room (parts/tries.tests, parts/directory.tests and parts/leaves.tests).
-- That memory doesn't grow. parts/row.tests counts the blocks, their parts and the nodes under seven patterns of long sorts, short sorts and replacements. Memory in bytes is only measured by hand, with bench/memory.stet.
-- That calls stay cheap. parts/row.tests limits the nodes and blocks that those patterns make, which counts the work inside the tries. test/cheap.stet times each kind of call on a million items, after four kinds of history, and none may take as long as a plain sort of 5,000 items.
+- That calls return, and the exact counts in `work`. tests/model.tests compares every answer with a plain list's, on generated steps, on every three sorts of two short lists, and on long runs with few and many ties, and with very uneven keys. It also uses tiny leaves and pages, so that short lists have many levels. test/large.stet compares on a million items, and on a busy grid of 30,000 rows.
+- That tries and the directory stay shallow and balanced, that no node is lost, and that a leaf limits its own count of its spare room (parts/tries.tests, parts/directory.tests and parts/leaves.tests).
+- That memory doesn't keep growing. parts/row.tests counts the blocks, their parts, the nodes and the items that a sort gathers at once, under seven patterns of long sorts, short sorts and replacements. Memory in bytes is only measured by hand, with bench/memory.stet, so no test would notice a list inside that kept its spare room.
+- That calls stay cheap. parts/row.tests limits the nodes and blocks that those patterns make, which counts the work inside the tries. test/cheap.stet times each kind of call on a million items, after four kinds of history, and none may take as long on average as a plain sort of 5,000 items. That's about ten times what the slowest needs, so a smaller slowdown would pass.
 
 ## What's checked at run time
 Indexes, arithmetic and the limit of 2^31 items are checked wherever they aren't proved. So are a few assumptions, such as that a block is only split where one of its parts starts, and that a stretch which was turned around gets its own trie before it's split. Only a bug here could make one of those panic.
