@@ -1,7 +1,8 @@
 // A list's items, as a row of stretches that are each already sorted. They're kept in blocks.
 import ../rangesort { Item }
 import ./blocks { Block }
-import ./directory { Directory, Entry }
+import ./directory { Directory }
+import ./entries { Entry, rank }
 import ./orders { highest_key, in_order, key_total, lowest_key, sorted }
 import ./outlines { Outline, outline_for }
 import ./pools { Pool }
@@ -39,9 +40,9 @@ pub type Row<T: Owned> {
   directory: Directory,
   pub readonly work: Work,
 
-  // These are for the proofs: the plain list that the row acts as, and the id of each item's block.
+  // These are for the proofs: the plain list that the row acts as, and its blocks in order.
   pub readonly plain: ProofOnly<List<Item<T>>>,
-  owners: ProofOnly<List<u32?>>,
+  order: ProofOnly<List<Block<T>>>,
 }
 
 // At first, each item is a stretch by itself.
@@ -51,44 +52,18 @@ pub fn Row.new(take items: List<Item<T>>, limits: Limits) -> Row<T> {
   claim result.is_packed(), result.singles_limit == limits.block_singles
 
   var row = Row<T> {
-    size: items.size,
+    size: 0,
     part_limit: limits.block_parts,
     singles_limit: limits.block_singles,
     forest: Forest.new(limits.leaf_items),
     blocks: Pool.new(),
     directory: Directory.new(limits.page_entries),
     work: Work {},
-    plain: proof_only(items),
-    owners: proof_only(range_list(0, items.size).map(_ => no_owner)),
+    plain: proof_only([]),
+    order: proof_only([]),
   }
 
-  spec all = items
-  proof starts_empty(row.layout())
-  var stack = List<Block<T>>()
-  while not items.is_empty() {
-    invariant items.size <= all.size,
-      identical(items, all[..items.size]),
-      are_stacked(stack, all, items.size)
-    invariant stack.size == 0
-      or (limits.block_singles > 0 and items.size % limits.block_singles == 0)
-    invariant every i in 1..stack.size { stack[i].end - stack[i].start == limits.block_singles }
-
-    start = (items.size - 1).round_down(limits.block_singles)
-    stack.push(Block.of_singles(start, items.split_off(start)))
-  }
-
-  while stack.pop() is some(block) {
-    spec done = stack.last()?.start else all.size
-
-    invariant are_stacked(stack, all, done), row.has_gap(done, all.size), identical(row.plain, all)
-    invariant every at in 0..done {
-      row.span(at).1 == all.size or row.span(at).1 - row.span(at).0 == limits.block_singles
-    }
-
-    row.add(block)
-  }
-
-  proof starts_packed(row)
+  row.add_singles(0, items)
   row
 }
 
@@ -127,14 +102,10 @@ pub fn Row.total(self, start: Int, end: Int) -> i128 {
 
   if start == end { return 0 }
   first = @block_at(start)
-  proof slice_of_plain(@layout(), first, start, min(end, first.end))
   if end <= first.end { return first.total(@forest, start, end) }
 
   last = @block_at(end - 1)
-  proof {
-    ends_apart(@layout(), first, last, start, end)
-    orders.total_in_parts(@plain, start, first.end, last.start)
-  }
+  proof { orders.total_in_parts(@plain, start, first.end, last.start) }
 
   between = @directory.sum(first.end, last.start)?.total else 0
   first.total(@forest, start, first.end) + between + last.total(@forest, last.start, end)
@@ -145,17 +116,14 @@ pub fn Row.is_sorted(self, start: Int, end: Int, direction: Direction) -> Bool {
   claim result == in_order(@plain[start..end], direction)
 
   if end - start < 2 { return true }
-  first_entry = @entry_at(start)
+  (_, first_entry) = @entry_at(start)
   first = @blocks.slots[first_entry.id]
   if end <= first.end { return first.is_sorted(@forest, start, end, direction) }
 
   // The directory covers all but the blocks at the two ends, which may be only partly in the range.
-  last_entry = @entry_at(end - 1)
+  (_, last_entry) = @entry_at(end - 1)
   last = @blocks.slots[last_entry.id]
-  proof {
-    ends_apart(@layout(), first, last, start, end)
-    outline_across(@plain, first.end, last.start)
-  }
+  proof { outline_across(@plain, first.end, last.start) }
 
   var between = first_entry.outline.last_key()
   if @directory.sum(first.end, last.start) is some(sum) { between = between.then(sum.outline) }
@@ -197,7 +165,7 @@ fn Row.reorder(edit self, start: Int, end: Int, direction: Direction) {
   claim @is_as_packed_as(old self)
 
   // Both ends are read next. Asking for them together makes it one wait for memory, and not two.
-  id = @entry_at(start).id
+  id = @entry_at(start).1.id
   @blocks.slots[id].prefetch(@forest, start)
   last = @block_at(end - 1)
   last.prefetch(@forest, end - 1)
@@ -224,7 +192,7 @@ inline fn Row.try_sort_in_block(
 ) -> Bool {
   proved require @is_valid(),
     0 <= start < end <= @size,
-    @is_block_at(id, start),
+    @layout().has_id(@span(start).0, id),
     not in_order(@plain[start..end], direction)
   claim if result {
     @has_sorted(old self, start, end, direction)
@@ -237,11 +205,6 @@ inline fn Row.try_sort_in_block(
   claim @has_same_spans(old self, 0, 0)
 
   spec was = @blocks.slots[id]
-  proof {
-    view_facts(@layout(), start)
-    slice_of_plain(@layout(), was, start, min(end, was.end))
-    edge_after(@layout(), start)
-  }
 
   if @blocks.slots[id].can_split_in_place(start, end, @part_limit) {
     @work.splits += @blocks.slots[id].sort_in_place(@forest, start, end, direction)
@@ -260,26 +223,28 @@ inline fn Row.try_sort_in_block(
     start,
     sorted(@plain[start..end], direction),
   )
-  @enter(id, proof_only((old self).layout()), proof_only(none))
+  @enter(@blocks.slots[id].start, id, proof_only((old self).layout()), proof_only(none))
   true
 }
 
 // Makes one stretch of all the blocks in a range.
 fn Row.merge_blocks(edit self, start: Int, end: Int, direction: Direction) {
+  spec was = old @plain
   proved require @is_valid(), 0 <= start < end <= @size, @has_edge(start), @has_edge(end)
   claim @has_sorted(old self, start, end, direction),
     @is_one_stretch(start, end),
     @work.splits == old @work.splits
   claim @has_same_spans(old self, start, end)
 
-  var whole = @take_blocks(start, end)
+  batch = @batch_size()
+  var whole = @take_blocks(start, end, batch)
   while start + whole.trie.size() < end {
     invariant @has_taken(old self, start, end, whole)
 
     spec middle = start + whole.trie.size()
-    later = @take_blocks(start + whole.trie.size(), end)
+    later = @take_blocks(start, end - whole.trie.size(), batch)
     spec apart = @layout()
-    proof sorts_merged(@plain, start, middle, middle + later.trie.size())
+    proof sorts_merged(was, start, middle, middle + later.trie.size())
     trie = @forest.merge(whole.trie, later.trie)
     proof spares_traded(apart, @layout(), whole.trie, later.trie, trie)
     whole = Sorted {
@@ -293,11 +258,11 @@ fn Row.merge_blocks(edit self, start: Int, end: Int, direction: Direction) {
   @work.merges -= 1
   outline = Outline.running(direction, whole.lowest, whole.highest)
   proof {
-    orders.sorted_again(@plain[start..end], :ascending, direction)
-    outlines.outline_of_sort(@plain[start..end], direction)
+    orders.sorted_again(was[start..end], :ascending, direction)
+    outlines.outline_of_sort(was[start..end], direction)
   }
 
-  @add(Block.of_trie(@forest, start, whole.trie, direction, outline))
+  @add(start, Block.of_trie(@forest, start, whole.trie, direction, outline))
 }
 
 // A trie that a sort is putting together, with its lowest key and its highest.
@@ -312,7 +277,7 @@ pub fn Row.replace(edit self, position: Int, take item: Item<T>) -> Item<T> {
   claim identical(@plain, (old @plain)[..position] + [item] + (old @plain)[position + 1..])
   claim @is_as_packed_as(old self)
 
-  Entry { start, id, .. } = @entry_at(position)
+  (start, Entry { id, .. }) = @entry_at(position)
   spec was = @blocks.slots[id]
   (old_item, splits) = match @blocks.slots[id].locate(@forest, position) {
     :single(_) => @blocks.slots[id].replace_single(position, item)
@@ -335,7 +300,7 @@ pub fn Row.replace(edit self, position: Int, take item: Item<T>) -> Item<T> {
 
   @work.splits += splits
   proof spliced_in_block(@plain, was, @blocks.slots[id], position, [old item])
-  @enter(id, proof_only((old self).layout()), proof_only(none))
+  @enter(start, id, proof_only((old self).layout()), proof_only(none))
   proof packed_outside(old self, self, 0, 0)
   old_item
 }
@@ -370,12 +335,12 @@ fn Row.pack_pair(edit self, start: Int, position: Int) {
 
   earlier = @take_block(start)
   prove earlier.end == position
-  later = @take_block(position)
+  later = @take_block(start)
   spec (apart, used, also_used, end) = (@layout(), earlier.trie, later.trie, later.end)
   packed = blocks.pack(earlier, later, edit @forest)
   proof spares_traded(apart, @layout(), used, also_used, none)
-  prove identical(packed.items, @plain[start..end])
-  @add(packed)
+  prove identical(packed.items, (old @plain)[start..end])
+  @add(start, packed)
   prove identical(@plain, old @plain)
   proof packed_by_joining(old self, self, start, end)
 }
@@ -408,12 +373,11 @@ inline fn Row.split_part(edit self, position: Int) {
   claim @is_cut_from(old self), @work.splits <= old @work.splits + 1
   claim @has_same_spans(old self, 0, 0)
 
-  id = @entry_at(position).id
-  proof entries_of_block(@layout(), @blocks.slots[id].start, id)
+  (start, Entry { id, .. }) = @entry_at(position)
   @work.splits += @blocks.slots[id].split_part(@forest, position)
 
   // The block has the same items, so the directory needn't be told.
-  @note(id, proof_only((old self).layout()), proof_only(none))
+  @note(proof_only(start), id, proof_only((old self).layout()), proof_only(none))
 }
 
 // The same as `cut`, for a position where a part starts. It splits no stretch.
@@ -423,25 +387,19 @@ fn Row.split_block(edit self, position: Int) {
   claim @has_only_cut(old self, position)
 
   if position == @size { return }
-  Entry { start, id, .. } = @entry_at(position)
+  (start, Entry { id, .. }) = @entry_at(position)
   if start == position { return }
 
-  spec was = @blocks.slots[id]
-  proof {
-    slice_of_plain(@layout(), was, start, position)
-    slice_of_plain(@layout(), was, position, was.end)
-  }
-
   tail = @blocks.slots[id].split_off(edit @forest, position)
-  @enter(id, proof_only((old self).layout()), proof_only(tail.trie))
-  prove identical(@plain, old @plain)
-  @add(tail)
+  @size -= tail.size()
+  @enter(start, id, proof_only((old self).layout()), proof_only(tail.trie))
+  @add(position, tail)
   prove identical(@plain, old @plain)
 }
 
 // Takes the block at `start` out of the row, or else a batch of the blocks of single items from
 // there to `limit` that come before another kind. Returns a trie of their items.
-fn Row.take_blocks(edit self, start: Int, limit: Int) -> Sorted {
+fn Row.take_blocks(edit self, start: Int, limit: Int, batch: Int) -> Sorted {
   proved require @can_take(start, limit), start < limit
   claim @has_taken(old self, start, limit, result), @keeps_spares(old self, result.trie)
 
@@ -455,15 +413,14 @@ fn Row.take_blocks(edit self, start: Int, limit: Int) -> Sorted {
     return Sorted { trie: whole, lowest, highest }
   }
 
-  batch_end = min(limit, start + @batch_size())
   var singles = block.into_singles()
-  while start + singles.size < batch_end and @block_at(start + singles.size).trie is none {
+  while singles.size < min(limit - start, batch) and @block_at(start).trie is none {
     spec end = start + singles.size
 
-    invariant start < end <= limit, @has_lost(old self, start, end), @can_take(end, limit)
-    invariant identical(singles, @plain[start..end]), identical(@forest, old @forest)
+    invariant start < end <= limit, @has_lost(old self, start, end)
+    invariant identical(singles, (old @plain)[start..end]), identical(@forest, old @forest)
 
-    later = @take_block(start + singles.size)
+    later = @take_block(start)
     @work.merges += later.stretch_count()
     singles.append(later.into_singles())
   }
@@ -481,81 +438,102 @@ fn Row.batch_size(self) -> Int {
   if @work.splits == 0 { @size } else { max(@size / 16, 32 * @singles_limit) }
 }
 
-// The directory always has an entry at 0, so that one is left for the caller to replace.
+// Takes out the block at `start`. The later ones move down.
 fn Row.take_block(edit self, start: Int) -> Block<T> {
-  proved require @layout().is_sound(), @view(start)?.start == start
-  claim (old self).layout().is_block_at(start, result), @has_lost(old self, start, result.end)
+  proved require @is_valid(), 0 <= start < @size, @has_edge(start)
+  claim (old self).layout().has_block(start, result),
+    @has_lost(old self, start, start + result.size())
   claim @is_spare(result.trie), identical(@forest, old @forest), @work == old @work
 
-  id = @entry_at(start).id
-  if start > 0 { @directory.remove(start) }
+  spec index = @layout().index_at(start)
+  (_, Entry { id, size, .. }) = @entry_at(start)
+  @directory.apply(start, :remove)
+  @size -= size
   @blocks.vacate(id)
   block = replace(edit @blocks.slots[id], Block.empty())
-  @owners = proof_only(with_owner(@owners, id, 0, 0))
-  proof block_taken((old self).layout(), @layout(), id, start)
+  @order = proof_only(@order[..index] + @order[index + 1..])
+  @plain = proof_only(items_in(@order))
   block
 }
 
-fn Row.add(edit self, take block: Block<T>) {
-  proved require @layout().is_sound(),
-    block.is_in(@forest),
-    block.end <= @plain.size,
-    @is_spare(block.trie)
-  proved require every position in block.start..block.end { @view(position) is none }
-  claim @layout().is_sound(), @size == old @size, @work == old @work
-  claim identical(@plain, (old @plain)[..block.start] + block.items + (old @plain)[block.end..])
-  claim every position: Int {
-    identical(
-      @view(position),
-      if block.start <= position < block.end { some(block) } else { (old self).view(position) },
-    )
+// Adds items where a block starts, or at the end. Each of them is a stretch by itself.
+fn Row.add_singles(edit self, start: Int, take items: List<Item<T>>) {
+  proved require @is_valid(), @has_edge(start), @size + items.size <= tries.max_size
+  claim @has_spliced(old self, start, start, items), @work == old @work
+
+  while not items.is_empty() {
+    kept = (items.size - 1).round_down(@singles_limit)
+    @add(start, Block.of_singles(start + kept, items.split_off(kept)))
   }
-
-  claim @singles_limit == old @singles_limit
-
-  @enter(@blocks.add(block), proof_only((old self).layout()), proof_only(none))
 }
 
-// Tells the directory about a block that's new or has changed. The proof is told how things were
-// before that, and of any trie that the block has given up.
-fn Row.enter(edit self, id: u32, before: ProofOnly<Layout<T>>, spare: ProofOnly<Trie?>) {
-  proved require @layout().differs_in(before, id, spare), @directory == before.directory
-  claim @layout().has_entered(before, id, spare), @has_same_blocks(old self)
+// Adds a block where another starts, or at the end. The later ones move up.
+fn Row.add(edit self, start: Int, take block: Block<T>) {
+  proved require @is_valid(), @has_edge(start), block.is_in(@forest), @is_spare(block.trie)
+  proved require @size + block.size() <= tries.max_size
+  claim @has_spliced(old self, start, start, block.items), @work == old @work
+  claim @layout().has_block(start, block)
 
-  block = @blocks.slots[id]
-  (total, outline) = (block.whole_total(), block.outline())
-  @directory.put(Entry { start: u32(block.start), id, total, outline })
-  @note(id, before, spare)
+  spec index = @layout().index_at(start)
+  @order = proof_only(@order[..index] + [block] + @order[index..])
+  @plain = proof_only(items_in(@order))
+  @size += block.size()
+  id = @blocks.add(block)
+  @directory.apply(start, :insert(@entry_for(id)))
+}
+
+// Tells the directory that the block at `start` has changed. The proof is told how things were
+// before that, and of any trie that the block has given up.
+fn Row.enter(
+  edit self,
+  start: Int,
+  id: u32,
+  before: ProofOnly<Layout<T>>,
+  spare: ProofOnly<Trie?>,
+) {
+  proved require @layout().differs_in(before, start, id, spare), @directory == before.directory
+  claim @layout().has_entered(before, start, id, spare), @has_same_blocks(old self)
+
+  @directory.apply(start, :replace(@entry_for(id)))
+  @note(proof_only(start), id, before, spare)
 }
 
 // Brings the proof's fields up to date with such a block. It does nothing at run time.
-inline fn Row.note(edit self, id: u32, before: ProofOnly<Layout<T>>, spare: ProofOnly<Trie?>) {
-  proved require @layout().differs_in(before, id, spare), @layout().is_in_directory(before, id)
-  claim @layout().has_entered(before, id, spare), @has_same_blocks(old self)
+inline fn Row.note(
+  edit self,
+  start: ProofOnly<Int>,
+  id: u32,
+  before: ProofOnly<Layout<T>>,
+  spare: ProofOnly<Trie?>,
+) {
+  proved require @layout().differs_in(before, start, id, spare),
+    @layout().is_in_directory(before, start, id)
+  claim @layout().has_entered(before, start, id, spare), @has_same_blocks(old self)
 
-  spec block = @blocks.slots[id]
-  @owners = proof_only(with_owner(before.owners, id, block.start, block.end))
-  @plain = proof_only(before.plain[..block.start] + block.items + before.plain[block.end..])
-  proof block_entered(before, @layout(), id, spare)
+  spec index = before.index_at(start)
+  @order = proof_only(before.order[..index] + [@blocks.slots[id]] + before.order[index + 1..])
+  @plain = proof_only(items_in(@order))
 }
 
-inline fn Row.entry_at(self, position: Int) -> Entry {
-  proved require @layout().is_sound(), @view(position) is not none
-  claim @layout().has_entry(position, result),
-    @layout().is_block_at(position, @blocks.slots[result.id])
+inline fn Row.entry_for(self, id: u32) -> Entry {
+  proved require @blocks.has(id), @blocks.slots[id].is_valid()
+  claim result.id == id, is_entry_for(result, @blocks.slots[id])
 
-  entry = @directory.find(position)
-  proof {
-    entry_found(@layout(), position, entry)
-    edge_after(@layout(), position)
-  }
+  block = @blocks.slots[id]
+  Entry { size: u32(block.size()), id, total: block.whole_total(), outline: block.outline() }
+}
 
-  entry
+// Returns where the block that has a position starts, and its entry.
+inline fn Row.entry_at(self, position: Int) -> (Int, Entry) {
+  proved require @is_valid(), 0 <= position < @size
+  claim @layout().has_entry(result.0, result.1), result.0 <= position < result.0 + result.1.size
+
+  @directory.find(position)
 }
 
 fn Row.block_at(self, position: Int) -> read Block<T> {
-  proved require @layout().is_sound(), @view(position) is not none
-  claim @layout().is_block_at(position, result)
+  proved require @is_valid(), 0 <= position < @size
+  claim @layout().has_block(@span(position).0, result)
 
-  @blocks.slots[@entry_at(position).id]
+  @blocks.slots[@entry_at(position).1.id]
 }

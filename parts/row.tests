@@ -80,12 +80,12 @@ test "with the usual limits, a row has many items for each block and node" {
 // Takes a row apart as a sort of all of it would, and returns the most singles that it gathers at
 // once. That takes new memory for them all, and as much again to sort them.
 fn longest_gather(take row: Row<Int>) -> Int {
-  var longest = 0, at = 0
-  while at < row.size {
-    is_singles = row.block_at(at).trie is none
-    size = row.take_blocks(at, row.size).trie.size()
+  batch = row.batch_size()
+  var longest = 0
+  while row.size > 0 {
+    is_singles = row.block_at(0).trie is none
+    size = row.take_blocks(0, row.size, batch).trie.size()
     if is_singles { longest = max(longest, size) }
-    at += size
   }
 
   longest

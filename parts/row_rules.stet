@@ -2,11 +2,11 @@
 part of row
 
 // Whether every position is in a valid block, which has the plain list's items there.
-pub spec fn Row.is_valid(self) -> Bool { @has_gap(0, 0) }
+pub spec fn Row.is_valid(self) -> Bool { @layout().is_sound() and @size == @plain.size }
 
 // Whether a position is in the same stretch as the one before it.
 pub spec fn Row.is_joined(self, position: Int) -> Bool {
-  @view(position) is some(block) and block.is_joined(position)
+  @view(position) is some(cell) and cell.block.is_joined(cell.block.start + cell.offset)
 }
 
 pub spec fn Row.is_one_stretch(self, start: Int, end: Int) -> Bool {
@@ -47,12 +47,13 @@ spec fn Layout.is_packed_at(self, position: Int, limit: Int) -> Bool {
   opaque
   earlier = @view(position - 1) else return true
   later = @view(position) else return true
-  later.start != position or later.end - earlier.start > limit
+  later.offset > 0 or earlier.block.items.size + later.block.items.size > limit
 }
 
 // Where the block that has a position starts and ends.
 spec fn Row.span(self, position: Int) -> (Int, Int) {
-  if @view(position) is some(block) { (block.start, block.end) } else { (0, 0) }
+  cell = @view(position) else return (position, position)
+  (position - cell.offset, position - cell.offset + cell.block.items.size)
 }
 
 // Whether the blocks outside a range start and end where they did.
@@ -68,16 +69,9 @@ spec fn Row.has_only_cut(self, before: Row<T>, position: Int) -> Bool {
   @has_same_spans(before, start, if start < position { end } else { start })
 }
 
-// Whether it's valid, but that the blocks of a range have been taken out.
-spec fn Row.has_gap(self, start: Int, end: Int) -> Bool {
-  @layout().is_sound()
-    and @plain.size == @size
-    and every position in 0..@size { (@view(position) is none) == (start <= position < end) }
-}
-
 spec fn Row.has_edge(self, position: Int) -> Bool { @layout().has_edge(position) }
 
-spec fn Row.view(self, position: Int) -> Block<T>? { @layout().view(position) }
+spec fn Row.view(self, position: Int) -> Cell<T>? { @layout().view(position) }
 
 spec fn Row.is_spare(self, trie: Trie?) -> Bool { @layout().is_spare(trie) }
 
@@ -99,37 +93,34 @@ spec fn Row.is_like(self, before: Row<T>) -> Bool {
     and every position: Int { @is_joined(position) == before.is_joined(position) }
 }
 
+// Whether it's valid, with some items in place of a range, and the same blocks on each side.
+spec fn Row.has_spliced(self, before: Row<T>, start: Int, end: Int, added: [Item<T>]) -> Bool {
+  @is_valid()
+    and @singles_limit == before.singles_limit
+    and @layout().has_spliced(before.layout(), start, end, added)
+}
+
 // Whether the blocks of a range have been taken out since, and all else is as it was.
 spec fn Row.has_lost(self, before: Row<T>, start: Int, end: Int) -> Bool {
-  @layout().is_sound()
-    and @singles_limit == before.singles_limit
-    and @size == before.size
-    and identical(@plain, before.plain)
-    and @work.splits == before.work.splits
-    and every position: Int {
-      identical(@view(position), if start <= position < end { none } else { before.view(position) })
-    }
+  @has_spliced(before, start, end, []) and @work.splits == before.work.splits and every trie: Trie {
+    if is_unused(before.order, trie) { is_unused(@order, trie) }
+  }
 }
 
 // Whether a range is made of whole blocks.
 spec fn Row.can_take(self, start: Int, end: Int) -> Bool {
-  @layout().is_sound()
-    and 0 <= start <= end <= @plain.size
-    and @has_edge(start)
-    and @has_edge(end)
-    and every position in start..@plain.size { @view(position) is not none }
+  @is_valid() and 0 <= start <= end <= @size and @has_edge(start) and @has_edge(end)
 }
 
 // Whether the blocks from a position on, but not past a limit, have become one spare trie.
 spec fn Row.has_taken(self, before: Row<T>, start: Int, limit: Int, taken: Sorted) -> Bool {
   end = start + @forest.items_of(taken.trie).size
-  0 <= start < end
-    and @can_take(end, limit)
+  0 <= start < end <= limit
     and @has_lost(before, start, end)
     and @is_spare(taken.trie)
-    and identical(@forest.items_of(taken.trie), sorted(@plain[start..end], :ascending))
-    and taken.lowest == lowest_key(@plain[start..end])
-    and taken.highest == highest_key(@plain[start..end])
+    and identical(@forest.items_of(taken.trie), sorted(before.plain[start..end], :ascending))
+    and taken.lowest == lowest_key(before.plain[start..end])
+    and taken.highest == highest_key(before.plain[start..end])
 }
 
 // Whether the tries that were spare have the same items, and a new one isn't among them.
@@ -149,182 +140,177 @@ spec fn Row.has_same_blocks(self, before: Row<T>) -> Bool {
     and identical(@forest, before.forest)
 }
 
-spec fn Row.is_block_at(self, id: u32, position: Int) -> Bool {
-  @blocks.is_valid()
-    and @blocks.has(id)
-    and @layout().owner(@blocks.slots[id].start) == id
-    and identical(@view(position), some(@blocks.slots[id]))
-}
-
 // The fields that say where the items are.
 spec data Layout<T: Owned> {
   forest: Forest<T>,
   blocks: Pool<Block<T>>,
   directory: Directory,
-  owners: List<u32?>,
+  order: List<Block<T>>,
   plain: List<Item<T>>,
 }
 
 spec fn Row.layout(self) -> Layout<T> {
-  Layout { forest: @forest, blocks: @blocks, directory: @directory, owners: @owners, plain: @plain }
+  Layout { forest: @forest, blocks: @blocks, directory: @directory, order: @order, plain: @plain }
 }
 
-const no_owner: u32? = none
+// A position's block, and how far into that it is. It stays the same when the block moves.
+spec data Cell<T: Owned> { block: Block<T>, offset: Int }
 
-spec fn Layout.owner(self, position: Int) -> u32? { owner_in(@owners, position) }
+spec fn Layout.view(self, position: Int) -> Cell<T>? { view_in(@order, position) }
 
-spec fn owner_in(owners: [u32?], position: Int) -> u32? {
+spec fn view_in<T: Owned>(order: [Block<T>], position: Int) -> Cell<T>? {
   opaque
-
-  claim result is none or 0 <= position < owners.size
-
-  if 0 <= position < owners.size { owners[position] } else { none }
+  block = try order.first()
+  if position < 0 { return none }
+  if position < block.items.size { return Cell { block, offset: position } }
+  view_in(order[1..], position - block.items.size)
 }
 
-// The block that has a position.
-spec fn Layout.view(self, position: Int) -> Block<T>? { view_in(@owners, @blocks.slots, position) }
-
-spec fn view_in<T: Owned>(owners: [u32?], slots: [Block<T>], position: Int) -> Block<T>? {
+spec fn items_in<T: Owned>(order: [Block<T>]) -> [Item<T>] {
   opaque
-  slots.get(try owner_in(owners, position))
+  order.flat_map(block => block.items[..])
 }
 
-// The same, along with all that follows from it.
-spec fn Layout.is_block_at(self, position: Int, block: Block<T>) -> Bool {
-  block.start <= position < block.end
-    and @shows(block)
-    and identical(@view(position), some(block))
-    and identical(@view(block.start), some(block))
-    and (@view(block.end) is none or @has_edge(block.end))
-    and every other in block.start..block.end { identical(@view(other), some(block)) }
+spec fn Layout.index_at(self, position: Int) -> Int { rank(@directory.entries(), position) }
+
+// Whether a block starts at a position, along with all that follows from that.
+spec fn Layout.has_block(self, start: Int, block: Block<T>) -> Bool {
+  end = start + block.items.size
+  block.is_in(@forest)
+    and 0 <= start < end <= @plain.size
+    and identical(block.items, @plain[start..end])
+    and @has_edge(start)
+    and @has_edge(end)
+    and every position in start..end {
+      identical(@view(position), some(Cell { block, offset: position - start }))
+    }
+}
+
+// The same, for the block with an id.
+spec fn Layout.has_id(self, start: Int, id: u32) -> Bool {
+  @blocks.has(id)
+    and @directory.entries().get(@index_at(start))?.id == id
+    and @has_block(start, @blocks.slots[id])
+}
+
+spec fn Layout.has_entry(self, start: Int, entry: Entry) -> Bool {
+  @has_id(start, entry.id) and is_entry_for(entry, @blocks.slots[entry.id])
 }
 
 spec fn Layout.has_edge(self, position: Int) -> Bool {
-  position == @plain.size or (@view(position) is some(block) and block.start == position)
+  position == @plain.size or (0 <= position < @plain.size and @view(position)?.offset == 0)
 }
 
 // Whether a trie is whole, and no block in the row has it.
 spec fn Layout.is_spare(self, trie: Trie?) -> Bool {
-  trie is none
-    or (@forest.has(trie) and every position: Int {
-      if @view(position) is some(block) { block.trie != trie }
-    })
+  found = trie else return true
+  @forest.has(found) and is_unused(@order, found)
+}
+
+spec fn is_unused<T: Owned>(order: [Block<T>], trie: Trie) -> Bool {
+  opaque
+  every i in 0..order.size { order[i].trie != trie }
 }
 
 spec fn Layout.is_sound(self) -> Bool {
   opaque
 
   claim if result {
-    @forest.is_valid() and @directory.is_valid() and @plain.size <= tries.max_size
+    @forest.is_valid()
+      and @directory.is_valid()
+      and @blocks.is_valid()
+      and @plain.size <= tries.max_size
   }
 
   @forest.is_valid()
     and @directory.is_valid()
     and @blocks.is_valid()
-    and @owners.size == @plain.size <= tries.max_size
-    and every position: Int { @is_placed(position) }
+    and identical(@plain, items_in(@order))
+    and @plain.size <= tries.max_size
+    and @directory.entries().size == @order.size
+    and (every i in 0..@order.size { @is_placed(i) })
+    and every j in 0..@order.size {
+      every i in 0..j { @are_apart(i, j) }
+    }
 }
 
-spec fn Layout.is_placed(self, position: Int) -> Bool {
+// Whether the block with an index is valid, and is the one that its entry stands for.
+spec fn Layout.is_placed(self, index: Int) -> Bool {
   opaque
-  id = @owner(position) else return position == 0 or @directory.at(position) is none
-  if not @blocks.has(id) { return false }
+  entry = @directory.entries().get(index) else return false
+  block = @order.get(index) else return false
+  @blocks.has(entry.id)
+    and identical(@blocks.slots[entry.id], block)
+    and block.is_in(@forest)
+    and is_entry_for(entry, block)
+}
 
-  block = @blocks.slots[id]
-  block.start <= position < block.end
-    and @shows(block)
-    and (if position == block.start {
-      is_entry_for(@directory.at(position), id, block)
-    } else {
-      @directory.at(position) is none
+// Whether the blocks with two indexes have different ids, and don't share a trie.
+spec fn Layout.are_apart(self, index: Int, other: Int) -> Bool {
+  opaque
+  a = @order.get(index) else return false
+  b = @order.get(other) else return false
+  @directory.entries().get(index)?.id != @directory.entries().get(other)?.id
+    and (a.trie is none or a.trie != b.trie)
+}
+
+spec fn is_entry_for<T: Owned>(entry: Entry, block: Block<T>) -> Bool {
+  entry.size == block.items.size
+    and entry.total == key_total(block.items)
+    and entry.outline == outline_for(block.items)
+}
+
+spec fn Layout.has_spliced(
+  self,
+  before: Layout<T>,
+  start: Int,
+  end: Int,
+  added: [Item<T>],
+) -> Bool {
+  0 <= start <= end <= before.plain.size
+    and identical(@plain, before.plain[..start] + added + before.plain[end..])
+    and @has_edge(start)
+    and @has_edge(start + added.size)
+    and (every position: Int {
+      if position < start { identical(@view(position), before.view(position)) }
     })
-    and (every other in block.start..block.end { @owner(other) == id })
-    and (block.trie is none or every other: Int {
-      if @owner(other) is some(other_id) and other_id != id and other_id < @blocks.slots.size {
-        @blocks.slots[other_id].trie != block.trie
+    and every position: Int {
+      if position >= start + added.size {
+        identical(@view(position), before.view(position - added.size + end - start))
       }
-    })
+    }
 }
 
-spec fn Layout.shows(self, block: Block<T>) -> Bool {
-  block.is_in(@forest)
-    and block.end <= @plain.size
-    and identical(block.items, @plain[block.start..block.end])
-}
+// Whether all that's happened is that the block at `start`, which has this id, has been edited.
+// That may have left a spare trie.
+spec fn Layout.differs_in(self, before: Layout<T>, start: Int, id: u32, spare: Trie?) -> Bool {
+  if not (before.is_sound() and before.has_id(start, id) and @blocks.has(id)) { return false }
 
-spec fn is_entry_for<T: Owned>(entry: Entry?, id: u32, block: Block<T>) -> Bool {
-  entry is some(found)
-    and found.id == id
-    and found.total == key_total(block.items)
-    and found.outline == outline_for(block.items)
-}
-
-// Whether all that's happened is that the block with an id has been edited, or else added. An edit
-// may have left a spare trie.
-spec fn Layout.differs_in(self, before: Layout<T>, id: u32, spare: Trie?) -> Bool {
-  if not (before.is_sound() and @blocks.has(id)) { return false }
-
-  block = @blocks.slots[id]
+  (was, block) = (before.blocks.slots[id], @blocks.slots[id])
   @blocks.is_valid()
     and @blocks.same_but(before.blocks, id)
     and block.is_in(@forest)
-    and block.end <= before.plain.size
-    and if before.blocks.has(id) {
-      was = before.blocks.slots[id]
-      before.owner(block.start) == id
-        and block.start == was.start
-        and block.end <= was.end
-        and @forest.trades(before.forest, (was.trie, none), (block.trie, spare))
-    } else {
-      identical(@forest, before.forest)
-        and spare is none
-        and before.is_spare(block.trie)
-        and every position in block.start..block.end { before.view(position) is none }
-    }
+    and block.items.size <= was.items.size
+    and @forest.trades(before.forest, (was.trie, none), (block.trie, spare))
 }
 
-spec fn Layout.is_in_directory(self, before: Layout<T>, id: u32) -> Bool {
+spec fn Layout.is_in_directory(self, before: Layout<T>, start: Int, id: u32) -> Bool {
+  (was, index) = (before.directory.entries(), before.index_at(start))
   block = @blocks.slots.get(id) else return false
+  entry = @directory.entries().get(index) else return false
   @directory.is_valid()
-    and is_entry_for(@directory.at(block.start), id, block)
-    and every start: Int {
-      start == block.start or @directory.at(start) == before.directory.at(start)
-    }
+    and entry.id == id
+    and is_entry_for(entry, block)
+    and index < was.size
+    and @directory.entries() == was[..index] + [entry] + was[index + 1..]
 }
 
 // Whether the row has taken in such a change.
-spec fn Layout.has_entered(self, before: Layout<T>, id: u32, spare: Trie?) -> Bool {
+spec fn Layout.has_entered(self, before: Layout<T>, start: Int, id: u32, spare: Trie?) -> Bool {
+  was = before.blocks.slots.get(id) else return false
   block = @blocks.slots.get(id) else return false
-  end = if before.blocks.has(id) { before.blocks.slots[id].end } else { block.end }
   @is_sound()
     and @is_spare(spare)
-    and 0 <= block.start <= block.end <= before.plain.size
-    and identical(@plain, before.plain[..block.start] + block.items + before.plain[block.end..])
-    and every position: Int {
-      identical(
-        @view(position),
-        if block.start <= position < block.end {
-          some(block)
-        } else if block.end <= position < end {
-          none
-        } else {
-          before.view(position)
-        },
-      )
-    }
-}
-
-// Gives a block's id to just the positions of a range.
-spec fn with_owner(owners: [u32?], id: u32, start: Int, end: Int) -> [u32?] {
-  opaque
-
-  claim result.size == owners.size
-
-  range_list(0, owners.size).map(at => if start <= at < end {
-    some(id)
-  } else if owners[at] == id {
-    none
-  } else {
-    owners[at]
-  })
+    and @has_spliced(before, start, start + was.items.size, block.items)
+    and @has_block(start, block)
 }
