@@ -3,8 +3,8 @@ part of blocks
 
 // Whether a range is inside one stretch, which can be split there while the trie stays whole.
 pub fn Block.can_split_in_place(self, start: Int, end: Int, part_limit: Int) -> Bool {
-  proved require @is_valid(), @start <= start < @end, start < end
-  claim if result { @is_in_stretch_as_dealt(start, end) and end <= @end }
+  proved require @is_valid(), 0 <= start < @size, start < end
+  claim if result { @is_in_stretch_as_dealt(start, end) and end <= @size }
 
   part = @parts[@index_of(start)]
   end <= part.end and @is_as_dealt(part) and @parts.size < part_limit
@@ -20,7 +20,7 @@ pub fn Block.sort_in_place(
 ) -> Int {
   proved require @is_in(forest),
     @is_in_stretch_as_dealt(start, end),
-    end <= @end,
+    end <= @size,
     not in_order(@slice(start, end), direction)
   claim @is_in(forest), @trie == old @trie, @is_one_stretch(start, end), result <= 2
   claim @shows_at(old self, start, sorted((old self).slice(start, end), direction))
@@ -38,8 +38,8 @@ pub fn Block.sort_in_place(
 
 // Whether a range has only singles, all in one part.
 pub fn Block.has_singles(self, start: Int, end: Int) -> Bool {
-  proved require @is_valid(), @start <= start < @end, start < end
-  claim if result { @is_among_singles(start, end) and end <= @end }
+  proved require @is_valid(), 0 <= start < @size, start < end
+  claim if result { @is_among_singles(start, end) and end <= @size }
 
   part = @parts[@index_of(start)]
   part.direction is none and end <= part.end
@@ -48,7 +48,7 @@ pub fn Block.has_singles(self, start: Int, end: Int) -> Bool {
 // Sorts a range for which `has_singles` holds. Returns how many splits that took, and merges.
 pub fn Block.sort_singles(edit self, start: Int, end: Int, direction: Direction) -> (Int, Int) {
   spec in_order_now = sorted((old self).slice(start, end), direction)
-  proved require @is_valid(), @is_among_singles(start, end), start + 1 < end <= @end
+  proved require @is_valid(), @is_among_singles(start, end), start + 1 < end <= @size
   claim @is_valid(),
     @trie == old @trie,
     identical(@held, old @held),
@@ -77,16 +77,16 @@ pub fn Block.sort_singles(edit self, start: Int, end: Int, direction: Direction)
 // Whether a position is inside a stretch that has been sorted against the way it was dealt. Its
 // halves wouldn't be slices of the trie, so it needs a trie of its own before it can be split.
 pub fn Block.is_inside_turned_stretch(self, position: Int) -> Bool {
-  proved require @is_valid(), @start <= position < @end
-  claim if result { @start < position }
+  proved require @is_valid(), 0 <= position < @size
+  claim if result { 0 < position }
 
   part = @parts[@index_of(position)]
   part.direction is not none and part.start < position and not @is_as_dealt(part)
 }
 
 pub fn Block.part_around(self, position: Int) -> (Int, Int) {
-  proved require @is_valid(), @start <= position < @end
-  claim @start <= result.0 <= position < result.1 <= @end
+  proved require @is_valid(), 0 <= position < @size
+  claim 0 <= result.0 <= position < result.1 <= @size
 
   part = @parts[@index_of(position)]
   (part.start, part.end)
@@ -95,11 +95,11 @@ pub fn Block.part_around(self, position: Int) -> (Int, Int) {
 // Makes a part start at a position that no turned stretch is around, unless that's the block's end.
 // Returns 1 if it took a split of a stretch, or else 0.
 pub fn Block.split_part(edit self, forest: Forest<T>, position: Int) -> Int {
-  proved require @is_in(forest), @start <= position <= @end
+  proved require @is_in(forest), 0 <= position <= @size
   claim @is_like(old self), @is_split_from(old self, position), result <= 1
 
   proof parts_around(self, position)
-  if position == @end { return 0 }
+  if position == @size { return 0 }
   index = @index_of(position)
   part = @parts[index]
   if part.start == position { return 0 }
@@ -150,8 +150,7 @@ inline fn Block.deal_like(edit self, index: Int) {
 // Splits a stretch that runs the way it was dealt, given the keys on each side of a position.
 inline fn Block.split_stretch(edit self, index: Int, position: Int, before: Int, after: Int) {
   proved require @is_valid(), @is_inside_part(index, position), @parts[index].direction == @dealt
-  proved require @items.get(position - 1 - @start)?.key == before,
-    @items.get(position - @start)?.key == after
+  proved require @items.get(position - 1)?.key == before, @items.get(position)?.key == after
   claim @is_like(old self), @is_split_from(old self, position), @dealt == old @dealt
   claim @has_halves(old self, index, position)
 
@@ -165,11 +164,9 @@ inline fn Block.split_stretch(edit self, index: Int, position: Int, before: Int,
 
 // Ends the block where one of its later parts starts, and returns the rest.
 pub fn Block.split_off(edit self, edit forest: Forest<T>, position: Int) -> Block<T> {
-  proved require @is_in(forest), @start < position < @end
-  claim @is_in(forest), @start == old @start, identical(@items, (old self).slice(@start, position))
-  claim result.is_in(forest),
-    result.start == position,
-    identical(result.items, (old self).slice(position, old @end))
+  proved require @is_in(forest), 0 < position < @size
+  claim @is_in(forest), identical(@items, (old self).slice(0, position))
+  claim result.is_in(forest), identical(result.items, (old self).slice(position, old @size))
   claim forest.trades(old forest, (old @trie, none), (@trie, result.trie))
 
   index = @index_of(position)
@@ -184,19 +181,18 @@ pub fn Block.split_off(edit self, edit forest: Forest<T>, position: Int) -> Bloc
   dealt_before = parts[0].dealt_before
   singles = @singles.split_off(@single_index(parts[0], position))
   joins = @joins.split_off(@singles.size)
-  count_fewer_dealt(edit parts, dealt_before)
+  move_down(edit parts, u32(position), dealt_before)
   singles_total = tally_of(singles).total()
   @singles_total -= singles_total
   if @trie is none { @singles.shrink_to_fit() }
 
   var trie: Trie? = none
   if @trie is some(whole) { (@trie, trie) = forest.split_at(whole, @dealt, dealt_before) }
-  end = replace(edit @end, position)
-  @items = proof_only((old self).slice(@start, position))
+  end = replace(edit @size, position)
+  @items = proof_only((old self).slice(0, position))
   @held = proof_only(forest.items_of(@trie))
   rest = Block<T> {
-    start: position,
-    end,
+    size: end - position,
     trie,
     dealt: @dealt,
     singles,
@@ -216,20 +212,25 @@ pub fn Block.split_off(edit self, edit forest: Forest<T>, position: Int) -> Bloc
   rest
 }
 
-inline fn count_fewer_dealt(edit parts: [Part], fewer: u32) {
-  claim every i in 0..parts.size { parts[i].is_moved((old parts)[i], fewer) }
+// Tells some parts that there are fewer positions before them, and fewer of the trie's items.
+inline fn move_down(edit parts: [Part], positions: u32, dealt: u32) {
+  claim every i in 0..parts.size { parts[i].is_moved((old parts)[i], positions, dealt) }
 
-  for edit part in parts { part.dealt_before -= fewer }
+  for edit part in parts {
+    part.start -= positions
+    part.end -= positions
+    part.dealt_before -= dealt
+  }
 }
 
 // Puts an item in the place of a single. Returns that, and how many splits it took.
 pub fn Block.replace_single(edit self, position: Int, take item: Item<T>) -> (Item<T>, Int) {
-  proved require @is_valid(), @is_among_singles(position, position + 1), position < @end
+  proved require @is_valid(), @is_among_singles(position, position + 1), position < @size
   claim @is_valid(),
     @trie == old @trie,
     identical(@held, old @held),
     @shows_at(old self, position, [item])
-  claim identical(result.0, (old @items)[position - @start])
+  claim identical(result.0, (old @items)[position])
 
   index = @index_of(position)
   part = @parts[index]
@@ -256,9 +257,9 @@ pub fn Block.exchange(
 ) -> Item<T> {
   proved require @is_in(forest),
     @keeps_at(forest, position, :in_trie(spot)),
-    item.key == @items[position - @start].key
+    item.key == @items[position].key
   claim @is_in(forest), forest.trades(old forest, (old @trie, none), (@trie, none))
-  claim @shows_at(old self, position, [item]), identical(result, (old @items)[position - @start])
+  claim @shows_at(old self, position, [item]), identical(result, (old @items)[position])
 
   old_item = forest.exchange(@shared_trie(), spot, item)
   @items = proof_only(@spliced(position, [old item]))
@@ -284,7 +285,7 @@ pub fn Block.replace_in_place(
     @keeps_at(forest, position, :in_trie(spot)),
     @is_in_stretch_as_dealt(position, position + 1)
   claim @is_in(forest), forest.trades(old forest, (old @trie, none), (@trie, none))
-  claim @shows_at(old self, position, [item]), identical(result.0, (old @items)[position - @start])
+  claim @shows_at(old self, position, [item]), identical(result.0, (old @items)[position])
 
   trie = @shared_trie()
   index = @index_of(position)
@@ -332,7 +333,7 @@ inline fn Block.make_single(
   var trie = @shared_trie()
   single = Part { ..@parts[index], direction: none, outline: Outline.sorted(item.key, item.key) }
   @parts[index] = single
-  count_fewer_dealt(edit @parts[index + 1..], 1)
+  move_down(edit @parts[index + 1..], 0, 1)
   @singles_total += item.key
   @singles.insert(@single_index(single, single.start), item)
   is_last = trie.size() == 1
@@ -354,30 +355,32 @@ pub fn pack<T: Owned>(
   take later: Block<T>,
   edit forest: Forest<T>,
 ) -> Block<T> {
-  proved require earlier.is_in(forest), later.is_in(forest), earlier.end == later.start
+  proved require earlier.is_in(forest),
+    later.is_in(forest),
+    earlier.size + later.size <= tries.max_size
   proved require earlier.trie is none or earlier.trie != later.trie
   claim result.is_valid(),
     result.trie is none,
     forest.trades(old forest, (earlier.trie, later.trie), (none, none))
-  claim result.start == earlier.start, identical(result.items, earlier.items + later.items)
+  claim identical(result.items, earlier.items + later.items)
   claim every position: Int {
-    result.is_joined(position) == (earlier.is_joined(position) or later.is_joined(position))
+    result.is_joined(position)
+      == (earlier.is_joined(position) or later.is_joined(position - earlier.size))
   }
 
-  start = earlier.start
   var (items, joins) = earlier.into_items(edit forest)
   (later_items, later_joins) = later.into_items(edit forest)
   joins.append(items.size, later_joins)
   items.reserve_exact(later_items.size)
   items.append(later_items)
-  Block.of_singles(start, items, joins)
+  Block.of_singles(items, joins)
 }
 
 // Returns the items in the list's order, and which of them are joined.
 fn Block.into_items(take self, edit forest: Forest<T>) -> (List<Item<T>>, Joins) {
   proved require @is_in(forest)
   claim forest.trades(old forest, (@trie, none), (none, none)), identical(result.0, @items)
-  claim every index: Int { result.1.has(index) == @is_joined(@start + index) }
+  claim every index: Int { result.1.has(index) == @is_joined(index) }
 
   spec block = self
   proof {
@@ -386,7 +389,7 @@ fn Block.into_items(take self, edit forest: Forest<T>) -> (List<Item<T>>, Joins)
 
   trie = @trie else return (take @singles, take @joins)
   var items = List<Item<T>>(), joins = Joins.new()
-  items.reserve_exact(@size())
+  items.reserve_exact(@size)
   forest.drain(trie, edit items)
   if @dealt is :descending { orders.sort(edit items, :descending) }
 
@@ -401,7 +404,7 @@ fn Block.into_items(take self, edit forest: Forest<T>) -> (List<Item<T>>, Joins)
     }
 
     invariant every at: Int {
-      joins.has(at) == (block.start + at < block.edge(index) and block.is_joined(block.start + at))
+      joins.has(at) == (at < block.edge(index) and block.is_joined(at))
     }
 
     proof {
@@ -409,7 +412,7 @@ fn Block.into_items(take self, edit forest: Forest<T>) -> (List<Item<T>>, Joins)
       joined_in_part(block, index)
     }
 
-    (from, to) = (part.start - @start, part.end - @start)
+    (from, to) = (part.start, part.end)
     if part.direction is some(direction) {
       if direction != @dealt { orders.sort(edit items[from..to], direction) }
       joins.join(from, to)

@@ -5,9 +5,7 @@ part of blocks
 pub spec fn Block.is_valid(self) -> Bool {
   opaque
 
-  claim if result {
-    0 <= @start < @end <= tries.max_size and @items.size == @end - @start
-  }
+  claim if result { 0 < @size <= tries.max_size and @items.size == @size }
 
   claim if result { (@trie is none) == (@held.size == 0) }
 
@@ -21,38 +19,28 @@ pub spec fn Block.is_in(self, forest: Forest<T>) -> Bool {
   @is_valid() and forest.is_valid() and identical(forest.items_of(@trie), @held)
 }
 
-// The items at some of the row's positions.
+// The items at some of its positions.
 pub spec fn Block.slice(self, start: Int, end: Int) -> [Item<T>] {
-  if 0 <= start - @start <= end - @start <= @items.size {
-    @items[start - @start..end - @start]
-  } else {
-    []
-  }
+  if 0 <= start <= end <= @items.size { @items[start..end] } else { [] }
 }
 
 // Whether a position is in the same stretch as the one before it.
 pub spec fn Block.is_joined(self, position: Int) -> Bool {
   opaque
 
-  claim if result { @start < position < @end }
+  claim if result { 0 < position < @size }
 
-  @start < position < @end
-    and if @trie is none {
-      @joins.has(position - @start)
-    } else {
-      @part_at(position).start < position
-    }
+  0 < position < @size
+    and if @trie is none { @joins.has(position) } else { @part_at(position).start < position }
 }
 
 // Whether a call has put these items at a position, and left the rest where they were.
 pub spec fn Block.shows_at(self, before: Block<T>, position: Int, items: [Item<T>]) -> Bool {
-  @start == before.start
-    and @end == before.end
-    and identical(@items, before.spliced(position, items))
+  @size == before.size and identical(@items, before.spliced(position, items))
 }
 
 spec fn Block.spliced(self, position: Int, items: [Item<T>]) -> [Item<T>] {
-  @slice(@start, position) + items + @slice(position + items.size, @end)
+  @slice(0, position) + items + @slice(position + items.size, @size)
 }
 
 pub spec fn Block.is_one_stretch(self, start: Int, end: Int) -> Bool {
@@ -63,7 +51,7 @@ pub spec fn Block.is_one_stretch(self, start: Int, end: Int) -> Bool {
 
 // Whether the parts are as they were, but that none now lies across a position.
 pub spec fn Block.is_split_from(self, before: Block<T>, position: Int) -> Bool {
-  every at in @start..@end {
+  every at in 0..@size {
     (part, was) = (@part_at(at), before.part_at(at))
     part.direction == was.direction
       and part.start == (if was.start < position <= at { position } else { Int(was.start) })
@@ -74,8 +62,7 @@ pub spec fn Block.is_split_from(self, before: Block<T>, position: Int) -> Bool {
 // Whether a call has at most regrouped the items.
 pub spec fn Block.is_like(self, before: Block<T>) -> Bool {
   @is_valid()
-    and @start == before.start
-    and @end == before.end
+    and @size == before.size
     and @trie == before.trie
     and identical(@items, before.items)
     and identical(@held, before.held)
@@ -84,7 +71,7 @@ pub spec fn Block.is_like(self, before: Block<T>) -> Bool {
 // Whether the item at a position is kept at a place.
 pub spec fn Block.keeps_at(self, forest: Forest<T>, position: Int, place: Place) -> Bool {
   part = @part_at(position)
-  item = @items.get(position - @start) else return false
+  item = @items.get(position) else return false
   match place {
     :single(index) =>
       part.direction is none and @singles.get(index) is some(single) and identical(single, item)
@@ -98,17 +85,17 @@ pub spec fn Block.keeps_at(self, forest: Forest<T>, position: Int, place: Place)
 
 pub spec fn Block.is_in_stretch_as_dealt(self, start: Int, end: Int) -> Bool {
   part = @part_at(start)
-  @start <= start < end <= part.end
+  0 <= start < end <= part.end
     and part.direction is some(direction)
     and (direction == @dealt or part.end - part.start == @held.size)
 }
 
 pub spec fn Block.is_among_singles(self, start: Int, end: Int) -> Bool {
-  @start <= start < end <= @part_at(start).end and @part_at(start).direction is none
+  0 <= start < end <= @part_at(start).end and @part_at(start).direction is none
 }
 
 spec fn Block.is_in_part(self, part: Part, start: Int, end: Int) -> Bool {
-  @start <= start < end <= min(part.end, @end) and part == @part_at(start)
+  0 <= start < end <= min(part.end, @size) and part == @part_at(start)
 }
 
 spec fn Block.rank_at(self, position: Int) -> Int {
@@ -143,8 +130,8 @@ spec fn Block.part_at(self, position: Int) -> Part {
 }
 
 spec fn Block.has_totals(self) -> Bool {
-  0 <= @start < @end <= tries.max_size
-    and @items.size == @end - @start == @held.size + @singles.size
+  0 < @size <= tries.max_size
+    and @items.size == @size == @held.size + @singles.size
     and @singles_total == key_total(@singles)
     and identical(sorted(@held, :ascending), @held)
     and if @trie is some(trie) {
@@ -155,21 +142,15 @@ spec fn Block.has_totals(self) -> Bool {
 }
 
 spec fn Block.has_parts(self) -> Bool {
-  are_end_to_end(@parts, @start, @end, 0, @held.size)
+  are_end_to_end(@parts, @size, @held.size)
     and every i in 0..@parts.size { @cover().holds(@parts[i]) }
 }
 
-spec fn are_end_to_end(
-  parts: [Part],
-  start: Int,
-  end: Int,
-  dealt_before: Int,
-  dealt_through: Int,
-) -> Bool {
+spec fn are_end_to_end(parts: [Part], end: Int, dealt_through: Int) -> Bool {
   opaque
   parts.size > 0
-    and parts[0].start == start
-    and parts[0].dealt_before == dealt_before
+    and parts[0].start == 0
+    and parts[0].dealt_before == 0
     and parts[parts.size - 1].end == end
     and parts[parts.size - 1].dealt_through() == dealt_through
     and every i in 1..parts.size {
@@ -182,23 +163,18 @@ spec fn Part.dealt_through(self) -> Int {
 }
 
 // What a block's parts draw on. The deal is the trie's items, in the order that they were dealt.
-spec data Cover<T: Owned> {
-  start: Int,
-  items: List<Item<T>>,
-  deal: List<Item<T>>,
-  singles: List<Item<T>>,
-}
+spec data Cover<T: Owned> { items: List<Item<T>>, deal: List<Item<T>>, singles: List<Item<T>> }
 
 spec fn Block.cover(self) -> Cover<T> {
-  Cover { start: @start, items: @items, deal: sorted(@held, @dealt), singles: @singles }
+  Cover { items: @items, deal: sorted(@held, @dealt), singles: @singles }
 }
 
-spec fn Cover.singles_before(self, part: Part) -> Int { part.start - @start - part.dealt_before }
+spec fn Cover.singles_before(self, part: Part) -> Int { part.start - part.dealt_before }
 
-spec fn Cover.singles_through(self, part: Part) -> Int { part.end - @start - part.dealt_through() }
+spec fn Cover.singles_through(self, part: Part) -> Int { part.end - part.dealt_through() }
 
 spec fn Cover.has_room_for(self, part: Part) -> Bool {
-  @start <= part.start < part.end <= @start + @items.size
+  part.start < part.end <= @items.size
     and part.dealt_through() <= @deal.size
     and 0 <= @singles_before(part)
     and @singles_through(part) <= @singles.size
@@ -208,7 +184,7 @@ spec fn Cover.has_room_for(self, part: Part) -> Bool {
 spec fn Cover.shown_by(self, part: Part) -> [Item<T>] {
   require @has_room_for(part)
 
-  @items[part.start - @start..part.end - @start]
+  @items[part.start..part.end]
 }
 
 spec fn Cover.drawn_by(self, part: Part) -> [Item<T>] {
@@ -238,11 +214,11 @@ spec fn Cover.holds(self, part: Part) -> Bool {
 
 // Where the part with an index starts, or else where the last one ends.
 spec fn Block.edge(self, index: Int) -> Int {
-  if @parts.get(index) is some(part) { part.start } else { @end }
+  if @parts.get(index) is some(part) { part.start } else { @size }
 }
 
 spec fn Block.dealt_at(self, index: Int) -> Int {
   if @parts.get(index) is some(part) { part.dealt_before } else { @held.size }
 }
 
-spec fn Block.singles_at(self, index: Int) -> Int { @edge(index) - @start - @dealt_at(index) }
+spec fn Block.singles_at(self, index: Int) -> Int { @edge(index) - @dealt_at(index) }

@@ -8,7 +8,7 @@
 // block that has no trie is short, so it sorts its singles where they lie, and notes which are
 // joined.
 //
-// Positions here are the row's, and have to be in the block.
+// Positions here count from the block's start, so that it can move in the row without being told.
 import ../rangesort { Item }
 import ./joins { Joins }
 import ./orders { count_below, highest_key, in_order, key_total, lowest_key, sorted }
@@ -43,8 +43,7 @@ fn Part.tail(self, start: Int, first: Int, head_size: Int) -> Part {
 }
 
 pub type Block<T: Owned> {
-  pub readonly start: Int,
-  pub readonly end: Int,
+  pub readonly size: Int,
   pub readonly trie: Trie?,
   dealt: Direction,  // Read this way, the trie has the first stretch's items first, and so on.
   pub readonly singles: List<Item<T>>,
@@ -60,35 +59,25 @@ pub type Block<T: Owned> {
 pub type Place = single(Int) | in_trie(Spot)
 
 pub fn Block.empty() -> Block<T> {
-  Block { start: 0, end: 0, trie: none, dealt: :ascending, singles: [], parts: [] }
+  Block { size: 0, trie: none, dealt: :ascending, singles: [], parts: [] }
 }
 
-pub fn Block.of_singles(
-  start: Int,
-  take singles: List<Item<T>>,
-  take joins: Joins = Joins.new(),
-) -> Block<T> {
-  proved require 0 <= start < start + singles.size <= tries.max_size
+pub fn Block.of_singles(take singles: List<Item<T>>, take joins: Joins = Joins.new()) -> Block<T> {
+  proved require 0 < singles.size <= tries.max_size
   proved require every index: Int {
     if joins.has(index) { 0 < index < singles.size }
   }
 
-  claim result.is_valid(),
-    result.start == start,
-    result.trie is none,
-    identical(result.items, singles)
-  claim every position in start + 1..result.end {
-    result.is_joined(position) == joins.has(position - start)
-  }
+  claim result.is_valid(), result.trie is none, identical(result.items, singles)
+  claim every position in 1..result.size { result.is_joined(position) == joins.has(position) }
 
-  end = start + singles.size
+  size = singles.size
   outline = outline_of(singles)
-  part = Part { start: u32(start), end: u32(end), dealt_before: 0, direction: none, outline }
+  part = Part { start: 0, end: u32(size), dealt_before: 0, direction: none, outline }
   singles_total = tally_of(singles).total()
   block = Block<T> {
     items: proof_only(singles),
-    start,
-    end,
+    size,
     trie: none,
     dealt: :ascending,
     singles,
@@ -102,26 +91,19 @@ pub fn Block.of_singles(
 
 pub fn Block.of_trie(
   forest: Forest<T>,
-  start: Int,
   trie: Trie,
   direction: Direction,
   outline: Outline,
 ) -> Block<T> {
   spec items = sorted(forest.items_of(trie), direction)
-  proved require forest.is_valid(),
-    0 <= start < start + items.size <= tries.max_size,
-    outline == outline_for(items)
-  claim result.is_in(forest),
-    result.start == start,
-    result.trie == trie,
-    identical(result.items, items)
-  claim every position in start + 1..result.end { result.is_joined(position) }
+  proved require forest.is_valid(), 0 < items.size <= tries.max_size, outline == outline_for(items)
+  claim result.is_in(forest), result.trie == trie, identical(result.items, items)
+  claim every position in 1..result.size { result.is_joined(position) }
 
-  end = start + trie.size()
-  part = Part { start: u32(start), end: u32(end), dealt_before: 0, direction, outline }
+  size = trie.size()
+  part = Part { start: 0, end: u32(size), dealt_before: 0, direction, outline }
   block = Block<T> {
-    start,
-    end,
+    size,
     trie,
     dealt: direction,
     singles: [],
@@ -137,8 +119,6 @@ pub fn Block.of_trie(
 
   block
 }
-
-pub fn Block.size(self) -> Int { @end - @start }
 
 pub fn Block.stretch_count(self) -> Int {
   @singles.size - @joins.count() + @parts.count(part => part.direction is not none)
@@ -161,9 +141,9 @@ pub fn Block.key_range(self) -> (Int, Int) {
   var lowest = Int.max_value(), highest = Int.min_value()
   for index, part in @parts {
     invariant lowest
-      == if index == 0 { Int.max_value() } else { lowest_key(@slice(@start, @edge(index))) }
+      == if index == 0 { Int.max_value() } else { lowest_key(@slice(0, @edge(index))) }
     invariant highest
-      == if index == 0 { Int.min_value() } else { highest_key(@slice(@start, @edge(index))) }
+      == if index == 0 { Int.min_value() } else { highest_key(@slice(0, @edge(index))) }
 
     proof part_extremes(self, index)
     lowest = min(lowest, min(part.outline.first, part.outline.last))
@@ -183,7 +163,7 @@ pub fn Block.whole_total(self) -> i128 {
 }
 
 pub fn Block.locate(self, forest: Forest<T>, position: Int) -> Place {
-  proved require @is_in(forest), @start <= position < @end
+  proved require @is_in(forest), 0 <= position < @size
   claim @keeps_at(forest, position, result)
 
   part = @parts[@index_of(position)]
@@ -201,7 +181,7 @@ pub fn Block.locate(self, forest: Forest<T>, position: Int) -> Place {
 
 // Starts to load the keys around a position.
 pub fn Block.prefetch(self, forest: Forest<T>, position: Int) {
-  proved require @is_in(forest), @start <= position < @end
+  proved require @is_in(forest), 0 <= position < @size
 
   part = @parts[@index_of(position)]
   if part.direction is none { return }
@@ -216,8 +196,8 @@ pub fn Block.collect<T: Owned + Copy>(
   end: Int,
   edit out: List<Item<T>>,
 ) {
-  proved require @is_in(forest), @start <= start < @end, start < end
-  claim identical(out, old out + @slice(start, min(end, @end)))
+  proved require @is_in(forest), 0 <= start < @size, start < end
+  claim identical(out, old out + @slice(start, min(end, @size)))
 
   first = @index_of(start)
   for index in first..@parts.size {
@@ -243,7 +223,7 @@ pub fn Block.collect<T: Owned + Copy>(
 }
 
 pub fn Block.total(self, forest: Forest<T>, start: Int, end: Int) -> i128 {
-  proved require @is_in(forest), @start <= start < end <= @end
+  proved require @is_in(forest), 0 <= start < end <= @size
   claim result == key_total(@slice(start, end))
 
   (first, last) = (@parts[@index_of(start)], @parts[@index_of(end - 1)])
@@ -261,8 +241,8 @@ pub fn Block.total(self, forest: Forest<T>, start: Int, end: Int) -> i128 {
 
   prove total == key_total(@slice(first.end, last.start))
   proof {
-    orders.total_in_parts(@items, start - @start, first.end - @start, last.start - @start)
-    orders.total_in_parts(@items, start - @start, last.start - @start, end - @start)
+    orders.total_in_parts(@items, start, first.end, last.start)
+    orders.total_in_parts(@items, start, last.start, end)
   }
 
   total + @part_total(forest, first, start, first.end) + @part_total(forest, last, last.start, end)
@@ -297,7 +277,7 @@ fn Block.singles_total_in(self, start: Int, end: Int) -> i128 {
 }
 
 pub fn Block.is_sorted(self, forest: Forest<T>, start: Int, end: Int, wanted: Direction) -> Bool {
-  proved require @is_in(forest), @start <= start < end <= @end
+  proved require @is_in(forest), 0 <= start < end <= @size
   claim result == in_order(@slice(start, end), wanted)
 
   index = @index_of(start)
@@ -307,32 +287,24 @@ pub fn Block.is_sorted(self, forest: Forest<T>, start: Int, end: Int, wanted: Di
   // The outlines cover all but the parts at the two ends, which may be only partly in the range.
   last_index = @index_of(end - 1)
   last = @parts[last_index]
-  spec from = first.end - 1 - @start
+  spec from = first.end - 1
   proof ends_facts(self, start, end)
 
   var between = first.outline.last_key()
   for at in index + 1..last_index {
-    invariant first.end <= @edge(at) <= @end,
-      between == outline_for(@items[from..@edge(at) - @start])
+    invariant first.end <= @edge(at) <= @size, between == outline_for(@items[from..@edge(at)])
 
     proof {
       part_facts(self, at)
-      outlines.outline_in_parts(@items, from, @edge(at) - @start, @edge(at + 1) - @start)
+      outlines.outline_in_parts(@items, from, @edge(at), @edge(at + 1))
     }
 
     between = between.then(@parts[at].outline)
   }
 
   proof {
-    outlines.outline_in_parts(@items, from, last.start - @start, last.start - @start + 1)
-    outlines.order_in_three(
-      @items,
-      start - @start,
-      from + 1,
-      last.start - @start,
-      end - @start,
-      wanted,
-    )
+    outlines.outline_in_parts(@items, from, last.start, last.start + 1)
+    outlines.order_in_three(@items, start, from + 1, last.start, end, wanted)
   }
 
   between.then(last.outline.first_key()).is_sorted(wanted)
@@ -374,9 +346,9 @@ fn Block.is_as_dealt(self, part: Part) -> Bool {
 }
 
 inline fn Block.index_of(self, position: Int) -> Int {
-  proved require @is_valid(), @start <= position < @end
+  proved require @is_valid(), 0 <= position < @size
   claim result == @index_at(position), 0 <= result < @parts.size
-  claim @start <= @parts[result].start <= position < @parts[result].end <= @end
+  claim 0 <= @parts[result].start <= position < @parts[result].end <= @size
 
   index = @parts.partition_point(part => part.end <= position)
   proof {
@@ -408,7 +380,7 @@ inline fn Block.window(self, stretch: Part, position: ProofOnly<Int>) -> Window 
 
 // Returns how many singles lie before a position in a part, or at its end.
 fn Block.single_index(self, part: Part, position: Int) -> Int {
-  (if part.direction is none { position } else { part.start }) - @start - part.dealt_before
+  (if part.direction is none { position } else { part.start }) - part.dealt_before
 }
 
 fn Block.singles_in(self, part: Part, start: Int, end: Int) -> [Item<T>] {

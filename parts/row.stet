@@ -71,8 +71,8 @@ pub fn Row.item_at(self, position: Int) -> read Item<T> {
   proved require @is_valid(), 0 <= position < @size
   claim identical(result, @plain[position])
 
-  block = @block_at(position)
-  match block.locate(@forest, position) {
+  (start, block) = @block_at(position)
+  match block.locate(@forest, position - start) {
     :single(index) => block.singles[index]
     :in_trie(spot) => @forest.item(spot)
   }
@@ -88,9 +88,9 @@ pub fn Row.items<T: Owned + Copy>(self, start: Int, end: Int) -> List<Item<T>> {
   while at < end {
     invariant start <= at, identical(items, @plain[start..min(at, end)])
 
-    block = @block_at(at)
-    block.collect(@forest, at, end, edit items)
-    at = block.end
+    (base, block) = @block_at(at)
+    block.collect(@forest, at - base, end - base, edit items)
+    at = base + block.size
   }
 
   items
@@ -101,14 +101,15 @@ pub fn Row.total(self, start: Int, end: Int) -> i128 {
   claim result == key_total(@plain[start..end])
 
   if start == end { return 0 }
-  first = @block_at(start)
-  if end <= first.end { return first.total(@forest, start, end) }
+  (first_start, first) = @block_at(start)
+  first_end = first_start + first.size
+  head = first.total(@forest, start - first_start, min(end, first_end) - first_start)
+  if end <= first_end { return head }
 
-  last = @block_at(end - 1)
-  proof { orders.total_in_parts(@plain, start, first.end, last.start) }
-
-  between = @directory.sum(first.end, last.start)?.total else 0
-  first.total(@forest, start, first.end) + between + last.total(@forest, last.start, end)
+  (last_start, last) = @block_at(end - 1)
+  proof orders.total_in_parts(@plain, start, first_end, last_start)
+  between = @directory.sum(first_end, last_start)?.total else 0
+  head + between + last.total(@forest, 0, end - last_start)
 }
 
 pub fn Row.is_sorted(self, start: Int, end: Int, direction: Direction) -> Bool {
@@ -116,22 +117,25 @@ pub fn Row.is_sorted(self, start: Int, end: Int, direction: Direction) -> Bool {
   claim result == in_order(@plain[start..end], direction)
 
   if end - start < 2 { return true }
-  (_, first_entry) = @entry_at(start)
+  (first_start, first_entry) = @entry_at(start)
   first = @blocks.slots[first_entry.id]
-  if end <= first.end { return first.is_sorted(@forest, start, end, direction) }
+  first_end = first_start + first.size
+  if end <= first_end {
+    return first.is_sorted(@forest, start - first_start, end - first_start, direction)
+  }
 
   // The directory covers all but the blocks at the two ends, which may be only partly in the range.
-  (_, last_entry) = @entry_at(end - 1)
+  (last_start, last_entry) = @entry_at(end - 1)
   last = @blocks.slots[last_entry.id]
-  proof { outline_across(@plain, first.end, last.start) }
+  proof { outline_across(@plain, first_end, last_start) }
 
   var between = first_entry.outline.last_key()
-  if @directory.sum(first.end, last.start) is some(sum) { between = between.then(sum.outline) }
+  if @directory.sum(first_end, last_start) is some(sum) { between = between.then(sum.outline) }
   between = between.then(last_entry.outline.first_key())
-  proof outlines.order_in_three(@plain, start, first.end, last.start, end, direction)
+  proof outlines.order_in_three(@plain, start, first_end, last_start, end, direction)
   between.is_sorted(direction)
-    and first.is_sorted(@forest, start, first.end, direction)
-    and last.is_sorted(@forest, last.start, end, direction)
+    and first.is_sorted(@forest, start - first_start, first.size, direction)
+    and last.is_sorted(@forest, 0, end - last_start, direction)
 }
 
 pub fn Row.sort(edit self, start: Int, end: Int, direction: Direction) {
@@ -165,12 +169,12 @@ fn Row.reorder(edit self, start: Int, end: Int, direction: Direction) {
   claim @is_as_packed_as(old self)
 
   // Both ends are read next. Asking for them together makes it one wait for memory, and not two.
-  id = @entry_at(start).1.id
-  @blocks.slots[id].prefetch(@forest, start)
-  last = @block_at(end - 1)
-  last.prefetch(@forest, end - 1)
-  (changed_start, changed_end) = (@blocks.slots[id].start, last.end)
-  if @try_sort_in_block(id, start, end, direction) {
+  (changed_start, Entry { id, .. }) = @entry_at(start)
+  @blocks.slots[id].prefetch(@forest, start - changed_start)
+  (last_start, last) = @block_at(end - 1)
+  last.prefetch(@forest, end - 1 - last_start)
+  changed_end = last_start + last.size
+  if @try_sort_in_block(changed_start, id, start, end, direction) {
     proof packed_outside(old self, self, 0, 0)
     return
   }
@@ -182,9 +186,11 @@ fn Row.reorder(edit self, start: Int, end: Int, direction: Direction) {
   @pack(changed_start, changed_end)
 }
 
-// Sorts a range that's out of order, if the block at its start can do that by itself.
+// Sorts a range that's out of order, if the block that has its start, and is at `base`, can do that
+// by itself.
 inline fn Row.try_sort_in_block(
   edit self,
+  base: Int,
   id: u32,
   start: Int,
   end: Int,
@@ -192,7 +198,8 @@ inline fn Row.try_sort_in_block(
 ) -> Bool {
   proved require @is_valid(),
     0 <= start < end <= @size,
-    @layout().has_id(@span(start).0, id),
+    @layout().has_id(base, id),
+    base <= start < base + @blocks.slots[id].size,
     not in_order(@plain[start..end], direction)
   claim if result {
     @has_sorted(old self, start, end, direction)
@@ -206,10 +213,11 @@ inline fn Row.try_sort_in_block(
 
   spec was = @blocks.slots[id]
 
-  if @blocks.slots[id].can_split_in_place(start, end, @part_limit) {
-    @work.splits += @blocks.slots[id].sort_in_place(@forest, start, end, direction)
-  } else if @blocks.slots[id].has_singles(start, end) {
-    (splits, merges) = @blocks.slots[id].sort_singles(start, end, direction)
+  (from, to) = (start - base, end - base)
+  if @blocks.slots[id].can_split_in_place(from, to, @part_limit) {
+    @work.splits += @blocks.slots[id].sort_in_place(@forest, from, to, direction)
+  } else if @blocks.slots[id].has_singles(from, to) {
+    (splits, merges) = @blocks.slots[id].sort_singles(from, to, direction)
     @work.splits += splits
     @work.merges += merges
   } else {
@@ -218,12 +226,13 @@ inline fn Row.try_sort_in_block(
 
   proof spliced_in_block(
     @plain,
+    base,
     was,
     @blocks.slots[id],
     start,
     sorted(@plain[start..end], direction),
   )
-  @enter(@blocks.slots[id].start, id, proof_only((old self).layout()), proof_only(none))
+  @enter(base, id, proof_only((old self).layout()), proof_only(none))
   true
 }
 
@@ -262,7 +271,7 @@ fn Row.merge_blocks(edit self, start: Int, end: Int, direction: Direction) {
     outlines.outline_of_sort(was[start..end], direction)
   }
 
-  @add(start, Block.of_trie(@forest, start, whole.trie, direction, outline))
+  @add(start, Block.of_trie(@forest, whole.trie, direction, outline))
 }
 
 // A trie that a sort is putting together, with its lowest key and its highest.
@@ -278,17 +287,18 @@ pub fn Row.replace(edit self, position: Int, take item: Item<T>) -> Item<T> {
   claim @is_as_packed_as(old self)
 
   (start, Entry { id, .. }) = @entry_at(position)
+  offset = position - start
   spec was = @blocks.slots[id]
-  (old_item, splits) = match @blocks.slots[id].locate(@forest, position) {
-    :single(_) => @blocks.slots[id].replace_single(position, item)
+  (old_item, splits) = match @blocks.slots[id].locate(@forest, offset) {
+    :single(_) => @blocks.slots[id].replace_single(offset, item)
     :in_trie(spot) => {
       @forest.prefetch_from(spot)
       if item.key == @forest.item(spot).key {
-        (@blocks.slots[id].exchange(edit @forest, position, spot, item), 0)
-      } else if @blocks.slots[id].can_split_in_place(position, position + 1, @part_limit) {
-        @blocks.slots[id].replace_in_place(edit @forest, position, spot, item)
+        (@blocks.slots[id].exchange(edit @forest, offset, spot, item), 0)
+      } else if @blocks.slots[id].can_split_in_place(offset, offset + 1, @part_limit) {
+        @blocks.slots[id].replace_in_place(edit @forest, offset, spot, item)
       } else {
-        end = @blocks.slots[id].end
+        end = start + @blocks.slots[id].size
         @isolate(position)
         proof packed_outside(old self, self, start, end)
         replaced = @replace(position, item)
@@ -299,7 +309,7 @@ pub fn Row.replace(edit self, position: Int, take item: Item<T>) -> Item<T> {
   }
 
   @work.splits += splits
-  proof spliced_in_block(@plain, was, @blocks.slots[id], position, [old item])
+  proof spliced_in_block(@plain, start, was, @blocks.slots[id], position, [old item])
   @enter(start, id, proof_only((old self).layout()), proof_only(none))
   proof packed_outside(old self, self, 0, 0)
   old_item
@@ -312,14 +322,13 @@ fn Row.pack(edit self, start: Int, end: Int) {
   claim @is_like(old self), @is_as_packed_as(old self)
   claim every position in start..end + 1 { @is_packed_at(position) }
 
-  first = @block_at(max(start - 1, 0))
-  var earlier = first.start, at = first.end
+  var (earlier, at) = @block_range(max(start - 1, 0))
   proof packed_in_block(self, earlier)
   while at <= end and at < @size {
     invariant @is_like(old self), @is_as_packed_as(old self)
     invariant 0 <= earlier < at <= @size, @span(earlier) == (earlier, at)
 
-    next = @block_at(at).end
+    next = @block_range(at).1
     proof packed_between(self, earlier, at)
     if next - earlier <= @singles_limit { @pack_pair(earlier, at) } else { earlier = at }
     proof packed_in_block(self, earlier)
@@ -334,9 +343,8 @@ fn Row.pack_pair(edit self, start: Int, position: Int) {
   claim @span(start) == (start, (old self).span(position).1)
 
   earlier = @take_block(start)
-  prove earlier.end == position
   later = @take_block(start)
-  spec (apart, used, also_used, end) = (@layout(), earlier.trie, later.trie, later.end)
+  spec (apart, used, also_used, end) = (@layout(), earlier.trie, later.trie, position + later.size)
   packed = blocks.pack(earlier, later, edit @forest)
   proof spares_traded(apart, @layout(), used, also_used, none)
   prove identical(packed.items, (old @plain)[start..end])
@@ -351,9 +359,10 @@ fn Row.isolate(edit self, position: Int) {
   claim @is_cut_from(old self), @work == old @work
   claim @has_same_spans(old self, (old self).span(position).0, (old self).span(position).1)
 
-  (start, end) = @block_at(position).part_around(position)
-  @split_block(start)
-  @split_block(end)
+  (base, block) = @block_at(position)
+  (start, end) = block.part_around(position - base)
+  @split_block(base + start)
+  @split_block(base + end)
 }
 
 // Makes a block start at `position`, unless one does already or that's the end of the row.
@@ -363,7 +372,10 @@ fn Row.cut(edit self, position: Int) {
   claim @has_only_cut(old self, position)
 
   if position == @size { return }
-  if @block_at(position).is_inside_turned_stretch(position) { @isolate(position) }
+  (start, block) = @block_at(position)
+  if start == position { return }
+
+  if block.is_inside_turned_stretch(position - start) { @isolate(position) }
   @split_part(position)
   @split_block(position)
 }
@@ -374,7 +386,7 @@ inline fn Row.split_part(edit self, position: Int) {
   claim @has_same_spans(old self, 0, 0)
 
   (start, Entry { id, .. }) = @entry_at(position)
-  @work.splits += @blocks.slots[id].split_part(@forest, position)
+  @work.splits += @blocks.slots[id].split_part(@forest, position - start)
 
   // The block has the same items, so the directory needn't be told.
   @note(proof_only(start), id, proof_only((old self).layout()), proof_only(none))
@@ -390,8 +402,8 @@ fn Row.split_block(edit self, position: Int) {
   (start, Entry { id, .. }) = @entry_at(position)
   if start == position { return }
 
-  tail = @blocks.slots[id].split_off(edit @forest, position)
-  @size -= tail.size()
+  tail = @blocks.slots[id].split_off(edit @forest, position - start)
+  @size -= tail.size
   @enter(start, id, proof_only((old self).layout()), proof_only(tail.trie))
   @add(position, tail)
   prove identical(@plain, old @plain)
@@ -414,7 +426,7 @@ fn Row.take_blocks(edit self, start: Int, limit: Int, batch: Int) -> Sorted {
   }
 
   var singles = block.into_singles()
-  while singles.size < min(limit - start, batch) and @block_at(start).trie is none {
+  while singles.size < min(limit - start, batch) and @block_at(start).1.trie is none {
     spec end = start + singles.size
 
     invariant start < end <= limit, @has_lost(old self, start, end)
@@ -442,7 +454,7 @@ fn Row.batch_size(self) -> Int {
 fn Row.take_block(edit self, start: Int) -> Block<T> {
   proved require @is_valid(), 0 <= start < @size, @has_edge(start)
   claim (old self).layout().has_block(start, result),
-    @has_lost(old self, start, start + result.size())
+    @has_lost(old self, start, start + result.size)
   claim @is_spare(result.trie), identical(@forest, old @forest), @work == old @work
 
   spec index = @layout().index_at(start)
@@ -463,21 +475,21 @@ fn Row.add_singles(edit self, start: Int, take items: List<Item<T>>) {
 
   while not items.is_empty() {
     kept = (items.size - 1).round_down(@singles_limit)
-    @add(start, Block.of_singles(start + kept, items.split_off(kept)))
+    @add(start, Block.of_singles(items.split_off(kept)))
   }
 }
 
 // Adds a block where another starts, or at the end. The later ones move up.
 fn Row.add(edit self, start: Int, take block: Block<T>) {
   proved require @is_valid(), @has_edge(start), block.is_in(@forest), @is_spare(block.trie)
-  proved require @size + block.size() <= tries.max_size
+  proved require @size + block.size <= tries.max_size
   claim @has_spliced(old self, start, start, block.items), @work == old @work
   claim @layout().has_block(start, block)
 
   spec index = @layout().index_at(start)
   @order = proof_only(@order[..index] + [block] + @order[index..])
   @plain = proof_only(items_in(@order))
-  @size += block.size()
+  @size += block.size
   id = @blocks.add(block)
   @directory.apply(start, :insert(@entry_for(id)))
 }
@@ -520,7 +532,7 @@ inline fn Row.entry_for(self, id: u32) -> Entry {
   claim result.id == id, is_entry_for(result, @blocks.slots[id])
 
   block = @blocks.slots[id]
-  Entry { size: u32(block.size()), id, total: block.whole_total(), outline: block.outline() }
+  Entry { size: u32(block.size), id, total: block.whole_total(), outline: block.outline() }
 }
 
 // Returns where the block that has a position starts, and its entry.
@@ -531,9 +543,20 @@ inline fn Row.entry_at(self, position: Int) -> (Int, Entry) {
   @directory.find(position)
 }
 
-fn Row.block_at(self, position: Int) -> read Block<T> {
+// The same, with the block itself.
+fn Row.block_at(self, position: Int) -> (Int, read Block<T>) {
   proved require @is_valid(), 0 <= position < @size
-  claim @layout().has_block(@span(position).0, result)
+  claim @layout().has_block(result.0, result.1), result.0 <= position < result.0 + result.1.size
 
-  @blocks.slots[@entry_at(position).1.id]
+  (start, entry) = @entry_at(position)
+  (start, @blocks.slots[entry.id])
+}
+
+// Returns where the block that has a position starts and ends.
+fn Row.block_range(self, position: Int) -> (Int, Int) {
+  proved require @is_valid(), 0 <= position < @size
+  claim result == @span(position), 0 <= result.0 <= position < result.1 <= @size
+
+  (start, entry) = @entry_at(position)
+  (start, start + entry.size)
 }

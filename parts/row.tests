@@ -36,15 +36,15 @@ fn step(edit row: Row<Int>, pattern: Pattern, turn: Int, spread: Int, edit rng: 
 fn checked_sizes(row: Row<Int>) -> List<Int> {
   var sizes = List<Int>(), at = 0
   while at < row.size {
-    block = row.block_at(at)
+    block = row.block_at(at).1
     if block.trie is none {
-      expect block.size() <= scaled.block_singles
+      expect block.size <= scaled.block_singles
     } else {
       expect block.stretch_count() <= scaled.block_parts + 1
     }
 
-    sizes.push(block.size())
-    at = block.end
+    sizes.push(block.size)
+    at += block.size
   }
 
   sizes
@@ -83,7 +83,7 @@ fn longest_gather(take row: Row<Int>) -> Int {
   batch = row.batch_size()
   var longest = 0
   while row.size > 0 {
-    is_singles = row.block_at(0).trie is none
+    is_singles = row.block_at(0).1.trie is none
     size = row.take_blocks(0, row.size, batch).trie.size()
     if is_singles { longest = max(longest, size) }
   }

@@ -6,7 +6,7 @@ pub spec fn Row.is_valid(self) -> Bool { @layout().is_sound() and @size == @plai
 
 // Whether a position is in the same stretch as the one before it.
 pub spec fn Row.is_joined(self, position: Int) -> Bool {
-  @view(position) is some(cell) and cell.block.is_joined(cell.block.start + cell.offset)
+  @view(position) is some(cell) and cell.block.is_joined(cell.offset)
 }
 
 pub spec fn Row.is_one_stretch(self, start: Int, end: Int) -> Bool {
@@ -47,13 +47,13 @@ spec fn Layout.is_packed_at(self, position: Int, limit: Int) -> Bool {
   opaque
   earlier = @view(position - 1) else return true
   later = @view(position) else return true
-  later.offset > 0 or earlier.block.items.size + later.block.items.size > limit
+  later.offset > 0 or earlier.block.size + later.block.size > limit
 }
 
 // Where the block that has a position starts and ends.
 spec fn Row.span(self, position: Int) -> (Int, Int) {
   cell = @view(position) else return (position, position)
-  (position - cell.offset, position - cell.offset + cell.block.items.size)
+  (position - cell.offset, position - cell.offset + cell.block.size)
 }
 
 // Whether the blocks outside a range start and end where they did.
@@ -162,8 +162,8 @@ spec fn view_in<T: Owned>(order: [Block<T>], position: Int) -> Cell<T>? {
   opaque
   block = try order.first()
   if position < 0 { return none }
-  if position < block.items.size { return Cell { block, offset: position } }
-  view_in(order[1..], position - block.items.size)
+  if position < block.size { return Cell { block, offset: position } }
+  view_in(order[1..], position - block.size)
 }
 
 spec fn items_in<T: Owned>(order: [Block<T>]) -> [Item<T>] {
@@ -175,7 +175,7 @@ spec fn Layout.index_at(self, position: Int) -> Int { rank(@directory.entries(),
 
 // Whether a block starts at a position, along with all that follows from that.
 spec fn Layout.has_block(self, start: Int, block: Block<T>) -> Bool {
-  end = start + block.items.size
+  end = start + block.size
   block.is_in(@forest)
     and 0 <= start < end <= @plain.size
     and identical(block.items, @plain[start..end])
@@ -255,7 +255,7 @@ spec fn Layout.are_apart(self, index: Int, other: Int) -> Bool {
 }
 
 spec fn is_entry_for<T: Owned>(entry: Entry, block: Block<T>) -> Bool {
-  entry.size == block.items.size
+  entry.size == block.size
     and entry.total == key_total(block.items)
     and entry.outline == outline_for(block.items)
 }
@@ -290,7 +290,7 @@ spec fn Layout.differs_in(self, before: Layout<T>, start: Int, id: u32, spare: T
   @blocks.is_valid()
     and @blocks.same_but(before.blocks, id)
     and block.is_in(@forest)
-    and block.items.size <= was.items.size
+    and block.size <= was.size
     and @forest.trades(before.forest, (was.trie, none), (block.trie, spare))
 }
 
@@ -311,6 +311,6 @@ spec fn Layout.has_entered(self, before: Layout<T>, start: Int, id: u32, spare: 
   block = @blocks.slots.get(id) else return false
   @is_sound()
     and @is_spare(spare)
-    and @has_spliced(before, start, start + was.items.size, block.items)
+    and @has_spliced(before, start, start + was.size, block.items)
     and @has_block(start, block)
 }

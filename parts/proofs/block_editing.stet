@@ -11,17 +11,19 @@ spec fn Block.is_inside_part(self, index: Int, position: Int) -> Bool {
   0 <= index < @parts.size and @parts[index].start < position < @parts[index].end
 }
 
-spec fn Part.is_moved(self, was: Part, fewer: Int) -> Bool {
-  @dealt_before == was.dealt_before - fewer and self == Part { ..was, dealt_before: @dealt_before }
+spec fn Part.is_moved(self, was: Part, positions: Int, dealt: Int) -> Bool {
+  @start == was.start - positions
+    and @end == was.end - positions
+    and @dealt_before == was.dealt_before - dealt
+    and @direction == was.direction
+    and @outline == was.outline
 }
 
 proof fn joins_facts<T: Owned>(block: Block<T>) {
   require block.is_valid()
   claim block.has_sound_joins()
   claim if block.trie is none {
-    every position: Int {
-      block.is_joined(position) == block.joins.has(position - block.start)
-    }
+    every position: Int { block.is_joined(position) == block.joins.has(position) }
   }
 }
 
@@ -60,13 +62,13 @@ proof fn trie_totals<T: Owned>(forest: Forest<T>, trie: Trie?) {
 
 // Only the part that has a position can lie across it.
 proof fn parts_around<T: Owned>(block: Block<T>, position: Int) {
-  require block.is_valid(), block.start <= position <= block.end
-  claim if position == block.end or block.part_at(position).start == position {
+  require block.is_valid(), 0 <= position <= block.size
+  claim if position == block.size or block.part_at(position).start == position {
     block.is_split_from(block, position)
   }
 
-  if position < block.end and block.part_at(position).start != position { return }
-  prove every at in block.start..block.end {
+  if position < block.size and block.part_at(position).start != position { return }
+  prove every at in 0..block.size {
     not block.part_at(at).start < position < block.part_at(at).end
   } by {
     if block.part_at(at).start < position < block.part_at(at).end {
@@ -77,10 +79,8 @@ proof fn parts_around<T: Owned>(block: Block<T>, position: Int) {
 
 // Whether a cover starts with all that another has before a part, and has no trie if that has none.
 spec fn Cover.starts_like(self, was: Cover<T>, next: Part) -> Bool {
-  (shown, dealt, singles) =
-    (next.start - was.start, Int(next.dealt_before), was.singles_before(next))
+  (shown, dealt, singles) = (Int(next.start), Int(next.dealt_before), was.singles_before(next))
   was.has_room_for(next)
-    and @start == was.start
     and (was.deal.size > 0 or @deal.size == 0)
     and shown <= @items.size
     and identical(@items[..shown], was.items[..shown])
@@ -92,8 +92,7 @@ spec fn Cover.starts_like(self, was: Cover<T>, next: Part) -> Bool {
 
 // The same, for ending with all that it has after some items, of which so many were dealt.
 spec fn Cover.ends_like(self, was: Cover<T>, shown: Int, dealt: Int) -> Bool {
-  @start + @items.size == was.start + was.items.size
-    and (was.deal.size > 0 or @deal.size == 0)
+  (was.deal.size > 0 or @deal.size == 0)
     and @items.size == @deal.size + @singles.size
     and was.items.size == was.deal.size + was.singles.size
     and ends_with(@items, was.items, shown)
@@ -121,13 +120,7 @@ proof fn earlier_part_holds<T: Owned>(block: Block<T>, now: Cover<T>, earlier: I
   (was, part, next) = (block.cover(), block.parts[earlier], block.parts[index])
   part_facts(block, earlier)
   edges_rise(block, earlier + 1, index)
-  same_head(
-    now.items,
-    was.items,
-    next.start - was.start,
-    part.start - was.start,
-    part.end - was.start,
-  )
+  same_head(now.items, was.items, Int(next.start), part.start, part.end)
 }
 
 proof fn later_part_holds<T: Owned>(
@@ -138,8 +131,12 @@ proof fn later_part_holds<T: Owned>(
   moved: Part,
 ) {
   require block.is_valid(), 0 <= index <= later < block.parts.size
-  require now.ends_like(block.cover(), block.edge(index) - block.start, block.dealt_at(index))
-  require moved.is_moved(block.parts[later], block.held.size - now.deal.size)
+  require now.ends_like(block.cover(), block.edge(index), block.dealt_at(index))
+  require moved.is_moved(
+    block.parts[later],
+    block.size - now.items.size,
+    block.held.size - now.deal.size,
+  )
   claim now.holds(moved)
 
   part_facts(block, later)
@@ -154,18 +151,18 @@ proof fn part_changed<T: Owned>(before: Block<T>, after: Block<T>, index: Int) {
   spec part = after.parts[index]
   spec fewer = before.held.size - after.held.size
 
-  require after.start == before.start,
-    after.end == before.end,
-    after.has_totals(),
-    after.has_sound_joins()
+  require after.size == before.size, after.has_totals(), after.has_sound_joins()
   require every i in 0..index { after.parts[i] == before.parts[i] }
-  require every i in index + 1..after.parts.size { after.parts[i].is_moved(before.parts[i], fewer) }
+  require every i in index + 1..after.parts.size {
+    after.parts[i].is_moved(before.parts[i], 0, fewer)
+  }
+
   require part.start == was.start,
     part.end == was.end,
     part.dealt_before == was.dealt_before,
     part.dealt_through() == was.dealt_through() - fewer
   require after.cover().holds(part), after.cover().starts_like(before.cover(), was)
-  require after.cover().ends_like(before.cover(), was.end - before.start, was.dealt_through())
+  require after.cover().ends_like(before.cover(), was.end, was.dealt_through())
 
   claim after.is_valid()
 
@@ -221,7 +218,7 @@ proof fn part_split<T: Owned>(before: Block<T>, after: Block<T>, index: Int, pos
 
   prove after.is_valid()
 
-  prove every at in after.start..after.end {
+  prove every at in 0..after.size {
     (part, was) = (after.part_at(at), before.part_at(at))
     part.direction == was.direction
       and part.start == (if was.start < position <= at { position } else { Int(was.start) })
@@ -240,7 +237,7 @@ proof fn singles_split<T: Owned>(block: Block<T>, index: Int, position: Int) {
     block.parts[index].direction is none
 
   spec part = block.parts[index]
-  spec skipped = block.start + part.dealt_before
+  spec skipped = part.dealt_before
   claim block.has_totals(), block.cover().has_room_for(part)
   claim block.cover().holds(Part {
     ..part,
@@ -300,14 +297,14 @@ proof fn stretch_split<T: Owned>(block: Block<T>, index: Int, position: Int) {
   spec head = Part {
     ..part,
     end: u32(position),
-    outline: Outline.sorted(part.outline.first, block.items[position - 1 - block.start].key),
+    outline: Outline.sorted(part.outline.first, block.items[position - 1].key),
   }
 
   spec tail = Part {
     ..part,
     start: u32(position),
     dealt_before: u32(part.dealt_before + position - part.start),
-    outline: Outline.sorted(block.items[position - block.start].key, part.outline.last),
+    outline: Outline.sorted(block.items[position].key, part.outline.last),
   }
 
   claim block.has_totals(),
@@ -376,13 +373,7 @@ proof fn stretch_turned<T: Owned>(
   orders.turned_key(shown, other, direction, 0)
   orders.turned_key(shown, other, direction, shown.size - 1)
   outlines.outline_in_order(sorted(shown, direction), direction)
-  splice_facts(
-    before.items,
-    after.items,
-    was.start - before.start,
-    shown.size,
-    sorted(shown, direction),
-  )
+  splice_facts(before.items, after.items, was.start, shown.size, sorted(shown, direction))
   prove after.cover().holds(part)
   part_changed(before, after, index)
   joined_in_part(after, index)
@@ -431,11 +422,11 @@ proof fn singles_changed<T: Owned>(
 ) {
   require before.is_valid(),
     before.is_among_singles(position, position + added.size),
-    position + added.size <= before.end
+    position + added.size <= before.size
 
   spec index = before.index_at(position)
   spec was = before.part_at(position)
-  spec skipped = before.start + was.dealt_before
+  spec skipped = was.dealt_before
 
   require 0 <= index < before.parts.size,
     0 <= was.start - skipped <= position - skipped,
@@ -462,14 +453,7 @@ proof fn singles_changed<T: Owned>(
 
   part_facts(before, index)
   range_facts(before, was, position, position + added.size)
-  splice_inside(
-    before.items,
-    after.items,
-    position - before.start,
-    added,
-    was.start - before.start,
-    was.end - before.start,
-  )
+  splice_inside(before.items, after.items, position, added, was.start, was.end)
   splice_inside(
     before.singles,
     after.singles,
@@ -487,14 +471,14 @@ proof fn singles_changed<T: Owned>(
 
 proof fn tie_exchanged<T: Owned>(before: Block<T>, after: Block<T>, position: Int, item: Item<T>) {
   require before.is_valid(),
-    before.start <= position < before.end,
+    0 <= position < before.size,
     before.part_at(position).direction is not none
 
   spec rank = before.rank_at(position)
 
   require 0 <= rank < before.held.size,
     item.key == before.held[rank].key,
-    item.key == before.items[position - before.start].key
+    item.key == before.items[position].key
   require after.shows_at(before, position, [item]),
     identical(after.held, before.held[..rank] + [item] + before.held[rank + 1..])
   require identical(sorted(after.held, :ascending), after.held),
@@ -517,14 +501,7 @@ proof fn tie_exchanged<T: Owned>(before: Block<T>, after: Block<T>, position: In
   orders.sorted_spliced(before.held, :ascending, before.dealt, rank, [item])
   prove part.dealt_before <= at < part.dealt_through()
   splice_inside(was.deal, now.deal, at, [item], part.dealt_before, part.dealt_through())
-  splice_inside(
-    was.items,
-    now.items,
-    position - before.start,
-    [item],
-    part.start - before.start,
-    part.end - before.start,
-  )
+  splice_inside(was.items, now.items, position, [item], part.start, part.end)
   orders.sorted_in_order(before.held, before.dealt)
   slice_in_order(was.deal, part.dealt_before, part.dealt_through(), before.dealt)
   prove was.drawn_by(part)[at - part.dealt_before].key == item.key
@@ -555,7 +532,7 @@ spec fn is_dealt_at<T: Owned>(held: [Item<T>], dealt: Direction, rank: Int, inde
 proof fn dealt_without<T: Owned>(block: Block<T>, position: Int) {
   require block.is_valid(),
     block.is_in_stretch_as_dealt(position, position + 1),
-    position < block.end
+    position < block.size
 
   spec part = block.part_at(position)
   spec direction = part.direction else block.dealt
@@ -608,12 +585,12 @@ proof fn single_made<T: Owned>(
   require after.parts[index]
     == Part { ..was, direction: none, outline: Outline.sorted(item.key, item.key) }
   require every i in 0..index { after.parts[i] == before.parts[i] }
-  require every i in index + 1..after.parts.size { after.parts[i].is_moved(before.parts[i], 1) }
+  require every i in index + 1..after.parts.size { after.parts[i].is_moved(before.parts[i], 0, 1) }
 
   claim after.is_valid()
 
   part_facts(before, index)
-  splice_facts(before.items, after.items, was.start - before.start, 1, [item])
+  splice_facts(before.items, after.items, was.start, 1, [item])
   splice_facts(before.singles, after.singles, at, 0, [item])
   splice_facts(before.cover().deal, after.cover().deal, was.dealt_before, 1, [])
   prove after.cover().holds(after.parts[index])
@@ -622,11 +599,11 @@ proof fn single_made<T: Owned>(
 }
 
 // Whether the trie and the totals of a piece of a block go with its items.
-spec fn Block.is_piece_of(self, whole: Block<T>) -> Bool {
+spec fn Block.is_piece_of(self, whole: Block<T>, start: Int) -> Bool {
   @dealt == whole.dealt
     and @has_sound_joins()
     and @singles_total == key_total(@singles)
-    and identical(@items, whole.slice(@start, @end))
+    and identical(@items, whole.slice(start, start + @size))
     and identical(sorted(@held, :ascending), @held)
     and if @trie is some(trie) {
       trie.size() == @held.size > 0 and trie.tally.total() == key_total(@held)
@@ -636,9 +613,8 @@ spec fn Block.is_piece_of(self, whole: Block<T>) -> Bool {
 }
 
 proof fn head_is_valid<T: Owned>(whole: Block<T>, head: Block<T>, index: Int) {
-  require whole.is_valid(), 0 <= index < whole.parts.size, head.is_piece_of(whole)
-  require whole.start == head.start < head.end == whole.edge(index),
-    head.parts == whole.parts[..index]
+  require whole.is_valid(), 0 <= index < whole.parts.size, head.is_piece_of(whole, 0)
+  require 0 < head.size == whole.edge(index), head.parts == whole.parts[..index]
   require whole.cover().has_room_for(whole.parts[index]),
     identical(head.singles, whole.singles[..whole.singles_at(index)])
   require identical(head.cover().deal, whole.cover().deal[..whole.dealt_at(index)])
@@ -650,12 +626,12 @@ proof fn head_is_valid<T: Owned>(whole: Block<T>, head: Block<T>, index: Int) {
 }
 
 proof fn tail_is_valid<T: Owned>(whole: Block<T>, tail: Block<T>, index: Int) {
-  require whole.is_valid(), 0 <= index < whole.parts.size, tail.is_piece_of(whole)
-  require tail.start == whole.edge(index),
-    tail.end == whole.end,
-    tail.parts.size == whole.parts.size - index
+  require whole.is_valid(),
+    0 <= index < whole.parts.size,
+    tail.is_piece_of(whole, whole.edge(index))
+  require tail.size == whole.size - whole.edge(index), tail.parts.size == whole.parts.size - index
   require every i in 0..tail.parts.size {
-    tail.parts[i].is_moved(whole.parts[index + i], whole.dealt_at(index))
+    tail.parts[i].is_moved(whole.parts[index + i], whole.edge(index), whole.dealt_at(index))
   }
 
   require whole.cover().has_room_for(whole.parts[index]),
@@ -670,7 +646,7 @@ proof fn tail_is_valid<T: Owned>(whole: Block<T>, tail: Block<T>, index: Int) {
 
 spec fn Block.has_reached(self, index: Int) -> Bool {
   0 <= index <= @parts.size
-    and @start <= @edge(index) <= @end
+    and 0 <= @edge(index) <= @size
     and @dealt_at(index) <= @held.size
     and 0 <= @singles_at(index) <= @singles.size
 }
@@ -678,7 +654,7 @@ spec fn Block.has_reached(self, index: Int) -> Bool {
 // What the first few parts show, followed by the rest of the deal.
 spec fn Block.mixed(self, index: Int) -> [Item<T>] {
   opaque
-  @slice(@start, @edge(index)) + sorted(@held, @dealt)[min(@dealt_at(index), @held.size)..]
+  @slice(0, @edge(index)) + sorted(@held, @dealt)[min(@dealt_at(index), @held.size)..]
 }
 
 proof fn mixed_ends<T: Owned>(block: Block<T>) {
@@ -691,8 +667,8 @@ proof fn mixed_step<T: Owned>(block: Block<T>, index: Int) {
   require block.is_valid(), block.trie is not none, 0 <= index < block.parts.size
 
   spec part = block.parts[index]
-  spec from = part.start - block.start
-  spec to = part.end - block.start
+  spec from = part.start
+  spec to = part.end
   spec mixed = block.mixed(index)
   claim block.has_reached(index + 1),
     block.edge(index + 1) == part.end,
@@ -728,7 +704,7 @@ proof fn singles_are_all<T: Owned>(block: Block<T>) {
   claim identical(block.singles, block.items)
 
   prove every i in 0..block.items.size { identical(block.singles[i], block.items[i]) } by {
-    position = block.start + i
+    position = i
     range_facts(block, block.part_at(position), position, position + 1)
   }
 }
@@ -745,8 +721,7 @@ proof fn stretch_passed<T: Owned>(block: Block<T>, index: Int) {
   )
 
   (part, mixed) = (block.parts[index], block.mixed(index))
-  (from, to, direction) =
-    (part.start - block.start, part.end - block.start, part.direction else block.dealt)
+  (from, to, direction) = (part.start, part.end, part.direction else block.dealt)
   mixed_step(block, index)
   orders.sorted_again(mixed[from..to], direction, :ascending)
   orders.sorted_between(
@@ -840,8 +815,7 @@ proof fn single_passed<T: Owned>(block: Block<T>, index: Int, item: Item<T>, sea
   )
 
   (part, key) = (block.parts[index], item.key)
-  (front, back) =
-    (block.slice(block.start, part.start), sorted(block.held, block.dealt)[part.dealt_before..])
+  (front, back) = (block.slice(0, part.start), sorted(block.held, block.dealt)[part.dealt_before..])
   part_facts(block, index)
   mixed_step(block, index)
   prove identical(block.mixed(index), front + back)
@@ -869,7 +843,7 @@ proof fn counts_at<T: Owned>(block: Block<T>, index: Int, key: Int) {
 
   spec singles = singles_below(block.parts[..index + 1], index, key)
   claim size <= deal.size, 0 <= all <= deal.size, count_below(deal[size..], key) == all - dealt
-  claim count_below(block.slice(block.start, block.edge(index)), key) == dealt + singles
+  claim count_below(block.slice(0, block.edge(index)), key) == dealt + singles
   claim count_below(sorted(block.mixed(index), :ascending), key) == all + singles
 
   drawn_before(block, index, key)

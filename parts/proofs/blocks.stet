@@ -3,10 +3,7 @@ part of blocks
 
 proof fn block_facts<T: Owned>(block: Block<T>) {
   require block.is_valid()
-  claim block.has_totals(),
-    block.parts.size > 0,
-    block.edge(0) == block.start,
-    block.dealt_at(0) == 0
+  claim block.has_totals(), block.parts.size > 0, block.edge(0) == 0, block.dealt_at(0) == 0
 }
 
 proof fn part_facts<T: Owned>(block: Block<T>, index: Int) {
@@ -50,7 +47,7 @@ proof fn index_is<T: Owned>(block: Block<T>, index: Int, position: Int) {
 }
 
 proof fn position_facts<T: Owned>(block: Block<T>, position: Int) {
-  require block.is_valid(), block.start <= position < block.end
+  require block.is_valid(), 0 <= position < block.size
 
   spec index = block.index_at(position)
   claim 0 <= index < block.parts.size, block.parts[index].start <= position < block.parts[index].end
@@ -78,7 +75,7 @@ proof fn stretch_facts<T: Owned>(block: Block<T>, index: Int, direction: Directi
 
 // The parts at the two ends of a range.
 proof fn ends_facts<T: Owned>(block: Block<T>, start: Int, end: Int) {
-  require block.is_valid(), block.start <= start < end <= block.end
+  require block.is_valid(), 0 <= start < end <= block.size
 
   spec first = block.part_at(start)
   spec last = block.part_at(end - 1)
@@ -91,8 +88,8 @@ proof fn ends_facts<T: Owned>(block: Block<T>, start: Int, end: Int) {
     first.end <= last.start and next <= block.index_at(end - 1)
   }
 
-  claim block.items.get(first.end - 1 - block.start)?.key == first.outline.last
-  claim block.items.get(last.start - block.start)?.key == last.outline.first
+  claim block.items.get(first.end - 1)?.key == first.outline.last
+  claim block.items.get(last.start)?.key == last.outline.first
 
   (i, j) = (block.index_at(start), block.index_at(end - 1))
   position_facts(block, start)
@@ -104,7 +101,7 @@ proof fn ends_facts<T: Owned>(block: Block<T>, start: Int, end: Int) {
 proof fn range_facts<T: Owned>(block: Block<T>, part: Part, start: Int, end: Int) {
   require block.is_valid(), block.is_in_part(part, start, end)
 
-  spec skipped = block.start + part.dealt_before
+  spec skipped = part.dealt_before
   claim block.has_totals(), block.cover().has_room_for(part), part.start <= start
   claim identical(
     block.slice(start, end),
@@ -157,23 +154,18 @@ proof fn parts_outline<T: Owned>(block: Block<T>, count: Int) {
   require block.is_valid(), 0 < count <= block.parts.size
   decreases count
   claim chained(block.parts.map(part => part.outline)[..count])
-    == outline_for(block.slice(block.start, block.edge(count)))
+    == outline_for(block.slice(0, block.edge(count)))
 
   if count == 1 { return }
   parts_outline(block, count - 1)
-  outlines.outline_in_parts(
-    block.items,
-    0,
-    block.edge(count - 1) - block.start,
-    block.edge(count) - block.start,
-  )
+  outlines.outline_in_parts(block.items, 0, block.edge(count - 1), block.edge(count))
 }
 
 // The first few parts have the same keys as they draw from the deal and from the singles.
 proof fn drawn_before<T: Owned>(block: Block<T>, index: Int, key: Int) {
   require block.is_valid(), 0 <= index <= block.parts.size
 
-  spec shown = block.items[0..block.edge(index) - block.start]
+  spec shown = block.items[0..block.edge(index)]
   spec dealt = sorted(block.held, block.dealt)[0..block.dealt_at(index)]
   spec singles = block.singles[0..block.singles_at(index)]
 
@@ -189,7 +181,7 @@ proof fn drawn_before<T: Owned>(block: Block<T>, index: Int, key: Int) {
   (part, cover) = (block.parts[index - 1], block.cover())
   drawn_before(block, index - 1, key)
   part_facts(block, index - 1)
-  keys_in_parts(block.items, part.start - block.start, part.end - block.start, key)
+  keys_in_parts(block.items, part.start, part.end, key)
   keys_in_parts(cover.deal, part.dealt_before, part.dealt_through(), key)
   keys_in_parts(block.singles, cover.singles_before(part), cover.singles_through(part), key)
   if part.direction is some(direction) {
@@ -246,8 +238,8 @@ proof fn part_extremes<T: Owned>(block: Block<T>, index: Int) {
   require block.is_valid(), block.trie is not none, 0 <= index < block.parts.size
 
   spec outline = block.parts[index].outline
-  spec before = block.slice(block.start, block.edge(index))
-  spec through = block.slice(block.start, block.edge(index + 1))
+  spec before = block.slice(0, block.edge(index))
+  spec through = block.slice(0, block.edge(index + 1))
   claim lowest_key(through) == min(
     if index == 0 { Int.max_value() } else { lowest_key(before) },
     min(outline.first, outline.last),
@@ -273,8 +265,8 @@ proof fn one_part<T: Owned>(block: Block<T>) {
 
   spec part = block.parts[0]
 
-  require part.start == block.start,
-    part.end == block.end,
+  require part.start == 0,
+    part.end == block.size,
     part.dealt_before == 0,
     part.outline == outline_for(block.items)
   require if block.trie is none {
@@ -287,9 +279,9 @@ proof fn one_part<T: Owned>(block: Block<T>) {
     if block.joins.has(index) { block.trie is none and 0 < index < block.singles.size }
   }
 
-  claim block.is_valid(), block.is_among_singles(block.start, block.end) == (block.trie is none)
-  claim every position in block.start + 1..block.end {
-    block.is_joined(position) == (block.trie is not none or block.joins.has(position - block.start))
+  claim block.is_valid(), block.is_among_singles(0, block.size) == (block.trie is none)
+  claim every position in 1..block.size {
+    block.is_joined(position) == (block.trie is not none or block.joins.has(position))
   }
 
   orders.sorted_again(block.held, block.dealt, block.dealt)

@@ -29,15 +29,19 @@ proof fn spares_traded<T: Owned>(
 // A change to some of a block's items is the same change to the plain list.
 proof fn spliced_in_block<T: Owned>(
   plain: [Item<T>],
+  start: Int,
   was: Block<T>,
   block: Block<T>,
   position: Int,
   added: [Item<T>],
 ) {
-  require 0 <= was.start <= position, position + added.size <= was.end <= plain.size
-  require identical(was.items, plain[was.start..was.end]), block.shows_at(was, position, added)
+  spec end = start + was.size
+
+  require 0 <= start <= position, position + added.size <= end <= plain.size
+  require identical(was.items, plain[start..end]), block.shows_at(was, position - start, added)
+
   claim identical(
-    plain[..block.start] + block.items + plain[block.end..],
+    plain[..start] + block.items + plain[end..],
     plain[..position] + added + plain[position + added.size..],
   )
 }
