@@ -1,4 +1,5 @@
-// A list in which any range can be sorted up or down, again and again, at low amortized cost.
+// A list in which any range can be sorted up or down, again and again, at low amortized cost, and
+// whose items can come and go as cheaply.
 //
 // Positions count from 0, and a range includes its start but not its end, as a slice does.
 
@@ -30,6 +31,15 @@ pub data NoSuchPosition { position: Int, size: Int }
 
 NoSuchPosition is Shown {
   fn text(self) -> Text { "{@position} isn't a position in a list of size {@size}" }
+}
+
+// Adding this many items to a list of this size would take it past `max_size`.
+pub data TooManyItems { added: Int, size: Int }
+
+TooManyItems is Shown {
+  fn text(self) -> Text {
+    "a list of size {@size} has no room for {@added} more, as the limit is {max_size}"
+  }
 }
 
 pub type SortableList<T: Owned> { row: Row<T> }
@@ -107,6 +117,29 @@ pub fn SortableList.replace(edit self, position: Int, take item: Item<T>) -> ign
   if not 0 <= position < @size() { fail NoSuchPosition { position, size: @size() } }
 
   @row.replace(position, item)
+}
+
+// Puts items at a position, in the order given, and moves the later ones up. The position may be
+// the list's size, which appends them.
+pub fn SortableList.insert(edit self, position: Int, take items: List<Item<T>>)
+    fails NoSuchPosition | TooManyItems {
+  spec was = (old self).plain()
+  spec count = old items.size
+  claim if not 0 <= position <= was.size {
+    fails NoSuchPosition
+  } else if was.size + count > 1 << 31 {
+    fails TooManyItems
+  } else {
+    succeeds and identical(@plain(), was[..position] + items + was[position..])
+  }
+
+  claim if fails or count == 0 { identical(self, old self) }
+  claim @work().merges == (old self).work().merges, @work().splits <= (old self).work().splits + 1
+
+  if not 0 <= position <= @size() { fail NoSuchPosition { position, size: @size() } }
+  if items.size > max_size - @size() { fail TooManyItems { added: items.size, size: @size() } }
+
+  if not items.is_empty() { @row.insert(position, items) }
 }
 
 // Sorts a range by key. In either direction, items with equal keys keep the order that they had.

@@ -120,6 +120,41 @@ test "values that can't be copied are moved along with their keys" {
   expect list.get(0)?.value.holder == "new" and list.get(998)?.value.holder == "999"
 }
 
+// Reads items such as "5a", which has the key 5 and the value "a".
+fn rows(text: Str) -> List<Item<Text>> {
+  text.words().map(word => Item<Text> {
+    key: word[..word.size - 1].to_int() else panic("it starts with a key"),
+    value: word[word.size - 1..],
+  })
+}
+
+fn expect_rows(list: SortableList<Text>, text: Str, splits: Int, merges: Int) {
+  expect list.items(0, list.size()) == rows(text)
+  expect list.work() == Work { splits, merges }
+}
+
+test "an inserted item's place among its ties follows from where it stands" {
+  var list = SortableList.new(rows("5a 3b 5c 1d"))
+  list.sort(0, 4, :ascending)
+  expect_rows(list, "1d 3b 5a 5c", splits: 0, merges: 3)
+  list.insert(3, rows("5e 2f"))
+  expect_rows(list, "1d 3b 5a 5e 2f 5c", splits: 1, merges: 3)
+  expect list.size() == 6 and list.total(2, 5) == 12
+  expect list.is_sorted(0, 4, :ascending) and not list.is_sorted(0, 5, :ascending)
+  list.sort(0, 6, :descending)
+  expect_rows(list, "5a 5e 5c 3b 2f 1d", splits: 1, merges: 6)
+}
+
+test "inserting outside the list is refused, even with no items" {
+  position = each(-1, 4, Int.min_value(), Int.max_value())
+  refusal = NoSuchPosition { position, size: 3 }
+  var list = SortableList.new(rows("3a 1b 2c"))
+  list.sort(0, 3, :ascending)
+  expect list.insert(position, rows(each("", "7d"))) fails NoSuchPosition(e) and e == refusal
+  list.insert(1, [])
+  expect_rows(list, "1b 2c 3a", splits: 0, merges: 2)
+}
+
 test "a range that isn't in the list is refused" {
   (start, end) = each((-1, 2), (0, 4), (2, 1), (4, 4), (Int.min_value(), Int.max_value()))
   refusal = OutOfRange { start, end, size: 3 }
@@ -149,3 +184,6 @@ test "an empty list has one range" {
 
 expect "{OutOfRange { start: 2, end: 9, size: 5 }}" == "2..9 isn't a range in a list of size 5"
 expect "{NoSuchPosition { position: 5, size: 5 }}" == "5 isn't a position in a list of size 5"
+
+expect "{TooManyItems { added: 9, size: max_size - 8 }}"
+  == "a list of size 2147483640 has no room for 9 more, as the limit is 2147483648"

@@ -284,7 +284,7 @@ pub fn Row.replace(edit self, position: Int, take item: Item<T>) -> Item<T> {
   proved require @is_valid(), 0 <= position < @size
   claim @is_valid(), identical(result, (old @plain)[position])
   claim identical(@plain, (old @plain)[..position] + [item] + (old @plain)[position + 1..])
-  claim @is_as_packed_as(old self)
+  claim @stays_packed(old self)
 
   (start, Entry { id, .. }) = @entry_at(position)
   offset = position - start
@@ -315,17 +315,30 @@ pub fn Row.replace(edit self, position: Int, take item: Item<T>) -> Item<T> {
   old_item
 }
 
+pub fn Row.insert(edit self, position: Int, take items: List<Item<T>>) {
+  proved require @is_valid(), 0 <= position <= @size, 0 < items.size <= tries.max_size - @size
+  claim @is_valid(), identical(@plain, (old @plain)[..position] + items + (old @plain)[position..])
+  claim @work.merges == old @work.merges, @work.splits <= old @work.splits + 1
+  claim @is_as_packed_as(old self)
+
+  (start, end) = if position < @size { @block_range(position) } else { (position, position) }
+  count = items.size
+  @cut(position)
+  @add_singles(position, items)
+  @pack(start, end + count)
+}
+
 // Packs any two blocks that meet in a range, or at its ends, if they fit in one block of singles.
 // A block costs some hundreds of bytes however short it is, so this is what limits the memory.
 fn Row.pack(edit self, start: Int, end: Int) {
   proved require @is_valid(), 0 <= start < end <= @size
-  claim @is_like(old self), @is_as_packed_as(old self)
+  claim @is_like(old self), @stays_packed(old self)
   claim every position in start..end + 1 { @is_packed_at(position) }
 
   var (earlier, at) = @block_range(max(start - 1, 0))
   proof packed_in_block(self, earlier)
   while at <= end and at < @size {
-    invariant @is_like(old self), @is_as_packed_as(old self)
+    invariant @is_like(old self), @stays_packed(old self)
     invariant 0 <= earlier < at <= @size, @span(earlier) == (earlier, at)
 
     next = @block_range(at).1
@@ -339,7 +352,7 @@ fn Row.pack(edit self, start: Int, end: Int) {
 // Packs the block at `start` with the next one, which is at `position`.
 fn Row.pack_pair(edit self, start: Int, position: Int) {
   proved require @is_valid(), 0 <= start < position < @size, @span(start) == (start, position)
-  claim @is_like(old self), @is_as_packed_as(old self)
+  claim @is_like(old self), @stays_packed(old self)
   claim @span(start) == (start, (old self).span(position).1)
 
   earlier = @take_block(start)

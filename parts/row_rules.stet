@@ -34,6 +34,11 @@ pub spec fn Row.is_packed(self) -> Bool {
 }
 
 pub spec fn Row.is_as_packed_as(self, before: Row<T>) -> Bool {
+  @singles_limit == before.singles_limit and (@is_packed() or not before.is_packed())
+}
+
+// Whether it's packed at each position where it was before.
+pub spec fn Row.stays_packed(self, before: Row<T>) -> Bool {
   @singles_limit == before.singles_limit and every position: Int {
     if before.is_packed_at(position) { @is_packed_at(position) }
   }

@@ -64,15 +64,27 @@ fn Pair.apply(edit self, step: Step) {
   expect @list.work() == @work
 }
 
+fn Pair.insert(edit self, position: Int, keys: [Int]) {
+  items = List.filled_by(keys.size, at => Item<Int> { key: keys[at], value: @next_value + at })
+  @next_value += keys.size
+  @list.insert(position, items)
+  if keys.size > 0 { @make_edge(position) }
+  @is_edge.replace_range(position, position, List.filled(keys.size, true))
+  @plain.replace_range(position, position, items)
+  expect @list.work() == @work
+}
+
 // Counts the splits and merges that it takes to make a range one stretch.
 fn Pair.make_stretch(edit self, start: Int, end: Int) {
-  for edge in [start, end] {
-    if not @is_edge[edge] { @work.splits += 1 }
-    @is_edge[edge] = true
-  }
-
+  @make_edge(start)
+  @make_edge(end)
   @work.merges += @is_edge[start + 1..end].count(is_edge => is_edge)
   @is_edge[start + 1..end].fill(false)
+}
+
+fn Pair.make_edge(edit self, position: Int) {
+  if not @is_edge[position] { @work.splits += 1 }
+  @is_edge[position] = true
 }
 
 fn must_precede(a: Item<Int>, b: Item<Int>, direction: Direction) -> Bool {
@@ -236,5 +248,15 @@ test "it acts like a plain list, when every item of a stretch is replaced" {
   }
 
   pair.apply(:sort(1, u16(size), :ascending))
+  pair.compare_items()
+}
+
+test "it acts like a plain list, for any insertion into a stretch that's been partly turned" {
+  var pair = Pair.new([2, 1, 2, 0, 1], each(tiny, usual, unpacked))
+  pair.apply(:sort(0, 5, each(Direction.all)))
+  pair.apply(:sort(u16(each(0, 1)), 5, each(Direction.all)))
+  pair.insert(each(0..=5), [1, 2, 0].first_items(each(0..=3)))
+  pair.compare_every_range()
+  pair.apply(:sort(0, u16(pair.plain.size), each(Direction.all)))
   pair.compare_items()
 }

@@ -96,6 +96,6 @@ proof fn packed_by_joining<T: Owned>(before: Row<T>, after: Row<T>, start: Int, 
     before.span(start).1 <= end,
     before.span(end - 1).0 >= start
   require every position in start..end { after.span(position) == (start, end) }
-  claim after.is_as_packed_as(before),
+  claim after.stays_packed(before),
     every position in start + 1..end { after.is_packed_at(position) }
 }
