@@ -142,6 +142,27 @@ pub fn SortableList.insert(edit self, position: Int, take items: List<Item<T>>)
   if not items.is_empty() { @row.insert(position, items) }
 }
 
+// Takes a range out, and returns its items in the order that they had. The later ones move down.
+pub fn SortableList.remove(edit self, start: Int, end: Int) -> ignorable List<Item<T>>
+    fails OutOfRange {
+  spec was = (old self).plain()
+  claim succeeds == (0 <= start <= end <= was.size)
+  claim if succeeds {
+    identical(result, was[start..end]) and identical(@plain(), was[..start] + was[end..])
+  }
+
+  // Nothing is lost: putting the items back would give the list that it was.
+  claim if succeeds {
+    identical(@plain()[..start] + result + @plain()[start..], was)
+  }
+
+  claim if fails or start == end { identical(self, old self) }
+  claim @work().merges == (old self).work().merges, @work().splits <= (old self).work().splits + 2
+
+  @check_range(start, end)
+  if start == end { [] } else { @row.remove(start, end) }
+}
+
 // Sorts a range by key. In either direction, items with equal keys keep the order that they had.
 // A range that's already in order is left alone, with no splitting or merging.
 pub fn SortableList.sort(edit self, start: Int, end: Int, direction: Direction) fails OutOfRange {

@@ -145,6 +145,70 @@ test "an inserted item's place among its ties follows from where it stands" {
   expect_rows(list, "5a 5e 5c 3b 2f 1d", splits: 1, merges: 6)
 }
 
+test "removing from a stretch that runs down returns the items as they stood" {
+  var list = SortableList.new(rows("7a 4b 7c 7d 9e 4f"))
+  list.sort(0, 6, :descending)
+  expect_rows(list, "9e 7a 7c 7d 4b 4f", splits: 0, merges: 5)
+  expect list.remove(2, 5) == rows("7c 7d 4b")
+  expect_rows(list, "9e 7a 4f", splits: 2, merges: 5)
+  expect list.total(0, 3) == 20 and list.get(3) is none
+  list.sort(0, 3, :descending)
+  expect_rows(list, "9e 7a 4f", splits: 2, merges: 5)
+  list.sort(0, 3, :ascending)
+  expect_rows(list, "4f 7a 9e", splits: 2, merges: 6)
+}
+
+test "stretches that come to meet stay apart" {
+  var list = SortableList.new(rows("2a 1b 9c 4d 3e"))
+  list.sort(0, 3, :ascending)
+  list.sort(3, 5, :ascending)
+  expect_rows(list, "1b 2a 9c 3e 4d", splits: 0, merges: 3)
+  expect list.remove(2, 3) == rows("9c")
+  expect list.is_sorted(0, 4, :ascending)
+  expect_rows(list, "1b 2a 3e 4d", splits: 1, merges: 3)
+  list.insert(2, rows("2f"))
+  list.sort(0, 5, :ascending)
+  expect_rows(list, "1b 2a 2f 3e 4d", splits: 1, merges: 3)
+}
+
+test "a list can be filled, emptied and filled again, apart from its copy" {
+  var list = SortableList<Text>.new([])
+  list.insert(0, rows("2a -1b"))
+  list.insert(2, rows("2c"))
+  list.sort(0, 3, :descending)
+  expect_rows(list, "2a 2c -1b", splits: 0, merges: 2)
+  saved = list
+  expect list.remove(0, 3) == rows("2a 2c -1b")
+  expect list.size() == 0
+  list.insert(0, rows("8d"))
+  expect_rows(list, "8d", splits: 0, merges: 2)
+  expect_rows(saved, "2a 2c -1b", splits: 0, merges: 2)
+}
+
+test "a removal that's refused or empty splits nothing" {
+  (start, end) = each((2, 1), (1, 4), (4, 4))
+  var list = SortableList.new(rows("3a 1b 2c"))
+  list.sort(0, 3, :ascending)
+  expect list.remove(start, end) fails OutOfRange { .. }
+  expect list.remove(1, 1).is_empty()
+  expect_rows(list, "1b 2c 3a", splits: 0, merges: 2)
+}
+
+test "values that can't be copied come and go" {
+  ticket = Item { key: 5, value: Ticket { holder: "first" } }
+  var list = SortableList.new([ticket])
+  list.insert(1, List.filled_by(999, at => Item<Ticket> {
+    key: at % 10,
+    value: Ticket { holder: "{at}" },
+  }))
+
+  list.sort(0, 1000, :descending)
+  best = list.remove(0, 2)
+  list.insert(998, best)
+  expect list.remove(997, 1000).map(item => item.value.holder) == ["990", "9", "19"]
+  expect list.get(0)?.value.holder == "29"
+}
+
 test "inserting outside the list is refused, even with no items" {
   position = each(-1, 4, Int.min_value(), Int.max_value())
   refusal = NoSuchPosition { position, size: 3 }
@@ -161,6 +225,7 @@ test "a range that isn't in the list is refused" {
   var list = numbered([3, 2, 1])
   expect list.sort(start, end, :ascending) fails OutOfRange(e) and e == refusal
   expect list.items(start, end) fails OutOfRange(e) and e == refusal
+  expect list.remove(start, end) fails OutOfRange(e) and e == refusal
   expect list.total(start, end) fails OutOfRange(e) and e == refusal
   expect list.is_sorted(start, end, :ascending) fails OutOfRange(e) and e == refusal
   expect values(list) == [0, 1, 2]

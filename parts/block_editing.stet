@@ -377,7 +377,7 @@ pub fn pack<T: Owned>(
 }
 
 // Returns the items in the list's order, and which of them are joined.
-fn Block.into_items(take self, edit forest: Forest<T>) -> (List<Item<T>>, Joins) {
+pub fn Block.into_items(take self, edit forest: Forest<T>) -> (List<Item<T>>, Joins) {
   proved require @is_in(forest)
   claim forest.trades(old forest, (@trie, none), (none, none)), identical(result.0, @items)
   claim every index: Int { result.1.has(index) == @is_joined(index) }

@@ -328,12 +328,45 @@ pub fn Row.insert(edit self, position: Int, take items: List<Item<T>>) {
   @pack(start, end + count)
 }
 
+pub fn Row.remove(edit self, start: Int, end: Int) -> List<Item<T>> {
+  proved require @is_valid(), 0 <= start < end <= @size
+  claim @is_valid(), identical(@plain, (old @plain)[..start] + (old @plain)[end..])
+  claim identical(result, (old @plain)[start..end])
+  claim @work.merges == old @work.merges, @work.splits <= old @work.splits + 2
+  claim @is_as_packed_as(old self)
+
+  (changed_start, changed_end) = (@block_range(start).0, @block_range(end - 1).1)
+  @cut(start)
+  @cut(end)
+  removed = @take_items(start, end)
+  @pack(changed_start, changed_end - removed.size)
+  removed
+}
+
+// Takes all the blocks in a range out of the row, and returns their items.
+fn Row.take_items(edit self, start: Int, end: Int) -> List<Item<T>> {
+  proved require @can_take(start, end), start < end
+  claim @has_lost(old self, start, end), @work == old @work
+  claim identical(result, (old @plain)[start..end])
+
+  var taken = List<Item<T>>()
+  while start + taken.size < end {
+    block = @take_block(start)
+    (items, _) = block.into_items(edit @forest)
+    if taken.is_empty() { taken = items } else { taken.append(items) }
+  }
+
+  taken
+}
+
 // Packs any two blocks that meet in a range, or at its ends, if they fit in one block of singles.
 // A block costs some hundreds of bytes however short it is, so this is what limits the memory.
 fn Row.pack(edit self, start: Int, end: Int) {
-  proved require @is_valid(), 0 <= start < end <= @size
+  proved require @is_valid(), 0 <= start <= end <= @size
   claim @is_like(old self), @stays_packed(old self)
   claim every position in start..end + 1 { @is_packed_at(position) }
+
+  if @size == 0 { return }
 
   var (earlier, at) = @block_range(max(start - 1, 0))
   proof packed_in_block(self, earlier)

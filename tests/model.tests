@@ -74,6 +74,18 @@ fn Pair.insert(edit self, position: Int, keys: [Int]) {
   expect @list.work() == @work
 }
 
+fn Pair.remove(edit self, start: Int, end: Int) {
+  expect @list.remove(start, end) == @plain[start..end]
+  if start < end {
+    @make_edge(start)
+    @make_edge(end)
+  }
+
+  @is_edge.remove_range(start, end)
+  @plain.remove_range(start, end)
+  expect @list.work() == @work
+}
+
 // Counts the splits and merges that it takes to make a range one stretch.
 fn Pair.make_stretch(edit self, start: Int, end: Int) {
   @make_edge(start)
@@ -258,5 +270,52 @@ test "it acts like a plain list, for any insertion into a stretch that's been pa
   pair.insert(each(0..=5), [1, 2, 0].first_items(each(0..=3)))
   pair.compare_every_range()
   pair.apply(:sort(0, u16(pair.plain.size), each(Direction.all)))
+  pair.compare_items()
+}
+
+test "it acts like a plain list, for any removal from a stretch that's been partly turned" {
+  var pair = Pair.new([2, 1, 2, 0, 1, 1], each(tiny, usual, unpacked))
+  pair.apply(:sort(0, 6, each(Direction.all)))
+  pair.apply(:sort(u16(each(0, 1)), u16(each(5, 6)), each(Direction.all)))
+  start = each(0..=6)
+  pair.remove(start, each(start..=6))
+  pair.compare_every_range()
+  pair.apply(:sort(0, u16(pair.plain.size), each(Direction.all)))
+  pair.compare_items()
+}
+
+// The list starts empty, and is sometimes emptied again. Most steps fall near the one before.
+test "it acts like a plain list, as rows come and go" (seed: u64, keys: Keys, drawn: Limits?) {
+  var rng = random.new(seed), start = 0
+  var pair = Pair.new([], drawn else all_limits[rng.below(all_limits.size)])
+  for _ in 0..4 {
+    pair.insert(
+      rng.below(pair.plain.size + 1),
+      List.filled_by(rng.below(400), _ => keys.draw(edit rng)),
+    )
+    if rng.below(3) > 0 {
+      pair.apply(:sort(0, u16(pair.plain.size), Direction.all[rng.below(2)]))
+    }
+
+    for _ in 0..30 {
+      size = pair.plain.size
+      start = if rng.below(3) == 0 { rng.below(size + 1) } else { min(start + rng.below(5), size) }
+      length = rng.below([2, 4, 20, 200][rng.below(4)])
+      end = min(start + length, size)
+      match rng.below(4) {
+        0 => pair.insert(start, List.filled_by(length, _ => keys.draw(edit rng)))
+        1 => pair.remove(start, end)
+        2 => pair.apply(:replace(u16(end), keys.draw(edit rng)))
+        else => pair.apply(:sort(u16(start), u16(end), Direction.all[rng.below(2)]))
+      }
+
+      pair.compare_range(max(start - 3, 0), min(start + 3, pair.plain.size))
+    }
+
+    (from, to) = pair.range(rng.below(1 << 16), rng.below(1 << 16))
+    pair.compare_range(from, to)
+    if rng.below(4) == 0 { pair.remove(0, pair.plain.size) }
+  }
+
   pair.compare_items()
 }
