@@ -1,23 +1,31 @@
 // Leaves a million rows in short stretches, so that the peak memory can be measured from outside,
 // as by `/usr/bin/time -v`. Its arguments are a pattern, the number of rows in each sort, and the
 // step between the places where a sort can start. A tile is a step long, plus up to that many rows.
+//
+// In a feed or a churn, that many rows come and go at once, until STEP million have passed through.
+// A grown list starts empty, and gets them that many at a time, at multiples of the step.
 import random
 import rangesort { Direction, Item, SortableList }
 
 const size = 1_000_000
 
-type Pattern = once | sliding | scattered | tiling
+type Pattern = once | sliding | scattered | tiling | feed | churn | grown
+
+fn new_rows(count: Int, edit rng: random.Rng) -> List<Item<Int>> {
+  List.filled_by(count, at => Item<Int> { key: rng.below(1_000_000_000), value: at })
+}
 
 fn run(pattern: Pattern, length: Int, step: Int) {
   var rng = random.new(1)
-  var list = SortableList.new(List.filled_by(size, at => Item<Int> {
-    key: rng.below(1_000_000_000),
-    value: at,
-  }))
+  batch = max(length, 1)
+  var list = SortableList.new(new_rows(if pattern is :grown { 0 } else { size }, edit rng))
+  while list.size() < size {
+    list.insert(rng.below(list.size() + 1).round_down(step), new_rows(batch, edit rng))
+  }
 
   list.sort(0, size, :ascending)
   match pattern {
-    :once => {}
+    :once | :grown => {}
     :sliding => for turn in 0..(size - length) / step {
       list.sort(turn * step, turn * step + length, Direction.all[turn % 2])
     }
@@ -33,6 +41,16 @@ fn run(pattern: Pattern, length: Int, step: Int) {
       }
 
       if round % 2 == 0 { list.sort(0, size, :ascending) }
+    }
+    :feed => for _ in 0..step * size / batch {
+      list.insert(0, new_rows(batch, edit rng))
+      list.remove(size, size + batch)
+    }
+    :churn => for _ in 0..step * size / batch {
+      list.insert(rng.below(size + 1), new_rows(batch, edit rng))
+      start = rng.below(size + 1)
+      list.remove(start, start + batch)
+      if rng.below(100_000) < batch { list.sort(0, size, Direction.all[rng.below(2)]) }
     }
   }
 
@@ -51,6 +69,7 @@ fn main() -> u8 {
     return 0
   }
 
-  Log.line("the arguments have to be once, sliding, scattered or tiling, and then ROWS and STEP")
+  names = Pattern.all.map(each => each.name).join(", ")
+  Log.line("the arguments have to be one of {names}, and then ROWS and STEP")
   2
 }
