@@ -124,3 +124,91 @@ test "a step makes only a few nodes and blocks for each level of the tries" {
   expect row.forest.nodes_made() - nodes <= 40 * steps
   expect row.blocks.added - blocks <= 6 * steps
 }
+
+// Ways for rows to come and go. In `thinning`, a few rows outlive each batch that they came with.
+type Turnover = feed | anywhere | ranking | thinning | refilling
+
+fn new_items(count: Int, spread: Int, edit rng: random.Rng) -> List<Item<Int>> {
+  List.filled_by(count, at => Item<Int> { key: rng.below(spread), value: at })
+}
+
+// Removes some rows and inserts as many. Returns how many that was.
+fn turn_over(edit row: Row<Int>, turnover: Turnover, spread: Int, edit rng: random.Rng) -> Int {
+  size = row.size
+  (count, removed_at, inserted_at) = match turnover {
+    :feed => (1, size - 1, 0)
+    :anywhere => (1, rng.below(size), rng.below(size))
+    :ranking => (1, 0, size / 2)
+    :thinning => (50, rng.below(size - 50), rng.below(size - 50))
+    :refilling => (size, 0, 0)
+  }
+
+  _ = row.remove(removed_at, removed_at + count)
+  row.insert(inserted_at, new_items(count, spread, edit rng))
+  if turnover is :ranking { row.sort(0, size, :ascending) }
+  if turnover is :thinning | :refilling { row.sort(inserted_at, inserted_at + count, :descending) }
+  count
+}
+
+test "rows that come and go never leave many blocks or nodes" {
+  size = 1000
+  (turnover, spread) = (each(Turnover.all), each(2, 50, 1 << 30))
+  var rng = random.new(13), row = sorted_row(size, spread, edit rng)
+  for _ in 0..100 {
+    var passed = 0
+    while passed < size / 10 { passed += turn_over(edit row, turnover, spread, edit rng) }
+
+    sizes = checked_sizes(row)
+    expect every at in 1..sizes.size { sizes[at - 1] + sizes[at] > scaled.block_singles }
+    expect sizes.size == row.blocks.slots.size - row.blocks.vacant.size
+  }
+
+  expect row.blocks.slots.size <= 2 * size / scaled.block_singles
+  expect row.forest.peak_nodes() <= 8 * size / scaled.leaf_items
+}
+
+// It looks in the vacant slots too.
+fn items_kept(row: Row<Int>) -> Int {
+  row.forest.items_kept() + row.blocks.slots.sum(block => block.singles.size)
+}
+
+test "a row keeps nothing of the items that were removed" {
+  size = 1000
+  (turnover, spread) = (each(Turnover.all), each(2, 1 << 30))
+  var rng = random.new(14), row = sorted_row(size, spread, edit rng)
+  for turn in 0..50 {
+    step(edit row, :mixed, turn, spread, edit rng)
+    _ = turn_over(edit row, turnover, spread, edit rng)
+    expect items_kept(row) == size
+  }
+
+  _ = row.remove(0, size)
+  expect items_kept(row) == 0 and row.blocks.vacant.size == row.blocks.slots.size
+}
+
+test "a row's coming or going makes only a few nodes and blocks, and so does the next sort" {
+  (size, steps) = (1 << 16, 1000)
+  (turnover, spread) = (each(Turnover.feed, :anywhere, :ranking), each(2, 50, 1 << 30))
+  var rng = random.new(15), row = sorted_row(size, spread, edit rng)
+  (nodes, blocks) = (row.forest.nodes_made(), row.blocks.added)
+  for _ in 0..steps {
+    _ = turn_over(edit row, turnover, spread, edit rng)
+    row.sort(0, size, :ascending)
+  }
+
+  // Each step has three calls, and each call gets what a sort does above.
+  expect row.forest.nodes_made() - nodes <= 40 * 3 * steps
+  expect row.blocks.added - blocks <= 6 * 3 * steps
+}
+
+test "a row that's grown one item at a time has as few blocks as any other" {
+  size = 2000
+  place = each(0..4)
+  var rng = random.new(16), row = Row<Int>.new([], scaled)
+  for count in 0..size {
+    row.insert([0, count / 2, count, rng.below(count + 1)][place], new_items(1, 50, edit rng))
+  }
+
+  expect checked_sizes(row).sum() == size
+  expect row.blocks.slots.size <= 2 * size / scaled.block_singles
+}

@@ -70,6 +70,9 @@ pub fn Forest.new(leaf_limit: Int) -> Forest<T> {
 // Returns the most nodes that it has had at one time, which is what it keeps memory for.
 pub fn Forest.peak_nodes(self) -> Int { @leaves.slots.size + @branches.slots.size }
 
+// Returns how many items all its leaves have, whether or not a trie still uses them.
+pub fn Forest.items_kept(self) -> Int { @leaves.slots.sum(leaf => leaf.items.size) }
+
 // Returns how many nodes it has ever made. A split or a merge makes one at almost every step, and
 // moves at most a few leaves' items for each, so this is a measure of all the work that they've
 // done.

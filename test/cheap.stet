@@ -9,10 +9,23 @@ const calls = 4000
 // No call may take as long as a plain sort of this many items. The slowest takes about a tenth.
 const plain_size = 5000
 
-type Call = long_sort | short_sort | sliding_sort | replace | get | items | total | is_sorted
+type Call =
+  | long_sort
+  | short_sort
+  | sliding_sort
+  | replace
+  | get
+  | items
+  | total
+  | is_sorted
+  | move_anywhere
+  | move_to_front
+  | move_to_middle
+  | move_to_end
+  | move_and_sort
 
 // What's done to the list before the calls are timed.
-type History = unsorted | sorted | short_stretches | busy
+type History = unsorted | sorted | short_stretches | busy | grown
 
 data TooSlow { what: Text }
 
@@ -29,9 +42,29 @@ fn make_call(edit list: SortableList<Int>, call: Call, turn: Int, edit rng: rand
     :items => return list.items(start, min(start + 20, size)).size
     :total => return list.total(start, end)
     :is_sorted => return Int(list.is_sorted(start, end, direction))
+    :move_anywhere => move(edit list, start, rng.below(size))
+    :move_to_front => move(edit list, size - 1, 0)
+    :move_to_middle => move(edit list, 0, size / 2)
+    :move_to_end => move(edit list, size / 2, size - 1)
+    :move_and_sort => {
+      move(edit list, start, rng.below(size))
+      list.sort(0, size, :ascending)
+    }
   }
 
   0
+}
+
+fn move(edit list: SortableList<Int>, from: Int, to: Int) {
+  row = list.remove(from, from + 1)
+  list.insert(to, row)
+}
+
+// How many of the list's calls it makes.
+table count_of(call: Call) -> Int {
+  :move_and_sort => 3
+  :move_anywhere or :move_to_front or :move_to_middle or :move_to_end => 2
+  else           => 1
 }
 
 fn prepared(spread: Int, history: History) -> SortableList<Int> {
@@ -39,6 +72,11 @@ fn prepared(spread: Int, history: History) -> SortableList<Int> {
   var list =
     SortableList.new(List.filled_by(size, at => Item<Int> { key: rng.below(spread), value: at }))
   if history is :unsorted { return list }
+  if history is :grown {
+    var grown = SortableList<Int>.new([])
+    for item in list.remove(0, size) { grown.insert(rng.below(grown.size() + 1), [item]) }
+    return grown
+  }
 
   list.sort(0, size, :ascending)
   for turn in 0..size / 16 {
@@ -78,6 +116,7 @@ fn main() {
       for call in Call.all {
         var list = copy before
         time = best_time(calls, turn => answers += make_call(edit list, call, turn, edit rng))
+          / count_of(call)
         what = "{call.name}, {history.name}, keys below {spread}: {time}, against {limit}"
         if time > limit { fail TooSlow { what } }
       }
