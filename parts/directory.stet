@@ -90,8 +90,10 @@ fn Page.find(self, position: Int) -> (Int, Entry) {
   claim is_found(@all(), position, result.0, result.1)
 
   (index, start) = @entries.locate(position)
+  proof page_is(self)
   if @children.is_empty() { return (start, @entries.list[index]) }
 
+  proof position_facts(self, position)
   (offset, entry) = @children[index].find(position - start)
   (start + offset, entry)
 }
@@ -103,6 +105,11 @@ fn Page.sum(self, start: Int, end: Int) -> Entry? {
 
   (first, first_start) = @entries.locate(start)
   (last, last_start) = @entries.locate(end)
+  proof {
+    page_is(self)
+    if not @children.is_empty() { sum_by_children(self, start, end) }
+  }
+
   if @children.is_empty() or first == @entries.list.size {
     return sum_of(@entries.list[first..last])
   }
@@ -132,12 +139,15 @@ fn Page.apply(edit self, position: Int, change: Change, limit: Int) -> Growth {
   var (index, start) = @entries.locate(position)
   if @children.is_empty() { return @entries.apply(index, change) }
 
+  proof position_facts(self, position)
   if index == @entries.list.size {
     index -= 1
     start -= @entries.list[index].size
   }
 
+  proof child_facts(self, index, position)
   growth = @children[index].apply(position - start, change, limit)
+  proof child_changed(old self, self, index, position, change)
   @refresh(index, growth, limit)
   growth
 }

@@ -31,7 +31,7 @@ pub spec fn total(entries: [Entry]) -> Int { entries.sum(entry => entry.total) }
 pub spec fn rank(entries: [Entry], position: Int) -> Int {
   opaque
 
-  claim 0 <= result <= entries.size
+  claim 0 <= result <= entries.size, position > 0 or result == 0
 
   first = entries.first() else return 0
   if position < first.size { 0 } else { 1 + rank(entries[1..], position - first.size) }
@@ -52,6 +52,7 @@ pub inline fn Entries.locate(self, position: Int) -> (Int, Int) {
   claim result.0 == rank(@list, position), result.1 == size_of(@list[..result.0])
 
   index = @ends.partition_point(end => end <= position)
+  proof located(@ends, @list, index, position)
   (index, if index == 0 { 0 } else { @ends[index - 1] })
 }
 
@@ -120,7 +121,82 @@ inline fn recount(edit ends: List<u32>, entries: [Entry], from: Int) {
   ends.grow_to(entries.size, 0)
   var end = if from == 0 { u32(0) } else { ends[from - 1] }
   for index in from..entries.size {
+    invariant ends.size == entries.size, are_ends(ends[..index], entries[..index])
+    invariant end == if index == 0 { 0 } else { ends[index - 1] }
+
     end += entries[index].size
     ends[index] = end
+  }
+}
+
+proof fn end_is(ends: [u32], entries: [Entry], count: Int) {
+  require are_ends(ends, entries), 0 <= count <= ends.size
+  decreases count
+  claim size_of(entries[..count]) == if count == 0 { 0 } else { ends[count - 1] }
+
+  if count > 0 { end_is(ends, entries, count - 1) }
+}
+
+proof fn located(ends: [u32], entries: [Entry], index: Int, position: Int) {
+  require are_ends(ends, entries), 0 <= index <= ends.size, position >= 0
+  require index == 0 or ends[index - 1] <= position, index == ends.size or position < ends[index]
+  claim rank(entries, position) == index
+  claim size_of(entries[..index]) == if index == 0 { 0 } else { ends[index - 1] }
+
+  end_is(ends, entries, index)
+  rank_is(entries, index, position)
+}
+
+// Whether a position is in the entry with an index, or else is past them all, as the index is.
+pub spec fn is_in_entry(entries: [Entry], index: Int, position: Int) -> Bool {
+  0 <= index <= entries.size
+    and size_of(entries[..index]) <= position
+    and (index == entries.size or position < size_of(entries[..index]) + entries[index].size)
+}
+
+pub proof fn rank_is(entries: [Entry], index: Int, position: Int) {
+  require is_in_entry(entries, index, position)
+  claim rank(entries, position) == index
+
+  rank_in_parts(entries, index, position)
+}
+
+pub proof fn rank_facts(entries: [Entry], position: Int) {
+  require position >= 0
+  decreases entries.size
+  claim is_in_entry(entries, rank(entries, position), position)
+  claim (rank(entries, position) < entries.size) == (position < size_of(entries))
+
+  if entries.size > 0 and position >= entries[0].size {
+    rank_facts(entries[1..], position - entries[0].size)
+  }
+}
+
+pub proof fn rank_in_parts(entries: [Entry], count: Int, position: Int) {
+  require 0 <= count <= entries.size, position >= 0
+
+  spec skipped = size_of(entries[..count])
+
+  decreases count
+
+  claim rank(entries, position)
+    == if position < skipped {
+      rank(entries[..count], position)
+    } else {
+      count + rank(entries[count..], position - skipped)
+    }
+
+  if count > 0 and position >= entries[0].size {
+    rank_in_parts(entries[1..], count - 1, position - entries[0].size)
+  }
+}
+
+pub proof fn ranks_rise(entries: [Entry], start: Int, end: Int) {
+  require start <= end
+  decreases entries.size
+  claim rank(entries, start) <= rank(entries, end)
+
+  if entries.size > 0 {
+    ranks_rise(entries[1..], start - entries[0].size, end - entries[0].size)
   }
 }

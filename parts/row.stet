@@ -2,7 +2,7 @@
 import ../rangesort { Item }
 import ./blocks { Block }
 import ./directory { Directory }
-import ./entries { Entry, rank }
+import ./entries { Entry, rank, size_of }
 import ./orders { highest_key, in_order, key_total, lowest_key, sorted }
 import ./outlines { Outline, outline_for }
 import ./pools { Pool }
@@ -64,6 +64,7 @@ pub fn Row.new(take items: List<Item<T>>, limits: Limits) -> Row<T> {
   }
 
   row.add_singles(0, items)
+  proof if row.size > 0 { packed_in_block(row, 0) }
   row
 }
 
@@ -107,7 +108,12 @@ pub fn Row.total(self, start: Int, end: Int) -> i128 {
   if end <= first_end { return head }
 
   (last_start, last) = @block_at(end - 1)
-  proof orders.total_in_parts(@plain, start, first_end, last_start)
+  proof {
+    blocks_add_up(@layout(), first_end, last_start)
+    orders.total_in_parts(@plain, start, first_end, last_start)
+    orders.total_in_parts(@plain, start, last_start, end)
+  }
+
   between = @directory.sum(first_end, last_start)?.total else 0
   head + between + last.total(@forest, 0, end - last_start)
 }
@@ -127,7 +133,10 @@ pub fn Row.is_sorted(self, start: Int, end: Int, direction: Direction) -> Bool {
   // The directory covers all but the blocks at the two ends, which may be only partly in the range.
   (last_start, last_entry) = @entry_at(end - 1)
   last = @blocks.slots[last_entry.id]
-  proof { outline_across(@plain, first_end, last_start) }
+  proof {
+    blocks_add_up(@layout(), first_end, last_start)
+    outline_across(@plain, first_end, last_start)
+  }
 
   var between = first_entry.outline.last_key()
   if @directory.sum(first_end, last_start) is some(sum) { between = between.then(sum.outline) }
@@ -324,7 +333,13 @@ pub fn Row.insert(edit self, position: Int, take items: List<Item<T>>) {
   (start, end) = if position < @size { @block_range(position) } else { (position, position) }
   count = items.size
   @cut(position)
+  spec split = self
   @add_singles(position, items)
+  proof {
+    packed_outside(old self, split, start, end)
+    packed_around(split, self, position, position, old items)
+  }
+
   @pack(start, end + count)
 }
 
@@ -338,7 +353,13 @@ pub fn Row.remove(edit self, start: Int, end: Int) -> List<Item<T>> {
   (changed_start, changed_end) = (@block_range(start).0, @block_range(end - 1).1)
   @cut(start)
   @cut(end)
+  spec split = self
   removed = @take_items(start, end)
+  proof {
+    packed_outside(old self, split, changed_start, changed_end)
+    packed_around(split, self, start, end, [])
+  }
+
   @pack(changed_start, changed_end - removed.size)
   removed
 }
@@ -351,8 +372,13 @@ fn Row.take_items(edit self, start: Int, end: Int) -> List<Item<T>> {
 
   var taken = List<Item<T>>()
   while start + taken.size < end {
+    invariant start + taken.size <= end, @has_lost(old self, start, start + taken.size)
+    invariant identical(taken, (old @plain)[start..start + taken.size]), @work == old @work
+
     block = @take_block(start)
+    spec (apart, used) = (@layout(), block.trie)
     (items, _) = block.into_items(edit @forest)
+    proof spares_traded(apart, @layout(), used, none, none)
     if taken.is_empty() { taken = items } else { taken.append(items) }
   }
 
@@ -502,8 +528,12 @@ fn Row.take_block(edit self, start: Int) -> Block<T> {
   claim (old self).layout().has_block(start, result),
     @has_lost(old self, start, start + result.size)
   claim @is_spare(result.trie), identical(@forest, old @forest), @work == old @work
+  claim every trie: Trie {
+    if is_unused(old @order, trie) { result.trie != trie }
+  }
 
   spec index = @layout().index_at(start)
+  proof position_facts(@layout(), start)
   (_, Entry { id, size, .. }) = @entry_at(start)
   @directory.apply(start, :remove)
   @size -= size
@@ -511,17 +541,27 @@ fn Row.take_block(edit self, start: Int) -> Block<T> {
   block = replace(edit @blocks.slots[id], Block.empty())
   @order = proof_only(@order[..index] + @order[index + 1..])
   @plain = proof_only(items_in(@order))
+  proof block_taken((old self).layout(), @layout(), start, id)
   block
 }
 
 // Adds items where a block starts, or at the end. Each of them is a stretch by itself.
 fn Row.add_singles(edit self, start: Int, take items: List<Item<T>>) {
+  spec all = old items
   proved require @is_valid(), @has_edge(start), @size + items.size <= tries.max_size
-  claim @has_spliced(old self, start, start, items), @work == old @work
+  claim @has_spliced(old self, start, start, all), @work == old @work
+  claim every position in start + 1..start + all.size { @is_packed_at(position) }
 
   while not items.is_empty() {
+    invariant items.size <= all.size, identical(items, all[..items.size]), @work == old @work
+    invariant @has_spliced(old self, start, start, all[items.size..])
+    invariant items.size == all.size or (@singles_limit > 0 and items.size % @singles_limit == 0)
+    invariant every position in start + 1..start + all.size - items.size { @is_packed_at(position) }
+
     kept = (items.size - 1).round_down(@singles_limit)
+    spec (before, added) = (self, items[kept..])
     @add(start, Block.of_singles(items.split_off(kept)))
+    proof packed_by_adding(before, self, start, added, all.size - kept - added.size)
   }
 }
 
@@ -533,11 +573,13 @@ fn Row.add(edit self, start: Int, take block: Block<T>) {
   claim @layout().has_block(start, block)
 
   spec index = @layout().index_at(start)
+  proof position_facts(@layout(), start)
   @order = proof_only(@order[..index] + [block] + @order[index..])
   @plain = proof_only(items_in(@order))
   @size += block.size
-  id = @blocks.add(block)
-  @directory.apply(start, :insert(@entry_for(id)))
+  entry = @entry_for(@blocks.add(block))
+  @directory.apply(start, :insert(entry))
+  proof block_added((old self).layout(), @layout(), start, entry)
 }
 
 // Tells the directory that the block at `start` has changed. The proof is told how things were
@@ -552,6 +594,7 @@ fn Row.enter(
   proved require @layout().differs_in(before, start, id, spare), @directory == before.directory
   claim @layout().has_entered(before, start, id, spare), @has_same_blocks(old self)
 
+  proof position_facts(before, start)
   @directory.apply(start, :replace(@entry_for(id)))
   @note(proof_only(start), id, before, spare)
 }
@@ -571,6 +614,7 @@ inline fn Row.note(
   spec index = before.index_at(start)
   @order = proof_only(before.order[..index] + [@blocks.slots[id]] + before.order[index + 1..])
   @plain = proof_only(items_in(@order))
+  proof block_entered(before, @layout(), start, id, spare)
 }
 
 inline fn Row.entry_for(self, id: u32) -> Entry {
@@ -585,6 +629,11 @@ inline fn Row.entry_for(self, id: u32) -> Entry {
 inline fn Row.entry_at(self, position: Int) -> (Int, Entry) {
   proved require @is_valid(), 0 <= position < @size
   claim @layout().has_entry(result.0, result.1), result.0 <= position < result.0 + result.1.size
+
+  proof {
+    position_facts(@layout(), position)
+    block_facts(@layout(), @layout().index_at(position))
+  }
 
   @directory.find(position)
 }

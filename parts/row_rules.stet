@@ -165,10 +165,15 @@ spec fn Layout.view(self, position: Int) -> Cell<T>? { view_in(@order, position)
 
 spec fn view_in<T: Owned>(order: [Block<T>], position: Int) -> Cell<T>? {
   opaque
+
+  claim (result is not none) == (0 <= position < items_in(order).size)
+  claim if result is some(cell) { 0 <= cell.offset < cell.block.items.size }
+
   block = try order.first()
+  proof items_in_parts(order, 0, 1)
   if position < 0 { return none }
-  if position < block.size { return Cell { block, offset: position } }
-  view_in(order[1..], position - block.size)
+  if position < block.items.size { return Cell { block, offset: position } }
+  view_in(order[1..], position - block.items.size)
 }
 
 spec fn items_in<T: Owned>(order: [Block<T>]) -> [Item<T>] {
@@ -177,6 +182,11 @@ spec fn items_in<T: Owned>(order: [Block<T>]) -> [Item<T>] {
 }
 
 spec fn Layout.index_at(self, position: Int) -> Int { rank(@directory.entries(), position) }
+
+// Where the block with an index starts, or else where the last one ends.
+spec fn start_in<T: Owned>(order: [Block<T>], index: Int) -> Int {
+  items_in(order[..index.clamp(0, order.size)]).size
+}
 
 // Whether a block starts at a position, along with all that follows from that.
 spec fn Layout.has_block(self, start: Int, block: Block<T>) -> Bool {
@@ -224,7 +234,8 @@ spec fn Layout.is_sound(self) -> Bool {
     @forest.is_valid()
       and @directory.is_valid()
       and @blocks.is_valid()
-      and @plain.size <= tries.max_size
+      and @plain.size == items_in(@order).size <= tries.max_size
+      and @directory.entries().size == @order.size
   }
 
   @forest.is_valid()

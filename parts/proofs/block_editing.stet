@@ -226,6 +226,8 @@ proof fn part_split<T: Owned>(before: Block<T>, after: Block<T>, index: Int, pos
   } by {
     i = before.index_at(at)
     position_facts(before, at)
+    index_is(after, if i < index or (i == index and at < position) { i } else { i + 1 }, at)
+    if i < index { edges_rise(before, i + 1, index) }
 
     if i > index { edges_rise(before, index + 1, i) }
   }

@@ -51,7 +51,7 @@ spec fn Page.has_changed(self, before: Page, position: Int, change: Change) -> B
     and @all() == change.applied(before.all(), rank(before.all(), position))
 }
 
-spec fn digest(entries: [Entry]) -> Digest? {
+pub spec fn digest(entries: [Entry]) -> Digest? {
   opaque
 
   claim (result is none) == (entries.size == 0)
@@ -159,6 +159,146 @@ proof fn page_digest(page: Page) {
   if page.children.size > 0 { children_hold(page, 0, page.children.size) }
 }
 
+proof fn child_facts(page: Page, index: Int, position: Int) {
+  require page.is_valid(), page.children.size > 0, 0 <= index < page.entries.list.size
+  require size_of(page.entries.list[..index]) <= position
+  claim page.has_child(index, position)
+
+  all = page.all()
+  (from, to) = (page.offset(index), page.offset(index + 1))
+  children_hold(page, 0, index)
+  child_is(page, index)
+  digest_is(page.entries.list[..index])
+  digest_is(all[..from])
+  digest_is(all[from..to])
+  entries.rank_in_parts(all, from, position)
+  entries.rank_in_parts(all[from..], to - from, position - size_of(all[..from]))
+  entries.rank_facts(all[from..to], position - size_of(all[..from]))
+}
+
+// How a child lies among all the entries, and ranks a position that isn't before it.
+spec fn Page.has_child(self, index: Int, position: Int) -> Bool {
+  if not 0 <= index < @children.size == @entries.list.size { return false }
+
+  (child, start) = (@children[index], size_of(@entries.list[..index]))
+  (from, to) = (@offset(index), @offset(index + 1))
+  child.is_valid()
+    and 0 <= from < to <= @all().size
+    and child.all() == @all()[from..to]
+    and start == size_of(@all()[..from])
+    and @entries.list[index].size == size_of(child.all())
+    and from + rank(child.all(), position - start) == min(rank(@all(), position), to)
+    and (rank(@all(), position) < to) == (position - start < size_of(child.all()))
+}
+
+proof fn position_facts(page: Page, position: Int) {
+  require page.is_valid(), page.children.size > 0, position >= 0
+
+  spec index = rank(page.entries.list, position)
+  claim page.entries.list.size == page.children.size,
+    size_of(page.entries.list) == size_of(page.all())
+  claim entries.is_in_entry(page.entries.list, index, position)
+  claim if position < size_of(page.all()) {
+    page.has_child(index, position)
+  } else {
+    index == page.children.size and rank(page.all(), position) == page.all().size
+  }
+
+  children_hold(page, 0, page.children.size)
+  digest_is(page.entries.list)
+  digest_is(page.all())
+  entries.rank_facts(page.entries.list, position)
+  entries.rank_facts(page.all(), position)
+  if index < page.children.size { child_facts(page, index, position) }
+}
+
+// What a child has of a range of the page's positions.
+spec fn Page.share(self, index: Int, start: Int, end: Int) -> Digest? {
+  child = try @children.get(index)
+  skipped = size_of(@entries.list[..min(index, @entries.list.size)])
+  digest_between(child.all(), max(start - skipped, 0), end - skipped)
+}
+
+proof fn sum_by_children(page: Page, start: Int, end: Int) {
+  require page.is_valid(), page.children.size > 0, 0 <= start <= end
+
+  spec own = page.entries.list
+  spec first = rank(own, start)
+  spec last = rank(own, end)
+  spec whole = digest_between(page.all(), start, end)
+  claim first <= last <= own.size == page.children.size
+  claim size_of(own[..first]) <= start, size_of(own[..last]) <= end
+  claim first == own.size or page.children[first].is_valid(),
+    last == own.size or page.children[last].is_valid()
+  claim if first == last { whole == page.share(first, start, end) }
+  claim if first < last {
+    whole == followed(
+      followed(page.share(first, start, end), digest(own[first + 1..last])),
+      page.share(last, start, end),
+    )
+  }
+
+  claim if first < last and start == size_of(own[..first]) {
+    page.share(first, start, end) == digest_of(own[first])
+  }
+
+  all = page.all()
+  (low, high) = (rank(all, start), rank(all, end))
+  position_facts(page, start)
+  position_facts(page, end)
+  entries.ranks_rise(own, start, end)
+  entries.ranks_rise(all, start, end)
+  if first == own.size { return }
+  child_facts(page, first, end)
+  if first == last { return }
+  child_is(page, first)
+  children_hold(page, first + 1, last)
+  prove page.share(first, start, end) == digest(all[low..page.offset(first + 1)])
+  prove page.share(last, start, end) == digest(all[page.offset(last)..high])
+  digest_in_parts(all, low, page.offset(first + 1), page.offset(last))
+  digest_in_parts(all, low, page.offset(last), high)
+}
+
+proof fn child_changed(before: Page, after: Page, index: Int, position: Int, change: Change) {
+  require before.is_valid(), before.has_child(index, position)
+
+  spec was = before.children[index]
+  spec inner = position - size_of(before.entries.list[..index])
+
+  require fits(change, was.all(), inner),
+    inner < size_of(was.all()) or index == before.children.size - 1
+  require after.children.size == before.children.size, after.entries == before.entries
+  require after.children == before.children.with_item_at(index, after.children[index])
+  require after.children[index].has_changed(was, inner, change)
+
+  spec now = after.children[index].all()
+  claim after.is_valid_but(index), after.height() == before.height()
+  claim after.all() == change.applied(before.all(), rank(before.all(), position))
+  claim after.entries.list[index].total == total(was.all())
+  claim total(after.all()) - total(before.all()) == total(now) - total(was.all())
+  claim size_of(after.all()) - size_of(before.all()) == size_of(now) - size_of(was.all())
+
+  (all, from, to) = (before.all(), before.offset(index), before.offset(index + 1))
+  page_is(before)
+  page_is(after)
+  prove after.is_valid_but(index) by { unfold before.is_valid() }
+  child_is(before, index)
+  digest_is(was.all())
+  all_in_parts(before.children, index, index + 1)
+  all_in_parts(after.children, index, index + 1)
+  prove after.children[..index] == before.children[..index],
+    after.children[index + 1..] == before.children[index + 1..]
+  offsets_are(before, index, index + 1)
+  prove after.all() == all[..from] + now + all[to..]
+  changed_in_slice(all, from, to, rank(all, position), change)
+}
+
+proof fn changed_in_slice(all: [Entry], from: Int, to: Int, index: Int, change: Change) {
+  require 0 <= from <= index <= to <= all.size, index < to or change is :insert(_)
+  claim change.applied(all, index)
+    == all[..from] + change.applied(all[from..to], index - from) + all[to..]
+}
+
 spec fn are_halves(a: Page, b: Page, both: Page) -> Bool {
   a.is_valid()
     and b.is_valid()
@@ -186,4 +326,13 @@ proof fn regrouped(apart: Page, joined: Page, index: Int) {
 
   all_in_parts(apart.children, index, index + 1)
   all_in_parts(joined.children, index, index + 1)
+}
+
+// Some entries add up to all but the last of them, followed by that one.
+pub proof fn digest_step(all: [Entry], first: Int, last: Int) {
+  require 0 <= first < last <= all.size
+  claim digest(all[first..last]) == followed(digest(all[first..last - 1]), digest_of(all[last - 1]))
+
+  digest_in_parts(all, first, last - 1, last)
+  digest_is(all[last - 1..last])
 }
