@@ -240,10 +240,7 @@ pub fn Block.total(self, forest: Forest<T>, start: Int, end: Int) -> i128 {
   }
 
   prove total == key_total(@slice(first.end, last.start))
-  proof {
-    orders.total_in_parts(@items, start, first.end, last.start)
-    orders.total_in_parts(@items, start, last.start, end)
-  }
+  proof orders.total_in_parts(@items, start, last.start, end)
 
   total + @part_total(forest, first, start, first.end) + @part_total(forest, last, last.start, end)
 }
@@ -351,10 +348,7 @@ inline fn Block.index_of(self, position: Int) -> Int {
   claim 0 <= @parts[result].start <= position < @parts[result].end <= @size
 
   index = @parts.partition_point(part => part.end <= position)
-  proof {
-    part_facts(self, index)
-    index_is(self, index, position)
-  }
+  proof index_is(self, index, position)
 
   index
 }

@@ -90,7 +90,6 @@ fn Page.find(self, position: Int) -> (Int, Entry) {
   claim is_found(@all(), position, result.0, result.1)
 
   (index, start) = @entries.locate(position)
-  proof page_is(self)
   if @children.is_empty() { return (start, @entries.list[index]) }
 
   proof position_facts(self, position)

@@ -122,7 +122,6 @@ inline fn recount(edit ends: List<u32>, entries: [Entry], from: Int) {
   var end = if from == 0 { u32(0) } else { ends[from - 1] }
   for index in from..entries.size {
     invariant ends.size == entries.size, are_ends(ends[..index], entries[..index])
-    invariant end == if index == 0 { 0 } else { ends[index - 1] }
 
     end += entries[index].size
     ends[index] = end
@@ -157,8 +156,6 @@ pub spec fn is_in_entry(entries: [Entry], index: Int, position: Int) -> Bool {
 pub proof fn rank_is(entries: [Entry], index: Int, position: Int) {
   require is_in_entry(entries, index, position)
   claim rank(entries, position) == index
-
-  rank_in_parts(entries, index, position)
 }
 
 pub proof fn rank_facts(entries: [Entry], position: Int) {

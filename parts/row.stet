@@ -64,7 +64,6 @@ pub fn Row.new(take items: List<Item<T>>, limits: Limits) -> Row<T> {
   }
 
   row.add_singles(0, items)
-  proof if row.size > 0 { packed_in_block(row, 0) }
   row
 }
 
@@ -183,10 +182,7 @@ fn Row.reorder(edit self, start: Int, end: Int, direction: Direction) {
   (last_start, last) = @block_at(end - 1)
   last.prefetch(@forest, end - 1 - last_start)
   changed_end = last_start + last.size
-  if @try_sort_in_block(changed_start, id, start, end, direction) {
-    proof packed_outside(old self, self, 0, 0)
-    return
-  }
+  if @try_sort_in_block(changed_start, id, start, end, direction) { return }
 
   @cut(start)
   @cut(end)
@@ -373,7 +369,6 @@ fn Row.take_items(edit self, start: Int, end: Int) -> List<Item<T>> {
   var taken = List<Item<T>>()
   while start + taken.size < end {
     invariant start + taken.size <= end, @has_lost(old self, start, start + taken.size)
-    invariant identical(taken, (old @plain)[start..start + taken.size]), @work == old @work
 
     block = @take_block(start)
     spec (apart, used) = (@layout(), block.trie)
@@ -395,8 +390,8 @@ fn Row.pack(edit self, start: Int, end: Int) {
   if @size == 0 { return }
 
   var (earlier, at) = @block_range(max(start - 1, 0))
-  proof packed_in_block(self, earlier)
   while at <= end and at < @size {
+    // Packing changes no item or stretch, and never undoes itself.
     invariant @is_like(old self), @stays_packed(old self)
     invariant 0 <= earlier < at <= @size, @span(earlier) == (earlier, at)
 
@@ -478,7 +473,6 @@ fn Row.split_block(edit self, position: Int) {
   @size -= tail.size
   @enter(start, id, proof_only((old self).layout()), proof_only(tail.trie))
   @add(position, tail)
-  prove identical(@plain, old @plain)
 }
 
 // Takes the block at `start` out of the row, or else a batch of the blocks of single items from
@@ -555,8 +549,9 @@ fn Row.add_singles(edit self, start: Int, take items: List<Item<T>>) {
   while not items.is_empty() {
     invariant items.size <= all.size, identical(items, all[..items.size]), @work == old @work
     invariant @has_spliced(old self, start, start, all[items.size..])
+
+    // Every new block but the last is full, so none of them could be packed with the next.
     invariant items.size == all.size or (@singles_limit > 0 and items.size % @singles_limit == 0)
-    invariant every position in start + 1..start + all.size - items.size { @is_packed_at(position) }
 
     kept = (items.size - 1).round_down(@singles_limit)
     spec (before, added) = (self, items[kept..])

@@ -225,8 +225,6 @@ proof fn part_split<T: Owned>(before: Block<T>, after: Block<T>, index: Int, pos
       and part.end == if at < position < was.end { position } else { Int(was.end) }
   } by {
     i = before.index_at(at)
-    position_facts(before, at)
-    index_is(after, if i < index or (i == index and at < position) { i } else { i + 1 }, at)
     if i < index { edges_rise(before, i + 1, index) }
 
     if i > index { edges_rise(before, index + 1, i) }
@@ -252,8 +250,6 @@ proof fn singles_split<T: Owned>(block: Block<T>, index: Int, position: Int) {
     start: u32(position),
     outline: outline_for(block.singles[position - skipped..part.end - skipped]),
   })
-
-  part_facts(block, index)
 }
 
 // A stretch that runs the way it was dealt shows a slice of the deal.

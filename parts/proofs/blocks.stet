@@ -92,7 +92,6 @@ proof fn ends_facts<T: Owned>(block: Block<T>, start: Int, end: Int) {
   claim block.items.get(last.start)?.key == last.outline.first
 
   (i, j) = (block.index_at(start), block.index_at(end - 1))
-  position_facts(block, start)
   part_facts(block, i)
   part_facts(block, j)
   index_is(block, j, last.start)

@@ -123,8 +123,6 @@ proof fn children_hold(page: Page, start: Int, end: Int) {
   claim digest(page.entries.list[start..end])
     == digest(page.all()[page.offset(start)..page.offset(end)])
 
-  prove page.entries.list.size == page.children.size
-
   if start == end { return }
   children_hold(page, start, end - 1)
   child_is(page, end - 1)
@@ -168,9 +166,6 @@ proof fn child_facts(page: Page, index: Int, position: Int) {
   (from, to) = (page.offset(index), page.offset(index + 1))
   children_hold(page, 0, index)
   child_is(page, index)
-  digest_is(page.entries.list[..index])
-  digest_is(all[..from])
-  digest_is(all[from..to])
   entries.rank_in_parts(all, from, position)
   entries.rank_in_parts(all[from..], to - from, position - size_of(all[..from]))
   entries.rank_facts(all[from..to], position - size_of(all[..from]))
@@ -205,8 +200,6 @@ proof fn position_facts(page: Page, position: Int) {
   }
 
   children_hold(page, 0, page.children.size)
-  digest_is(page.entries.list)
-  digest_is(page.all())
   entries.rank_facts(page.entries.list, position)
   entries.rank_facts(page.all(), position)
   if index < page.children.size { child_facts(page, index, position) }
@@ -246,15 +239,11 @@ proof fn sum_by_children(page: Page, start: Int, end: Int) {
   (low, high) = (rank(all, start), rank(all, end))
   position_facts(page, start)
   position_facts(page, end)
-  entries.ranks_rise(own, start, end)
-  entries.ranks_rise(all, start, end)
   if first == own.size { return }
   child_facts(page, first, end)
   if first == last { return }
   child_is(page, first)
   children_hold(page, first + 1, last)
-  prove page.share(first, start, end) == digest(all[low..page.offset(first + 1)])
-  prove page.share(last, start, end) == digest(all[page.offset(last)..high])
   digest_in_parts(all, low, page.offset(first + 1), page.offset(last))
   digest_in_parts(all, low, page.offset(last), high)
 }
@@ -332,7 +321,4 @@ proof fn regrouped(apart: Page, joined: Page, index: Int) {
 pub proof fn digest_step(all: [Entry], first: Int, last: Int) {
   require 0 <= first < last <= all.size
   claim digest(all[first..last]) == followed(digest(all[first..last - 1]), digest_of(all[last - 1]))
-
-  digest_in_parts(all, first, last - 1, last)
-  digest_is(all[last - 1..last])
 }

@@ -37,8 +37,6 @@ proof fn index_facts<T: Owned>(layout: Layout<T>, index: Int) {
   spec block = layout.order[index]
   claim layout.blocks.has(entry.id), identical(layout.blocks.slots[entry.id], block)
   claim block.is_in(layout.forest), is_entry_for(entry, block)
-
-  prove layout.is_placed(index)
 }
 
 proof fn blocks_differ<T: Owned>(layout: Layout<T>, index: Int, other: Int) {
@@ -59,8 +57,6 @@ proof fn starts_agree<T: Owned>(layout: Layout<T>, index: Int) {
 
   if index == 0 { return }
   starts_agree(layout, index - 1)
-  index_facts(layout, index - 1)
-  items_in_parts(layout.order, index - 1, index)
 }
 
 proof fn edge_facts<T: Owned>(layout: Layout<T>, index: Int) {
@@ -71,7 +67,6 @@ proof fn edge_facts<T: Owned>(layout: Layout<T>, index: Int) {
   claim (start == layout.plain.size) == (index == layout.order.size)
 
   starts_agree(layout, index)
-  items_in_parts(layout.order, index, min(index + 1, layout.order.size))
   if index < layout.order.size { index_facts(layout, index) }
   view_in_parts(layout.order, index, start)
   entries.rank_is(layout.directory.entries(), index, start)
@@ -86,11 +81,8 @@ proof fn block_facts<T: Owned>(layout: Layout<T>, index: Int) {
   claim layout.has_entry(start, entry), identical(layout.blocks.slots[entry.id], block)
   claim start_in(layout.order, index + 1) == start + block.size
 
-  index_facts(layout, index)
-  items_in_parts(layout.order, index, index + 1)
   edge_facts(layout, index)
   edge_facts(layout, index + 1)
-  prove identical(layout.plain, items_in(layout.order))
   prove every position in start..start + block.size {
     identical(layout.view(position), some(Cell { block, offset: position - start }))
   } by {
@@ -109,7 +101,6 @@ proof fn position_facts<T: Owned>(layout: Layout<T>, position: Int) {
   claim entries.is_in_entry(all, index, position), layout.has_edge(position) == (position == start)
 
   starts_agree(layout, all.size)
-  starts_agree(layout, index)
   entries.rank_facts(all, position)
   if index < all.size { block_facts(layout, index) }
 }
@@ -141,14 +132,12 @@ proof fn entries_add_up<T: Owned>(layout: Layout<T>, first: Int, last: Int) {
     end,
   )
 
-  edge_facts(layout, last)
   if first == last { return }
 
   middle = start_in(layout.order, last - 1)
   entries_add_up(layout, first, last - 1)
   block_facts(layout, last - 1)
   directory.digest_step(layout.directory.entries(), first, last)
-  orders.total_in_parts(layout.plain, start, middle, end)
   if start < middle { outlines.outline_in_parts(layout.plain, start, middle, end) }
 }
 
@@ -175,7 +164,6 @@ proof fn blocks_add_up<T: Owned>(layout: Layout<T>, start: Int, end: Int) {
 
   position_facts(layout, start)
   position_facts(layout, end)
-  entries.ranks_rise(layout.directory.entries(), start, end)
   entries_add_up(layout, layout.index_at(start), layout.index_at(end))
 }
 
@@ -222,11 +210,7 @@ proof fn stays_sound<T: Owned>(
   prove every j in 0..after.order.size {
     every i in 0..j { after.are_apart(i, j) }
   } by {
-    if index <= i < index + added {
-      prove after.are_apart(j, i)
-    } else if not index <= j < index + added {
-      other_block(before, after, index, gone, added, i)
-      other_block(before, after, index, gone, added, j)
+    if not index <= i < index + added and not index <= j < index + added {
       blocks_differ(before, former(i, index, gone, added), former(j, index, gone, added))
     }
   }
@@ -254,8 +238,6 @@ proof fn other_block<T: Owned>(
   claim before.blocks.has(entry.id),
     after.order[other].is_in(before.forest),
     is_entry_for(entry, after.order[other])
-
-  index_facts(before, was)
 }
 
 // Such a change moves the later positions, and leaves the earlier ones alone.
@@ -275,7 +257,6 @@ proof fn positions_move<T: Owned>(
 
   prove identical(before.plain, items_in(before.order)),
     identical(after.plain, items_in(after.order))
-  items_in_parts(before.order, index, index + gone)
   items_in_parts(after.order, index, index + added)
   edge_facts(after, index)
   edge_facts(after, index + added)
@@ -292,7 +273,6 @@ proof fn positions_move<T: Owned>(
     }
   } by {
     view_in_parts(before.order, index + gone, position - items.size + end - start)
-    view_in_parts(after.order, index + added, position)
   }
 }
 
@@ -315,7 +295,6 @@ proof fn block_entered<T: Owned>(
 
   position_facts(before, start)
   index_facts(before, index)
-  prove after.is_around(before, index, 1, 1)
   items_in_parts(before.order, index, index + 1)
   items_in_parts(after.order, index, index + 1)
   prove every i in 0..before.order.size {
@@ -326,7 +305,6 @@ proof fn block_entered<T: Owned>(
   } by {
     if i != index {
       index_facts(before, i)
-      other_block(before, after, index, 1, 1, i)
       blocks_differ(before, i, index)
     }
   }
@@ -357,7 +335,6 @@ proof fn block_added<T: Owned>(before: Layout<T>, after: Layout<T>, start: Int, 
     after.has_block(start, block)
 
   position_facts(before, start)
-  prove after.is_around(before, index, 0, 1)
   items_in_parts(before.order, index, index)
   items_in_parts(after.order, index, index + 1)
   prove every i in 0..before.order.size { after.keeps(before, i) } by { index_facts(before, i) }
@@ -391,9 +368,6 @@ proof fn block_taken<T: Owned>(before: Layout<T>, after: Layout<T>, start: Int, 
 
   position_facts(before, start)
   index_facts(before, index)
-  prove after.is_around(before, index, 1, 0)
-  items_in_parts(before.order, index, index + 1)
-  items_in_parts(after.order, index, index)
   prove every i in 0..before.order.size { i == index or after.keeps(before, i) } by {
     index_facts(before, i)
     if i != index { blocks_differ(before, i, index) }
@@ -435,14 +409,6 @@ proof fn spares_traded<T: Owned>(
 
   prove every i in 0..after.order.size {
     after.is_placed(i) and (made is none or after.order[i].trie != made)
-  } by {
-    index_facts(before, i)
-  }
-
-  prove every j in 0..after.order.size {
-    every i in 0..j { after.are_apart(i, j) }
-  } by {
-    blocks_differ(before, i, j)
   }
 }
 
@@ -499,7 +465,6 @@ proof fn packed_between<T: Owned>(row: Row<T>, start: Int, at: Int) {
   claim row.is_packed_at(at) == (row.span(at).1 - start > row.singles_limit)
 
   view_facts(row.layout(), start)
-  view_facts(row.layout(), at)
 }
 
 proof fn packed_by_spans<T: Owned>(row: Row<T>, position: Int) {
@@ -513,7 +478,6 @@ proof fn packed_by_spans<T: Owned>(row: Row<T>, position: Int) {
       or later.1 - earlier.0 > row.singles_limit)
 
   view_facts(row.layout(), position - 1)
-  view_facts(row.layout(), position)
 }
 
 proof fn packed_outside<T: Owned>(before: Row<T>, after: Row<T>, start: Int, end: Int) {
@@ -525,15 +489,6 @@ proof fn packed_outside<T: Owned>(before: Row<T>, after: Row<T>, start: Int, end
     if before.is_packed_at(position) and not (start < end and start <= position <= end) {
       after.is_packed_at(position)
     }
-  }
-
-  prove every position: Int {
-    if before.is_packed_at(position) and not (start < end and start <= position <= end) {
-      after.is_packed_at(position)
-    }
-  } by {
-    packed_by_spans(before, position)
-    packed_by_spans(after, position)
   }
 }
 
@@ -551,12 +506,10 @@ proof fn packed_by_joining<T: Owned>(before: Row<T>, after: Row<T>, start: Int, 
   claim after.stays_packed(before),
     every position in start + 1..end { after.is_packed_at(position) }
 
-  view_facts(after.layout(), start)
   prove every position: Int {
     if before.is_packed_at(position) or start < position < end { after.is_packed_at(position) }
   } by {
     packed_by_spans(before, position)
-    packed_by_spans(after, position)
   }
 }
 
@@ -597,7 +550,5 @@ proof fn packed_by_adding<T: Owned>(
   claim every position in start + 1..start + added.size + count { after.is_packed_at(position) }
 
   packed_around(before, after, start, start, added)
-  packed_in_block(after, start)
   view_facts(after.layout(), start + added.size)
-  if count > 0 { packed_between(after, start, start + added.size) }
 }
