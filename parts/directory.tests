@@ -68,3 +68,13 @@ test "it agrees with a plain list as it grows, and then shrinks to one page" {
   for _ in entries { directory.apply(0, :remove) }
   expect directory.root == Page {}
 }
+
+test "its entries can have 2^31 positions between them" {
+  var directory = Directory.new(4)
+  for index in 0..32 {
+    directory.apply(index << 26, :insert(entry_for(index, 1 << 26, 1)))
+  }
+
+  expect directory.find((1 << 31) - 1) == (31 << 26, entry_for(31, 1 << 26, 1))
+  expect directory.sum(0, 1 << 31)?.size == 1 << 31
+}
