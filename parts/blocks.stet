@@ -222,6 +222,23 @@ pub fn Block.collect<T: Owned + Copy>(
   }
 }
 
+// The same, for just their keys.
+pub fn Block.collect_keys(self, forest: Forest<T>, start: Int, end: Int, edit out: List<Int>) {
+  var at = start
+  while at < min(end, @size) {
+    part = @parts[@index_of(at)]
+    to = min(end, part.end)
+    if part.direction is none {
+      for item in @singles_in(part, at, to) { out.push(item.key) }
+    } else {
+      window = @window(part, proof_only(at))
+      forest.collect_keys(@shared_trie(), window, at - part.start, to - part.start, edit out)
+    }
+
+    at = to
+  }
+}
+
 pub fn Block.total(self, forest: Forest<T>, start: Int, end: Int) -> i128 {
   proved require @is_in(forest), 0 <= start < end <= @size
   claim result == key_total(@slice(start, end))

@@ -96,6 +96,20 @@ pub fn Row.items<T: Owned + Copy>(self, start: Int, end: Int) -> List<Item<T>> {
   items
 }
 
+// Unlike `items`, this works for values that can't be copied.
+pub fn Row.keys(self, start: Int, end: Int) -> List<Int> {
+  var keys = List<Int>()
+  keys.reserve_exact(end - start)
+  var at = start
+  while at < end {
+    (base, block) = @block_at(at)
+    block.collect_keys(@forest, at - base, end - base, edit keys)
+    at = base + block.size
+  }
+
+  keys
+}
+
 pub fn Row.total(self, start: Int, end: Int) -> i128 {
   proved require @is_valid(), 0 <= start <= end <= @size
   claim result == key_total(@plain[start..end])

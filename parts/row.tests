@@ -212,3 +212,15 @@ test "a row that's grown one item at a time has as few blocks as any other" {
   expect checked_sizes(row).sum() == size
   expect row.blocks.slots.size <= 2 * size / scaled.block_singles
 }
+
+test "a range's keys are those of its items" {
+  size = 500
+  (pattern, spread) = (each(Pattern.all), each(2, 50, 1 << 30))
+  var rng = random.new(17), row = sorted_row(size, spread, edit rng)
+  for turn in 0..100 {
+    step(edit row, pattern, turn, spread, edit rng)
+    start = rng.below(size + 1)
+    end = start + rng.below(size - start + 1)
+    expect row.keys(start, end) == row.items(start, end).map(item => item.key)
+  }
+}

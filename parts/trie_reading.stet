@@ -286,3 +286,20 @@ pub fn Forest.collect<T: Owned + Copy>(
     }
   }
 }
+
+// The same, for just their keys.
+pub fn Forest.collect_keys(
+  self,
+  trie: Trie,
+  window: Window,
+  start: Int,
+  end: Int,
+  edit out: List<Int>,
+) {
+  var found = @descend(trie, window.rank(start))
+  for offset in start..end {
+    rank = window.rank(offset)
+    if not found.start <= rank < found.end { found = @descend(trie, rank) }
+    out.push(@key_in(found, rank))
+  }
+}
