@@ -3,6 +3,8 @@ import ../rangesort { Item }
 import ./blocks { Block }
 import ./directory { Directory }
 import ./entries { Entry, rank, size_of }
+import ./joins { Joins }
+import ./marks { cluster_size, sift }
 import ./orders { highest_key, in_order, key_total, lowest_key, sorted }
 import ./outlines { Outline, outline_for }
 import ./pools { Pool }
@@ -364,7 +366,7 @@ pub fn Row.remove(edit self, start: Int, end: Int) -> List<Item<T>> {
   @cut(start)
   @cut(end)
   spec split = self
-  removed = @take_items(start, end)
+  (removed, _) = @take_items(start, end)
   proof {
     packed_outside(old self, split, changed_start, changed_end)
     packed_around(split, self, start, end, [])
@@ -374,24 +376,59 @@ pub fn Row.remove(edit self, start: Int, end: Int) -> List<Item<T>> {
   removed
 }
 
-// Takes all the blocks in a range out of the row, and returns their items.
-fn Row.take_items(edit self, start: Int, end: Int) -> List<Item<T>> {
+// Removes the items that are marked, from `start` on, and returns them in the order that they had.
+// It splits just what a `remove` of each run would. But it takes runs that lie close together at
+// once, since a call for each could cost many times as much as a sort.
+fn Row.remove_marked(edit self, start: Int, marks: [Bool]) -> List<Item<T>> {
+  var removed = List<Item<T>>(), done = 0
+  removed.reserve_exact(marks.count(mark => mark))
+  while marks[done..].find(true) is some(skipped) {
+    from = done + skipped
+    done = from + cluster_size(marks[from..], @singles_limit)
+    @remove_cluster(start + from - removed.size, marks[from..done], edit removed)
+  }
+
+  removed
+}
+
+// Takes out a whole cluster, and puts back the few items that stay as one block.
+fn Row.remove_cluster(edit self, start: Int, marks: [Bool], edit removed: List<Item<T>>) {
+  end = start + marks.size
+  (changed_start, changed_end) = (@block_range(start).0, @block_range(end - 1).1)
+  @cut(start)
+  @cut(end)
+  (items, joins) = @take_items(start, end)
+  kept = sift(items, marks, edit removed)
+  (kept_joins, splits) = joins.without(marks)
+  @work.splits += splits
+  lost = marks.size - kept.size
+  if not kept.is_empty() { @add(start, Block.of_singles(kept, kept_joins)) }
+  @pack(changed_start, changed_end - lost)
+}
+
+// Takes all the blocks in a range out of the row. Returns their items, and which are joined.
+fn Row.take_items(edit self, start: Int, end: Int) -> (List<Item<T>>, Joins) {
   proved require @can_take(start, end), start < end
   claim @has_lost(old self, start, end), @work == old @work
-  claim identical(result, (old @plain)[start..end])
+  claim identical(result.0, (old @plain)[start..end])
 
-  var taken = List<Item<T>>()
+  var taken = List<Item<T>>(), taken_joins = Joins.new()
   while start + taken.size < end {
     invariant start + taken.size <= end, @has_lost(old self, start, start + taken.size)
 
     block = @take_block(start)
     spec (apart, used) = (@layout(), block.trie)
-    (items, _) = block.into_items(edit @forest)
+    (items, joins) = block.into_items(edit @forest)
     proof spares_traded(apart, @layout(), used, none, none)
-    if taken.is_empty() { taken = items } else { taken.append(items) }
+    if taken.is_empty() {
+      (taken, taken_joins) = (items, joins)
+    } else {
+      taken_joins.append(taken.size, joins)
+      taken.append(items)
+    }
   }
 
-  taken
+  (taken, taken_joins)
 }
 
 // Packs any two blocks that meet in a range, or at its ends, if they fit in one block of singles.

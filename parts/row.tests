@@ -224,3 +224,40 @@ test "a range's keys are those of its items" {
     expect row.keys(start, end) == row.items(start, end).map(item => item.key)
   }
 }
+
+// Each mark differs from the one before it with a chance of one in `run_size`.
+fn random_marks(count: Int, run_size: Int, edit rng: random.Rng) -> List<Bool> {
+  var marks = List.filled(count, rng.below(2) == 0)
+  for at in 1..count { marks[at] = marks[at - 1] != (rng.below(run_size) == 0) }
+  marks
+}
+
+test "removing marked items is just like removing each run of them" {
+  size = 500
+  (pattern, spread, run_size) = (each(Pattern.all), each(2, 1 << 30), each(1, 3, 20, 200))
+  var rng = random.new(18), before = sorted_row(size, spread, edit rng)
+  for turn in 0..100 {
+    step(edit before, pattern, turn, spread, edit rng)
+    if turn % 10 != 0 { continue }
+
+    var at = rng.below(size), at_once = copy before, by_runs = copy before
+    marks = random_marks(rng.below(size - at + 1), run_size, edit rng)
+    removed = at_once.remove_marked(at, marks)
+    var expected = List<Item<Int>>()
+    for run in marks.chunks_by(mark => mark) {
+      if run[0] { expected.append(by_runs.remove(at, at + run.size)) } else { at += run.size }
+    }
+
+    left = size - removed.size
+    expect removed == expected and at_once.items(0, left) == by_runs.items(0, left)
+    expect checked_sizes(at_once).sum() == left and items_kept(at_once) == left
+
+    // A sort's merges show how many stretches were left.
+    for direction in Direction.all {
+      at_once.sort(0, left, direction)
+      by_runs.sort(0, left, direction)
+    }
+
+    expect at_once.work == by_runs.work
+  }
+}
