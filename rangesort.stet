@@ -42,6 +42,13 @@ TooManyItems is Shown {
   }
 }
 
+// A count of items to drop that's negative, or more than its range has.
+pub data InvalidCount { count: Int, range_size: Int }
+
+InvalidCount is Shown {
+  fn text(self) -> Text { "can't drop {@count} from a range of size {@range_size}" }
+}
+
 pub type SortableList<T: Owned> { row: Row<T> }
   claim @row.is_valid()
   claim @row.is_packed()
@@ -161,6 +168,22 @@ pub fn SortableList.remove(edit self, start: Int, end: Int) -> ignorable List<It
 
   @check_range(start, end)
   if start == end { [] } else { @row.remove(start, end) }
+}
+
+// Takes out the `count` items that would come last if a range were sorted down, and returns them in
+// that order. So among equal keys the later ones go. The items that stay keep their order.
+//
+// If the range runs down already, this costs what `remove` does. Otherwise it reads all its keys.
+pub fn SortableList.drop_lowest(
+  edit self,
+  start: Int,
+  end: Int,
+  count: Int,
+) -> ignorable List<Item<T>> fails OutOfRange | InvalidCount {
+  @check_range(start, end)
+  if not 0 <= count <= end - start { fail InvalidCount { count, range_size: end - start } }
+
+  if count == 0 { [] } else { @row.drop_lowest(start, end, count) }
 }
 
 // Sorts a range by key. In either direction, items with equal keys keep the order that they had.

@@ -219,6 +219,81 @@ test "inserting outside the list is refused, even with no items" {
   expect_rows(list, "1b 2c 3a", splits: 0, merges: 2)
 }
 
+test "a drop that cuts among ties takes the later ones" {
+  var list = SortableList.new(rows("4a 9b 4c 1d 4e 7f"))
+  list.sort(0, 6, :descending)
+  expect_rows(list, "9b 7f 4a 4c 4e 1d", splits: 0, merges: 5)
+  expect list.drop_lowest(0, 6, 3) == rows("4c 4e 1d")
+  expect_rows(list, "9b 7f 4a", splits: 1, merges: 5)
+  expect list.total(0, 3) == 20
+}
+
+test "a drop looks only at its range" {
+  var list = SortableList.new(rows("0a 8b 5c -3d -7e 6f"))
+  expect list.drop_lowest(1, 4, 2) == rows("5c -3d")
+  expect_rows(list, "0a 8b -7e 6f", splits: 0, merges: 0)
+}
+
+test "a drop finds weak rows that came late" {
+  var list = SortableList.new(rows("9a 7b 5c"))
+  list.insert(1, rows("1d"))
+  list.insert(3, rows("2e"))
+  expect_rows(list, "9a 1d 7b 2e 5c", splits: 0, merges: 0)
+  expect list.drop_lowest(0, 5, 2) == rows("2e 1d")
+  expect_rows(list, "9a 7b 5c", splits: 0, merges: 0)
+}
+
+test "every item can be dropped" {
+  var list = SortableList.new(rows("2a 6b 2c"))
+  expect list.drop_lowest(0, 3, 3) == rows("6b 2a 2c")
+  expect list.size() == 0
+  expect list.drop_lowest(0, 0, 0).is_empty()
+}
+
+test "a drop that's refused, or of no items, changes nothing" {
+  var list = SortableList.new(rows("1a 3b 2c"))
+  list.sort(0, 3, :descending)
+  counts = [(0, 3, -1), (1, 3, 3), (2, 2, 1), (0, 3, Int.min_value()), (1, 3, Int.max_value())]
+  for (start, end, count) in counts {
+    refusal = InvalidCount { count, range_size: end - start }
+    expect list.drop_lowest(start, end, count) fails InvalidCount(e) and e == refusal
+  }
+
+  for (start, end, count) in [(2, 1, 1), (4, 4, 0), (1, 4, 9)] {
+    expect list.drop_lowest(start, end, count) fails OutOfRange { .. }
+  }
+
+  expect list.drop_lowest(0, 2, 0).is_empty()
+  expect_rows(list, "3b 2c 1a", splits: 0, merges: 2)
+}
+
+test "the rows that a drop leaves keep their order" {
+  var list = SortableList.new(rows("4a 9b 4c 1d 4e 7f"))
+  expect list.drop_lowest(0, 6, 3) == rows("4c 4e 1d")
+  expect_rows(list, "4a 9b 7f", splits: 0, merges: 0)
+}
+
+test "a drop from a stretch that runs up splits it around the ties that stay" {
+  var list = SortableList.new(rows("4a 9b 4c 1d 4e 7f"))
+  list.sort(0, 6, :ascending)
+  expect_rows(list, "1d 4a 4c 4e 7f 9b", splits: 0, merges: 5)
+  expect list.drop_lowest(0, 6, 2) == rows("4e 1d")
+  expect_rows(list, "4a 4c 7f 9b", splits: 3, merges: 5)
+  list.sort(0, 4, :descending)
+  expect_rows(list, "9b 7f 4a 4c", splits: 3, merges: 6)
+}
+
+test "values that can't be copied are dropped" {
+  var list = SortableList.new(List.filled_by(1000, at => Item<Ticket> {
+    key: at % 10,
+    value: Ticket { holder: "{at}" },
+  }))
+
+  list.sort(0, each(0, 1000), each(Direction.all))
+  expect list.drop_lowest(0, 1000, 2).map(item => item.value.holder) == ["980", "990"]
+  expect list.size() == 998
+}
+
 test "a range that isn't in the list is refused" {
   (start, end) = each((-1, 2), (0, 4), (2, 1), (4, 4), (Int.min_value(), Int.max_value()))
   refusal = OutOfRange { start, end, size: 3 }
@@ -226,6 +301,7 @@ test "a range that isn't in the list is refused" {
   expect list.sort(start, end, :ascending) fails OutOfRange(e) and e == refusal
   expect list.items(start, end) fails OutOfRange(e) and e == refusal
   expect list.remove(start, end) fails OutOfRange(e) and e == refusal
+  expect list.drop_lowest(start, end, each(-1, 0, 1)) fails OutOfRange(e) and e == refusal
   expect list.total(start, end) fails OutOfRange(e) and e == refusal
   expect list.is_sorted(start, end, :ascending) fails OutOfRange(e) and e == refusal
   expect values(list) == [0, 1, 2]
@@ -249,6 +325,7 @@ test "an empty list has one range" {
 
 expect "{OutOfRange { start: 2, end: 9, size: 5 }}" == "2..9 isn't a range in a list of size 5"
 expect "{NoSuchPosition { position: 5, size: 5 }}" == "5 isn't a position in a list of size 5"
+expect "{InvalidCount { count: 3, range_size: 2 }}" == "can't drop 3 from a range of size 2"
 
 expect "{TooManyItems { added: 9, size: max_size - 8 }}"
   == "a list of size 2147483640 has no room for 9 more, as the limit is 2147483648"

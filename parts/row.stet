@@ -376,6 +376,15 @@ pub fn Row.remove(edit self, start: Int, end: Int) -> List<Item<T>> {
   removed
 }
 
+// The items that stay keep their order and their stretches, so the range mustn't be sorted here.
+pub fn Row.drop_lowest(edit self, start: Int, end: Int, count: Int) -> List<Item<T>> {
+  if @is_sorted(start, end, :descending) { return @remove(end - count, end) }
+
+  var dropped = @remove_marked(start, marks.lowest(@keys(start, end), count))
+  orders.sort(edit dropped, :descending)
+  dropped
+}
+
 // Removes the items that are marked, from `start` on, and returns them in the order that they had.
 // It splits just what a `remove` of each run would. But it takes runs that lie close together at
 // once, since a call for each could cost many times as much as a sort.

@@ -28,6 +28,32 @@ fn check_ranking() {
   ensure(Clock.monotonic() - started < 10s, "a ranking's time")
 }
 
+fn check_dropping_from_ranking() {
+  started = Clock.monotonic()
+  var list = SortableList.new(rows(0, size))
+  list.sort(0, size, :descending)
+  for turn in 0..200_000 {
+    list.insert(size, rows(size + turn, 1))
+    list.sort(0, size + 1, :descending)
+    ensure(list.drop_lowest(0, size + 1, 1) == rows(turn, 1), "the row that's dropped")
+  }
+
+  ensure(list.items(0, list.size()) == rows(200_000, size).reversed(), "the rows after drops")
+  ensure(list.total(0, size) == 699_999_500_000, "the total after drops")
+  ensure(Clock.monotonic() - started < 10s, "the time of drops")
+}
+
+// The stride shares no factor with the size, so each key below that comes once.
+fn check_scattered_drops() {
+  scattered = List.filled_by(size, at => rows(at * 618_033 % size, 1)[0])
+  for count in [1, 1000, size / 2, size] {
+    var list = SortableList.new(scattered)
+    ensure(list.drop_lowest(0, size, count) == rows(0, count).reversed(), "a scattered drop")
+    kept = scattered.filter(item => item.key >= count)
+    ensure(list.items(0, list.size()) == kept, "what a scattered drop leaves")
+  }
+}
+
 // Runs a feed for two million rounds. Returns the least time for 10,000 of the later million, which
 // leaves out the pauses of a busy machine.
 fn run_feed(edit list: SortableList<Int>, first_turn: Int) -> Duration {
@@ -68,6 +94,8 @@ fn check_long_ranges() {
 
 fn main() {
   check_ranking()
+  check_dropping_from_ranking()
+  check_scattered_drops()
   check_feed()
   check_long_ranges()
 }

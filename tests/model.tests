@@ -76,6 +76,28 @@ fn Pair.insert(edit self, position: Int, keys: [Int]) {
 
 fn Pair.remove(edit self, start: Int, end: Int) {
   expect @list.remove(start, end) == @plain[start..end]
+  @take_out(start, end)
+  expect @list.work() == @work
+}
+
+fn Pair.drop_lowest(edit self, start: Int, end: Int, count: Int) {
+  var ranked = copy @plain[start..end]
+  ranked.sort_with((x, y) => must_precede(x, y, :descending))
+  lowest = ranked.last_items(count)
+  expect @list.drop_lowest(start, end, count) == lowest
+
+  going = Set.of(lowest.map(item => item.value))
+  goes = @plain[start..end].map(item => going.has(item.value))
+  var at = start
+  for run in goes.chunks_by(is_going => is_going) {
+    if run[0] { @take_out(at, at + run.size) } else { at += run.size }
+  }
+
+  expect @list.work() == @work
+}
+
+// Removes a range from the plain list, and counts the splits that it takes.
+fn Pair.take_out(edit self, start: Int, end: Int) {
   if start < end {
     @make_edge(start)
     @make_edge(end)
@@ -83,7 +105,6 @@ fn Pair.remove(edit self, start: Int, end: Int) {
 
   @is_edge.remove_range(start, end)
   @plain.remove_range(start, end)
-  expect @list.work() == @work
 }
 
 // Counts the splits and merges that it takes to make a range one stretch.
@@ -284,6 +305,18 @@ test "it acts like a plain list, for any removal from a stretch that's been part
   pair.compare_items()
 }
 
+test "it acts like a plain list, for any drop from a stretch that's been partly turned" {
+  var pair = Pair.new([2, 1, 2, 0, 1, 1], each(tiny, usual, unpacked))
+  pair.apply(:sort(0, u16(each(0, 6)), each(Direction.all)))
+  pair.apply(:sort(u16(each(0, 1)), u16(each(4, 6)), each(Direction.all)))
+  start = each(0..=6)
+  end = each(start..=6)
+  pair.drop_lowest(start, end, each(0..=end - start))
+  pair.compare_every_range()
+  pair.apply(:sort(0, u16(pair.plain.size), each(Direction.all)))
+  pair.compare_items()
+}
+
 // The list starts empty, and is sometimes emptied again. Most steps fall near the one before.
 test "it acts like a plain list, as rows come and go" (seed: u64, keys: Keys, drawn: Limits?) {
   var rng = random.new(seed), start = 0
@@ -297,15 +330,17 @@ test "it acts like a plain list, as rows come and go" (seed: u64, keys: Keys, dr
       pair.apply(:sort(0, u16(pair.plain.size), Direction.all[rng.below(2)]))
     }
 
-    for _ in 0..30 {
+    for _ in 0..45 {
       size = pair.plain.size
       start = if rng.below(3) == 0 { rng.below(size + 1) } else { min(start + rng.below(5), size) }
       length = rng.below([2, 4, 20, 200][rng.below(4)])
       end = min(start + length, size)
-      match rng.below(4) {
+      match rng.below(6) {
         0 => pair.insert(start, List.filled_by(length, _ => keys.draw(edit rng)))
         1 => pair.remove(start, end)
         2 => pair.apply(:replace(u16(end), keys.draw(edit rng)))
+        3 => pair.drop_lowest(start, end, rng.below(end - start + 1))
+        4 => pair.drop_lowest(0, size, end - start)
         else => pair.apply(:sort(u16(start), u16(end), Direction.all[rng.below(2)]))
       }
 
