@@ -4,12 +4,13 @@
 //
 // In a feed or a churn, that many rows come and go at once, until STEP million have passed through.
 // A grown list starts empty, and gets them that many at a time, at multiples of the step.
+// Culling is like a feed, but the rows that go are the lowest, wherever they are.
 import random
 import rangesort { Direction, Item, SortableList }
 
 const size = 1_000_000
 
-type Pattern = once | sliding | scattered | tiling | feed | churn | grown
+type Pattern = once | sliding | scattered | tiling | feed | churn | culling | grown
 
 fn new_rows(count: Int, edit rng: random.Rng) -> List<Item<Int>> {
   List.filled_by(count, at => Item<Int> { key: rng.below(1_000_000_000), value: at })
@@ -45,6 +46,10 @@ fn run(pattern: Pattern, length: Int, step: Int) {
     :feed => for _ in 0..step * size / batch {
       list.insert(0, new_rows(batch, edit rng))
       list.remove(size, size + batch)
+    }
+    :culling => for _ in 0..step * size / batch {
+      list.insert(0, new_rows(batch, edit rng))
+      list.drop_lowest(0, size + batch, batch)
     }
     :churn => for _ in 0..step * size / batch {
       list.insert(rng.below(size + 1), new_rows(batch, edit rng))

@@ -213,6 +213,38 @@ test "a row that's grown one item at a time has as few blocks as any other" {
   expect row.blocks.slots.size <= 2 * size / scaled.block_singles
 }
 
+test "dropping again and again leaves few blocks and nodes, and nothing of what was dropped" {
+  size = 1000
+  (pattern, spread, count) = (each(Pattern.all), each(2, 1 << 30), each(5, 100, 900))
+  var rng = random.new(19), row = sorted_row(size, spread, edit rng)
+  for turn in 0..40 {
+    step(edit row, pattern, turn, spread, edit rng)
+    _ = row.drop_lowest(0, size, count)
+    sizes = checked_sizes(row)
+    expect every at in 1..sizes.size { sizes[at - 1] + sizes[at] > scaled.block_singles }
+    expect items_kept(row) == size - count
+    row.insert(rng.below(row.size + 1), new_items(count, spread, edit rng))
+  }
+
+  expect row.blocks.slots.size <= 2 * size / scaled.block_singles
+  expect row.forest.peak_nodes() <= 8 * size / scaled.leaf_items
+}
+
+test "a drop that has to search makes only a few nodes and blocks, and so does the next sort" {
+  (size, steps) = (1 << 15, 20)
+  (direction, spread) = (each(Direction.all), each(2, 50, 1 << 30))
+  var rng = random.new(20), row = sorted_row(size, spread, edit rng)
+  (nodes, blocks) = (row.forest.nodes_made(), row.blocks.added)
+  for turn in 0..steps {
+    row.insert(rng.below(row.size), [Item { key: -1, value: turn }])
+    _ = row.drop_lowest(0, row.size, 2)
+    row.sort(0, row.size, direction)
+  }
+
+  expect row.forest.nodes_made() - nodes <= 40 * 3 * steps
+  expect row.blocks.added - blocks <= 6 * 3 * steps
+}
+
 test "a range's keys are those of its items" {
   size = 500
   (pattern, spread) = (each(Pattern.all), each(2, 50, 1 << 30))

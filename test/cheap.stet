@@ -23,6 +23,7 @@ type Call =
   | move_to_middle
   | move_to_end
   | move_and_sort
+  | sort_and_drop
 
 // What's done to the list before the calls are timed.
 type History = unsorted | sorted | short_stretches | busy | grown
@@ -50,6 +51,11 @@ fn make_call(edit list: SortableList<Int>, call: Call, turn: Int, edit rng: rand
       move(edit list, start, rng.below(size))
       list.sort(0, size, :ascending)
     }
+    :sort_and_drop => {
+      list.sort(0, size, :descending)
+      lowest = list.drop_lowest(0, start + 1, 1)
+      list.insert(rng.below(size), lowest)
+    }
   }
 
   0
@@ -62,9 +68,9 @@ fn move(edit list: SortableList<Int>, from: Int, to: Int) {
 
 // How many of the list's calls it makes.
 table count_of(call: Call) -> Int {
-  :move_and_sort => 3
+  :move_and_sort or :sort_and_drop => 3
   :move_anywhere or :move_to_front or :move_to_middle or :move_to_end => 2
-  else           => 1
+  else                             => 1
 }
 
 fn prepared(spread: Int, history: History) -> SortableList<Int> {
@@ -102,6 +108,35 @@ fn best_time<E>(count: Int, action: fn(Int) fails E) -> Duration fails E {
   best
 }
 
+// Returns the least time of several tries, each on a new copy of the list.
+fn best_first_time<E>(
+  before: SortableList<Int>,
+  action: fn(edit SortableList<Int>) fails E,
+) -> Duration fails E {
+  var best = 24h
+  for _ in 0..3 {
+    var list = copy before
+    started = Clock.monotonic()
+    action(edit list)
+    best = min(best, Clock.monotonic() - started)
+  }
+
+  best
+}
+
+// A drop from a range that doesn't run down has its own limit, of five first sorts of random keys.
+// The slowest takes less than two. The sort is timed afresh, since the machine's load may change.
+fn check_searching_drops(before: SortableList<Int>, name: Str) {
+  unsorted = prepared(1 << 40, :unsorted)
+  limit = best_first_time(unsorted, (edit list) => list.sort(0, size, :descending)) * 5
+  for count in [1, size / 10, size / 2, size] {
+    time = best_first_time(before, (edit list) => { _ = list.drop_lowest(0, size, count) })
+    if time > limit {
+      fail TooSlow { what: "dropping {count}, {name}: {time}, against {limit}" }
+    }
+  }
+}
+
 fn main() {
   var rng = random.new(2), answers = i128(0)
   limit = best_time(100, _ => {
@@ -113,6 +148,7 @@ fn main() {
   for spread in [3, 1000, 1 << 40] {
     for history in History.all {
       before = prepared(spread, history)
+      check_searching_drops(before, "{history.name}, keys below {spread}")
       for call in Call.all {
         var list = copy before
         time = best_time(calls, turn => answers += make_call(edit list, call, turn, edit rng))
