@@ -5,6 +5,7 @@
 
 pub module
 
+import ./parts/marks { without_lowest }
 import ./parts/orders { in_order, same_ties, sorted }
 import ./parts/row { Limits, Row }
 import ./parts/tries
@@ -180,10 +181,46 @@ pub fn SortableList.drop_lowest(
   end: Int,
   count: Int,
 ) -> ignorable List<Item<T>> fails OutOfRange | InvalidCount {
+  spec was = (old self).plain()
+  claim if not 0 <= start <= end <= was.size {
+    fails OutOfRange
+  } else if not 0 <= count <= end - start {
+    fails InvalidCount
+  } else {
+    succeeds
+      and identical(result, sorted(was[start..end], :descending)[end - start - count..])
+      and identical(@plain(), was[..start] + without_lowest(was[start..end], count) + was[end..])
+  }
+
+  // These don't rely on `sorted` or `without_lowest`. As many go as were asked for, each of the
+  // range's items either stays or is returned, and none that stays is lower than one that went.
+  claim if succeeds { result.size == count and @size() == was.size - count }
+  claim if succeeds {
+    is_permutation(@plain()[start..end - count] + result, was[start..end])
+  }
+
+  claim if succeeds {
+    every at in start..end - count {
+      every i in 0..count { @plain()[at].key >= result[i].key }
+    }
+  }
+
+  claim if fails or count == 0 { identical(self, old self) }
+  claim @work().merges == (old self).work().merges
+  claim if succeeds and in_order(was[start..end], :descending) {
+    @work().splits <= (old self).work().splits + 2
+  }
+
   @check_range(start, end)
   if not 0 <= count <= end - start { fail InvalidCount { count, range_size: end - start } }
 
-  if count == 0 { [] } else { @row.drop_lowest(start, end, count) }
+  dropped = if count == 0 { [] } else { @row.drop_lowest(start, end, count) }
+  proof {
+    marks.none_dropped(was[start..end])
+    marks.lowest_dropped(was[start..end], count)
+  }
+
+  dropped
 }
 
 // Sorts a range by key. In either direction, items with equal keys keep the order that they had.

@@ -11,7 +11,7 @@
 // Positions here count from the block's start, so that it can move in the row without being told.
 import ../rangesort { Item }
 import ./joins { Joins }
-import ./orders { count_below, highest_key, in_order, key_total, lowest_key, sorted }
+import ./orders { count_below, highest_key, in_order, key_total, keys_of, lowest_key, sorted }
 import ./outlines { Outline, chained, outline_for, outline_of }
 import ./tallies { tally_of }
 import ./tries { Direction, Forest, Seat, Spot, Trie }
@@ -224,10 +224,16 @@ pub fn Block.collect<T: Owned + Copy>(
 
 // The same, for just their keys.
 pub fn Block.collect_keys(self, forest: Forest<T>, start: Int, end: Int, edit out: List<Int>) {
+  proved require @is_in(forest), 0 <= start < @size, start < end
+  claim out == old out + keys_of(@slice(start, min(end, @size)))
+
   var at = start
   while at < min(end, @size) {
+    invariant start <= at <= min(end, @size), out == old out + keys_of(@slice(start, at))
+
     part = @parts[@index_of(at)]
     to = min(end, part.end)
+    proof range_facts(self, part, at, to)
     if part.direction is none {
       for item in @singles_in(part, at, to) { out.push(item.key) }
     } else {

@@ -69,8 +69,15 @@ pub fn Joins.split_off(edit self, index: Int) -> Joins {
 // Returns the joins of the items that aren't marked, and how many splits it takes to part those
 // from the others. Stretches that come to meet stay apart.
 pub fn Joins.without(self, marks: [Bool]) -> (Joins, Int) {
+  claim every index: Int {
+    if result.0.has(index) { 0 < index < marks.count(mark => not mark) }
+  }
+
   var kept = List<Bool>(), splits = 0
   for at, is_joined in @is_joined {
+    invariant at <= marks.size, kept.size == marks[..at].count(mark => not mark)
+    invariant kept.first() != true
+
     is_split = is_joined and marks[at - 1] != marks[at]
     splits += Int(is_split)
     if not marks[at] { kept.push(is_joined and not is_split) }

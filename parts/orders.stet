@@ -50,6 +50,8 @@ pub spec fn keys_within<T: Owned>(items: [Item<T>], low: Int, high: Int) -> Bool
   every i in 0..items.size { low <= items[i].key <= high }
 }
 
+pub spec fn keys_of<T: Owned>(items: [Item<T>]) -> [Int] { items.map(item => item.key) }
+
 pub spec fn key_total<T: Owned>(items: [Item<T>]) -> Int { items.sum(item => item.key) }
 
 pub spec fn count_below<T: Owned>(items: [Item<T>], key: Int) -> Int {

@@ -4,8 +4,8 @@ import ./blocks { Block }
 import ./directory { Directory }
 import ./entries { Entry, rank, size_of }
 import ./joins { Joins }
-import ./marks { cluster_size, sift }
-import ./orders { highest_key, in_order, key_total, lowest_key, sorted }
+import ./marks { cluster_size, none_marked, picked, picked_in_parts, sift, without_lowest }
+import ./orders { highest_key, in_order, key_total, keys_of, lowest_key, sorted }
 import ./outlines { Outline, outline_for }
 import ./pools { Pool }
 import ./tries { Direction, Forest, Trie }
@@ -100,10 +100,15 @@ pub fn Row.items<T: Owned + Copy>(self, start: Int, end: Int) -> List<Item<T>> {
 
 // Unlike `items`, this works for values that can't be copied.
 pub fn Row.keys(self, start: Int, end: Int) -> List<Int> {
+  proved require @is_valid(), 0 <= start <= end <= @size
+  claim result == keys_of(@plain[start..end])
+
   var keys = List<Int>()
   keys.reserve_exact(end - start)
   var at = start
   while at < end {
+    invariant start <= at, keys == keys_of(@plain[start..min(at, end)])
+
     (base, block) = @block_at(at)
     block.collect_keys(@forest, at - base, end - base, edit keys)
     at = base + block.size
@@ -378,10 +383,26 @@ pub fn Row.remove(edit self, start: Int, end: Int) -> List<Item<T>> {
 
 // The items that stay keep their order and their stretches, so the range mustn't be sorted here.
 pub fn Row.drop_lowest(edit self, start: Int, end: Int, count: Int) -> List<Item<T>> {
-  if @is_sorted(start, end, :descending) { return @remove(end - count, end) }
+  spec was = old @plain
+  proved require @is_valid(), 0 <= start <= end <= @size, 0 < count <= end - start
+  claim identical(@plain, was[..start] + without_lowest(was[start..end], count) + was[end..])
+  claim identical(result, sorted(was[start..end], :descending)[end - start - count..])
+  claim @is_valid(), @is_as_packed_as(old self), @work.merges == old @work.merges
+  claim if in_order(was[start..end], :descending) { @work.splits <= old @work.splits + 2 }
 
-  var dropped = @remove_marked(start, marks.lowest(@keys(start, end), count))
+  if @is_sorted(start, end, :descending) {
+    proof marks.lowest_are_last(was[start..end], count)
+    return @remove(end - count, end)
+  }
+
+  lowest = marks.lowest(@keys(start, end), count)
+  var dropped = @remove_marked(start, lowest)
   orders.sort(edit dropped, :descending)
+  proof {
+    marks.picked_sizes(was[start..end], lowest)
+    marks.lowest_dropped(was[start..end], count)
+  }
+
   dropped
 }
 
@@ -389,29 +410,60 @@ pub fn Row.drop_lowest(edit self, start: Int, end: Int, count: Int) -> List<Item
 // It splits just what a `remove` of each run would. But it takes runs that lie close together at
 // once, since a call for each could cost many times as much as a sort.
 fn Row.remove_marked(edit self, start: Int, marks: [Bool]) -> List<Item<T>> {
+  spec was = old @plain
+  spec range = was[start..start + marks.size]
+  proved require @is_valid(), 0 <= start, start + marks.size <= @size
+  claim identical(@plain, was[..start] + picked(range, marks, false) + was[start + marks.size..])
+  claim identical(result, picked(range, marks, true))
+  claim @is_valid(), @is_as_packed_as(old self), @work.merges == old @work.merges
+
   var removed = List<Item<T>>(), done = 0
   removed.reserve_exact(marks.count(mark => mark))
   while marks[done..].find(true) is some(skipped) {
+    invariant 0 <= done <= marks.size, identical(removed, picked(range[..done], marks, true))
+    invariant identical(
+      @plain,
+      was[..start] + picked(range[..done], marks, false) + was[start + done..],
+    )
+    invariant @is_valid(), @is_as_packed_as(old self), @work.merges == old @work.merges
+
     from = done + skipped
-    done = from + cluster_size(marks[from..], @singles_limit)
-    @remove_cluster(start + from - removed.size, marks[from..done], edit removed)
+    to = from + cluster_size(marks[from..], @singles_limit)
+    proof {
+      none_marked(range, marks, done, from)
+      picked_in_parts(range, marks, from, to)
+    }
+
+    @remove_cluster(start + from - removed.size, marks[from..to], edit removed)
+    done = to
   }
 
+  proof none_marked(range, marks, done, marks.size)
   removed
 }
 
 // Takes out a whole cluster, and puts back the few items that stay as one block.
 fn Row.remove_cluster(edit self, start: Int, marks: [Bool], edit removed: List<Item<T>>) {
+  spec was = old @plain
+  spec range = was[start..start + marks.size]
+  proved require @is_valid(), 0 <= start < start + marks.size <= @size
+  claim identical(@plain, was[..start] + picked(range, marks, false) + was[start + marks.size..])
+  claim identical(removed, old removed + picked(range, marks, true))
+  claim @is_valid(), @is_as_packed_as(old self), @work.merges == old @work.merges
+
   end = start + marks.size
   (changed_start, changed_end) = (@block_range(start).0, @block_range(end - 1).1)
   @cut(start)
   @cut(end)
+  spec split = self
+  proof packed_outside(old self, split, changed_start, changed_end)
   (items, joins) = @take_items(start, end)
   kept = sift(items, marks, edit removed)
   (kept_joins, splits) = joins.without(marks)
   @work.splits += splits
   lost = marks.size - kept.size
   if not kept.is_empty() { @add(start, Block.of_singles(kept, kept_joins)) }
+  proof packed_around(split, self, start, end, picked(range, marks, false))
   @pack(changed_start, changed_end - lost)
 }
 

@@ -296,10 +296,21 @@ pub fn Forest.collect_keys(
   end: Int,
   edit out: List<Int>,
 ) {
+  spec all = @items_of(trie)
+  proved require @can_read(trie, window), 0 <= start < end <= window.high - window.low
+  claim out == old out + keys_of(window.shows(all)[start..end])
+
   var found = @descend(trie, window.rank(start))
   for offset in start..end {
+    invariant @is_found(all, found), out == old out + keys_of(window.shows(all)[start..offset])
+
     rank = window.rank(offset)
     if not found.start <= rank < found.end { found = @descend(trie, rank) }
+    proof {
+      found_facts(self, all, found)
+      windows.shown_key(window, all, offset)
+    }
+
     out.push(@key_in(found, rank))
   }
 }

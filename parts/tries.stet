@@ -9,7 +9,7 @@
 // An item's rank is how many items lie to its left in the trie, so ranks always go up with keys.
 import ../rangesort { Item }
 import ./leaves { Leaf, ties_around }
-import ./orders { count_below, in_order, is_run, key_total, keys_within, sorted }
+import ./orders { count_below, in_order, is_run, key_total, keys_of, keys_within, sorted }
 import ./outlines
 import ./pivots { highest_under, is_under, lowest_under, pivot }
 import ./pools { Pool }

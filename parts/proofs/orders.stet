@@ -7,7 +7,7 @@ pub proof fn sorted_in_order<T: Owned>(items: [Item<T>], direction: Direction) {
   if items.size > 0 { sorted_in_order(items[..items.size - 1], direction) }
 }
 
-proof fn no_such_key<T: Owned>(items: [Item<T>], key: Int) {
+pub proof fn no_such_key<T: Owned>(items: [Item<T>], key: Int) {
   require every i in 0..items.size { items[i].key != key }
   claim with_key(items, key).size == 0
 }
@@ -140,7 +140,7 @@ pub proof fn sorted_already<T: Owned>(items: [Item<T>], direction: Direction) {
   claim identical(sorted(items, direction), items)
 }
 
-proof fn sorted_alike<T: Owned>(a: [Item<T>], b: [Item<T>], direction: Direction) {
+pub proof fn sorted_alike<T: Owned>(a: [Item<T>], b: [Item<T>], direction: Direction) {
   require same_ties(a, b)
   claim identical(sorted(a, direction), sorted(b, direction))
 
