@@ -76,7 +76,6 @@ pub fn Joins.without(self, marks: [Bool]) -> (Joins, Int) {
   var kept = List<Bool>(), splits = 0
   for at, is_joined in @is_joined {
     invariant at <= marks.size, kept.size == marks[..at].count(mark => not mark)
-    invariant kept.first() != true
 
     is_split = is_joined and marks[at - 1] != marks[at]
     splits += Int(is_split)

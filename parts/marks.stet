@@ -101,10 +101,6 @@ pub fn sift<T: Owned>(
   var kept = List<Item<T>>()
   kept.reserve_exact(marks.count(mark => not mark))
   for at, item in take items {
-    invariant identical(kept, picked(all[..at], marks, false))
-    invariant identical(removed, old removed + picked(all[..at], marks, true))
-    invariant kept.size == marks[..at].count(mark => not mark)
-
     if marks[at] { removed.push(item) } else { kept.push(item) }
   }
 

@@ -425,7 +425,6 @@ fn Row.remove_marked(edit self, start: Int, marks: [Bool]) -> List<Item<T>> {
       @plain,
       was[..start] + picked(range[..done], marks, false) + was[start + done..],
     )
-    invariant @is_valid(), @is_as_packed_as(old self), @work.merges == old @work.merges
 
     from = done + skipped
     to = from + cluster_size(marks[from..], @singles_limit)

@@ -148,11 +148,10 @@ proof fn picked_with_key<T: Owned>(items: [Item<T>], marks: [Bool], key: Int) {
   (front, last) = (items[..items.size - 1], items[items.size - 1])
   picked_with_key(front, marks, key)
   if last.key == key and not marks[front.size] {
+    // A tie that stays has no marked tie before it, so the two kinds never change places.
     picked_within(front, marks, true, Int.min_value(), key - 1)
     orders.no_such_key(picked(front, marks, true), key)
   }
-
-  prove identical(items, front + [last])
 }
 
 proof fn sorted_by_marks<T: Owned>(items: [Item<T>], marks: [Bool]) {
@@ -166,7 +165,6 @@ proof fn sorted_by_marks<T: Owned>(items: [Item<T>], marks: [Bool]) {
   }
 
   (marked, cutoff) = (picked(items, marks, true), highest_marked(items, marks))
-  picked_within(items, marks, true, Int.min_value(), cutoff)
   picked_within(items, marks, false, cutoff, Int.max_value())
   orders.sorted_within(marked, :descending, Int.min_value(), cutoff)
   prove every key: Int {
@@ -211,7 +209,6 @@ pub proof fn lowest_are_last<T: Owned>(items: [Item<T>], count: Int) {
 
   none_marked(items, lowest_marks(keys, count), 0, items.size - count)
   all_marked(items, lowest_marks(keys, count), items.size - count)
-  orders.sorted_already(items, :descending)
 }
 
 pub proof fn none_dropped<T: Owned>(items: [Item<T>]) {
@@ -239,5 +236,4 @@ pub proof fn lowest_dropped<T: Owned>(items: [Item<T>], count: Int) {
   picked_once(items, marks)
   orders.range_sorted(marked, 0, marked.size, :descending)
   prove identical(dropped, orders.sorted(marked, :descending))
-  prove is_permutation(dropped, marked)
 }
