@@ -371,7 +371,7 @@ pub fn Row.remove(edit self, start: Int, end: Int) -> List<Item<T>> {
   @cut(start)
   @cut(end)
   spec split = self
-  (removed, _) = @take_items(start, end)
+  (removed, _) = @take_items(start, end, wants_joins: false)
   proof {
     packed_outside(old self, split, changed_start, changed_end)
     packed_around(split, self, start, end, [])
@@ -456,7 +456,7 @@ fn Row.remove_cluster(edit self, start: Int, marks: [Bool], edit removed: List<I
   @cut(end)
   spec split = self
   proof packed_outside(old self, split, changed_start, changed_end)
-  (items, joins) = @take_items(start, end)
+  (items, joins) = @take_items(start, end, wants_joins: true)
   kept = sift(items, marks, edit removed)
   (kept_joins, splits) = joins.without(marks)
   @work.splits += splits
@@ -466,8 +466,9 @@ fn Row.remove_cluster(edit self, start: Int, marks: [Bool], edit removed: List<I
   @pack(changed_start, changed_end - lost)
 }
 
-// Takes all the blocks in a range out of the row. Returns their items, and which are joined.
-fn Row.take_items(edit self, start: Int, end: Int) -> (List<Item<T>>, Joins) {
+// Takes all the blocks in a range out of the row. Returns their items, and which are joined if
+// that's wanted. Collecting the joins would slow a long `remove` for nothing.
+fn Row.take_items(edit self, start: Int, end: Int, wants_joins: Bool) -> (List<Item<T>>, Joins) {
   proved require @can_take(start, end), start < end
   claim @has_lost(old self, start, end), @work == old @work
   claim identical(result.0, (old @plain)[start..end])
@@ -480,12 +481,8 @@ fn Row.take_items(edit self, start: Int, end: Int) -> (List<Item<T>>, Joins) {
     spec (apart, used) = (@layout(), block.trie)
     (items, joins) = block.into_items(edit @forest)
     proof spares_traded(apart, @layout(), used, none, none)
-    if taken.is_empty() {
-      (taken, taken_joins) = (items, joins)
-    } else {
-      taken_joins.append(taken.size, joins)
-      taken.append(items)
-    }
+    if wants_joins { taken_joins.append(taken.size, joins) }
+    if taken.is_empty() { taken = items } else { taken.append(items) }
   }
 
   (taken, taken_joins)
