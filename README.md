@@ -1,5 +1,5 @@
 # rangesort
-A list in which any range can be sorted up or down, again and again, at low amortized cost. It suits ranking experiments and data grids that sort one stretch of rows, then an overlapping one, thousands of times over. The result is always that of stably sorting the same slice of a plain list. Rows can be inserted and removed anywhere, for about the cost of a sort.
+A list in which any range can be sorted up or down, again and again, at low amortized cost. It suits ranking experiments and data grids that sort one stretch of rows, then an overlapping one, thousands of times over. The result is always that of stably sorting the same slice of a plain list. Rows can be inserted and removed anywhere, for about the cost of a sort, and one call drops the lowest rows of a range.
 
 Add it to your project with `stet add DIR local/rangesort`, where DIR is this folder.
 
@@ -25,6 +25,9 @@ fn main() {
   board.insert(1, [Item { key: 60, value: "Flo" }])  // Ed, Flo, Di, Ada, Cy
   gone = board.remove(2, 4)  // Ed, Flo, Cy
   Console.print("{gone[0].value} and {gone[1].value} left")  // Di and Ada left
+
+  cut = board.drop_lowest(0, board.size(), 2)  // Ed
+  Console.print("{cut[0].value} and {cut[1].value} were cut")  // Flo and Cy were cut
 }
 ```
 
@@ -39,25 +42,29 @@ A key is any Int, and a value is any type that holds no borrows. A list can have
 | `replace(position, item)` | Puts an item there, and returns the old one. | 1.5 µs |
 | `insert(position, items)` | Puts items there, in the order given, and moves the later ones up. At `size()`, it appends. | 0.3 to 3 µs for one, 4 to 10 µs for 1,000 |
 | `remove(start, end)` | Takes a range out, and returns its items in the order that they had. | 0.2 to 3.5 µs for one, 2 to 16 µs for 1,000 |
+| `drop_lowest(start, end, count)` | Takes out the `count` items that would come last if the range were sorted down, and returns them in that order. So among equal keys, the later ones go. The items that stay keep their order. | As `remove` if the range runs down, or else 2 to 45 ms |
 | `total(start, end)` | Returns the exact total of a range's keys, as an i128. | 0.7 µs |
 | `is_sorted(start, end, direction)` | Says whether a range is in order. Equal keys are, both ways. | 0.06 µs |
 | `size()` | Returns the number of items. | |
 | `work()` | Returns the counts of `splits` and `merges` so far. | |
 
-A range that's backward or isn't within the list fails with `OutOfRange`, and a wrong position for `replace` or `insert` with `NoSuchPosition`. Growing past 2^31 items fails with `TooManyItems`. A refusal leaves the list as it was, but doesn't hand back the items that it was given. An empty range is allowed, and so is inserting no items.
+A range that's backward or isn't within the list fails with `OutOfRange`, and a wrong position for `replace` or `insert` with `NoSuchPosition`. Growing past 2^31 items fails with `TooManyItems`. If the range for `drop_lowest` is right, but the count is negative or more than the range has, it fails with `InvalidCount`. A refusal leaves the list as it was, but doesn't hand back the items that it was given. An empty range is allowed, and so is inserting or dropping no items.
 
 ## Cost
 The list is a row of sorted stretches, kept in binary tries with counts, whose leaves hold up to 320 items side by side. A sort splits the stretches at the ends of its range, and merges everything between. If the range is in order already, it does neither. The halves of a split stretch go on sharing its trie until a merge needs them apart. The row is kept in blocks of one or more stretches, and short neighboring blocks are packed into one, whose items lie side by side with no trie. Inserting and removing split the stretches at their ends, and then add or take whole blocks. No block knows its position, so the later ones move without being touched.
 
 With n items and keys of w bits, `get`, `replace`, `total` and `is_sorted` take O(w + log n) steps. So does `sort`, on average over a run, once each item has been through its first sort. So do `insert` and `remove`, plus a few steps for each item, and the stretches that stay are still sorted for the next sort. One sort can take longer, and the first sort of a million items takes 25 ms, or about twice that if a stretch has been split already.
 
-A list takes about 10 bytes an item besides its values. Short stretches, spare room in the leaves and very unevenly spread keys can add to that, but not by more with each sort. A million rows with random keys and Int values peak at 37 MB as they're made and first sorted. Later sorts at random places stay under 40 MB, and replacing rows takes it to 45 MB. The most that sorts were measured to need is 54 MB, when the whole list is covered again and again with short sorts of changing lengths. Memory follows the most rows that a list has held at once, and not how many have passed through it. A feed of a million rows still peaks at 37 MB after 16 million more, and one whose rows come and go at random places, between sorts, at 43 MB. A list that's grown row by row needs about as much as one that's made whole. Items move within their leaves, so keep a value of more than about 100 bytes in a Box.
+On a range that runs down, `drop_lowest` is a `remove` of its last rows, and counts the same work. On any other, it reads all the range's keys to find the lowest, and takes those out where they stand. That counts a split wherever a row that goes meets one that stays inside a stretch, and no merges, and the stretches that stay are still sorted for the next sort. Out of a million, dropping one row that way takes 2 to 14 ms, and dropping many scattered ones up to 45 ms. So if you'll drop from a range again and again, sort it down first.
 
-The times above are for random keys and ranges, where a plain list takes 1 to 3 ms a sort. Very uneven keys make deeper tries, where a sort can take several times as long. To measure your own machine, run `stet build bench/main.stet -o tmp/bench && tmp/bench`. There are four more benchmarks:
+A list takes about 10 bytes an item besides its values. Short stretches, spare room in the leaves and very unevenly spread keys can add to that, but not by more with each sort. A million rows with random keys and Int values peak at 37 MB as they're made and first sorted. Later sorts at random places stay under 40 MB, and replacing rows takes it to 45 MB. The most that sorts were measured to need is 54 MB, when the whole list is covered again and again with short sorts of changing lengths. Memory follows the most rows that a list has held at once, and not how many have passed through it. A feed of a million rows still peaks at 37 MB after 16 million more, and one whose rows come and go at random places, between sorts, at 43 MB. A list that's grown row by row needs about as much as one that's made whole. A drop from a range that doesn't run down briefly needs up to 16 more bytes for each of its rows, and room to sort those that go. A million rows that gain and drop 10,000 at a time peak at 45 MB, or at 53 MB with 100,000 and 70 MB with 500,000. Items move within their leaves, so keep a value of more than about 100 bytes in a Box.
+
+The times above are for random keys and ranges, where a plain list takes 1 to 3 ms a sort. Very uneven keys make deeper tries, where a sort can take several times as long. To measure your own machine, run `stet build bench/main.stet -o tmp/bench && tmp/bench`. There are five more benchmarks:
 - bench/turnover.stet times `insert` and `remove` at the front, in the middle, at the end and at random places, which are the slowest. It tries a list that's unsorted, sorted, in short stretches, or grown row by row.
+- bench/dropping.stet times `drop_lowest` beside `remove` on a ranking, and beside a first sort on five kinds of list that don't run down.
 - bench/grid.stet is a busy data grid of a million rows. Its 500,000 rounds, each with a sort, four reads and a replacement, take 1.2 to 1.8 s, and the program peaks at 38 MB.
 - bench/unusual.stet has tiny lists, tiny sorts, large values and lists that are never sorted.
-- bench/memory.stet leaves a million rows in short stretches, or has them come and go. Run it under `/usr/bin/time -v`, with arguments such as `sliding 1000 1`, `scattered 3 1`, `tiling 60 4`, `feed 1 16`, `churn 1 4` or `grown 1 1`.
+- bench/memory.stet leaves a million rows in short stretches, or has them come and go. Run it under `/usr/bin/time -v`, with arguments such as `sliding 1000 1`, `scattered 3 1`, `tiling 60 4`, `feed 1 16`, `churn 1 4`, `culling 100000 32` or `grown 1 1`.
 
 ## What's proved
 The proofs are about every call that returns or fails. They don't show that a call never panics or that it ends, which is only tested. They're checked here for values of Int and Text, and in part for `[Int; 32]`. A program whose own claims rely on them proves them again for its values, and can use `list.plain()` there for the plain list that a list acts as.
@@ -66,18 +73,19 @@ The proofs are about every call that returns or fails. They don't show that a ca
 - A new list has its items in the order given. `size`, `get`, `items`, `total` and `is_sorted` answer as the plain list would, whatever was done before.
 - `replace` returns the item that `get` would have, and changes only that position.
 - `insert` puts its items at that position in the order given, and `remove` takes out and returns just that range. All the other items keep their order. Neither counts a merge, and they add at most one and two to the count of splits. With no items, or an empty range, they change nothing.
-- A range or a position is refused exactly when it isn't in the list, except that `insert` also accepts the list's size. At such a position, it fails with `TooManyItems` exactly when the list would pass 2^31 items. A refusal changes nothing.
+- `drop_lowest` returns just the items that would come last if the range were sorted down, in that order, and all the others keep their order. As many go as were asked for, each item of the range either stays or is returned, and none that stays there has a lower key than one that went. It counts no merge, and at most two splits if the range runs down. With a count of 0, it changes nothing. If the range doesn't run down, the key at which the cut falls is checked on every call, since the search for it isn't proved.
+- A range or a position is refused exactly when it isn't in the list, except that `insert` also accepts the list's size. At such a position, it fails with `TooManyItems` exactly when the list would pass 2^31 items. With a range that's in the list, `drop_lowest` fails with `InvalidCount` exactly when the count isn't from 0 to the range's size. A refusal changes nothing.
 - Sorting a range that's in order does no splitting or merging, and changes nothing. That covers any range inside one stretch that runs in that direction.
 - Any other sort leaves its range as exactly one stretch, in that order. No sort adds more than two to the count of splits.
 - Any two neighboring blocks have more than 128 items between them, which limits how many are in use. That the others' places are used again is only tested, and what a block costs in bytes is only measured.
 
-Those claims are in rangesort.stet, and the words that they use are defined in parts/orders.stet and parts/row_rules.stet. Each layer below has claims of its own, down to which item a window reads among ties. The files parts/*_rules.stet say what the row, a block and the tries keep true, and parts/proofs/ has most of the lemmas. Proving it all from nothing takes about two minutes on four cores.
+Those claims are in rangesort.stet, and the words that they use are defined in parts/orders.stet, parts/marks.stet and parts/row_rules.stet. Each layer below has claims of its own, down to which item a window reads among ties. The files parts/*_rules.stet say what the row, a block and the tries keep true, and parts/proofs/ has most of the lemmas. Proving it all from nothing takes about two minutes on four cores.
 
 ## What's only tested
-- That calls return, the exact counts in `work`, and where stretches start and end after inserting or removing. tests/model.tests compares every answer with a plain list's, on generated steps, on every three sorts of two short lists, and on long runs with few and many ties, with very uneven keys, and with rows that come and go. It also uses tiny leaves and pages, so that short lists have many levels. test/large.stet compares on a million items, and on a busy grid of 30,000 rows, and test/turnover.stet runs a live ranking and a feed of a million.
+- That calls return, the exact counts in `work`, and where stretches start and end after inserting, removing or dropping. tests/model.tests compares every answer with a plain list's, on generated steps, on every three sorts of two short lists, and on long runs with few and many ties, with very uneven keys, and with rows that come and go. It also uses tiny leaves and pages, so that short lists have many levels. test/large.stet compares on a million items, and on a busy grid of 30,000 rows, and test/turnover.stet runs two live rankings, a feed and scattered drops on a million.
 - That tries and the directory stay shallow and balanced, that no node is lost, and that a leaf limits its own count of its spare room (parts/tries.tests, parts/directory.tests and parts/leaves.tests).
-- That memory doesn't keep growing. parts/row.tests counts the blocks, their parts, the nodes and the items that a sort gathers at once, under seven patterns of long sorts, short sorts and replacements. It also counts the blocks and nodes under five patterns of inserting and removing, and checks that no removed item is left in any of them. Memory in bytes is only measured by hand, with bench/memory.stet, so no test would notice a list inside that kept its spare room.
-- That calls stay cheap. parts/row.tests limits the nodes and blocks that those patterns make, which counts the work inside the tries. test/cheap.stet times each kind of call on a million items, after five kinds of history, and none may take as long on average as a plain sort of 5,000 items. That's about ten times what the slowest needs, so a smaller slowdown would pass.
+- That memory doesn't keep growing. parts/row.tests counts the blocks, their parts, the nodes and the items that a sort gathers at once, under seven patterns of long sorts, short sorts and replacements. It also counts the blocks and nodes under five patterns of inserting and removing, and under repeated drops, and checks that no removed item is left in any of them. Memory in bytes is only measured by hand, with bench/memory.stet, so no test would notice a list inside that kept its spare room.
+- That calls stay cheap. parts/row.tests limits the nodes and blocks that those patterns make, which counts the work inside the tries. test/cheap.stet times each kind of call on a million items, after five kinds of history, and none may take as long on average as a plain sort of 5,000 items. That's about ten times what the slowest needs, so a smaller slowdown would pass. A drop from a range that doesn't run down has its own limit, of five first sorts of random keys, and needs about two at most.
 
 ## What's checked at run time
-Indexes, arithmetic and the limit of 2^31 items are checked wherever they aren't proved. So are a few assumptions, such as that a block is only split where one of its parts starts, and that a stretch which was turned around gets its own trie before it's split. Only a bug here could make one of those panic.
+Indexes, arithmetic and the limit of 2^31 items are checked wherever they aren't proved. So are a few assumptions, such as that a block is only split where one of its parts starts, and that a stretch which was turned around gets its own trie before it's split. `drop_lowest` checks the key that Stet's `select_nth` finds for it. Only a bug could make one of those panic.

@@ -125,7 +125,7 @@ fn best_first_time<E>(
 }
 
 // A drop from a range that doesn't run down has its own limit, of five first sorts of random keys.
-// The slowest takes less than two. The sort is timed afresh, since the machine's load may change.
+// The slowest takes about two. The sort is timed afresh, since the machine's load may change.
 fn check_searching_drops(before: SortableList<Int>, name: Str) {
   unsorted = prepared(1 << 40, :unsorted)
   limit = best_first_time(unsorted, (edit list) => list.sort(0, size, :descending)) * 5
