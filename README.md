@@ -48,7 +48,7 @@ A key is any Int, and a value is any type that holds no borrows. A list can have
 | `size()` | Returns the number of items. | |
 | `work()` | Returns the counts of `splits` and `merges` so far. | |
 
-A range that's backward or isn't within the list fails with `OutOfRange`, and a wrong position for `replace` or `insert` with `NoSuchPosition`. Growing past 2^31 items fails with `TooManyItems`. If the range for `drop_lowest` is right, but the count is negative or more than the range has, it fails with `InvalidCount`. A refusal leaves the list as it was, but doesn't hand back the items that it was given. An empty range is allowed, and so is inserting or dropping no items.
+A range that's backward or isn't within the list fails with `OutOfRange`, and a wrong position for `replace` or `insert` with `NoSuchPosition`. Growing past 2^31 items fails with `TooManyItems`, but `SortableList.new` panics if it's given more than that. If the range for `drop_lowest` is right, but the count is negative or more than the range has, it fails with `InvalidCount`. A refusal leaves the list as it was, but doesn't hand back the items that it was given. An empty range is allowed, and so is inserting or dropping no items.
 
 ## Cost
 The list is a row of sorted stretches, kept in binary tries with counts, whose leaves hold up to 320 items side by side. A sort splits the stretches at the ends of its range, and merges everything between. If the range is in order already, it does neither. The halves of a split stretch go on sharing its trie until a merge needs them apart. The row is kept in blocks of one or more stretches, and short neighboring blocks are packed into one, whose items lie side by side with no trie. Inserting and removing split the stretches at their ends, and then add or take whole blocks. No block knows its position, so the later ones move without being touched.
@@ -67,19 +67,22 @@ The times above are for random keys and ranges, where a plain list takes 1 to 3 
 - bench/memory.stet leaves a million rows in short stretches, or has them come and go. Run it under `/usr/bin/time -v`, with arguments such as `sliding 1000 1`, `scattered 3 1`, `tiling 60 4`, `feed 1 16`, `churn 1 4`, `culling 100000 32` or `grown 1 1`.
 
 ## What's proved
-The proofs are about every call that returns or fails. They don't show that a call never panics or that it ends, which is only tested. They're checked here for values of Int and Text, and in part for `[Int; 32]`. A program whose own claims rely on them proves them again for its values, and can use `list.plain()` there for the plain list that a list acts as.
+These rules are proved for every call that returns or is refused. That a call ends without a panic, how long it takes and the exact counts in `work` are only tested.
 
 - A sort gives just the stable sort of that slice of a plain list, in either direction. Items outside the range stay where they are, and no item is altered, lost, repeated or parted from its key.
-- A new list has its items in the order given. `size`, `get`, `items`, `total` and `is_sorted` answer as the plain list would, whatever was done before.
-- `replace` returns the item that `get` would have, and changes only that position.
-- `insert` puts its items at that position in the order given, and `remove` takes out and returns just that range. All the other items keep their order. Neither counts a merge, and they add at most one and two to the count of splits. With no items, or an empty range, they change nothing.
-- `drop_lowest` returns just the items that would come last if the range were sorted down, in that order, and all the others keep their order. As many go as were asked for, each item of the range either stays or is returned, and none that stays there has a lower key than one that went. It counts no merge, and at most two splits if the range runs down. With a count of 0, it changes nothing. If the range doesn't run down, the key at which the cut falls is checked on every call, since the search for it isn't proved.
-- A range or a position is refused exactly when it isn't in the list, except that `insert` also accepts the list's size. At such a position, it fails with `TooManyItems` exactly when the list would pass 2^31 items. With a range that's in the list, `drop_lowest` fails with `InvalidCount` exactly when the count isn't from 0 to the range's size. A refusal changes nothing.
 - Sorting a range that's in order does no splitting or merging, and changes nothing. That covers any range inside one stretch that runs in that direction.
-- Any other sort leaves its range as exactly one stretch, in that order. No sort adds more than two to the count of splits.
-- Any two neighboring blocks have more than 128 items between them, which limits how many are in use. That the others' places are used again is only tested, and what a block costs in bytes is only measured.
+- Any other sort leaves its range as exactly one stretch, and counts at most two splits.
+- A new list has its items in the order given. `size`, `get`, `items`, `total` and `is_sorted` answer as a plain list would, whatever was done before.
+- `replace` returns the item that was at its position, and changes only that position.
+- `insert` puts its items at its position, in the order given. `remove` takes out just its range, and returns those items in order.
+- `drop_lowest` takes out just the `count` items that would come last if the range were sorted down, and returns them in that order. No item that stays in the range has a lower key than one that went. If the range doesn't run down, the search for the key where the cut falls isn't proved. Its answer is checked on every call, so a wrong one would panic.
+- Inserting, removing and dropping keep all the other items in order, and count no merges. With no items to add or take, they change nothing. `insert` counts at most one split, and `remove` at most two, as does a drop from a range that runs down.
+- A range or a position is refused exactly when it isn't in the list, except that `insert` also accepts the list's size. Otherwise, `insert` is refused exactly when the list would pass 2^31 items, and `drop_lowest` exactly when its count isn't from 0 to the range's size. A refusal changes nothing.
+- Short stretches don't each take a block of memory: any two neighboring blocks together hold more than 128 items. That freed blocks are used again is only tested, and what a block costs in bytes is only measured.
 
-Those claims are in rangesort.stet, and the words that they use are defined in parts/orders.stet, parts/marks.stet and parts/row_rules.stet. Each layer below has claims of its own, down to which item a window reads among ties. The files parts/*_rules.stet say what the row, a block and the tries keep true, and parts/proofs/ has most of the lemmas. Proving it all from nothing takes about two minutes on four cores.
+Stet proves these for one type of value at a time. Here they're all proved for Int values, and for Text too, except those about `insert`, `remove` and `drop_lowest`. If your program's own claims rely on them, Stet proves what it needs again for your type. In such a claim, `list.plain()` is the plain list that a list acts as.
+
+The claims are in rangesort.stet, and the words that they use are defined in parts/orders.stet, parts/marks.stet and parts/row_rules.stet. Each layer below has claims of its own, down to which item a window reads among ties. The files parts/*_rules.stet say what the row, a block and the tries keep true, and parts/proofs/ has most of the lemmas. Proving it all from nothing takes about two minutes on four cores.
 
 ## What's only tested
 - That calls return, the exact counts in `work`, and where stretches start and end after inserting, removing or dropping. tests/model.tests compares every answer with a plain list's, on generated steps, on every three sorts of two short lists, and on long runs with few and many ties, with very uneven keys, and with rows that come and go. It also uses tiny leaves and pages, so that short lists have many levels. test/large.stet compares on a million items, and on a busy grid of 30,000 rows, and test/turnover.stet runs two live rankings, a feed and scattered drops on a million.
