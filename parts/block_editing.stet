@@ -349,6 +349,17 @@ inline fn Block.make_single(
   old_item
 }
 
+// Moves the block's trie, if it has one, to another forest.
+pub fn Block.transplant(edit self, edit from: Forest<T>, edit to: Forest<T>) {
+  proved require @is_in(from), to.is_valid()
+  claim @is_in(to), identical(@items, old @items)
+  claim every position: Int { @is_joined(position) == (old self).is_joined(position) }
+  claim from.trades(old from, (old @trie, none), (none, none))
+  claim to.trades(old to, (none, none), (@trie, none))
+
+  if @trie is some(trie) { @trie = to.transplant(edit from, trie) }
+}
+
 // Makes one block with no trie out of two short neighbors. Their stretches stay as they are.
 pub fn pack<T: Owned>(
   take earlier: Block<T>,

@@ -20,6 +20,9 @@ pub fn Directory.new(page_limit: Int) -> Directory {
   Directory { root: Page {}, page_limit }
 }
 
+// Returns an empty directory to take this one's place.
+pub fn Directory.successor(self) -> Directory { Directory.new(@page_limit) }
+
 // The list of entries that it acts as.
 pub spec fn Directory.entries(self) -> [Entry] { @root.all() }
 

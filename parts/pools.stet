@@ -8,6 +8,9 @@ pub type Pool<V: Owned> {
 
 pub fn Pool.new() -> Pool<V> { Pool { slots: [], vacant: [] } }
 
+// Returns an empty pool to take this one's place, which goes on with its count.
+pub fn Pool.successor(self) -> Pool<V> { Pool { slots: [], vacant: [], added: @added } }
+
 pub inline fn Pool.add(edit self, take value: V) -> u32 {
   proved require @is_valid()
   claim @is_valid(), @same_but(old self, result)

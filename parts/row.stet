@@ -35,6 +35,7 @@ pub type PieceSize = Int where 1 <= it <= 1000
 
 pub type Row<T: Owned> {
   pub readonly size: Size,
+  peak_size: Size = 0,  // The most items that it has had since it was last compacted.
   part_limit: Int,
   pub readonly singles_limit: Int,
   forest: Forest<T>,
@@ -378,6 +379,7 @@ pub fn Row.remove(edit self, start: Int, end: Int) -> List<Item<T>> {
   }
 
   @pack(changed_start, changed_end - removed.size)
+  @compact_if_halved()
   removed
 }
 
@@ -438,6 +440,7 @@ fn Row.remove_marked(edit self, start: Int, marks: [Bool]) -> List<Item<T>> {
   }
 
   proof none_marked(range, marks, done, marks.size)
+  @compact_if_halved()
   removed
 }
 
@@ -486,6 +489,43 @@ fn Row.take_items(edit self, start: Int, end: Int, wants_joins: Bool) -> (List<I
   }
 
   (taken, taken_joins)
+}
+
+// The pools keep a slot for each block and node that they've held at once, and a copy has to copy
+// them all. Waiting until half the items have gone lets those removals pay for the compacting. A
+// row that has always fit in one block has too few slots to bother with.
+inline fn Row.compact_if_halved(edit self) {
+  proved require @is_valid()
+  claim @is_like(old self), @stays_packed(old self)
+
+  if @peak_size > max(2 * @size, @singles_limit) { @compact() }
+}
+
+// Moves each block, just as it is, to a new row that has no vacant slots.
+fn Row.compact(edit self) {
+  proved require @is_valid()
+  claim @is_like(old self), @stays_packed(old self)
+
+  var moved = Row<T> {
+    size: 0,
+    peak_size: @size,
+    part_limit: @part_limit,
+    singles_limit: @singles_limit,
+    forest: @forest.successor(),
+    blocks: @blocks.successor(),
+    directory: @directory.successor(),
+    work: @work,
+    plain: proof_only([]),
+    order: proof_only([]),
+  }
+
+  while @size > 0 {
+    var block = @take_block(0)
+    block.transplant(edit @forest, edit moved.forest)
+    moved.add(moved.size, block)
+  }
+
+  self = moved
 }
 
 // Packs any two blocks that meet in a range, or at its ends, if they fit in one block of singles.
@@ -654,6 +694,7 @@ fn Row.add_singles(edit self, start: Int, take items: List<Item<T>>) {
   claim @has_spliced(old self, start, start, all), @work == old @work
   claim every position in start + 1..start + all.size { @is_packed_at(position) }
 
+  @peak_size = max(@peak_size, @size + items.size)
   while not items.is_empty() {
     invariant items.size <= all.size, identical(items, all[..items.size]), @work == old @work
     invariant @has_spliced(old self, start, start, all[items.size..])

@@ -245,6 +245,33 @@ test "a drop that has to search makes only a few nodes and blocks, and so does t
   expect row.blocks.added - blocks <= 6 * 3 * steps
 }
 
+// Compacting makes every node and block again, so doing it too often would make hundreds a call.
+test "a row whose size goes down and up makes only a few nodes and blocks a call" {
+  size = 2048
+  (lowest, spread) = (each(0, size / 2 - 1, size / 2, size - 1), each(2, 1 << 30))
+  var rng = random.new(21), row = sorted_row(size, spread, edit rng), calls = 0
+  (nodes, blocks) = (row.forest.nodes_made(), row.blocks.added)
+
+  // It wavers at each size on its way down.
+  for _ in 0..2 {
+    while row.size > lowest {
+      at = rng.below(row.size)
+      row.insert(at, row.remove(at, at + 1))
+      _ = row.remove(at, at + 1)
+      calls += 3
+    }
+
+    while row.size < size {
+      row.insert(rng.below(row.size + 1), new_items(1, spread, edit rng))
+      row.sort(0, row.size, :ascending)
+      calls += 2
+    }
+  }
+
+  expect row.forest.nodes_made() - nodes <= 20 * calls
+  expect row.blocks.added - blocks <= 6 * calls
+}
+
 test "a range's keys are those of its items" {
   size = 500
   (pattern, spread) = (each(Pattern.all), each(2, 50, 1 << 30))

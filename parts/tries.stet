@@ -67,6 +67,17 @@ pub fn Forest.new(leaf_limit: Int) -> Forest<T> {
   Forest<T> { leaf_limit, leaves: Pool.new(), branches: Pool.new() }
 }
 
+// Returns an empty forest to take this one's place.
+pub fn Forest.successor(self) -> Forest<T> {
+  claim result.is_valid()
+
+  Forest<T> {
+    leaf_limit: @leaf_limit,
+    leaves: @leaves.successor(),
+    branches: @branches.successor(),
+  }
+}
+
 // Returns the most nodes that it has had at one time, which is what it keeps memory for.
 pub fn Forest.peak_nodes(self) -> Int { @leaves.slots.size + @branches.slots.size }
 
@@ -124,6 +135,23 @@ pub fn Forest.drain(edit self, trie: Trie, edit out: List<Item<T>>) {
   (left, right) = @release(trie)
   @drain(left, edit out)
   @drain(right, edit out)
+}
+
+// Moves a trie here from another forest. It keeps its shape, and no leaf's items are touched.
+// allow(may-not-terminate): each call goes one level down.
+pub fn Forest.transplant(edit self, edit from: Forest<T>, trie: Trie) -> Trie {
+  proved require @is_valid(), from.is_valid(), from.has(trie)
+  claim @trades(old self, (none, none), (result, none))
+  claim from.trades(old from, (trie, none), (none, none))
+  claim identical(@items_of(result), (old from).items_of(trie))
+
+  proof root_facts(from, trie)
+  if trie.root.is_leaf() { return @store_leaf(from.release_leaf(trie), trie.tally) }
+
+  middle = from.branch(trie.root).pivot
+  (left, right) = from.release(trie)
+  (new_left, new_right) = (@transplant(edit from, left), @transplant(edit from, right))
+  @store_branch(middle, new_left, new_right, trie.root.is_fork())
 }
 
 // Makes one trie of two. Where keys tie, the items of `earlier` come before those of `later`.

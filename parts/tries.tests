@@ -138,6 +138,22 @@ test "draining a trie gives its items in order, and frees all its nodes" (keys: 
   expect drained == items.sorted_by(item => item.key) and nodes_in_use(forest) == 0
 }
 
+test "a transplanted trie keeps its items and its shape, and leaves nothing behind" (
+  keys: List<u8>,
+) {
+  if keys.is_empty() { return }
+
+  items = numbered(keys.map(key => Int(key)))
+  var forest = Forest<Int>.new(each(1, 6))
+  trie = merge_one_by_one(edit forest, items)
+  nodes = node_count(forest, trie)
+  var next = forest.successor()
+  moved = next.transplant(edit forest, trie)
+  expect checked_items(next, moved) == items.sorted_by(item => item.key)
+  expect next.peak_nodes() == nodes and next.nodes_made() == forest.nodes_made() + nodes
+  expect nodes_in_use(forest) == 0 and forest.items_kept() == 0
+}
+
 test "adding and removing items keeps the shape, and the order that's asked for" {
   spread = each(1, 4, 1000)
   var rng = random.new(4), forest = Forest<Int>.new(each(1, 6)), plain = numbered([0])

@@ -354,3 +354,33 @@ test "it acts like a plain list, as rows come and go" (seed: u64, keys: Keys, dr
 
   pair.compare_items()
 }
+
+// Each time that it halves, its blocks move, with their turned stretches, singles and joins.
+test "it acts like a plain list, as it dwindles to nothing" (
+  seed: u64,
+  keys: Keys,
+  drawn: Limits?,
+) {
+  var rng = random.new(seed)
+  limits = drawn else all_limits[rng.below(all_limits.size)]
+  var pair = Pair.new(List.filled_by(rng.below(1500), _ => keys.draw(edit rng)), limits)
+  while pair.plain.size > 0 {
+    size = pair.plain.size
+    for longest in [size, 200, 20, 3] {
+      length = rng.below(min(longest, size) + 1)
+      at = rng.below(size - length + 1)
+      pair.apply(:sort(u16(at), u16(at + length), Direction.all[rng.below(2)]))
+    }
+
+    pair.apply(:replace(u16(rng.below(size)), keys.draw(edit rng)))
+    count = 1 + rng.below(size.ceil_div(2))
+    start = rng.below(size - count + 1)
+    if rng.below(3) == 0 {
+      pair.drop_lowest(start, size, count)
+    } else {
+      pair.remove(start, start + count)
+    }
+
+    pair.compare_range(0, size - count)
+  }
+}
