@@ -506,7 +506,24 @@ fn Row.compact(edit self) {
   proved require @is_valid()
   claim @is_like(old self), @stays_packed(old self)
 
-  var moved = Row<T> {
+  var moved = @successor()
+  while @size > 0 {
+    invariant moved.is_front_of(old self), @has_spliced(old self, 0, moved.size, [])
+
+    spec (front, rest) = (moved, self)
+    @move_first_block(edit moved)
+    proof front_extended(old self, front, rest, moved)
+  }
+
+  self = moved
+  proof packed_outside(old self, self, 0, 0)
+}
+
+// Returns an empty row that's about to be given all this one's blocks.
+fn Row.successor(self) -> Row<T> {
+  claim result.size == 0, result.is_front_of(self)
+
+  Row<T> {
     size: 0,
     peak_size: @size,
     part_limit: @part_limit,
@@ -518,14 +535,23 @@ fn Row.compact(edit self) {
     plain: proof_only([]),
     order: proof_only([]),
   }
+}
 
-  while @size > 0 {
-    var block = @take_block(0)
-    block.transplant(edit @forest, edit moved.forest)
-    moved.add(moved.size, block)
+// Moves the first block, with its trie, to the end of another row.
+fn Row.move_first_block(edit self, edit to: Row<T>) {
+  proved require @is_valid(), to.is_valid(), 0 < @size <= tries.max_size - to.size
+  claim @has_spliced(old self, 0, to.size - old to.size, [])
+  claim to.has_gained_first_of(old to, old self)
+
+  var block = @take_block(0)
+  spec (apart, waiting, used) = (@layout(), to.layout(), block.trie)
+  block.transplant(edit @forest, edit to.forest)
+  proof {
+    spares_traded(apart, @layout(), used, none, none)
+    spares_traded(waiting, to.layout(), none, none, block.trie)
   }
 
-  self = moved
+  to.add(to.size, block)
 }
 
 // Packs any two blocks that meet in a range, or at its ends, if they fit in one block of singles.

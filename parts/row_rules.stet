@@ -112,6 +112,33 @@ spec fn Row.has_lost(self, before: Row<T>, start: Int, end: Int) -> Bool {
   }
 }
 
+// Whether it's valid, with the first items of another row, in the same stretches and blocks.
+spec fn Row.is_front_of(self, whole: Row<T>) -> Bool {
+  @is_valid()
+    and @size <= whole.plain.size
+    and identical(@plain, whole.plain[..@size])
+    and @singles_limit == whole.singles_limit
+    and @work == whole.work
+    and every position in 0..@size { @shape_at(position) == whole.shape_at(position) }
+}
+
+// Whether it's valid, and has gained at its end a block like the first of another row.
+spec fn Row.has_gained_first_of(self, before: Row<T>, from: Row<T>) -> Bool {
+  (start, count) = (before.size, @size - before.size)
+  0 < count <= from.plain.size
+    and @has_spliced(before, start, start, from.plain[..count])
+    and @work == before.work
+    and every position in start..@size { @shape_at(position) == from.shape_at(position - start) }
+}
+
+// Where a position lies in its block and its stretch, whichever forest has the block's trie.
+spec data Shape { offset: Int, block_size: Int, is_joined: Bool }
+
+spec fn Row.shape_at(self, position: Int) -> Shape? {
+  Cell { block, offset } = try @view(position)
+  Shape { offset, block_size: block.size, is_joined: block.is_joined(offset) }
+}
+
 // Whether a range is made of whole blocks.
 spec fn Row.can_take(self, start: Int, end: Int) -> Bool {
   @is_valid() and 0 <= start <= end <= @size and @has_edge(start) and @has_edge(end)

@@ -552,3 +552,10 @@ proof fn packed_by_adding<T: Owned>(
   packed_around(before, after, start, start, added)
   view_facts(after.layout(), start + added.size)
 }
+
+// A row's front is still that, once it has gained the first block of the rest.
+proof fn front_extended<T: Owned>(whole: Row<T>, front: Row<T>, rest: Row<T>, longer: Row<T>) {
+  require front.is_front_of(whole), rest.has_spliced(whole, 0, front.size, [])
+  require longer.has_gained_first_of(front, rest)
+  claim longer.is_front_of(whole)
+}
