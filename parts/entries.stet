@@ -121,6 +121,7 @@ inline fn recount(edit ends: List<u32>, entries: [Entry], from: Int) {
   ends.grow_to(entries.size, 0)
   var end = if from == 0 { u32(0) } else { ends[from - 1] }
   for index in from..entries.size {
+    // The ends before this index are right.
     invariant ends.size == entries.size, are_ends(ends[..index], entries[..index])
 
     end += entries[index].size

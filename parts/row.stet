@@ -510,9 +510,7 @@ fn Row.compact(edit self) {
   while @size > 0 {
     invariant moved.is_front_of(old self), @has_spliced(old self, 0, moved.size, [])
 
-    spec (front, rest) = (moved, self)
     @move_first_block(edit moved)
-    proof front_extended(old self, front, rest, moved)
   }
 
   self = moved
@@ -567,6 +565,8 @@ fn Row.pack(edit self, start: Int, end: Int) {
   while at <= end and at < @size {
     // Packing changes no item or stretch, and never undoes itself.
     invariant @is_like(old self), @stays_packed(old self)
+
+    // One block lies from `earlier` up to `at`.
     invariant 0 <= earlier < at <= @size, @span(earlier) == (earlier, at)
 
     next = @block_range(at).1

@@ -145,7 +145,6 @@ pub fn Forest.transplant(edit self, edit from: Forest<T>, trie: Trie) -> Trie {
   claim from.trades(old from, (trie, none), (none, none))
   claim identical(@items_of(result), (old from).items_of(trie))
 
-  proof root_facts(from, trie)
   if trie.root.is_leaf() { return @store_leaf(from.release_leaf(trie), trie.tally) }
 
   middle = from.branch(trie.root).pivot

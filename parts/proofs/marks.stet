@@ -235,5 +235,4 @@ pub proof fn lowest_dropped<T: Owned>(items: [Item<T>], count: Int) {
   sorted_by_marks(items, marks)
   picked_once(items, marks)
   orders.range_sorted(marked, 0, marked.size, :descending)
-  prove identical(dropped, orders.sorted(marked, :descending))
 }

@@ -337,7 +337,7 @@ proof fn block_added<T: Owned>(before: Layout<T>, after: Layout<T>, start: Int, 
   position_facts(before, start)
   items_in_parts(before.order, index, index)
   items_in_parts(after.order, index, index + 1)
-  prove every i in 0..before.order.size { after.keeps(before, i) } by { index_facts(before, i) }
+  prove every i in 0..before.order.size { after.keeps(before, i) }
   prove every i in 0..after.order.size { i == index or after.are_apart(i, index) } by {
     if i != index { other_block(before, after, index, 0, 1, i) }
   }
@@ -369,7 +369,6 @@ proof fn block_taken<T: Owned>(before: Layout<T>, after: Layout<T>, start: Int, 
   position_facts(before, start)
   index_facts(before, index)
   prove every i in 0..before.order.size { i == index or after.keeps(before, i) } by {
-    index_facts(before, i)
     if i != index { blocks_differ(before, i, index) }
   }
 
@@ -551,11 +550,4 @@ proof fn packed_by_adding<T: Owned>(
 
   packed_around(before, after, start, start, added)
   view_facts(after.layout(), start + added.size)
-}
-
-// A row's front is still that, once it has gained the first block of the rest.
-proof fn front_extended<T: Owned>(whole: Row<T>, front: Row<T>, rest: Row<T>, longer: Row<T>) {
-  require front.is_front_of(whole), rest.has_spliced(whole, 0, front.size, [])
-  require longer.has_gained_first_of(front, rest)
-  claim longer.is_front_of(whole)
 }
