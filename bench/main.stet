@@ -40,6 +40,15 @@ fn run(size: Int, spread: Int) {
     list.work().merges
   })
 
+  for group in [100, 2000] {
+    list = SortableList.new(plain)
+    for start in 0..size by group { list.sort(start, min(start + group, size), :ascending) }
+    time("sort after groups of {group}", 1, () => {
+      list.sort(0, size, :ascending)
+      list.work().merges
+    })
+  }
+
   list = SortableList.new(plain)
   for name in ["sort, from new", "sort, later on"] {
     time(name, calls, () => {
